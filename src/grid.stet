@@ -1,0 +1,53 @@
+// The grid of bytes: a column of offsets, one of hex and one of text.
+import extra/tui { Frame, Style }
+import ./app { App, Pane }
+
+// How the grid is arranged in the room that it has.
+pub data Grid { offset_digits: Size, row_bytes: RowBytes, rows: Size }
+
+pub type RowBytes = Int where 4 <= it <= 16
+
+// Returns the widest grid that fits in so many columns, or else the narrowest that there is.
+pub fn Grid.fitting(columns: Int, rows: Size, file_size: Size) -> Grid {
+  var grid = Grid { offset_digits: file_size.hex(4).size, row_bytes: 16, rows }
+  while grid.row_bytes >= 8 and grid.width() > columns { grid.row_bytes /= 2 }
+  grid
+}
+
+pub fn Grid.width(self) -> Size { @text_column(@row_bytes) }
+
+// There's a wider gap after every four bytes.
+fn Grid.hex_column(self, index: Size) -> Size { @offset_digits + 2 + 3 * index + index / 4 }
+
+fn Grid.text_column(self, index: Size) -> Size { @hex_column(@row_bytes) + index }
+
+// Returns the first row to show, which is the nearest to `top_row` that keeps the cursor in view.
+pub fn Grid.scrolled(self, top_row: Size, cursor: Size) -> Size {
+  cursor_row = cursor / @row_bytes
+  min(max(top_row, cursor_row - @rows + 1), cursor_row)
+}
+
+pub fn Grid.draw(self, edit frame: Frame, app: App, top_row: Size) {
+  if app.size() == 0 { frame.put(0, 0, "The file is empty.", Style { dim: true }) }
+
+  first = top_row * @row_bytes
+  for offset in first..min(first + @rows * @row_bytes, app.size()) {
+    (row, index) = (offset / @row_bytes - top_row, offset % @row_bytes)
+    byte = app.bytes[offset]
+    if index == 0 {
+      frame.put(0, row, offset.hex(@offset_digits), Style { dim: true })
+    }
+
+    frame.put(@hex_column(index), row, byte.hex(2), cell_style(app, offset, :hex))
+    frame.put(@text_column(index), row, glyph(byte), cell_style(app, offset, :text))
+  }
+}
+
+fn glyph(byte: u8) -> Text {
+  if byte is ' '..='~' { "{Char(byte)}" } else { "." }
+}
+
+fn cell_style(app: App, offset: Size, column: Pane) -> Style {
+  is_cursor = offset == app.cursor
+  Style { reverse: is_cursor and app.pane == column, underline: is_cursor }
+}

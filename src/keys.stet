@@ -1,0 +1,33 @@
+// What each key does.
+import extra/term_ui as ui
+import extra/tui { Event }
+import ./app { App }
+import ./grid { Grid }
+
+// Returns false if the event means nothing to the editor.
+pub fn handle(edit app: App, event: Event, grid: Grid) -> Bool {
+  match event {
+    :key(:tab, :plain) => app.next_pane()
+    :key(:char('q'), :ctrl) => ui.quit()
+    else => return handle_in_grid(edit app, event, grid)
+  }
+
+  true
+}
+
+fn handle_in_grid(edit app: App, event: Event, grid: Grid) -> Bool {
+  page_bytes = grid.rows * grid.row_bytes
+  match event {
+    :key(:left, :plain) => app.move_by(-1)
+    :key(:right, :plain) => app.move_by(1)
+    :key(:up, :plain) => app.move_to(app.cursor - grid.row_bytes)
+    :key(:down, :plain) => app.move_by(grid.row_bytes)
+    :key(:page_up, :plain) => app.move_by(-page_bytes)
+    :key(:page_down, :plain) => app.move_by(page_bytes)
+    :key(:home, :plain) => app.move_to(0)
+    :key(:end, :plain) => app.move_to(app.size() - 1)
+    else => return false
+  }
+
+  true
+}
