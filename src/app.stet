@@ -1,20 +1,30 @@
 // The editor's state, and what the user can do to it. This module knows nothing about the screen.
+import codec
+import ./document { Document }
 
 // The part of the screen that takes the keys.
 pub type Pane = hex | text
 
+// What the last key led to, if that needs saying.
+pub type Notice = info(Text) | error(Text)
+
 pub type App {
   pub readonly file_name: Text,
-  pub readonly bytes: Frozen<List<u8>>,
+  pub readonly document: Document,
   pub readonly cursor: Size = 0,
   pub readonly pane: Pane = :hex,
+  // The first hex digit of a byte. Nothing is written until the second one is typed.
+  pub readonly first_digit: HexDigit? = none,
+  pub notice: Notice? = none,
 }
+
+pub type HexDigit = Int where 0 <= it < 16
 
 pub fn App.new(file_name: Str, take bytes: List<u8>) -> App {
-  App { file_name, bytes: Frozen.of(bytes) }
+  App { file_name, document: Document(bytes) }
 }
 
-pub fn App.size(self) -> Size { @bytes.size }
+pub fn App.size(self) -> Size { @document.opened.size }
 
 // Moves the cursor to this offset. It stays where it is if the file has no such byte.
 pub fn App.move_to(edit self, offset: Int) {
@@ -32,3 +42,37 @@ pub fn App.next_pane(edit self) {
     :text => :hex
   }
 }
+
+pub fn App.type_digit(edit self, digit: HexDigit) {
+  match @first_digit.take() {
+    some(first) => @type_bytes([u8(first * 16 + digit)])
+    none => @first_digit = digit
+  }
+}
+
+pub fn App.drop_digit(edit self) { @first_digit = none }
+
+// Overwrites the bytes at the cursor, and moves past them.
+pub fn App.type_bytes(edit self, bytes: [u8]) {
+  @document.write(@cursor, bytes) catch refusal { return @refuse(refusal.message) }
+  @move_by(bytes.size)
+}
+
+pub fn App.paste_hex(edit self, text: Str) {
+  bytes = codec.from_hex(text.words().list().join(""))
+    else return @refuse("Only pairs of hex digits can be pasted here.")
+
+  @type_bytes(bytes)
+}
+
+pub fn App.undo(edit self) {
+  offset = @document.undo() else return @refuse("There's nothing to undo.")
+  @move_to(offset)
+}
+
+pub fn App.redo(edit self) {
+  offset = @document.redo() else return @refuse("There's nothing to redo.")
+  @move_to(offset)
+}
+
+pub fn App.refuse(edit self, why: Str) { @notice = :error(why) }

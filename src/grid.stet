@@ -33,12 +33,18 @@ pub fn Grid.draw(self, edit frame: Frame, app: App, top_row: Size) {
   first = top_row * @row_bytes
   for offset in first..min(first + @rows * @row_bytes, app.size()) {
     (row, index) = (offset / @row_bytes - top_row, offset % @row_bytes)
-    byte = app.bytes[offset]
+    byte = app.document.current.bytes[offset]
+    hex = if offset == app.cursor and app.first_digit is some(digit) {
+      "{digit.hex(1)}_"
+    } else {
+      byte.hex(2)
+    }
+
     if index == 0 {
       frame.put(0, row, offset.hex(@offset_digits), Style { dim: true })
     }
 
-    frame.put(@hex_column(index), row, byte.hex(2), cell_style(app, offset, :hex))
+    frame.put(@hex_column(index), row, hex, cell_style(app, offset, :hex))
     frame.put(@text_column(index), row, glyph(byte), cell_style(app, offset, :text))
   }
 }
@@ -49,5 +55,11 @@ fn glyph(byte: u8) -> Text {
 
 fn cell_style(app: App, offset: Size, column: Pane) -> Style {
   is_cursor = offset == app.cursor
-  Style { reverse: is_cursor and app.pane == column, underline: is_cursor }
+  is_changed = app.document.is_changed(offset)
+  Style {
+    color: if is_changed { :yellow } else { :usual },
+    bold: is_changed,
+    reverse: is_cursor and app.pane == column,
+    underline: is_cursor,
+  }
 }

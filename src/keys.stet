@@ -6,8 +6,19 @@ import ./grid { Grid }
 
 // Returns false if the event means nothing to the editor.
 pub fn handle(edit app: App, event: Event, grid: Grid) -> Bool {
+  if event is not :key(..) | :paste(_) { return false }
+
+  app.notice = none
+  if app.pane is :hex and event is :key(:char(char), :plain) and char.to_digit(16) is some(digit) {
+    app.type_digit(digit)
+    return true
+  }
+
+  app.drop_digit()
   match event {
     :key(:tab, :plain) => app.next_pane()
+    :key(:char('z'), :ctrl) => app.undo()
+    :key(:char('y'), :ctrl) => app.redo()
     :key(:char('q'), :ctrl) => ui.quit()
     else => return handle_in_grid(edit app, event, grid)
   }
@@ -26,6 +37,9 @@ fn handle_in_grid(edit app: App, event: Event, grid: Grid) -> Bool {
     :key(:page_down, :plain) => app.move_by(page_bytes)
     :key(:home, :plain) => app.move_to(0)
     :key(:end, :plain) => app.move_to(app.size() - 1)
+    :key(:char(char), :plain) if app.pane is :text => app.type_bytes("{char}")
+    :key(:char(_), :plain) => app.refuse("Type a hex digit, or press Tab for the text column.")
+    :paste(text) => if app.pane is :text { app.type_bytes(text) } else { app.paste_hex(text) }
     else => return false
   }
 

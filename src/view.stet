@@ -7,7 +7,7 @@ import ./keys
 
 // The room around the grid that its border, its padding and the lines below it take.
 const margin_columns = 4
-const margin_rows = 3
+const margin_rows = 4
 
 // What the view keeps from one key to the next.
 pub data Screen { app: App, top_row: Size = 0 }
@@ -23,6 +23,20 @@ pub fn show(edit screen: Screen) {
       ui.canvas((edit frame) => grid.draw(edit frame, app, screen.top_row))
     })
 
-    ui.label("Tab pane  ^Q quit", style: Style { dim: true })
+    status_line(app)
+    ui.label("Tab pane  ^Z undo  ^Y redo  ^Q quit", style: Style { dim: true })
   })
+}
+
+fn status_line(app: App) {
+  match app.notice {
+    some(:info(text)) => ui.label(text, style: Style { color: :green })
+    some(:error(text)) => ui.label(text, style: Style { color: :red, bold: true })
+    none => ui.label(summary(app))
+  }
+}
+
+fn summary(app: App) -> Text {
+  size = app.size().with_noun("byte", "bytes")
+  "At 0x{app.cursor.hex(4)} ({app.cursor}) of {size}, {app.document.current.changes.size} changed"
 }

@@ -8,6 +8,10 @@ const left = "\x1b[D"
 const home = "\x1b[H"
 const end = "\x1b[F"
 const page_down = "\x1b[6~"
+const undo = "\x1a"
+const redo = "\x19"
+
+fn paste(text: Str) -> Text { "\x1b[200~{text}\x1b[201~" }
 
 type Editor { screen: Screen, session: ui.Session }
 
@@ -28,6 +32,11 @@ fn Editor.press(edit self, keys: Str) -> Text {
 fn Editor.cursor_after(edit self, keys: Str) -> Size {
   _ = @press(keys)
   @screen.app.cursor
+}
+
+fn Editor.bytes_after(edit self, keys: Str) -> List<u8> {
+  _ = @press(keys)
+  @screen.app.document.current.bytes
 }
 
 fn Editor.highlighted(edit self) -> Text { ui.highlighted_text(@frame()).trim() }
@@ -74,4 +83,40 @@ test "a narrow terminal has fewer bytes in a row" {
 test "an empty file says so" {
   var editor = Editor("")
   expect editor.press("{down}{end}{left}").contains("The file is empty.")
+}
+
+test "typing in either column updates the other" {
+  var editor = Editor("abcd")
+  expect editor.press("4A").contains("Jbcd")
+  expect editor.press("\tq").contains("4a 71 63 64")
+  expect editor.press("").contains("At 0x0002 (2) of 4 bytes, 2 changed")
+}
+
+test "one hex digit changes nothing until the second is typed" {
+  var editor = Editor("abcd")
+  expect editor.bytes_after("4") == "abcd" and editor.highlighted() == "4_"
+  expect editor.bytes_after("{right}30") == "a0cd"
+  expect editor.press("g").contains("Type a hex digit")
+}
+
+test "typing at the last byte doesn't grow the file" {
+  var editor = Editor("ab")
+  expect editor.bytes_after("\txyz") == "xz"
+  expect editor.press("é").contains("past the end") and editor.bytes_after("") == "xz"
+}
+
+test "a paste is one edit" {
+  var editor = Editor("abcd")
+  expect editor.bytes_after(paste("30 31\n")) == "01cd"
+  expect editor.press(paste("3")).contains("pairs of hex digits")
+  expect editor.bytes_after("\t" + paste("xyz")) == "01cd"
+  expect editor.bytes_after(paste("xy")) == "01xy"
+  expect editor.bytes_after(undo) == "01cd"
+}
+
+test "undo and redo go to the edit" {
+  var editor = Editor("abcd")
+  expect editor.cursor_after("{right}30{end}{undo}") == 1
+  expect editor.press(undo).contains("nothing to undo")
+  expect editor.bytes_after(redo) == "a0cd"
 }
