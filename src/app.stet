@@ -1,6 +1,7 @@
 // The editor's state, and what the user can do to it. This module knows nothing about the screen.
 import codec
 import ./document { Document }
+import ./storage { Storage }
 
 // The part of the screen that takes the keys.
 pub type Pane = hex | text
@@ -8,20 +9,27 @@ pub type Pane = hex | text
 // What the last key led to, if that needs saying.
 pub type Notice = info(Text) | error(Text)
 
+// Something that the user has to confirm.
+pub table Question | text: Str {
+  quit_unsaved     | "Quit without saving?"
+}
+
 pub type App {
   pub readonly file_name: Text,
   pub readonly document: Document,
+  pub readonly storage: Storage,
   pub readonly cursor: Size = 0,
   pub readonly pane: Pane = :hex,
   // The first hex digit of a byte. Nothing is written until the second one is typed.
   pub readonly first_digit: HexDigit? = none,
   pub notice: Notice? = none,
+  pub question: Question? = none,
 }
 
 pub type HexDigit = Int where 0 <= it < 16
 
-pub fn App.new(file_name: Str, take bytes: List<u8>) -> App {
-  App { file_name, document: Document(bytes) }
+pub fn App.new(file_name: Str, take file: Path, take list: Path, take opened: Document) -> App {
+  App { file_name, storage: Storage(file, list, opened.current), document: opened }
 }
 
 pub fn App.size(self) -> Size { @document.opened.size }
@@ -74,5 +82,18 @@ pub fn App.redo(edit self) {
   offset = @document.redo() else return @refuse("There's nothing to redo.")
   @move_to(offset)
 }
+
+pub fn App.needs_save(self) -> Bool { @storage.needs_save(@document.current) }
+
+pub fn App.save(edit self) {
+  // This leaves an earlier session's list alone.
+  if not @needs_save() { return @inform("There's nothing to save.") }
+
+  @storage.save(@document.current) catch error { return @refuse(error.message()) }
+  offsets = @document.current.changes.size.with_noun("changed offset", "changed offsets")
+  @inform("Saved, with {offsets} in {@storage.list.display()}")
+}
+
+fn App.inform(edit self, text: Str) { @notice = :info(text) }
 
 pub fn App.refuse(edit self, why: Str) { @notice = :error(why) }

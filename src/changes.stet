@@ -15,6 +15,16 @@ pub fn between(before: [u8], after: [u8]) -> List<Change> {
   changes
 }
 
+// Returns the text of the list that's saved with the file.
+pub fn listing(changes: [Change]) -> Text {
+  var text = "# offset old new\n"
+  for change in changes {
+    text.add("0x{change.offset.hex(8)} {change.before.hex(2)} {change.after.hex(2)}\n")
+  }
+
+  text
+}
+
 expect between("abc", "abc").is_empty()
 
 expect between("abc", "xbz")

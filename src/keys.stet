@@ -1,7 +1,7 @@
 // What each key does.
 import extra/term_ui as ui
 import extra/tui { Event }
-import ./app { App }
+import ./app { App, Question }
 import ./grid { Grid }
 
 // Returns false if the event means nothing to the editor.
@@ -9,6 +9,11 @@ pub fn handle(edit app: App, event: Event, grid: Grid) -> Bool {
   if event is not :key(..) | :paste(_) { return false }
 
   app.notice = none
+  if app.question.take() is some(question) {
+    if event is :key(:char('y' | 'Y'), :plain) { confirm(question) }
+    return true
+  }
+
   if app.pane is :hex and event is :key(:char(char), :plain) and char.to_digit(16) is some(digit) {
     app.type_digit(digit)
     return true
@@ -19,11 +24,22 @@ pub fn handle(edit app: App, event: Event, grid: Grid) -> Bool {
     :key(:tab, :plain) => app.next_pane()
     :key(:char('z'), :ctrl) => app.undo()
     :key(:char('y'), :ctrl) => app.redo()
-    :key(:char('q'), :ctrl) => ui.quit()
+    :key(:char('s'), :ctrl) => app.save()
+    :key(:char('q' | 'c'), :ctrl) => ask_to_quit(edit app)
     else => return handle_in_grid(edit app, event, grid)
   }
 
   true
+}
+
+fn ask_to_quit(edit app: App) {
+  if app.needs_save() { app.question = :quit_unsaved } else { ui.quit() }
+}
+
+fn confirm(question: Question) {
+  match question {
+    :quit_unsaved => ui.quit()
+  }
 }
 
 fn handle_in_grid(edit app: App, event: Event, grid: Grid) -> Bool {

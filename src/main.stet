@@ -2,20 +2,39 @@
 //
 // A hex editor that lays a description of the file's records over its bytes.
 import cli
+import error
 import io
 import screen_io { ScreenIo }
 import terminal
 import extra/term_ui as ui
 import ./app { App }
+import ./document { Document }
 import ./view { Screen }
 
 // Edits FILE as hex or as text.
-data Options { file: cli.File }
+data Options {
+  file: cli.File,
+  changes: cli.File?,  // where to list the changed offsets, in place of ./NAME.changes
+}
 
 Options is cli.Cli { file as "FILE" }
 
 // How long the program has to finish after a signal such as SIGTERM.
 const time_to_stop = 5s
+
+fn open(options: Options) -> App {
+  file = options.file.path()
+  if io.stat(file) is some(found) and found.kind is not :file { fail io.error(file, :not_file) }
+
+  bytes = io.read(file)
+  name = (file.name() else panic("a file that was read has a name")).bytes.utf8_lossy()
+  list: Path = if options.changes is some(chosen) { chosen.path() } else { "./{name}.changes" }
+  if io.is_same_file(list, file) {
+    fail error.other("the list of changes would overwrite an input")
+  }
+
+  App(name, file, list, Document(bytes))
+}
 
 // Takes over the terminal, runs the view until it ends, and then puts the terminal back.
 fn run_on_terminal(edit screen: Screen) -> ui.Ending {
@@ -34,14 +53,19 @@ fn run_on_terminal(edit screen: Screen) -> ui.Ending {
 
 fn main() -> u8 {
   options = cli.read<Options>("patchgrid") catch e { return cli.report(e) }
-  bytes = io.read(options.file.path()) catch e { return io.report(1, "patchgrid: {e}") }
-  var screen = Screen { app: App.new(options.file.text(), bytes) }
+  opened = open(options) catch e { return io.report(1, "patchgrid: {e}") }
+  var screen = Screen { app: opened }
   ending = run_on_terminal(edit screen) catch e {
     return io.report(1, "patchgrid: can't use the terminal: {e}")
   }
 
+  if screen.app.storage.unwritten_list() is some(list) {
+    Console.print(list.trim_end())
+    return io.report(1, "patchgrid: the list of changes couldn't be saved, so it's printed above")
+  }
+
   match ending {
     :quit => 0
-    :interrupted => 130  // as a shell reports Ctrl-C
+    :interrupted => 130
   }
 }

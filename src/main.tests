@@ -25,10 +25,10 @@ test "Ctrl-Q quits, and the terminal is put back" {
   expect Stdout.out.contains("a.bin")
 }
 
-test "Ctrl-C isn't a success" {
+test "the end of the input isn't a success, and saves nothing"
+    with Stdin = FakeStdin { input: copy "78".bytes } {
   run_as_written()
-  Stdin.after(1s, "\x03")
-  expect main() == 130
+  expect main() == 130 and Fs.files["etc/a.bin"] == "abc"
 }
 
 test "the terminal is put back after SIGTERM" {
@@ -46,4 +46,31 @@ test "it says so if there's no terminal" {
 test "it says so if the file is missing" {
   Env.arguments[0] = "b.bin"
   expect main() == 1 and Log.lines == [`patchgrid: "b.bin": no such file or folder`]
+}
+
+test "saving writes the file and its list" {
+  run_as_written()
+  Stdin.after(1s, "78\x13\x11")
+  expect main() == 0 and Fs.files["etc/a.bin"] == "xbc"
+  expect Fs.files["a.bin.changes"] == "# offset old new\n0x00000000 61 78\n"
+}
+
+test "saving with no edits writes nothing" {
+  run_as_written()
+  Stdin.after(1s, "\x13\x11")
+  expect main() == 0 and not Fs.files.has("a.bin.changes")
+}
+
+test "a list that can't be saved is printed at the end" {
+  run_as_written()
+  Env.arguments.push("--changes=missing/list")
+  Stdin.after(1s, "78\x13")
+  Stdin.after(2s, "\x11y")
+  expect main() == 1 and Fs.files["etc/a.bin"] == "xbc"
+  expect Stdout.out.contains("its list isn't") and Stdout.out.ends_with("0x00000000 61 78\n")
+}
+
+test "the list can't overwrite an input" {
+  Env.arguments.push("--changes=etc/a.bin")
+  expect main() == 1 and Log.lines == ["patchgrid: the list of changes would overwrite an input"]
 }

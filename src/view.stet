@@ -19,16 +19,21 @@ pub fn show(edit screen: Screen) {
     ui.intercept_keys(event => keys.handle(edit app, event, grid))
     screen.top_row = grid.scrolled(screen.top_row, app.cursor)
 
-    ui.panel(app.file_name, padding: (1, 0), () => {
+    title = if app.needs_save() { "{app.file_name} (unsaved)" } else { app.file_name }
+    ui.panel(title, padding: (1, 0), () => {
       ui.canvas((edit frame) => grid.draw(edit frame, app, screen.top_row))
     })
 
     status_line(app)
-    ui.label("Tab pane  ^Z undo  ^Y redo  ^Q quit", style: Style { dim: true })
+    ui.label("Tab pane  ^Z undo  ^Y redo  ^S save  ^Q quit", style: Style { dim: true })
   })
 }
 
 fn status_line(app: App) {
+  if app.question is some(question) {
+    return ui.label("{question.text} (y/n)", style: Style { color: :yellow, bold: true })
+  }
+
   match app.notice {
     some(:info(text)) => ui.label(text, style: Style { color: :green })
     some(:error(text)) => ui.label(text, style: Style { color: :red, bold: true })

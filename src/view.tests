@@ -1,5 +1,6 @@
 // These tests type into the view, with no terminal.
 import extra/tui
+import ./document { Document }
 
 const up = "\x1b[A"
 const down = "\x1b[B"
@@ -9,6 +10,7 @@ const home = "\x1b[H"
 const end = "\x1b[F"
 const page_down = "\x1b[6~"
 const undo = "\x1a"
+const quit = "\x11"
 const redo = "\x19"
 
 fn paste(text: Str) -> Text { "\x1b[200~{text}\x1b[201~" }
@@ -16,7 +18,8 @@ fn paste(text: Str) -> Text { "\x1b[200~{text}\x1b[201~" }
 type Editor { screen: Screen, session: ui.Session }
 
 fn Editor.new(bytes: [u8]) -> Editor {
-  Editor { screen: Screen { app: App.new("a.bin", bytes) }, session: ui.Session.new((120, 24)) }
+  app = App("a.bin", "a.bin", "a.changes", Document(bytes))
+  Editor { screen: Screen { app }, session: ui.Session.new((120, 24)) }
 }
 
 fn Editor.frame(edit self) -> tui.Frame {
@@ -119,4 +122,12 @@ test "undo and redo go to the edit" {
   expect editor.cursor_after("{right}30{end}{undo}") == 1
   expect editor.press(undo).contains("nothing to undo")
   expect editor.bytes_after(redo) == "a0cd"
+}
+
+test "quitting with unsaved edits asks first" {
+  var editor = Editor("abcd")
+  key = each(quit, "\x03")
+  expect editor.press("\tx{key}").contains("Quit without saving? (y/n)")
+  expect editor.bytes_after("n") == "xbcd" and not editor.session.has_quit()
+  expect editor.bytes_after("{key}y") == "xbcd" and editor.session.has_quit()
 }

@@ -26,14 +26,21 @@ fn main() {
     input_permit: exec.any_input(),
   }
 
-  io.save("a.bin", "abc")
-  :started(child) = exec.start("{program} a.bin", options) else panic("it didn't start")
+  io.make_folders("etc")
+  io.save("etc/a.bin", "abc")
+  :started(child) = exec.start("{program} etc/a.bin", options) else panic("it didn't start")
   terminal = Exec.stream(child, :input) else panic("it has no terminal")
   var screen = tui.Pane.new(80, 24, 0)
   wait_for(terminal, edit screen, "61 62 63")
+  terminal.add("78\x13".bytes)
+  wait_for(terminal, edit screen, "Saved, with 1 changed offset")
   terminal.add("\x11".bytes)
 
   // Read to the end, since it can't end while the terminal's buffer is full.
   while tasks.limit_waits(10s, () => terminal.next()) is not none {}
   if not exec.wait_for_end(child) is :exited(0) { panic("it didn't end cleanly") }
+  if io.read("etc/a.bin") != "xbc" { panic("the file is wrong") }
+  if io.read("a.bin.changes") != "# offset old new\n0x00000000 61 78\n" {
+    panic("the list is wrong")
+  }
 }

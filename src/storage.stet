@@ -1,0 +1,64 @@
+// Saves the file, and the list of its changed offsets.
+import file_changes
+import io
+import ./changes
+import ./document { Version }
+
+// How far the last save got.
+type Progress = finished | file_failed | list_failed
+
+pub type Storage {
+  file: Path,
+  pub readonly list: Path,
+  // What the file was last known to hold.
+  saved: Frozen<Version>,
+  // What the last save tried to write. A save that fails may still have replaced the file.
+  attempted: Frozen<Version>,
+  progress: Progress = :finished,
+}
+
+pub type SaveError = changed_by_another | file_failed(io.Error) | list_failed(io.Error)
+
+pub fn SaveError.message(self) -> Text {
+  match self {
+    :changed_by_another => "Not saved: another program has changed or removed the file."
+    :file_failed(error) => "The save failed: {error}"
+    :list_failed(error) => "The file is saved, but its list isn't: {error}"
+  }
+}
+
+pub fn Storage.new(take file: Path, take list: Path, opened: Frozen<Version>) -> Storage {
+  Storage { file, list, saved: opened, attempted: opened }
+}
+
+pub fn Storage.needs_save(self, version: Frozen<Version>) -> Bool {
+  @progress is not :finished or version.changes != @saved.changes
+}
+
+// The file is written first, so that the list never names a change that wasn't made.
+pub fn Storage.save(edit self, version: Frozen<Version>) {
+  @progress = :file_failed
+  @replace_file(version) catch error {
+    if error.reason is :changed { fail SaveError.changed_by_another }
+    fail SaveError.file_failed(error)
+  }
+
+  @progress = :list_failed
+  io.save(@list, changes.listing(version.changes)) catch error { fail SaveError.list_failed(error) }
+  @progress = :finished
+}
+
+fn Storage.replace_file(edit self, version: Frozen<Version>) {
+  found = file_changes.snapshot(@file)
+  if found.bytes == @attempted.bytes { @saved = @attempted }
+  if found.bytes != @saved.bytes { fail io.error(@file, :changed) }
+
+  @attempted = version
+  found.replace_if_unchanged(@file, version.bytes)
+  @saved = version
+}
+
+// Returns the list of changes if the file was saved without it.
+pub fn Storage.unwritten_list(self) -> Text? {
+  if @progress is :list_failed { changes.listing(@saved.changes) } else { none }
+}

@@ -1,0 +1,79 @@
+import system { FakeDisk }
+import tasks
+import ./document { Document }
+
+fn disk_with_file() -> FakeDisk {
+  var disk = FakeDisk.new()
+  disk.write_file("a.bin", "abc")
+  disk
+}
+
+with Fs, Disk, FileInfo, FileControl = disk_with_file()
+
+fn edited_to(text: Str) -> Frozen<Version> {
+  var edited = Document(copy "abc".bytes)
+  edited.write(0, text) catch _ { panic("the text doesn't fit") }
+  edited.current
+}
+
+fn opened() -> Storage { Storage("a.bin", "a.changes", edited_to("abc")) }
+
+test "the list has every change since the file was opened" {
+  var storage = opened()
+  storage.save(edited_to("xbc"))
+  storage.save(edited_to("xbz"))
+  expect io.read("a.bin") == "xbz" and not storage.needs_save(edited_to("xbz"))
+  expect io.read("a.changes") == "# offset old new\n0x00000000 61 78\n0x00000002 63 7a\n"
+
+  expect storage.needs_save(edited_to("abc"))
+  storage.save(edited_to("abc"))
+  expect io.read("a.bin") == "abc" and io.read("a.changes") == "# offset old new\n"
+}
+
+test "another program's change isn't overwritten" {
+  var storage = opened()
+  io.save("a.bin", "new")
+  expect storage.save(edited_to("xbc")) fails :changed_by_another
+  expect io.read("a.bin") == "new" and not io.exists("a.changes")
+
+  io.remove("a.bin")
+  expect storage.save(edited_to("xbc")) fails :changed_by_another
+}
+
+test "when two editors save at once, one wins and the other is told" {
+  simulate(only: [], () => {
+    winners = tasks.map(["xbc", "abz"], text => {
+      var storage = opened()
+      storage.save(edited_to(text)) catch :changed_by_another { return "" }
+      "{text}"
+    })
+
+    winner = winners.join("")
+    expect io.read("a.bin") == winner.bytes
+    expect io.read_text("a.changes") == changes.listing(edited_to(winner).changes)
+  })
+}
+
+test "a save that fails at any step can be tried again" {
+  var storage = opened()
+  Fs.failing_changes = [each(0..20)]
+  storage.save(edited_to("xbc")) catch _ { expect storage.needs_save(edited_to("xbc")) }
+
+  Fs.failing_changes = []
+  storage.save(edited_to("abz"))
+  expect io.read("a.bin") == "abz"
+  expect io.read("a.changes") == "# offset old new\n0x00000002 63 7a\n"
+}
+
+test "a power cut leaves the old file or the new, and no list of changes that weren't made" {
+  var storage = opened()
+  Disk.power_loss_after = each(0..20)
+  storage.save(edited_to("xbz")) catch _ {}
+  Disk.restart(each(0..10))
+
+  contents = io.read("a.bin")
+  expect contents == "xbz" or (contents == "abc" and not io.exists("a.changes"))
+  if not storage.needs_save(edited_to("xbz")) {
+    expect contents == "xbz" and io.exists("a.changes")
+  }
+}
