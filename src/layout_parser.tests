@@ -1,0 +1,46 @@
+// Semicolons stand for line breaks.
+fn parsed(lines: Str) -> Layout { parse(lines.replace(";", "\n")) }
+
+fn mistake_in(lines: Str) -> Text {
+  _ = parsed(lines) catch mistake { return "{mistake.line_number}: {mistake.message}" }
+  "no mistake"
+}
+
+test "a byte order applies to the fields after it, unless they have their own" {
+  fields = parsed("a u16; order big # from here on;; order i24; c u32 little; d text 0x10").fields
+  expect fields.map(field => field.content) == [
+    :value(:number(Format { width: 2 })),
+    :value(:number(Format { width: 3, is_signed: true, order: :big })),
+    :value(:number(Format { width: 4 })),
+    :value(:text(16)),
+  ]
+}
+
+test "a count is a number, or the nearest earlier field of that name" {
+  result = parsed(`n u8; r[2] {; a[n] u8; n u8; s {; b[n] u8; }; }; c[n] u8`)
+  expect result.top.members == [0, 1, 6]
+  expect result.fields.map(field => field.repeat)
+    == [:once, :times(2), :counted_by(0), :once, :once, :counted_by(3), :counted_by(0)]
+}
+
+test "a bad type is reported with its line" {
+  line = each("b", "b u7", "b u8 middle", "b text", "order middle")
+  expect mistake_in("a u8; {line}").starts_with("2: expected a name and a type")
+}
+
+test "only one unsigned number can be a count" {
+  counter = each("n i8", "n text 1", "n[1] u8")
+  expect mistake_in("{counter}; a[n] u8")
+    == "2: n can't be a count, since it isn't one unsigned number"
+}
+
+expect mistake_in("a u8; a u8") == "2: there's already a field named a"
+expect mistake_in("a[n] u8; n u8") == "1: there's no earlier field named n"
+expect mistake_in(`r {; n u8; }; a[n] u8`) == "4: there's no earlier field named n"
+expect mistake_in("a[-1] u8") == "1: a count is an unsigned number or a field's name"
+expect mistake_in("a[1 u8") == "1: expected NAME[COUNT], with no spaces"
+expect mistake_in("a bytes 0").starts_with("1: expected a length")
+expect mistake_in("1a u8").starts_with("1: a name has")
+expect mistake_in(`r {; a u8`) == "1: this record is never closed"
+expect mistake_in(`a u8; }`) == "2: there's no record to close"
+expect mistake_in(`r {;`.repeat(101)) == "101: records can only be nested 100 deep"
