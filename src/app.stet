@@ -1,7 +1,7 @@
 // The editor's state, and what the user can do to it. This module knows nothing about the screen.
-import codec
 import ./document { Document }
 import ./storage { Storage }
+import ./values
 
 // The part of the screen that takes the keys.
 pub type Pane = hex | text
@@ -67,8 +67,7 @@ pub fn App.type_bytes(edit self, bytes: [u8]) {
 }
 
 pub fn App.paste_hex(edit self, text: Str) {
-  bytes = codec.from_hex(text.words().list().join(""))
-    else return @refuse("Only pairs of hex digits can be pasted here.")
+  bytes = values.parse_hex(text) else return @refuse("Only pairs of hex digits can be pasted here.")
 
   @type_bytes(bytes)
 }

@@ -1,0 +1,102 @@
+// A field's value as text, in the form that's both shown and typed.
+import codec
+import ./layout { Kind }
+import ./number { Format }
+
+pub type BadValue =
+  | not_a_number
+  | out_of_range(Format)
+  | bad_escape
+  | too_long(Size)
+  | not_hex(Size)
+
+pub fn BadValue.message(self) -> Text {
+  match self {
+    :not_a_number => "Type a whole number, such as 12, -3 or 0x1f."
+    :out_of_range(format) =>
+      "Refused: {format.name()} holds {format.lowest()} to {format.highest()}."
+    :bad_escape => `A backslash has to begin \\ or a byte such as \x1f.`
+    :too_long(length) => "Refused: this field holds only {length.with_noun("byte", "bytes")}."
+    :not_hex(length) => "Type exactly {2 * length} hex digits."
+  }
+}
+
+pub fn show(kind: Kind, bytes: [u8]) -> Text {
+  match kind {
+    :number(format) => "{format.decode(bytes)}"
+    :text(_) => escape(without_padding(bytes))
+    :bytes(_) => bytes.map(byte => byte.hex(2)).join(" ")
+  }
+}
+
+// Returns the bytes that fill a field with the value that was typed.
+pub fn parse(kind: Kind, typed: Str) -> List<u8> {
+  // A value never spills into the next field.
+  claim if succeeds { result.size == kind.width() }
+
+  match kind {
+    :number(format) => parse_number(format, typed.trim())
+    :text(length) => {
+      var bytes = unescape(typed)
+      if bytes.size > length { fail BadValue.too_long(length) }
+      bytes.grow_to(length, 0)
+      bytes
+    }
+    :bytes(length) => {
+      bytes = parse_hex(typed) else fail BadValue.not_hex(length)
+      if bytes.size != length { fail BadValue.not_hex(length) }
+      bytes
+    }
+  }
+}
+
+// Reads pairs of hex digits, ignoring any whitespace.
+pub fn parse_hex(typed: Str) -> List<u8>? { codec.from_hex(typed.words().list().join("")) }
+
+fn parse_number(format: Format, typed: Str) -> List<u8> {
+  value = number.parse(typed) catch error {
+    match error {
+      :malformed => fail BadValue.not_a_number
+      :too_large => fail BadValue.out_of_range(format)
+    }
+  }
+
+  format.encode(value) else fail BadValue.out_of_range(format)
+}
+
+fn without_padding(bytes: [u8]) -> [u8] {
+  last = bytes.find_last_where(byte => byte != 0) else return []
+  bytes[..last + 1]
+}
+
+fn escape(bytes: [u8]) -> Text {
+  var text = ""
+  for byte in bytes {
+    match byte {
+      '\\' => text.add(`\\`)
+      ' '..='~' => text.push(byte)
+      else => text.add("\\x{byte.hex(2)}")
+    }
+  }
+
+  text
+}
+
+fn unescape(typed: Str) -> List<u8> {
+  var bytes = List<u8>(), rest = typed.bytes
+  while rest.first() is some(first) {
+    (byte, size) = match rest {
+      ['\\', '\\', ..] => (first, 2)
+      ['\\', 'x', high, low, ..] => (u8(16 * escaped_digit(high) + escaped_digit(low)), 4)
+      ['\\', ..] => fail BadValue.bad_escape
+      else => (first, 1)
+    }
+
+    bytes.push(byte)
+    rest = rest[size..]
+  }
+
+  bytes
+}
+
+fn escaped_digit(byte: u8) -> Int { byte.to_digit(16) else fail BadValue.bad_escape }
