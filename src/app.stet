@@ -1,10 +1,11 @@
 // The editor's state, and what the user can do to it. This module knows nothing about the screen.
 import ./document { Document }
+import ./placement { Row }
 import ./storage { Storage }
 import ./values
 
 // The part of the screen that takes the keys.
-pub type Pane = hex | text
+pub type Pane = hex | text | fields
 
 // What the last key led to, if that needs saying.
 pub type Notice = info(Text) | error(Text)
@@ -19,6 +20,8 @@ pub type App {
   pub readonly document: Document,
   pub readonly storage: Storage,
   pub readonly cursor: Size = 0,
+  // The layout's row that's under the cursor, unless the user has gone on to one past the end.
+  pub readonly selected: Size?,
   pub readonly pane: Pane = :hex,
   // The first hex digit of a byte. Nothing is written until the second one is typed.
   pub readonly first_digit: HexDigit? = none,
@@ -29,7 +32,12 @@ pub type App {
 pub type HexDigit = Int where 0 <= it < 16
 
 pub fn App.new(file_name: Str, take file: Path, take list: Path, take opened: Document) -> App {
-  App { file_name, storage: Storage(file, list, opened.current), document: opened }
+  App {
+    file_name,
+    storage: Storage(file, list, opened.current),
+    selected: opened.current.placement.row_at(0),
+    document: opened,
+  }
 }
 
 pub fn App.size(self) -> Size { @document.opened.size }
@@ -37,6 +45,7 @@ pub fn App.size(self) -> Size { @document.opened.size }
 // Moves the cursor to this offset. It stays where it is if the file has no such byte.
 pub fn App.move_to(edit self, offset: Int) {
   if 0 <= offset < @size() { @cursor = offset }
+  @selected = @document.current.placement.row_at(@cursor)
 }
 
 // Moves the cursor by so many bytes, stopping at either end of the file.
@@ -47,8 +56,24 @@ pub fn App.move_by(edit self, distance: Int) {
 pub fn App.next_pane(edit self) {
   @pane = match @pane {
     :hex => :text
-    :text => :hex
+    :text => :fields
+    :fields => :hex
   }
+
+  @move_to(@cursor)
+}
+
+pub fn App.row_count(self) -> Size { @document.current.placement.row_count() }
+
+pub fn App.selected_row(self) -> Row? { @document.row(try @selected) }
+
+// Moves by so many of the layout's rows, stopping at the first or the last.
+pub fn App.select_by(edit self, distance: Int) {
+  if @row_count() == 0 { return }
+
+  index = ((@selected else @row_count()) + distance).clamp(0, @row_count() - 1)
+  @move_to(@document.row(index).span.start)
+  @selected = index
 }
 
 pub fn App.type_digit(edit self, digit: HexDigit) {
@@ -80,6 +105,12 @@ pub fn App.undo(edit self) {
 pub fn App.redo(edit self) {
   offset = @document.redo() else return @refuse("There's nothing to redo.")
   @move_to(offset)
+}
+
+// Says what's flagged in the file, if anything is.
+pub fn App.warning(self) -> Text? {
+  first = try @document.current.placement.overruns.first()
+  "The layout runs past the end at {first}."
 }
 
 pub fn App.needs_save(self) -> Bool { @storage.needs_save(@document.current) }

@@ -1,6 +1,7 @@
 // The grid of bytes: a column of offsets, one of hex and one of text.
-import extra/tui { Frame, Style }
+import extra/tui { Color, Frame, Style }
 import ./app { App, Pane }
+import ./placement { Span }
 
 // How the grid is arranged in the room that it has.
 pub data Grid { offset_digits: Size, row_bytes: RowBytes, rows: Size }
@@ -30,6 +31,7 @@ pub fn Grid.scrolled(self, top_row: Size, cursor: Size) -> Size {
 pub fn Grid.draw(self, edit frame: Frame, app: App, top_row: Size) {
   if app.size() == 0 { frame.put(0, 0, "The file is empty.", Style { dim: true }) }
 
+  field = app.selected_row()?.span
   first = top_row * @row_bytes
   for offset in first..min(first + @rows * @row_bytes, app.size()) {
     (row, index) = (offset / @row_bytes - top_row, offset % @row_bytes)
@@ -44,8 +46,8 @@ pub fn Grid.draw(self, edit frame: Frame, app: App, top_row: Size) {
       frame.put(0, row, offset.hex(@offset_digits), Style { dim: true })
     }
 
-    frame.put(@hex_column(index), row, hex, cell_style(app, offset, :hex))
-    frame.put(@text_column(index), row, glyph(byte), cell_style(app, offset, :text))
+    frame.put(@hex_column(index), row, hex, cell_style(app, field, offset, :hex))
+    frame.put(@text_column(index), row, glyph(byte), cell_style(app, field, offset, :text))
   }
 }
 
@@ -53,13 +55,23 @@ fn glyph(byte: u8) -> Text {
   if byte is ' '..='~' { "{Char(byte)}" } else { "." }
 }
 
-fn cell_style(app: App, offset: Size, column: Pane) -> Style {
+// `field` is where the selected field is.
+fn cell_style(app: App, field: Span?, offset: Size, column: Pane) -> Style {
   is_cursor = offset == app.cursor
   is_changed = app.document.is_changed(offset)
+  is_in_field = field is some(span) and span.has(offset)
+  is_cut_short = app.document.current.placement.is_cut_short(offset)
   Style {
-    color: if is_changed { :yellow } else { :usual },
+    color: cell_color(is_changed, is_cut_short, is_in_field),
     bold: is_changed,
     reverse: is_cursor and app.pane == column,
-    underline: is_cursor,
+    underline: is_cursor or is_in_field,
   }
+}
+
+table cell_color(is_changed: Bool, is_cut_short: Bool, is_in_field: Bool) -> Color {
+  true | _    | _    => :yellow
+  _    | true | _    => :red
+  _    | _    | true => :cyan
+  _    | _    | _    => :usual
 }

@@ -26,6 +26,7 @@ pub fn handle(edit app: App, event: Event, grid: Grid) -> Bool {
     :key(:char('y'), :ctrl) => app.redo()
     :key(:char('s'), :ctrl) => app.save()
     :key(:char('q' | 'c'), :ctrl) => ask_to_quit(edit app)
+    _ if app.pane is :fields => return handle_in_fields(edit app, event, grid.rows / 2)
     else => return handle_in_grid(edit app, event, grid)
   }
 
@@ -56,6 +57,20 @@ fn handle_in_grid(edit app: App, event: Event, grid: Grid) -> Bool {
     :key(:char(char), :plain) if app.pane is :text => app.type_bytes("{char}")
     :key(:char(_), :plain) => app.refuse("Type a hex digit, or press Tab for the text column.")
     :paste(text) => if app.pane is :text { app.type_bytes(text) } else { app.paste_hex(text) }
+    else => return false
+  }
+
+  true
+}
+
+fn handle_in_fields(edit app: App, event: Event, page_rows: Size) -> Bool {
+  match event {
+    :key(:up | :left, :plain) => app.select_by(-1)
+    :key(:down | :right, :plain) => app.select_by(1)
+    :key(:page_up, :plain) => app.select_by(-page_rows)
+    :key(:page_down, :plain) => app.select_by(page_rows)
+    :key(:home, :plain) => app.select_by(-app.row_count())
+    :key(:end, :plain) => app.select_by(app.row_count())
     else => return false
   }
 

@@ -1,26 +1,38 @@
-// patchgrid FILE
+// patchgrid FILE LAYOUT
 //
 // A hex editor that lays a description of the file's records over its bytes.
 import cli
 import error
 import io
 import screen_io { ScreenIo }
+import system
 import terminal
 import extra/term_ui as ui
 import ./app { App }
 import ./document { Document }
+import ./layout { Layout }
+import ./layout_parser
 import ./view { Screen }
 
-// Edits FILE as hex or as text.
+// Edits FILE as hex, as text or as the fields that LAYOUT describes.
 data Options {
   file: cli.File,
+  layout: cli.File,
   changes: cli.File?,  // where to list the changed offsets, in place of ./NAME.changes
 }
 
-Options is cli.Cli { file as "FILE" }
+Options is cli.Cli { file as "FILE", layout as "LAYOUT" }
 
 // How long the program has to finish after a signal such as SIGTERM.
 const time_to_stop = 5s
+
+fn read_layout(path: Path) -> Layout {
+  // Some editors begin a file with a byte-order mark.
+  text = io.read_text(path)
+  layout_parser.parse(text.trim_prefix("\u{feff}")) catch mistake {
+    fail error.other("{path}: line {mistake.line_number}: {system.unquoted_line(mistake.message)}")
+  }
+}
 
 fn open(options: Options) -> App {
   file = options.file.path()
@@ -29,11 +41,11 @@ fn open(options: Options) -> App {
   bytes = io.read(file)
   name = (file.name() else panic("a file that was read has a name")).bytes.utf8_lossy()
   list: Path = if options.changes is some(chosen) { chosen.path() } else { "./{name}.changes" }
-  if io.is_same_file(list, file) {
+  if io.is_same_file(list, file) or io.is_same_file(list, options.layout.path()) {
     fail error.other("the list of changes would overwrite an input")
   }
 
-  App(name, file, list, Document(bytes))
+  App(name, file, list, Document(bytes, read_layout(options.layout.path())))
 }
 
 // Takes over the terminal, runs the view until it ends, and then puts the terminal back.

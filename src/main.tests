@@ -6,10 +6,11 @@ import unix { FakeTerminal }
 fn disk_with_file() -> FakeDisk {
   var disk = FakeDisk.new()
   disk.write_file("etc/a.bin", "abc")
+  disk.write_file("a.layout", "first u8")
   disk
 }
 
-with Env = FakeEnv { vars: Map(), arguments: ["etc/a.bin"] },
+with Env = FakeEnv { vars: Map(), arguments: ["etc/a.bin", "a.layout"] },
   Fs, Disk, FileInfo, FileControl = disk_with_file(),
   Log = FakeLog.new(),
   Signals = FakeSignals.new(),
@@ -71,6 +72,12 @@ test "a list that can't be saved is printed at the end" {
 }
 
 test "the list can't overwrite an input" {
-  Env.arguments.push("--changes=etc/a.bin")
+  Env.arguments.push(each("--changes=etc/a.bin", "--changes=./a.layout"))
   expect main() == 1 and Log.lines == ["patchgrid: the list of changes would overwrite an input"]
+}
+
+test "a mistake in the layout is reported with its line" {
+  Fs.write_file("a.layout", "\u{feff}a u8\r\na u8\r\n")
+  expect main() == 1
+  expect Log.lines == [`patchgrid: "a.layout": line 2: there's already a field named a`]
 }

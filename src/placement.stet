@@ -34,6 +34,11 @@ pub fn place(layout: Layout, bytes: [u8]) -> Placement {
 
 pub fn Placement.row_count(self) -> Size { @value_count + @overruns.size }
 
+// Whether this byte of the file is in a value that runs past the end.
+pub fn Placement.is_cut_short(self, offset: Size) -> Bool {
+  offset >= @end and not @overruns.is_empty()
+}
+
 // Returns the row that this byte of the file belongs to, or none if the layout ends before it.
 pub fn Placement.row_at(self, offset: Size) -> Size? {
   if offset >= @end {

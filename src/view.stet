@@ -4,10 +4,13 @@ import extra/tui { Style }
 import ./app { App }
 import ./grid { Grid }
 import ./keys
+import ./side_panel
 
 // The room around the grid that its border, its padding and the lines below it take.
 const margin_columns = 4
 const margin_rows = 4
+
+const min_panel_columns = 34
 
 // What the view keeps from one key to the next.
 pub data Screen { app: App, top_row: Size = 0 }
@@ -15,13 +18,21 @@ pub data Screen { app: App, top_row: Size = 0 }
 pub fn show(edit screen: Screen) {
   ui.with_size((columns, rows) => {
     edit app = screen.app
-    grid = Grid.fitting(columns - margin_columns, max(rows - margin_rows, 1), app.size())
+    grid = Grid.fitting(
+      columns - margin_columns - min_panel_columns,
+      max(rows - margin_rows, 1),
+      app.size(),
+    )
     ui.intercept_keys(event => keys.handle(edit app, event, grid))
     screen.top_row = grid.scrolled(screen.top_row, app.cursor)
 
     title = if app.needs_save() { "{app.file_name} (unsaved)" } else { app.file_name }
-    ui.panel(title, padding: (1, 0), () => {
-      ui.canvas((edit frame) => grid.draw(edit frame, app, screen.top_row))
+    ui.row(() => {
+      ui.panel(title, width: :fixed(grid.width() + margin_columns), padding: (1, 0), () => {
+        ui.canvas((edit frame) => grid.draw(edit frame, app, screen.top_row))
+      })
+
+      side_panel.show(app)
     })
 
     status_line(app)
@@ -37,7 +48,10 @@ fn status_line(app: App) {
   match app.notice {
     some(:info(text)) => ui.label(text, style: Style { color: :green })
     some(:error(text)) => ui.label(text, style: Style { color: :red, bold: true })
-    none => ui.label(summary(app))
+    none => ui.row(gap: 2, () => {
+      if app.warning() is some(text) { ui.label(text, style: Style { color: :red, bold: true }) }
+      ui.label(summary(app), width: :fill)
+    })
   }
 }
 

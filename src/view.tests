@@ -1,6 +1,7 @@
 // These tests type into the view, with no terminal.
 import extra/tui
 import ./document { Document }
+import ./helpers { layout_of }
 
 const up = "\x1b[A"
 const down = "\x1b[B"
@@ -17,8 +18,8 @@ fn paste(text: Str) -> Text { "\x1b[200~{text}\x1b[201~" }
 
 type Editor { screen: Screen, session: ui.Session }
 
-fn Editor.new(bytes: [u8]) -> Editor {
-  app = App("a.bin", "a.bin", "a.changes", Document(bytes))
+fn Editor.new(bytes: [u8], layout: Str = "") -> Editor {
+  app = App("a.bin", "a.bin", "a.changes", Document(bytes, layout_of(layout)))
   Editor { screen: Screen { app }, session: ui.Session.new((120, 24)) }
 }
 
@@ -40,6 +41,14 @@ fn Editor.cursor_after(edit self, keys: Str) -> Size {
 fn Editor.bytes_after(edit self, keys: Str) -> List<u8> {
   _ = @press(keys)
   @screen.app.document.current.bytes
+}
+
+// Types the keys, and returns the side panel's lines with single spaces between their words.
+fn Editor.panel_after(edit self, keys: Str) -> List<Text> {
+  @press(keys).lines().filter_map(line => {
+    (_, panel) = line.cut_text("││")
+    (try panel).trim_suffix("│").words().list().join(" ")
+  })
 }
 
 fn Editor.highlighted(edit self) -> Text { ui.highlighted_text(@frame()).trim() }
@@ -130,4 +139,31 @@ test "quitting with unsaved edits asks first" {
   expect editor.press("\tx{key}").contains("Quit without saving? (y/n)")
   expect editor.bytes_after("n") == "xbcd" and not editor.session.has_quit()
   expect editor.bytes_after("{key}y") == "xbcd" and editor.session.has_quit()
+}
+
+test "the panel decodes the field under the cursor, and follows edits in the grid" {
+  var editor = Editor("hi\x01\x02?", "name text 2; port u16 big")
+  expect editor.panel_after("")[..3] == ["name", `"hi"`, "text 2 at 0x0000"]
+  expect editor.panel_after(right.repeat(3))[..4]
+    == ["port", "258", "u16 big-endian at 0x0002", "0 to 65535"]
+  expect editor.panel_after("ff").has("port 511")
+  expect editor.panel_after("")[0] == "The layout ends before here."
+  expect editor.panel_after("\t{home}H").has(`name "Hi"`)
+}
+
+test "changing a count moves the later fields and flags those past the end" {
+  var editor = Editor([1, 10, 20, 30], "n u8; a[n] u8; z u8")
+  expect editor.panel_after("")[4..7] == ["n 1", "a[0] 10", "z 20"]
+  expect editor.panel_after("02")[4..8] == ["n 2", "a[0] 10", "a[1] 20", "z 30"]
+  expect editor.panel_after("{home}09")[8..10] == ["a[3..8] ! past the end", "z ! past the end"]
+  expect editor.press("").contains("The layout runs past the end at a[3..8].")
+  expect editor.bytes_after("") == [9, 10, 20, 30]
+  expect not editor.press(undo).contains("past the end")
+}
+
+test "the panel's list moves the cursor by fields" {
+  var editor = Editor([1, 0, 2], "a u16; b u8; c u8")
+  expect editor.cursor_after("\t\t{down}") == 2 and editor.highlighted().starts_with("b ")
+  expect editor.panel_after(end)[..2] == ["c", "Runs past the end of the file"]
+  expect editor.panel_after("\t")[0] == "b"
 }

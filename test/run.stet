@@ -28,7 +28,9 @@ fn main() {
 
   io.make_folders("etc")
   io.save("etc/a.bin", "abc")
-  :started(child) = exec.start("{program} etc/a.bin", options) else panic("it didn't start")
+  io.save("a.layout", "first u8")
+  :started(child) =
+    exec.start("{program} etc/a.bin a.layout", options) else panic("it didn't start")
   terminal = Exec.stream(child, :input) else panic("it has no terminal")
   var screen = tui.Pane.new(80, 24, 0)
   wait_for(terminal, edit screen, "61 62 63")

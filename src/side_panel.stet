@@ -1,0 +1,90 @@
+// The side panel, which decodes the field under the cursor and lists the fields around it.
+import extra/term_ui as ui
+import extra/tui { Frame, Style }
+import ./app { App }
+import ./layout { Kind }
+import ./placement { Row }
+import ./values
+
+const detail_rows = 4
+const muted = Style { dim: true }
+const alarm = Style { color: :red, bold: true }
+
+pub fn show(app: App) {
+  ui.column(width: :fill, () => {
+    ui.panel("Field", height: :fixed(detail_rows + 2), padding: (1, 0), () => {
+      ui.with_size((columns, _) => details(app, columns))
+    })
+
+    ui.panel("Layout", padding: (1, 0), () => ui.canvas((edit frame) => draw_rows(edit frame, app)))
+  })
+}
+
+fn details(app: App, columns: Size) {
+  row = app.selected_row() else return ui.label("The layout ends before here.", style: muted)
+  ui.label(row.name, style: Style { color: :cyan, bold: true })
+  kind = row.kind else return ui.label("Runs past the end of the file", style: alarm)
+
+  ui.label(value_text(app, row, columns), style: Style { bold: true })
+  ui.label("{kind_text(kind)} at 0x{row.span.start.hex(4)}", style: muted)
+  if kind is :number(format) {
+    ui.label("{format.lowest()} to {format.highest()}", style: muted)
+  }
+}
+
+fn kind_text(kind: Kind) -> Text {
+  match kind {
+    :number(format) if format.width == 1 => format.name()
+    :number(format) => "{format.name()} {format.order.name}-endian"
+    :text(length) => "text {length}"
+    :bytes(length) => "bytes {length}"
+  }
+}
+
+// Only decodes as much of a long field as could be seen in so many columns.
+fn value_text(app: App, row: Row, columns: Size) -> Text {
+  kind = row.kind else return "! past the end"
+  bytes = app.document.bytes_in(row.span)
+  if kind is :number(_) { return values.show(kind, bytes) }
+
+  start = bytes.first_items(columns)
+  more = if bytes[start.size..].any(byte => byte != 0) { "…" } else { "" }
+  text = values.show(kind, start) + more
+  if kind is :text(_) { "\"{text}\"" } else { text }
+}
+
+// Draws as many rows as fit, with the selected one near the middle.
+fn draw_rows(edit frame: Frame, app: App) {
+  count = app.row_count()
+  middle = app.selected else count
+  first = max(0, min(middle - frame.rows / 2, count - frame.rows))
+  for index in first..min(first + frame.rows, count) {
+    row = app.document.row(index)
+    is_selected = app.selected == index
+    style = Style {
+      color: if row.kind is none { :red } else if is_selected { :cyan } else { :usual },
+      bold: is_selected,
+      reverse: is_selected and app.pane is :fields,
+    }
+
+    line = spread(row.name, value_text(app, row, frame.columns), frame.columns)
+    frame.put(0, index - first, line, style)
+  }
+}
+
+// Puts the name on the left and the value on the right. Whatever is cut ends in an ellipsis, so
+// that part of a number can't be taken for all of it.
+fn spread(name: Str, value: Str, columns: Size) -> Text {
+  shown_value = shorten(value, max(columns - name.size - 1, columns / 2))
+  name_columns = columns - shown_value.char_count()
+  shorten(name, name_columns - 1).pad_end(name_columns) + shown_value
+}
+
+fn shorten(text: Str, columns: Int) -> Text {
+  if text.char_count() <= columns { return text }
+  if columns < 1 { "" } else { "{text.first_bytes(columns - 1)}…" }
+}
+
+expect spread("port", "80", 10) == "port    80"
+expect spread("port", "1234567890", 10) == "port 1234…"
+expect spread("a_long_name", "80", 10) == "a_long… 80"
