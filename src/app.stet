@@ -1,5 +1,7 @@
 // The editor's state, and what the user can do to it. This module knows nothing about the screen.
 import ./document { Document }
+import ./layout { Kind }
+import ./number
 import ./placement { Row }
 import ./storage { Storage }
 import ./values
@@ -15,6 +17,11 @@ pub table Question | text: Str {
   quit_unsaved     | "Quit without saving?"
 }
 
+// A line that the user is typing.
+pub data Prompt { label: Text, purpose: Purpose, text: Text = "" }
+
+pub type Purpose = go_to | set_value(at: Size, Kind)
+
 pub type App {
   pub readonly file_name: Text,
   pub readonly document: Document,
@@ -26,6 +33,7 @@ pub type App {
   // The first hex digit of a byte. Nothing is written until the second one is typed.
   pub readonly first_digit: HexDigit? = none,
   pub notice: Notice? = none,
+  pub prompt: Prompt? = none,
   pub question: Question? = none,
 }
 
@@ -95,6 +103,45 @@ pub fn App.paste_hex(edit self, text: Str) {
   bytes = values.parse_hex(text) else return @refuse("Only pairs of hex digits can be pasted here.")
 
   @type_bytes(bytes)
+}
+
+pub fn App.ask_for_value(edit self) {
+  row = @selected_row() else return @refuse("There's no field here.")
+  kind = row.kind else return @refuse("{row.name} runs past the end, so it can't be set.")
+
+  // A number is quicker to type again than to amend.
+  text = if kind is :number(_) { "" } else { values.show(kind, @document.bytes_in(row.span)) }
+  @prompt = Prompt { label: "{row.name} =", purpose: :set_value(row.span.start, kind), text }
+}
+
+pub fn App.ask_for_offset(edit self) {
+  @prompt = Prompt { label: "Go to offset:", purpose: :go_to }
+}
+
+// If what was typed is refused, the prompt stays open so that it can be corrected.
+pub fn App.submit_prompt(edit self) {
+  prompt = @prompt else return
+  match prompt.purpose {
+    :go_to => @go_to(prompt.text)
+    :set_value(at, kind) => @set_value(at, kind, prompt.text)
+  }
+}
+
+fn App.go_to(edit self, typed: Str) {
+  offset = number.parse(typed.trim()) catch _ {
+    return @refuse("Type an offset, such as 64 or 0x40.")
+  }
+
+  if not 0 <= offset < @size() { return @refuse("That offset is outside the file.") }
+  @move_to(Int(offset))
+  @prompt = none
+}
+
+fn App.set_value(edit self, at: Size, kind: Kind, typed: Str) {
+  bytes = values.parse(kind, typed) catch bad { return @refuse(bad.message()) }
+  @document.write(at, bytes) catch refusal { return @refuse(refusal.message) }
+  @move_to(@cursor)
+  @prompt = none
 }
 
 pub fn App.undo(edit self) {

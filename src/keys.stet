@@ -14,6 +14,8 @@ pub fn handle(edit app: App, event: Event, grid: Grid) -> Bool {
     return true
   }
 
+  if app.prompt is not none { return handle_in_prompt(edit app, event) }
+
   if app.pane is :hex and event is :key(:char(char), :plain) and char.to_digit(16) is some(digit) {
     app.type_digit(digit)
     return true
@@ -22,6 +24,8 @@ pub fn handle(edit app: App, event: Event, grid: Grid) -> Bool {
   app.drop_digit()
   match event {
     :key(:tab, :plain) => app.next_pane()
+    :key(:enter, :plain) => app.ask_for_value()
+    :key(:char('g'), :ctrl) => app.ask_for_offset()
     :key(:char('z'), :ctrl) => app.undo()
     :key(:char('y'), :ctrl) => app.redo()
     :key(:char('s'), :ctrl) => app.save()
@@ -41,6 +45,19 @@ fn confirm(question: Question) {
   match question {
     :quit_unsaved => ui.quit()
   }
+}
+
+// The keys that this leaves go to the prompt's text input.
+fn handle_in_prompt(edit app: App, event: Event) -> Bool {
+  match event {
+    :key(:enter, :plain) => app.submit_prompt()
+    // Left alone, Ctrl-C would quit without asking, and Ctrl-Z would suspend.
+    :key(:escape, _) | :key(:char('c' | 'q' | 'z'), :ctrl) => app.prompt = none
+    :key(:char('s'), :ctrl) => app.refuse("Not saved: press Enter or Esc first.")
+    else => return false
+  }
+
+  true
 }
 
 fn handle_in_grid(edit app: App, event: Event, grid: Grid) -> Bool {

@@ -12,6 +12,8 @@ const margin_rows = 4
 
 const min_panel_columns = 34
 
+const help = "Tab pane  Enter set value  ^G go to  ^Z undo  ^Y redo  ^S save  ^Q quit"
+
 // What the view keeps from one key to the next.
 pub data Screen { app: App, top_row: Size = 0 }
 
@@ -36,7 +38,7 @@ pub fn show(edit screen: Screen) {
     })
 
     status_line(app)
-    ui.label("Tab pane  ^Z undo  ^Y redo  ^S save  ^Q quit", style: Style { dim: true })
+    bottom_line(edit app)
   })
 }
 
@@ -58,4 +60,12 @@ fn status_line(app: App) {
 fn summary(app: App) -> Text {
   size = app.size().with_noun("byte", "bytes")
   "At 0x{app.cursor.hex(4)} ({app.cursor}) of {size}, {app.document.current.changes.size} changed"
+}
+
+fn bottom_line(edit app: App) {
+  edit prompt = app.prompt else return ui.label(help, style: Style { dim: true })
+  ui.row(gap: 1, () => {
+    ui.label(prompt.label, style: Style { color: :cyan, bold: true })
+    _ = ui.text_input("prompt", edit prompt.text, placeholder: "Esc cancels")
+  })
 }

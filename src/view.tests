@@ -11,6 +11,9 @@ const home = "\x1b[H"
 const end = "\x1b[F"
 const page_down = "\x1b[6~"
 const undo = "\x1a"
+const escape = "\x1b"
+const backspace = "\x7f"
+const go_to = "\x07"
 const quit = "\x11"
 const redo = "\x19"
 
@@ -166,4 +169,43 @@ test "the panel's list moves the cursor by fields" {
   expect editor.cursor_after("\t\t{down}") == 2 and editor.highlighted().starts_with("b ")
   expect editor.panel_after(end)[..2] == ["c", "Runs past the end of the file"]
   expect editor.panel_after("\t")[0] == "b"
+}
+
+test "setting a number by name updates the hex and the text" {
+  var editor = Editor("....", "a u8; port u16 big")
+  expect editor.press("{right}{right}\r").contains("port =")
+  shown = editor.press("16706\r")
+  expect shown.contains("2e 41 42 2e") and shown.contains(".AB.") and not shown.contains("port =")
+  expect editor.bytes_after(undo) == "...."
+}
+
+test "a number that's too large is refused, and can be corrected" {
+  var editor = Editor([1, 2], "a u8; b u8")
+  expect editor.press("\r256\r").contains("Refused: u8 holds 0 to 255.")
+  expect editor.bytes_after("") == [1, 2]
+  expect editor.bytes_after("{backspace}5\r") == [255, 2]
+}
+
+test "a text is amended, and has to fit" {
+  var editor = Editor("ab\x00!", "name text 3")
+  expect editor.press("\rcd\r").contains("holds only 3 bytes")
+  expect editor.bytes_after("{backspace.repeat(3)}\r") == "a\x00\x00!"
+}
+
+test "a prompt can be canceled" {
+  var editor = Editor([1], "a u8")
+  expect not editor.press("\r9" + each(escape, "\x03")).contains("a =")
+  expect editor.bytes_after("") == [1] and not editor.session.has_quit()
+}
+
+test "only a field that's wholly in the file can be set" {
+  var cut_short = Editor([1], "a u16"), undescribed = Editor([1])
+  expect cut_short.press("\r").contains("a runs past the end, so it can't be set.")
+  expect undescribed.press("\r").contains("There's no field here.")
+}
+
+test "Ctrl-G goes to an offset" {
+  var editor = Editor("x".repeat(32))
+  expect editor.cursor_after("{go_to}0x1f\r") == 31
+  expect editor.press("{go_to}32\r").contains("outside the file")
 }
