@@ -16,3 +16,4 @@ channels[count] {
 }
 
 timeout  u16
+check    u16 = sum

@@ -109,8 +109,12 @@ pub fn App.ask_for_value(edit self) {
   row = @selected_row() else return @refuse("There's no field here.")
   kind = row.kind else return @refuse("{row.name} runs past the end, so it can't be set.")
 
-  // A number is quicker to type again than to amend.
-  text = if kind is :number(_) { "" } else { values.show(kind, @document.bytes_in(row.span)) }
+  // A number is quicker to type again than to amend, but a wrong checksum offers its right value.
+  text = match kind {
+    :number(_) => if @document.correction(row) is some(value) { "{value}" } else { "" }
+    :text(_) | :bytes(_) => values.show(kind, @document.bytes_in(row.span))
+  }
+
   @prompt = Prompt { label: "{row.name} =", purpose: :set_value(row.span.start, kind), text }
 }
 
@@ -156,8 +160,17 @@ pub fn App.redo(edit self) {
 
 // Says what's flagged in the file, if anything is.
 pub fn App.warning(self) -> Text? {
-  first = try @document.current.placement.overruns.first()
-  "The layout runs past the end at {first}."
+  version = @document.current
+  if version.placement.overruns.first() is some(name) {
+    return "The layout runs past the end at {name}."
+  }
+
+  for offset, _ in version.wrong_checksums {
+    index = version.placement.row_at(offset) else panic("a checksum has a row")
+    return "The checksum in {@document.row(index).name} is wrong."
+  }
+
+  none
 }
 
 pub fn App.needs_save(self) -> Bool { @storage.needs_save(@document.current) }

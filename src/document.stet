@@ -1,13 +1,20 @@
 // The file that's being edited, kept as the bytes that were opened and the edits made since.
 import ./changes { Change }
 import ./layout { Layout }
-import ./placement { Placement, Row, Span }
+import ./placement { Placement, Row }
+import ./span { Span }
 
 // Bytes that the user typed, and where.
 pub data Edit { at: Size, bytes: List<u8> }
 
 // What the file looks like after some edits.
-pub data Version { bytes: List<u8>, changes: List<Change>, placement: Placement }
+pub data Version {
+  bytes: List<u8>,
+  changes: List<Change>,
+  placement: Placement,
+  // The offset of each checksum that's wrong, and the value that it should have.
+  wrong_checksums: Map<Size, i128>,
+}
 
 pub type Document {
   pub readonly opened: Frozen<List<u8>>,
@@ -58,6 +65,9 @@ pub fn Document.row(self, index: Size) -> Row {
   @current.placement.row(@layout.value, @opened.size, index)
 }
 
+// Returns the value that this row should have, if it's a checksum that's wrong.
+pub fn Document.correction(self, row: Row) -> i128? { @current.wrong_checksums.get(row.span.start) }
+
 pub fn Document.bytes_in(self, span: Span) -> [u8] { @current.bytes[span.start..span.end] }
 
 fn replay(layout: Layout, opened: [u8], edits: [Edit]) -> Version {
@@ -66,9 +76,12 @@ fn replay(layout: Layout, opened: [u8], edits: [Edit]) -> Version {
     for index, byte in typed.bytes { bytes[typed.at + index] = byte }
   }
 
+  placed = placement.place(layout, bytes)
+  wrong = placed.checksums.filter(each => not each.is_right(bytes))
   Version {
     changes: changes.between(opened, bytes),
-    placement: placement.place(layout, bytes),
+    wrong_checksums: Map.of(wrong, each => (each.own.start, each.expected(bytes))),
+    placement: placed,
     bytes,
   }
 }

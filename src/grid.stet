@@ -1,7 +1,7 @@
 // The grid of bytes: a column of offsets, one of hex and one of text.
 import extra/tui { Color, Frame, Style }
 import ./app { App, Pane }
-import ./placement { Span }
+import ./span { Span }
 
 // How the grid is arranged in the room that it has.
 pub data Grid { offset_digits: Size, row_bytes: RowBytes, rows: Size }

@@ -1,4 +1,5 @@
 // A user's description of a file. README.md gives the syntax, which src/layout_parser.stet reads.
+import ./checksum { Method }
 import ./number { Format }
 
 // A position in `Layout.fields`.
@@ -19,8 +20,21 @@ pub fn Kind.width(self) -> Length {
 // `counted_by` names an earlier field, which holds one unsigned number.
 pub type Repeat = once | times(u64) | counted_by(FieldId)
 
-// Fields that follow one another with no gaps.
-pub data Record { members: List<FieldId> = [] }
+// Says that `field` is a checksum of the fields from `first` to `last`, which are in its record.
+pub data ChecksumRule {
+  field: FieldId,
+  format: Format,
+  method: Method,
+  first: FieldId,
+  last: FieldId,
+}
+
+pub fn ChecksumRule.covers(self, other: FieldId) -> Bool {
+  other != @field and @first <= other <= @last
+}
+
+// Fields that follow one another with no gaps. Each of `checksums` comes after any that it covers.
+pub data Record { members: List<FieldId> = [], checksums: List<ChecksumRule> = [] }
 
 pub type Content = value(Kind) | record(Record)
 

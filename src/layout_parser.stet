@@ -1,5 +1,6 @@
 // Reads the text of a layout, which has one declaration on each line.
-import ./layout { Field, FieldId, Kind, Layout, Length, Record, Repeat }
+import ./checksum { Method }
+import ./layout { ChecksumRule, Field, FieldId, Kind, Layout, Length, Record, Repeat }
 import ./number { ByteOrder, Format }
 
 // Records are placed by recursion, so their depth needs a limit.
@@ -10,10 +11,14 @@ pub data Mistake { line_number: Size, message: Text }
 // A record whose closing brace hasn't been read, and the one that it's in.
 type OpenRecord { field: FieldId, line_number: Size, outer: Record }
 
+// A checksum may name fields that come after it, so its range is looked up when its record ends.
+type DeclaredChecksum { field: FieldId, line_number: Size, method: Method, range: Text? }
+
 type Parser {
   fields: List<Field> = [],
   record: Record = Record {},
   open: List<OpenRecord> = [],
+  checksums: List<DeclaredChecksum> = [],
   order: ByteOrder = :little,
   line_number: Size = 0,
 }
@@ -23,13 +28,17 @@ pub fn parse(text: Str) -> Layout {
   for index, line in text.lines() {
     parser.line_number = index + 1
     (declaration, _comment) = line.cut('#')
-    parser.read_line(declaration.words().list())
+    match declaration.cut('=') {
+      (field, some(formula)) => parser.add_checksum(field.words().list(), formula.words().list())
+      (_, none) => parser.read_line(declaration.words().list())
+    }
   }
 
   if parser.open.last() is some(unclosed) {
     fail Mistake { line_number: unclosed.line_number, message: "this record is never closed" }
   }
 
+  parser.finish_checksums()
   Layout { fields: parser.fields, top: parser.record }
 }
 
@@ -58,6 +67,7 @@ fn Parser.open_record(edit self, head: Str) {
 
 fn Parser.close_record(edit self) {
   closed = @open.pop() else fail @mistake("there's no record to close")
+  @finish_checksums()
   @fields[closed.field].content = :record(replace(edit @record, closed.outer))
 }
 
@@ -120,6 +130,11 @@ fn Parser.read_repeat(self, rest: Str) -> Repeat {
     fail @mistake("{count} can't be a count, since it isn't one unsigned number")
   }
 
+  // Otherwise, rewriting a checksum could move it.
+  if @checksums.any(declared => declared.field == id) {
+    fail @mistake("a checksum can't be a count")
+  }
+
   :counted_by(id)
 }
 
@@ -136,4 +151,64 @@ fn Parser.find_in(self, record: Record, name: Str) -> FieldId? {
 // Looks in the current record, and then in those around it from the inside out.
 fn Parser.find_visible(self, name: Str) -> FieldId? {
   @find_in(@record, name) else @open.filter_map(open => @find_in(open.outer, name)).last()
+}
+
+// `words` come before the equals sign, and `formula` after it.
+fn Parser.add_checksum(edit self, words: [Str], formula: [Str]) {
+  [head, ..] = words else fail @bad_type()
+  field = @add_field(head, :value(@read_kind(words[1..])))
+  method = Method.all.first_where(each => formula.size <= 2 and formula.first() == each.keyword)
+    else fail @mistake("expected sum, -sum or ~sum, and perhaps FIRST..LAST")
+
+  @checksums.push(DeclaredChecksum {
+    field,
+    line_number: @line_number,
+    method,
+    range: formula.get(1),
+  })
+}
+
+// Gives the current record its checksums, each after those that it covers.
+fn Parser.finish_checksums(edit self) {
+  var waiting = @checksums
+    .filter(declared => @record.members.has(declared.field))
+    .map(declared => (declared, @resolve(declared)))
+  while waiting.first() is some((first, _)) {
+    ready =
+      waiting.find_where(((_, rule)) => not waiting.any(((_, other)) => rule.covers(other.field)))
+    (_, rule) = waiting.remove(ready else fail first.mistake("checksums can't cover each other"))
+    @record.checksums.push(rule)
+  }
+}
+
+fn Parser.resolve(self, declared: DeclaredChecksum) -> ChecksumRule {
+  field = declared.field
+  format =
+    unsigned_format(@fields[field]) else fail declared.mistake("a checksum is one unsigned number")
+  (first, last) = @resolve_range(declared)
+  if first > last { fail declared.mistake("this range runs backward") }
+  if first == field and last == field { fail declared.covers_nothing() }
+  ChecksumRule { field, format, method: declared.method, first, last }
+}
+
+fn Parser.resolve_range(self, declared: DeclaredChecksum) -> (FieldId, FieldId) {
+  range = declared.range else {
+    previous =
+      @record.members.last_where(id => id < declared.field) else fail declared.covers_nothing()
+    return (@record.members[0], previous)
+  }
+
+  (first, last) = range.cut_text("..")
+  (some(first_id), some(last_id)) = (@find_in(@record, first), @find_in(@record, last else first))
+    else fail declared.mistake("a checksum's range has to name fields of its own record")
+
+  (first_id, last_id)
+}
+
+fn DeclaredChecksum.mistake(self, message: Str) -> Mistake {
+  Mistake { line_number: @line_number, message }
+}
+
+fn DeclaredChecksum.covers_nothing(self) -> Mistake {
+  @mistake("this checksum covers no other field")
 }

@@ -44,3 +44,19 @@ expect mistake_in("1a u8").starts_with("1: a name has")
 expect mistake_in(`r {; a u8`) == "1: this record is never closed"
 expect mistake_in(`a u8; }`) == "2: there's no record to close"
 expect mistake_in(`r {;`.repeat(101)) == "101: records can only be nested 100 deep"
+
+test "a checksum comes after the ones that it covers" {
+  rules = parsed("all u8 = ~sum all..c; a u8; b u8 = -sum a; c u8; end u16 big=sum").top.checksums
+  expect rules.map(rule => (rule.field, rule.method, rule.first, rule.last))
+    == [(2, :negated, 1, 1), (0, :inverted, 0, 3), (4, :plain, 0, 3)]
+}
+
+expect mistake_in("a u8 = sum b; b u8 = sum a") == "1: checksums can't cover each other"
+expect mistake_in("a u8 = sum") == "1: this checksum covers no other field"
+expect mistake_in("a u8 = sum a") == "1: this checksum covers no other field"
+expect mistake_in("a u8; b u8; c u8 = sum b..a") == "3: this range runs backward"
+expect mistake_in("a u8; b i8 = sum") == "2: a checksum is one unsigned number"
+expect mistake_in("a u8; b u8 = crc").starts_with("2: expected sum, -sum or ~sum")
+expect mistake_in("a u8; b u8 = sum a .. b").starts_with("2: expected sum, -sum or ~sum")
+expect mistake_in(`a u8; r {; b u8 = sum a; }`).starts_with("3: a checksum's range has to name")
+expect mistake_in("a u8; n u8 = sum; b[n] u8") == "3: a checksum can't be a count"

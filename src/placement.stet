@@ -1,10 +1,7 @@
 // Lays a layout over a file's bytes, to find where each value is.
-import ./layout { FieldId, Kind, Layout, Record, Repeat }
-
-// The bytes from `start` up to, but not including, `end`.
-pub data Span { start: Size, end: Size } where start <= end
-
-pub fn Span.has(self, offset: Int) -> Bool { @start <= offset < @end }
+import ./checksum { Checksum }
+import ./layout { ChecksumRule, FieldId, Kind, Layout, Record, Repeat }
+import ./span { Span }
 
 // The values of one field that lie wholly in the file. However many there are, they make one run.
 data Run { field: FieldId, parent: Size?, kind: Kind, start: Size, first_row: Size }
@@ -21,6 +18,9 @@ pub type Placement {
   pub readonly end: Size = 0,
   // The names of what runs past the end of the file, such as "port" or "gains[3..9]".
   pub readonly overruns: List<Text> = [],
+  // The checksums that are in the file with all that they cover. Each comes after any that it
+  // covers.
+  pub readonly checksums: List<Checksum> = [],
 }
 
 // `kind` is none if the row runs past the end. `span` is then the part that's in the file, if any.
@@ -90,6 +90,15 @@ fn Walk.place_record(edit self, record: Record, parent: Size?) {
     @place_field(id, parent)
     @spans[id] = if @is_past_end() { none } else { Span { start, end: @placed.end } }
   }
+
+  for rule in record.checksums {
+    if @locate(rule) is some(found) { @placed.checksums.push(found) }
+  }
+}
+
+fn Walk.locate(self, rule: ChecksumRule) -> Checksum? {
+  range = Span { start: (try @spans[rule.first]).start, end: (try @spans[rule.last]).end }
+  Checksum { own: try @spans[rule.field], range, format: rule.format, method: rule.method }
 }
 
 fn Walk.place_field(edit self, id: FieldId, parent: Size?) {

@@ -27,7 +27,9 @@ fn details(app: App, columns: Size) {
 
   ui.label(value_text(app, row, columns), style: Style { bold: true })
   ui.label("{kind_text(kind)} at 0x{row.span.start.hex(4)}", style: muted)
-  if kind is :number(format) {
+  if app.document.correction(row) is some(value) {
+    ui.label("Should be {value}", style: alarm)
+  } else if kind is :number(format) {
     ui.label("{format.lowest()} to {format.highest()}", style: muted)
   }
 }
@@ -61,13 +63,15 @@ fn draw_rows(edit frame: Frame, app: App) {
   for index in first..min(first + frame.rows, count) {
     row = app.document.row(index)
     is_selected = app.selected == index
+    is_wrong = app.document.correction(row) is not none
     style = Style {
-      color: if row.kind is none { :red } else if is_selected { :cyan } else { :usual },
+      color: if row.kind is none or is_wrong { :red } else if is_selected { :cyan } else { :usual },
       bold: is_selected,
       reverse: is_selected and app.pane is :fields,
     }
 
-    line = spread(row.name, value_text(app, row, frame.columns), frame.columns)
+    mark = if is_wrong { "! " } else { "" }
+    line = spread(row.name, mark + value_text(app, row, frame.columns), frame.columns)
     frame.put(0, index - first, line, style)
   }
 }

@@ -209,3 +209,11 @@ test "Ctrl-G goes to an offset" {
   expect editor.cursor_after("{go_to}0x1f\r") == 31
   expect editor.press("{go_to}32\r").contains("outside the file")
 }
+
+test "a wrong checksum is flagged, and Enter offers the right value" {
+  var editor = Editor([1, 2, 9], "a[2] u8; check u8 = sum")
+  expect editor.press("").contains("The checksum in check is wrong.")
+  expect editor.panel_after(end).has("Should be 3") and editor.panel_after("").has("check ! 9")
+  expect editor.bytes_after("") == [1, 2, 9]
+  expect editor.bytes_after("\r\r") == [1, 2, 3] and not editor.press("").contains("wrong")
+}

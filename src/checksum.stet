@@ -1,0 +1,39 @@
+// Additive checksums.
+import ./number { Format }
+import ./span { Span }
+
+// What's stored: the sum of the bytes, its two's complement or its ones' complement.
+pub table Method | keyword: Str {
+  plain          | "sum"
+  negated        | "-sum"
+  inverted       | "~sum"
+}
+
+// A checksum that has been found in a file. It's stored in `own`, and adds up the bytes in `range`
+// apart from its own.
+pub data Checksum { own: Span, range: Span, format: Format, method: Method }
+  where own.end - own.start == format.width and not format.is_signed
+
+pub fn Checksum.expected(self, bytes: [u8]) -> i128 {
+  (before, after) = @covered_parts(bytes)
+  total = i128(before.sum(byte => Int(byte)) + after.sum(byte => Int(byte)))
+  stored = match @method {
+    :plain => total
+    :negated => -total
+    :inverted => -total - 1
+  }
+
+  stored.floor_mod(number.capacity(@format.width))
+}
+
+pub fn Checksum.is_right(self, bytes: [u8]) -> Bool {
+  @format.decode(bytes[@own.start..@own.end]) == @expected(bytes)
+}
+
+// Returns the covered bytes that come before the checksum itself, and those that come after it.
+fn Checksum.covered_parts(self, bytes: [u8]) -> ([u8], [u8]) {
+  (
+    bytes[@range.start..@own.start.clamp(@range.start, @range.end)],
+    bytes[@own.end.clamp(@range.start, @range.end)..@range.end],
+  )
+}
