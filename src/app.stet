@@ -13,8 +13,13 @@ pub type Pane = hex | text | fields
 pub type Notice = info(Text) | error(Text)
 
 // Something that the user has to confirm.
-pub table Question | text: Str {
-  quit_unsaved     | "Quit without saving?"
+pub type Question = quit_unsaved | save_despite(warning: Text)
+
+pub fn Question.wording(self) -> Text {
+  match self {
+    :quit_unsaved => "Quit without saving? (y/n)"
+    :save_despite(warning) => "Save anyway? (y/n) {warning}"
+  }
 }
 
 // A line that the user is typing.
@@ -101,7 +106,6 @@ pub fn App.type_bytes(edit self, bytes: [u8]) {
 
 pub fn App.paste_hex(edit self, text: Str) {
   bytes = values.parse_hex(text) else return @refuse("Only pairs of hex digits can be pasted here.")
-
   @type_bytes(bytes)
 }
 
@@ -174,6 +178,14 @@ pub fn App.warning(self) -> Text? {
 }
 
 pub fn App.needs_save(self) -> Bool { @storage.needs_save(@document.current) }
+
+pub fn App.ask_to_save(edit self) {
+  if @needs_save() and @warning() is some(warning) {
+    @question = :save_despite(warning)
+  } else {
+    @save()
+  }
+}
 
 pub fn App.save(edit self) {
   // This leaves an earlier session's list alone.

@@ -30,6 +30,15 @@ pub fn Checksum.is_right(self, bytes: [u8]) -> Bool {
   @format.decode(bytes[@own.start..@own.end]) == @expected(bytes)
 }
 
+// Makes the checksum right if a byte that it covers differs from the file as it was opened. One
+// that was already wrong is otherwise left alone.
+pub fn Checksum.refresh(self, edit bytes: [u8], opened: [u8]) {
+  if @covered_parts(bytes) == @covered_parts(opened) { return }
+
+  stored = @format.encode(@expected(bytes)) else panic("the sum was reduced to fit")
+  for index, byte in stored { bytes[@own.start + index] = byte }
+}
+
 // Returns the covered bytes that come before the checksum itself, and those that come after it.
 fn Checksum.covered_parts(self, bytes: [u8]) -> ([u8], [u8]) {
   (

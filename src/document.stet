@@ -1,4 +1,7 @@
 // The file that's being edited, kept as the bytes that were opened and the edits made since.
+//
+// Checksums aren't among those edits, but are worked out again after each one. A changed count can
+// move a checksum onto other bytes, and this is what brings them back when it moves off again.
 import ./changes { Change }
 import ./layout { Layout }
 import ./placement { Placement, Row }
@@ -26,6 +29,7 @@ pub type Document {
 
 pub table Refusal | message: Str {
   past_end        | "That runs past the end of the file, which can't grow."
+  checksum        | "That checksum follows the bytes that you changed, so it can't be set."
 }
 
 pub fn Document.new(take opened: List<u8>, take layout: Layout = Layout {}) -> Document {
@@ -38,9 +42,13 @@ pub fn Document.write(edit self, at: Size, bytes: [u8]) {
   if bytes.size > @opened.size - at { fail Refusal.past_end }
   if @current.bytes[at..at + bytes.size] == bytes { return }
 
-  @edits.push(Edit { at, bytes })
+  edits = @edits + [Edit { at, bytes }]
+  next = replay(@layout.value, @opened.value, edits)
+  if next.bytes[at..at + bytes.size] != bytes { fail Refusal.checksum }
+
+  @edits = edits
+  @current = Frozen.of(next)
   @undone.clear()
-  @current = Frozen.of(replay(@layout.value, @opened.value, @edits))
 }
 
 // Takes back the last edit, and returns where it was. Returns none if there isn't one.
@@ -76,7 +84,10 @@ fn replay(layout: Layout, opened: [u8], edits: [Edit]) -> Version {
     for index, byte in typed.bytes { bytes[typed.at + index] = byte }
   }
 
+  // No checksum is a count, so refreshing them moves nothing.
   placed = placement.place(layout, bytes)
+  for each in placed.checksums { each.refresh(edit bytes, opened) }
+
   wrong = placed.checksums.filter(each => not each.is_right(bytes))
   Version {
     changes: changes.between(opened, bytes),

@@ -1,3 +1,5 @@
+import ./helpers { layout_of }
+
 test "edits are undone and redone in order" {
   var document = Document(copy "abcd".bytes)
   document.write(1, "XY")
@@ -22,4 +24,109 @@ test "typing what's already there isn't an edit" {
   var document = Document(copy "abcd".bytes)
   document.write(0, "ab")
   expect document.undo() is none
+}
+
+test "only the checksums that cover an edit change" {
+  var document = Document([1, 99, 2, 99], layout_of(`r[2] {; a u8; check u8 = sum; }`))
+  expect document.current.changes.is_empty()
+  document.write(2, [7])
+  expect document.current.bytes == [1, 99, 7, 7]
+}
+
+test "a checksum at the top includes the new values of those below it" {
+  var document = Document([2, 1, 1], layout_of("all u8 = sum a..check; a u8; check u8 = sum a"))
+  document.write(1, [5])
+  expect document.current.bytes == [10, 5, 5]
+}
+
+test "a checksum that a count moves leaves no trail" {
+  var document = Document([3, 10, 20, 30, 63], layout_of("n u8; a[n] u8; check u8 = sum"))
+  document.write(0, [1])
+  expect document.current.bytes == [1, 10, 11, 30, 63]
+  document.write(0, [2])
+  expect document.current.bytes == [2, 10, 20, 32, 63]
+  document.write(0, [4])
+  expect document.current.bytes == [4, 10, 20, 30, 63]
+  document.write(0, [3])
+  expect document.current.changes.is_empty()
+}
+
+test "a checksum that moves but covers no edit is flagged, and not rewritten" {
+  var document = Document([2, 10, 20, 30], layout_of("n u8; a[n] u8; check u8 = sum a"))
+  document.write(0, [1])
+  expect document.current.bytes == [1, 10, 20, 30] and document.correction(document.row(2)) == 10
+}
+
+test "a checksum whose range runs past the end is left alone" {
+  var document = Document([6, 1, 5], layout_of("check u8 = sum n..a; n u8; a[n] u8"))
+  document.write(1, [2])
+  expect document.current.bytes == [6, 2, 5]
+}
+
+test "a checksum that follows an edit can't be typed over" {
+  var document = Document([1, 1], layout_of("a u8; check u8 = sum"))
+  document.write(0, [5])
+  expect document.write(1, [6]) fails :checksum
+  expect document.current.bytes == [5, 5] and document.undo() == 0
+}
+
+const model_layout =
+  `head u8 = ~sum head..r; n u8; r[n] {; m u8; a[m] u8; c u8 = -sum; }; tail u16 big = sum`
+
+// Works out by hand what a file in `model_layout` holds, given the bytes as the user typed them.
+fn with_checksums(opened: [u8], typed: [u8]) -> List<u8> {
+  var bytes = copy typed, at = 2
+  for _ in 0..Int(bytes[1]) {
+    m = Int(bytes.get(at) else return bytes)
+    c = at + 1 + m
+    if c >= bytes.size { return bytes }
+    if bytes[at..c] != opened[at..c] { bytes[c] = u8.wrap(-total(bytes[at..c])) }
+    at = c + 1
+  }
+
+  if bytes[1..at] != opened[1..at] { bytes[0] = ~u8.wrap(total(bytes[1..at])) }
+  if at + 2 <= bytes.size and bytes[..at] != opened[..at] {
+    bytes[at] = u8.wrap(total(bytes[..at]) / 256)
+    bytes[at + 1] = u8.wrap(total(bytes[..at]))
+  }
+
+  bytes
+}
+
+fn total(bytes: [u8]) -> Int { bytes.sum(byte => Int(byte)) }
+
+// With small bytes, the counts often fit.
+type Small = u8 where it <= 3
+type Offset = Int where 0 <= it < 12
+type Step = small(Offset, Small) | any_byte(Offset, u8) | undo
+
+test "any edits give the file that working by hand does" (start: [Small; 12], steps: List<Step>) {
+  opened = start.map(byte => u8(byte))
+  var document = Document(opened, layout_of(model_layout))
+  var history: List<List<u8>> = [opened]
+  for step in steps {
+    match step {
+      :small(at, byte) => write_in_both(edit document, edit history, at, byte)
+      :any_byte(at, byte) => write_in_both(edit document, edit history, at, byte)
+      :undo => {
+        _ = document.undo()
+        history.truncate(max(history.size - 1, 1))
+      }
+    }
+
+    expect document.current.bytes == with_checksums(opened, history[history.size - 1])
+  }
+}
+
+fn write_in_both(edit document: Document, edit history: List<List<u8>>, at: Size, byte: u8) {
+  var typed = copy history[history.size - 1]
+  was_there = with_checksums(history[0], typed)[at] == byte
+  typed[at] = byte
+  if with_checksums(history[0], typed)[at] != byte {
+    expect document.write(at, [byte]) fails :checksum
+    return
+  }
+
+  document.write(at, [byte])
+  if not was_there { history.push(typed) }
 }

@@ -10,7 +10,7 @@ pub fn handle(edit app: App, event: Event, grid: Grid) -> Bool {
 
   app.notice = none
   if app.question.take() is some(question) {
-    if event is :key(:char('y' | 'Y'), :plain) { confirm(question) }
+    if event is :key(:char('y' | 'Y'), :plain) { confirm(edit app, question) }
     return true
   }
 
@@ -28,7 +28,7 @@ pub fn handle(edit app: App, event: Event, grid: Grid) -> Bool {
     :key(:char('g'), :ctrl) => app.ask_for_offset()
     :key(:char('z'), :ctrl) => app.undo()
     :key(:char('y'), :ctrl) => app.redo()
-    :key(:char('s'), :ctrl) => app.save()
+    :key(:char('s'), :ctrl) => app.ask_to_save()
     :key(:char('q' | 'c'), :ctrl) => ask_to_quit(edit app)
     _ if app.pane is :fields => return handle_in_fields(edit app, event, grid.rows / 2)
     else => return handle_in_grid(edit app, event, grid)
@@ -41,9 +41,10 @@ fn ask_to_quit(edit app: App) {
   if app.needs_save() { app.question = :quit_unsaved } else { ui.quit() }
 }
 
-fn confirm(question: Question) {
+fn confirm(edit app: App, question: Question) {
   match question {
     :quit_unsaved => ui.quit()
+    :save_despite(_) => app.save()
   }
 }
 

@@ -81,3 +81,13 @@ test "a mistake in the layout is reported with its line" {
   expect main() == 1
   expect Log.lines == [`patchgrid: "a.layout": line 2: there's already a field named a`]
 }
+
+test "saving a flagged file asks first" {
+  run_as_written()
+  Fs.write_file("a.layout", each("n u8\na[n] u8", "n u8\na u8\ncheck u8 = sum a"))
+  (answer, expected) = each(("y", "xbc"), ("n", "abc"))
+  Stdin.after(1s, "78\x13")
+  Stdin.after(2s, "{answer}\x11y")
+  expect main() == 0 and Stdout.out.contains("Save anyway?")
+  expect Fs.files["etc/a.bin"] == expected.bytes
+}

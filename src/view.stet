@@ -44,7 +44,7 @@ pub fn show(edit screen: Screen) {
 
 fn status_line(app: App) {
   if app.question is some(question) {
-    return ui.label("{question.text} (y/n)", style: Style { color: :yellow, bold: true })
+    return ui.label(question.wording(), style: Style { color: :yellow, bold: true })
   }
 
   match app.notice {
