@@ -5,6 +5,20 @@ pub data Change { offset: Size, before: u8, after: u8 }
 pub fn between(before: [u8], after: [u8]) -> List<Change> {
   require before.size == after.size
 
+  // Each change is a real one, and none is left out or listed twice.
+  claim every change in result {
+    change.offset < before.size
+      and change.before == before[change.offset]
+      and change.after == after[change.offset]
+      and change.before != change.after
+  }
+
+  claim every offset in 0..before.size {
+    before[offset] == after[offset] or any change in result { change.offset == offset }
+  }
+
+  claim every index in 1..result.size { result[index - 1].offset < result[index].offset }
+
   var changes = List<Change>()
   for offset in 0..before.size {
     if before[offset] != after[offset] {

@@ -30,9 +30,20 @@ pub fn Checksum.is_right(self, bytes: [u8]) -> Bool {
   @format.decode(bytes[@own.start..@own.end]) == @expected(bytes)
 }
 
+pub spec fn Checksum.covers_a_change(self, bytes: [u8], opened: [u8]) -> Bool {
+  any offset in @range.start..@range.end {
+    not @own.has(offset) and bytes.get(offset) != opened.get(offset)
+  }
+}
+
 // Makes the checksum right if a byte that it covers differs from the file as it was opened. One
 // that was already wrong is otherwise left alone.
 pub fn Checksum.refresh(self, edit bytes: [u8], opened: [u8]) {
+  require bytes.size == opened.size
+
+  claim every offset in 0..bytes.size { @own.has(offset) or bytes[offset] == (old bytes)[offset] }
+  claim if @covers_a_change(old bytes, opened) { @is_right(bytes) } else { bytes == old bytes }
+
   if @covered_parts(bytes) == @covered_parts(opened) { return }
 
   stored = @format.encode(@expected(bytes)) else panic("the sum was reduced to fit")

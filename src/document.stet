@@ -26,6 +26,22 @@ pub type Document {
   edits: List<Edit> = [],
   undone: List<Edit> = [],
 }
+  claim is_patch(@opened.value, @edits, @current.value)
+  claim @current.changes == changes.between(@opened.value, @current.bytes)
+  claim every method { @opened == old @opened }
+
+// The file keeps its length, and every byte is as it was unless it's edited or in a checksum.
+spec fn is_patch(opened: [u8], edits: [Edit], version: Version) -> Bool {
+  version.bytes.size == opened.size and every offset in 0..opened.size {
+    version.bytes[offset] == opened[offset]
+      or is_edited(edits, offset)
+      or any each in version.placement.checksums { each.own.start <= offset < each.own.end }
+  }
+}
+
+spec fn is_edited(edits: [Edit], offset: Int) -> Bool {
+  any typed in edits { typed.at <= offset < typed.at + typed.bytes.size }
+}
 
 pub table Refusal | message: Str {
   past_end        | "That runs past the end of the file, which can't grow."
@@ -33,12 +49,19 @@ pub table Refusal | message: Str {
 }
 
 pub fn Document.new(take opened: List<u8>, take layout: Layout = Layout {}) -> Document {
+  // Opening a file changes nothing, even if its checksums are wrong.
+  claim result.current.bytes == old opened
+
   current = Frozen.of(replay(layout, opened, []))
   Document { opened: Frozen.of(opened), layout: Frozen.of(layout), current }
 }
 
 // Overwrites the bytes that start at this offset.
 pub fn Document.write(edit self, at: Size, bytes: [u8]) {
+  claim if succeeds { @current.bytes[at..at + bytes.size] == bytes }
+  claim @edits == old @edits or @edits == old @edits + [Edit { at, bytes }]
+  claim if fails { identical(self, old self) }
+
   if bytes.size > @opened.size - at { fail Refusal.past_end }
   if @current.bytes[at..at + bytes.size] == bytes { return }
 
@@ -79,6 +102,10 @@ pub fn Document.correction(self, row: Row) -> i128? { @current.wrong_checksums.g
 pub fn Document.bytes_in(self, span: Span) -> [u8] { @current.bytes[span.start..span.end] }
 
 fn replay(layout: Layout, opened: [u8], edits: [Edit]) -> Version {
+  claim is_patch(opened, edits, result)
+  claim result.changes == changes.between(opened, result.bytes)
+  claim if edits.is_empty() { result.bytes == opened }
+
   var bytes = copy opened
   for typed in edits {
     for index, byte in typed.bytes { bytes[typed.at + index] = byte }
