@@ -1,10 +1,22 @@
 # Notes
 
-## Rules that must always hold
-1. Only the bytes that I edit, and the checksums that cover them, ever change.
-2. My file keeps its length.
-3. A number that's too large for its field is refused, and one that fits reads back as I typed it.
-4. When I change a repeat count, the fields after it move at once, and any that run past the end are flagged.
-5. A checksum is right after I change a byte that it covers.
-6. The list that's saved with my file names every changed offset, and no other.
-7. A save never leaves my file half written, or overwrites what another program put there.
+## Open questions
+- A changed count can move a checksum onto bytes that held other data. If the checksum covers the count, it's written there, and the data comes back if it moves off again in that session. If it covers no changed byte, it's only flagged, since the spec allows changes only to edited bytes and *their* checksums. Should it be rewritten then too?
+- The spec doesn't say where the list of offsets goes. It's in the working folder and not beside the file, so that the program needs no right to write to other folders.
+
+
+
+## Other rules
+- A checksum that's wrong on opening is flagged, and left alone until a byte that it covers changes. Enter on it offers the right value.
+- A checksum can't be typed over while a byte that it covers is changed.
+- A checksum is neither checked nor written if it, or any of its range, runs past the end.
+- A checksum can't be a count, and two can't cover each other. Records nest at most 100 deep.
+- A field that runs past the end can't be set by name. Its bytes, and any after the layout ends, can be edited in the grid.
+- Saving with a flagged field asks first, and so does quitting with unsaved edits. A signal ends the program without saving.
+- Each save replaces the list with all the changes since the file was opened. A save with nothing new writes nothing.
+- The file is saved before its list, so a crash between the two leaves the old list. A list that can't be written is printed on exit, with exit code 1.
+- A save replaces the file by a rename, so its other hard links keep the old bytes. Devices and pipes aren't opened.
+- Another program's change is looked for just before the rename, so one made in that instant can still be lost.
+- A byte in the hex column is written at its second digit. Any other key drops the first digit.
+- Hex at a number's prompt is a value and not a bit pattern, so an i8 refuses 0xff.
+- Text is typed as UTF-8, and only ASCII is shown as itself. In a text field, `\x1f` is any byte and `\\` a backslash.
