@@ -36,7 +36,11 @@ fn read_layout(path: Path) -> Layout {
 
 fn open(options: Options) -> App {
   file = options.file.path()
-  if io.stat(file) is some(found) and found.kind is not :file { fail io.error(file, :not_file) }
+
+  // A pipe or a device may never end, and can't be saved. `io.read` reports a folder itself.
+  if io.stat(file) is some(found) and found.kind is not :file | :folder {
+    fail io.error(file, :not_file)
+  }
 
   bytes = io.read(file)
   name = (file.name() else panic("a file that was read has a name")).bytes.utf8_lossy()

@@ -91,3 +91,8 @@ test "saving a flagged file asks first" {
   expect main() == 0 and Stdout.out.contains("Save anyway?")
   expect Fs.files["etc/a.bin"] == expected.bytes
 }
+
+test "a folder is reported as one" {
+  Env.arguments[0] = "etc"
+  expect main() == 1 and Log.lines[0].contains("folder")
+}
