@@ -4,7 +4,14 @@
 - A changed count can move a checksum onto bytes that held other data. If the checksum covers the count, it's written there, and the data comes back if it moves off again in that session. If it covers no changed byte, it's only flagged, since the spec allows changes only to edited bytes and *their* checksums. Should it be rewritten then too?
 - The spec doesn't say where the list of offsets goes. It's in the working folder and not beside the file, so that the program needs no right to write to other folders.
 
-
+## Rules that must always hold
+1. Only the bytes that I edit, and the checksums that cover them, ever change.
+2. My file keeps its length.
+3. A number that's too large for its field is refused, and one that fits reads back as I typed it.
+4. When I change a repeat count, the fields after it move at once, and any that run past the end are flagged.
+5. A checksum is right after I change a byte that it covers.
+6. The list that's saved with my file names every changed offset, and no other.
+7. A save never leaves my file half written, or overwrites what another program put there.
 
 ## Other rules
 - A checksum that's wrong on opening is flagged, and left alone until a byte that it covers changes. Enter on it offers the right value.
