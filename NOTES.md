@@ -23,6 +23,8 @@
 - Each save replaces the list with all the changes since the file was opened. A save with nothing new writes nothing.
 - The file is saved before its list, so a crash between the two leaves the old list. A list that can't be written is printed on exit, with exit code 1.
 - A save replaces the file by a rename, so its other hard links keep the old bytes. Devices and pipes aren't opened.
+- A save follows a symbolic link and keeps it. The list is named after the link.
+- A save keeps the file's permissions, owner and group, but clears a set-user-id or set-group-id bit. It's refused if the user may not write the file or its folder.
 - Another program's change is looked for just before the rename, so one made in that instant can still be lost.
 - A byte in the hex column is written at its second digit. Any other key drops the first digit.
 - Hex at a number's prompt is a value and not a bit pattern, so an i8 refuses 0xff.

@@ -1,7 +1,8 @@
 // These tests run the real main on a fake terminal. Time is simulated, so waiting takes no time.
+import file_details
 import sockets { FakeSignals }
 import system { FakeDisk, FakeEnv, FakeLog, FakeStdin, FakeStdout }
-import unix { FakeTerminal }
+import unix { FakeTerminal, Metadata }
 
 fn disk_with_file() -> FakeDisk {
   var disk = FakeDisk.new()
@@ -95,4 +96,50 @@ test "saving a flagged file asks first" {
 test "a folder is reported as one" {
   Env.arguments[0] = "etc"
   expect main() == 1 and Log.lines[0].contains("folder")
+}
+
+// Types an x over the first byte, saves, and quits even if the save was refused.
+fn edit_and_save() -> u8 {
+  run_as_written()
+  Stdin.after(1s, "78\x13")
+  Stdin.after(2s, "\x11y")
+  main()
+}
+
+fn details(path: Path) -> Metadata {
+  file_details.metadata(path, false) else panic("it's missing")
+}
+
+test "a save through a link changes the file that it leads to, and keeps the link" {
+  file_details.make_symlink("etc/a.bin", "near")
+  file_details.make_symlink("near", "far")
+  name = each("near", "far")
+  Env.arguments[0] = name
+  expect edit_and_save() == 0 and Fs.files["etc/a.bin"] == "xbc"
+  expect file_details.link_target("near") == "etc/a.bin"
+  expect file_details.link_target("far") == "near"
+  expect Fs.files["{name}.changes"] == "# offset old new\n0x00000000 61 78\n"
+}
+
+test "the list can't overwrite the file through a link" {
+  file_details.make_symlink("etc/a.bin", "a.bin.changes")
+  expect main() == 1 and Log.lines == ["patchgrid: the list of changes would overwrite an input"]
+}
+
+test "a save keeps the file's permissions, owner and group, but not a set-id bit" {
+  permissions = each(0o600, 0o640, 0o666, 0o755)
+  file_details.chown("etc/a.bin", 1000, 50)
+  file_details.chmod("etc/a.bin", permissions + each(0, 0o2000, 0o4000))
+  expect edit_and_save() == 0 and Fs.files["etc/a.bin"] == "xbc"
+
+  saved = details("etc/a.bin")
+  expect (saved.mode, saved.user, saved.group) == (permissions, 1000, 50)
+}
+
+test "a save is refused if the user may not write the file or its folder" {
+  (locked, mode): (Path, Int) = each(("etc/a.bin", 0o444), ("etc", 0o555))
+  file_details.chmod(locked, mode)
+  expect edit_and_save() == 0 and Stdout.out.contains("The save failed")
+  expect Fs.files["etc/a.bin"] == "abc" and details(locked).mode == mode
+  expect io.list_names("etc") == ["a.bin"] and not io.exists("a.bin.changes")
 }

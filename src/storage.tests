@@ -1,3 +1,4 @@
+import file_details
 import system { FakeDisk }
 import tasks
 import ./document { Document }
@@ -38,6 +39,32 @@ test "another program's change isn't overwritten" {
 
   io.remove("a.bin")
   expect storage.save(edited_to("xbc")) fails :changed_by_another
+}
+
+test "edits that couldn't be saved to a read-only file can be once it's writable" {
+  var storage = opened()
+  file_details.chmod("a.bin", 0o444)
+  expect storage.save(edited_to("xbc")) fails :file_failed(io.Error { reason: :denied, .. })
+  expect storage.needs_save(edited_to("xbc")) and storage.unwritten_list() is none
+
+  file_details.chmod("a.bin", 0o644)
+  storage.save(edited_to("xbc"))
+  expect io.read("a.bin") == "xbc" and not storage.needs_save(edited_to("xbc"))
+}
+
+test "a link that now leads to other contents isn't followed to overwrite them" {
+  io.save("b.bin", "new")
+  file_details.make_symlink("b.bin", "link")
+  var storage = Storage("link", "a.changes", edited_to("abc"))
+  expect storage.save(edited_to("xbc")) fails :changed_by_another
+  expect io.read("a.bin") == "abc" and io.read("b.bin") == "new"
+}
+
+test "another hard link keeps the old bytes" {
+  file_details.make_hard_link("a.bin", "other")
+  var storage = opened()
+  storage.save(edited_to("xbc"))
+  expect io.read("a.bin") == "xbc" and io.read("other") == "abc"
 }
 
 test "when two editors save at once, one wins and the other is told" {

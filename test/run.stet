@@ -1,5 +1,6 @@
 // Types into the built program, PROGRAM, on a terminal of its own, and checks what it saves.
 import exec
+import file_details
 import io
 import net
 import settings
@@ -33,7 +34,8 @@ fn wait_for(terminal: net.Conn, edit screen: tui.Pane, text: Str) {
   }
 }
 
-fn rename_last_record() {
+// Opens the file, types `keys` once `first` is shown, and quits once `last` is.
+fn run_editor(file: Str, first: Str, keys: Str, last: Str) {
   program = settings.program("PROGRAM") else panic("PROGRAM isn't set")
   options = exec.Start {
     input: :terminal,
@@ -43,15 +45,13 @@ fn rename_last_record() {
     input_permit: exec.any_input(),
   }
 
-  :started(child) =
-    exec.start("{program} etc/a.bin a.layout", options) else panic("it didn't start")
+  :started(child) = exec.start("{program} {exec.any_argument(file)} a.layout", options)
+    else panic("it didn't start")
   terminal = Exec.stream(child, :input) else panic("it has no terminal")
   var screen = tui.Pane.new(80, 24, 0)
-  wait_for(terminal, edit screen, "1000000")
-
-  // Tab twice, End, Up twice, Enter, A, Enter and Ctrl-S.
-  terminal.add("\t\t\x1b[F\x1b[A\x1b[A\rA\r\x13".bytes)
-  wait_for(terminal, edit screen, "Saved, with 3 changed offsets")
+  wait_for(terminal, edit screen, first)
+  terminal.add(keys.bytes)
+  wait_for(terminal, edit screen, last)
   terminal.add("\x11".bytes)
 
   // Read to the end, since it can't end while the terminal's buffer is full.
@@ -59,15 +59,16 @@ fn rename_last_record() {
   if not exec.wait_for_end(child) is :exited(0) { panic("it didn't end cleanly") }
 }
 
-fn main() {
+fn edit_a_million_records() {
   var bytes = List<u8>()
   bytes.put_le32(record_count)
   bytes.grow_by(record_count * record_size + 2, 0)
-  io.make_folders("etc")
   io.save("etc/a.bin", bytes)
   io.save("a.layout", layout)
 
-  rename_last_record()
+  // Tab twice, End, Up twice, Enter, A, Enter and Ctrl-S.
+  keys = "\t\t\x1b[F\x1b[A\x1b[A\rA\r\x13"
+  run_editor("etc/a.bin", "1000000", keys, "Saved, with 3 changed offsets")
 
   last_record = bytes.size - 2 - record_size
   bytes[last_record] = 0x41
@@ -75,4 +76,25 @@ fn main() {
   bytes[bytes.size - 1] = 0x82
   if io.read("etc/a.bin") != bytes { panic("the file is wrong") }
   if io.read_text("a.bin.changes") != expected_list { panic("the list is wrong") }
+}
+
+// The limits in package.stet only apply to the built program, and have to let it follow this link.
+fn save_through_a_link() {
+  io.save("etc/b.bin", "abc")
+  file_details.chmod("etc/b.bin", 0o640)
+  file_details.make_symlink("etc/b.bin", "link")
+  io.save("a.layout", "first u8")
+
+  run_editor("link", "first", "78\x13", "Saved, with 1 changed offset")
+
+  if io.read("etc/b.bin") != "xbc" { panic("the file is wrong") }
+  if file_details.link_target("link") != "etc/b.bin" { panic("the link is wrong") }
+  if file_details.metadata("etc/b.bin", false)?.mode != 0o640 { panic("the mode is wrong") }
+  if io.list_names("etc") != ["a.bin", "b.bin"] { panic("a file was left behind") }
+}
+
+fn main() {
+  io.make_folders("etc")
+  edit_a_million_records()
+  save_through_a_link()
 }
