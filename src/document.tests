@@ -1,4 +1,6 @@
+import random { Rng }
 import ./helpers { layout_of }
+import ./model { Sample }
 
 test "edits are undone and redone in order" {
   var document = Document(copy "abcd".bytes)
@@ -129,4 +131,91 @@ fn write_in_both(edit document: Document, edit history: List<List<u8>>, at: Size
 
   document.write(at, [byte])
   if not was_there { history.push(typed) }
+}
+
+test "any edits under any layout give the file that a plain model does" (seed: u64) {
+  var rng = random.new(seed)
+  for _ in 0..5 {
+    sample = Sample(edit rng)
+    var document = Document(sample.opened, layout_of(sample.layout_text()))
+
+    // The bytes as they were typed: now, before each edit, and before each undo.
+    var typed = copy sample.opened, past = List<List<u8>>(), future = List<List<u8>>()
+    for _ in 0..20 {
+      expect_to_match(document, sample, typed)
+      match rng.below(6) {
+        0 => {
+          expect (document.undo() is none) == past.is_empty()
+          if past.pop() is some(earlier) { future.push(replace(edit typed, earlier)) }
+        }
+        1 => {
+          expect (document.redo() is none) == future.is_empty()
+          if future.pop() is some(later) { past.push(replace(edit typed, later)) }
+        }
+        else => {
+          next = try_edit(edit document, sample, typed, random_edit(edit rng, sample, typed))
+          past.push(replace(edit typed, next else continue))
+          future.clear()
+        }
+      }
+    }
+  }
+}
+
+// Sets a field that may be a count, puts bytes back as they were, or types anywhere.
+fn random_edit(edit rng: Rng, sample: Sample, typed: [u8]) -> Edit {
+  if rng.below(2) == 0
+      and rng.choice(sample.read(typed).values) is some(value)
+      and value.number is some(number) {
+    return Edit { at: value.start, bytes: number.bytes_of(rng.below(4)) }
+  }
+
+  (at, size) = (rng.below(typed.size + 1), 1 + rng.below(3))
+  if rng.below(3) == 0 {
+    return Edit { at, bytes: sample.opened[at..].first_items(size) }
+  }
+
+  Edit { at, bytes: model.random_bytes(edit rng, size) }
+}
+
+// Returns the bytes as they're typed afterward, or none if it shouldn't count as an edit.
+fn try_edit(edit document: Document, sample: Sample, typed: [u8], change: Edit) -> List<u8>? {
+  (at, end) = (change.at, change.at + change.bytes.size)
+  if end > typed.size {
+    expect document.write(at, change.bytes) fails :past_end
+    return none
+  }
+
+  next = concat([typed[..at], change.bytes, typed[end..]])
+  is_new = sample.with_checksums(typed)[at..end] != change.bytes
+  if is_new and sample.with_checksums(next)[at..end] != change.bytes {
+    expect document.write(at, change.bytes) fails :checksum
+    return none
+  }
+
+  expect document.write(at, change.bytes) succeeds
+  if is_new { next } else { none }
+}
+
+fn expect_to_match(document: Document, sample: Sample, typed: [u8]) {
+  bytes = document.current.bytes
+  expect bytes == sample.with_checksums(typed)
+
+  // These read the final bytes, and so don't rest on the order in which checksums are written.
+  reading = sample.read(bytes)
+  expect document.current.placement.overruns == reading.flagged
+  expect document.current.placement.value_count == reading.values.size
+  for index, value in reading.values {
+    row = document.row(index)
+    expect row.span.start == value.start
+    sum = reading.sums.first_where(each => each.at == value.start) else {
+      expect document.correction(row) is none
+      continue
+    }
+
+    right = sum.right_bytes(bytes)
+    offered = document.correction(row).map(number => sum.number.bytes_of(Int.wrap(number)))
+    expect offered == if document.bytes_in(row.span) == right { none } else { right }
+    expect offered is none or sum.covered.all(offset => not document.is_changed(offset))
+  }
 }

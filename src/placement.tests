@@ -1,4 +1,6 @@
+import random
 import ./helpers { layout_of }
+import ./model { Sample }
 
 // Describes each row as NAME@OFFSET, or as NAME! if it runs past the end.
 fn rows(lines: Str, bytes: [u8]) -> Text {
@@ -65,5 +67,32 @@ test "every byte is in the field that reading the file by hand gives" (small: Li
     row = placed.row(described, bytes.size, placed.row_at(offset) else panic("it has no row"))
     expect row.name == owner and row.span.has(offset)
     expect (row.kind is none) == (owners.get(bytes.size) == owner)
+  }
+}
+
+test "any layout has the rows that a plain reading gives" (seed: u64) {
+  var rng = random.new(seed)
+  for _ in 0..10 {
+    sample = Sample(edit rng)
+    (described, bytes) = (layout_of(sample.layout_text()), sample.opened)
+    (placed, reading) = (place(described, bytes), sample.read(bytes))
+    expect placed.value_count == reading.values.size and placed.overruns == reading.flagged
+
+    for index, value in reading.values {
+      row = placed.row(described, bytes.size, index)
+      expect row.name == value.name and row.span == Span { start: value.start, end: value.end }
+      for offset in value.start..value.end {
+        expect placed.row_at(offset) == index and not placed.is_cut_short(offset)
+      }
+    }
+
+    for index, name in reading.flagged {
+      row = placed.row(described, bytes.size, reading.values.size + index)
+      expect row.name == name and row.kind is none
+    }
+
+    for offset in reading.end..bytes.size {
+      expect placed.is_cut_short(offset) == not reading.flagged.is_empty()
+    }
   }
 }

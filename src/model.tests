@@ -1,0 +1,243 @@
+// Random layouts, and a slow, plain way to read a file by one. It shares no code with the program.
+import random { Rng }
+
+pub data Number { width: Size, is_big: Bool }
+
+// `counter` is the name of an earlier field.
+type Times = once | fixed(Size) | counted(counter: Text)
+
+type Shape =
+  | number(Number)
+  | other(declaration: Text, width: Size)
+  | checksum(Number, method: Text, first: Size, last: Size)  // positions in its record
+  | record(List<Member>)
+
+type Member { name: Text, times: Times, shape: Shape }
+
+pub type Sample { members: List<Member>, pub opened: List<u8> }
+
+pub fn Sample.new(edit rng: Rng) -> Sample {
+  members = random_record(edit rng, "f", [])
+  Sample { members, opened: random_bytes(edit rng, rng.below(48)) }
+}
+
+// With mostly zeros and small numbers, even a wide count often fits.
+pub fn random_bytes(edit rng: Rng, size: Size) -> List<u8> {
+  List.filled_by(size, _ => u8(rng.below([1, 1, 3, 4, 4, 256][rng.below(6)])))
+}
+
+// A name gets longer with each record that it's in.
+fn random_record(edit rng: Rng, prefix: Str, take counters: List<Text>) -> List<Member> {
+  var members = List<Member>()
+  size = rng.below(6) + if prefix == "f" { 2 } else { 0 }
+  for position in 0..size {
+    name = "{prefix}{position}"
+    number = Number { width: [1, 1, 1, 1, 2, 2, 3, 4, 8][rng.below(9)], is_big: rng.below(2) == 0 }
+    times: Times = match rng.below(4) {
+      0 => :once
+      1 => :fixed(rng.below(4))
+      else => if rng.choice(counters) is some(counter) { :counted(counter) } else { :once }
+    }
+
+    (a, b) = (rng.below(size), rng.below(size))
+    members.push(match rng.below(9) {
+      0 | 1 | 2 => {
+        counters.push(name)
+        Member { name, times: :once, shape: :number(number) }
+      }
+      3 | 4 if a != position or b != position => {
+        method = ["sum", "-sum", "~sum"][rng.below(3)]
+        Member { name, times: :once, shape: :checksum(number, method, min(a, b), max(a, b)) }
+      }
+      5 | 6 if prefix.size < 4 => Member {
+        name,
+        times,
+        shape: :record(random_record(edit rng, name, counters)),
+      }
+      else => {
+        (declaration, width) = [("i8", 1), ("i16 big", 2), ("text 3", 3), ("bytes 1", 1)][a % 4]
+        Member { name, times, shape: :other(declaration, width) }
+      }
+    })
+  }
+
+  // The parser refuses checksums that cover each other, so draw again.
+  if order_of_checksums(members) is none { random_record(edit rng, prefix, []) } else { members }
+}
+
+// Returns the positions of a record's checksums, each after those that it covers.
+fn order_of_checksums(members: [Member]) -> List<Size>? {
+  var done = List<Size>(), waiting = List<Size>()
+  for position, member in members {
+    if member.shape is :checksum(..) { waiting.push(position) }
+  }
+
+  while not waiting.is_empty() {
+    ready = waiting.find_where(position => {
+      :checksum(_, _, first, last) = members[position].shape else panic("it's a checksum")
+      waiting.all(other => other == position or not first <= other <= last)
+    })
+
+    done.push(waiting.remove(try ready))
+  }
+
+  done
+}
+
+pub fn Sample.layout_text(self) -> Text { record_text(@members) }
+
+fn record_text(members: [Member]) -> Text {
+  members
+    .map(member => {
+      head = match member.times {
+        :once => "{member.name}"
+        :fixed(count) => "{member.name}[{count}]"
+        :counted(counter) => "{member.name}[{counter}]"
+      }
+
+      match member.shape {
+        :number(number) => "{head} {number.text()};"
+        :other(declaration, _) => "{head} {declaration};"
+        :checksum(number, method, first, last) =>
+          "{head} {number.text()} = {method} {members[first].name}..{members[last].name};"
+        :record(inner) => "{head} \{;{record_text(inner)}};"
+      }
+    })
+    .join("")
+}
+
+fn Number.text(self) -> Text { "u{8 * @width} {if @is_big { "big" } else { "little" }}" }
+
+// Returns the low bytes of a number, in two's complement.
+pub fn Number.bytes_of(self, value: Int) -> List<u8> {
+  bytes = List.filled_by(@width, index => u8.wrap(value >> (8 * index)))
+  if @is_big { bytes.reversed() } else { bytes }
+}
+
+fn Number.value_of(self, bytes: [u8]) -> i128 {
+  var value: i128 = 0
+  for index in 0..@width {
+    value = value * 256 + bytes[if @is_big { index } else { @width - 1 - index }]
+  }
+
+  value
+}
+
+// `number` is its format, if it could be a count.
+pub data Value { name: Text, start: Size, end: Size, number: Number? }
+
+// A checksum that's stored at `at`, and covers the offsets in `covered`.
+pub data Sum { at: Size, number: Number, method: Text, covered: List<Size> }
+
+pub fn Sum.right_bytes(self, bytes: [u8]) -> List<u8> {
+  total = @covered.sum(offset => Int(bytes[offset]))
+  @number.bytes_of(match @method {
+    "sum" => total
+    "-sum" => -total
+    else => ~total
+  })
+}
+
+pub data Reading {
+  end: Size = 0,
+  values: List<Value> = [],
+  flagged: List<Text> = [],
+  sums: List<Sum> = [],
+}
+
+pub fn Sample.read(self, bytes: [u8]) -> Reading {
+  var reading = Reading {}
+  reading.read_record(bytes, @members, "", Map())
+  reading
+}
+
+// `counts` has the numbers that are in scope, and in the file.
+fn Reading.read_record(
+  edit self,
+  bytes: [u8],
+  members: [Member],
+  path: Str,
+  take counts: Map<Text, i128>,
+) {
+  // Where each member starts, and then where the last ends, as far as they're in the file.
+  var bounds: List<Size> = [@end]
+  for member in members {
+    start = @end
+    @read_member(bytes, member, path, counts)
+    if not @flagged.is_empty() { continue }
+    bounds.push(@end)
+    if member.shape is :number(number) { counts[member.name] = number.value_of(bytes[start..]) }
+  }
+
+  for position in order_of_checksums(members) else [] {
+    :checksum(number, method, first, last) = members[position].shape else panic("it's a checksum")
+    if max(position, last) + 1 >= bounds.size { continue }
+
+    var covered = List<Size>()
+    for offset in bounds[first]..bounds[last + 1] {
+      if not bounds[position] <= offset < bounds[position + 1] { covered.push(offset) }
+    }
+
+    @sums.push(Sum { at: bounds[position], number, method, covered })
+  }
+}
+
+fn Reading.read_member(edit self, bytes: [u8], member: Member, path: Str, counts: Map<Text, i128>) {
+  count: i128 = match member.times {
+    :once => 1
+    :fixed(times) => times
+    :counted(counter) => counts.get(counter) else return @flagged.push(member.named(path, "?"))
+  }
+
+  // A repetition that the file has no byte for is either flagged or empty.
+  for index in 0..Int(min(count, i128(bytes.size + 1))) {
+    flags_before = @flagged.size
+    name = member.named(path, "{index}")
+    is_begun = match member.shape {
+      :number(number) => @read_value(bytes, name, number.width, number)
+      :checksum(number, _, _, _) => @read_value(bytes, name, number.width, none)
+      :other(_, width) => @read_value(bytes, name, width, none)
+      :record(inner) => {
+        @read_record(bytes, inner, "{name}.", counts)
+        true
+      }
+    }
+
+    if is_begun and @flagged.size == flags_before { continue }
+
+    // The rest are flagged together.
+    (first, last) = (if is_begun { index + 1 } else { index }, count - 1)
+    if first == last { @flagged.push(member.named(path, "{last}")) }
+    if first < last { @flagged.push(member.named(path, "{first}..{last}")) }
+    return
+  }
+}
+
+// Returns false if the value starts past the end.
+fn Reading.read_value(edit self, bytes: [u8], name: Str, width: Size, number: Number?) -> Bool {
+  if not @flagged.is_empty() or @end == bytes.size { return false }
+
+  if @end + width > bytes.size {
+    @flagged.push(name)
+  } else {
+    @values.push(Value { name, start: @end, end: @end + width, number })
+    @end += width
+  }
+
+  true
+}
+
+fn Member.named(self, path: Str, indexes: Str) -> Text {
+  if @times is :once { "{path}{@name}" } else { "{path}{@name}[{indexes}]" }
+}
+
+// Returns what the file holds, given its bytes as the user typed them.
+pub fn Sample.with_checksums(self, typed: [u8]) -> List<u8> {
+  var bytes = copy typed
+  for sum in @read(typed).sums {
+    if sum.covered.all(offset => bytes[offset] == @opened[offset]) { continue }
+    for index, byte in sum.right_bytes(bytes) { bytes[sum.at + index] = byte }
+  }
+
+  bytes
+}
