@@ -34,6 +34,16 @@ pub fn parse(kind: Kind, typed: Str) -> List<u8> {
   // A value never spills into the next field.
   claim if succeeds { result.size == kind.width() }
 
+  // A number is accepted exactly if it fits, and its bytes then stand for the digits that were
+  // typed.
+  claim if kind is :number(format) {
+    match number.spelled(typed.trim()) {
+      some(value) if format.can_hold(value) => succeeds and format.value_of(result) == value
+      some(_) => fails :out_of_range(_)
+      none => fails
+    }
+  }
+
   match kind {
     :number(format) => parse_number(format, typed.trim())
     :text(length) => {
