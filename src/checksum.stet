@@ -14,40 +14,79 @@ pub table Method | keyword: Str {
 pub data Checksum { own: Span, range: Span, format: Format, method: Method }
   where own.end - own.start == format.width and not format.is_signed
 
+pub spec fn Checksum.covers(self, offset: Int) -> Bool {
+  @range.start <= offset < @range.end and not @own.start <= offset < @own.end
+}
+
+pub spec fn Checksum.covers_a_change(self, bytes: [u8], opened: [u8]) -> Bool {
+  any offset in @range.start..@range.end {
+    @covers(offset) and bytes.get(offset) != opened.get(offset)
+  }
+}
+
+// What the checksum should be, worked out one offset at a time.
+pub spec fn Checksum.right_value(self, bytes: [u8]) -> Int {
+  total = @total_before(bytes, @range.end)
+  all = pow256(@format.width)
+  match @method {
+    :plain => total % all
+    :negated => (all - total % all) % all
+    :inverted => all - 1 - total % all
+  }
+}
+
+spec fn Checksum.total_before(self, bytes: [u8], end: Int) -> Int {
+  decreases end
+  claim result >= 0
+
+  if end <= 0 { return 0 }
+  @total_before(bytes, end - 1) + if @covers(end - 1) { bytes.get(end - 1) else 0 } else { 0 }
+}
+
+pub spec fn Checksum.holds(self, bytes: [u8]) -> Bool {
+  @own.end <= bytes.size and @format.value_of(bytes[@own.start..@own.end]) == @right_value(bytes)
+}
+
 pub fn Checksum.expected(self, bytes: [u8]) -> i128 {
+  claim result == @right_value(bytes)
+
   (before, after) = @covered_parts(bytes)
   total = i128(before.sum(byte => Int(byte)) + after.sum(byte => Int(byte)))
+  proof total_is_sum_of_parts(self, bytes, @range.end)
+  prove total == @total_before(bytes, @range.end)
   stored = match @method {
     :plain => total
     :negated => -total
     :inverted => -total - 1
   }
 
+  prove stored.floor_mod(number.capacity(@format.width)) == @right_value(bytes) by {
+    cases @format.width
+  }
+
   stored.floor_mod(number.capacity(@format.width))
 }
 
 pub fn Checksum.is_right(self, bytes: [u8]) -> Bool {
-  @format.decode(bytes[@own.start..@own.end]) == @expected(bytes)
-}
+  claim result == @holds(bytes)
 
-pub spec fn Checksum.covers_a_change(self, bytes: [u8], opened: [u8]) -> Bool {
-  any offset in @range.start..@range.end {
-    not @own.has(offset) and bytes.get(offset) != opened.get(offset)
-  }
+  @format.decode(bytes[@own.start..@own.end]) == @expected(bytes)
 }
 
 // Makes the checksum right if a byte that it covers differs from the file as it was opened. One
 // that was already wrong is otherwise left alone.
 pub fn Checksum.refresh(self, edit bytes: [u8], opened: [u8]) {
-  require bytes.size == opened.size
+  require bytes.size == opened.size and @own.end <= bytes.size
 
   claim every offset in 0..bytes.size { @own.has(offset) or bytes[offset] == (old bytes)[offset] }
-  claim if @covers_a_change(old bytes, opened) { @is_right(bytes) } else { bytes == old bytes }
+  claim if @covers_a_change(old bytes, opened) { @holds(bytes) } else { bytes == old bytes }
 
   if @covered_parts(bytes) == @covered_parts(opened) { return }
 
   stored = @format.encode(@expected(bytes)) else panic("the sum was reduced to fit")
   for index, byte in stored { bytes[@own.start + index] = byte }
+  prove bytes[@own.start..@own.end] == stored
+  proof same_total(self, old bytes, bytes, @range.end)
 }
 
 // Returns the covered bytes that come before the checksum itself, and those that come after it.
@@ -56,4 +95,23 @@ fn Checksum.covered_parts(self, bytes: [u8]) -> ([u8], [u8]) {
     bytes[@range.start..@own.start.clamp(@range.start, @range.end)],
     bytes[@own.end.clamp(@range.start, @range.end)..@range.end],
   )
+}
+
+proof fn total_is_sum_of_parts(checksum: Checksum, bytes: [u8], end: Int) {
+  require 0 <= end <= checksum.range.end <= bytes.size
+  decreases end
+
+  spec start = min(checksum.range.start, end)
+  claim checksum.total_before(bytes, end)
+    == bytes[start..checksum.own.start.clamp(start, end)].sum(byte => Int(byte))
+      + bytes[checksum.own.end.clamp(start, end)..end].sum(byte => Int(byte))
+
+  if end > 0 { total_is_sum_of_parts(checksum, bytes, end - 1) }
+}
+
+proof fn same_total(checksum: Checksum, a: [u8], b: [u8], end: Int) {
+  require a.size == b.size
+  require every offset in 0..a.size { not checksum.covers(offset) or a[offset] == b[offset] }
+
+  claim checksum.total_before(a, end) == checksum.total_before(b, end)
 }
