@@ -42,3 +42,45 @@ pub data Field { name: Text, repeat: Repeat, content: Content }
 
 // `fields` has the fields of all the records, and `top` is the record that the file starts with.
 pub data Layout { fields: List<Field> = [], top: Record = Record {} }
+  where is_valid_record(fields, top, 0)
+    and every id, field in fields { is_valid_field(fields, id, field) }
+
+// The parser refuses a text that would break these rules, and the proofs about placing rest on
+// them.
+pub fn is_valid_field(fields: [Field], id: FieldId, field: Field) -> Bool {
+  if field.repeat is :counted_by(counter) and unsigned_format(fields, counter) is none {
+    return false
+  }
+
+  :record(record) = field.content else return true
+  is_valid_record(fields, record, id + 1)
+}
+
+pub fn is_valid_record(fields: [Field], record: Record, lowest: Int) -> Bool {
+  (members, rules) = (record.members, record.checksums)
+  (every index, id in members {
+    lowest <= id < fields.size and every earlier in 0..index { members[earlier] < id }
+  })
+    and every index, rule in rules {
+      members.has(rule.field)
+        and members.has(rule.first)
+        and members.has(rule.last)
+        and rule.first <= rule.last
+        and unsigned_format(fields, rule.field) == rule.format
+        and not is_count(fields, rule.field)
+        and every earlier in 0..index {
+          rules[earlier].field != rule.field and not rules[earlier].covers(rule.field)
+        }
+    }
+}
+
+// Returns the field's format if it holds a single unsigned number.
+pub fn unsigned_format(fields: [Field], id: FieldId) -> Format? {
+  field = try fields.get(id)
+  :value(:number(format)) = field.content else return none
+  if field.repeat is :once and not format.is_signed { format } else { none }
+}
+
+pub fn is_count(fields: [Field], id: FieldId) -> Bool {
+  fields.any(field => field.repeat == :counted_by(id))
+}

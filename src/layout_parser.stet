@@ -126,7 +126,7 @@ fn Parser.read_repeat(self, rest: Str) -> Repeat {
   }
 
   id = @find_visible(count) else fail @mistake("there's no earlier field named {count}")
-  if unsigned_format(@fields[id]) is none {
+  if layout.unsigned_format(@fields, id) is none {
     fail @mistake("{count} can't be a count, since it isn't one unsigned number")
   }
 
@@ -136,12 +136,6 @@ fn Parser.read_repeat(self, rest: Str) -> Repeat {
   }
 
   :counted_by(id)
-}
-
-// Returns the field's format if it holds a single unsigned number.
-fn unsigned_format(field: Field) -> Format? {
-  :value(:number(format)) = field.content else return none
-  if field.repeat is :once and not format.is_signed { format } else { none }
 }
 
 fn Parser.find_in(self, record: Record, name: Str) -> FieldId? {
@@ -183,8 +177,8 @@ fn Parser.finish_checksums(edit self) {
 
 fn Parser.resolve(self, declared: DeclaredChecksum) -> ChecksumRule {
   field = declared.field
-  format =
-    unsigned_format(@fields[field]) else fail declared.mistake("a checksum is one unsigned number")
+  format = layout.unsigned_format(@fields, field)
+    else fail declared.mistake("a checksum is one unsigned number")
   (first, last) = @resolve_range(declared)
   if first > last { fail declared.mistake("this range runs backward") }
   if first == field and last == field { fail declared.covers_nothing() }

@@ -60,3 +60,33 @@ expect mistake_in("a u8; b u8 = crc").starts_with("2: expected sum, -sum or ~sum
 expect mistake_in("a u8; b u8 = sum a .. b").starts_with("2: expected sum, -sum or ~sum")
 expect mistake_in(`a u8; r {; b u8 = sum a; }`).starts_with("3: a checksum's range has to name")
 expect mistake_in("a u8; n u8 = sum; b[n] u8") == "3: a checksum can't be a count"
+
+// With so few names and forms, the lines often refer to each other.
+type Name = a | b | c
+
+type Line =
+  | number(Name)
+  | counted(Name, Name)
+  | checksum(Name)
+  | ranged(Name, Name, Name)
+  | open(Name, Name?)
+  | close
+
+test "whatever the parser accepts keeps the rules on a Layout" (lines: List<Line>) {
+  var text = "", depth = 0
+  for line in lines {
+    (next, deeper) = match line {
+      :number(name) => ("{name.name} u8;", 0)
+      :counted(name, count) => ("{name.name}[{count.name}] u8;", 0)
+      :checksum(name) => ("{name.name} u8 = sum;", 0)
+      :ranged(name, first, last) => ("{name.name} u8 = sum {first.name}..{last.name};", 0)
+      :open(name, count) => ("{name.name}[{count?.name else "2"}] \{;", 1)
+      :close => ("};", -1)
+    }
+
+    // Building the Layout panics if it breaks one. A line that's refused is left out.
+    accepted = parsed(text + next + "};".repeat(max(depth + deeper, 0))) catch _ { continue }
+    (text, depth) = (text + next, depth + deeper)
+    expect accepted.fields.size == text.count(";") - text.count("}")
+  }
+}
