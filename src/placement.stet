@@ -1,6 +1,9 @@
 // Lays a layout over a file's bytes, to find where each value is.
+part proofs/placement
+
 import ./checksum { Checksum }
 import ./layout { ChecksumRule, FieldId, Kind, Layout, Record, Repeat }
+import ./reading { Extent, File, Reading, Sum, Value }
 import ./span { Span }
 
 // The values of one field that lie wholly in the file. However many there are, they make one run.
@@ -26,9 +29,33 @@ pub type Placement {
 // `kind` is none if the row runs past the end. `span` is then the part that's in the file, if any.
 pub data Row { name: Text, span: Span, kind: Kind? }
 
+// Whether this has the values and the checksums that the reading has, and is flagged exactly if
+// that ran past the end.
+pub spec fn Placement.follows(self, reading: Reading) -> Bool {
+  @end == reading.end
+    and @overruns.is_empty() == not reading.is_past_end
+    and @value_count == reading.values.size
+    and runs_hold(@runs, reading.values, reading.end)
+    and are_same_sums(@checksums, reading.sums)
+}
+
+pub spec fn are_same_sums(checksums: [Checksum], sums: [Sum]) -> Bool {
+  checksums.size == sums.size and every index, checksum in checksums {
+    sum = sums[index]
+    extent(checksum.own) == sum.own
+      and extent(checksum.range) == sum.range
+      and checksum.format == sum.rule.format
+      and checksum.method == sum.rule.method
+  }
+}
+
+pub spec fn extent(span: Span) -> Extent { Extent { start: span.start, end: span.end } }
+
 pub fn place(layout: Layout, bytes: [u8]) -> Placement {
+  claim result.follows(reading.of(layout, bytes))
+
   var walk = Walk { layout, bytes, spans: List.filled(layout.fields.size, none) }
-  walk.place_record(layout.top, none)
+  walk.place_record(layout.top, none, proof_only(Reading {}))
   walk.placed
 }
 
@@ -65,6 +92,49 @@ pub fn Placement.row(self, layout: Layout, file_size: Size, row: Size) -> Row {
   }
 }
 
+// The rows are the values that were read, and then those that are flagged.
+pub spec fn Row.shows(self, reading: Reading, index: Size) -> Bool {
+  value = reading.values.get(index) else return @kind is none
+  @kind == value.kind and extent(@span) == value.extent
+}
+
+pub proof fn row_shows_its_value(
+  placed: Placement,
+  reading: Reading,
+  layout: Layout,
+  file_size: Size,
+  index: Size,
+) {
+  require placed.follows(reading)
+
+  claim if placed.row(layout, file_size, index) returns row { row.shows(reading, index) }
+
+  runs_are_whole(placed.runs, reading)
+}
+
+// A byte's row is the value that it's in. Beyond the last value, it's the first row that's flagged.
+pub spec fn is_row_at(row: Size?, reading: Reading, offset: Size) -> Bool {
+  if offset >= reading.end {
+    return if reading.is_past_end {
+      row is some(index) and index == reading.values.size
+    } else {
+      row is none
+    }
+  }
+
+  row is some(index)
+    and reading.values.get(index) is some(value)
+    and value.extent.start <= offset < value.extent.end
+}
+
+pub proof fn byte_is_in_its_row(placed: Placement, reading: Reading, offset: Size) {
+  require placed.follows(reading)
+
+  claim if placed.row_at(offset) returns row { is_row_at(row, reading, offset) }
+
+  runs_are_whole(placed.runs, reading)
+}
+
 // Returns a name such as "channels[2].gains[0]". `indexes` goes in the last pair of brackets.
 fn Placement.name(self, layout: Layout, id: FieldId, parent: Size?, indexes: Str) -> Text {
   field = layout.fields[id]
@@ -84,14 +154,33 @@ type Walk {
 
 fn Walk.is_past_end(self) -> Bool { not @placed.overruns.is_empty() }
 
-fn Walk.place_record(edit self, record: Record, parent: Size?) {
-  for id in record.members {
+// Here and below, `before` is what had been read when the call began.
+fn Walk.place_record(edit self, record: Record, parent: Size?, before: ProofOnly<Reading>) {
+  spec file = old @file()
+  proved require file.has_record(record) and @follows(before) and file.is_sound(before)
+  claim @follows(file.read_record(record, before))
+  claim @continues(old self, @layout.fields.size - file.fields_from(record))
+
+  for done, id in record.members {
+    invariant @follows(file.read_members(record, done, before))
+    invariant @continues(old self, @layout.fields.size - file.fields_from(record))
+    invariant has_extents(@spans, file, record, done, before)
+
+    spec so_far = file.read_members(record, done, before)
+    spec earlier = self
+    proof reading.members_are_step(file, record, 0, done, before)
     start = @placed.end
-    @place_field(id, parent)
+    @place_field(id, parent, proof_only(so_far))
     @spans[id] = if @is_past_end() { none } else { Span { start, end: @placed.end } }
+    proof member_is_placed(file, record, done, before, earlier.spans, @spans)
   }
 
-  for rule in record.checksums {
+  for done, rule in record.checksums {
+    invariant @follows(file.add_sums(record, done, before))
+    invariant @continues(old self, @layout.fields.size - file.fields_from(record))
+    invariant has_extents(@spans, file, record, record.members.size, before)
+
+    proof extents_are_found(@spans, file, record, done, before)
     if @locate(rule) is some(found) { @placed.checksums.push(found) }
   }
 }
@@ -101,12 +190,22 @@ fn Walk.locate(self, rule: ChecksumRule) -> Checksum? {
   Checksum { own: try @spans[rule.field], range, format: rule.format, method: rule.method }
 }
 
-fn Walk.place_field(edit self, id: FieldId, parent: Size?) {
+fn Walk.place_field(edit self, id: FieldId, parent: Size?, before: ProofOnly<Reading>) {
+  spec file = old @file()
+  proved require id < @layout.fields.size and @follows(before) and file.is_sound(before)
+  claim @placed.follows(file.read_field(id, before))
+  claim has_counts(@spans, file, file.read_field(id, before), id)
+  claim @continues(old self, id)
+
+  proof reading.field_is_step(file, id, before)
   field = @layout.fields[id]
   count = @count(field.repeat) else return @flag(id, parent, "?")
+  prove before.is_past_end or file.count(field.repeat, before.values) == Int(count)
+  proof reading.times_are_step(file, id, count, before)
+  prove file.read_field(id, before) == file.read_times(id, count, before)
   reached = match field.content {
-    :value(kind) => @place_values(id, parent, kind, count)
-    :record(record) => @place_records(id, parent, record, count)
+    :value(kind) => @place_values(id, parent, kind, count, before)
+    :record(record) => @place_records(id, parent, record, count, before)
   }
 
   if reached < count {
@@ -129,11 +228,30 @@ fn Walk.count(self, repeat: Repeat) -> u64? {
 }
 
 // Places the values that fit, flags one that is cut short, and returns how many are dealt with.
-fn Walk.place_values(edit self, field: FieldId, parent: Size?, kind: Kind, count: u64) -> u64 {
+fn Walk.place_values(
+  edit self,
+  field: FieldId,
+  parent: Size?,
+  kind: Kind,
+  count: u64,
+  before: ProofOnly<Reading>,
+) -> u64 {
+  spec file = old @file()
+  spec after = file.read_times(field, count, before)
+  proved require field < @layout.fields.size and @layout.fields[field].content == :value(kind)
+  proved require @follows(before) and file.is_sound(before)
+  claim @placed.follows(Reading { ..after, is_past_end: @is_past_end() })
+  claim after.is_past_end == (@is_past_end() or result < count)
+  claim has_counts(@spans, file, after, field)
+  claim @continues(old self, field)
+
+  proof reading.times_are_step(file, field, count, before)
   if @is_past_end() { return 0 }
 
   room = (@bytes.size - @placed.end) / kind.width()
   fitting = min(count, u64(room))
+  proof values_fit(file, field, kind, count, before)
+  prove after.values.size == before.values.size + fitting
   if fitting > 0 {
     @placed.runs.push(Run {
       field,
@@ -145,6 +263,7 @@ fn Walk.place_values(edit self, field: FieldId, parent: Size?, kind: Kind, count
 
     @placed.value_count += Int(fitting)
     @placed.end += Int(fitting) * kind.width()
+    proof one_more_run(old @placed.runs, @placed.runs[@placed.runs.size - 1], before, after)
   }
 
   if fitting == count or @placed.end == @bytes.size { return fitting }
@@ -154,12 +273,34 @@ fn Walk.place_values(edit self, field: FieldId, parent: Size?, kind: Kind, count
 
 // Places records up to the first that runs past the end, and returns how many are dealt with. Each
 // turn of the loop uses some of the file or is the last, so a huge count costs nothing.
-fn Walk.place_records(edit self, field: FieldId, parent: Size?, record: Record, count: u64) -> u64 {
+fn Walk.place_records(
+  edit self,
+  field: FieldId,
+  parent: Size?,
+  record: Record,
+  count: u64,
+  before: ProofOnly<Reading>,
+) -> u64 {
+  spec file = old @file()
+  proved require field < @layout.fields.size and @layout.fields[field].content == :record(record)
+  proved require @follows(before) and file.is_sound(before)
+  claim @follows(file.read_times(field, count, before))
+  claim result == count or @is_past_end()
+  claim @continues(old self, field)
+
   var index: u64 = 0
   while index < count {
+    invariant index <= count and @follows(file.read_times(field, index, before))
+    invariant @continues(old self, field)
+
+    spec so_far = file.read_times(field, index, before)
+    proof reading.times_are_step(file, field, index, before)
+    proof reading.record_is_step(file, record, so_far)
+    proof rest_add_nothing(file, field, index, count, before)
+    prove file.read_times(field, index + 1, before) == file.read_record(record, so_far)
     (start, overrun_count) = (@placed.end, @placed.overruns.size)
     @placed.instances.push(Instance { field, parent, index })
-    @place_record(record, @placed.instances.size - 1)
+    @place_record(record, @placed.instances.size - 1, proof_only(so_far))
     index += 1
     if @placed.overruns.size > overrun_count { return index }
 
