@@ -1,7 +1,7 @@
 // What a layout says about a file, for claims to use. None of this runs.
 //
 // It reads one value at a time from the start, and stops at the first that doesn't fit.
-part proofs/reading
+part proofs/reading, proofs/same_counts
 
 import ./layout { ChecksumRule, FieldId, Kind, Layout, Record, Repeat }
 
@@ -24,6 +24,24 @@ pub spec data File { layout: Layout, bytes: List<u8> }
 
 pub spec fn of(layout: Layout, bytes: [u8]) -> Reading {
   File { layout, bytes }.read_record(layout.top, Reading {})
+}
+
+// Writing the checksums that a reading finds never moves a field, since none of them is a count.
+pub proof fn ignores_checksums(layout: Layout, before: [u8], after: [u8]) {
+  require before.size == after.size
+  require every offset in 0..before.size {
+    before[offset] == after[offset]
+      or any sum in of(layout, before).sums { sum.own.start <= offset < sum.own.end }
+  }
+
+  claim of(layout, after) == of(layout, before)
+
+  a = File { layout, bytes: before }
+  b = File { layout, bytes: after }
+  record_is_step(a, layout.top, Reading {})
+  prove a.is_sound(of(layout, before))
+  prove a.has_same_counts(b, of(layout, before).values)
+  records_agree(a, b, of(layout, before).values, layout.top, Reading {})
 }
 
 pub spec fn File.read_record(self, record: Record, before: Reading) -> Reading {
