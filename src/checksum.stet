@@ -97,6 +97,23 @@ fn Checksum.covered_parts(self, bytes: [u8]) -> ([u8], [u8]) {
   )
 }
 
+// A checksum depends only on the bytes that it covers, and on its own.
+pub proof fn ignores_the_rest(checksum: Checksum, a: [u8], b: [u8], opened: [u8]) {
+  require a.size == b.size
+  require every offset in 0..a.size { not checksum.covers(offset) or a[offset] == b[offset] }
+
+  claim checksum.covers_a_change(a, opened) == checksum.covers_a_change(b, opened)
+  claim if every offset in checksum.own.start..checksum.own.end { a.get(offset) == b.get(offset) } {
+    checksum.holds(a) == checksum.holds(b)
+  }
+
+  same_total(checksum, a, b, checksum.range.end)
+  (start, end) = (checksum.own.start, checksum.own.end)
+  if end <= a.size and every offset in start..end { a.get(offset) == b.get(offset) } {
+    prove a[start..end] == b[start..end]
+  }
+}
+
 proof fn total_is_sum_of_parts(checksum: Checksum, bytes: [u8], end: Int) {
   require 0 <= end <= checksum.range.end <= bytes.size
   decreases end

@@ -2,9 +2,13 @@
 //
 // Checksums aren't among those edits, but are worked out again after each one. A changed count can
 // move a checksum onto other bytes, and this is what brings them back when it moves off again.
+part proofs/document
+
 import ./changes { Change }
+import ./checksum { Checksum }
 import ./layout { Layout }
 import ./placement { Placement, Row }
+import ./reading
 import ./span { Span }
 
 // Bytes that the user typed, and where.
@@ -27,20 +31,66 @@ pub type Document {
   undone: List<Edit> = [],
 }
   claim is_patch(@opened.value, @edits, @current.value)
+  claim @current.value.is_laid_out(@layout.value)
+  claim @current.value.keeps_checksums(@opened.value)
   claim @current.changes == changes.between(@opened.value, @current.bytes)
-  claim every method { @opened == old @opened }
+  claim every method { @opened == old @opened and @layout == old @layout }
 
-// The file keeps its length, and every byte is as it was unless it's edited or in a checksum.
+// The file keeps its length, and each byte is the last one that was typed there, or else as it was
+// opened. The only exceptions are in the checksums that cover a change.
 spec fn is_patch(opened: [u8], edits: [Edit], version: Version) -> Bool {
   version.bytes.size == opened.size and every offset in 0..opened.size {
-    version.bytes[offset] == opened[offset]
-      or is_edited(edits, offset)
-      or any each in version.placement.checksums { each.own.start <= offset < each.own.end }
+    version.bytes[offset] == (last_typed(edits, offset) else opened[offset])
+      or version.has_refreshed(opened, offset)
   }
 }
 
-spec fn is_edited(edits: [Edit], offset: Int) -> Bool {
-  any typed in edits { typed.at <= offset < typed.at + typed.bytes.size }
+spec fn last_typed(edits: [Edit], offset: Int) -> u8? {
+  last = try edits.last()
+  last.bytes.get(offset - last.at) else last_typed(edits[..edits.size - 1], offset)
+}
+
+// Whether this byte is in a checksum that covers a change.
+pub spec fn Version.has_refreshed(self, opened: [u8], offset: Int) -> Bool {
+  any each in @placement.checksums {
+    each.own.start <= offset < each.own.end and each.covers_a_change(@bytes, opened)
+  }
+}
+
+// The fields and checksums are where the layout puts them in the final bytes. No checksum covers a
+// later one, so each change can be traced back to an edit.
+spec fn Version.is_laid_out(self, layout: Layout) -> Bool {
+  @placement.follows(reading.of(layout, @bytes)) and are_in_order(@placement.checksums, @bytes.size)
+}
+
+spec fn are_in_order(checksums: [Checksum], file_size: Int) -> Bool {
+  every index, later in checksums {
+    later.own.end <= file_size and later.range.end <= file_size and every earlier in 0..index {
+      later.own.is_apart_from(checksums[earlier].own)
+        and later.own.is_apart_from(checksums[earlier].range)
+    }
+  }
+}
+
+// Each checksum that covers a change is right, and any other that's wrong is flagged.
+spec fn Version.keeps_checksums(self, opened: [u8]) -> Bool {
+  flags_the_wrong(@wrong_checksums, @placement.checksums, @bytes)
+    and every each in @placement.checksums {
+      each.holds(@bytes) or not each.covers_a_change(@bytes, opened)
+    }
+}
+
+// Each checksum that's wrong is flagged with its right value, and nothing else is flagged.
+spec fn flags_the_wrong(flags: Map<Size, i128>, checksums: [Checksum], bytes: [u8]) -> Bool {
+  (every offset, _ in flags {
+    any each in checksums { each.own.start == offset }
+  })
+    and every each in checksums {
+      match flags.get(each.own.start) {
+        some(value) => not each.holds(bytes) and value == each.right_value(bytes)
+        none => each.holds(bytes)
+      }
+    }
 }
 
 pub table Refusal | message: Str {
@@ -93,6 +143,15 @@ pub fn Document.redo(edit self) -> Size? {
 pub fn Document.is_changed(self, offset: Size) -> Bool { @current.bytes[offset] != @opened[offset] }
 
 pub fn Document.row(self, index: Size) -> Row {
+  claim result.shows(reading.of(@layout.value, @current.bytes), index)
+
+  proof placement.row_shows_its_value(
+    @current.placement,
+    reading.of(@layout.value, @current.bytes),
+    @layout.value,
+    @opened.size,
+    index,
+  )
   @current.placement.row(@layout.value, @opened.size, index)
 }
 
@@ -104,22 +163,56 @@ pub fn Document.bytes_in(self, span: Span) -> [u8] { @current.bytes[span.start..
 fn replay(layout: Layout, opened: [u8], edits: [Edit]) -> Version {
   claim is_patch(opened, edits, result)
   claim result.changes == changes.between(opened, result.bytes)
-  claim if edits.is_empty() { result.bytes == opened }
+  claim result.is_laid_out(layout) and result.keeps_checksums(opened)
+
+  // With no edits, or once every byte has been typed back, the checksums are as they were too.
+  claim if every offset in 0..opened.size {
+    (last_typed(edits, offset) else opened[offset]) == opened[offset]
+  } {
+    result.bytes == opened
+  }
 
   var bytes = copy opened
-  for typed in edits {
+  for done, typed in edits {
+    invariant is_as_typed(bytes, opened, edits[..done])
+
+    spec before = bytes
     for index, byte in typed.bytes { bytes[typed.at + index] = byte }
+    proof one_more_edit(before, bytes, opened, edits, done)
   }
 
   // No checksum is a count, so refreshing them moves nothing.
   placed = placement.place(layout, bytes)
-  for each in placed.checksums { each.refresh(edit bytes, opened) }
+  spec as_typed = bytes
+  proof placed_in_order(placed, layout, bytes)
+  for done, each in placed.checksums {
+    invariant are_refreshed(placed.checksums, done, bytes, as_typed, opened)
+    invariant as_typed != opened or bytes == opened
 
-  wrong = placed.checksums.filter(each => not each.is_right(bytes))
+    spec before = bytes
+    each.refresh(edit bytes, opened)
+    proof one_more_refresh(placed.checksums, done, before, bytes, as_typed, opened)
+  }
+
+  proof nothing_moved(placed, layout, bytes, as_typed, opened)
   Version {
     changes: changes.between(opened, bytes),
-    wrong_checksums: Map.of(wrong, each => (each.own.start, each.expected(bytes))),
+    wrong_checksums: find_wrong(placed.checksums, bytes),
     placement: placed,
     bytes,
   }
+}
+
+fn find_wrong(checksums: [Checksum], bytes: [u8]) -> Map<Size, i128> {
+  proved require are_in_order(checksums, bytes.size)
+  claim flags_the_wrong(result, checksums, bytes)
+
+  var wrong = Map<Size, i128>()
+  for done, each in checksums {
+    invariant flags_the_wrong(wrong, checksums[..done], bytes)
+
+    if not each.is_right(bytes) { wrong[each.own.start] = each.expected(bytes) }
+  }
+
+  wrong
 }
