@@ -29,11 +29,17 @@ pub type Document {
   layout: Frozen<Layout>,
   edits: List<Edit> = [],
   undone: List<Edit> = [],
+  // What the file held when it was opened, and after each edit that's made or undone.
+  history: ProofOnly<List<List<u8>>>,
 }
   claim is_patch(@opened.value, @edits, @current.value)
   claim @current.value.is_laid_out(@layout.value)
   claim @current.value.keeps_checksums(@opened.value)
   claim @current.changes == changes.between(@opened.value, @current.bytes)
+  claim @history.size == @edits.size + @undone.size + 1 and @current.bytes == @history[@edits.size]
+  claim @edits.size + @undone.size <= Size.max_items() and every count, bytes in @history {
+    bytes == replay(@layout.value, @opened.value, (@edits + @undone.reversed())[..count]).bytes
+  }
   claim every method { @opened == old @opened and @layout == old @layout }
 
 // The file keeps its length, and each byte is the last one that was typed there, or else as it was
@@ -103,7 +109,12 @@ pub fn Document.new(take opened: List<u8>, take layout: Layout = Layout {}) -> D
   claim result.current.bytes == old opened
 
   current = Frozen.of(replay(layout, opened, []))
-  Document { opened: Frozen.of(opened), layout: Frozen.of(layout), current }
+  Document {
+    opened: Frozen.of(opened),
+    layout: Frozen.of(layout),
+    current,
+    history: proof_only([current.bytes]),
+  }
 }
 
 // Overwrites the bytes that start at this offset.
@@ -111,6 +122,32 @@ pub fn Document.write(edit self, at: Size, bytes: [u8]) {
   claim if succeeds { @current.bytes[at..at + bytes.size] == bytes }
   claim @edits == old @edits or @edits == old @edits + [Edit { at, bytes }]
   claim if fails { identical(self, old self) }
+
+  // An edit is refused only if it runs past the end, or if a checksum would overwrite it.
+  claim (fails :past_end) == (at + bytes.size > @opened.size)
+  claim if fails and at + bytes.size <= @opened.size {
+    next = replay(@layout.value, @opened.value, @edits + [Edit { at, bytes }])
+    any index, byte in bytes {
+      next.has_refreshed(@opened.value, at + index) and next.bytes[at + index] != byte
+    }
+  }
+
+  // The rest of the file, with any earlier edits, is left alone apart from its checksums.
+  claim every offset in 0..@opened.size {
+    at <= offset < at + bytes.size
+      or @current.bytes[offset] == (old @current.bytes)[offset]
+      or @current.value.has_refreshed(@opened.value, offset)
+      or (old @current.value).has_refreshed(@opened.value, offset)
+  }
+
+  // An edit that changes anything can be undone, and what was undone before it is dropped.
+  claim if @current.bytes == old @current.bytes {
+    identical(self, old self)
+  } else {
+    @edits == old @edits + [Edit { at, bytes }]
+      and @undone.is_empty()
+      and @history == (old @history)[..@edits.size] + [@current.bytes]
+  }
 
   if bytes.size > @opened.size - at { fail Refusal.past_end }
   if @current.bytes[at..at + bytes.size] == bytes { return }
@@ -122,10 +159,20 @@ pub fn Document.write(edit self, at: Size, bytes: [u8]) {
   @edits = edits
   @current = Frozen.of(next)
   @undone.clear()
+  @history = proof_only(@history[..@edits.size] + [@current.bytes])
 }
 
 // Takes back the last edit, and returns where it was. Returns none if there isn't one.
 pub fn Document.undo(edit self) -> Size? {
+  claim @history == old @history
+  claim if (old @edits).last() is some(last) {
+    result == last.at
+      and old @edits == @edits + [last]
+      and @current.bytes == @history[old @edits.size - 1]
+  } else {
+    result is none and identical(self, old self)
+  }
+
   last = try @edits.pop()
   @undone.push(last)
   @current = Frozen.of(replay(@layout.value, @opened.value, @edits))
@@ -134,6 +181,15 @@ pub fn Document.undo(edit self) -> Size? {
 
 // Makes the last edit that was undone again, and returns where. Returns none if there isn't one.
 pub fn Document.redo(edit self) -> Size? {
+  claim @history == old @history
+  claim if (old @undone).last() is some(last) {
+    result == last.at
+      and @edits == old @edits + [last]
+      and @current.bytes == @history[old @edits.size + 1]
+  } else {
+    result is none and identical(self, old self)
+  }
+
   last = try @undone.pop()
   @edits.push(last)
   @current = Frozen.of(replay(@layout.value, @opened.value, @edits))
