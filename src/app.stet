@@ -146,6 +146,19 @@ fn App.go_to(edit self, typed: Str) {
 }
 
 fn App.set_value(edit self, at: Size, kind: Kind, typed: Str) {
+  // A number that fits ends up in the field, unless the document refuses the edit. Anything else
+  // is refused, and changes nothing.
+  claim if kind is :number(format) {
+    if number.spelled(typed.trim()) is some(value)
+        and format.can_hold(value)
+        and Document.write never failed {
+      at + format.width <= @size()
+        and format.value_of(@document.current.bytes[at..at + format.width]) == value
+    } else {
+      @notice is some(:error(_)) and identical(@document, old @document)
+    }
+  }
+
   bytes = values.parse(kind, typed) catch bad { return @refuse(bad.message()) }
   @document.write(at, bytes) catch refusal { return @refuse(refusal.message) }
   @move_to(@cursor)

@@ -187,6 +187,29 @@ test "a number that's too large is refused, and can be corrected" {
   expect editor.bytes_after("{backspace}5\r") == [255, 2]
 }
 
+test "a field that a count has moved takes the ends of its range, and nothing beyond them" {
+  (width, sign, order) = (each(1..9), each("u", "i"), each("little", "big"))
+  filler = List.filled(width + 3, u8(0x55))
+  var editor = Editor(concat([[1], filler]), "n u8; a[n] u8; v {sign}{8 * width} {order}")
+  before = editor.bytes_after("02{go_to}3\r")
+
+  // Each end has its first byte, in big-endian order, and then the rest.
+  half = i128(u64(1) << (8 * width - 1))
+  (limit, beyond, first, rest): (i128, i128, u8, u8) = match (sign, each("low", "high")) {
+    ("u", "low") => (0, -1, 0, 0)
+    ("u", _) => (2 * half - 1, 2 * half, 0xff, 0xff)
+    (_, "low") => (-half, -half - 1, 0x80, 0)
+    else => (half - 1, half, 0x7f, 0xff)
+  }
+
+  expect editor.press("\r{beyond}\r").contains("Refused") and editor.bytes_after(escape) == before
+
+  var stored = List.filled(width, rest)
+  stored[if order == "big" { 0 } else { width - 1 }] = first
+  expect editor.bytes_after("\r{limit}\r") == concat([before[..3], stored, [0x55]])
+  expect editor.panel_after("")[..2] == ["v", "{limit}"]
+}
+
 test "a text is amended, and has to fit" {
   var editor = Editor("ab\x00!", "name text 3")
   expect editor.press("\rcd\r").contains("holds only 3 bytes")
