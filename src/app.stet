@@ -201,6 +201,9 @@ pub fn App.ask_to_save(edit self) {
 }
 
 pub fn App.save(edit self) {
+  claim never uses files except [Storage.save]
+  claim before Storage.save(_, version) { identical(version, old @document.current) }
+
   // This leaves an earlier session's list alone.
   if not @needs_save() { return @inform("There's nothing to save.") }
 

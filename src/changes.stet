@@ -43,3 +43,13 @@ expect between("abc", "abc").is_empty()
 
 expect between("abc", "xbz")
   == [Change { offset: 0, before: 'a', after: 'x' }, Change { offset: 2, before: 'c', after: 'z' }]
+
+test "the list has a line for each change, which reads back" (changes: List<Change>) {
+  lines = listing(changes).lines()
+  expect lines.size == changes.size + 1
+  for index, change in changes {
+    numbers =
+      lines[index + 1].trim_prefix("0x").split(' ').filter_map(word => word.parse_digits(16))
+    expect numbers.map(each => Int(each)) == [change.offset, Int(change.before), Int(change.after)]
+  }
+}

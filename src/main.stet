@@ -23,6 +23,9 @@ data Options {
 
 Options is cli.Cli { file as "FILE", layout as "LAYOUT" }
 
+// A save is the only way that any file is written.
+claim never uses files except [files.read, App.save]
+
 // How long the program has to finish after a signal such as SIGTERM.
 const time_to_stop = 5s
 

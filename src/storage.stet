@@ -1,5 +1,5 @@
 // Saves the file, and the list of its changed offsets.
-import file_changes
+import file_changes { Snapshot }
 import io
 import ./changes
 import ./document { Version }
@@ -37,6 +37,29 @@ pub fn Storage.needs_save(self, version: Frozen<Version>) -> Bool {
 
 // The file is written first, so that the list never names a change that wasn't made.
 pub fn Storage.save(edit self, version: Frozen<Version>) {
+  claim never uses files except [files.read, Snapshot.replace_if_unchanged, io.save]
+
+  // The file gets exactly this version, and only if it held what this program last read or wrote.
+  claim before Snapshot.replace_if_unchanged(found, path, bytes) {
+    identical(path, old @file)
+      and bytes == version.bytes
+      and (found.bytes == old @saved.bytes or found.bytes == old @attempted.bytes)
+  }
+
+  claim before io.save(path, text) {
+    Snapshot.replace_if_unchanged returned _
+      and identical(path, old @list)
+      and text == changes.listing(version.changes)
+  }
+
+  claim if succeeds { io.save returned _ and @saved.bytes == version.bytes }
+  claim (@progress is :finished) == succeeds
+
+  // Another program's bytes are never taken for this one's.
+  claim every known in [@saved.bytes, @attempted.bytes] {
+    known == version.bytes or known == old @saved.bytes or known == old @attempted.bytes
+  }
+
   @progress = :file_failed
   @replace_file(version) catch error {
     if error.reason is :changed { fail SaveError.changed_by_another }
