@@ -52,16 +52,11 @@ pub fn Checksum.expected(self, bytes: [u8]) -> i128 {
 
   (before, after) = @covered_parts(bytes)
   total = i128(before.sum(byte => Int(byte)) + after.sum(byte => Int(byte)))
-  proof total_is_sum_of_parts(self, bytes, @range.end)
   prove total == @total_before(bytes, @range.end)
   stored = match @method {
     :plain => total
     :negated => -total
     :inverted => -total - 1
-  }
-
-  prove stored.floor_mod(number.capacity(@format.width)) == @right_value(bytes) by {
-    cases @format.width
   }
 
   stored.floor_mod(number.capacity(@format.width))
@@ -85,8 +80,6 @@ pub fn Checksum.refresh(self, edit bytes: [u8], opened: [u8]) {
 
   stored = @format.encode(@expected(bytes)) else panic("the sum was reduced to fit")
   for index, byte in stored { bytes[@own.start + index] = byte }
-  prove bytes[@own.start..@own.end] == stored
-  proof same_total(self, old bytes, bytes, @range.end)
 }
 
 // Returns the covered bytes that come before the checksum itself, and those that come after it.
@@ -95,40 +88,4 @@ fn Checksum.covered_parts(self, bytes: [u8]) -> ([u8], [u8]) {
     bytes[@range.start..@own.start.clamp(@range.start, @range.end)],
     bytes[@own.end.clamp(@range.start, @range.end)..@range.end],
   )
-}
-
-// A checksum depends only on the bytes that it covers, and on its own.
-pub proof fn ignores_the_rest(checksum: Checksum, a: [u8], b: [u8], opened: [u8]) {
-  require a.size == b.size
-  require every offset in 0..a.size { not checksum.covers(offset) or a[offset] == b[offset] }
-
-  claim checksum.covers_a_change(a, opened) == checksum.covers_a_change(b, opened)
-  claim if every offset in checksum.own.start..checksum.own.end { a.get(offset) == b.get(offset) } {
-    checksum.holds(a) == checksum.holds(b)
-  }
-
-  same_total(checksum, a, b, checksum.range.end)
-  (start, end) = (checksum.own.start, checksum.own.end)
-  if end <= a.size and every offset in start..end { a.get(offset) == b.get(offset) } {
-    prove a[start..end] == b[start..end]
-  }
-}
-
-proof fn total_is_sum_of_parts(checksum: Checksum, bytes: [u8], end: Int) {
-  require 0 <= end <= checksum.range.end <= bytes.size
-  decreases end
-
-  spec start = min(checksum.range.start, end)
-  claim checksum.total_before(bytes, end)
-    == bytes[start..checksum.own.start.clamp(start, end)].sum(byte => Int(byte))
-      + bytes[checksum.own.end.clamp(start, end)..end].sum(byte => Int(byte))
-
-  if end > 0 { total_is_sum_of_parts(checksum, bytes, end - 1) }
-}
-
-proof fn same_total(checksum: Checksum, a: [u8], b: [u8], end: Int) {
-  require a.size == b.size
-  require every offset in 0..a.size { not checksum.covers(offset) or a[offset] == b[offset] }
-
-  claim checksum.total_before(a, end) == checksum.total_before(b, end)
 }

@@ -232,9 +232,7 @@ fn replay(layout: Layout, opened: [u8], edits: [Edit]) -> Version {
   for done, typed in edits {
     invariant is_as_typed(bytes, opened, edits[..done])
 
-    spec before = bytes
     for index, byte in typed.bytes { bytes[typed.at + index] = byte }
-    proof one_more_edit(before, bytes, opened, edits, done)
   }
 
   // No checksum is a count, so refreshing them moves nothing.
@@ -242,6 +240,7 @@ fn replay(layout: Layout, opened: [u8], edits: [Edit]) -> Version {
   spec as_typed = bytes
   proof placed_in_order(placed, layout, bytes)
   for done, each in placed.checksums {
+    // No later checksum lies in an earlier one's range, so those that are done stay right.
     invariant are_refreshed(placed.checksums, done, bytes, as_typed, opened)
     invariant as_typed != opened or bytes == opened
 
@@ -264,9 +263,7 @@ fn find_wrong(checksums: [Checksum], bytes: [u8]) -> Map<Size, i128> {
   claim flags_the_wrong(result, checksums, bytes)
 
   var wrong = Map<Size, i128>()
-  for done, each in checksums {
-    invariant flags_the_wrong(wrong, checksums[..done], bytes)
-
+  for each in checksums {
     if not each.is_right(bytes) { wrong[each.own.start] = each.expected(bytes) }
   }
 

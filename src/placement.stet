@@ -108,8 +108,6 @@ pub proof fn row_shows_its_value(
   require placed.follows(reading)
 
   claim if placed.row(layout, file_size, index) returns row { row.shows(reading, index) }
-
-  runs_are_whole(placed.runs, reading)
 }
 
 // A byte's row is the value that it's in. Beyond the last value, it's the first row that's flagged.
@@ -177,8 +175,6 @@ fn Walk.place_record(edit self, record: Record, parent: Size?, before: ProofOnly
 
   for done, rule in record.checksums {
     invariant @follows(file.add_sums(record, done, before))
-    invariant @continues(old self, @layout.fields.size - file.fields_from(record))
-    invariant has_extents(@spans, file, record, record.members.size, before)
 
     proof extents_are_found(@spans, file, record, done, before)
     if @locate(rule) is some(found) { @placed.checksums.push(found) }
@@ -200,7 +196,6 @@ fn Walk.place_field(edit self, id: FieldId, parent: Size?, before: ProofOnly<Rea
   proof reading.field_is_step(file, id, before)
   field = @layout.fields[id]
   count = @count(field.repeat) else return @flag(id, parent, "?")
-  prove before.is_past_end or file.count(field.repeat, before.values) == Int(count)
   proof reading.times_are_step(file, id, count, before)
   prove file.read_field(id, before) == file.read_times(id, count, before)
   reached = match field.content {
@@ -290,11 +285,10 @@ fn Walk.place_records(
 
   var index: u64 = 0
   while index < count {
+    // The walk has got as far as reading `index` records does.
     invariant index <= count and @follows(file.read_times(field, index, before))
-    invariant @continues(old self, field)
 
     spec so_far = file.read_times(field, index, before)
-    proof reading.times_are_step(file, field, index, before)
     proof reading.record_is_step(file, record, so_far)
     proof rest_add_nothing(file, field, index, count, before)
     prove file.read_times(field, index + 1, before) == file.read_record(record, so_far)

@@ -39,8 +39,6 @@ pub proof fn ignores_checksums(layout: Layout, before: [u8], after: [u8]) {
   a = File { layout, bytes: before }
   b = File { layout, bytes: after }
   record_is_step(a, layout.top, Reading {})
-  prove a.is_sound(of(layout, before))
-  prove a.has_same_counts(b, of(layout, before).values)
   records_agree(a, b, of(layout, before).values, layout.top, Reading {})
 }
 

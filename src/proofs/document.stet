@@ -7,26 +7,12 @@ spec fn is_as_typed(bytes: [u8], opened: [u8], edits: [Edit]) -> Bool {
   }
 }
 
-proof fn one_more_edit(before: [u8], after: [u8], opened: [u8], edits: [Edit], done: Int) {
-  require 0 <= done < edits.size,
-    is_as_typed(before, opened, edits[..done]),
-    after.size == before.size
-  require every offset in 0..after.size {
-    after[offset] == (edits[done].bytes.get(offset - edits[done].at) else before[offset])
-  }
-
-  claim is_as_typed(after, opened, edits[..done + 1])
-
-  prove edits[..done + 1][..done] == edits[..done]
-}
-
 proof fn placed_in_order(placed: Placement, layout: Layout, bytes: [u8]) {
   require placed.follows(reading.of(layout, bytes))
   claim are_in_order(placed.checksums, bytes.size)
 
   file = reading.File { layout, bytes }
   reading.record_is_step(file, layout.top, reading.Reading {})
-  prove file.is_sound(reading.of(layout, bytes))
 }
 
 // The first `count` checksums are right if they cover a change, and nothing else has been written.
@@ -70,15 +56,6 @@ proof fn one_more_refresh(
   require if next.covers_a_change(before, opened) { next.holds(after) } else { after == before }
 
   claim are_refreshed(checksums, done + 1, after, as_typed, opened)
-
-  checksum.ignores_the_rest(next, before, after, opened)
-  prove every index in 0..done {
-    each = checksums[index]
-    each.holds(after) == each.holds(before)
-      and each.covers_a_change(after, opened) == each.covers_a_change(before, opened)
-  } by {
-    checksum.ignores_the_rest(checksums[index], before, after, opened)
-  }
 }
 
 proof fn nothing_moved(

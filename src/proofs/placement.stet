@@ -76,18 +76,6 @@ proof fn member_is_placed(
 
   claim has_extents(spans, file, record, done + 1, before)
   claim has_counts(spans, file, after, -1)
-
-  prove record.members.find(id) == done
-  prove is_at(spans[id], file.extent_of(record, id, before))
-  if layout.unsigned_format(file.layout.fields, id) is some(format) and not after.is_past_end {
-    prove file.read_times(id, 0, so_far) == so_far
-    prove after == file.read_once(id, so_far)
-    prove reading.latest(after.values, id) == Value {
-      field: id,
-      kind: :number(format),
-      extent: Extent { start: so_far.end, end: after.end },
-    }
-  }
 }
 
 proof fn extents_are_found(

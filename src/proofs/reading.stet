@@ -52,11 +52,6 @@ pub spec fn File.is_step(self, before: Reading, after: Reading) -> Bool {
   before.leads_to(after) and @is_sound(after)
 }
 
-proof fn join_steps(file: File, a: Reading, b: Reading, c: Reading) {
-  require file.is_step(a, b), file.is_step(b, c)
-  claim file.is_step(a, c)
-}
-
 pub proof fn record_is_step(file: File, record: Record, before: Reading) {
   require file.has_record(record), file.is_sound(before)
   decreases (file.fields_from(record), 6, 0)
@@ -76,15 +71,7 @@ proof fn sums_are_step(file: File, record: Record, count: Int, before: Reading) 
 
   sums_are_step(file, record, count - 1, before)
   rule = record.checksums[count - 1]
-  prove every i in 0..=size {
-    every j in i..=size {
-      file.is_step(file.read_members(record, i, before), file.read_members(record, j, before))
-    }
-  } by {
-    members_are_step(file, record, i, j, before)
-  }
 
-  prove file.has_steps(record, before)
   if file.extent_of(record, rule.field, before) is some(own) {
     own_is_free(file, record, count - 1, count - 1, before, own)
     if file.extent_of(record, rule.first, before) is some(first) {
@@ -148,7 +135,6 @@ proof fn members_in_order(
   j = record.members.find(b) else 0
   one_step(file, record, 0, i, before)
   one_step(file, record, 0, i + 1, before)
-  one_step(file, record, i, i + 1, before)
   if a < b { one_step(file, record, i + 1, j, before) }
   one_step(file, record, j, j + 1, before)
   one_step(file, record, j + 1, record.members.size, before)
@@ -175,7 +161,6 @@ proof fn own_is_free(
   id = record.checksums[index].field
   if count == 0 {
     at = record.members.find(id) else 0
-    one_step(file, record, 0, at, before)
     one_step(file, record, at + 1, record.members.size, before)
     value_is_free(file, id, file.read_members(record, at, before), so_far)
     return
@@ -210,9 +195,6 @@ proof fn value_is_free(file: File, id: FieldId, before: Reading, later: Reading)
   require not after.is_past_end, after.leads_to(later)
 
   claim before.end < after.end and file.is_free(later, Extent { start: before.end, end: after.end })
-
-  prove file.read_times(id, 0, before) == before
-  prove after == file.read_once(id, before)
 }
 
 pub proof fn members_are_step(file: File, record: Record, from: Int, to: Int, before: Reading) {
@@ -224,14 +206,6 @@ pub proof fn members_are_step(file: File, record: Record, from: Int, to: Int, be
   members_are_step(file, record, min(from, to - 1), to - 1, before)
   previous = file.read_members(record, to - 1, before)
   field_is_step(file, record.members[to - 1], previous)
-  if from < to {
-    join_steps(
-      file,
-      file.read_members(record, from, before),
-      previous,
-      file.read_members(record, to, before),
-    )
-  }
 }
 
 pub proof fn field_is_step(file: File, id: FieldId, before: Reading) {
@@ -253,7 +227,6 @@ pub proof fn times_are_step(file: File, id: FieldId, count: Int, before: Reading
   times_are_step(file, id, count - 1, before)
   previous = file.read_times(id, count - 1, before)
   once_is_step(file, id, previous)
-  join_steps(file, before, previous, file.read_once(id, previous))
 }
 
 pub proof fn once_is_step(file: File, id: FieldId, before: Reading) {

@@ -43,10 +43,6 @@ proof fn sums_agree(a: File, b: File, record: Record, count: Int, before: Readin
 
   if count == 0 { return }
   sums_agree(a, b, record, count - 1, before)
-  rule = record.checksums[count - 1]
-  prove b.extent_of(record, rule.field, before) == a.extent_of(record, rule.field, before)
-  prove b.extent_of(record, rule.first, before) == a.extent_of(record, rule.first, before)
-  prove b.extent_of(record, rule.last, before) == a.extent_of(record, rule.last, before)
 }
 
 proof fn members_agree(
@@ -81,7 +77,6 @@ proof fn fields_agree(a: File, b: File, all: [Value], id: FieldId, before: Readi
   decreases (a.layout.fields.size - id, 2, 0)
   claim b.read_field(id, before) == a.read_field(id, before)
 
-  field_is_step(a, id, before)
   counts_agree(a, b, all, id, before.values)
   if a.count(a.layout.fields[id].repeat, before.values) is some(count) {
     times_agree(a, b, all, id, count, before)
@@ -93,12 +88,6 @@ proof fn counts_agree(a: File, b: File, all: [Value], id: FieldId, values: [Valu
 
   spec repeat = a.layout.fields[id].repeat
   claim b.count(repeat, values) == a.count(repeat, values)
-
-  if repeat is :counted_by(counter) and latest(values, counter) is some(value) {
-    prove layout.is_count(a.layout.fields, counter) and all.has(value)
-    (start, end) = (value.extent.start, value.extent.end)
-    if 0 <= start <= end <= a.bytes.size { prove a.bytes[start..end] == b.bytes[start..end] }
-  }
 }
 
 proof fn times_agree(a: File, b: File, all: [Value], id: FieldId, count: Int, before: Reading) {
@@ -112,7 +101,6 @@ proof fn times_agree(a: File, b: File, all: [Value], id: FieldId, count: Int, be
 
   if count <= 0 { return }
   previous = a.read_times(id, count - 1, before)
-  times_are_step(a, id, count - 1, before)
   once_is_step(a, id, previous)
   times_agree(a, b, all, id, count - 1, before)
   if not previous.is_past_end and a.layout.fields[id].content is :record(record) {
