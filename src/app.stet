@@ -177,6 +177,11 @@ pub fn App.redo(edit self) {
 
 // Says what's flagged in the file, if anything is.
 pub fn App.warning(self) -> Text? {
+  spec placed = @document.current.placement
+  claim (result is none)
+    == (placed.overruns.is_empty()
+      and every each in placed.checksums { each.holds(@document.current.bytes) })
+
   version = @document.current
   if version.placement.overruns.first() is some(name) {
     return "The layout runs past the end at {name}."
@@ -193,6 +198,9 @@ pub fn App.warning(self) -> Text? {
 pub fn App.needs_save(self) -> Bool { @storage.needs_save(@document.current) }
 
 pub fn App.ask_to_save(edit self) {
+  // A flagged file isn't written until the user has confirmed it.
+  claim before Storage.save(_, _) { App.warning returned none }
+
   if @needs_save() and @warning() is some(warning) {
     @question = :save_despite(warning)
   } else {

@@ -107,6 +107,8 @@ pub table Refusal | message: Str {
 pub fn Document.new(take opened: List<u8>, take layout: Layout = Layout {}) -> Document {
   // Opening a file changes nothing, even if its checksums are wrong.
   claim result.current.bytes == old opened
+  claim result.opened.value == old opened and result.layout.value == old layout
+  claim result.edits.is_empty() and result.undone.is_empty()
 
   current = Frozen.of(replay(layout, opened, []))
   Document {
@@ -212,7 +214,16 @@ pub fn Document.row(self, index: Size) -> Row {
 }
 
 // Returns the value that this row should have, if it's a checksum that's wrong.
-pub fn Document.correction(self, row: Row) -> i128? { @current.wrong_checksums.get(row.span.start) }
+pub fn Document.correction(self, row: Row) -> i128? {
+  claim every each in @current.placement.checksums {
+    each.own != row.span or match result {
+      some(value) => not each.holds(@current.bytes) and value == each.right_value(@current.bytes)
+      none => each.holds(@current.bytes)
+    }
+  }
+
+  @current.wrong_checksums.get(row.span.start)
+}
 
 pub fn Document.bytes_in(self, span: Span) -> [u8] { @current.bytes[span.start..span.end] }
 
@@ -262,10 +273,6 @@ fn find_wrong(checksums: [Checksum], bytes: [u8]) -> Map<Size, i128> {
   proved require are_in_order(checksums, bytes.size)
   claim flags_the_wrong(result, checksums, bytes)
 
-  var wrong = Map<Size, i128>()
-  for each in checksums {
-    if not each.is_right(bytes) { wrong[each.own.start] = each.expected(bytes) }
-  }
-
-  wrong
+  wrong = checksums.filter(each => not each.is_right(bytes))
+  Map.of(wrong, each => (each.own.start, each.expected(bytes)))
 }
