@@ -44,15 +44,38 @@ A layout lists the fields in order from the start of the file, one on each line.
 A checksum adds up bytes, and keeps as many low bits as fit. `-sum` stores the two's complement, and `~sum` the ones' complement. Its range is one field or `FIRST..LAST`, both included, from its own record. Those may come after it, and its own bytes are left out of the sum.
 
 ## What's proved
-- The bytes being edited keep their length, and each is as it was opened unless it's in an edit or a checksum. Opening a file changes nothing. Finding where the checksums are is only tested.
-- An edit that's refused changes nothing.
-- A number outside its field's range is refused, and any other is turned into bytes that read back as that number. Reading the digits that you type, and the ranges and byte orders themselves, are only tested.
-- A value that's typed for a field becomes exactly as many bytes as the field has.
-- Refreshing a checksum changes only its own bytes, and only if a byte that it covers has changed. It then matches the program's sum. The sum itself, and the order in which checksums of checksums are refreshed, are only tested.
+These hold for every file and every layout, once it's opened and after each edit, undo and redo. They're about the calls that return, so they don't rule out a panic.
+
+**Bytes**
+- Opening a file changes nothing, and it keeps its length. Each byte is the last one that you typed there, or else as it was opened, unless it's in a checksum that covers a changed byte. That byte may be in another such checksum, but the chain always leads back to an edit. Typing what's already shown doesn't count as an edit.
+- An edit is refused only if it runs past the end, or if a checksum would overwrite it, and then nothing changes. Otherwise the file holds the bytes that you typed, and nothing else changes but checksums and the bytes that a checksum has moved off.
+- Undo gives back the bytes from before the edit, and redo those from after it, however many steps you go.
+
+**Checksums**
+- Every checksum that covers a changed byte is right. Any that's wrong is flagged with its right value, and no right one is. This leaves out a checksum that runs past the end, or whose range does.
+- Writing the checksums never moves a field.
+
+**Fields**
+- Each value and checksum is where reading the current bytes from the start puts it, one value at a time, as src/reading.stet describes. So a changed count moves the fields after it.
+- The file is flagged exactly when a value runs past the end, and no such value is given as one that fits. The names of the fields, and so which ones are listed as past the end, are only tested.
+
+**Numbers**
+- A number that you type for a field is refused if it's outside the field's range, and then nothing changes. If it's inside, the field's bytes then stand for that number, in the field's byte order, unless the edit is refused as above. Decoding those bytes gives the number back. That the prompt is for the field under the cursor is only tested.
+- Any value that's typed for a field becomes exactly as many bytes as the field has. What text and raw bytes become is only tested.
+
+**Saving**
 - The changes that the program finds are exactly the bytes that differ from the opened file, each once and in order. Writing them as text is only tested.
+- Only a save writes any file. It writes the current bytes, and only if it found the file as this program had read it or last tried to write it. It writes the list only after that has succeeded. Ctrl-S doesn't write a flagged file without asking, though the key itself and your answer are only tested.
 
-That an accepted edit holds the bytes that you typed is checked on every edit.
+## What's checked at run time
+The proofs about fields and checksums need a layout to be well formed: for instance, no checksum is a count, and no two cover each other. That's checked when the layout is read.
 
-The rest is only tested: reading a layout, the keys and the screen; moving and flagging fields, against a plain model; and saving, with a failing disk, power cuts and two editors at once.
+## What's only tested
+- Reading a layout's text. That includes the rule that a count comes before its use. The proofs treat a count that hasn't been read as past the end.
+- The keys and the screen.
+- What the disk does with a save: a failing disk, power cuts, two editors at once, links, permissions and a file that may not be written. These use a fake disk, and test/run.stet also saves through a link on a real one.
 
+The tests also compare fields, flags, checksums, undo and redo with a plain model, src/model.tests, under random layouts.
+
+## Speed
 The whole file is kept in memory, and every edit goes through it again. An edit takes about 0.4 s in a file of 256 MB, or in one of a million records, and those need about 1 GB.

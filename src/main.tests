@@ -134,6 +134,7 @@ test "a save keeps the file's permissions, owner and group, but not a set-id bit
 
   saved = details("etc/a.bin")
   expect (saved.mode, saved.user, saved.group) == (permissions, 1000, 50)
+  expect details("a.bin.changes").mode == 0o644  // See the open questions in NOTES.md.
 }
 
 test "a save is refused if the user may not write the file or its folder" {
