@@ -161,8 +161,6 @@ fn Walk.place_record(edit self, record: Record, parent: Size?, before: ProofOnly
 
   for done, id in record.members {
     invariant @follows(file.read_members(record, done, before))
-    invariant @continues(old self, @layout.fields.size - file.fields_from(record))
-    invariant has_extents(@spans, file, record, done, before)
 
     spec so_far = file.read_members(record, done, before)
     spec earlier = self

@@ -77,7 +77,6 @@ proof fn sums_are_step(file: File, record: Record, count: Int, before: Reading) 
     if file.extent_of(record, rule.first, before) is some(first) {
       if file.extent_of(record, rule.last, before) is some(last) {
         members_in_order(file, record, rule.field, rule.field, before, own, own)
-        members_in_order(file, record, rule.first, rule.last, before, first, last)
         sum = Sum { rule, own, range: Extent { start: first.start, end: last.end } }
         adding_a_sum(file, before, file.add_sums(record, count - 1, before), sum)
       }
@@ -133,11 +132,8 @@ proof fn members_in_order(
 
   i = record.members.find(a) else 0
   j = record.members.find(b) else 0
-  one_step(file, record, 0, i, before)
   one_step(file, record, 0, i + 1, before)
   if a < b { one_step(file, record, i + 1, j, before) }
-  one_step(file, record, j, j + 1, before)
-  one_step(file, record, j + 1, record.members.size, before)
 }
 
 // A checksum's own bytes hold no count, and no checksum that's added before it covers them.
