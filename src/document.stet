@@ -142,6 +142,11 @@ pub fn Document.write(edit self, at: Size, bytes: [u8]) {
       or (old @current.value).has_refreshed(@opened.value, offset)
   }
 
+  // Typing what's already there isn't an edit.
+  claim if at + bytes.size <= @opened.size and (old @current.bytes)[at..at + bytes.size] == bytes {
+    succeeds and identical(self, old self)
+  }
+
   // An edit that changes anything can be undone, and what was undone before it is dropped.
   claim if @current.bytes == old @current.bytes {
     identical(self, old self)
