@@ -2,6 +2,7 @@
 import file_details
 import sockets { FakeSignals }
 import system { FakeDisk, FakeEnv, FakeLog, FakeStdin, FakeStdout }
+import tasks
 import unix { FakeTerminal, Metadata }
 
 fn disk_with_file() -> FakeDisk {
@@ -70,6 +71,22 @@ test "a list that can't be saved is printed at the end" {
   Stdin.after(2s, "\x11y")
   expect main() == 1 and Fs.files["etc/a.bin"] == "xbc"
   expect Stdout.out.contains("its list isn't") and Stdout.out.ends_with("0x00000000 61 78\n")
+}
+
+test "a list that can't be saved is still printed after a second save fails" {
+  run_as_written()
+  Env.arguments.push("--changes=missing/list")
+  Stdin.after(1s, "78\x13")
+  Stdin.after(3s, "79\x13")
+  Stdin.after(4s, "\x11y")
+  exit_code = tasks.cancel_when(main, () => {
+    _ = tasks.sleep(2s)
+    Fs.free_bytes = 0
+    _ = tasks.sleep(1m)
+  })
+
+  expect Fs.files["etc/a.bin"] == "xbc"
+  expect exit_code == 1 and Stdout.out.ends_with("# offset old new\n0x00000000 61 78\n")
 }
 
 test "the list can't overwrite an input" {
