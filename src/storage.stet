@@ -55,6 +55,14 @@ pub fn Storage.save(edit self, version: Frozen<Version>) {
   claim if succeeds { io.save returned _ and @saved.bytes == version.bytes }
   claim (@progress is :finished) == succeeds
 
+  // Once the file is written, its list is either saved or kept to be printed. A save that doesn't
+  // get as far as writing keeps the list that an earlier one couldn't save.
+  claim if Snapshot.replace_if_unchanged returned _ {
+    succeeds or @unwritten_list() == changes.listing(version.changes)
+  }
+
+  claim if Snapshot.replace_if_unchanged never called { @unwritten_list() == old @unwritten_list() }
+
   // Another program's bytes are never taken for this one's.
   claim every known in [@saved.bytes, @attempted.bytes] {
     known == version.bytes or known == old @saved.bytes or known == old @attempted.bytes

@@ -92,6 +92,29 @@ test "a save that fails at any step can be tried again" {
   expect io.read("a.changes") == "# offset old new\n0x00000002 63 7a\n"
 }
 
+// The list that the user has if the program ends now: the one that's printed, or else the saved
+// one.
+fn Storage.final_list(self) -> Text {
+  if @unwritten_list() is some(printed) { return printed }
+  if io.exists("a.changes") { io.read_text("a.changes") } else { changes.listing([]) }
+}
+
+// A save makes fewer changes to the disk than the largest of these, so some saves succeed.
+type Step = Int where 0 <= it < 20
+data Attempt { text: Int, failing_step: Step } where 0 <= text < 3
+
+test "whichever saves fail, the user ends up with the list of what the file holds" (
+  attempts: List<Attempt>,
+) {
+  var storage = opened()
+  for attempt in attempts.first_items(6) {
+    Fs.failing_changes = [attempt.failing_step]
+    storage.save(edited_to(["xbc", "abz", "abc"][attempt.text])) catch _ {}
+    Fs.failing_changes = []
+    expect storage.final_list() == changes.listing(changes.between("abc", io.read("a.bin")))
+  }
+}
+
 test "a power cut leaves the old file or the new, and no list of changes that weren't made" {
   var storage = opened()
   Disk.power_loss_after = each(0..20)
