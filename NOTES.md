@@ -22,7 +22,7 @@
 - A field that runs past the end can't be set by name. Its bytes, and any after the layout ends, can be edited in the grid.
 - Saving with a flagged field asks first, and so does quitting with unsaved edits. A signal ends the program without saving.
 - Each save replaces the list with all the changes since the file was opened. A save with nothing new writes nothing.
-- The file is saved before its list, so a crash between the two leaves the old list. A list that can't be written is printed on exit, with exit code 1.
+- The file is saved before its list, so a crash between the two leaves the old list. If the file was written and its list wasn't, the list is printed on exit, with exit code 1. That includes a failed save that changed the file, or after which it can't be read.
 - A save replaces the file by a rename, so its other hard links keep the old bytes. Devices and pipes aren't opened.
 - A save follows a symbolic link and keeps it. The list is named after the link.
 - A save keeps the file's permissions, owner and group, but clears a set-user-id or set-group-id bit. It's refused if the user may not write the file or its folder.

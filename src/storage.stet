@@ -4,9 +4,6 @@ import io
 import ./changes
 import ./document { Version }
 
-// How far the last save got.
-type Progress = finished | file_failed | list_failed
-
 pub type Storage {
   file: Path,
   pub readonly list: Path,
@@ -14,7 +11,9 @@ pub type Storage {
   saved: Frozen<Version>,
   // What the last save tried to write. A save that fails may still have replaced the file.
   attempted: Frozen<Version>,
-  progress: Progress = :finished,
+  // What the file was last given, if the list hasn't been saved since.
+  unlisted: Frozen<Version>? = none,
+  has_failed: Bool = false,
 }
 
 pub type SaveError = changed_by_another | file_failed(io.Error) | list_failed(io.Error)
@@ -32,7 +31,7 @@ pub fn Storage.new(take file: Path, take list: Path, opened: Frozen<Version>) ->
 }
 
 pub fn Storage.needs_save(self, version: Frozen<Version>) -> Bool {
-  @progress is not :finished or version.changes != @saved.changes
+  @has_failed or version.changes != @saved.changes
 }
 
 // The file is written first, so that the list never names a change that wasn't made.
@@ -53,12 +52,12 @@ pub fn Storage.save(edit self, version: Frozen<Version>) {
   }
 
   claim if succeeds { io.save returned _ and @saved.bytes == version.bytes }
-  claim (@progress is :finished) == succeeds
+  claim @has_failed == fails
 
   // Once the file is written, its list is either saved or kept to be printed. A save that doesn't
   // get as far as writing keeps the list that an earlier one couldn't save.
   claim if Snapshot.replace_if_unchanged returned _ {
-    succeeds or @unwritten_list() == changes.listing(version.changes)
+    @unwritten_list() == if succeeds { none } else { changes.listing(version.changes) }
   }
 
   claim if Snapshot.replace_if_unchanged never called { @unwritten_list() == old @unwritten_list() }
@@ -68,15 +67,15 @@ pub fn Storage.save(edit self, version: Frozen<Version>) {
     known == version.bytes or known == old @saved.bytes or known == old @attempted.bytes
   }
 
-  @progress = :file_failed
+  @has_failed = true
   @replace_file(version) catch error {
     if error.reason is :changed { fail SaveError.changed_by_another }
     fail SaveError.file_failed(error)
   }
 
-  @progress = :list_failed
   io.save(@list, changes.listing(version.changes)) catch error { fail SaveError.list_failed(error) }
-  @progress = :finished
+  @unlisted = none
+  @has_failed = false
 }
 
 fn Storage.replace_file(edit self, version: Frozen<Version>) {
@@ -85,11 +84,21 @@ fn Storage.replace_file(edit self, version: Frozen<Version>) {
   if found.bytes != @saved.bytes { fail io.error(@file, :changed) }
 
   @attempted = version
-  found.replace_if_unchanged(@file, version.bytes)
+  found.replace_if_unchanged(@file, version.bytes) catch error {
+    // It may have failed after the rename.
+    if found.bytes != version.bytes and @may_hold(version.bytes) { @unlisted = version }
+    fail error
+  }
+
   @saved = version
+  @unlisted = version
 }
 
-// Returns the list of changes if the file was saved without it.
-pub fn Storage.unwritten_list(self) -> Text? {
-  if @progress is :list_failed { changes.listing(@saved.changes) } else { none }
+// If the file can't be read, it may hold anything.
+fn Storage.may_hold(self, bytes: [u8]) -> Bool {
+  found = file_changes.snapshot(@file) catch _ { return true }
+  found.bytes == bytes
 }
+
+// Returns the list of changes if the file was written without it.
+pub fn Storage.unwritten_list(self) -> Text? { changes.listing((try @unlisted).changes) }

@@ -115,6 +115,14 @@ test "whichever saves fail, the user ends up with the list of what the file hold
   }
 }
 
+test "a changed file has its list even if the disk then can't be read" {
+  var storage = opened()
+  Fs.failing_calls = [each(0..80)] + List.filled(20, 0)
+  storage.save(edited_to("xbc")) catch _ {}
+  Fs.failing_calls = []
+  expect io.read("a.bin") == "abc" or storage.final_list() == "# offset old new\n0x00000000 61 78\n"
+}
+
 test "a power cut leaves the old file or the new, and no list of changes that weren't made" {
   var storage = opened()
   Disk.power_loss_after = each(0..20)
