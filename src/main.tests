@@ -41,6 +41,17 @@ test "the terminal is put back after SIGTERM" {
   expect Terminal.mode is :normal and Signals.exit_signal == :term
 }
 
+test "a save that a signal interrupts still writes the file's list" {
+  signal: unix.SignalKind = each(:hup, :term)
+  simulate(only: [], () => {
+    Stdin.after(1s, "78\x13")
+    Signals.after(1s, signal)
+    _ = main()
+  })
+
+  expect (Fs.files["etc/a.bin"] == "xbc") == Fs.files.has("a.bin.changes")
+}
+
 test "it says so if there's no terminal" {
   Terminal.attached = false
   expect main() == 1 and Log.lines.any(line => line.contains("can't use the terminal"))

@@ -123,6 +123,13 @@ test "a changed file has its list even if the disk then can't be read" {
   expect io.read("a.bin") == "abc" or storage.final_list() == "# offset old new\n0x00000000 61 78\n"
 }
 
+test "a save goes on to its end in a task that's canceled" {
+  var storage = opened()
+  expect tasks.limit_waits(0s, () => storage.save(edited_to("xbc"))) succeeds
+  expect io.read("a.bin") == "xbc"
+  expect io.read("a.changes") == "# offset old new\n0x00000000 61 78\n"
+}
+
 test "a power cut leaves the old file or the new, and no list of changes that weren't made" {
   var storage = opened()
   Disk.power_loss_after = each(0..20)
