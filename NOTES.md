@@ -20,7 +20,7 @@
 - A checksum is neither checked nor written if it, or any of its range, runs past the end.
 - A checksum can't be a count, and two can't cover each other. Records nest at most 100 deep.
 - A field that runs past the end can't be set by name. Its bytes, and any after the layout ends, can be edited in the grid.
-- Saving with a flagged field asks first, and so does quitting with unsaved edits. A signal ends the program without saving.
+- Saving with a flagged field asks first, and so does quitting with unsaved edits. A signal ends the program without saving, but a save that has begun gets 5 s to finish.
 - Each save replaces the list with all the changes since the file was opened. A save with nothing new writes nothing.
 - The file is saved before its list, so a crash between the two leaves the old list. If the file was written and its list wasn't, the list is printed on exit, with exit code 1. That includes a failed save that changed the file, or after which it can't be read.
 - A save replaces the file by a rename, so its other hard links keep the old bytes. Devices and pipes aren't opened.

@@ -26,8 +26,9 @@ Options is cli.Cli { file as "FILE", layout as "LAYOUT" }
 // A save is the only way that any file is written.
 claim never uses files except [files.read, App.save]
 
-// How long the program has to finish after a signal such as SIGTERM.
-const time_to_stop = 5s
+// How long the program has to finish after a signal such as SIGTERM. A save that's under way may
+// take 5 s of it, and a list that it couldn't write is printed in the rest.
+const time_to_stop = 10s
 
 fn read_layout(path: Path) -> Layout {
   // Some editors begin a file with a byte-order mark.

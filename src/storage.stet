@@ -68,12 +68,19 @@ pub fn Storage.save(edit self, version: Frozen<Version>) {
   }
 
   @has_failed = true
-  @replace_file(version) catch error {
-    if error.reason is :changed { fail SaveError.changed_by_another }
-    fail SaveError.file_failed(error)
-  }
 
-  io.save(@list, changes.listing(version.changes)) catch error { fail SaveError.list_failed(error) }
+  // A signal cancels this task, which would otherwise stop it between the file and its list.
+  as_cleanup(() => {
+    @replace_file(version) catch error {
+      if error.reason is :changed { fail SaveError.changed_by_another }
+      fail SaveError.file_failed(error)
+    }
+
+    io.save(@list, changes.listing(version.changes)) catch error {
+      fail SaveError.list_failed(error)
+    }
+  })
+
   @unlisted = none
   @has_failed = false
 }
