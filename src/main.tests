@@ -162,7 +162,12 @@ test "a save keeps the file's permissions, owner and group, but not a set-id bit
 
   saved = details("etc/a.bin")
   expect (saved.mode, saved.user, saved.group) == (permissions, 1000, 50)
-  expect details("a.bin.changes").mode == 0o644  // See the open questions in NOTES.md.
+}
+
+test "the list doesn't show a private file's bytes to others" {
+  (private, mode): (Path, Int) = each(("etc/a.bin", 0o600), ("etc", 0o700))
+  file_details.chmod(private, mode)
+  expect edit_and_save() == 0 and details("a.bin.changes").mode == 0o600
 }
 
 test "a save is refused if the user may not write the file or its folder" {
