@@ -3,7 +3,7 @@
 ## Open questions
 - A changed count can move a checksum onto bytes that held other data. If the checksum covers the count, it's written there, and the data comes back if it moves off again in that session. If it covers no changed byte, it's only flagged, since the spec allows changes only to edited bytes and *their* checksums. Should it be rewritten then too?
 - The spec doesn't say where the list of offsets goes. It's in the working folder and not beside the file, so that the program needs no right to write to other folders.
-- The list shows the old and new value of each changed byte, and is created like any new file, so others may be able to read it even if the file is private. Should it take the file's permissions?
+- The list shows the old and new value of each changed byte, so a new one can be read only by the user, even if the file is public. One that's already there keeps its permissions, even if the file is private. Should it take the file's permissions instead? That would show the bytes of a file that's private only by its folder.
 
 ## Rules that must always hold
 1. Only the bytes that I edit, and the checksums that cover them, ever change.

@@ -72,6 +72,9 @@ fn run_on_terminal(edit screen: Screen) -> ui.Ending {
 }
 
 fn main() -> u8 {
+  // The list holds bytes of the file, which others may have no right to read.
+  system.private_file_modes()
+
   options = cli.read<Options>("patchgrid") catch e { return cli.report(e) }
   opened = open(options) catch e { return io.report(1, "patchgrid: {e}") }
   var screen = Screen { app: opened }

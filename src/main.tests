@@ -170,6 +170,12 @@ test "the list doesn't show a private file's bytes to others" {
   expect edit_and_save() == 0 and details("a.bin.changes").mode == 0o600
 }
 
+test "a list that's already there keeps its permissions" {
+  io.save("a.bin.changes", "")
+  file_details.chmod("a.bin.changes", 0o640)
+  expect edit_and_save() == 0 and details("a.bin.changes").mode == 0o640
+}
+
 test "a save is refused if the user may not write the file or its folder" {
   (locked, mode): (Path, Int) = each(("etc/a.bin", 0o444), ("etc", 0o555))
   file_details.chmod(locked, mode)

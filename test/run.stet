@@ -90,6 +90,7 @@ fn save_through_a_link() {
   if io.read("etc/b.bin") != "xbc" { panic("the file is wrong") }
   if file_details.link_target("link") != "etc/b.bin" { panic("the link is wrong") }
   if file_details.metadata("etc/b.bin", false)?.mode != 0o640 { panic("the mode is wrong") }
+  if file_details.metadata("link.changes", false)?.mode != 0o600 { panic("the list isn't private") }
   if io.list_names("etc") != ["a.bin", "b.bin"] { panic("a file was left behind") }
 }
 
