@@ -130,6 +130,13 @@ test "a paste is one edit" {
   expect editor.bytes_after(undo) == "01cd"
 }
 
+test "lone hex digits aren't joined into bytes" {
+  var editor = Editor("abcd", "key bytes 2")
+  expect editor.press(paste("1 2 a b")).contains("pairs of hex digits")
+  expect editor.press("\r{backspace.repeat(5)}a 1f 3\r").contains("Type exactly 4 hex digits")
+  expect editor.bytes_after("") == "abcd"
+}
+
 test "undo and redo go to the edit" {
   var editor = Editor("abcd")
   expect editor.cursor_after("{right}30{end}{undo}") == 1
