@@ -25,3 +25,20 @@ test "typing what's shown changes no byte" (format: Format, eight: [u8; 8]) {
     expect parse(kind, show(kind, bytes)) == bytes
   }
 }
+
+// A byte as some other program might print it, and what follows it.
+data Printed { byte: u8, has_leading_zero: Bool, ends_line: Bool }
+
+test "hex with a word for each byte gives those bytes, or is refused" (words: List<Printed>) {
+  typed = words
+    .map(word => {
+      word.byte.hex(if word.has_leading_zero { 2 } else { 1 })
+        + if word.ends_line { "\r\n" } else { " " }
+    })
+    .join("")
+
+  match parse_hex(typed) {
+    some(bytes) => expect bytes == words.map(word => word.byte)
+    none => expect words.any(word => word.byte < 16 and not word.has_leading_zero)
+  }
+}
