@@ -28,5 +28,6 @@
 - A save keeps the file's permissions, owner and group, but clears a set-user-id or set-group-id bit. It's refused if the user may not write the file or its folder.
 - Another program's change is looked for just before the rename, so one made in that instant can still be lost.
 - A byte in the hex column is written at its second digit. Any other key drops the first digit.
+- Hex that's pasted, or typed for a bytes field, has two digits for each byte, so `1 2` is refused.
 - Hex at a number's prompt is a value and not a bit pattern, so an i8 refuses 0xff.
 - Text is typed as UTF-8, and only ASCII is shown as itself. In a text field, `\x1f` is any byte and `\\` a backslash.

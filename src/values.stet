@@ -17,7 +17,7 @@ pub fn BadValue.message(self) -> Text {
       "Refused: {format.name()} holds {format.lowest()} to {format.highest()}."
     :bad_escape => `A backslash has to begin \\ or a byte such as \x1f.`
     :too_long(length) => "Refused: this field holds only {length.with_noun("byte", "bytes")}."
-    :not_hex(length) => "Type exactly {2 * length} hex digits."
+    :not_hex(length) => "Type exactly {2 * length} hex digits, in pairs."
   }
 }
 
@@ -60,8 +60,12 @@ pub fn parse(kind: Kind, typed: Str) -> List<u8> {
   }
 }
 
-// Reads pairs of hex digits, ignoring any whitespace.
-pub fn parse_hex(typed: Str) -> List<u8>? { codec.from_hex(typed.words().list().join("")) }
+// Reads pairs of hex digits. Whitespace may come between pairs, but not inside one.
+pub fn parse_hex(typed: Str) -> List<u8>? {
+  var bytes = List<u8>()
+  for word in typed.words() { bytes.append(try codec.from_hex(word)) }
+  bytes
+}
 
 fn parse_number(format: Format, typed: Str) -> List<u8> {
   value = number.parse(typed) catch error {
