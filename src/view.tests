@@ -223,6 +223,12 @@ test "a text is amended, and has to fit" {
   expect editor.bytes_after("{backspace.repeat(3)}\r") == "a\x00\x00!"
 }
 
+test "a long name leaves room for what's typed" {
+  var editor = Editor([1], "{"a".repeat(80)} u8")
+  editor.session.resize((80, 24))
+  expect editor.press("\r123").contains("123")
+}
+
 test "a prompt can be canceled" {
   var editor = Editor([1], "a u8")
   expect not editor.press("\r9" + each(escape, "\x03")).contains("a =")
