@@ -229,6 +229,20 @@ test "a long name leaves room for what's typed" {
   expect editor.press("\r123").contains("123")
 }
 
+type Columns = Int where 44 <= it <= 160
+
+test "the longest number can be read as it's typed, whatever the name and the screen" (
+  name_size: u8,
+  columns: Columns,
+) {
+  name = "a".repeat(1 + Int(name_size))
+  var editor = Editor(List.filled(8, u8(0)), "{name} i64")
+  editor.session.resize((columns, 24))
+  number = "{Int.min_value()}"
+  prompt = editor.press("\r{number}").lines().last() else panic("the screen has lines")
+  expect prompt.starts_with(name.first_bytes(20)) and prompt.trim_end().ends_with(" {number}")
+}
+
 test "a prompt can be canceled" {
   var editor = Editor([1], "a u8")
   expect not editor.press("\r9" + each(escape, "\x03")).contains("a =")
