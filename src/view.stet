@@ -12,6 +12,9 @@ const margin_rows = 4
 
 const min_panel_columns = 34
 
+// What a prompt's label leaves for a gap, the longest number and the cursor.
+const min_input_columns = 22
+
 const help = "Tab pane  Enter set value  ^G go to  ^Z undo  ^Y redo  ^S save  ^Q quit"
 
 // What the view keeps from one key to the next.
@@ -38,7 +41,7 @@ pub fn show(edit screen: Screen) {
     })
 
     status_line(app)
-    bottom_line(edit app)
+    bottom_line(edit app, columns)
   })
 }
 
@@ -62,10 +65,15 @@ fn summary(app: App) -> Text {
   "At 0x{app.cursor.hex(4)} ({app.cursor}) of {size}, {app.document.current.changes.size} changed"
 }
 
-fn bottom_line(edit app: App) {
+fn bottom_line(edit app: App, columns: Size) {
   edit prompt = app.prompt else return ui.label(help, style: Style { dim: true })
+  label_columns = max(columns - min_input_columns, columns / 2)
   ui.row(gap: 1, () => {
-    ui.label(prompt.label, style: Style { color: :cyan, bold: true })
+    ui.label(
+      prompt.label,
+      style: Style { color: :cyan, bold: true },
+      width: :at_most(label_columns),
+    )
     _ = ui.text_input("prompt", edit prompt.text, placeholder: "Esc cancels")
   })
 }
