@@ -9,6 +9,7 @@ import extra/tui
 
 const record_count = 1_000_000
 const record_size = 16
+const large_size = 64 << 20
 const layout = """
   count u32
   records[count] \{
@@ -94,8 +95,22 @@ fn save_through_a_link() {
   if io.list_names("etc") != ["a.bin", "b.bin"] { panic("a file was left behind") }
 }
 
+// Holding a key down mustn't leave the editor a minute behind.
+fn move_through_a_large_file(layout_text: Str) {
+  io.save("large.bin", List.filled(large_size, u8(0)), durable: false)
+  io.save("a.layout", layout_text)
+
+  start = Clock.monotonic()
+  run_editor("large.bin", "At 0x0000", "\x1b[C".repeat(500), "(500)")
+  took = Clock.monotonic() - start
+  if took > 15s {
+    panic("500 moves took {took} with this layout: {layout_text}")
+  }
+}
+
 fn main() {
   io.make_folders("etc")
   edit_a_million_records()
   save_through_a_link()
+  move_through_a_large_file("reserved bytes {large_size}")
 }
