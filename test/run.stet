@@ -9,7 +9,6 @@ import extra/tui
 
 const record_count = 1_000_000
 const record_size = 16
-const large_size = 64 << 20
 const layout = """
   count u32
   records[count] \{
@@ -26,6 +25,18 @@ const expected_list = """
   0x00f42405 00 82
 
   """
+
+const large_size = 64 << 20
+
+// Each way that a layout can cover a large file.
+const large_layouts: List<Text> = [
+  "first u8",
+  "values[{large_size}] u8",
+  "too_long bytes {large_size + 1}",
+  "records[{large_size / 1024}] \{\nname text 1023\nwrong u8 = ~sum\n}",
+  "check u8 = sum rest\nrest text {large_size - 1}",
+  "reserved bytes {large_size}",
+]
 
 // Plays the program's output on `screen`, which is a terminal emulator, until that shows `text`.
 fn wait_for(terminal: net.Conn, edit screen: tui.Pane, text: Str) {
@@ -101,7 +112,7 @@ fn move_through_a_large_file(layout_text: Str) {
   io.save("a.layout", layout_text)
 
   start = Clock.monotonic()
-  run_editor("large.bin", "At 0x0000", "\x1b[C".repeat(500), "(500)")
+  run_editor("large.bin", "large.bin", "\x1b[C".repeat(500), "At 0x01f4")
   took = Clock.monotonic() - start
   if took > 15s {
     panic("500 moves took {took} with this layout: {layout_text}")
@@ -112,5 +123,5 @@ fn main() {
   io.make_folders("etc")
   edit_a_million_records()
   save_through_a_link()
-  move_through_a_large_file("reserved bytes {large_size}")
+  for layout_text in large_layouts { move_through_a_large_file(layout_text) }
 }
