@@ -30,4 +30,5 @@
 - A byte in the hex column is written at its second digit. Any other key drops the first digit.
 - Hex that's pasted, or typed for a bytes field, has two digits for each byte, so `1 2` is refused.
 - Hex at a number's prompt is a value and not a bit pattern, so an i8 refuses 0xff.
+- A text that's followed by more than about 64 KB of padding is shown with `…`, as if there were more of it.
 - Text is typed as UTF-8, and only ASCII is shown as itself. In a text field, `\x1f` is any byte and `\\` a backslash.

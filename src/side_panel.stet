@@ -7,6 +7,11 @@ import ./placement { Row }
 import ./values
 
 const detail_rows = 4
+
+// Every key draws the panel again, so it only looks this far to see if the rest of a field is
+// zeros.
+const max_padding = 65_536
+
 const muted = Style { dim: true }
 const alarm = Style { color: :red, bold: true }
 
@@ -50,7 +55,8 @@ fn value_text(app: App, row: Row, columns: Size) -> Text {
   if kind is :number(_) { return values.show(kind, bytes) }
 
   start = bytes.first_items(columns)
-  more = if bytes[start.size..].any(byte => byte != 0) { "…" } else { "" }
+  rest = bytes[start.size..]
+  more = if rest.size > max_padding or rest.any(byte => byte != 0) { "…" } else { "" }
   text = values.show(kind, start) + more
   if kind is :text(_) { "\"{text}\"" } else { text }
 }

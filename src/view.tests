@@ -162,6 +162,13 @@ test "the panel decodes the field under the cursor, and follows edits in the gri
   expect editor.panel_after("\t{home}H").has(`name "Hi"`)
 }
 
+test "a text ends in an ellipsis unless the rest is known to be padding" {
+  (size, last, shown): (Size, u8, Str) =
+    each((1000, 0, `"hi"`), (1000, 1, `"hi…"`), (100_000, 1, `"hi…"`))
+  var editor = Editor(concat(["hi", List.filled(size - 3, u8(0)), [last]]), "name text {size}")
+  expect editor.panel_after("")[1] == shown
+}
+
 test "changing a count moves the later fields and flags those past the end" {
   var editor = Editor([1, 10, 20, 30], "n u8; a[n] u8; z u8")
   expect editor.panel_after("")[4..7] == ["n 1", "a[0] 10", "z 20"]
