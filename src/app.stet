@@ -159,6 +159,9 @@ fn App.set_value(edit self, at: Size, kind: Kind, typed: Str) {
     }
   }
 
+  // Whatever is typed, only the field is written to.
+  claim before Document.write(_, offset, written) { offset == at and written.size == kind.width() }
+
   bytes = values.parse(kind, typed) catch bad { return @refuse(bad.message()) }
   @document.write(at, bytes) catch refusal { return @refuse(refusal.message) }
   @move_to(@cursor)
@@ -211,6 +214,7 @@ pub fn App.ask_to_save(edit self) {
 pub fn App.save(edit self) {
   claim never uses files except [Storage.save]
   claim before Storage.save(_, version) { identical(version, old @document.current) }
+  claim if old @needs_save() { Storage.save called }
 
   // This leaves an earlier session's list alone.
   if not @needs_save() { return @inform("There's nothing to save.") }

@@ -13,8 +13,10 @@ pub type Storage {
   attempted: Frozen<Version>,
   // What the file was last given, if the list hasn't been saved since.
   unlisted: Frozen<Version>? = none,
-  has_failed: Bool = false,
+  // Set from the start of a save until it has succeeded.
+  is_unfinished: Bool = false,
 }
+  claim @is_unfinished or @unlisted is none
 
 pub type SaveError = changed_by_another | file_failed(io.Error) | list_failed(io.Error)
 
@@ -31,7 +33,10 @@ pub fn Storage.new(take file: Path, take list: Path, opened: Frozen<Version>) ->
 }
 
 pub fn Storage.needs_save(self, version: Frozen<Version>) -> Bool {
-  @has_failed or version.changes != @saved.changes
+  // There's always something to save while an edit or a list is unsaved.
+  claim result or (version.changes == @saved.changes and @unwritten_list() is none)
+
+  @is_unfinished or version.changes != @saved.changes
 }
 
 // The file is written first, so that the list never names a change that wasn't made.
@@ -52,7 +57,7 @@ pub fn Storage.save(edit self, version: Frozen<Version>) {
   }
 
   claim if succeeds { io.save returned _ and @saved.bytes == version.bytes }
-  claim @has_failed == fails
+  claim @is_unfinished == fails
 
   // Once the file is written, its list is either saved or kept to be printed. A save that doesn't
   // get as far as writing keeps the list that an earlier one couldn't save.
@@ -67,7 +72,7 @@ pub fn Storage.save(edit self, version: Frozen<Version>) {
     known == version.bytes or known == old @saved.bytes or known == old @attempted.bytes
   }
 
-  @has_failed = true
+  @is_unfinished = true
 
   // A signal cancels this task, which would otherwise stop it between the file and its list.
   as_cleanup(() => {
@@ -82,10 +87,12 @@ pub fn Storage.save(edit self, version: Frozen<Version>) {
   })
 
   @unlisted = none
-  @has_failed = false
+  @is_unfinished = false
 }
 
 fn Storage.replace_file(edit self, version: Frozen<Version>) {
+  proved require @is_unfinished
+
   found = file_changes.snapshot(@file)
   if found.bytes == @attempted.bytes { @saved = @attempted }
   if found.bytes != @saved.bytes { fail io.error(@file, :changed) }
