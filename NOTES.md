@@ -1,9 +1,13 @@
 # Notes
 
 ## Open questions
-- A changed count can move a checksum onto bytes that held other data. If the checksum covers the count, it's written there, and the data comes back if it moves off again in that session. If it covers no changed byte, it's only flagged, since the spec allows changes only to edited bytes and *their* checksums. Should it be rewritten then too?
-- The spec doesn't say where the list of offsets goes. It's in the working folder and not beside the file, so that the program needs no right to write to other folders.
+- A changed count can move a checksum onto bytes that held other data. If the checksum covers the count, it's written there, and the data comes back if it moves off again in that session. If it covers no changed byte, it's only flagged, since the spec allows changes only to edited bytes and *their* checksums. Should it be rewritten then too? And should a save ask first when a moved checksum has overwritten data? Today it doesn't, and the old bytes are then only in the list.
+- If a checksum was wrong on opening, and the bytes that it covers are changed and then typed back, it returns to its wrong value and is flagged, even if the right one was saved in between. Rule 1 wins over rule 5 there. Should it stay right?
+- The spec doesn't say where the list of offsets goes. It's in the working folder and not beside the file, so that the program needs no right to write to other folders. A save replaces an earlier session's list without asking, even if that was for another file of the same name, such as x/a.bin and y/a.bin. Should it ask, or keep both?
 - The list shows the old and new value of each changed byte, so a new one can be read only by the user, even if the file is public. One that's already there keeps its permissions, even if the file is private. Should it take the file's permissions instead? That would show the bytes of a file that's private only by its folder.
+- A save clears a set-id bit and leaves other hard links with the old bytes, and says neither. Should it ask first?
+- The cursor stays on the last byte, so each further key overwrites it: `hello` typed over three bytes leaves `heo`. Should those keys be refused, as a paste is?
+- Most terminals send a pasted line break as 0x0d, and the text column writes what they send. Pasted bytes that aren't UTF-8 become ef bf bd. Should such a paste be refused?
 
 ## Rules that must always hold
 1. Only the bytes that I edit, and the checksums that cover them, ever change.

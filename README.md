@@ -6,7 +6,7 @@ A hex editor for the terminal that lays your description of a file over its byte
     cp example/radio.bin tmp/
     tmp/patchgrid tmp/radio.bin example/radio.layout
 
-Press Tab twice, go down to `volume`, and type Enter, `11`, Enter and Ctrl-S. That saves the file, and lists the changed offsets in `radio.bin.changes` in the working folder, or wherever `--changes FILE` says. The second change here is the checksum:
+Press Tab twice, go down to `volume`, and type Enter, `11`, Enter and Ctrl-S. That saves the file, and lists the changed offsets in `radio.bin.changes` in the working folder, or wherever `--changes FILE` says. Only you can read a new list. The second change here is the checksum:
 
     # offset old new
     0x00000010 07 0b
@@ -44,7 +44,7 @@ A layout lists the fields in order from the start of the file, one on each line.
 A checksum adds up bytes, and keeps as many low bits as fit. `-sum` stores the two's complement, and `~sum` the ones' complement. Its range is one field or `FIRST..LAST`, both included, from its own record. Those may come after it, and its own bytes are left out of the sum.
 
 ## What's proved
-These hold for every file and every layout, once it's opened and after each edit, undo and redo. They're about the calls that return, so they don't rule out a panic.
+These hold for every file and every layout, once it's opened and after each edit, undo and redo. They're about the calls that return, so they don't rule out a panic. A byte counts as changed while it differs from the file as it was opened, even after a save.
 
 **Bytes**
 - Opening a file changes nothing, and it keeps its length. Each byte is the last one that you typed there, or else as it was opened, unless it's in a checksum that covers a changed byte. That byte may be in another such checksum, but the chain always leads back to an edit. Typing what's already shown doesn't count as an edit.
@@ -61,11 +61,12 @@ These hold for every file and every layout, once it's opened and after each edit
 
 **Numbers**
 - A number that you type for a field is refused if it's outside the field's range, and then nothing changes. If it's inside, the field's bytes then stand for that number, in the field's byte order, unless the edit is refused as above. Decoding those bytes gives the number back. That the prompt is for the field under the cursor is only tested.
-- Any value that's typed for a field becomes exactly as many bytes as the field has. What text and raw bytes become is only tested.
+- Any value that's typed for a field becomes exactly as many bytes as the field has, and is written only there. What text and raw bytes become is only tested.
 
 **Saving**
 - The changes that the program finds are exactly the bytes that differ from the opened file, each once and in order. Writing them as text is only tested.
 - Only a save writes any file. It writes the current bytes, and only if it found the file as this program had read it or last tried to write it. It writes the list only after that has succeeded. Ctrl-S doesn't write a flagged file without asking, though the key itself and your answer are only tested.
+- A save is tried whenever an edit or a list is unsaved. If the file is written and its list can't be, the list is kept to be printed on exit. Printing it, and keeping it when a write of the file itself fails, are only tested.
 
 ## What's checked at run time
 The proofs about fields and checksums need a layout to be well formed: for instance, no checksum is a count, and no two cover each other. That's checked when the layout is read.
@@ -73,9 +74,9 @@ The proofs about fields and checksums need a layout to be well formed: for insta
 ## What's only tested
 - Reading a layout's text. That includes the rule that a count comes before its use. The proofs treat a count that hasn't been read as past the end.
 - The keys and the screen.
-- What the disk does with a save: a failing disk, power cuts, two editors at once, links, permissions and a file that may not be written. These use a fake disk, and test/run.stet also saves through a link on a real one.
+- What the disk does with a save: a failing disk, power cuts, signals, two editors at once, links, permissions and a file that may not be written. These use a fake disk, and test/run.stet also saves through a link on a real one.
 
 The tests also compare fields, flags, checksums, undo and redo with a plain model, src/model.tests, under random layouts.
 
 ## Speed
-The whole file is kept in memory, and every edit goes through it again. An edit takes about 0.4 s in a file of 256 MB, or in one of a million records, and those need about 1 GB.
+The whole file is kept in memory, and every edit goes through it again. An edit takes about 0.4 s in a file of 256 MB, or in one of a million records, and those need about 1 GB. At the prompt of a text or bytes field of 16 MB, each key takes about a second.
