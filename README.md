@@ -66,7 +66,7 @@ These hold for every file and every layout, once it's opened and after each edit
 **Saving**
 - The changes that the program finds are exactly the bytes that differ from the opened file, each once and in order. Writing them as text is only tested.
 - Only a save writes any file. It writes the current bytes, and only if it found the file as this program had read it or last tried to write it. It writes the list only after that has succeeded. Ctrl-S doesn't write a flagged file without asking, though the key itself and your answer are only tested.
-- A save is tried whenever an edit or a list is unsaved. If the file is written and its list can't be, the list is kept to be printed on exit. Printing it, and keeping it when a write of the file itself fails, are only tested.
+- You're never told that there's nothing to save while an edit or a list is unsaved. If the file is written and its list can't be, the list is kept to be printed on exit. Printing it, and keeping it when a write of the file itself fails, are only tested.
 
 ## What's checked at run time
 The proofs about fields and checksums need a layout to be well formed: for instance, no checksum is a count, and no two cover each other. That's checked when the layout is read.
