@@ -1,50 +1,8 @@
 // These tests type into the view, with no terminal.
-import extra/tui
 import ./changes
-import ./document { Document }
-import ./helpers { layout_of }
-
-const up = "\x1b[A"
-const down = "\x1b[B"
-const right = "\x1b[C"
-const left = "\x1b[D"
-const home = "\x1b[H"
-const end = "\x1b[F"
-const page_down = "\x1b[6~"
-const undo = "\x1a"
-const escape = "\x1b"
-const backspace = "\x7f"
-const go_to = "\x07"
-const quit = "\x11"
-const redo = "\x19"
-
-fn paste(text: Str) -> Text { "\x1b[200~{text}\x1b[201~" }
-
-type Editor { screen: Screen, session: ui.Session }
-
-fn Editor.new(bytes: [u8], layout: Str = "") -> Editor {
-  app = App("a.bin", "a.bin", "a.changes", Document(bytes, layout_of(layout)))
-  Editor { screen: Screen { app }, session: ui.Session.new((120, 24)) }
-}
-
-fn Editor.frame(edit self) -> tui.Frame {
-  @session.render((edit provider) => with ui.View = edit provider { show(edit @screen) })
-}
-
-// Types the keys, and returns the text on the screen.
-fn Editor.press(edit self, keys: Str) -> Text {
-  @session.send_keys(keys)
-  @frame().text()
-}
-
-fn Editor.cursor_after(edit self, keys: Str) -> Size {
-  _ = @press(keys)
-  @screen.app.cursor
-}
-
-fn Editor.bytes_after(edit self, keys: Str) -> List<u8> {
-  _ = @press(keys)
-  @screen.app.document.current.bytes
+import ./editor {
+  Editor, backspace, down, end, escape, go_to, home, left, page_down, paste, quit, redo, right,
+  undo, up,
 }
 
 // Types the keys, and returns the side panel's lines with single spaces between their words.

@@ -1,0 +1,50 @@
+// The editor's view with no terminal, for the tests that type into it.
+import extra/term_ui as ui
+import extra/tui
+import ./app { App }
+import ./document { Document }
+import ./helpers { layout_of }
+import ./view { Screen }
+
+pub const up = "\x1b[A"
+pub const down = "\x1b[B"
+pub const right = "\x1b[C"
+pub const left = "\x1b[D"
+pub const home = "\x1b[H"
+pub const end = "\x1b[F"
+pub const page_down = "\x1b[6~"
+pub const undo = "\x1a"
+pub const escape = "\x1b"
+pub const backspace = "\x7f"
+pub const go_to = "\x07"
+pub const quit = "\x11"
+pub const redo = "\x19"
+
+pub fn paste(text: Str) -> Text { "\x1b[200~{text}\x1b[201~" }
+
+pub type Editor { pub screen: Screen, pub session: ui.Session }
+
+pub fn Editor.new(bytes: [u8], layout: Str = "") -> Editor {
+  app = App("a.bin", "a.bin", "a.changes", Document(bytes, layout_of(layout)))
+  Editor { screen: Screen { app }, session: ui.Session.new((120, 24)) }
+}
+
+pub fn Editor.frame(edit self) -> tui.Frame {
+  @session.render((edit provider) => with ui.View = edit provider { view.show(edit @screen) })
+}
+
+// Types the keys, and returns the text on the screen.
+pub fn Editor.press(edit self, keys: Str) -> Text {
+  @session.send_keys(keys)
+  @frame().text()
+}
+
+pub fn Editor.cursor_after(edit self, keys: Str) -> Size {
+  _ = @press(keys)
+  @screen.app.cursor
+}
+
+pub fn Editor.bytes_after(edit self, keys: Str) -> List<u8> {
+  _ = @press(keys)
+  @screen.app.document.current.bytes
+}
