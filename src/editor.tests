@@ -1,4 +1,5 @@
 // The editor's view with no terminal, for the tests that type into it.
+import io
 import extra/term_ui as ui
 import extra/tui
 import ./app { App }
@@ -19,6 +20,7 @@ pub const backspace = "\x7f"
 pub const go_to = "\x07"
 pub const quit = "\x11"
 pub const redo = "\x19"
+pub const save = "\x13"
 
 pub fn paste(text: Str) -> Text { "\x1b[200~{text}\x1b[201~" }
 
@@ -29,6 +31,12 @@ pub fn Editor.new(bytes: [u8], layout: Str = "") -> Editor {
   Editor { screen: Screen { app }, session: ui.Session.new((120, 24)) }
 }
 
+// Opens a file on the test's disk.
+pub fn Editor.open(file: Path, layout: Str = "a u8", list: Path = "a.bin.changes") -> Editor {
+  app = App("a.bin", file, list, Document(io.read(file), layout_of(layout)))
+  Editor { screen: Screen { app }, session: ui.Session.new((80, 24)) }
+}
+
 pub fn Editor.frame(edit self) -> tui.Frame {
   @session.render((edit provider) => with ui.View = edit provider { view.show(edit @screen) })
 }
@@ -37,6 +45,12 @@ pub fn Editor.frame(edit self) -> tui.Frame {
 pub fn Editor.press(edit self, keys: Str) -> Text {
   @session.send_keys(keys)
   @frame().text()
+}
+
+// Types the keys, and returns the status line.
+pub fn Editor.status_after(edit self, keys: Str) -> Text {
+  lines = @press(keys).lines()
+  lines[lines.size - 2].trim_end()
 }
 
 pub fn Editor.cursor_after(edit self, keys: Str) -> Size {
