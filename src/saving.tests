@@ -1,7 +1,8 @@
 // These tests press Ctrl-S and answer its questions, on a fake disk.
+import file_details
 import io
 import system { FakeDisk }
-import ./editor { Editor, right, save }
+import ./editor { Editor, home, right, save }
 
 fn disk_with_files() -> FakeDisk {
   var disk = FakeDisk.new()
@@ -41,4 +42,87 @@ test "two editors that share a list each ask before replacing the other's" {
   expect second.status_after("y").starts_with("Saved") and io.read("y/a.bin")[0] == 0xff
   expect first.status_after("11{save}") == list_question
   expect listed_changes() == ["0x00000000 61 ff"]
+}
+
+type Which = Int where 0 <= it < 2
+
+// A save makes fewer changes to the disk than the largest of these, so some saves succeed.
+type FailingChange = Int where 0 <= it < 20
+
+// What can happen to the list that two editors share.
+type ListEvent =
+  | edit_and_save(Which, agrees: Bool, FailingChange?)
+  | reopen(Which)
+  | overwrite(Text)
+  | append_to
+  | remove
+
+fn list_text() -> Text {
+  if io.exists(list) { io.read_text(list) } else { "" }
+}
+
+test "a save asks exactly when the list holds what this run didn't last write there" (
+  events: List<ListEvent>,
+) {
+  files: List<Path> = ["x/a.bin", "y/a.bin"]
+  var editors = files.map(file => Editor.open(file))
+  var last_written: List<Text> = ["", ""]
+  for index, event in events.first_items(12) {
+    before = list_text()
+    match event {
+      :edit_and_save(which, agrees, failing_change) => {
+        Fs.failing_changes = if failing_change is some(change) { [change] } else { [] }
+        asks = editors[which].status_after("{home}{index.hex(2)}{save}") == list_question
+        if asks {
+          _ = editors[which].press(if agrees { "y" } else { "n" })
+        }
+
+        Fs.failing_changes = []
+
+        expect asks == (before != "" and before != last_written[which])
+        if asks and not agrees {
+          expect list_text() == before
+        } else if failing_change is none {
+          expect list_text().ends_with(" {index.hex(2)}\n")
+        }
+
+        // Each save has a byte of its own, so one that wrote the list has changed it.
+        if list_text() != before { last_written[which] = list_text() }
+      }
+      :reopen(which) => (editors[which], last_written[which]) = (Editor.open(files[which]), "")
+      :overwrite(text) => io.save(list, text)
+      :append_to => io.save(list, "{before}# my note\n")
+      :remove => io.remove(list)
+    }
+  }
+}
+
+test "a save asks if it can't tell what's in the list's place" {
+  var editor = Editor.open("a.bin")
+  expect editor.status_after("00{save}").starts_with("Saved")
+  match each("unreadable", "denied", "folder", "pipe") {
+    "unreadable" => file_details.chmod(list, 0o200)
+    "denied" => Fs.denied = ["a.bin.changes"]
+    kind => {
+      io.remove(list)
+      if kind == "folder" { io.make_folders(list) } else { file_details.make_pipe(list, 0o600) }
+    }
+  }
+
+  expect editor.status_after("11{save}") == list_question
+}
+
+test "a list that's sent to a device replaces nothing" {
+  var editor = Editor.open("a.bin", list: "/dev/null")
+  expect editor.status_after("00{save}").starts_with("Saved")
+}
+
+type FolderSize = Int where 1 <= it <= 200
+
+test "the question names the list, however long its path is" (size: FolderSize) {
+  path: Path = "./{"d".repeat(size)}/a.bin.changes"
+  Fs.write_file("{"d".repeat(size)}/a.bin.changes", "old")
+  var editor = Editor.open("a.bin", list: path)
+  shown = editor.press("00{save}").words().list().join("")
+  expect shown.contains("(y/n)") and shown.contains("{path.display()}willbereplaced")
 }
