@@ -3,8 +3,6 @@
 ## Open questions
 - A changed count can move a checksum onto bytes that held other data. If the checksum covers the count, it's written there, and the data comes back if it moves off again in that session. If it covers no changed byte, it's only flagged, since the spec allows changes only to edited bytes and *their* checksums. Should it be rewritten then too? And should a save ask first when a moved checksum has overwritten data? Today it doesn't, and the old bytes are then only in the list.
 - If a checksum was wrong on opening, and the bytes that it covers are changed and then typed back, it returns to its wrong value and is flagged, even if the right one was saved in between. Rule 1 wins over rule 5 there. Should it stay right?
-- The spec doesn't say where the list of offsets goes. It's in the working folder and not beside the file, so that the program needs no right to write to other folders. A save replaces an earlier session's list without asking, even if that was for another file of the same name, such as x/a.bin and y/a.bin. Should it ask, or keep both?
-- The list shows the old and new value of each changed byte, so a new one can be read only by the user, even if the file is public. One that's already there keeps its permissions, even if the file is private. Should it take the file's permissions instead? That would show the bytes of a file that's private only by its folder.
 - A save clears a set-id bit and leaves other hard links with the old bytes, and says neither. Should it ask first?
 - The cursor stays on the last byte, so each further key overwrites it: `hello` typed over three bytes leaves `heo`. Should those keys be refused, as a paste is?
 - Most terminals send a pasted line break as 0x0d, and the text column writes what they send. Pasted bytes that aren't UTF-8 become ef bf bd. Should such a paste be refused?
@@ -17,6 +15,7 @@
 5. A checksum is right after I change a byte that it covers.
 6. The list that's saved with my file names every changed offset, and no other.
 7. A save never leaves my file half written, or overwrites what another program put there.
+8. A save writes nothing, neither the file nor the list, until I've said yes to every one of its questions.
 
 ## Other rules
 - A checksum that's wrong on opening is flagged, and left alone until a byte that it covers changes. Enter on it offers the right value.
@@ -25,7 +24,9 @@
 - A checksum can't be a count, and two can't cover each other. Records nest at most 100 deep.
 - A field that runs past the end can't be set by name. Its bytes, and any after the layout ends, can be edited in the grid.
 - Saving with a flagged field asks first, and so does quitting with unsaved edits. A signal ends the program without saving, but a save that has begun gets 5 s to finish.
-- Each save replaces the list with all the changes since the file was opened. A save with nothing new writes nothing.
+- Each save replaces the list with all the changes since the file was opened. A save with nothing new writes nothing, and asks nothing.
+- The list goes in the working folder, or where `--changes` says. A new one is private, and an existing one keeps its permissions.
+- A save asks before it replaces the list if that place holds anything other than what this run last wrote there, or can't be read. A list that's missing or has no bytes needs no question, and nor does a device such as /dev/null.
 - The file is saved before its list, so a crash between the two leaves the old list. If the file was written and its list wasn't, the list is printed on exit, with exit code 1. That includes a failed save that changed the file, or after which it can't be read.
 - A save replaces the file by a rename, so its other hard links keep the old bytes. Devices and pipes aren't opened.
 - A save follows a symbolic link and keeps it. The list is named after the link.

@@ -12,13 +12,13 @@ pub type Pane = hex | text | fields
 // What the last key led to, if that needs saying.
 pub type Notice = info(Text) | error(Text)
 
-// Something that the user has to confirm.
-pub type Question = quit_unsaved | save_despite(warning: Text)
+// Something that the user has to confirm. A save asks about each of its warnings in turn.
+pub type Question = quit_unsaved | save_despite(warning: Text, later: List<Text>)
 
 pub fn Question.wording(self) -> Text {
   match self {
     :quit_unsaved => "Quit without saving? (y/n)"
-    :save_despite(warning) => "Save anyway? (y/n) {warning}"
+    :save_despite(warning, _) => "Save anyway? (y/n) {warning}"
   }
 }
 
@@ -204,20 +204,32 @@ pub fn App.ask_to_save(edit self) {
   // A flagged file isn't written until the user has confirmed it.
   claim before Storage.save(_, _) { App.warning returned none }
 
-  if @needs_save() and @warning() is some(warning) {
-    @question = :save_despite(warning)
+  // There's always a save or a question while anything is unsaved, and otherwise neither.
+  claim if old @needs_save() {
+    Storage.save called or @question is some(:save_despite(..))
   } else {
-    @save()
+    Storage.save never called and @question == old @question
+  }
+
+  if not @needs_save() { return @inform("There's nothing to save.") }
+
+  var warnings = @storage.warnings()
+  if @warning() is some(flagged) { warnings.insert(0, flagged) }
+  @ask_or_save(warnings)
+}
+
+// Asks about the first of these warnings, or saves if there are none left.
+pub fn App.ask_or_save(edit self, warnings: [Text]) {
+  match warnings.first() {
+    some(first) => @question = :save_despite(first, warnings[1..])
+    none => @save()
   }
 }
 
-pub fn App.save(edit self) {
+fn App.save(edit self) {
   claim never uses files except [Storage.save]
   claim before Storage.save(_, version) { identical(version, old @document.current) }
-  claim if old @needs_save() { Storage.save called }
-
-  // This leaves an earlier session's list alone.
-  if not @needs_save() { return @inform("There's nothing to save.") }
+  claim Storage.save called
 
   @storage.save(@document.current) catch error { return @refuse(error.message()) }
   offsets = @document.current.changes.size.with_noun("changed offset", "changed offsets")

@@ -44,7 +44,7 @@ fn ask_to_quit(edit app: App) {
 fn confirm(edit app: App, question: Question) {
   match question {
     :quit_unsaved => ui.quit()
-    :save_despite(_) => app.save()
+    :save_despite(_, later) => app.ask_or_save(later)
   }
 }
 

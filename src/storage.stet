@@ -13,6 +13,8 @@ pub type Storage {
   attempted: Frozen<Version>,
   // What the file was last given, if the list hasn't been saved since.
   unlisted: Frozen<Version>? = none,
+  // What this run last wrote to the list.
+  listed: Frozen<Text> = Frozen.of(""),
   // Set from the start of a save until it has succeeded.
   is_unfinished: Bool = false,
 }
@@ -37,6 +39,34 @@ pub fn Storage.needs_save(self, version: Frozen<Version>) -> Bool {
   claim result or (version.changes == @saved.changes and @unwritten_list() is none)
 
   @is_unfinished or version.changes != @saved.changes
+}
+
+// Says what a save would cost the user, going by the disk as it is now.
+pub fn Storage.warnings(self) -> List<Text> {
+  var warnings = List<Text>()
+  if @has_other_list() {
+    warnings.push("The list in {@list.display()} will be replaced.")
+  }
+
+  warnings
+}
+
+// If the list's place can't be read, it may hold anything.
+fn Storage.has_other_list(self) -> Bool {
+  place = io.stat(@list) catch _ { return true }
+  match place?.kind {
+    // A device, such as /dev/null or a terminal, is written to and not replaced.
+    none | some(:char_device) => false
+    else => not @list_holds(@listed) and not @list_holds("")
+  }
+}
+
+// Whether the list is known to be a file with just this text.
+fn Storage.list_holds(self, text: Str) -> Bool {
+  // Reading a pipe or a terminal would wait for input.
+  (io.stat(@list)?.kind == :file and io.read(@list, max_bytes: text.size) == text.bytes) catch _ {
+    false
+  }
 }
 
 // The file is written first, so that the list never names a change that wasn't made.
@@ -81,7 +111,7 @@ pub fn Storage.save(edit self, version: Frozen<Version>) {
       fail SaveError.file_failed(error)
     }
 
-    io.save(@list, changes.listing(version.changes)) catch error {
+    @replace_list(changes.listing(version.changes)) catch error {
       fail SaveError.list_failed(error)
     }
   })
@@ -106,6 +136,16 @@ fn Storage.replace_file(edit self, version: Frozen<Version>) {
 
   @saved = version
   @unlisted = version
+}
+
+fn Storage.replace_list(edit self, take text: Text) {
+  io.save(@list, text) catch error {
+    // It may have failed after the rename.
+    if @list_holds(text) { @listed = Frozen.of(text) }
+    fail error
+  }
+
+  @listed = Frozen.of(text)
 }
 
 // If the file can't be read, it may hold anything.

@@ -47,7 +47,8 @@ pub fn show(edit screen: Screen) {
 
 fn status_line(app: App) {
   if app.question is some(question) {
-    return ui.label(question.wording(), style: Style { color: :yellow, bold: true })
+    // A question wraps, so that no name in it is cut short.
+    return ui.text(question.wording(), style: Style { color: :yellow, bold: true })
   }
 
   match app.notice {
