@@ -1,5 +1,6 @@
 // These tests type and paste into the grid and the prompt.
-import ./editor { Editor, end, paste, save, undo }
+import codec
+import ./editor { Editor, backspace, end, home, paste, save, undo }
 
 const past_end = "That runs past the end of the file, which can't grow."
 
@@ -15,4 +16,76 @@ test "a paste reaches the end even if it changes nothing" {
   var editor = Editor("abcd", "a u8")
   expect editor.status_after(paste("61 62 63 64") + "ff") == past_end
   expect editor.status_after(save) == "There's nothing to save."
+}
+
+type FileSize = Int where 0 <= it <= 5
+type Letter = Int where 0 <= it < 3
+type Letters = List<Letter> where 1 <= it.size <= 3
+
+const letters: List<Text> = [".", "x", "é"]
+
+// Letters are given as text in the text column, and as their bytes' digits in the hex column.
+type Input =
+  | type_letter(Letter)
+  | paste_letters(Letters)
+  | go_home
+  | go_to_end
+  | switch_column
+  | unused_key
+  | lose_focus
+
+test "each byte that's typed or pasted gets an offset of its own, or is refused" (
+  size: FileSize,
+  inputs: List<Input>,
+) {
+  var editor = Editor(".".repeat(size)), expected = List.filled(size, u8('.'))
+  var is_hex = true, next = 0
+  editor.session.resize((60, 10))  // A small screen is quicker to draw.
+  for input in inputs {
+    given = match input {
+      :type_letter(letter) => letters[if is_hex { letter % 2 } else { letter }]
+      :paste_letters(pasted) => pasted.map(letter => letters[letter]).join("")
+      else => ""
+    }
+
+    spelled = if is_hex { codec.hex(given) } else { given }
+    status = editor.status_after(match input {
+      :type_letter(_) => spelled
+      :paste_letters(_) => paste(spelled)
+      :go_home => home
+      :go_to_end => end
+      :switch_column => if is_hex { "\t" } else { "\t\t" }
+      :unused_key => backspace
+      :lose_focus => "\x1b[O"
+    })
+
+    last = max(size - 1, 0)
+    match input {
+      :type_letter(_) | :paste_letters(_) => {
+        fits = next + given.size <= size
+        expect (status == past_end) == not fits
+        if fits {
+          for byte in given.bytes {
+            expected[next] = byte
+            next += 1
+          }
+        }
+      }
+      :go_home => next = 0
+      :go_to_end => next = last
+      :switch_column => (is_hex, next) = (not is_hex, min(next, last))
+      :unused_key => next = min(next, last)
+      :lose_focus => {}
+    }
+
+    app = editor.screen.app
+    expect app.document.current.bytes == expected and app.cursor == min(next, last)
+  }
+}
+
+test "at the end, even half a byte or a mistake is refused for that reason" {
+  var editor = Editor("a")
+  expect editor.status_after("78" + each("7", "g", paste("7"), paste(""))) == past_end
+  expect editor.screen.app.first_digit is none
+  expect editor.status_after("79") == past_end and editor.bytes_after("") == "x"
 }
