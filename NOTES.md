@@ -4,7 +4,6 @@
 - A changed count can move a checksum onto bytes that held other data. If the checksum covers the count, it's written there, and the data comes back if it moves off again in that session. If it covers no changed byte, it's only flagged, since the spec allows changes only to edited bytes and *their* checksums. Should it be rewritten then too? And should a save ask first when a moved checksum has overwritten data? Today it doesn't, and the old bytes are then only in the list.
 - If a checksum was wrong on opening, and the bytes that it covers are changed and then typed back, it returns to its wrong value and is flagged, even if the right one was saved in between. Rule 1 wins over rule 5 there. Should it stay right?
 - A save clears a set-id bit and leaves other hard links with the old bytes, and says neither. Should it ask first?
-- The cursor stays on the last byte, so each further key overwrites it: `hello` typed over three bytes leaves `heo`. Should those keys be refused, as a paste is?
 - Most terminals send a pasted line break as 0x0d, and the text column writes what they send. Pasted bytes that aren't UTF-8 become ef bf bd. Should such a paste be refused?
 
 ## Rules that must always hold
@@ -16,6 +15,7 @@
 6. The list that's saved with my file names every changed offset, and no other.
 7. A save never leaves my file half written, or overwrites what another program put there.
 8. A save writes nothing, neither the file nor the list, until I've said yes to every one of its questions.
+9. Typing and pasting write just the bytes that I gave, each at its own offset, or are refused.
 
 ## Other rules
 - A checksum that's wrong on opening is flagged, and left alone until a byte that it covers changes. Enter on it offers the right value.
@@ -33,6 +33,7 @@
 - A save keeps the file's permissions, owner and group, but clears a set-user-id or set-group-id bit. It's refused if the user may not write the file or its folder.
 - Another program's change is looked for just before the rename, so one made in that instant can still be lost.
 - A byte in the hex column is written at its second digit. Any other key drops the first digit.
+- Once typing or a paste has reached the last byte, more of either is refused as running past the end, until a key of another kind is pressed.
 - Hex that's pasted, or typed for a bytes field, has two digits for each byte, so `1 2` is refused.
 - Hex at a number's prompt is a value and not a bit pattern, so an i8 refuses 0xff.
 - A text that's followed by more than about 64 KB of padding is shown with `…`, as if there were more of it.

@@ -37,6 +37,8 @@ pub type App {
   pub readonly pane: Pane = :hex,
   // The first hex digit of a byte. Nothing is written until the second one is typed.
   pub readonly first_digit: HexDigit? = none,
+  // Set once typing or a paste has reached the last byte, where the cursor has to stay.
+  pub readonly has_typed_to_end: Bool = false,
   pub notice: Notice? = none,
   pub prompt: Prompt? = none,
   pub question: Question? = none,
@@ -101,8 +103,12 @@ pub fn App.drop_digit(edit self) { @first_digit = none }
 // Overwrites the bytes at the cursor, and moves past them.
 pub fn App.type_bytes(edit self, bytes: [u8]) {
   @document.write(@cursor, bytes) catch refusal { return @refuse(refusal.message) }
+  @has_typed_to_end = @cursor + bytes.size == @size()
   @move_by(bytes.size)
 }
+
+// Lets the byte under the cursor be typed over again, even if it's the last.
+pub fn App.stop_typing(edit self) { @has_typed_to_end = false }
 
 pub fn App.paste_hex(edit self, text: Str) {
   bytes = values.parse_hex(text) else return @refuse("Only pairs of hex digits can be pasted here.")

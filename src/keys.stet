@@ -2,6 +2,7 @@
 import extra/term_ui as ui
 import extra/tui { Event }
 import ./app { App, Question }
+import ./document { Refusal }
 import ./grid { Grid }
 
 // Returns false if the event means nothing to the editor.
@@ -9,12 +10,19 @@ pub fn handle(edit app: App, event: Event, grid: Grid) -> Bool {
   if event is not :key(..) | :paste(_) { return false }
 
   app.notice = none
+  if not is_typing(event) { app.stop_typing() }
+
   if app.question.take() is some(question) {
     if event is :key(:char('y' | 'Y'), :plain) { confirm(edit app, question) }
     return true
   }
 
   if app.prompt is not none { return handle_in_prompt(edit app, event) }
+
+  if app.has_typed_to_end {
+    app.refuse(Refusal.past_end.message)
+    return true
+  }
 
   if app.pane is :hex and event is :key(:char(char), :plain) and char.to_digit(16) is some(digit) {
     app.type_digit(digit)
@@ -36,6 +44,8 @@ pub fn handle(edit app: App, event: Event, grid: Grid) -> Bool {
 
   true
 }
+
+fn is_typing(event: Event) -> Bool { event is :key(:char(_), :plain) | :paste(_) }
 
 fn ask_to_quit(edit app: App) {
   if app.needs_save() { app.question = :quit_unsaved } else { ui.quit() }

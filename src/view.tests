@@ -75,8 +75,8 @@ test "one hex digit changes nothing until the second is typed" {
 
 test "typing at the last byte doesn't grow the file" {
   var editor = Editor("ab")
-  expect editor.bytes_after("\txyz") == "xz"
-  expect editor.press("é").contains("past the end") and editor.bytes_after("") == "xz"
+  expect editor.bytes_after("\txyz") == "xy"
+  expect editor.press("{end}é").contains("past the end") and editor.bytes_after("") == "xy"
 }
 
 test "a paste is one edit" {
