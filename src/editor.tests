@@ -47,6 +47,18 @@ pub fn Editor.press(edit self, keys: Str) -> Text {
   @frame().text()
 }
 
+// Queues what a terminal sends, which needn't be UTF-8, to come before the next keys.
+pub fn Editor.receive(edit self, bytes: [u8]) {
+  var parser = tui.InputParser.new(Size.max_items())
+  parser.push(bytes)
+  parser.flush()
+  while parser.next() is some(event) { @session.send_event(event) }
+}
+
+pub fn Editor.receive_paste(edit self, bytes: [u8]) {
+  @receive(concat(["\x1b[200~", bytes, "\x1b[201~"]))
+}
+
 // Types the keys, and returns the status line.
 pub fn Editor.status_after(edit self, keys: Str) -> Text {
   lines = @press(keys).lines()

@@ -89,3 +89,27 @@ test "at the end, even half a byte or a mistake is refused for that reason" {
   expect editor.screen.app.first_digit is none
   expect editor.status_after("79") == past_end and editor.bytes_after("") == "x"
 }
+
+const latin_1_cafe: List<u8> = [0x63, 0x61, 0x66, 0xe9]
+const clear_prompt = "\x15"
+
+test "a paste in the text column is refused if it isn't UTF-8 or has a line break" {
+  var editor = Editor("........", "s text 8")
+  editor.receive("\t")
+  editor.receive_paste(latin_1_cafe)
+  expect editor.status_after("").starts_with("Refused: that isn't UTF-8")
+  expect editor.status_after(paste("ab\rcd")).starts_with("Refused: a pasted line break")
+  expect editor.cursor_after("") == 0 and editor.status_after(undo) == "There's nothing to undo."
+  expect editor.bytes_after(paste("café")) == [0x63, 0x61, 0x66, 0xc3, 0xa9, 0x2e, 0x2e, 0x2e]
+}
+
+test "a text field refuses what isn't UTF-8, and takes it as escapes" {
+  var editor = Editor("........", "s text 8")
+  editor.receive("\r{clear_prompt}")
+  editor.receive_paste(latin_1_cafe)
+  expect editor.status_after("\r").starts_with("Refused: that isn't UTF-8")
+  expect editor.screen.app.prompt is not none and editor.bytes_after("") == "........"
+  expect editor.bytes_after("{clear_prompt}caf\\xe9\r") == [0x63, 0x61, 0x66, 0xe9, 0, 0, 0, 0]
+  expect editor.bytes_after("\r{clear_prompt}\\xef\\xbf\\xbd\r")
+    == [0xef, 0xbf, 0xbd, 0, 0, 0, 0, 0]
+}
