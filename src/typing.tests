@@ -113,3 +113,56 @@ test "a text field refuses what isn't UTF-8, and takes it as escapes" {
   expect editor.bytes_after("\r{clear_prompt}\\xef\\xbf\\xbd\r")
     == [0xef, 0xbf, 0xbd, 0, 0, 0, 0, 0]
 }
+
+type Piece = byte(u8) | char(Char) | line_feed | carriage_return | replacement_char
+type Copied = List<Piece> where it.size <= 8
+
+fn bytes_of(pieces: [Piece]) -> List<u8> {
+  pieces.flat_map(piece => match piece {
+    :byte(byte) => concat([[byte]])
+    :char(char) => concat(["{char}"])
+    :line_feed => concat(["\n"])
+    :carriage_return => concat(["\r"])
+    :replacement_char => concat(["\u{fffd}"])
+  })
+}
+
+test "a paste writes the bytes that were copied, or is refused if they can't be known" (
+  pieces: Copied,
+  is_at_prompt: Bool,
+) {
+  // A prompt has its own rules for line breaks and backslashes.
+  copied = bytes_of(pieces).filter(byte => not (is_at_prompt and byte is '\n' | '\r' | '\\'))
+  opened = List.filled(32, u8(0))
+  var editor = Editor(opened, "s text 32")
+  editor.receive(if is_at_prompt { "\r" } else { "\t" })
+  editor.receive_paste(copied.replace("\n", "\r"))  // As most terminals do.
+  status = editor.status_after(if is_at_prompt { "\r" } else { "" })
+
+  if copied.utf8() is some(text) and not text.chars.any(char => char is '\n' | '\r' | '\u{fffd}') {
+    expect editor.bytes_after("") == concat([copied, opened[copied.size..]])
+  } else {
+    expect status.starts_with("Refused") and editor.cursor_after("") == 0
+    expect editor.bytes_after("") == opened
+  }
+}
+
+test "a line feed is refused even from a terminal that doesn't change it" {
+  var editor = Editor("....")
+  expect editor.status_after("\t" + paste(each("a\nb", "a\r\n"))).starts_with("Refused")
+  expect editor.bytes_after("") == "...."
+}
+
+test "a prompt makes a pasted line break a space, and drops one at the end" {
+  var editor = Editor("....", "s text 4")
+  expect editor.bytes_after("\r{clear_prompt}" + paste("a\r\nb\r") + "\r") == "a b\x00"
+}
+
+test "a key that isn't UTF-8 is refused, and so is the character that stands for one" {
+  (place, key): (Str, List<u8>) =
+    each(("\t", [0xe9]), ("\t", [0x80]), ("\t", [0xef, 0xbf, 0xbd]), ("\r", [0xe9]))
+  var editor = Editor("....", "s text 4")
+  editor.receive(concat([place, key]))
+  expect editor.status_after("").starts_with("Refused: that isn't UTF-8")
+  expect editor.cursor_after("") == 0 and editor.bytes_after("") == "...."
+}

@@ -106,6 +106,16 @@ fn save_through_a_link() {
   if io.list_names("etc") != ["a.bin", "b.bin"] { panic("a file was left behind") }
 }
 
+// Unless it's told not to, term_ui passes on a paste of over 16 MB in pieces.
+fn refuse_a_large_paste_whole() {
+  io.save("large.bin", List.filled(large_size, u8(0)), durable: false)
+  io.save("a.layout", "first u8")
+
+  // Tab, the paste and Ctrl-S.
+  keys = "\t\x1b[200~\r{"x".repeat(17 << 20)}\x1b[201~\x13"
+  run_editor("large.bin", "large.bin", keys, "nothing to save")
+}
+
 // Holding a key down mustn't leave the editor a minute behind.
 fn move_through_a_large_file(layout_text: Str) {
   io.save("large.bin", List.filled(large_size, u8(0)), durable: false)
@@ -123,5 +133,6 @@ fn main() {
   io.make_folders("etc")
   edit_a_million_records()
   save_through_a_link()
+  refuse_a_large_paste_whole()
   for layout_text in large_layouts { move_through_a_large_file(layout_text) }
 }
