@@ -4,7 +4,6 @@
 - A changed count can move a checksum onto bytes that held other data. If the checksum covers the count, it's written there, and the data comes back if it moves off again in that session. If it covers no changed byte, it's only flagged, since the spec allows changes only to edited bytes and *their* checksums. Should it be rewritten then too? And should a save ask first when a moved checksum has overwritten data? Today it doesn't, and the old bytes are then only in the list.
 - If a checksum was wrong on opening, and the bytes that it covers are changed and then typed back, it returns to its wrong value and is flagged, even if the right one was saved in between. Rule 1 wins over rule 5 there. Should it stay right?
 - A save clears a set-id bit and leaves other hard links with the old bytes, and says neither. Should it ask first?
-- Most terminals send a pasted line break as 0x0d, and the text column writes what they send. Pasted bytes that aren't UTF-8 become ef bf bd. Should such a paste be refused?
 
 ## Rules that must always hold
 1. Only the bytes that I edit, and the checksums that cover them, ever change.
@@ -36,5 +35,7 @@
 - Once typing or a paste has reached the last byte, more of either is refused as running past the end, until a key of another kind is pressed.
 - Hex that's pasted, or typed for a bytes field, has two digits for each byte, so `1 2` is refused.
 - Hex at a number's prompt is a value and not a bit pattern, so an i8 refuses 0xff.
+- A key that isn't UTF-8 is refused as it's pressed, in the grid or at a prompt.
+- A paste at a prompt has its line breaks made into spaces, and loses any at its end.
 - A text that's followed by more than about 64 KB of padding is shown with `…`, as if there were more of it.
 - Text is typed as UTF-8, and only ASCII is shown as itself. In a text field, `\x1f` is any byte and `\\` a backslash.

@@ -26,6 +26,12 @@ Press Tab twice, go down to `volume`, and type Enter, `11`, Enter and Ctrl-S. Th
 
 Changed bytes are yellow, and the current field is underlined. A field that runs past the end, or a checksum that's wrong, is red and marked `!`.
 
+A terminal doesn't pass on every byte as you copied it, so these are refused, and change nothing:
+- Bytes that aren't UTF-8, and the character U+FFFD that stands for them, in the text column or in the value for a text field.
+- A paste in the text column that has a line break, 0a or 0d, anywhere in it.
+
+To enter such bytes, type or paste them in the hex column, or use escapes at a text field's prompt, as in `caf\xe9`, `one\x0atwo` or `\xef\xbf\xbd`.
+
 ## Layouts
 A layout lists the fields in order from the start of the file, one on each line.
 

@@ -101,7 +101,7 @@ pub fn App.type_digit(edit self, digit: HexDigit) {
 pub fn App.drop_digit(edit self) { @first_digit = none }
 
 // Overwrites the bytes at the cursor, and moves past them.
-pub fn App.type_bytes(edit self, bytes: [u8]) {
+fn App.type_bytes(edit self, bytes: [u8]) {
   @document.write(@cursor, bytes) catch refusal { return @refuse(refusal.message) }
   @has_typed_to_end = @cursor + bytes.size == @size()
   @move_by(bytes.size)
@@ -109,6 +109,22 @@ pub fn App.type_bytes(edit self, bytes: [u8]) {
 
 // Lets the byte under the cursor be typed over again, even if it's the last.
 pub fn App.stop_typing(edit self) { @has_typed_to_end = false }
+
+// Writes what's typed or pasted in the text column, unless it may not be what the user gave.
+pub fn App.type_text(edit self, text: Str) {
+  if values.has_lost_bytes(text) { return @refuse_lost_bytes() }
+
+  // Most terminals paste a line feed as a carriage return.
+  if text.has('\r') or text.has('\n') {
+    return @refuse("Refused: a pasted line break may be 0a or 0d. Enter it in the hex column.")
+  }
+
+  @type_bytes(text)
+}
+
+pub fn App.refuse_lost_bytes(edit self) {
+  @refuse("Refused: that isn't UTF-8, or is U+FFFD. Enter its bytes in the hex column.")
+}
 
 pub fn App.paste_hex(edit self, text: Str) {
   bytes = values.parse_hex(text) else return @refuse("Only pairs of hex digits can be pasted here.")

@@ -4,10 +4,11 @@ import extra/tui { Event }
 import ./app { App, Question }
 import ./document { Refusal }
 import ./grid { Grid }
+import ./values { BadValue }
 
 // Returns false if the event means nothing to the editor.
 pub fn handle(edit app: App, event: Event, grid: Grid) -> Bool {
-  if event is not :key(..) | :paste(_) { return false }
+  if event is not :key(..) and not is_typing(event) { return false }
 
   app.notice = none
   if not is_typing(event) { app.stop_typing() }
@@ -45,7 +46,14 @@ pub fn handle(edit app: App, event: Event, grid: Grid) -> Bool {
   true
 }
 
-fn is_typing(event: Event) -> Bool { event is :key(:char(_), :plain) | :paste(_) }
+fn is_typing(event: Event) -> Bool {
+  match event {
+    :key(:char(_), :plain) | :paste(_) => true
+    // Unless it's an escape sequence, it's a key that isn't UTF-8.
+    :unknown(bytes) => not bytes.starts_with("\x1b")
+    else => false
+  }
+}
 
 fn ask_to_quit(edit app: App) {
   if app.needs_save() { app.question = :quit_unsaved } else { ui.quit() }
@@ -65,6 +73,7 @@ fn handle_in_prompt(edit app: App, event: Event) -> Bool {
     // Left alone, Ctrl-C would quit without asking, and Ctrl-Z would suspend.
     :key(:escape, _) | :key(:char('c' | 'q' | 'z'), :ctrl) => app.prompt = none
     :key(:char('s'), :ctrl) => app.refuse("Not saved: press Enter or Esc first.")
+    :unknown(_) => app.refuse(BadValue.not_utf8.message())
     else => return false
   }
 
@@ -82,9 +91,11 @@ fn handle_in_grid(edit app: App, event: Event, grid: Grid) -> Bool {
     :key(:page_down, :plain) => app.move_by(page_bytes)
     :key(:home, :plain) => app.move_to(0)
     :key(:end, :plain) => app.move_to(app.size() - 1)
-    :key(:char(char), :plain) if app.pane is :text => app.type_bytes("{char}")
-    :key(:char(_), :plain) => app.refuse("Type a hex digit, or press Tab for the text column.")
-    :paste(text) => if app.pane is :text { app.type_bytes(text) } else { app.paste_hex(text) }
+    :key(:char(char), :plain) if app.pane is :text => app.type_text("{char}")
+    :unknown(_) if app.pane is :text => app.refuse_lost_bytes()
+    :key(:char(_), :plain) | :unknown(_) =>
+      app.refuse("Type a hex digit, or press Tab for the text column.")
+    :paste(text) => if app.pane is :text { app.type_text(text) } else { app.paste_hex(text) }
     else => return false
   }
 

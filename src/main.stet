@@ -58,8 +58,11 @@ fn open(options: Options) -> App {
 
 // Takes over the terminal, runs the view until it ends, and then puts the terminal back.
 fn run_on_terminal(edit screen: Screen) -> ui.Ending {
-  // Without the mouse, the terminal can still select and copy the hex.
-  options = ui.Options { uses_mouse: false }
+  options = ui.Options {
+    uses_mouse: false,  // Without the mouse, the terminal can still select and copy the hex.
+    max_paste_bytes: Size.max_items(),  // A paste is written or refused whole.
+  }
+
   (ending, received) = terminal.full_screen(time_to_stop, device => with ScreenIo = device.io() {
     ui.run(edit screen, options, (edit draft, edit provider) => with ui.View = edit provider {
       view.show(edit draft)

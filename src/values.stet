@@ -7,6 +7,7 @@ pub type BadValue =
   | not_a_number
   | out_of_range(Format)
   | bad_escape
+  | not_utf8
   | too_long(Size)
   | not_hex(Size)
 
@@ -16,6 +17,7 @@ pub fn BadValue.message(self) -> Text {
     :out_of_range(format) =>
       "Refused: {format.name()} holds {format.lowest()} to {format.highest()}."
     :bad_escape => `A backslash has to begin \\ or a byte such as \x1f.`
+    :not_utf8 => `Refused: that isn't UTF-8, or is U+FFFD. Type each such byte as in \xe9.`
     :too_long(length) => "Refused: this field holds only {length.with_noun("byte", "bytes")}."
     :not_hex(length) => "Type exactly {2 * length} hex digits, in pairs."
   }
@@ -47,6 +49,7 @@ pub fn parse(kind: Kind, typed: Str) -> List<u8> {
   match kind {
     :number(format) => parse_number(format, typed.trim())
     :text(length) => {
+      if has_lost_bytes(typed) { fail BadValue.not_utf8 }
       var bytes = unescape(typed)
       if bytes.size > length { fail BadValue.too_long(length) }
       bytes.grow_to(length, 0)
@@ -59,6 +62,9 @@ pub fn parse(kind: Kind, typed: Str) -> List<u8> {
     }
   }
 }
+
+// Pasted bytes that aren't UTF-8 arrive as U+FFFD, so there's no telling what that stands for.
+pub fn has_lost_bytes(typed: Str) -> Bool { typed.contains("\u{fffd}") }
 
 // Reads pairs of hex digits. Whitespace may come between pairs, but not inside one.
 pub fn parse_hex(typed: Str) -> List<u8>? {

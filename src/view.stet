@@ -29,6 +29,10 @@ pub fn show(edit screen: Screen) {
       app.size(),
     )
     ui.intercept_keys(event => keys.handle(edit app, event, grid))
+
+    // A key that isn't UTF-8 can't be intercepted.
+    ui.on_event(event => event is :unknown(_) and keys.handle(edit app, event, grid))
+
     screen.top_row = grid.scrolled(screen.top_row, app.cursor)
 
     title = if app.needs_save() { "{app.file_name} (unsaved)" } else { app.file_name }
