@@ -2,6 +2,7 @@
 import file_details
 import io
 import system { FakeDisk }
+import unix { Metadata }
 import ./editor { Editor, home, right, save }
 
 fn disk_with_files() -> FakeDisk {
@@ -125,4 +126,33 @@ test "the question names the list, however long its path is" (size: FolderSize) 
   var editor = Editor.open("a.bin", list: path)
   shown = editor.press("00{save}").words().list().join("")
   expect shown.contains("(y/n)") and shown.contains("{path.display()}willbereplaced")
+}
+
+const flag_question = "Save anyway? (y/n) The layout runs past the end at a."
+const set_id_question = "Save anyway? (y/n) The file's set-id bit will be cleared."
+const links_question = "Save anyway? (y/n) The file's other hard links will keep the old bytes."
+
+fn details(path: Path) -> Metadata {
+  file_details.metadata(path, false) else panic("it's missing")
+}
+
+test "a save asks about the flagged field, the set-id bit, the hard links and the list" {
+  file_details.chmod("a.bin", 0o4755)
+  file_details.make_hard_link("a.bin", "b.bin")
+  io.save(list, "old")
+  var editor = Editor.open("a.bin", "a u64")
+  expect editor.status_after("00{save}") == flag_question
+  expect editor.status_after("y") == set_id_question
+  expect editor.status_after("y") == links_question
+  expect editor.status_after("y") == list_question
+  expect editor.bytes_after("n") == "\x00bcd"
+  expect io.read("a.bin") == "abcd" and details("a.bin").mode == 0o4755
+  expect io.is_same_file("a.bin", "b.bin") and io.read(list) == "old"
+
+  expect editor.status_after("{save}yyyy").starts_with("Saved")
+  expect io.read("a.bin") == "\x00bcd" and details("a.bin").mode == 0o755
+  expect io.read("b.bin") == "abcd" and listed_changes() == ["0x00000000 61 00"]
+
+  expect editor.status_after("11{save}") == flag_question
+  expect editor.status_after("y").starts_with("Saved")
 }
