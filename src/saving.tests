@@ -3,7 +3,7 @@ import file_details
 import io
 import system { FakeDisk }
 import unix { Metadata }
-import ./editor { Editor, home, right, save }
+import ./editor { Editor, escape, home, quit, redo, right, save, undo }
 
 fn disk_with_files() -> FakeDisk {
   var disk = FakeDisk.new()
@@ -155,4 +155,78 @@ test "a save asks about the flagged field, the set-id bit, the hard links and th
 
   expect editor.status_after("11{save}") == flag_question
   expect editor.status_after("y").starts_with("Saved")
+}
+
+// What a save may have to ask about.
+data Setup { is_flagged: Bool, set_id: SetIdBits, other_links: LinkCount, has_old_list: Bool }
+
+// The bits for set-user-id and set-group-id.
+type SetIdBits = Int where 0 <= it < 4
+type LinkCount = Int where 0 <= it < 3
+
+// Opens the file and edits it, and only then sets up the disk.
+fn Setup.edited(self, file: Path) -> Editor {
+  var editor = Editor.open(file, if @is_flagged { "a u64" } else { "a u8" })
+  _ = editor.press("00")
+  file_details.chmod("a.bin", 0o2000 * @set_id + 0o755)
+  for link in 0..@other_links { file_details.make_hard_link("a.bin", "./other{link}") }
+  if @has_old_list { io.save(list, "old") }
+  editor
+}
+
+test "a save asks about just what it goes on to do, in order" (setup: Setup, is_by_symlink: Bool) {
+  file_details.make_symlink("a.bin", "link")
+  var editor = setup.edited(if is_by_symlink { "link" } else { "a.bin" })
+  before = details("a.bin")
+  var asked = List<Text>(), status = editor.status_after(save)
+  while status.contains("(y/n)") and asked.size < 5 {
+    asked.push(status)
+    status = editor.status_after(if asked.size % 2 == 0 { "y" } else { "Y" })
+  }
+
+  expect status.starts_with("Saved") and io.read("a.bin") == "\x00bcd"
+
+  var expected = List<Text>()
+  if setup.is_flagged { expected.push(flag_question) }
+  if details("a.bin").mode != before.mode { expected.push(set_id_question) }
+  if details("a.bin").links != before.links { expected.push(links_question) }
+  if setup.has_old_list { expected.push(list_question) }
+  expect asked == expected
+}
+
+const other_keys = ["n", "N", "0", "\r", "\t", escape, save, quit, undo, redo, "\x1by"]
+
+test "any answer but yes, to any question, writes nothing and keeps the edits" (
+  setup: Setup,
+  yeses: u8,
+  key: u8,
+) {
+  questions = [setup.is_flagged, setup.set_id > 0, setup.other_links > 0, setup.has_old_list].count(
+    is_asked => is_asked
+  )
+  if questions == 0 { return }
+
+  var editor = setup.edited("a.bin")
+  changes_before = Fs.changes_tried
+  first = editor.status_after(save)
+  expect editor.status_after("y".repeat(yeses % questions)).contains("(y/n)")
+  expect not editor.status_after(other_keys[key % other_keys.size]).contains("(y/n)")
+
+  // A late yes answers nothing, and the next save starts again.
+  expect editor.bytes_after("y") == "\x00bcd" and editor.status_after(save) == first
+  expect Fs.changes_tried == changes_before and not editor.session.has_quit()
+}
+
+test "a save with nothing to write asks nothing" {
+  setup = Setup { is_flagged: true, set_id: 3, other_links: 1, has_old_list: true }
+  var editor = setup.edited("a.bin")
+  expect editor.status_after("{undo}{save}") == "There's nothing to save."
+}
+
+test "a save is refused if the file's mode and links can't be looked up" {
+  var editor = Editor.open("a.bin")
+  file_details.chmod("a.bin", 0o4755)
+  Fs.failing_calls = [0]
+  expect editor.status_after("00{save}").starts_with("The save failed")
+  expect details("a.bin").mode == 0o4755 and editor.status_after(save) == set_id_question
 }
