@@ -3,7 +3,6 @@
 ## Open questions
 - A changed count can move a checksum onto bytes that held other data. If the checksum covers the count, it's written there, and the data comes back if it moves off again in that session. If it covers no changed byte, it's only flagged, since the spec allows changes only to edited bytes and *their* checksums. Should it be rewritten then too? And should a save ask first when a moved checksum has overwritten data? Today it doesn't, and the old bytes are then only in the list.
 - If a checksum was wrong on opening, and the bytes that it covers are changed and then typed back, it returns to its wrong value and is flagged, even if the right one was saved in between. Rule 1 wins over rule 5 there. Should it stay right?
-- A save clears a set-id bit and leaves other hard links with the old bytes, and says neither. Should it ask first?
 
 ## Rules that must always hold
 1. Only the bytes that I edit, and the checksums that cover them, ever change.
@@ -22,7 +21,8 @@
 - A checksum is neither checked nor written if it, or any of its range, runs past the end.
 - A checksum can't be a count, and two can't cover each other. Records nest at most 100 deep.
 - A field that runs past the end can't be set by name. Its bytes, and any after the layout ends, can be edited in the grid.
-- Saving with a flagged field asks first, and so does quitting with unsaved edits. A signal ends the program without saving, but a save that has begun gets 5 s to finish.
+- A save asks in turn about each of these that applies: a flagged field, a set-id bit, other hard links and the list. Each goes by the disk as it is at Ctrl-S, and if the file can't be looked up then, the save fails. Any key but y or Y ends the save, and keeps the edits.
+- Quitting with unsaved edits asks first. A signal ends the program without saving, but a save that has begun gets 5 s to finish.
 - Each save replaces the list with all the changes since the file was opened. A save with nothing new writes nothing, and asks nothing.
 - The list goes in the working folder, or where `--changes` says. A new one is private, and an existing one keeps its permissions.
 - A save asks before it replaces the list if that place holds anything other than what this run last wrote there, or can't be read. A list that's missing or has no bytes needs no question, and nor does a device such as /dev/null.

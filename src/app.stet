@@ -226,16 +226,16 @@ pub fn App.ask_to_save(edit self) {
   // A flagged file isn't written until the user has confirmed it.
   claim before Storage.save(_, _) { App.warning returned none }
 
-  // There's always a save or a question while anything is unsaved, and otherwise neither.
+  // While anything is unsaved, it saves, asks or finds that the disk has failed.
   claim if old @needs_save() {
-    Storage.save called or @question is some(:save_despite(..))
+    Storage.save called or @question is some(:save_despite(..)) or Storage.warnings failed _
   } else {
     Storage.save never called and @question == old @question
   }
 
   if not @needs_save() { return @inform("There's nothing to save.") }
 
-  var warnings = @storage.warnings()
+  var warnings = @storage.warnings() catch error { return @refuse(error.message()) }
   if @warning() is some(flagged) { warnings.insert(0, flagged) }
   @ask_or_save(warnings)
 }

@@ -127,9 +127,9 @@ test "a folder is reported as one" {
 }
 
 // Types an x over the first byte, saves, and quits even if the save was refused.
-fn edit_and_save() -> u8 {
+fn edit_and_save(answers: Str = "") -> u8 {
   run_as_written()
-  Stdin.after(1s, "78\x13")
+  Stdin.after(1s, "78\x13{answers}")
   Stdin.after(2s, "\x11y")
   main()
 }
@@ -157,8 +157,9 @@ test "the list can't overwrite the file through a link" {
 test "a save keeps the file's permissions, owner and group, but not a set-id bit" {
   permissions = each(0o600, 0o640, 0o666, 0o755)
   file_details.chown("etc/a.bin", 1000, 50)
-  file_details.chmod("etc/a.bin", permissions + each(0, 0o2000, 0o4000))
-  expect edit_and_save() == 0 and Fs.files["etc/a.bin"] == "xbc"
+  (set_id_bit, answers) = each((0, ""), (0o2000, "y"), (0o4000, "y"))
+  file_details.chmod("etc/a.bin", permissions + set_id_bit)
+  expect edit_and_save(answers) == 0 and Fs.files["etc/a.bin"] == "xbc"
 
   saved = details("etc/a.bin")
   expect (saved.mode, saved.user, saved.group) == (permissions, 1000, 50)

@@ -1,8 +1,11 @@
 // Saves the file, and the list of its changed offsets.
 import file_changes { Snapshot }
+import file_details
 import io
 import ./changes
 import ./document { Version }
+
+const set_id_bits = 0o6000
 
 pub type Storage {
   file: Path,
@@ -43,7 +46,17 @@ pub fn Storage.needs_save(self, version: Frozen<Version>) -> Bool {
 
 // Says what a save would cost the user, going by the disk as it is now.
 pub fn Storage.warnings(self) -> List<Text> {
+  file = file_details.metadata(@file, true) catch error { fail SaveError.file_failed(error) }
+
+  // If the file is missing, the save itself is refused.
   var warnings = List<Text>()
+  if file is some(found) {
+    if (found.mode & set_id_bits) != 0 { warnings.push("The file's set-id bit will be cleared.") }
+    if found.links > 1 {
+      warnings.push("The file's other hard links will keep the old bytes.")
+    }
+  }
+
   if @has_other_list() {
     warnings.push("The list in {@list.display()} will be replaced.")
   }

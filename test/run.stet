@@ -106,6 +106,23 @@ fn save_through_a_link() {
   if io.list_names("etc") != ["a.bin", "b.bin"] { panic("a file was left behind") }
 }
 
+// Only a real disk and the real limits show that the questions can see what they're about.
+fn answer_each_question() {
+  io.save("etc/c.bin", "abc")
+  file_details.chmod("etc/c.bin", 0o4755)
+  file_details.make_hard_link("etc/c.bin", "other")
+  file_details.make_symlink("etc/c.bin", "c")
+  io.save("c.changes", "old")
+  io.save("a.layout", "first u8")
+
+  run_editor("c", "first", "78\x13yyy", "Saved, with 1 changed offset")
+  if io.read("c") != "xbc" or io.read("other") != "abc" { panic("a file is wrong") }
+  if file_details.metadata("c", true)?.mode != 0o755 { panic("the mode is wrong") }
+
+  // The next run asks only about the list, and its second save asks nothing.
+  run_editor("c", "first", "79\x13y\x1a\x13", "Saved, with 0 changed offsets")
+}
+
 // Unless it's told not to, term_ui passes on a paste of over 16 MB in pieces.
 fn refuse_a_large_paste_whole() {
   io.save("large.bin", List.filled(large_size, u8(0)), durable: false)
@@ -133,6 +150,7 @@ fn main() {
   io.make_folders("etc")
   edit_a_million_records()
   save_through_a_link()
+  answer_each_question()
   refuse_a_large_paste_whole()
   for layout_text in large_layouts { move_through_a_large_file(layout_text) }
 }
