@@ -102,6 +102,15 @@ pub fn App.drop_digit(edit self) { @first_digit = none }
 
 // Overwrites the bytes at the cursor, and moves past them.
 fn App.type_bytes(edit self, bytes: [u8]) {
+  // The bytes are where the cursor was, and the next ones go after them. Otherwise nothing changes.
+  claim if Document.write never failed {
+    next = old @cursor + bytes.size
+    @document.current.bytes[old @cursor..next] == bytes
+      and if next == @size() { @has_typed_to_end } else { @cursor == next }
+  } else {
+    @notice is some(:error(_)) and @cursor == old @cursor and identical(@document, old @document)
+  }
+
   @document.write(@cursor, bytes) catch refusal { return @refuse(refusal.message) }
   @has_typed_to_end = @cursor + bytes.size == @size()
   @move_by(bytes.size)
@@ -112,6 +121,13 @@ pub fn App.stop_typing(edit self) { @has_typed_to_end = false }
 
 // Writes what's typed or pasted in the text column, unless it may not be what the user gave.
 pub fn App.type_text(edit self, text: Str) {
+  claim before App.type_bytes(_, bytes) { bytes == text.bytes }
+  claim if text.contains("\u{fffd}") or text.bytes.has(0x0a) or text.bytes.has(0x0d) {
+    @notice is some(:error(_)) and @cursor == old @cursor and identical(@document, old @document)
+  } else {
+    App.type_bytes called
+  }
+
   if values.has_lost_bytes(text) { return @refuse_lost_bytes() }
 
   // Most terminals paste a line feed as a carriage return.
@@ -223,8 +239,12 @@ pub fn App.warning(self) -> Text? {
 pub fn App.needs_save(self) -> Bool { @storage.needs_save(@document.current) }
 
 pub fn App.ask_to_save(edit self) {
-  // A flagged file isn't written until the user has confirmed it.
-  claim before Storage.save(_, _) { App.warning returned none }
+  // Nothing is written yet if there's anything to ask, and no warning is left out of the questions.
+  claim before Storage.save(_, _) { App.warning returned none and Storage.warnings returned [] }
+  claim every Storage.warnings(_) returned found {
+    all = if (old self).warning() is some(flagged) { [flagged] + found } else { found }
+    all.is_empty() or @question == :save_despite(all[0], all[1..])
+  }
 
   // While anything is unsaved, it saves, asks or finds that the disk has failed.
   claim if old @needs_save() {

@@ -4,10 +4,35 @@ import extra/tui { Event }
 import ./app { App, Question }
 import ./document { Refusal }
 import ./grid { Grid }
+import ./storage { Storage }
 import ./values { BadValue }
 
 // Returns false if the event means nothing to the editor.
 pub fn handle(edit app: App, event: Event, grid: Grid) -> Bool {
+  claim never uses files except [files.read, Storage.save]
+
+  // A key saves only if it's a yes to the last question, or if there was nothing to ask.
+  claim before Storage.save(_, _) {
+    match old app.question {
+      some(:save_despite(_, later)) => is_yes(event) and later.is_empty()
+      some(:quit_unsaved) => false
+      none => App.warning returned none and Storage.warnings returned []
+    }
+  }
+
+  // A yes leads to the next question, and any other key ends the save. Neither touches the edits.
+  claim if old app.question is some(:save_despite(_, later)) and event is :key(..) | :paste(_) {
+    identical(app.document, old app.document)
+      and if is_yes(event) and not later.is_empty() {
+        app.question == :save_despite(later[0], later[1..])
+      } else {
+        app.question is none
+      }
+  }
+
+  // Nothing is typed over the last byte a second time.
+  claim before App.type_bytes(_, _) { not old app.has_typed_to_end }
+
   if event is not :key(..) and not is_typing(event) { return false }
 
   app.notice = none
@@ -45,6 +70,8 @@ pub fn handle(edit app: App, event: Event, grid: Grid) -> Bool {
 
   true
 }
+
+spec fn is_yes(event: Event) -> Bool { event is :key(:char('y' | 'Y'), :plain) }
 
 fn is_typing(event: Event) -> Bool {
   match event {

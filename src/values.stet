@@ -36,6 +36,9 @@ pub fn parse(kind: Kind, typed: Str) -> List<u8> {
   // A value never spills into the next field.
   claim if succeeds { result.size == kind.width() }
 
+  // A text is refused if some of its bytes may have been lost on the way.
+  claim if kind is :text(_) and typed.contains("\u{fffd}") { fails :not_utf8 }
+
   // A number is accepted exactly if it fits, and its bytes then stand for the digits that were
   // typed.
   claim if kind is :number(format) {
