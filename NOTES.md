@@ -1,8 +1,8 @@
 # Notes
 
 ## Open questions
-- A changed count can move a checksum onto bytes that held other data. If the checksum covers the count, it's written there, and the data comes back if it moves off again in that session. If it covers no changed byte, it's only flagged, since the spec allows changes only to edited bytes and *their* checksums. Should it be rewritten then too? And should a save ask first when a moved checksum has overwritten data? Today it doesn't, and the old bytes are then only in the list.
-- If a checksum was wrong on opening, and the bytes that it covers are changed and then typed back, it returns to its wrong value and is flagged, even if the right one was saved in between. Rule 1 wins over rule 5 there. Should it stay right?
+- A save's questions go by the disk as it is at Ctrl-S. So a list that another program writes while a question is waiting is replaced without one of its own. Should the last yes look again?
+- An "empty" list is taken to be one with no bytes. An earlier run's list that has only its heading is asked about. Should it be?
 
 ## Rules that must always hold
 1. Only the bytes that I edit, and the checksums that cover them, ever change.
@@ -17,6 +17,8 @@
 
 ## Other rules
 - A checksum that's wrong on opening is flagged, and left alone until a byte that it covers changes. Enter on it offers the right value.
+- A checksum that was wrong on opening goes back to wrong, and is flagged, when its bytes are typed back, even if the right value was saved in between. Rule 1 wins over rule 5 there.
+- A checksum that a count moves is written at its new place, without a question, if it covers a changed byte. Otherwise it's only flagged. Any data that it overwrote comes back if it moves off again in that run.
 - A checksum can't be typed over while a byte that it covers is changed.
 - A checksum is neither checked nor written if it, or any of its range, runs past the end.
 - A checksum can't be a count, and two can't cover each other. Records nest at most 100 deep.

@@ -230,3 +230,18 @@ test "a save is refused if the file's mode and links can't be looked up" {
   expect editor.status_after("00{save}").starts_with("The save failed")
   expect details("a.bin").mode == 0o4755 and editor.status_after(save) == set_id_question
 }
+
+test "a checksum that a count moves onto data is saved there without a question" {
+  io.save("a.bin", [3, 10, 20, 30, 63])
+  var editor = Editor.open("a.bin", "n u8; a[n] u8; check u8 = sum")
+  expect editor.status_after("01{save}").starts_with("Saved")
+  expect io.read("a.bin") == [1, 10, 11, 30, 63]
+}
+
+test "a checksum that was wrong on opening is wrong again once its bytes are typed back" {
+  io.save("a.bin", [1, 9])
+  var editor = Editor.open("a.bin", "a u8; check u8 = sum")
+  expect editor.status_after("02{save}").starts_with("Saved") and io.read("a.bin") == [2, 2]
+  expect editor.status_after("{home}01{save}").ends_with("The checksum in check is wrong.")
+  expect editor.status_after("y").starts_with("Saved") and io.read("a.bin") == [1, 9]
+}
