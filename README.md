@@ -12,13 +12,15 @@ Press Tab twice, go down to `volume`, and type Enter, `11`, Enter and Ctrl-S. Th
     0x00000010 07 0b
     0x00000047 f6 fa
 
+A save first asks about each of these that applies: a flagged field, a set-id bit that it will clear, other hard links that will keep the old bytes, and a list that it will replace and that this run didn't write. Any key but y or Y ends the save, with nothing written and your edits kept.
+
 ## Keys
 | Key | What it does |
 |-|-|
 | Tab | Goes between the hex column, the text column and the list of fields |
 | Arrows, Page Up, Page Down | Move the cursor |
 | Home, End, Ctrl-G | Go to the start, the end or an offset |
-| Typing or pasting | Overwrites bytes, in the hex or the text column |
+| Typing or pasting | Overwrites bytes, in the hex or the text column. Once it has reached the last byte, more is refused until you press another kind of key |
 | Enter | Sets the field under the cursor. Type a number as `12`, `-3` or `0x1f` |
 | Ctrl-Z, Ctrl-Y | Undo and redo |
 | Ctrl-S | Saves |
@@ -57,6 +59,10 @@ These hold for every file and every layout, once it's opened and after each edit
 - An edit is refused only if it runs past the end, or if a checksum would overwrite it, and then nothing changes. Otherwise the file holds the bytes that you typed, and nothing else changes but checksums and the bytes that a checksum has moved off.
 - Undo gives back the bytes from before the edit, and redo those from after it, however many steps you go.
 
+**Typing**
+- Bytes that are typed or pasted in the grid are written at the cursor, which moves past them, or else they're refused and nothing changes. Reaching the last byte sets a stop, and no more are written while it's set. Which keys clear it, and how keys become bytes, are only tested.
+- Text with U+FFFD or a line break is refused in the text column, and changes nothing. Any other text is passed on as its own bytes. A text field refuses U+FFFD too. That bytes which aren't UTF-8 arrive as U+FFFD, and that a paste arrives whole, are only tested.
+
 **Checksums**
 - Every checksum that covers a changed byte is right. Any that's wrong is flagged with its right value, and no right one is. This leaves out a checksum that runs past the end, or whose range does.
 - Writing the checksums never moves a field.
@@ -71,7 +77,8 @@ These hold for every file and every layout, once it's opened and after each edit
 
 **Saving**
 - The changes that the program finds are exactly the bytes that differ from the opened file, each once and in order. Writing them as text is only tested.
-- Only a save writes any file. It writes the current bytes, and only if it found the file as this program had read it or last tried to write it. It writes the list only after that has succeeded. Ctrl-S doesn't write a flagged file without asking, though the key itself and your answer are only tested.
+- Only a save writes any file. It writes the current bytes, and only if it found the file as this program had read it or last tried to write it. It writes the list only after that has succeeded.
+- A key saves only if there's nothing to ask, or if it's a yes to the save's last question. A flagged file is asked about first, and then each thing that was found on the disk. A yes leads to the next question, and any other key ends the save and keeps your edits. Finding a set-id bit, hard links or another list is only tested.
 - You're never told that there's nothing to save while an edit or a list is unsaved. If the file is written and its list can't be, the list is kept to be printed on exit. Printing it, and keeping it when a write of the file itself fails, are only tested.
 
 ## What's checked at run time
@@ -79,8 +86,8 @@ The proofs about fields and checksums need a layout to be well formed: for insta
 
 ## What's only tested
 - Reading a layout's text. That includes the rule that a count comes before its use. The proofs treat a count that hasn't been read as past the end.
-- The keys and the screen.
-- What the disk does with a save: a failing disk, power cuts, signals, two editors at once, links, permissions and a file that may not be written. These use a fake disk, and test/run.stet also saves through a link on a real one.
+- The screen, and the keys apart from what's said above.
+- What the disk does with a save: a failing disk, power cuts, signals, two editors at once, links, permissions and a file that may not be written. These use a fake disk, and test/run.stet also saves through a link, and answers a save's questions, on a real one.
 
 The tests also compare fields, flags, checksums, undo and redo with a plain model, src/model.tests, under random layouts.
 

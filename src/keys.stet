@@ -30,7 +30,7 @@ pub fn handle(edit app: App, event: Event, grid: Grid) -> Bool {
       }
   }
 
-  // Nothing is typed over the last byte a second time.
+  // Nothing more is written once typing has reached the last byte.
   claim before App.type_bytes(_, _) { not old app.has_typed_to_end }
 
   if event is not :key(..) and not is_typing(event) { return false }
