@@ -1,8 +1,7 @@
 # Notes
 
 ## Open questions
-- A save's questions go by the disk as it is at Ctrl-S. So a list that another program writes while a question is waiting is replaced without one of its own. Should the last yes look again?
-- An "empty" list is taken to be one with no bytes. An earlier run's list that has only its heading is asked about. Should it be?
+None.
 
 ## Rules that must always hold
 1. Only the bytes that I edit, and the checksums that cover them, ever change.
@@ -14,6 +13,8 @@
 7. A save never leaves my file half written, or overwrites what another program put there.
 8. A save writes nothing, neither the file nor the list, until I've said yes to every one of its questions.
 9. Typing and pasting write just the bytes that I gave, each at its own offset, or are refused.
+10. Setting a part changes no other bit of its number, named or not.
+11. A value that's too large for its part is refused. One that fits, or a choice's name, reads back as that value.
 
 ## Other rules
 - A checksum that's wrong on opening is flagged, and left alone until a byte that it covers changes. Enter on it offers the right value.
@@ -27,7 +28,8 @@
 - Quitting with unsaved edits asks first. A signal ends the program without saving, but a save that has begun gets 5 s to finish.
 - Each save replaces the list with all the changes since the file was opened. A save with nothing new writes nothing, and asks nothing.
 - The list goes in the working folder, or where `--changes` says. A new one is private, and an existing one keeps its permissions.
-- A save asks before it replaces the list if that place holds anything other than what this run last wrote there, or can't be read. A list that's missing or has no bytes needs no question, and nor does a device such as /dev/null.
+- A save asks before it replaces the list if that place holds anything other than what this run last wrote there, or can't be read. A list that's missing or has no bytes needs no question, and nor does a device such as /dev/null. An earlier run's list that has only its heading is asked about.
+- The last yes doesn't look at the list again, so one that another program writes while a question is waiting is replaced without a question of its own.
 - The file is saved before its list, so a crash between the two leaves the old list. If the file was written and its list wasn't, the list is printed on exit, with exit code 1. That includes a failed save that changed the file, or after which it can't be read.
 - A save replaces the file by a rename, so its other hard links keep the old bytes. Devices and pipes aren't opened.
 - A save follows a symbolic link and keeps it. The list is named after the link.
@@ -36,7 +38,11 @@
 - A byte in the hex column is written at its second digit. Any other key drops the first digit.
 - Once typing or a paste has reached the last byte, more of either is refused as running past the end, until a key of another kind is pressed.
 - Hex that's pasted, or typed for a bytes field, has two digits for each byte, so `1 2` is refused.
-- Hex at a number's prompt is a value and not a bit pattern, so an i8 refuses 0xff.
+- Hex at a number's prompt is a value and not a bit pattern, so an i8 refuses 0xff, and a signed part of four bits 0xf. The same goes for a choice's value in a layout.
+- A part stays selected when it's set. Tab, Ctrl-G, undo and redo go to a byte, and so select its whole number.
+- In a count such as `mode.count`, `mode` is the nearest earlier field of that name, even if only one further out has such a part.
+- Braces with no parts in them are reported at the line that opens them.
+- A prompt's choices are listed above the status line, in the layout's order. They take rows from the grid and the list of fields, but not from the Field box, unless that would leave them none.
 - A key that isn't UTF-8 is refused as it's pressed, in the grid or at a prompt.
 - A paste at a prompt has its line breaks made into spaces, and loses any at its end.
 - A text that's followed by more than about 64 KB of padding is shown with `…`, as if there were more of it.
