@@ -45,6 +45,19 @@ test "two editors that share a list each ask before replacing the other's" {
   expect listed_changes() == ["0x00000000 61 ff"]
 }
 
+test "a list with only its heading is asked about" {
+  io.save(list, "# offset old new\n")
+  var editor = Editor.open("a.bin")
+  expect editor.status_after("00{save}") == list_question
+}
+
+test "the last yes doesn't look at the list again" {
+  var editor = Editor.open("a.bin", "a u64")
+  expect editor.status_after("00{save}") == flag_question
+  io.save(list, "written while the question was waiting")
+  expect editor.status_after("y").starts_with("Saved") and listed_changes() == ["0x00000000 61 00"]
+}
+
 type Which = Int where 0 <= it < 2
 
 // A save makes fewer changes to the disk than the largest of these, so some saves succeed.
