@@ -1,4 +1,5 @@
 // A user's description of a file. README.md gives the syntax, which src/layout_parser.stet reads.
+import ./bits { Bits }
 import ./checksum { Method }
 import ./number { Format }
 
@@ -38,7 +39,10 @@ pub data Record { members: List<FieldId> = [], checksums: List<ChecksumRule> = [
 
 pub type Content = value(Kind) | record(Record)
 
-pub data Field { name: Text, repeat: Repeat, content: Content }
+// Some of the bits of an unsigned number.
+pub data Part { name: Text, bits: Bits }
+
+pub data Field { name: Text, repeat: Repeat, content: Content, parts: List<Part> = [] }
 
 // `fields` has the fields of all the records, and `top` is the record that the file starts with.
 pub data Layout { fields: List<Field> = [], top: Record = Record {} }

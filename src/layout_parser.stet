@@ -1,15 +1,22 @@
 // Reads the text of a layout, which has one declaration on each line.
+import ./bits { Bit, Bits }
 import ./checksum { Method }
-import ./layout { ChecksumRule, Field, FieldId, Kind, Layout, Length, Record, Repeat }
+import ./layout { ChecksumRule, Field, FieldId, Kind, Layout, Length, Part, Record, Repeat }
 import ./number { ByteOrder, Format }
 
 // Records are placed by recursion, so their depth needs a limit.
 const max_nesting = 100
 
+const no_parts = "these braces have no parts in them"
+const only_unsigned_has_parts = "only an unsigned number can have parts"
+
 pub data Mistake { line_number: Size, message: Text }
 
 // A record whose closing brace hasn't been read, and the one that it's in.
 type OpenRecord { field: FieldId, line_number: Size, outer: Record }
+
+// A number whose parts are being read.
+type OpenNumber { field: FieldId, line_number: Size, format: Format }
 
 // A checksum may name fields that come after it, so its range is looked up when its record ends.
 type DeclaredChecksum { field: FieldId, line_number: Size, method: Method, range: Text? }
@@ -18,6 +25,7 @@ type Parser {
   fields: List<Field> = [],
   record: Record = Record {},
   open: List<OpenRecord> = [],
+  open_number: OpenNumber? = none,
   checksums: List<DeclaredChecksum> = [],
   order: ByteOrder = :little,
   line_number: Size = 0,
@@ -28,11 +36,10 @@ pub fn parse(text: Str) -> Layout {
   for index, line in text.lines() {
     parser.line_number = index + 1
     (declaration, _comment) = line.cut('#')
-    match declaration.cut('=') {
-      (field, some(formula)) => parser.add_checksum(field.words().list(), formula.words().list())
-      (_, none) => parser.read_line(declaration.words().list())
-    }
+    parser.read_declaration(declaration)
   }
+
+  if parser.open_number is some(unclosed) { fail unclosed.mistake("these braces are never closed") }
 
   if parser.open.last() is some(unclosed) {
     fail Mistake { line_number: unclosed.line_number, message: "this record is never closed" }
@@ -44,6 +51,15 @@ pub fn parse(text: Str) -> Layout {
 
 fn Parser.mistake(self, message: Str) -> Mistake { Mistake { line_number: @line_number, message } }
 
+fn Parser.read_declaration(edit self, text: Str) {
+  if @open_number is some(whole) { return @read_line_of_parts(whole, text.words().list()) }
+
+  match text.cut('=') {
+    (field, some(formula)) => @add_checksum(field.words().list(), formula.words().list())
+    (_, none) => @read_line(text.words().list())
+  }
+}
+
 fn Parser.read_line(edit self, words: [Str]) {
   match words {
     [] => {}
@@ -51,6 +67,9 @@ fn Parser.read_line(edit self, words: [Str]) {
     ["order", "big"] => @order = :big
     [`}`] => @close_record()
     [head, `{`] => @open_record(head)
+    [head, .., `{`] => @open_parts(head, @read_kind(words[1..words.size - 1]))
+    [_, _, .., `{}`] | [_, _, .., `{`, `}`] => fail @mistake(no_parts)
+    [_, "bit" | "bits", ..] => fail @mistake(only_unsigned_has_parts)
     [head, ..] => _ = @add_field(head, :value(@read_kind(words[1..])))
   }
 }
@@ -71,13 +90,70 @@ fn Parser.close_record(edit self) {
   @fields[closed.field].content = :record(replace(edit @record, closed.outer))
 }
 
+fn Parser.open_parts(edit self, head: Str, kind: Kind) {
+  :number(format) = kind else fail @mistake(only_unsigned_has_parts)
+  if format.is_signed { fail @mistake(only_unsigned_has_parts) }
+
+  field = @add_field(head, :value(kind))
+  @open_number = OpenNumber { field, line_number: @line_number, format }
+}
+
+fn Parser.read_line_of_parts(edit self, whole: OpenNumber, words: [Str]) {
+  match words {
+    [] => {}
+    [`}`] => {
+      if @fields[whole.field].parts.is_empty() { fail whole.mistake(no_parts) }
+      @open_number = none
+    }
+    [name, .., "signed"] => {
+      bits = @read_bits(whole.format, words[1..words.size - 1])
+      @add_part(whole.field, name, Bits { ..bits, is_signed: true })
+    }
+    [name, ..] => @add_part(whole.field, name, @read_bits(whole.format, words[1..]))
+  }
+}
+
+fn Parser.read_bits(self, format: Format, words: [Str]) -> Bits {
+  (low, high) = match words {
+    ["bit", word] => (@read_bit(format, word), @read_bit(format, word))
+    ["bits", range] if range.cut_text("..") is (first, some(last)) =>
+      (@read_bit(format, first), @read_bit(format, last))
+    else => fail @bad_part()
+  }
+
+  if low > high { fail @mistake("this part runs backward") }
+  Bits { low, high }
+}
+
+fn Parser.read_bit(self, format: Format, word: Str) -> Bit {
+  size = 8 * format.width
+  outside = @mistake("this part lies outside its number, which has bits 0..{size - 1}")
+  bit = number.parse(word) catch error {
+    fail if error is :too_large { outside } else { @bad_part() }
+  }
+
+  if not 0 <= bit < size { fail outside }
+  Int(bit)
+}
+
+fn Parser.bad_part(self) -> Mistake {
+  @mistake("expected a name and its bits, such as bit 7 or bits 0..3 signed, or a closing brace")
+}
+
+fn Parser.add_part(edit self, whole: FieldId, name: Str, bits: Bits) {
+  @check_name(name)
+  for earlier in @fields[whole].parts {
+    if earlier.name == name { fail @mistake("there's already a part named {name}") }
+    if earlier.bits.overlaps(bits) { fail @mistake("this part shares a bit with {earlier.name}") }
+  }
+
+  @fields[whole].parts.push(Part { name, bits })
+}
+
 // `head` is NAME or NAME[COUNT].
 fn Parser.add_field(edit self, head: Str, take content: layout.Content) -> FieldId {
   (name, brackets) = head.cut('[')
-  if not is_name(name) {
-    fail @mistake("a name has letters, digits and underscores, and can't start with a digit")
-  }
-
+  @check_name(name)
   if @find_in(@record, name) is not none { fail @mistake("there's already a field named {name}") }
 
   repeat: Repeat = if brackets is some(rest) { @read_repeat(rest) } else { :once }
@@ -85,6 +161,12 @@ fn Parser.add_field(edit self, head: Str, take content: layout.Content) -> Field
   @fields.push(Field { name, repeat, content })
   @record.members.push(id)
   id
+}
+
+fn Parser.check_name(self, word: Str) {
+  if not is_name(word) {
+    fail @mistake("a name has letters, digits and underscores, and can't start with a digit")
+  }
 }
 
 fn is_name(word: Str) -> Bool {
@@ -147,8 +229,17 @@ fn Parser.find_visible(self, name: Str) -> FieldId? {
   @find_in(@record, name) else @open.filter_map(open => @find_in(open.outer, name)).last()
 }
 
+// Looks up a name such as mode.band, and returns the number and the part's bits.
+fn Parser.find_part(self, path: Str) -> (FieldId, Bits)? {
+  (name, some(part_name)) = path.cut('.') else return none
+  id = try @find_visible(name)
+  (id, (try @fields[id].parts.first_where(each => each.name == part_name)).bits)
+}
+
 // `words` come before the equals sign, and `formula` after it.
 fn Parser.add_checksum(edit self, words: [Str], formula: [Str]) {
+  if words.has(`{`) or formula.has(`{`) { fail @mistake("a checksum can't have parts") }
+
   [head, ..] = words else fail @bad_type()
   field = @add_field(head, :value(@read_kind(words[1..])))
   method = Method.all.first_where(each => formula.size <= 2 and formula.first() == each.keyword)
@@ -193,10 +284,18 @@ fn Parser.resolve_range(self, declared: DeclaredChecksum) -> (FieldId, FieldId) 
   }
 
   (first, last) = range.cut_text("..")
+  if @find_part(first) is not none or @find_part(last else first) is not none {
+    fail declared.mistake("a part can't be an end of a checksum's range")
+  }
+
   (some(first_id), some(last_id)) = (@find_in(@record, first), @find_in(@record, last else first))
     else fail declared.mistake("a checksum's range has to name fields of its own record")
 
   (first_id, last_id)
+}
+
+fn OpenNumber.mistake(self, message: Str) -> Mistake {
+  Mistake { line_number: @line_number, message }
 }
 
 fn DeclaredChecksum.mistake(self, message: Str) -> Mistake {

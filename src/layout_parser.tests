@@ -61,6 +61,58 @@ expect mistake_in("a u8; b u8 = sum a .. b").starts_with("2: expected sum, -sum 
 expect mistake_in(`a u8; r {; b u8 = sum a; }`).starts_with("3: a checksum's range has to name")
 expect mistake_in("a u8; n u8 = sum; b[n] u8") == "3: a checksum can't be a count"
 
+test "parts keep the layout's order, and may leave gaps" {
+  result = parsed(`m[2] u16 big {; top bit 0xf # a flag;; order bits 3..6 signed; }; top u8`)
+  expect result.fields.map(field => field.name) == ["m", "top"]
+  expect result.fields[0].content == :value(:number(Format { width: 2, order: :big }))
+  expect result.fields[0].parts == [
+    Part { name: "top", bits: Bits { low: 15, high: 15 } },
+    Part { name: "order", bits: Bits { low: 3, high: 6, is_signed: true } },
+  ]
+}
+
+fn mistake_in_part(line: Str) -> Text { mistake_in("m u16 \{; a bits 4..7; {line}; }") }
+
+test "a part has to lie inside its number" {
+  line = each("b bit 16", "b bits 15..16", "b bit -1", "b bit 64", "b bit {"9".repeat(30)}")
+  expect mistake_in_part(line) == "3: this part lies outside its number, which has bits 0..15"
+}
+
+test "parts can't share a bit" {
+  line = each("b bits 0..4", "b bits 7..8", "b bit 5", "b bits 0..15")
+  expect mistake_in_part(line) == "3: this part shares a bit with a"
+}
+
+test "only parts go between a number's braces" {
+  line =
+    each("b", "signed", "b signed", "b u8", "b bits 1", "b bit 0..1", "b bits 0..", "order big")
+  expect mistake_in_part(line).starts_with("3: expected a name and its bits")
+}
+
+expect mistake_in_part("b bits 0..3; c bits 8..8 signed") == "no mistake"
+expect mistake_in_part("b bits 9..8") == "3: this part runs backward"
+expect mistake_in_part("a bit 0") == "3: there's already a part named a"
+expect mistake_in_part("b[2] bit 0").starts_with("3: a name has")
+expect mistake_in_part("b bit 0 = sum").starts_with("3: expected a name and its bits")
+expect mistake_in(`r {; m u8 {; a bit 0`) == "2: these braces are never closed"
+
+test "only an unsigned number has parts" {
+  expect mistake_in("m {each("i8", "text 1", "bytes 1")} \{; a bit 0; }")
+    == "1: only an unsigned number can have parts"
+  expect mistake_in(`r {; a bit 0; }`) == "2: only an unsigned number can have parts"
+  expect mistake_in("a u8; c u8 {each(`= sum {`, `{ = sum`)}; a bit 0; }")
+    == "2: a checksum can't have parts"
+}
+
+test "a number's braces can't be empty" {
+  expect mistake_in("m u8 " + each(`{;; }`, `{}`, `{ }`)) == "1: these braces have no parts in them"
+}
+
+test "a part can't be an end of a checksum's range" {
+  expect mistake_in("m u8 \{; a bit 0; }; c u8 = sum {each("m.a", "m.a..c", "m..m.a")}")
+    == "4: a part can't be an end of a checksum's range"
+}
+
 // With so few names and forms, the lines often refer to each other.
 type Name = a | b | c
 
