@@ -206,7 +206,7 @@ pub fn Document.redo(edit self) -> Size? {
 pub fn Document.is_changed(self, offset: Size) -> Bool { @current.bytes[offset] != @opened[offset] }
 
 pub fn Document.row(self, index: Size) -> Row {
-  claim result.shows(reading.of(@layout.value, @current.bytes), index)
+  claim result.shows(@layout.value, reading.of(@layout.value, @current.bytes), index)
 
   proof placement.row_shows_its_value(
     @current.placement,

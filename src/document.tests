@@ -204,7 +204,7 @@ fn expect_to_match(document: Document, sample: Sample, typed: [u8]) {
   // These read the final bytes, and so don't rest on the order in which checksums are written.
   reading = sample.read(bytes)
   expect document.current.placement.overruns == reading.flagged
-  expect document.current.placement.value_count == reading.values.size
+  expect document.current.placement.fitting_rows == reading.values.size
   for index, value in reading.values {
     row = document.row(index)
     expect row.span.start == value.start

@@ -74,3 +74,13 @@ pub fn Editor.bytes_after(edit self, keys: Str) -> List<u8> {
   _ = @press(keys)
   @screen.app.document.current.bytes
 }
+
+// Types the keys, and returns the side panel's lines with single spaces between their words.
+pub fn Editor.panel_after(edit self, keys: Str) -> List<Text> {
+  @press(keys).lines().filter_map(line => {
+    (_, panel) = line.cut_text("││")
+    (try panel).trim_suffix("│").words().list().join(" ")
+  })
+}
+
+pub fn Editor.highlighted(edit self) -> Text { ui.highlighted_text(@frame()).trim() }

@@ -3,6 +3,8 @@ import random { Rng }
 
 pub data Number { width: Size, is_big: Bool }
 
+pub data Part { name: Text, low: Size, high: Size, is_signed: Bool }
+
 // `counter` is the name of an earlier field.
 type Times = once | fixed(Size) | counted(counter: Text)
 
@@ -12,7 +14,7 @@ type Shape =
   | checksum(Number, method: Text, first: Size, last: Size)  // positions in its record
   | record(List<Member>)
 
-type Member { name: Text, times: Times, shape: Shape }
+type Member { name: Text, times: Times, shape: Shape, parts: List<Part> = [] }
 
 pub type Sample { members: List<Member>, pub opened: List<u8> }
 
@@ -40,11 +42,13 @@ fn random_record(edit rng: Rng, prefix: Str, take counters: List<Text>) -> List<
     }
 
     (a, b) = (rng.below(size), rng.below(size))
-    members.push(match rng.below(9) {
+    members.push(match rng.below(10) {
       0 | 1 | 2 => {
         counters.push(name)
-        Member { name, times: :once, shape: :number(number) }
+        parts = if rng.below(2) == 0 { random_parts(edit rng, number) } else { [] }
+        Member { name, times: :once, shape: :number(number), parts }
       }
+      9 => Member { name, times, shape: :number(number), parts: random_parts(edit rng, number) }
       3 | 4 if a != position or b != position => {
         method = ["sum", "-sum", "~sum"][rng.below(3)]
         Member { name, times: :once, shape: :checksum(number, method, min(a, b), max(a, b)) }
@@ -63,6 +67,20 @@ fn random_record(edit rng: Rng, prefix: Str, take counters: List<Text>) -> List<
 
   // The parser refuses checksums that cover each other, so draw again.
   if order_of_checksums(members) is none { random_record(edit rng, prefix, []) } else { members }
+}
+
+// Returns at least one part. They come in any order, and may leave gaps.
+fn random_parts(edit rng: Rng, number: Number) -> List<Part> {
+  var parts = List<Part>()
+  for attempt in 0..4 {
+    low = rng.below([3, 8 * number.width][rng.below(2)])
+    high = low + rng.below([min(2, 8 * number.width - low), 8 * number.width - low][rng.below(2)])
+    if parts.all(other => other.high < low or high < other.low) {
+      parts.push(Part { name: "p{attempt}", low, high, is_signed: rng.below(3) == 0 })
+    }
+  }
+
+  parts
 }
 
 // Returns the positions of a record's checksums, each after those that it covers.
@@ -96,7 +114,9 @@ fn record_text(members: [Member]) -> Text {
       }
 
       match member.shape {
-        :number(number) => "{head} {number.text()};"
+        :number(number) if member.parts.is_empty() => "{head} {number.text()};"
+        :number(number) =>
+          "{head} {number.text()} \{;{member.parts.map(part => part.text()).join("")}};"
         :other(declaration, _) => "{head} {declaration};"
         :checksum(number, method, first, last) =>
           "{head} {number.text()} = {method} {members[first].name}..{members[last].name};"
@@ -104,6 +124,22 @@ fn record_text(members: [Member]) -> Text {
       }
     })
     .join("")
+}
+
+fn Part.text(self) -> Text {
+  bits = if @low == @high { "bit {@low}" } else { "bits {@low}..{@high}" }
+  "{@name} {bits}{if @is_signed { " signed" } else { "" }};"
+}
+
+// Reads the part a bit at a time. The top bit of a signed one counts against it.
+pub fn Part.value_in(self, whole: i128) -> i128 {
+  var value: i128 = 0
+  for bit in reverse @low..=@high {
+    digit = (whole >> bit) & 1
+    value = 2 * value + if @is_signed and bit == @high { -digit } else { digit }
+  }
+
+  value
 }
 
 fn Number.text(self) -> Text { "u{8 * @width} {if @is_big { "big" } else { "little" }}" }
@@ -114,7 +150,7 @@ pub fn Number.bytes_of(self, value: Int) -> List<u8> {
   if @is_big { bytes.reversed() } else { bytes }
 }
 
-fn Number.value_of(self, bytes: [u8]) -> i128 {
+pub fn Number.value_of(self, bytes: [u8]) -> i128 {
   var value: i128 = 0
   for index in 0..@width {
     value = value * 256 + bytes[if @is_big { index } else { @width - 1 - index }]
@@ -123,8 +159,8 @@ fn Number.value_of(self, bytes: [u8]) -> i128 {
   value
 }
 
-// `number` is its format, if it could be a count.
-pub data Value { name: Text, start: Size, end: Size, number: Number? }
+// `number` is its format, if it could be a count. A part has the place and format of its number.
+pub data Value { name: Text, start: Size, end: Size, number: Number?, part: Part? = none }
 
 // A checksum that's stored at `at`, and covers the offsets in `covered`.
 pub data Sum { at: Size, number: Number, method: Text, covered: List<Size> }
@@ -166,7 +202,9 @@ fn Reading.read_record(
     @read_member(bytes, member, path, counts)
     if not @flagged.is_empty() { continue }
     bounds.push(@end)
-    if member.shape is :number(number) { counts[member.name] = number.value_of(bytes[start..]) }
+    if member.shape is :number(number) and member.times is :once {
+      counts[member.name] = number.value_of(bytes[start..])
+    }
   }
 
   for position in order_of_checksums(members) else [] {
@@ -203,7 +241,13 @@ fn Reading.read_member(edit self, bytes: [u8], member: Member, path: Str, counts
       }
     }
 
-    if is_begun and @flagged.size == flags_before { continue }
+    if is_begun and @flagged.size == flags_before {
+      for part in member.parts {
+        @values.push(Value { ..@values[@values.size - 1], name: "{name}.{part.name}", part })
+      }
+
+      continue
+    }
 
     // The rest are flagged together.
     (first, last) = (if is_begun { index + 1 } else { index }, count - 1)

@@ -1,23 +1,34 @@
 // Lays a layout over a file's bytes, to find where each value is.
 part proofs/placement
 
+import ./bits { Bits }
 import ./checksum { Checksum }
 import ./layout { ChecksumRule, FieldId, Kind, Layout, Record, Repeat }
-import ./reading { Extent, File, Reading, Sum, Value }
+import ./reading { Entry, Extent, File, Reading, Sum, Value }
 import ./span { Span }
 
 // The values of one field that lie wholly in the file. However many there are, they make one run.
-data Run { field: FieldId, parent: Size?, kind: Kind, start: Size, first_row: Size }
+data Run {
+  field: FieldId,
+  parent: Size?,
+  kind: Kind,
+  part_count: Size,
+  start: Size,
+  first_row: Size,
+}
+
+fn Run.rows_per_value(self) -> Int { 1 + @part_count }
 
 // One repetition of a record. `parent`, here and in a Run, is a position in `Placement.instances`.
 data Instance { field: FieldId, parent: Size?, index: u64 }
 
-// There's a row for each value in the file, in order, and then one for each overrun.
+// There's a row for each value in the file, in order, with a row for each of its parts after it.
+// Then there's one for each overrun.
 pub type Placement {
   runs: List<Run> = [],
   instances: List<Instance> = [],
-  // How many values fit in the file, and where the last of them ends.
-  pub readonly value_count: Size = 0,
+  // How many rows fit in the file, and where the last of them ends.
+  pub readonly fitting_rows: Size = 0,
   pub readonly end: Size = 0,
   // The names of what runs past the end of the file, such as "port" or "gains[3..9]".
   pub readonly overruns: List<Text> = [],
@@ -26,16 +37,17 @@ pub type Placement {
   pub readonly checksums: List<Checksum> = [],
 }
 
-// `kind` is none if the row runs past the end. `span` is then the part that's in the file, if any.
-pub data Row { name: Text, span: Span, kind: Kind? }
+// `kind` is none if the row runs past the end. `span` is then what's in the file of it, if any.
+// A part's row has its bits, and the span and the kind of its whole number.
+pub data Row { name: Text, span: Span, kind: Kind?, bits: Bits? = none }
 
 // Whether this has the values and the checksums that the reading has, and is flagged exactly if
 // that ran past the end.
 pub spec fn Placement.follows(self, reading: Reading) -> Bool {
   @end == reading.end
     and @overruns.is_empty() == not reading.is_past_end
-    and @value_count == reading.values.size
-    and runs_hold(@runs, reading.values, reading.end)
+    and @fitting_rows == reading.entries().size
+    and runs_hold(@runs, reading.entries(), reading.end)
     and are_same_sums(@checksums, reading.sums)
 }
 
@@ -59,7 +71,7 @@ pub fn place(layout: Layout, bytes: [u8]) -> Placement {
   walk.placed
 }
 
-pub fn Placement.row_count(self) -> Size { @value_count + @overruns.size }
+pub fn Placement.row_count(self) -> Size { @fitting_rows + @overruns.size }
 
 // Whether this byte of the file is in a value that runs past the end.
 pub fn Placement.is_cut_short(self, offset: Size) -> Bool {
@@ -67,35 +79,43 @@ pub fn Placement.is_cut_short(self, offset: Size) -> Bool {
 }
 
 // Returns the row that this byte of the file belongs to, or none if the layout ends before it.
+// That's never a part's row.
 pub fn Placement.row_at(self, offset: Size) -> Size? {
   if offset >= @end {
-    return if @overruns.is_empty() { none } else { @value_count }
+    return if @overruns.is_empty() { none } else { @fitting_rows }
   }
 
   run = @runs[@runs.partition_point(each => each.start <= offset) - 1]
-  run.first_row + (offset - run.start) / run.kind.width()
+  run.first_row + (offset - run.start) / run.kind.width() * run.rows_per_value()
 }
 
 pub fn Placement.row(self, layout: Layout, file_size: Size, row: Size) -> Row {
-  if row >= @value_count {
-    span = Span { start: if row == @value_count { @end } else { file_size }, end: file_size }
-    return Row { name: @overruns[row - @value_count], span, kind: none }
+  if row >= @fitting_rows {
+    span = Span { start: if row == @fitting_rows { @end } else { file_size }, end: file_size }
+    return Row { name: @overruns[row - @fitting_rows], span, kind: none }
   }
 
   run = @runs[@runs.partition_point(each => each.first_row <= row) - 1]
-  index = row - run.first_row
+  (index, below) =
+    ((row - run.first_row) / run.rows_per_value(), (row - run.first_row) % run.rows_per_value())
   start = run.start + index * run.kind.width()
-  Row {
-    name: @name(layout, run.field, run.parent, "{index}"),
-    span: Span { start, end: start + run.kind.width() },
-    kind: run.kind,
-  }
+  span = Span { start, end: start + run.kind.width() }
+  name = @name(layout, run.field, run.parent, "{index}")
+  if below == 0 { return Row { name, span, kind: run.kind } }
+
+  part = layout.fields[run.field].parts[below - 1]
+  Row { name: "{name}.{part.name}", span, kind: run.kind, bits: part.bits }
 }
 
-// The rows are the values that were read, and then those that are flagged.
-pub spec fn Row.shows(self, reading: Reading, index: Size) -> Bool {
-  value = reading.values.get(index) else return @kind is none
-  @kind == value.kind and extent(@span) == value.extent
+// The rows are the values that were read, with their parts, and then those that are flagged.
+pub spec fn Row.shows(self, layout: Layout, reading: Reading, index: Size) -> Bool {
+  entry = reading.entries().get(index) else return @kind is none
+  @kind == entry.value.kind and extent(@span) == entry.value.extent and match entry.part {
+    some(part) => layout.fields.get(entry.value.field) is some(field)
+      and field.parts.get(part) is some(declared)
+      and @bits == declared.bits
+    none => @bits is none
+  }
 }
 
 pub proof fn row_shows_its_value(
@@ -107,22 +127,24 @@ pub proof fn row_shows_its_value(
 ) {
   require placed.follows(reading)
 
-  claim if placed.row(layout, file_size, index) returns row { row.shows(reading, index) }
+  claim if placed.row(layout, file_size, index) returns row { row.shows(layout, reading, index) }
 }
 
-// A byte's row is the value that it's in. Beyond the last value, it's the first row that's flagged.
+// A byte's row is the whole value that it's in. Beyond the last value, it's the first row that's
+// flagged.
 pub spec fn is_row_at(row: Size?, reading: Reading, offset: Size) -> Bool {
   if offset >= reading.end {
     return if reading.is_past_end {
-      row is some(index) and index == reading.values.size
+      row is some(index) and index == reading.entries().size
     } else {
       row is none
     }
   }
 
   row is some(index)
-    and reading.values.get(index) is some(value)
-    and value.extent.start <= offset < value.extent.end
+    and reading.entries().get(index) is some(entry)
+    and entry.part is none
+    and entry.value.extent.start <= offset < entry.value.extent.end
 }
 
 pub proof fn byte_is_in_its_row(placed: Placement, reading: Reading, offset: Size) {
@@ -246,17 +268,19 @@ fn Walk.place_values(
   proof values_fit(file, field, kind, count, before)
   prove after.values.size == before.values.size + fitting
   if fitting > 0 {
-    @placed.runs.push(Run {
+    run = Run {
       field,
       parent,
       kind,
+      part_count: @layout.fields[field].parts.size,
       start: @placed.end,
-      first_row: @placed.value_count,
-    })
+      first_row: @placed.fitting_rows,
+    }
 
-    @placed.value_count += Int(fitting)
+    @placed.runs.push(run)
+    @placed.fitting_rows += Int(fitting) * run.rows_per_value()
     @placed.end += Int(fitting) * kind.width()
-    proof one_more_run(old @placed.runs, @placed.runs[@placed.runs.size - 1], before, after)
+    proof one_more_run(old @placed.runs, run, before, after)
   }
 
   if fitting == count or @placed.end == @bytes.size { return fitting }

@@ -28,6 +28,13 @@ test "each record can have a count of its own" {
     == "r[0].n@0 r[0].a[0]@1 r[1].n@2 r[2].n@3 r[2].a[0]@4 r[2].a[1]! r[3..4]!"
 }
 
+test "parts follow their number, unless it runs past the end" {
+  lines = `r[2] {; k[2] u16 {; b bit 9; a bit 0; }; }`
+  expect rows(lines, [0; 7])
+    == "r[0].k[0]@0 r[0].k[0].b@0 r[0].k[0].a@0 r[0].k[1]@2 r[0].k[1].b@2 r[0].k[1].a@2 "
+      + "r[1].k[0]@4 r[1].k[0].b@4 r[1].k[0].a@4 r[1].k[1]!"
+}
+
 test "the largest count takes no time" {
   expect rows(`n u64; r[n] {; a[n] u64; }`, [0xff; 8])
     == "n@0 r[0].a[0..18446744073709551614]! r[1..18446744073709551614]!"
@@ -76,11 +83,19 @@ test "any layout has the rows that a plain reading gives" (seed: u64) {
     sample = Sample(edit rng)
     (described, bytes) = (layout_of(sample.layout_text()), sample.opened)
     (placed, reading) = (place(described, bytes), sample.read(bytes))
-    expect placed.value_count == reading.values.size and placed.overruns == reading.flagged
+    expect placed.fitting_rows == reading.values.size and placed.overruns == reading.flagged
 
     for index, value in reading.values {
       row = placed.row(described, bytes.size, index)
       expect row.name == value.name and row.span == Span { start: value.start, end: value.end }
+      expect row.bits == value.part.map(part => Bits {
+        low: part.low,
+        high: part.high,
+        is_signed: part.is_signed,
+      })
+
+      // A byte belongs to the whole number.
+      if value.part is not none { continue }
       for offset in value.start..value.end {
         expect placed.row_at(offset) == index and not placed.is_cut_short(offset)
       }

@@ -7,7 +7,10 @@ import ./layout { ChecksumRule, FieldId, Kind, Layout, Record, Repeat }
 
 pub spec data Extent { start: Int, end: Int }
 
-pub spec data Value { field: FieldId, kind: Kind, extent: Extent }
+pub spec data Value { field: FieldId, kind: Kind, part_count: Size, extent: Extent }
+
+// A row in the list of fields, which is for a whole value or for one of its parts.
+pub spec data Entry { value: Value, part: Int? }
 
 // A checksum that's in the file with all that it covers.
 pub spec data Sum { rule: ChecksumRule, own: Extent, range: Extent }
@@ -24,6 +27,16 @@ pub spec data File { layout: Layout, bytes: List<u8> }
 
 pub spec fn of(layout: Layout, bytes: [u8]) -> Reading {
   File { layout, bytes }.read_record(layout.top, Reading {})
+}
+
+pub spec fn Reading.entries(self) -> [Entry] { entries_of(@values) }
+
+// Each value is listed, and then its parts in the layout's order.
+pub spec fn entries_of(values: [Value]) -> [Entry] {
+  value = values.last() else return []
+  entries_of(values[..values.size - 1])
+    + [Entry { value, part: none }]
+    + range_list(0, value.part_count).map(part => Entry { value, part })
 }
 
 // Writing the checksums that a reading finds never moves a field, since none of them is a count.
@@ -111,11 +124,8 @@ pub spec fn File.read_once(self, id: FieldId, before: Reading) -> Reading {
     :value(kind) => {
       extent = Extent { start: before.end, end: before.end + kind.width() }
       if extent.end > @bytes.size { return Reading { ..before, is_past_end: true } }
-      Reading {
-        ..before,
-        end: extent.end,
-        values: before.values + [Value { field: id, kind, extent }],
-      }
+      value = Value { field: id, kind, part_count: @layout.fields[id].parts.size, extent }
+      Reading { ..before, end: extent.end, values: before.values + [value] }
     }
   }
 }

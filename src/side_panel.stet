@@ -2,6 +2,7 @@
 import extra/term_ui as ui
 import extra/tui { Frame, Style }
 import ./app { App }
+import ./bits { Bits }
 import ./layout { Kind }
 import ./placement { Row }
 import ./values
@@ -31,16 +32,19 @@ fn details(app: App, columns: Size) {
   kind = row.kind else return ui.label("Runs past the end of the file", style: alarm)
 
   ui.label(value_text(app, row, columns), style: Style { bold: true })
-  ui.label("{kind_text(kind)} at 0x{row.span.start.hex(4)}", style: muted)
+  ui.label("{kind_text(kind, row.bits)} at 0x{row.span.start.hex(4)}", style: muted)
   if app.document.correction(row) is some(value) {
     ui.label("Should be {value}", style: alarm)
+  } else if row.bits is some(bits) {
+    ui.label("{bits.lowest()} to {bits.highest()}", style: muted)
   } else if kind is :number(format) {
     ui.label("{format.lowest()} to {format.highest()}", style: muted)
   }
 }
 
-fn kind_text(kind: Kind) -> Text {
+fn kind_text(kind: Kind, part: Bits?) -> Text {
   match kind {
+    :number(format) if part is some(bits) => "{bits.name()} of {format.name()}"
     :number(format) if format.width == 1 => format.name()
     :number(format) => "{format.name()} {format.order.name}-endian"
     :text(length) => "text {length}"
@@ -52,6 +56,10 @@ fn kind_text(kind: Kind) -> Text {
 fn value_text(app: App, row: Row, columns: Size) -> Text {
   kind = row.kind else return "! past the end"
   bytes = app.document.bytes_in(row.span)
+  if kind is :number(format) and row.bits is some(bits) {
+    return values.show_part(format, bits, bytes)
+  }
+
   if kind is :number(_) { return values.show(kind, bytes) }
 
   start = bytes.first_items(columns)

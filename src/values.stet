@@ -1,5 +1,6 @@
 // A field's value as text, in the form that's both shown and typed.
 import codec
+import ./bits { Bits }
 import ./layout { Kind }
 import ./number { Format }
 
@@ -29,6 +30,11 @@ pub fn show(kind: Kind, bytes: [u8]) -> Text {
     :text(_) => escape(without_padding(bytes))
     :bytes(_) => bytes.map(byte => byte.hex(2)).join(" ")
   }
+}
+
+// `bytes` are those of the whole number that the part is in.
+pub fn show_part(format: Format, bits: Bits, bytes: [u8]) -> Text {
+  "{bits.decode(u64(format.decode(bytes)))}"
 }
 
 // Returns the bytes that fill a field with the value that was typed.

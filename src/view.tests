@@ -5,16 +5,6 @@ import ./editor {
   undo, up,
 }
 
-// Types the keys, and returns the side panel's lines with single spaces between their words.
-fn Editor.panel_after(edit self, keys: Str) -> List<Text> {
-  @press(keys).lines().filter_map(line => {
-    (_, panel) = line.cut_text("││")
-    (try panel).trim_suffix("│").words().list().join(" ")
-  })
-}
-
-fn Editor.highlighted(edit self) -> Text { ui.highlighted_text(@frame()).trim() }
-
 test "bytes are shown as hex and as text" {
   var editor = Editor("Hello,\x00\x1b\x7f world!~ok")
   shown = editor.press("")
