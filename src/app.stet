@@ -1,7 +1,8 @@
 // The editor's state, and what the user can do to it. This module knows nothing about the screen.
+import ./bits { Bits }
 import ./document { Document }
 import ./layout { Kind }
-import ./number
+import ./number { Format }
 import ./placement { Row }
 import ./storage { Storage }
 import ./values
@@ -25,14 +26,15 @@ pub fn Question.wording(self) -> Text {
 // A line that the user is typing.
 pub data Prompt { label: Text, purpose: Purpose, text: Text = "" }
 
-pub type Purpose = go_to | set_value(at: Size, Kind)
+pub type Purpose = go_to | set_value(at: Size, Kind) | set_part(at: Size, Format, Bits)
 
 pub type App {
   pub readonly file_name: Text,
   pub readonly document: Document,
   pub readonly storage: Storage,
   pub readonly cursor: Size = 0,
-  // The layout's row that's under the cursor, unless the user has gone on to one past the end.
+  // The layout's row that's under the cursor, unless the user has gone on to one of its parts, or
+  // to a row past the end.
   pub readonly selected: Size?,
   pub readonly pane: Pane = :hex,
   // The first hex digit of a byte. Nothing is written until the second one is typed.
@@ -157,7 +159,12 @@ pub fn App.ask_for_value(edit self) {
     :text(_) | :bytes(_) => values.show(kind, @document.bytes_in(row.span))
   }
 
-  @prompt = Prompt { label: "{row.name} =", purpose: :set_value(row.span.start, kind), text }
+  purpose: Purpose = match (kind, row.bits) {
+    (:number(format), some(bits)) => :set_part(row.span.start, format, bits)
+    else => :set_value(row.span.start, kind)
+  }
+
+  @prompt = Prompt { label: "{row.name} =", purpose, text }
 }
 
 pub fn App.ask_for_offset(edit self) {
@@ -170,6 +177,7 @@ pub fn App.submit_prompt(edit self) {
   match prompt.purpose {
     :go_to => @go_to(prompt.text)
     :set_value(at, kind) => @set_value(at, kind, prompt.text)
+    :set_part(at, format, bits) => @set_part(at, format, bits, prompt.text)
   }
 }
 
@@ -203,6 +211,37 @@ fn App.set_value(edit self, at: Size, kind: Kind, typed: Str) {
   bytes = values.parse(kind, typed) catch bad { return @refuse(bad.message()) }
   @document.write(at, bytes) catch refusal { return @refuse(refusal.message) }
   @move_to(@cursor)
+  @prompt = none
+}
+
+fn App.set_part(edit self, at: Size, format: Format, bits: Bits, typed: Str) {
+  spec end = at + format.width
+
+  // A value that fits ends up in the part, unless the document refuses the edit, and the number's
+  // other bits stay as they were. Anything else is refused, and changes nothing.
+  claim if number.spelled(typed.trim()) is some(value)
+      and bits.can_hold(value)
+      and Document.write never failed {
+    whole = format.value_of(@document.current.bytes[at..end])
+    bits.value_of(whole) == value
+      and bits.are_only_difference(format.value_of((old @document.current.bytes)[at..end]), whole)
+  } else {
+    @notice is some(:error(_)) and identical(@document, old @document)
+  }
+
+  // It's one edit, of the number's own bytes.
+  claim before Document.write(_, offset, written) { offset == at and written.size == format.width }
+  claim Document.write.calls.size <= 1
+
+  // An edit moves only the rows that come after it, so this one can stay selected.
+  claim @selected == old @selected
+
+  present = @document.current.bytes[at..at + format.width]
+  bytes = values.parse_part(format, bits, present, typed) catch bad {
+    return @refuse(bad.message())
+  }
+
+  @document.write(at, bytes) catch refusal { return @refuse(refusal.message) }
   @prompt = none
 }
 

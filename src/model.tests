@@ -142,6 +142,15 @@ pub fn Part.value_in(self, whole: i128) -> i128 {
   value
 }
 
+// Writes the part a bit at a time, in the bytes of its number.
+pub fn Part.put(self, value: i128, number: Number, edit bytes: [u8]) {
+  for bit in @low..=@high {
+    edit byte = bytes[if number.is_big { number.width - 1 - bit / 8 } else { bit / 8 }]
+    mask = u8(1) << (bit % 8)
+    byte = if (value >> (bit - @low)) & 1 == 1 { byte | mask } else { byte & ~mask }
+  }
+}
+
 fn Number.text(self) -> Text { "u{8 * @width} {if @is_big { "big" } else { "little" }}" }
 
 // Returns the low bytes of a number, in two's complement.

@@ -1,7 +1,11 @@
 // These tests see and set the parts of a number, in the view.
+import io
 import random
-import ./editor { Editor, down, end, right, up }
+import system { FakeDisk }
+import ./editor { Editor, down, end, escape, redo, right, save, undo, up }
 import ./model { Sample }
+
+with Fs, Disk, FileInfo, FileControl = FakeDisk.new()
 
 const settings = """
   mode u16 big \{
@@ -83,5 +87,86 @@ test "any part shows what reading it a bit at a time gives" (seed: u64) {
     }
 
     _ = editor.press(down)
+  }
+}
+
+fn open_settings() -> Editor {
+  io.save("a.bin", opened)
+  Editor.open("a.bin", settings)
+}
+
+fn listed_changes() -> List<Text> {
+  io.read_text("a.bin.changes").lines()[1..].map(line => "{line}")
+}
+
+test "setting a part is one edit, after which it's still selected" {
+  var editor = open_settings()
+  expect editor.press("{to_row(2)}\r").contains("mode.band =")
+  expect editor.bytes_after("1\r") == [0xa4, 0xee, 0x0a, 0x14, 0x10, 0xc0]
+  expect editor.highlighted().starts_with("mode.band ") and editor.screen.app.prompt is none
+
+  expect editor.status_after(save).starts_with("Saved")
+  expect listed_changes() == ["0x00000000 a5 a4", "0x00000001 6e ee", "0x00000005 41 c0"]
+  expect editor.bytes_after(undo) == opened
+  expect editor.bytes_after(redo) == [0xa4, 0xee, 0x0a, 0x14, 0x10, 0xc0]
+}
+
+test "a value that doesn't fit its part is refused, and the prompt stays open" {
+  (row, range, typed): (Size, Str, Str) = each(
+    (2, "0 to 7", "8"),
+    (2, "0 to 7", "-1"),
+    (2, "0 to 7", "18446744073709551616"),
+    (3, "-8 to 7", "8"),
+    (3, "-8 to 7", "-9"),
+    (3, "-8 to 7", "0xf"),
+  )
+  var editor = Editor(opened, settings)
+  expect editor.status_after("{to_row(row)}\r{typed}\r") == "Refused: this part holds {range}."
+  expect editor.bytes_after("") == opened and editor.screen.app.prompt is not none
+}
+
+test "entering a part's own value leaves nothing to undo" {
+  var editor = Editor(opened, settings)
+  expect editor.status_after("{to_row(2)}\r2\r{undo}") == "There's nothing to undo."
+}
+
+test "the list has only the bytes of a number that changed" {
+  var editor = open_settings()
+  expect editor.bytes_after("{to_row(3)}\r-8\r{save}") == [0xa5, 0x46, 0x0a, 0x14, 0x10, 0x19]
+  expect listed_changes() == ["0x00000001 6e 46", "0x00000005 41 19"]
+  expect editor.bytes_after("{up}\r7\r") == [0xa7, 0xc6, 0x0a, 0x14, 0x10, 0x9b]
+  expect editor.rows_after("").has("mode.band 7") and editor.screen.app.warning() is none
+}
+
+test "a part of a repeated number is set in just that one" {
+  var editor = Editor([0xff; 4], keys_layout)
+  expect editor.bytes_after("{to_row(3)}\r0\r") == [0xff, 0xff, 0x3f, 0xfc]
+}
+
+test "a part can reach the top of a u64" {
+  var editor = Editor([1, 0, 0, 0, 0, 0, 0, 0], `w u64 {; high bits 1..63 signed; }`)
+  expect editor.status_after("{to_row(1)}\r4611686018427387904\r").starts_with("Refused")
+  _ = editor.press(escape)
+  expect editor.bytes_after("\r-4611686018427387904\r") == [1, 0, 0, 0, 0, 0, 0, 0x80]
+  expect editor.bytes_after("\r-1\r") == [0xff; 8]
+}
+
+test "setting any part of any layout changes just its bits, and the checksums" (seed: u64) {
+  var rng = random.new(seed)
+  for _ in 0..5 {
+    sample = Sample(edit rng)
+    var editor = Editor(sample.opened, sample.layout_text()), typed = copy sample.opened
+    _ = editor.press(to_row(0))
+    for row in 0..20 {
+      value = copy (sample.read(typed).values.get(row) else break)
+      if value.part is some(part) and value.number is some(number) {
+        wanted = part.value_in(number.value_of(model.random_bytes(edit rng, number.width)))
+        part.put(wanted, number, edit typed[value.start..value.end])
+        expect editor.bytes_after("\r{wanted}\r") == sample.with_checksums(typed)
+        expect editor.panel_after("")[..2] == [value.name, "{wanted}"]
+      }
+
+      _ = editor.press(down)
+    }
   }
 }

@@ -7,6 +7,7 @@ import ./number { Format }
 pub type BadValue =
   | not_a_number
   | out_of_range(Format)
+  | out_of_bits(Bits)
   | bad_escape
   | not_utf8
   | too_long(Size)
@@ -17,6 +18,7 @@ pub fn BadValue.message(self) -> Text {
     :not_a_number => "Type a whole number, such as 12, -3 or 0x1f."
     :out_of_range(format) =>
       "Refused: {format.name()} holds {format.lowest()} to {format.highest()}."
+    :out_of_bits(bits) => "Refused: this part holds {bits.lowest()} to {bits.highest()}."
     :bad_escape => `A backslash has to begin \\ or a byte such as \x1f.`
     :not_utf8 => `Refused: that isn't UTF-8, or is U+FFFD. Type each such byte as in \xe9.`
     :too_long(length) => "Refused: this field holds only {length.with_noun("byte", "bytes")}."
@@ -72,6 +74,24 @@ pub fn parse(kind: Kind, typed: Str) -> List<u8> {
   }
 }
 
+// Returns the bytes of a whole number, which are now `bytes`, with the typed value in one part.
+pub fn parse_part(format: Format, bits: Bits, bytes: [u8], typed: Str) -> List<u8> {
+  claim if succeeds { result.size == format.width }
+
+  // A value is accepted exactly if it fits. The part then stands for it, and no other bit changes.
+  claim match number.spelled(typed.trim()) {
+    some(value) if bits.can_hold(value) => succeeds
+      and bits.value_of(format.value_of(result)) == value
+      and bits.are_only_difference(format.value_of(bytes), format.value_of(result))
+    some(_) => fails :out_of_bits(_)
+    none => fails
+  }
+
+  value = read_number(typed.trim(), :out_of_bits(bits))
+  whole = bits.encode(value, u64(format.decode(bytes))) else fail BadValue.out_of_bits(bits)
+  format.encode(whole) else panic("a part lies inside its number")
+}
+
 // Pasted bytes that aren't UTF-8 arrive as U+FFFD, so there's no telling what that stands for.
 pub fn has_lost_bytes(typed: Str) -> Bool { typed.contains("\u{fffd}") }
 
@@ -83,14 +103,18 @@ pub fn parse_hex(typed: Str) -> List<u8>? {
 }
 
 fn parse_number(format: Format, typed: Str) -> List<u8> {
-  value = number.parse(typed) catch error {
+  value = read_number(typed, :out_of_range(format))
+  format.encode(value) else fail BadValue.out_of_range(format)
+}
+
+// Fails with `too_large` for a number that no field could hold.
+fn read_number(typed: Str, too_large: BadValue) -> i128 {
+  number.parse(typed) catch error {
     match error {
       :malformed => fail BadValue.not_a_number
-      :too_large => fail BadValue.out_of_range(format)
+      :too_large => fail too_large
     }
   }
-
-  format.encode(value) else fail BadValue.out_of_range(format)
 }
 
 fn without_padding(bytes: [u8]) -> [u8] {
