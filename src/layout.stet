@@ -18,8 +18,9 @@ pub fn Kind.width(self) -> Length {
   }
 }
 
-// `counted_by` names an earlier field, which holds one unsigned number.
-pub type Repeat = once | times(u64) | counted_by(FieldId)
+// `counted_by` names an earlier field, which holds one unsigned number. The count is all of that,
+// or an unsigned part of it.
+pub type Repeat = once | times(u64) | counted_by(FieldId, part: Bits?)
 
 // Says that `field` is a checksum of the fields from `first` to `last`, which are in its record.
 pub data ChecksumRule {
@@ -52,7 +53,7 @@ pub data Layout { fields: List<Field> = [], top: Record = Record {} }
 // The parser refuses a text that would break these rules, and the proofs about placing rest on
 // them.
 pub fn is_valid_field(fields: [Field], id: FieldId, field: Field) -> Bool {
-  if field.repeat is :counted_by(counter) and unsigned_format(fields, counter) is none {
+  if field.repeat is :counted_by(counter, _) and unsigned_format(fields, counter) is none {
     return false
   }
 
@@ -86,5 +87,5 @@ pub fn unsigned_format(fields: [Field], id: FieldId) -> Format? {
 }
 
 pub fn is_count(fields: [Field], id: FieldId) -> Bool {
-  fields.any(field => field.repeat == :counted_by(id))
+  fields.any(field => field.repeat is :counted_by(counter, _) and counter == id)
 }

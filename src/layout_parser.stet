@@ -202,14 +202,15 @@ fn Parser.read_length(self, word: Str) -> Length {
 // `rest` is what follows the opening bracket.
 fn Parser.read_repeat(self, rest: Str) -> Repeat {
   count = rest.strip_suffix("]") else fail @mistake("expected NAME[COUNT], with no spaces")
-  if not is_name(count) {
+  (name, part_name) = count.cut('.')
+  if not is_name(name) {
     times = u64.of(number.parse(count)) catch _ { none }
     return :times(times else fail @mistake("a count is an unsigned number or a field's name"))
   }
 
-  id = @find_visible(count) else fail @mistake("there's no earlier field named {count}")
+  id = @find_visible(name) else fail @mistake("there's no earlier field named {name}")
   if layout.unsigned_format(@fields, id) is none {
-    fail @mistake("{count} can't be a count, since it isn't one unsigned number")
+    fail @mistake("{name} can't be a count, since it isn't one unsigned number")
   }
 
   // Otherwise, rewriting a checksum could move it.
@@ -217,7 +218,11 @@ fn Parser.read_repeat(self, rest: Str) -> Repeat {
     fail @mistake("a checksum can't be a count")
   }
 
-  :counted_by(id)
+  if part_name is none { return :counted_by(id, none) }
+
+  bits = @find_part(count) else fail @mistake("there's no part named {count}")
+  if bits.is_signed { fail @mistake("{count} can't be a count, since it's signed") }
+  :counted_by(id, bits)
 }
 
 fn Parser.find_in(self, record: Record, name: Str) -> FieldId? {
@@ -229,11 +234,10 @@ fn Parser.find_visible(self, name: Str) -> FieldId? {
   @find_in(@record, name) else @open.filter_map(open => @find_in(open.outer, name)).last()
 }
 
-// Looks up a name such as mode.band, and returns the number and the part's bits.
-fn Parser.find_part(self, path: Str) -> (FieldId, Bits)? {
+// Looks up a name such as mode.band, and returns the part's bits.
+fn Parser.find_part(self, path: Str) -> Bits? {
   (name, some(part_name)) = path.cut('.') else return none
-  id = try @find_visible(name)
-  (id, (try @fields[id].parts.first_where(each => each.name == part_name)).bits)
+  @fields[try @find_visible(name)].parts.first_where(each => each.name == part_name)?.bits
 }
 
 // `words` come before the equals sign, and `formula` after it.

@@ -19,8 +19,15 @@ test "a byte order applies to the fields after it, unless they have their own" {
 test "a count is a number, or the nearest earlier field of that name" {
   result = parsed(`n u8; r[2] {; a[n] u8; n u8; s {; b[n] u8; }; }; c[n] u8`)
   expect result.top.members == [0, 1, 6]
-  expect result.fields.map(field => field.repeat)
-    == [:once, :times(2), :counted_by(0), :once, :once, :counted_by(3), :counted_by(0)]
+  expect result.fields.map(field => field.repeat) == [
+    :once,
+    :times(2),
+    :counted_by(0, none),
+    :once,
+    :once,
+    :counted_by(3, none),
+    :counted_by(0, none),
+  ]
 }
 
 test "a bad type is reported with its line" {
@@ -112,6 +119,23 @@ test "a part can't be an end of a checksum's range" {
   expect mistake_in("m u8 \{; a bit 0; }; c u8 = sum {each("m.a", "m.a..c", "m..m.a")}")
     == "4: a part can't be an end of a checksum's range"
 }
+
+test "an unsigned part is a count wherever its number could be" {
+  result = parsed(`n u8; m u8 {; a bits 1..2; }; r[m.a] {; b[m.a] u8; }`)
+  counted: Repeat = :counted_by(1, Bits { low: 1, high: 2 })
+  expect result.fields.map(field => field.repeat) == [:once, :once, counted, counted]
+}
+
+expect mistake_in(`m u8 {; a bit 0; }; b[m.c] u8`) == "4: there's no part named m.c"
+expect mistake_in(`m u8 {; a bit 0; }; b[a] u8`) == "4: there's no earlier field named a"
+expect mistake_in(`m[m.a] u8 {; a bit 0; }`) == "1: there's no earlier field named m"
+expect mistake_in(`m u8 {; a bit 0; }; r {; m u8; b[m.a] u8; }`) == "6: there's no part named m.a"
+
+expect mistake_in(`m u8 {; a bit 0 signed; }; b[m.a] u8`)
+  == "4: m.a can't be a count, since it's signed"
+
+expect mistake_in(`m[1] u8 {; a bit 0; }; b[m.a] u8`).starts_with("4: m can't be a count")
+expect mistake_in(`r {; n u8; }; b[r.n] u8`).starts_with("4: r can't be a count")
 
 // With so few names and forms, the lines often refer to each other.
 type Name = a | b | c

@@ -5,7 +5,7 @@ pub data Number { width: Size, is_big: Bool }
 
 pub data Part { name: Text, low: Size, high: Size, is_signed: Bool }
 
-// `counter` is the name of an earlier field.
+// `counter` is the name of an earlier field, or of one of its parts.
 type Times = once | fixed(Size) | counted(counter: Text)
 
 type Shape =
@@ -46,6 +46,10 @@ fn random_record(edit rng: Rng, prefix: Str, take counters: List<Text>) -> List<
       0 | 1 | 2 => {
         counters.push(name)
         parts = if rng.below(2) == 0 { random_parts(edit rng, number) } else { [] }
+        for part in parts {
+          if not part.is_signed { counters.push("{name}.{part.name}") }
+        }
+
         Member { name, times: :once, shape: :number(number), parts }
       }
       9 => Member { name, times, shape: :number(number), parts: random_parts(edit rng, number) }
@@ -212,7 +216,9 @@ fn Reading.read_record(
     if not @flagged.is_empty() { continue }
     bounds.push(@end)
     if member.shape is :number(number) and member.times is :once {
-      counts[member.name] = number.value_of(bytes[start..])
+      whole = number.value_of(bytes[start..])
+      counts[member.name] = whole
+      for part in member.parts { counts["{member.name}.{part.name}"] = part.value_in(whole) }
     }
   }
 

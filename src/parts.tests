@@ -14,7 +14,7 @@ const settings = """
     trim    bits 3..6 signed
     count   bits 0..1
   }
-  steps[2] u8
+  steps[mode.count] u8
   power i8
   check u8 = sum
   """
@@ -136,6 +136,16 @@ test "the list has only the bytes of a number that changed" {
   expect listed_changes() == ["0x00000001 6e 46", "0x00000005 41 19"]
   expect editor.bytes_after("{up}\r7\r") == [0xa7, 0xc6, 0x0a, 0x14, 0x10, 0x9b]
   expect editor.rows_after("").has("mode.band 7") and editor.screen.app.warning() is none
+}
+
+test "a part that's a count moves the fields after it" {
+  var editor = Editor(opened, settings)
+  expect editor.bytes_after("{to_row(4)}\r3\r") == [0xa5, 0x6f, 0x0a, 0x14, 0x10, 0x41]
+  expect editor.rows_after("")[7..] == ["steps[2] 16", "power 65", "check ! past the end"]
+  expect editor.status_after("\r4\r").starts_with("Refused")
+  _ = editor.press(escape)
+  expect editor.bytes_after("\r1\r") == [0xa5, 0x6d, 0x0a, 0x14, 0x30, 0x41]
+  expect editor.rows_after("")[4..] == ["mode.count 1", "steps[0] 10", "power 20", "check 48"]
 }
 
 test "a part of a repeated number is set in just that one" {

@@ -234,10 +234,11 @@ fn Walk.count(self, repeat: Repeat) -> u64? {
   match repeat {
     :once => 1
     :times(count) => count
-    :counted_by(id) => {
+    :counted_by(id, part) => {
       span = try @spans[id]
       :value(:number(format)) = @layout.fields[id].content else panic("a count is a number")
-      u64(format.decode(@bytes[span.start..span.end]))
+      whole = u64(format.decode(@bytes[span.start..span.end]))
+      if part is some(bits) { u64(bits.decode(whole)) } else { whole }
     }
   }
 }

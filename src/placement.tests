@@ -35,6 +35,12 @@ test "parts follow their number, unless it runs past the end" {
       + "r[1].k[0]@4 r[1].k[0].b@4 r[1].k[0].a@4 r[1].k[1]!"
 }
 
+test "each record can be counted by a part of its own number" {
+  lines = `r[2] {; m u8 {; n bits 4..5; }; a[m.n] u8; }`
+  expect rows(lines, [0xdf, 9, 0xcf]) == "r[0].m@0 r[0].m.n@0 r[0].a[0]@1 r[1].m@2 r[1].m.n@2"
+  expect rows(lines, [0xdf, 9]) == "r[0].m@0 r[0].m.n@0 r[0].a[0]@1 r[1].m! r[1].a[?]!"
+}
+
 test "the largest count takes no time" {
   expect rows(`n u64; r[n] {; a[n] u64; }`, [0xff; 8])
     == "n@0 r[0].a[0..18446744073709551614]! r[1..18446744073709551614]!"

@@ -130,16 +130,18 @@ pub spec fn File.read_once(self, id: FieldId, before: Reading) -> Reading {
   }
 }
 
-// A count is the number that was last read for its field. Returns none if there isn't one.
+// A count is the number that was last read for its field, or a part of that. Returns none if there
+// isn't one.
 pub spec fn File.count(self, repeat: Repeat, values: [Value]) -> Int? {
   match repeat {
     :once => 1
     :times(count) => Int(count)
-    :counted_by(id) => {
+    :counted_by(id, part) => {
       value = try latest(values, id)
       :number(format) = value.kind else return none
       if not 0 <= value.extent.start <= value.extent.end <= @bytes.size { return none }
-      format.value_of(@bytes[value.extent.start..value.extent.end])
+      whole = format.value_of(@bytes[value.extent.start..value.extent.end])
+      if part is some(bits) { bits.value_of(whole) } else { whole }
     }
   }
 }
