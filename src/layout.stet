@@ -40,10 +40,19 @@ pub data Record { members: List<FieldId> = [], checksums: List<ChecksumRule> = [
 
 pub type Content = value(Kind) | record(Record)
 
-// Some of the bits of an unsigned number.
-pub data Part { name: Text, bits: Bits }
+// A name for one of the values of a number or a part.
+pub data Choice { name: Text, value: i128 }
 
-pub data Field { name: Text, repeat: Repeat, content: Content, parts: List<Part> = [] }
+// Some of the bits of an unsigned number.
+pub data Part { name: Text, bits: Bits, choices: List<Choice> = [] }
+
+pub data Field {
+  name: Text,
+  repeat: Repeat,
+  content: Content,
+  parts: List<Part> = [],
+  choices: List<Choice> = [],
+}
 
 // `fields` has the fields of all the records, and `top` is the record that the file starts with.
 pub data Layout { fields: List<Field> = [], top: Record = Record {} }

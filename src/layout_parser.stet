@@ -1,7 +1,7 @@
 // Reads the text of a layout, which has one declaration on each line.
 import ./bits { Bit, Bits }
 import ./checksum { Method }
-import ./layout { ChecksumRule, Field, FieldId, Kind, Layout, Length, Part, Record, Repeat }
+import ./layout { ChecksumRule, Choice, Field, FieldId, Kind, Layout, Length, Part, Record, Repeat }
 import ./number { ByteOrder, Format }
 
 // Records are placed by recursion, so their depth needs a limit.
@@ -9,6 +9,7 @@ const max_nesting = 100
 
 const no_parts = "these braces have no parts in them"
 const only_unsigned_has_parts = "only an unsigned number can have parts"
+const only_numbers_have_choices = "only a number or a part can have choices"
 
 pub data Mistake { line_number: Size, message: Text }
 
@@ -52,6 +53,7 @@ pub fn parse(text: Str) -> Layout {
 fn Parser.mistake(self, message: Str) -> Mistake { Mistake { line_number: @line_number, message } }
 
 fn Parser.read_declaration(edit self, text: Str) {
+  if text.cut('(') is (before, some(rest)) { return @read_line_with_choices(before, rest) }
   if @open_number is some(whole) { return @read_line_of_parts(whole, text.words().list()) }
 
   match text.cut('=') {
@@ -105,16 +107,13 @@ fn Parser.read_line_of_parts(edit self, whole: OpenNumber, words: [Str]) {
       if @fields[whole.field].parts.is_empty() { fail whole.mistake(no_parts) }
       @open_number = none
     }
-    [name, .., "signed"] => {
-      bits = @read_bits(whole.format, words[1..words.size - 1])
-      @add_part(whole.field, name, Bits { ..bits, is_signed: true })
-    }
-    [name, ..] => @add_part(whole.field, name, @read_bits(whole.format, words[1..]))
+    [name, ..] => @add_part(whole.field, Part { name, bits: @read_bits(whole.format, words[1..]) })
   }
 }
 
 fn Parser.read_bits(self, format: Format, words: [Str]) -> Bits {
-  (low, high) = match words {
+  is_signed = words.last() == "signed"
+  (low, high) = match if is_signed { words[..words.size - 1] } else { words } {
     ["bit", word] => (@read_bit(format, word), @read_bit(format, word))
     ["bits", range] if range.cut_text("..") is (first, some(last)) =>
       (@read_bit(format, first), @read_bit(format, last))
@@ -122,17 +121,13 @@ fn Parser.read_bits(self, format: Format, words: [Str]) -> Bits {
   }
 
   if low > high { fail @mistake("this part runs backward") }
-  Bits { low, high }
+  Bits { low, high, is_signed }
 }
 
 fn Parser.read_bit(self, format: Format, word: Str) -> Bit {
-  size = 8 * format.width
-  outside = @mistake("this part lies outside its number, which has bits 0..{size - 1}")
-  bit = number.parse(word) catch error {
-    fail if error is :too_large { outside } else { @bad_part() }
-  }
-
-  if not 0 <= bit < size { fail outside }
+  top = 8 * format.width - 1
+  bit = read_in_range(word, 0, top, @bad_part())
+    else fail @mistake("this part lies outside its number, which has bits 0..{top}")
   Int(bit)
 }
 
@@ -140,15 +135,73 @@ fn Parser.bad_part(self) -> Mistake {
   @mistake("expected a name and its bits, such as bit 7 or bits 0..3 signed, or a closing brace")
 }
 
-fn Parser.add_part(edit self, whole: FieldId, name: Str, bits: Bits) {
-  @check_name(name)
+fn Parser.add_part(edit self, whole: FieldId, take part: Part) {
+  @check_name(part.name)
   for earlier in @fields[whole].parts {
-    if earlier.name == name { fail @mistake("there's already a part named {name}") }
-    if earlier.bits.overlaps(bits) { fail @mistake("this part shares a bit with {earlier.name}") }
+    if earlier.name == part.name { fail @mistake("there's already a part named {part.name}") }
+    if earlier.bits.overlaps(part.bits) {
+      fail @mistake("this part shares a bit with {earlier.name}")
+    }
   }
 
-  @fields[whole].parts.push(Part { name, bits })
+  @fields[whole].parts.push(part)
 }
+
+// `before` and `rest` are on either side of the opening parenthesis.
+fn Parser.read_line_with_choices(edit self, before: Str, rest: Str) {
+  (list, some(after)) = rest.cut(')') else fail @mistake("these parentheses are never closed")
+  others = "{before} {after}"
+  if others.has('=') { fail @mistake("a checksum can't have choices") }
+  if others.has('{') or others.has('}') {
+    // A record has no more than a name and a brace on its line.
+    is_record = @open_number is none and others.words().count() <= 2
+    fail @mistake(
+      if is_record {
+        only_numbers_have_choices
+      } else {
+        "a number can't have both parts and choices"
+      }
+    )
+  }
+
+  if not after.is_blank() { fail @mistake("choices come at the end of their line") }
+
+  words = before.words().list()
+  [head, ..] = words else fail @mistake("choices go on the line of their number or part")
+  if @open_number is some(whole) {
+    bits = @read_bits(whole.format, words[1..])
+    choices = @read_choices(list, bits.lowest(), bits.highest())
+    @add_part(whole.field, Part { name: head, bits, choices })
+  } else {
+    :number(format) = @read_kind(words[1..]) else fail @mistake(only_numbers_have_choices)
+    field = @add_field(head, :value(:number(format)))
+    @fields[field].choices = @read_choices(list, format.lowest(), format.highest())
+  }
+}
+
+fn Parser.read_choices(self, list: Str, lowest: i128, highest: i128) -> List<Choice> {
+  if list.is_blank() { fail @mistake("these parentheses have no choices in them") }
+
+  var choices = List<Choice>(), names = Set<Text>(), values = Set<i128>()
+  for item in list.split(',') {
+    [name, written] = item.words().list() else fail @bad_choice()
+    @check_name(name)
+    value = read_in_range(written, lowest, highest, @bad_choice())
+      else fail @mistake("{name} doesn't fit, since the range is {lowest} to {highest}")
+    if names.has(name) { fail @mistake("there's already a choice named {name}") }
+    if values.has(value) {
+      fail @mistake("there's already a choice with the value {value}")
+    }
+
+    names.add(name)
+    values.add(value)
+    choices.push(Choice { name, value })
+  }
+
+  choices
+}
+
+fn Parser.bad_choice(self) -> Mistake { @mistake("expected choices such as (off 0, on 1)") }
 
 // `head` is NAME or NAME[COUNT].
 fn Parser.add_field(edit self, head: Str, take content: layout.Content) -> FieldId {
@@ -167,6 +220,18 @@ fn Parser.check_name(self, word: Str) {
   if not is_name(word) {
     fail @mistake("a name has letters, digits and underscores, and can't start with a digit")
   }
+}
+
+// Returns none for a number outside the range, and fails with `malformed` for any other word.
+fn read_in_range(word: Str, lowest: i128, highest: i128, malformed: Mistake) -> i128? {
+  value = number.parse(word) catch error {
+    match error {
+      :malformed => fail malformed
+      :too_large => return none
+    }
+  }
+
+  if lowest <= value <= highest { value } else { none }
 }
 
 fn is_name(word: Str) -> Bool {

@@ -137,6 +137,59 @@ expect mistake_in(`m u8 {; a bit 0 signed; }; b[m.a] u8`)
 expect mistake_in(`m[1] u8 {; a bit 0; }; b[m.a] u8`).starts_with("4: m can't be a count")
 expect mistake_in(`r {; n u8; }; b[r.n] u8`).starts_with("4: r can't be a count")
 
+test "a number or a part may end with choices" {
+  fields =
+    parsed(`a[2] i16 big (auto -1,on +1 , On 0x10) # (x; m u8 {; b bit 7 signed(on -1); }`).fields
+  expect fields[0].choices == [
+    Choice { name: "auto", value: -1 },
+    Choice { name: "on", value: 1 },
+    Choice { name: "On", value: 16 },
+  ]
+  expect fields[1].choices == []
+    and fields[1].parts[0].choices == [Choice { name: "on", value: -1 }]
+}
+
+test "a choice has to fit" {
+  (line, range): (Str, Str) = each(
+    ("u8 (x 256)", "0 to 255"),
+    ("u8 (x -1)", "0 to 255"),
+    ("i8 (x 0xff)", "-128 to 127"),
+    ("u64 (x 0x10000000000000000)", "0 to 18446744073709551615"),
+    (`u8 {; b bits 1..2 (x 4); }`, "0 to 3"),
+    (`u8 {; b bits 1..2 signed (x 2); }`, "-2 to 1"),
+  )
+  expect mistake_in("a {line}").ends_with(": x doesn't fit, since the range is {range}")
+}
+
+test "each choice is a name and a value" {
+  list = each("x", "x 1,", ", x 1", "x 1 y 2", "x y", "x=1", "x 1.5")
+  expect mistake_in("a u8 ({list})") == "1: expected choices such as (off 0, on 1)"
+}
+
+test "text, bytes and records have no choices" {
+  line = each("a text 1 (x 1)", "a bytes 1 (x 1)", `a (x 1) {; }`, `a { (x 1); }`, `r {; } (x 1)`)
+  expect mistake_in(line).ends_with(": only a number or a part can have choices")
+}
+
+test "a checksum has no choices" {
+  expect mistake_in("a u8; c u8 " + each("= sum (x 1)", "(x 1) = sum"))
+    == "2: a checksum can't have choices"
+}
+
+test "a number can't have both parts and choices" {
+  lines = each(`(x 1) {; b bit 0; }`, `{ (x 1); b bit 0; }`, `{; b bit 0; } (x 1)`)
+  expect mistake_in("a u8 {lines}").ends_with(": a number can't have both parts and choices")
+}
+
+expect mistake_in("a u8 (x 0, y 255); b u8 (x 0); c[a] u8") == "no mistake"
+expect mistake_in("a u8 (x 0, x 1)") == "1: there's already a choice named x"
+expect mistake_in("a u8 (x 16, y 0x10)") == "1: there's already a choice with the value 16"
+expect mistake_in("a u8 (1x 0)").starts_with("1: a name has")
+expect mistake_in("a u8 ( )") == "1: these parentheses have no choices in them"
+expect mistake_in("a u8 (x 0,; y 1)") == "1: these parentheses are never closed"
+expect mistake_in("a u8 (x 0) big") == "1: choices come at the end of their line"
+expect mistake_in("a u8; (x 0)") == "2: choices go on the line of their number or part"
+
 // With so few names and forms, the lines often refer to each other.
 type Name = a | b | c
 
@@ -145,6 +198,8 @@ type Line =
   | counted(Name, Name)
   | checksum(Name)
   | ranged(Name, Name, Name)
+  | with_parts(Name, Name?)
+  | counted_by_part(Name, Name)
   | open(Name, Name?)
   | close
 
@@ -156,6 +211,9 @@ test "whatever the parser accepts keeps the rules on a Layout" (lines: List<Line
       :counted(name, count) => ("{name.name}[{count.name}] u8;", 0)
       :checksum(name) => ("{name.name} u8 = sum;", 0)
       :ranged(name, first, last) => ("{name.name} u8 = sum {first.name}..{last.name};", 0)
+      :with_parts(name, count) =>
+        ("{name.name}{count.map(by => "[{by.name}]") else ""} u8 \{;p bit 0;};", 0)
+      :counted_by_part(name, count) => ("{name.name}[{count.name}.p] u8 (x 1);", 0)
       :open(name, count) => ("{name.name}[{count?.name else "2"}] \{;", 1)
       :close => ("};", -1)
     }
@@ -163,6 +221,6 @@ test "whatever the parser accepts keeps the rules on a Layout" (lines: List<Line
     // Building the Layout panics if it breaks one. A line that's refused is left out.
     accepted = parsed(text + next + "};".repeat(max(depth + deeper, 0))) catch _ { continue }
     (text, depth) = (text + next, depth + deeper)
-    expect accepted.fields.size == text.count(";") - text.count("}")
+    expect accepted.fields.size == text.count(";") - text.count("}") - text.count("p bit")
   }
 }
