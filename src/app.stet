@@ -1,7 +1,7 @@
 // The editor's state, and what the user can do to it. This module knows nothing about the screen.
 import ./bits { Bits }
 import ./document { Document }
-import ./layout { Kind }
+import ./layout { Choice, Kind }
 import ./number { Format }
 import ./placement { Row }
 import ./storage { Storage }
@@ -24,7 +24,7 @@ pub fn Question.wording(self) -> Text {
 }
 
 // A line that the user is typing.
-pub data Prompt { label: Text, purpose: Purpose, text: Text = "" }
+pub data Prompt { label: Text, purpose: Purpose, choices: List<Choice> = [], text: Text = "" }
 
 pub type Purpose = go_to | set_value(at: Size, Kind) | set_part(at: Size, Format, Bits)
 
@@ -164,7 +164,7 @@ pub fn App.ask_for_value(edit self) {
     else => :set_value(row.span.start, kind)
   }
 
-  @prompt = Prompt { label: "{row.name} =", purpose, text }
+  @prompt = Prompt { label: "{row.name} =", purpose, choices: row.choices, text }
 }
 
 pub fn App.ask_for_offset(edit self) {
@@ -176,8 +176,8 @@ pub fn App.submit_prompt(edit self) {
   prompt = @prompt else return
   match prompt.purpose {
     :go_to => @go_to(prompt.text)
-    :set_value(at, kind) => @set_value(at, kind, prompt.text)
-    :set_part(at, format, bits) => @set_part(at, format, bits, prompt.text)
+    :set_value(at, kind) => @set_value(at, kind, prompt.text, prompt.choices)
+    :set_part(at, format, bits) => @set_part(at, format, bits, prompt.text, prompt.choices)
   }
 }
 
@@ -191,11 +191,11 @@ fn App.go_to(edit self, typed: Str) {
   @prompt = none
 }
 
-fn App.set_value(edit self, at: Size, kind: Kind, typed: Str) {
+fn App.set_value(edit self, at: Size, kind: Kind, typed: Str, choices: [Choice]) {
   // A number that fits ends up in the field, unless the document refuses the edit. Anything else
   // is refused, and changes nothing.
   claim if kind is :number(format) {
-    if number.spelled(typed.trim()) is some(value)
+    if values.meant(typed.trim(), choices) is some(value)
         and format.can_hold(value)
         and Document.write never failed {
       at + format.width <= @size()
@@ -208,18 +208,18 @@ fn App.set_value(edit self, at: Size, kind: Kind, typed: Str) {
   // Whatever is typed, only the field is written to.
   claim before Document.write(_, offset, written) { offset == at and written.size == kind.width() }
 
-  bytes = values.parse(kind, typed) catch bad { return @refuse(bad.message()) }
+  bytes = values.parse(kind, typed, choices) catch bad { return @refuse(bad.message()) }
   @document.write(at, bytes) catch refusal { return @refuse(refusal.message) }
   @move_to(@cursor)
   @prompt = none
 }
 
-fn App.set_part(edit self, at: Size, format: Format, bits: Bits, typed: Str) {
+fn App.set_part(edit self, at: Size, format: Format, bits: Bits, typed: Str, choices: [Choice]) {
   spec end = at + format.width
 
   // A value that fits ends up in the part, unless the document refuses the edit, and the number's
   // other bits stay as they were. Anything else is refused, and changes nothing.
-  claim if number.spelled(typed.trim()) is some(value)
+  claim if values.meant(typed.trim(), choices) is some(value)
       and bits.can_hold(value)
       and Document.write never failed {
     whole = format.value_of(@document.current.bytes[at..end])
@@ -237,7 +237,7 @@ fn App.set_part(edit self, at: Size, format: Format, bits: Bits, typed: Str) {
   claim @selected == old @selected
 
   present = @document.current.bytes[at..at + format.width]
-  bytes = values.parse_part(format, bits, present, typed) catch bad {
+  bytes = values.parse_part(format, bits, present, typed, choices) catch bad {
     return @refuse(bad.message())
   }
 

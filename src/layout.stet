@@ -43,6 +43,8 @@ pub type Content = value(Kind) | record(Record)
 // A name for one of the values of a number or a part.
 pub data Choice { name: Text, value: i128 }
 
+pub fn Choice.label(self) -> Text { "{@name} ({@value})" }
+
 // Some of the bits of an unsigned number.
 pub data Part { name: Text, bits: Bits, choices: List<Choice> = [] }
 

@@ -1,21 +1,22 @@
-// These tests see and set the parts of a number, in the view.
+// These tests see and set parts and choices, in the view.
 import io
 import random
 import system { FakeDisk }
 import ./editor { Editor, down, end, escape, redo, right, save, undo, up }
+import ./layout_parser
 import ./model { Sample }
 
 with Fs, Disk, FileInfo, FileControl = FakeDisk.new()
 
 const settings = """
   mode u16 big \{
-    locked  bit 15
-    band    bits 7..9
+    locked  bit 15 (no 0, yes 1)
+    band    bits 7..9 (vhf 0, uhf 1, air 2)
     trim    bits 3..6 signed
     count   bits 0..1
   }
   steps[mode.count] u8
-  power i8
+  power i8 (auto -1, low 0, high 0x10)
   check u8 = sum
   """
 
@@ -35,13 +36,13 @@ test "a number keeps its row, and its parts follow it" {
   var editor = Editor(opened, settings)
   expect editor.rows_after("") == [
     "mode 42350",
-    "mode.locked 1",
-    "mode.band 2",
+    "mode.locked yes (1)",
+    "mode.band air (2)",
     "mode.trim -3",
     "mode.count 2",
     "steps[0] 10",
     "steps[1] 20",
-    "power 16",
+    "power high (16)",
     "check 65",
   ]
   expect editor.screen.app.warning() is none
@@ -58,7 +59,7 @@ test "the box gives a part's value, bits and range" {
 test "the grid selects the whole number, and the parts follow what's typed there" {
   var editor = Editor(opened, settings)
   expect editor.bytes_after("00") == [0x00, 0x6e, 0x0a, 0x14, 0x10, 0x9c]
-  expect editor.rows_after("")[..3] == ["mode 110", "mode.locked 0", "mode.band 0"]
+  expect editor.rows_after("")[..3] == ["mode 110", "mode.locked no (0)", "mode.band vhf (0)"]
   expect editor.press("\r").contains("mode =")
 }
 
@@ -102,7 +103,7 @@ fn listed_changes() -> List<Text> {
 test "setting a part is one edit, after which it's still selected" {
   var editor = open_settings()
   expect editor.press("{to_row(2)}\r").contains("mode.band =")
-  expect editor.bytes_after("1\r") == [0xa4, 0xee, 0x0a, 0x14, 0x10, 0xc0]
+  expect editor.bytes_after("uhf\r") == [0xa4, 0xee, 0x0a, 0x14, 0x10, 0xc0]
   expect editor.highlighted().starts_with("mode.band ") and editor.screen.app.prompt is none
 
   expect editor.status_after(save).starts_with("Saved")
@@ -125,9 +126,50 @@ test "a value that doesn't fit its part is refused, and the prompt stays open" {
   expect editor.bytes_after("") == opened and editor.screen.app.prompt is not none
 }
 
+test "a name that isn't one of its own choices is refused, and the prompt stays open" {
+  (row, typed): (Size, Str) =
+    each((2, "UHF"), (2, "high"), (2, "uh"), (2, ""), (7, "uhf"), (3, "uhf"))
+  var editor = Editor(opened, settings)
+  expect editor.status_after("{to_row(row)}\r{typed}\r").contains("whole number")
+  expect editor.bytes_after("") == opened and editor.screen.app.prompt is not none
+}
+
+test "each choice's name reads back as its value, wherever it's declared" (values: List<i8>) {
+  distinct = Set.of(values).keys().first_items(8).map(value => Int(value))
+  if distinct.is_empty() { return }
+
+  list = distinct.map(value => "v{value + 128} {value}").join(", ")
+  layout = each("n[2] i16 big ({list})", "n u32 \{; p bits 5..12 signed ({list}); }")
+  var editor = Editor([0x5a; 4], layout)
+  _ = editor.press(to_row(1))
+  for value in distinct {
+    expect editor.panel_after("\r v{value + 128} \r")[1] == "v{value + 128} ({value})"
+  }
+}
+
+test "a mistake in a part or a choice refuses the layout at its line" {
+  (good, bad, line_number, reason): (Str, Str, Size, Str) = each(
+    ("bit 15", "bit 16", 2, "lies outside its number"),
+    ("bits 7..9", "bits 9..7", 3, "runs backward"),
+    ("bits 3..6", "bits 3..7", 4, "shares a bit with band"),
+    ("(no 0, yes 1)", "(no 0, yes 2)", 2, "yes doesn't fit"),
+    ("(no 0, yes 1)", "(no 0, off 0)", 2, "already a choice with the value 0"),
+    ("mode u16", "mode i16", 1, "only an unsigned number"),
+    ("[mode.count]", "[mode.trim]", 7, "since it's signed"),
+    ("= sum", "= sum mode.band..power", 9, "a part can't be an end"),
+  )
+  _ = layout_parser.parse(settings.replace(good, bad)) catch mistake {
+    expect mistake.line_number == line_number and mistake.message.contains(reason)
+    return
+  }
+
+  panic("it was accepted")
+}
+
 test "entering a part's own value leaves nothing to undo" {
   var editor = Editor(opened, settings)
-  expect editor.status_after("{to_row(2)}\r2\r{undo}") == "There's nothing to undo."
+  expect editor.status_after("{to_row(2)}\r{each("2", "air")}\r{undo}")
+    == "There's nothing to undo."
 }
 
 test "the list has only the bytes of a number that changed" {
@@ -136,6 +178,8 @@ test "the list has only the bytes of a number that changed" {
   expect listed_changes() == ["0x00000001 6e 46", "0x00000005 41 19"]
   expect editor.bytes_after("{up}\r7\r") == [0xa7, 0xc6, 0x0a, 0x14, 0x10, 0x9b]
   expect editor.rows_after("").has("mode.band 7") and editor.screen.app.warning() is none
+  expect editor.bytes_after("{down.repeat(5)}\rauto\r") == [0xa7, 0xc6, 0x0a, 0x14, 0xff, 0x8a]
+  expect editor.panel_after("")[..2] == ["power", "auto (-1)"]
 }
 
 test "a part that's a count moves the fields after it" {

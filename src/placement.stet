@@ -3,7 +3,7 @@ part proofs/placement
 
 import ./bits { Bits }
 import ./checksum { Checksum }
-import ./layout { ChecksumRule, FieldId, Kind, Layout, Record, Repeat }
+import ./layout { ChecksumRule, Choice, FieldId, Kind, Layout, Record, Repeat }
 import ./reading { Entry, Extent, File, Reading, Sum, Value }
 import ./span { Span }
 
@@ -39,7 +39,7 @@ pub type Placement {
 
 // `kind` is none if the row runs past the end. `span` is then what's in the file of it, if any.
 // A part's row has its bits, and the span and the kind of its whole number.
-pub data Row { name: Text, span: Span, kind: Kind?, bits: Bits? = none }
+pub data Row { name: Text, span: Span, kind: Kind?, bits: Bits? = none, choices: [Choice] = [] }
 
 // Whether this has the values and the checksums that the reading has, and is flagged exactly if
 // that ran past the end.
@@ -101,10 +101,13 @@ pub fn Placement.row(self, layout: Layout, file_size: Size, row: Size) -> Row {
   start = run.start + index * run.kind.width()
   span = Span { start, end: start + run.kind.width() }
   name = @name(layout, run.field, run.parent, "{index}")
-  if below == 0 { return Row { name, span, kind: run.kind } }
+  field = layout.fields[run.field]
+  if below == 0 {
+    return Row { name, span, kind: run.kind, choices: field.choices }
+  }
 
-  part = layout.fields[run.field].parts[below - 1]
-  Row { name: "{name}.{part.name}", span, kind: run.kind, bits: part.bits }
+  part = field.parts[below - 1]
+  Row { name: "{name}.{part.name}", span, kind: run.kind, bits: part.bits, choices: part.choices }
 }
 
 // The rows are the values that were read, with their parts, and then those that are flagged.

@@ -57,10 +57,10 @@ fn value_text(app: App, row: Row, columns: Size) -> Text {
   kind = row.kind else return "! past the end"
   bytes = app.document.bytes_in(row.span)
   if kind is :number(format) and row.bits is some(bits) {
-    return values.show_part(format, bits, bytes)
+    return values.show_part(format, bits, bytes, row.choices)
   }
 
-  if kind is :number(_) { return values.show(kind, bytes) }
+  if kind is :number(_) { return values.show(kind, bytes, row.choices) }
 
   start = bytes.first_items(columns)
   rest = bytes[start.size..]

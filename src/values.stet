@@ -1,11 +1,12 @@
-// A field's value as text, in the form that's both shown and typed.
+// A field's value as text, as it's shown and as it's typed.
 import codec
 import ./bits { Bits }
-import ./layout { Kind }
+import ./layout { Choice, Kind }
 import ./number { Format }
 
 pub type BadValue =
   | not_a_number
+  | not_a_choice
   | out_of_range(Format)
   | out_of_bits(Bits)
   | bad_escape
@@ -16,6 +17,7 @@ pub type BadValue =
 pub fn BadValue.message(self) -> Text {
   match self {
     :not_a_number => "Type a whole number, such as 12, -3 or 0x1f."
+    :not_a_choice => "Refused: that's neither one of the choices nor a whole number."
     :out_of_range(format) =>
       "Refused: {format.name()} holds {format.lowest()} to {format.highest()}."
     :out_of_bits(bits) => "Refused: this part holds {bits.lowest()} to {bits.highest()}."
@@ -26,31 +28,43 @@ pub fn BadValue.message(self) -> Text {
   }
 }
 
-pub fn show(kind: Kind, bytes: [u8]) -> Text {
+pub fn show(kind: Kind, bytes: [u8], choices: [Choice] = []) -> Text {
   match kind {
-    :number(format) => "{format.decode(bytes)}"
+    :number(format) => show_number(format.decode(bytes), choices)
     :text(_) => escape(without_padding(bytes))
     :bytes(_) => bytes.map(byte => byte.hex(2)).join(" ")
   }
 }
 
 // `bytes` are those of the whole number that the part is in.
-pub fn show_part(format: Format, bits: Bits, bytes: [u8]) -> Text {
-  "{bits.decode(u64(format.decode(bytes)))}"
+pub fn show_part(format: Format, bits: Bits, bytes: [u8], choices: [Choice]) -> Text {
+  show_number(bits.decode(u64(format.decode(bytes))), choices)
+}
+
+fn show_number(value: i128, choices: [Choice]) -> Text {
+  choice = choices.first_where(each => each.value == value) else return "{value}"
+  choice.label()
+}
+
+// The number that's meant at a prompt: the value of the choice with that name, or else what the
+// digits spell.
+pub spec fn meant(typed: [u8], choices: [Choice]) -> Int? {
+  choice = choices.first_where(each => each.name.bytes == typed) else return number.spelled(typed)
+  choice.value
 }
 
 // Returns the bytes that fill a field with the value that was typed.
-pub fn parse(kind: Kind, typed: Str) -> List<u8> {
+pub fn parse(kind: Kind, typed: Str, choices: [Choice] = []) -> List<u8> {
   // A value never spills into the next field.
   claim if succeeds { result.size == kind.width() }
 
   // A text is refused if some of its bytes may have been lost on the way.
   claim if kind is :text(_) and typed.contains("\u{fffd}") { fails :not_utf8 }
 
-  // A number is accepted exactly if it fits, and its bytes then stand for the digits that were
-  // typed.
+  // A number is accepted exactly if it fits, and its bytes then stand for the digits or the name
+  // that was typed.
   claim if kind is :number(format) {
-    match number.spelled(typed.trim()) {
+    match meant(typed.trim(), choices) {
       some(value) if format.can_hold(value) => succeeds and format.value_of(result) == value
       some(_) => fails :out_of_range(_)
       none => fails
@@ -58,7 +72,7 @@ pub fn parse(kind: Kind, typed: Str) -> List<u8> {
   }
 
   match kind {
-    :number(format) => parse_number(format, typed.trim())
+    :number(format) => parse_number(format, typed.trim(), choices)
     :text(length) => {
       if has_lost_bytes(typed) { fail BadValue.not_utf8 }
       var bytes = unescape(typed)
@@ -75,11 +89,17 @@ pub fn parse(kind: Kind, typed: Str) -> List<u8> {
 }
 
 // Returns the bytes of a whole number, which are now `bytes`, with the typed value in one part.
-pub fn parse_part(format: Format, bits: Bits, bytes: [u8], typed: Str) -> List<u8> {
+pub fn parse_part(
+  format: Format,
+  bits: Bits,
+  bytes: [u8],
+  typed: Str,
+  choices: [Choice],
+) -> List<u8> {
   claim if succeeds { result.size == format.width }
 
   // A value is accepted exactly if it fits. The part then stands for it, and no other bit changes.
-  claim match number.spelled(typed.trim()) {
+  claim match meant(typed.trim(), choices) {
     some(value) if bits.can_hold(value) => succeeds
       and bits.value_of(format.value_of(result)) == value
       and bits.are_only_difference(format.value_of(bytes), format.value_of(result))
@@ -87,7 +107,7 @@ pub fn parse_part(format: Format, bits: Bits, bytes: [u8], typed: Str) -> List<u
     none => fails
   }
 
-  value = read_number(typed.trim(), :out_of_bits(bits))
+  value = read_number(typed.trim(), choices, :out_of_bits(bits))
   whole = bits.encode(value, u64(format.decode(bytes))) else fail BadValue.out_of_bits(bits)
   format.encode(whole) else panic("a part lies inside its number")
 }
@@ -102,16 +122,19 @@ pub fn parse_hex(typed: Str) -> List<u8>? {
   bytes
 }
 
-fn parse_number(format: Format, typed: Str) -> List<u8> {
-  value = read_number(typed, :out_of_range(format))
+fn parse_number(format: Format, typed: Str, choices: [Choice]) -> List<u8> {
+  value = read_number(typed, choices, :out_of_range(format))
   format.encode(value) else fail BadValue.out_of_range(format)
 }
 
-// Fails with `too_large` for a number that no field could hold.
-fn read_number(typed: Str, too_large: BadValue) -> i128 {
+// Reads a choice's name or a number. Fails with `too_large` for one that no field could hold.
+fn read_number(typed: Str, choices: [Choice], too_large: BadValue) -> i128 {
+  if choices.first_where(each => each.name == typed) is some(choice) { return choice.value }
+
   number.parse(typed) catch error {
     match error {
-      :malformed => fail BadValue.not_a_number
+      :malformed if choices.is_empty() => fail BadValue.not_a_number
+      :malformed => fail BadValue.not_a_choice
       :too_large => fail too_large
     }
   }
