@@ -147,6 +147,61 @@ test "each choice's name reads back as its value, wherever it's declared" (value
   }
 }
 
+const band_choices = "vhf (0)  uhf (1)  air (2)"
+
+test "the choices are shown while their prompt is open, even after a refusal" {
+  var editor = Editor(opened, settings)
+  expect not editor.press(to_row(2)).contains("vhf")
+  expect editor.press("\r").contains(band_choices) and not editor.press("").contains("…")
+  shown = editor.press("8\r")
+  expect shown.contains(band_choices) and shown.contains("Refused")
+  expect not editor.press(escape).contains("vhf")
+  expect editor.press("{down.repeat(5)}\r").contains("auto (-1)  low (0)  high (16)")
+}
+
+type ChoiceCount = Int where 1 <= it <= 400
+type Columns = Int where 44 <= it <= 160
+type Rows = Int where 6 <= it <= 40
+
+test "as many choices as fit are shown whole, and then an ellipsis if there are more" (
+  count: ChoiceCount,
+  columns: Columns,
+  rows: Rows,
+) {
+  list = List.filled_by(count, value => "c{value} {value}").join(",")
+  var editor = Editor([0xff; 2], "n u16 ({list})")
+  editor.session.resize((columns, rows))
+  screen = editor.press("\r12").lines().map(line => "{line.trim_end()}")
+  expect screen[rows - 1] == "n = 12"
+
+  lines = screen.filter(line => line.starts_with("c"))
+  text = lines.join("  ")
+  shown = text.count("(")
+  expected = List.filled_by(shown, value => "c{value} ({value})").join("  ")
+  expect shown > 0 and text == if shown == count { expected } else { "{expected} …" }
+  if shown < count {
+    expect lines.size == max(rows - 8, 1)
+    expect lines[lines.size - 1].char_count() + "  c{shown} ({shown})".size > columns
+  }
+}
+
+test "a choice that's wider than the screen is cut, and the rest are still shown" {
+  var editor = Editor([9], "n u8 ({"a".repeat(200)} 0, b 1)")
+  expect editor.press("\r").contains("a…\nb (1)")
+}
+
+test "the cursor stays in view above the choices" {
+  var editor = Editor(List.filled(4096, u8(0)), "n[4096] u8 (one 1)")
+  expect editor.press("{end}\r").contains("0ff0  00")
+}
+
+test "the choices leave room for the prompt on a short screen" {
+  var editor = Editor(opened, settings)
+  editor.session.resize((80, each(3..10)))
+  lines = editor.press("{to_row(2)}\r8\r").lines().map(line => "{line.trim_end()}")
+  expect lines.last_items(3) == [band_choices, "Refused: this part holds 0 to 7.", "mode.band = 8"]
+}
+
 test "a mistake in a part or a choice refuses the layout at its line" {
   (good, bad, line_number, reason): (Str, Str, Size, Str) = each(
     ("bit 15", "bit 16", 2, "lies outside its number"),

@@ -7,7 +7,8 @@ import ./layout { Kind }
 import ./placement { Row }
 import ./values
 
-const detail_rows = 4
+// The Field box has four lines, and its border.
+pub const field_box_rows = 6
 
 // Every key draws the panel again, so it only looks this far to see if the rest of a field is
 // zeros.
@@ -18,7 +19,7 @@ const alarm = Style { color: :red, bold: true }
 
 pub fn show(app: App) {
   ui.column(width: :fill, () => {
-    ui.panel("Field", height: :fixed(detail_rows + 2), padding: (1, 0), () => {
+    ui.panel("Field", height: :fixed(field_box_rows), padding: (1, 0), () => {
       ui.with_size((columns, _) => details(app, columns))
     })
 

@@ -4,11 +4,15 @@ import extra/tui { Style }
 import ./app { App }
 import ./grid { Grid }
 import ./keys
+import ./layout { Choice }
 import ./side_panel
 
 // The room around the grid that its border, its padding and the lines below it take.
 const margin_columns = 4
 const margin_rows = 4
+
+// The status line, and the prompt or the help below it.
+const bottom_rows = 2
 
 const min_panel_columns = 34
 
@@ -23,9 +27,16 @@ pub data Screen { app: App, top_row: Size = 0 }
 pub fn show(edit screen: Screen) {
   ui.with_size((columns, rows) => {
     edit app = screen.app
+
+    // The choices may have all the room that the Field box and the last two lines leave.
+    choices = choice_lines(
+      open_choices(app),
+      columns,
+      max(rows - side_panel.field_box_rows - bottom_rows, 1),
+    )
     grid = Grid.fitting(
       columns - margin_columns - min_panel_columns,
-      max(rows - margin_rows, 1),
+      max(rows - margin_rows - choices.size, 1),
       app.size(),
     )
     ui.intercept_keys(event => keys.handle(edit app, event, grid))
@@ -36,7 +47,15 @@ pub fn show(edit screen: Screen) {
     screen.top_row = grid.scrolled(screen.top_row, app.cursor)
 
     title = if app.needs_save() { "{app.file_name} (unsaved)" } else { app.file_name }
-    ui.row(() => {
+
+    // Left to itself, the Field box would push the prompt off a short screen.
+    height: ui.Length = if choices.is_empty() {
+      :auto
+    } else {
+      :fixed(max(rows - choices.size - bottom_rows, 0))
+    }
+
+    ui.row(height: height, () => {
       ui.panel(title, width: :fixed(grid.width() + margin_columns), padding: (1, 0), () => {
         ui.canvas((edit frame) => grid.draw(edit frame, app, screen.top_row))
       })
@@ -44,9 +63,33 @@ pub fn show(edit screen: Screen) {
       side_panel.show(app)
     })
 
+    for line in choices { ui.label(line, style: Style { color: :cyan }) }
     status_line(app)
     bottom_line(edit app, columns)
   })
+}
+
+fn open_choices(app: App) -> [Choice] {
+  if app.prompt is some(prompt) { prompt.choices } else { [] }
+}
+
+// Wraps as many choices as fit, and ends in an ellipsis if there are more.
+fn choice_lines(choices: [Choice], columns: Size, max_lines: Size) -> List<Text> {
+  var lines = List<Text>()
+  for index, choice in choices {
+    label = choice.label()
+    kept_for_ellipsis = if lines.size == max_lines and index + 1 < choices.size { 2 } else { 0 }
+    if lines.last() is some(last) and last.size + 2 + label.size + kept_for_ellipsis <= columns {
+      lines[lines.size - 1].add("  {label}")
+    } else if lines.size < max_lines {
+      lines.push(label)
+    } else {
+      lines[lines.size - 1].add(" …")
+      break
+    }
+  }
+
+  lines
 }
 
 fn status_line(app: App) {
