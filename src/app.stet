@@ -52,7 +52,7 @@ pub fn App.new(file_name: Str, take file: Path, take list: Path, take opened: Do
   App {
     file_name,
     storage: Storage(file, list, opened.current),
-    selected: opened.current.placement.row_at(0),
+    selected: opened.row_at(0),
     document: opened,
   }
 }
@@ -62,7 +62,7 @@ pub fn App.size(self) -> Size { @document.opened.size }
 // Moves the cursor to this offset. It stays where it is if the file has no such byte.
 pub fn App.move_to(edit self, offset: Int) {
   if 0 <= offset < @size() { @cursor = offset }
-  @selected = @document.current.placement.row_at(@cursor)
+  @selected = @document.row_at(@cursor)
 }
 
 // Moves the cursor by so many bytes, stopping at either end of the file.
@@ -268,7 +268,7 @@ pub fn App.warning(self) -> Text? {
   }
 
   for offset, _ in version.wrong_checksums {
-    index = version.placement.row_at(offset) else panic("a checksum has a row")
+    index = @document.row_at(offset) else panic("a checksum has a row")
     return "The checksum in {@document.row(index).name} is wrong."
   }
 

@@ -66,7 +66,8 @@ pub spec fn Version.has_refreshed(self, opened: [u8], offset: Int) -> Bool {
 // The fields and checksums are where the layout puts them in the final bytes. No checksum covers a
 // later one, so each change can be traced back to an edit.
 spec fn Version.is_laid_out(self, layout: Layout) -> Bool {
-  @placement.follows(reading.of(layout, @bytes)) and are_in_order(@placement.checksums, @bytes.size)
+  @placement.follows(layout, reading.of(layout, @bytes))
+    and are_in_order(@placement.checksums, @bytes.size)
 }
 
 spec fn are_in_order(checksums: [Checksum], file_size: Int) -> Bool {
@@ -204,6 +205,10 @@ pub fn Document.redo(edit self) -> Size? {
 }
 
 pub fn Document.is_changed(self, offset: Size) -> Bool { @current.bytes[offset] != @opened[offset] }
+
+pub fn Document.row_at(self, offset: Size) -> Size? {
+  @current.placement.row_at(@layout.value, offset)
+}
 
 pub fn Document.row(self, index: Size) -> Row {
   claim result.shows(@layout.value, reading.of(@layout.value, @current.bytes), index)

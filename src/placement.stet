@@ -8,16 +8,9 @@ import ./reading { Entry, Extent, File, Reading, Sum, Value }
 import ./span { Span }
 
 // The values of one field that lie wholly in the file. However many there are, they make one run.
-data Run {
-  field: FieldId,
-  parent: Size?,
-  kind: Kind,
-  part_count: Size,
-  start: Size,
-  first_row: Size,
-}
+data Run { field: FieldId, parent: Size?, kind: Kind, start: Size, first_row: Size }
 
-fn Run.rows_per_value(self) -> Int { 1 + @part_count }
+fn Run.rows_per_value(self, layout: Layout) -> Int { 1 + layout.fields[@field].parts.size }
 
 // One repetition of a record. `parent`, here and in a Run, is a position in `Placement.instances`.
 data Instance { field: FieldId, parent: Size?, index: u64 }
@@ -43,11 +36,11 @@ pub data Row { name: Text, span: Span, kind: Kind?, bits: Bits? = none, choices:
 
 // Whether this has the values and the checksums that the reading has, and is flagged exactly if
 // that ran past the end.
-pub spec fn Placement.follows(self, reading: Reading) -> Bool {
+pub spec fn Placement.follows(self, layout: Layout, reading: Reading) -> Bool {
   @end == reading.end
     and @overruns.is_empty() == not reading.is_past_end
-    and @fitting_rows == reading.entries().size
-    and runs_hold(@runs, reading.entries(), reading.end)
+    and @fitting_rows == reading.entries(layout).size
+    and runs_hold(layout, @runs, reading.entries(layout), reading.end)
     and are_same_sums(@checksums, reading.sums)
 }
 
@@ -64,7 +57,7 @@ pub spec fn are_same_sums(checksums: [Checksum], sums: [Sum]) -> Bool {
 pub spec fn extent(span: Span) -> Extent { Extent { start: span.start, end: span.end } }
 
 pub fn place(layout: Layout, bytes: [u8]) -> Placement {
-  claim result.follows(reading.of(layout, bytes))
+  claim result.follows(layout, reading.of(layout, bytes))
 
   var walk = Walk { layout, bytes, spans: List.filled(layout.fields.size, none) }
   walk.place_record(layout.top, none, proof_only(Reading {}))
@@ -80,13 +73,13 @@ pub fn Placement.is_cut_short(self, offset: Size) -> Bool {
 
 // Returns the row that this byte of the file belongs to, or none if the layout ends before it.
 // That's never a part's row.
-pub fn Placement.row_at(self, offset: Size) -> Size? {
+pub fn Placement.row_at(self, layout: Layout, offset: Size) -> Size? {
   if offset >= @end {
     return if @overruns.is_empty() { none } else { @fitting_rows }
   }
 
   run = @runs[@runs.partition_point(each => each.start <= offset) - 1]
-  run.first_row + (offset - run.start) / run.kind.width() * run.rows_per_value()
+  run.first_row + (offset - run.start) / run.kind.width() * run.rows_per_value(layout)
 }
 
 pub fn Placement.row(self, layout: Layout, file_size: Size, row: Size) -> Row {
@@ -96,8 +89,10 @@ pub fn Placement.row(self, layout: Layout, file_size: Size, row: Size) -> Row {
   }
 
   run = @runs[@runs.partition_point(each => each.first_row <= row) - 1]
-  (index, below) =
-    ((row - run.first_row) / run.rows_per_value(), (row - run.first_row) % run.rows_per_value())
+  (index, below) = (
+    (row - run.first_row) / run.rows_per_value(layout),
+    (row - run.first_row) % run.rows_per_value(layout),
+  )
   start = run.start + index * run.kind.width()
   span = Span { start, end: start + run.kind.width() }
   name = @name(layout, run.field, run.parent, "{index}")
@@ -112,7 +107,7 @@ pub fn Placement.row(self, layout: Layout, file_size: Size, row: Size) -> Row {
 
 // The rows are the values that were read, with their parts, and then those that are flagged.
 pub spec fn Row.shows(self, layout: Layout, reading: Reading, index: Size) -> Bool {
-  entry = reading.entries().get(index) else return @kind is none
+  entry = reading.entries(layout).get(index) else return @kind is none
   @kind == entry.value.kind and extent(@span) == entry.value.extent and match entry.part {
     some(part) => layout.fields.get(entry.value.field) is some(field)
       and field.parts.get(part) is some(declared)
@@ -128,34 +123,34 @@ pub proof fn row_shows_its_value(
   file_size: Size,
   index: Size,
 ) {
-  require placed.follows(reading)
+  require placed.follows(layout, reading)
 
   claim if placed.row(layout, file_size, index) returns row { row.shows(layout, reading, index) }
 }
 
 // A byte's row is the whole value that it's in. Beyond the last value, it's the first row that's
 // flagged.
-pub spec fn is_row_at(row: Size?, reading: Reading, offset: Size) -> Bool {
+pub spec fn is_row_at(row: Size?, layout: Layout, reading: Reading, offset: Size) -> Bool {
   if offset >= reading.end {
     return if reading.is_past_end {
-      row is some(index) and index == reading.entries().size
+      row is some(index) and index == reading.entries(layout).size
     } else {
       row is none
     }
   }
 
   row is some(index)
-    and reading.entries().get(index) is some(entry)
+    and reading.entries(layout).get(index) is some(entry)
     and entry.part is none
     and entry.value.extent.start <= offset < entry.value.extent.end
 }
 
-pub proof fn byte_is_in_its_row(placed: Placement, reading: Reading, offset: Size) {
-  require placed.follows(reading)
+pub proof fn byte_is_in_its_row(placed: Placement, layout: Layout, reading: Reading, offset: Size) {
+  require placed.follows(layout, reading)
 
-  claim if placed.row_at(offset) returns row { is_row_at(row, reading, offset) }
+  claim if placed.row_at(layout, offset) returns row { is_row_at(row, layout, reading, offset) }
 
-  runs_are_whole(placed.runs, reading)
+  runs_are_whole(layout, placed.runs, reading)
 }
 
 // Returns a name such as "channels[2].gains[0]". `indexes` goes in the last pair of brackets.
@@ -212,7 +207,7 @@ fn Walk.locate(self, rule: ChecksumRule) -> Checksum? {
 fn Walk.place_field(edit self, id: FieldId, parent: Size?, before: ProofOnly<Reading>) {
   spec file = old @file()
   proved require id < @layout.fields.size and @follows(before) and file.is_sound(before)
-  claim @placed.follows(file.read_field(id, before))
+  claim @placed.follows(@layout, file.read_field(id, before))
   claim has_counts(@spans, file, file.read_field(id, before), id)
   claim @continues(old self, id)
 
@@ -259,7 +254,7 @@ fn Walk.place_values(
   spec after = file.read_times(field, count, before)
   proved require field < @layout.fields.size and @layout.fields[field].content == :value(kind)
   proved require @follows(before) and file.is_sound(before)
-  claim @placed.follows(Reading { ..after, is_past_end: @is_past_end() })
+  claim @placed.follows(@layout, Reading { ..after, is_past_end: @is_past_end() })
   claim after.is_past_end == (@is_past_end() or result < count)
   claim has_counts(@spans, file, after, field)
   claim @continues(old self, field)
@@ -272,19 +267,12 @@ fn Walk.place_values(
   proof values_fit(file, field, kind, count, before)
   prove after.values.size == before.values.size + fitting
   if fitting > 0 {
-    run = Run {
-      field,
-      parent,
-      kind,
-      part_count: @layout.fields[field].parts.size,
-      start: @placed.end,
-      first_row: @placed.fitting_rows,
-    }
+    run = Run { field, parent, kind, start: @placed.end, first_row: @placed.fitting_rows }
 
     @placed.runs.push(run)
-    @placed.fitting_rows += Int(fitting) * run.rows_per_value()
+    @placed.fitting_rows += Int(fitting) * run.rows_per_value(@layout)
     @placed.end += Int(fitting) * kind.width()
-    proof one_more_run(old @placed.runs, run, before, after)
+    proof one_more_run(@layout, old @placed.runs, run, before, after)
   }
 
   if fitting == count or @placed.end == @bytes.size { return fitting }

@@ -73,11 +73,15 @@ test "every byte is in the field that reading the file by hand gives" (small: Li
   expect placed.overruns.is_empty() == (owners.size <= bytes.size)
   for offset in 0..bytes.size {
     owner = owners.get(offset) else {
-      expect placed.row_at(offset) is none
+      expect placed.row_at(described, offset) is none
       continue
     }
 
-    row = placed.row(described, bytes.size, placed.row_at(offset) else panic("it has no row"))
+    row = placed.row(
+      described,
+      bytes.size,
+      placed.row_at(described, offset) else panic("it has no row"),
+    )
     expect row.name == owner and row.span.has(offset)
     expect (row.kind is none) == (owners.get(bytes.size) == owner)
   }
@@ -103,7 +107,7 @@ test "any layout has the rows that a plain reading gives" (seed: u64) {
       // A byte belongs to the whole number.
       if value.part is not none { continue }
       for offset in value.start..value.end {
-        expect placed.row_at(offset) == index and not placed.is_cut_short(offset)
+        expect placed.row_at(described, offset) == index and not placed.is_cut_short(offset)
       }
     }
 

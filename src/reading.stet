@@ -7,7 +7,7 @@ import ./layout { ChecksumRule, FieldId, Kind, Layout, Record, Repeat }
 
 pub spec data Extent { start: Int, end: Int }
 
-pub spec data Value { field: FieldId, kind: Kind, part_count: Size, extent: Extent }
+pub spec data Value { field: FieldId, kind: Kind, extent: Extent }
 
 // A row in the list of fields, which is for a whole value or for one of its parts.
 pub spec data Entry { value: Value, part: Int? }
@@ -29,14 +29,18 @@ pub spec fn of(layout: Layout, bytes: [u8]) -> Reading {
   File { layout, bytes }.read_record(layout.top, Reading {})
 }
 
-pub spec fn Reading.entries(self) -> [Entry] { entries_of(@values) }
+pub spec fn Reading.entries(self, layout: Layout) -> [Entry] { entries_of(layout, @values) }
 
 // Each value is listed, and then its parts in the layout's order.
-pub spec fn entries_of(values: [Value]) -> [Entry] {
+pub spec fn entries_of(layout: Layout, values: [Value]) -> [Entry] {
   value = values.last() else return []
-  entries_of(values[..values.size - 1])
+  entries_of(layout, values[..values.size - 1])
     + [Entry { value, part: none }]
-    + range_list(0, value.part_count).map(part => Entry { value, part })
+    + range_list(0, part_count(layout, value.field)).map(part => Entry { value, part })
+}
+
+pub spec fn part_count(layout: Layout, id: FieldId) -> Int {
+  if layout.fields.get(id) is some(field) { field.parts.size } else { 0 }
 }
 
 // Writing the checksums that a reading finds never moves a field, since none of them is a count.
@@ -124,8 +128,11 @@ pub spec fn File.read_once(self, id: FieldId, before: Reading) -> Reading {
     :value(kind) => {
       extent = Extent { start: before.end, end: before.end + kind.width() }
       if extent.end > @bytes.size { return Reading { ..before, is_past_end: true } }
-      value = Value { field: id, kind, part_count: @layout.fields[id].parts.size, extent }
-      Reading { ..before, end: extent.end, values: before.values + [value] }
+      Reading {
+        ..before,
+        end: extent.end,
+        values: before.values + [Value { field: id, kind, extent }],
+      }
     }
   }
 }

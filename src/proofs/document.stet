@@ -8,7 +8,7 @@ spec fn is_as_typed(bytes: [u8], opened: [u8], edits: [Edit]) -> Bool {
 }
 
 proof fn placed_in_order(placed: Placement, layout: Layout, bytes: [u8]) {
-  require placed.follows(reading.of(layout, bytes))
+  require placed.follows(layout, reading.of(layout, bytes))
   claim are_in_order(placed.checksums, bytes.size)
 
   file = reading.File { layout, bytes }
@@ -65,7 +65,7 @@ proof fn nothing_moved(
   as_typed: [u8],
   opened: [u8],
 ) {
-  require placed.follows(reading.of(layout, as_typed))
+  require placed.follows(layout, reading.of(layout, as_typed))
   require are_refreshed(placed.checksums, placed.checksums.size, bytes, as_typed, opened)
   claim reading.of(layout, bytes) == reading.of(layout, as_typed)
 

@@ -4,7 +4,7 @@ part of placement
 spec fn Walk.file(self) -> File { File { layout: @layout, bytes: @bytes } }
 
 spec fn Walk.follows(self, reading: Reading) -> Bool {
-  @placed.follows(reading) and has_counts(@spans, @file(), reading, -1)
+  @placed.follows(@layout, reading) and has_counts(@spans, @file(), reading, -1)
 }
 
 // Whether this walk goes on from an earlier one, and has moved none of the fields before `first`.
@@ -23,12 +23,8 @@ spec fn has_counts(spans: [Span?], file: File, so_far: Reading, skipped: Int) ->
         and id != skipped
         and layout.unsigned_format(file.layout.fields, id) is some(format) {
       if span is some(found) {
-        reading.latest(so_far.values, id) == Value {
-          field: id,
-          kind: :number(format),
-          part_count: file.layout.fields[id].parts.size,
-          extent: extent(found),
-        }
+        reading.latest(so_far.values, id)
+          == Value { field: id, kind: :number(format), extent: extent(found) }
       } else {
         reading.latest(so_far.values, id) is none
       }
@@ -98,58 +94,61 @@ proof fn extents_are_found(
   claim is_at(spans[rule.last], file.extent_of(record, rule.last, before))
 }
 
-spec fn nth_value(field: FieldId, kind: Kind, part_count: Size, start: Int, index: Int) -> Value {
+spec fn nth_value(field: FieldId, kind: Kind, start: Int, index: Int) -> Value {
   at = start + index * kind.width()
-  Value { field, kind, part_count, extent: Extent { start: at, end: at + kind.width() } }
+  Value { field, kind, extent: Extent { start: at, end: at + kind.width() } }
 }
 
-spec fn Run.nth_entry(self, index: Int) -> Entry {
-  below = index % (1 + @part_count)
+// How many entries each of the run's values has.
+spec fn Run.step(self, layout: Layout) -> Int { 1 + reading.part_count(layout, @field) }
+
+spec fn Run.nth_entry(self, layout: Layout, index: Int) -> Entry {
+  below = index % @step(layout)
   Entry {
-    value: nth_value(@field, @kind, @part_count, @start, index / (1 + @part_count)),
+    value: nth_value(@field, @kind, @start, index / @step(layout)),
     part: if below == 0 { none } else { below - 1 },
   }
 }
 
 // Whether the run has the entries from its first row up to `next_row`, which end at `next_start`.
-spec fn Run.holds(self, entries: [Entry], next_row: Int, next_start: Int) -> Bool {
-  count = (next_row - @first_row) / (1 + @part_count)
+spec fn Run.holds(self, layout: Layout, entries: [Entry], next_row: Int, next_start: Int) -> Bool {
+  count = (next_row - @first_row) / @step(layout)
   @first_row < next_row <= entries.size
-    and next_row == @first_row + count * (1 + @part_count)
+    and next_row == @first_row + count * @step(layout)
     and next_start == @start + count * @kind.width()
-    and every row in @first_row..next_row { entries[row] == @nth_entry(row - @first_row) }
+    and every row in @first_row..next_row { entries[row] == @nth_entry(layout, row - @first_row) }
 }
 
 // Whether the runs, one after another, are these entries.
-spec fn runs_hold(runs: [Run], entries: [Entry], end: Int) -> Bool {
+spec fn runs_hold(layout: Layout, runs: [Run], entries: [Entry], end: Int) -> Bool {
   opaque
 
   last = runs.last() else return entries.size == 0 and end == 0
   runs[0].first_row == 0
     and runs[0].start == 0
-    and last.holds(entries, entries.size, end)
+    and last.holds(layout, entries, entries.size, end)
     and every index in 1..runs.size {
-      runs[index - 1].holds(entries, runs[index].first_row, runs[index].start)
+      runs[index - 1].holds(layout, entries, runs[index].first_row, runs[index].start)
     }
 }
 
-proof fn runs_are_whole(runs: [Run], reading: Reading) {
-  require runs_hold(runs, reading.entries(), reading.end)
+proof fn runs_are_whole(layout: Layout, runs: [Run], reading: Reading) {
+  require runs_hold(layout, runs, reading.entries(layout), reading.end)
   claim every index, run in runs {
     if index + 1 < runs.size {
-      run.holds(reading.entries(), runs[index + 1].first_row, runs[index + 1].start)
+      run.holds(layout, reading.entries(layout), runs[index + 1].first_row, runs[index + 1].start)
     } else {
-      run.holds(reading.entries(), reading.entries().size, reading.end)
+      run.holds(layout, reading.entries(layout), reading.entries(layout).size, reading.end)
     }
   }
 }
 
-proof fn one_more_run(runs: [Run], run: Run, before: Reading, after: Reading) {
-  require runs_hold(runs, before.entries(), before.end),
-    before.entries().is_prefix_of(after.entries())
-  require run.first_row == before.entries().size, run.start == before.end
-  require run.holds(after.entries(), after.entries().size, after.end)
-  claim runs_hold(runs + [run], after.entries(), after.end)
+proof fn one_more_run(layout: Layout, runs: [Run], run: Run, before: Reading, after: Reading) {
+  require runs_hold(layout, runs, before.entries(layout), before.end),
+    before.entries(layout).is_prefix_of(after.entries(layout))
+  require run.first_row == before.entries(layout).size, run.start == before.end
+  require run.holds(layout, after.entries(layout), after.entries(layout).size, after.end)
+  claim runs_hold(layout, runs + [run], after.entries(layout), after.end)
 }
 
 // Repeating a value reads as many as there's room for.
@@ -166,13 +165,7 @@ proof fn values_fit(file: File, id: FieldId, kind: Kind, count: Int, before: Rea
   claim after.end == before.end + fitting * kind.width() and after.end <= file.bytes.size
   claim if after.is_past_end { after.end + kind.width() > file.bytes.size }
   claim every row in before.values.size..after.values.size {
-    after.values[row] == nth_value(
-      id,
-      kind,
-      file.layout.fields[id].parts.size,
-      before.end,
-      row - before.values.size,
-    )
+    after.values[row] == nth_value(id, kind, before.end, row - before.values.size)
   }
 
   claim every other in 0..file.layout.fields.size {
