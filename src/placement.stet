@@ -272,6 +272,7 @@ fn Walk.place_values(
     @placed.runs.push(run)
     @placed.fitting_rows += Int(fitting) * run.rows_per_value(@layout)
     @placed.end += Int(fitting) * kind.width()
+    proof run_has_its_entries(@layout, run, before.values, after.values, Int(fitting))
     proof one_more_run(@layout, old @placed.runs, run, before, after)
   }
 

@@ -143,6 +143,37 @@ proof fn runs_are_whole(layout: Layout, runs: [Run], reading: Reading) {
   }
 }
 
+// Listing `count` values of a run adds the run's entries.
+proof fn run_has_its_entries(
+  layout: Layout,
+  run: Run,
+  before: [Value],
+  after: [Value],
+  count: Int,
+) {
+  require count >= 0, before.is_prefix_of(after), after.size == before.size + count
+  require every index in before.size..after.size {
+    after[index] == nth_value(run.field, run.kind, run.start, index - before.size)
+  }
+
+  decreases count
+
+  spec earlier = reading.entries_of(layout, before)
+  spec all = reading.entries_of(layout, after)
+  claim earlier.is_prefix_of(all) and all.size == earlier.size + count * run.step(layout)
+  claim every row in earlier.size..all.size {
+    all[row] == run.nth_entry(layout, row - earlier.size)
+  }
+
+  if count == 0 { return }
+  run_has_its_entries(layout, run, before, after[..after.size - 1], count - 1)
+  step = run.step(layout)
+  first = earlier.size + (count - 1) * step
+  prove every row in first..all.size {
+    (row - earlier.size) / step == count - 1 and (row - earlier.size) % step == row - first
+  }
+}
+
 proof fn one_more_run(layout: Layout, runs: [Run], run: Run, before: Reading, after: Reading) {
   require runs_hold(layout, runs, before.entries(layout), before.end),
     before.entries(layout).is_prefix_of(after.entries(layout))
