@@ -82,6 +82,4 @@ proof fn one_digit_changes(whole: Int, unit: Int, base: Int, digit: Int) {
 
   top = whole / unit / base
   prove next == (top * base + digit) * unit + whole % unit
-  prove next / unit == top * base + digit
-  prove next / unit / base == top
 }

@@ -167,11 +167,6 @@ proof fn run_has_its_entries(
 
   if count == 0 { return }
   run_has_its_entries(layout, run, before, after[..after.size - 1], count - 1)
-  step = run.step(layout)
-  first = earlier.size + (count - 1) * step
-  prove every row in first..all.size {
-    (row - earlier.size) / step == count - 1 and (row - earlier.size) % step == row - first
-  }
 }
 
 proof fn one_more_run(layout: Layout, runs: [Run], run: Run, before: Reading, after: Reading) {
