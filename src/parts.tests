@@ -279,3 +279,37 @@ test "setting any part of any layout changes just its bits, and the checksums" (
     }
   }
 }
+
+const any_keys = [
+  up,
+  down,
+  end,
+  undo,
+  redo,
+  escape,
+  "\t",
+  "\r",
+  "ff",
+  "\r0\r",
+  "\r3\r",
+  "\r-1\r",
+  "\ruhf\r",
+]
+
+test "any keys among parts and choices leave edits that can all be undone" (
+  keys: List<u8>,
+  size: u8,
+  columns: u8,
+  rows: u8,
+) {
+  bytes = opened.first_items(opened.size - size % 7)
+  var editor = Editor(bytes, settings)
+  editor.session.resize((columns, rows / 8))
+  _ = editor.press(to_row(2))
+  for key in keys {
+    expect editor.bytes_after(any_keys[key % any_keys.size]).size == bytes.size
+  }
+
+  _ = editor.press(escape)
+  expect editor.bytes_after(undo.repeat(keys.size)) == bytes
+}

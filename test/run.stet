@@ -36,6 +36,7 @@ const large_layouts: List<Text> = [
   "records[{large_size / 1024}] \{\nname text 1023\nwrong u8 = ~sum\n}",
   "check u8 = sum rest\nrest text {large_size - 1}",
   "reserved bytes {large_size}",
+  "values[{large_size}] u8 \{\nlow bits 0..3\nhigh bits 4..7 (zero 0)\n}",
 ]
 
 // Plays the program's output on `screen`, which is a terminal emulator, until that shows `text`.
@@ -88,6 +89,29 @@ fn edit_a_million_records() {
   bytes[bytes.size - 1] = 0x82
   if io.read("etc/a.bin") != bytes { panic("the file is wrong") }
   if io.read_text("a.bin.changes") != expected_list { panic("the list is wrong") }
+}
+
+// Every bit has a row, and the last has to be found among over 500 million.
+fn set_the_last_of_many_parts() {
+  parts = List.filled_by(64, bit => "p{bit} bit {bit} (no 0, yes 1)\n").join("")
+  var bytes = List.filled(large_size, u8(0))
+  io.save("parts.bin", bytes, durable: false)
+  io.save("a.layout", "w[{large_size / 8}] u64 \{\n{parts}}")
+
+  // Tab twice, End, Enter, the name, Enter and Ctrl-S.
+  run_editor("parts.bin", "w[0].p0", "\t\t\x1b[F\ryes\r\x13", "Saved, with 1 changed offset")
+
+  bytes[large_size - 1] = 0x80
+  if io.read("parts.bin") != bytes { panic("the file is wrong") }
+}
+
+fn choose_among_a_name_for_every_value() {
+  choices = List.filled_by(65_536, value => "c{value} {value}").join(", ")
+  io.save("choices.bin", [0, 0])
+  io.save("a.layout", "code u16 ({choices})")
+
+  run_editor("choices.bin", "c0 (0)", "\rc65535\r\x13", "Saved, with 2 changed offsets")
+  if io.read("choices.bin") != [0xff, 0xff] { panic("the file is wrong") }
 }
 
 // The limits in package.stet only apply to the built program, and have to let it follow this link.
@@ -152,5 +176,7 @@ fn main() {
   save_through_a_link()
   answer_each_question()
   refuse_a_large_paste_whole()
+  set_the_last_of_many_parts()
+  choose_among_a_name_for_every_value()
   for layout_text in large_layouts { move_through_a_large_file(layout_text) }
 }
