@@ -42,7 +42,7 @@ None.
 - A part stays selected when it's set. Tab, Ctrl-G, undo and redo go to a byte, and so select its whole number.
 - In a count such as `mode.count`, `mode` is the nearest earlier field of that name, even if only one further out has such a part.
 - Braces with no parts in them are reported at the line that opens them.
-- A prompt's choices are listed above the status line, in the layout's order. They take rows from the grid and the list of fields, but not from the Field box, unless that would leave them none.
+- A prompt's choices are listed above the status line, in the layout's order. They may take all the rows but the Field box's, and always get at least one. One that's wider than the screen is cut with `…`.
 - A key that isn't UTF-8 is refused as it's pressed, in the grid or at a prompt.
 - A paste at a prompt has its line breaks made into spaces, and loses any at its end.
 - A text that's followed by more than about 64 KB of padding is shown with `…`, as if there were more of it.

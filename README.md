@@ -21,7 +21,7 @@ A save first asks about each of these that applies: a flagged field, a set-id bi
 | Arrows, Page Up, Page Down | Move the cursor |
 | Home, End, Ctrl-G | Go to the start, the end or an offset |
 | Typing or pasting | Overwrites bytes, in the hex or the text column. Once it has reached the last byte, more is refused until you press another kind of key |
-| Enter | Sets the field under the cursor. Type a number as `12`, `-3` or `0x1f` |
+| Enter | Sets the field under the cursor, or the part that's selected in the list. Type a number as `12`, `-3` or `0x1f`, or a choice's name |
 | Ctrl-Z, Ctrl-Y | Undo and redo |
 | Ctrl-S | Saves |
 | Ctrl-Q, Ctrl-C | Quit |
@@ -51,6 +51,34 @@ A layout lists the fields in order from the start of the file, one on each line.
 
 A checksum adds up bytes, and keeps as many low bits as fit. `-sum` stores the two's complement, and `~sum` the ones' complement. Its range is one field or `FIRST..LAST`, both included, from its own record. Those may come after it, and its own bytes are left out of the sum.
 
+### Parts and choices
+Parts name the bits in a number, and choices name its values.
+
+    mode u16 big {
+      locked  bit 15 (no 0, yes 1)
+      band    bits 7..9 (vhf 0, uhf 1, air 2)
+      trim    bits 3..6 signed
+      count   bits 0..1
+    }
+    steps[mode.count] u8
+    power i8 (auto -1, low 0, high 0x10)
+    check u8 = sum
+
+If the file starts with a5 6e, the list has `mode` 42350, and then `mode.locked` yes (1), `mode.band` air (2), `mode.trim` -3 and `mode.count` 2. Go to `mode.band` in the list, and type Enter, `uhf` and Enter. The file then starts with a4 ee, and one Ctrl-Z takes that back.
+
+**Parts.** An unsigned number, single or repeated, may have parts between braces, one on each line. A part is `bit N` or `bits LOW..HIGH`, both included, where bit 0 is the lowest bit of the number's value in either byte order. It's unsigned, or two's complement if `signed` follows. Parts may come in any order and leave gaps, and setting one changes no other bit of its number. An unsigned part may be a repeat count wherever its number could be.
+
+Each part has a row after its number's, unless that runs past the end, and the Field box gives its bits and its range. The hex and text columns select the whole number, and checksums and the saved list go by whole bytes.
+
+**Choices.** A number or a part may end with choices in parentheses, separated by commas. Each is a name, in which case matters, and a value that's written as at a prompt. The prompt lists as many as fit, with `…` if there are more, and takes a name or any number that fits. A value with no name is shown as a number, and isn't flagged.
+
+A layout is refused, with the line and the reason, if it has:
+- A part that lies outside its number, runs backward, or shares a bit or a name with an earlier part of that number.
+- A choice that doesn't fit, or repeats a name or a value in its list.
+- Parts on a signed number, parts or choices on text, bytes, a record or a checksum, or both on one number.
+- A number's braces or parentheses with nothing in them.
+- A signed part as a count, or any part as an end of a checksum's range.
+
 ## What's proved
 These hold for every file and every layout, once it's opened and after each edit, undo and redo. They're about the calls that return, so they don't rule out a panic. A byte counts as changed while it differs from the file as it was opened, even after a save.
 
@@ -68,12 +96,15 @@ These hold for every file and every layout, once it's opened and after each edit
 - Writing the checksums never moves a field.
 
 **Fields**
-- Each value and checksum is where reading the current bytes from the start puts it, one value at a time, as src/reading.stet describes. So a changed count moves the fields after it.
+- Each value and checksum is where reading the current bytes from the start puts it, one value at a time, as src/reading.stet describes. So a changed count moves the fields after it, whether it's a number or a part.
+- Each value that fits has a row, followed by one for each of its parts, with that part's bits, in the layout's order. A byte's row is its whole value's, and never a part's.
 - The file is flagged exactly when a value runs past the end, and no such value is given as one that fits. The names of the fields, and so which ones are listed as past the end, are only tested.
 
 **Numbers**
 - A number that you type for a field is refused if it's outside the field's range, and then nothing changes. If it's inside, the field's bytes then stand for that number, in the field's byte order, unless the edit is refused as above. Decoding those bytes gives the number back. That the prompt is for the field under the cursor is only tested.
 - Any value that's typed for a field becomes exactly as many bytes as the field has, and is written only there. What text and raw bytes become is only tested.
+- A value that you type for a part is refused if it's outside the part's range, and then nothing changes. If it's inside, the part's bits then stand for it, and the number's bits below and above them are as they were, unless the edit is refused as above. Decoding the part gives the value back. It's at most one edit, of just the number's bytes.
+- A choice's name, at the prompt of a number or a part, is treated as the value of the first choice with that name. That the prompt has the right choices, and which name is shown for a value, are only tested.
 
 **Saving**
 - The changes that the program finds are exactly the bytes that differ from the opened file, each once and in order. Writing them as text is only tested.
@@ -85,11 +116,11 @@ These hold for every file and every layout, once it's opened and after each edit
 The proofs about fields and checksums need a layout to be well formed: for instance, no checksum is a count, and no two cover each other. That's checked when the layout is read.
 
 ## What's only tested
-- Reading a layout's text. That includes the rule that a count comes before its use. The proofs treat a count that hasn't been read as past the end.
+- Reading a layout's text. That includes the mistakes in parts and choices, so that a part lies inside its number, a count is unsigned, and a choice fits and has a name of its own that isn't a number. It also includes the rule that a count comes before its use. The proofs treat a count that hasn't been read as past the end.
 - The screen, and the keys apart from what's said above.
 - What the disk does with a save: a failing disk, power cuts, signals, two editors at once, links, permissions and a file that may not be written. These use a fake disk, and test/run.stet also saves through a link, and answers a save's questions, on a real one.
 
-The tests also compare fields, flags, checksums, undo and redo with a plain model, src/model.tests, under random layouts.
+The tests also compare fields, parts, flags, checksums, undo and redo with a plain model, src/model.tests, under random layouts.
 
 ## Speed
 The whole file is kept in memory, and every edit goes through it again. An edit takes about 0.4 s in a file of 256 MB, or in one of a million records, and those need about 1 GB. At the prompt of a text or bytes field of 16 MB, each key takes about a second.
