@@ -13,14 +13,16 @@ None.
 7. A save never leaves my file half written, or overwrites what another program put there.
 8. A save writes nothing, neither the file nor the list, until I've said yes to every one of its questions.
 9. Typing and pasting write just the bytes that I gave, each at its own offset, or are refused.
-10. Setting a part changes no other bit of its number, named or not.
+10. Setting a part, or putting it back, changes no other bit of its number, named or not.
 11. A value that's too large for its part is refused. One that fits, or a choice's name, reads back as that value.
+12. When Ctrl-R says that it put a value back, that value reads as it does at that place in the opened file.
+13. One Ctrl-Z after that gives back exactly the bytes from before it.
 
 ## Other rules
 - A checksum that's wrong on opening is flagged, and left alone until a byte that it covers changes. Enter on it offers the right value.
 - A checksum that was wrong on opening goes back to wrong, and is flagged, when its bytes are typed back, even if the right value was saved in between. Rule 1 wins over rule 5 there.
 - A checksum that a count moves is written at its new place, without a question, if it covers a changed byte. Otherwise it's only flagged. Any data that it overwrote comes back if it moves off again in that run.
-- A checksum can't be typed over while a byte that it covers is changed.
+- A checksum can't be typed over or put back while a byte that it covers is changed. If it happens to have its opened value then, Ctrl-R says so. One that was wrong on opening, and was corrected, can be put back to wrong.
 - A checksum is neither checked nor written if it, or any of its range, runs past the end.
 - A checksum can't be a count, and two can't cover each other. Records nest at most 100 deep.
 - A field that runs past the end can't be set by name. Its bytes, and any after the layout ends, can be edited in the grid.
@@ -40,6 +42,8 @@ None.
 - Hex that's pasted, or typed for a bytes field, has two digits for each byte, so `1 2` is refused.
 - Hex at a number's prompt is a value and not a bit pattern, so an i8 refuses 0xff, and a signed part of four bits 0xf. The same goes for a choice's value in a layout.
 - A part stays selected when it's set. Tab, Ctrl-G, undo and redo go to a byte, and so select its whole number.
+- Ctrl-R on a part looks only at that part's bits, so it's "as it was opened" even if the rest of its number has changed.
+- Ctrl-R at a prompt leaves even a refusal on the status line.
 - In a count such as `mode.count`, `mode` is the nearest earlier field of that name, even if only one further out has such a part.
 - Braces with no parts in them are reported at the line that opens them.
 - A prompt's choices are listed above the status line, in the layout's order. They may take all the rows but the Field box's, and always get at least one. One that's wider than the screen is cut with `…`.
