@@ -4,9 +4,11 @@
 // move a checksum onto other bytes, and this is what brings them back when it moves off again.
 part proofs/document
 
+import ./bits { Bits }
 import ./changes { Change }
 import ./checksum { Checksum }
 import ./layout { Layout }
+import ./number { Format }
 import ./placement { Placement, Row }
 import ./reading
 import ./span { Span }
@@ -168,6 +170,27 @@ pub fn Document.write(edit self, at: Size, bytes: [u8]) {
   @current = Frozen.of(next)
   @undone.clear()
   @history = proof_only(@history[..@edits.size] + [@current.bytes])
+}
+
+// Gives a value the bytes that were in its place on opening. Returns false if it has them already.
+pub fn Document.put_back(edit self, span: Span) -> Bool {
+  opened = copy @opened  // This shares the bytes, so that they can be read while self changes.
+  bytes = opened[span.start..span.end]
+  if @bytes_in(span) == bytes { return false }
+
+  @write(span.start, bytes)
+  true
+}
+
+// Does the same for one part of the number at this offset, and leaves its other bits as they are.
+pub fn Document.put_back_part(edit self, at: Size, format: Format, bits: Bits) -> Bool {
+  value = bits.decode(u64(format.decode(@opened[at..at + format.width])))
+  present = u64(format.decode(@current.bytes[at..at + format.width]))
+  if bits.decode(present) == value { return false }
+
+  whole = bits.encode(value, present) else panic("a value that was read from a part fits it")
+  @write(at, format.encode(whole) else panic("a part lies inside its number"))
+  true
 }
 
 // Takes back the last edit, and returns where it was. Returns none if there isn't one.

@@ -72,6 +72,24 @@ test "a checksum that follows an edit can't be typed over" {
   expect document.current.bytes == [5, 5] and document.undo() == 0
 }
 
+test "putting a value back is one edit, unless it's as it was opened" {
+  var document = Document(copy "abcd".bytes)
+  document.write(0, "WXYZ")
+  span = Span { start: 1, end: 3 }
+  expect document.put_back(span) and document.current.bytes == "WbcZ"
+  expect not document.put_back(span)
+  expect document.undo() == 1 and document.current.bytes == "WXYZ"
+}
+
+test "putting a part back leaves the other bits of its number" {
+  var document = Document([0xa5, 0x6e])
+  document.write(0, [0x5a, 0x91])
+  (format, bits) = (Format { width: 2, order: :big }, Bits { low: 6, high: 9, is_signed: true })
+  expect document.put_back_part(0, format, bits) and document.current.bytes == [0x59, 0x51]
+  expect not document.put_back_part(0, format, bits)
+  expect document.undo() == 0 and document.current.bytes == [0x5a, 0x91]
+}
+
 const model_layout =
   `head u8 = ~sum head..r; n u8; r[n] {; m u8; a[m] u8; c u8 = -sum; }; tail u16 big = sum`
 
