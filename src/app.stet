@@ -150,8 +150,8 @@ pub fn App.paste_hex(edit self, text: Str) {
 }
 
 pub fn App.ask_for_value(edit self) {
-  row = @selected_row() else return @refuse("There's no field here.")
-  kind = row.kind else return @refuse("{row.name} runs past the end, so it can't be set.")
+  row = @selected_row() else return @refuse_no_field()
+  kind = row.kind else return @refuse_past_end(row.name)
 
   // A number is quicker to type again than to amend, but a wrong checksum offers its right value.
   text = match kind {
@@ -165,6 +165,12 @@ pub fn App.ask_for_value(edit self) {
   }
 
   @prompt = Prompt { label: "{row.name} =", purpose, choices: row.choices, text }
+}
+
+fn App.refuse_no_field(edit self) { @refuse("There's no field here.") }
+
+fn App.refuse_past_end(edit self, name: Str) {
+  @refuse("{name} runs past the end, so it can't be set.")
 }
 
 pub fn App.ask_for_offset(edit self) {
@@ -243,6 +249,20 @@ fn App.set_part(edit self, at: Size, format: Format, bits: Bits, typed: Str, cho
 
   @document.write(at, bytes) catch refusal { return @refuse(refusal.message) }
   @prompt = none
+}
+
+// Gives the selected row the value that's at its place in the opened file.
+pub fn App.put_back(edit self) {
+  row = @selected_row() else return @refuse_no_field()
+  kind = row.kind else return @refuse_past_end(row.name)
+  has_changed = match (kind, row.bits) {
+    (:number(format), some(bits)) => @document.put_back_part(row.span.start, format, bits)
+    else => @document.put_back(row.span)
+  } catch refusal {
+    return @refuse(refusal.message)
+  }
+
+  @inform(if has_changed { "Put back {row.name}." } else { "{row.name} is as it was opened." })
 }
 
 pub fn App.undo(edit self) {

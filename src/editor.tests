@@ -19,6 +19,7 @@ pub const escape = "\x1b"
 pub const backspace = "\x7f"
 pub const go_to = "\x07"
 pub const quit = "\x11"
+pub const put_back = "\x12"
 pub const redo = "\x19"
 pub const save = "\x13"
 

@@ -35,7 +35,8 @@ pub fn handle(edit app: App, event: Event, grid: Grid) -> Bool {
 
   if event is not :key(..) and not is_typing(event) { return false }
 
-  app.notice = none
+  // At a prompt, Ctrl-R doesn't even clear a refusal from the status line.
+  if app.prompt is none or event is not :key(:char('r'), :ctrl) { app.notice = none }
   if not is_typing(event) { app.stop_typing() }
 
   if app.question.take() is some(question) {
@@ -59,6 +60,7 @@ pub fn handle(edit app: App, event: Event, grid: Grid) -> Bool {
   match event {
     :key(:tab, :plain) => app.next_pane()
     :key(:enter, :plain) => app.ask_for_value()
+    :key(:char('r'), :ctrl) => app.put_back()
     :key(:char('g'), :ctrl) => app.ask_for_offset()
     :key(:char('z'), :ctrl) => app.undo()
     :key(:char('y'), :ctrl) => app.redo()

@@ -3,7 +3,7 @@ import file_details
 import io
 import system { FakeDisk }
 import unix { Metadata }
-import ./editor { Editor, escape, home, quit, redo, right, save, undo }
+import ./editor { Editor, escape, home, put_back, quit, redo, right, save, undo }
 
 fn disk_with_files() -> FakeDisk {
   var disk = FakeDisk.new()
@@ -207,7 +207,7 @@ test "a save asks about just what it goes on to do, in order" (setup: Setup, is_
   expect asked == expected
 }
 
-const other_keys = ["n", "N", "0", "\r", "\t", escape, save, quit, undo, redo, "\x1by"]
+const other_keys = ["n", "N", "0", "\r", "\t", escape, save, quit, undo, redo, put_back, "\x1by"]
 
 test "any answer but yes, to any question, writes nothing and keeps the edits" (
   setup: Setup,

@@ -19,7 +19,7 @@ const min_panel_columns = 34
 // What a prompt's label leaves for a gap, the longest number and the cursor.
 const min_input_columns = 22
 
-const help = "Tab pane  Enter set value  ^G go to  ^Z undo  ^Y redo  ^S save  ^Q quit"
+const help = "Tab pane  Enter set  ^R put back  ^G go to  ^Z undo  ^Y redo  ^S save  ^Q quit"
 
 // What the view keeps from one key to the next.
 pub data Screen { app: App, top_row: Size = 0 }

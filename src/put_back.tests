@@ -1,0 +1,191 @@
+// These tests press Ctrl-R, in the view.
+import io
+import system { FakeDisk }
+import ./app { Pane }
+import ./editor { Editor, down, escape, go_to, home, put_back, quit, redo, save, undo }
+
+with Fs, Disk, FileInfo, FileControl = FakeDisk.new()
+
+const settings = """
+  name text 4
+  n u8
+  steps[n] u8
+  mode u8 \{
+    band bits 0..1 (vhf 0, uhf 1, air 2)
+  }
+  check u8 = sum
+  """
+
+const opened: List<u8> = [0x41, 0x00, 0x7a, 0xff, 0x02, 0x0a, 0x14, 0x06, 0xe0, 0x99]
+
+const to_list = "\t\t"
+const clear_prompt = "\x15"
+
+fn open_settings() -> Editor {
+  io.save("a.bin", opened)
+  Editor.open("a.bin", settings)
+}
+
+// Goes to the row with this name, from anywhere in the list of fields.
+fn Editor.select(edit self, name: Str) {
+  _ = @press(home)
+  for _ in 0..@screen.app.row_count() {
+    if @panel_after("")[0] == name { return }
+    _ = @press(down)
+  }
+
+  panic("there's no row for {name}")
+}
+
+// Sets a value from the list of fields, and returns the file's bytes.
+fn Editor.set(edit self, name: Str, value: Str) -> List<u8> {
+  @select(name)
+  @bytes_after("\r{clear_prompt}{value}\r")
+}
+
+// Presses Ctrl-R on a row in the list of fields, and returns the status line.
+fn Editor.put_back(edit self, name: Str) -> Text {
+  @select(name)
+  @status_after(put_back)
+}
+
+fn open_at_list() -> Editor {
+  var editor = open_settings()
+  _ = editor.press(to_list)
+  editor
+}
+
+test "an earlier edit is put back, as one step, and the later one stays" {
+  var editor = open_at_list()
+  _ = editor.set("steps[0]", "11")
+  _ = editor.set("steps[1]", "25")
+  expect editor.put_back("steps[0]") == "Put back steps[0]."
+  after: List<u8> = [0x41, 0x00, 0x7a, 0xff, 0x02, 0x0a, 0x19, 0x06, 0xe5, 0x99]
+  expect editor.bytes_after("") == after
+  expect editor.bytes_after(undo) == [0x41, 0x00, 0x7a, 0xff, 0x02, 0x0b, 0x19, 0x06, 0xe6, 0x99]
+  expect editor.bytes_after(redo) == after and io.read("a.bin") == opened
+
+  expect editor.status_after(save).starts_with("Saved") and io.read("a.bin") == after
+  expect io.read_text("a.bin.changes") == "# offset old new\n0x00000006 14 19\n0x00000008 e0 e5\n"
+}
+
+test "a text comes back with what followed its zero, and the cursor stays in the grid" {
+  (keys, pane): (Str, Pane) = each(("\t", :hex), ("\t\t", :text))
+  var editor = open_at_list()
+  expect editor.set("name", "Bo") == [0x42, 0x6f, 0x00, 0x00, 0x02, 0x0a, 0x14, 0x06, 0xd7, 0x99]
+  expect editor.status_after("{keys}{go_to}2\r{put_back}") == "Put back name."
+  expect editor.bytes_after("") == opened and not editor.press("").contains("unsaved")
+  expect editor.screen.app.cursor == 2 and editor.screen.app.pane == pane
+  expect editor.cursor_after(undo) == 0
+}
+
+test "a part comes back from the opened file after a save, and stays selected" {
+  var editor = open_at_list()
+  saved = editor.set("mode.band", "uhf")
+  expect saved == [0x41, 0x00, 0x7a, 0xff, 0x02, 0x0a, 0x14, 0x05, 0xdf, 0x99]
+  expect editor.status_after(save).starts_with("Saved")
+
+  expect editor.status_after(put_back) == "Put back mode.band."
+  expect editor.panel_after("")[..2] == ["mode.band", "air (2)"]
+  expect editor.highlighted().starts_with("mode.band ") and io.read("a.bin") == saved
+
+  expect editor.status_after(save).starts_with("Saved")
+  expect io.read("a.bin") == opened and io.read_text("a.bin.changes") == "# offset old new\n"
+}
+
+test "a value that's as it was opened leaves what can be undone and redone" {
+  var editor = open_at_list()
+  edited = editor.set("steps[0]", "11")
+  _ = editor.press(undo)
+  expect editor.put_back("steps[0]") == "steps[0] is as it was opened."
+  expect editor.status_after(undo) == "There's nothing to undo."
+  expect editor.bytes_after(redo) == edited and edited[5] == 11
+}
+
+test "putting a value back drops what could have been redone" {
+  var editor = open_at_list()
+  _ = editor.set("steps[0]", "11")
+  _ = editor.set("steps[1]", "25")
+  _ = editor.press(undo)
+  expect editor.put_back("steps[0]") == "Put back steps[0]."
+  expect editor.status_after(redo) == "There's nothing to redo."
+}
+
+test "a field that a count has moved gets what was at its new place" {
+  var editor = open_at_list()
+  _ = editor.set("n", "1")
+  expect editor.set("mode", "0") == [0x41, 0x00, 0x7a, 0xff, 0x01, 0x0a, 0x00, 0xc5, 0xe0, 0x99]
+  expect editor.put_back("mode") == "Put back mode." and editor.panel_after("")[1] == "20"
+  expect editor.bytes_after("") == [0x41, 0x00, 0x7a, 0xff, 0x01, 0x0a, 0x14, 0xd9, 0xe0, 0x99]
+  expect editor.put_back("n") == "Put back n." and editor.bytes_after("") == opened
+}
+
+test "it's refused where there's no field, or one that runs past the end" {
+  var editor = open_settings()
+  expect editor.status_after("{go_to}9\r00{put_back}") == "There's no field here."
+  expect editor.bytes_after(to_list)[9] == 0
+
+  before = editor.set("n", "4")
+  expect editor.put_back("check") == "check runs past the end, so it can't be set."
+  expect editor.bytes_after("") == before
+}
+
+test "it does nothing at a prompt, and is a no at a question" {
+  var editor = open_at_list()
+  edited = editor.set("steps[0]", "11")
+  shown = editor.press("\r3")
+  expect shown.contains("steps[0] = 3") and editor.press(put_back) == shown
+  expect editor.bytes_after(escape) == edited
+
+  expect editor.status_after(quit) == "Quit without saving? (y/n)"
+  expect editor.bytes_after(put_back) == edited and not editor.session.has_quit()
+  expect editor.screen.app.question is none
+}
+
+test "it leaves a prompt's refusal on the screen" {
+  var editor = open_at_list()
+  _ = editor.set("steps[0]", "11")
+  shown = editor.press(each("\r300\r", "{go_to}300\r"))
+  expect editor.screen.app.notice is some(:error(_)) and editor.press(put_back) == shown
+}
+
+test "a part goes by its own bits, and the grid by the whole number" {
+  var editor = open_at_list()
+  _ = editor.set("mode", "0xf1")
+  expect editor.put_back("mode.band") == "Put back mode.band." and editor.bytes_after("")[7] == 0xf2
+  expect editor.status_after(put_back) == "mode.band is as it was opened."
+  expect editor.bytes_after("")[7] == 0xf2
+  expect editor.status_after("\t{put_back}") == "Put back mode."
+    and editor.bytes_after("") == opened
+}
+
+test "a checksum isn't put back while it covers a change" {
+  var editor = open_at_list()
+  edited = editor.set("steps[0]", "11")
+  expect editor.put_back("check")
+    == "That checksum follows the bytes that you changed, so it can't be set."
+  expect editor.bytes_after("") == edited
+
+  // These two changes cancel out.
+  expect editor.set("steps[1]", "19")[8] == 0xe0
+  expect editor.put_back("check") == "check is as it was opened."
+}
+
+test "a checksum that was corrected goes back to wrong" {
+  var editor = Editor([1, 2, 9], "a[2] u8; check u8 = sum")
+  expect editor.bytes_after("{go_to}2\r\r\r") == [1, 2, 3]
+  expect editor.status_after(put_back) == "Put back check." and editor.bytes_after("") == [1, 2, 9]
+  expect editor.panel_after("").has("check ! 9")
+}
+
+test "it drops a lone hex digit, and lets the last byte be typed again" {
+  var editor = Editor("ab", "key bytes 2")
+  expect editor.bytes_after("004{put_back}") == "ab"
+  expect editor.bytes_after("31{put_back}") == "ab" and editor.bytes_after("32") == "a2"
+}
+
+test "the help names every key in 80 columns" {
+  var editor = open_settings()
+  expect editor.press("").lines()[23].trim_end()
+    == "Tab pane  Enter set  ^R put back  ^G go to  ^Z undo  ^Y redo  ^S save  ^Q quit"
+}
