@@ -300,3 +300,12 @@ pub fn Sample.with_checksums(self, typed: [u8]) -> List<u8> {
 
   bytes
 }
+
+// Returns the bytes of a value, or of a part's number, with just that value as it is in `opened`.
+pub fn Value.put_back(self, bytes: [u8], opened: [u8]) -> List<u8> {
+  was = opened[@start..@end]
+  (some(part), some(number)) = (@part, @number) else return was
+  var whole = copy bytes[@start..@end]
+  part.put(part.value_in(number.value_of(was)), number, edit whole)
+  whole
+}

@@ -2,7 +2,7 @@
 import io
 import random
 import system { FakeDisk }
-import ./editor { Editor, down, end, escape, redo, right, save, undo, up }
+import ./editor { Editor, down, end, escape, put_back, redo, right, save, undo, up }
 import ./layout_parser
 import ./model { Sample }
 
@@ -286,6 +286,7 @@ const any_keys = [
   end,
   undo,
   redo,
+  put_back,
   escape,
   "\t",
   "\r",

@@ -1,8 +1,11 @@
 // These tests press Ctrl-R, in the view.
 import io
+import random
 import system { FakeDisk }
 import ./app { Pane }
+import ./document { Refusal }
 import ./editor { Editor, down, escape, go_to, home, put_back, quit, redo, save, undo }
+import ./model { Sample, Value }
 
 with Fs, Disk, FileInfo, FileControl = FakeDisk.new()
 
@@ -188,4 +191,56 @@ test "the help names every key in 80 columns" {
   var editor = open_settings()
   expect editor.press("").lines()[23].trim_end()
     == "Tab pane  Enter set  ^R put back  ^G go to  ^Z undo  ^Y redo  ^S save  ^Q quit"
+}
+
+test "any row of any layout, after any typing, is put back as a plain model says" (seed: u64) {
+  var rng = random.new(seed)
+  sample = Sample(edit rng)
+  var editor = Editor(sample.opened, sample.layout_text()), typed = copy sample.opened
+  for _ in 0..min(sample.opened.size, 8) {
+    // Typing what's shown isn't an edit, and typing over a checksum may be refused.
+    (at, byte) = (rng.below(min(typed.size, 16)), model.random_bytes(edit rng, 1)[0])
+    was_there = sample.with_checksums(typed)[at] == byte
+    if editor.bytes_after("{go_to}{at}\r{byte.hex(2)}")[at] == byte and not was_there {
+      typed[at] = byte
+    }
+  }
+
+  _ = editor.press(to_list)
+  for _ in 0..12 {
+    values = sample.read(typed).values
+    if values.is_empty() { return }
+
+    row = rng.below(min(values.size, 16))
+    _ = editor.press("{home}{down.repeat(row)}")
+    typed = try_put_back(edit editor, sample, typed, values[row])
+    expect editor.screen.app.selected == row and editor.screen.app.cursor == values[row].start
+  }
+}
+
+// Presses Ctrl-R on this value, which is selected, and returns the bytes as they're then typed.
+fn try_put_back(edit editor: Editor, sample: Sample, typed: [u8], value: Value) -> List<u8> {
+  before = sample.with_checksums(typed)
+  wanted = value.put_back(before, sample.opened)
+  next = concat([typed[..value.start], wanted, typed[value.end..]])
+  after = sample.with_checksums(next)
+
+  status = editor.status_after(put_back)
+  if before[value.start..value.end] == wanted {
+    expect status == "{value.name} is as it was opened." and editor.bytes_after("") == before
+    return typed
+  }
+
+  if after[value.start..value.end] != wanted {
+    expect status == Refusal.checksum.message and editor.bytes_after("") == before
+    return typed
+  }
+
+  expect status == "Put back {value.name}." and editor.bytes_after("") == after
+
+  // These go to a byte, so they're tried on a copy, to leave the row selected.
+  var document = copy editor.screen.app.document
+  expect document.undo() == value.start and document.current.bytes == before
+  expect document.redo() == value.start and document.current.bytes == after
+  next
 }

@@ -1,8 +1,8 @@
 // These tests type into the view, with no terminal.
 import ./changes
 import ./editor {
-  Editor, backspace, down, end, escape, go_to, home, left, page_down, paste, quit, redo, right,
-  undo, up,
+  Editor, backspace, down, end, escape, go_to, home, left, page_down, paste, put_back, quit, redo,
+  right, undo, up,
 }
 
 test "bytes are shown as hex and as text" {
@@ -244,6 +244,7 @@ const any_keys = [
   page_down,
   undo,
   redo,
+  put_back,
   escape,
   backspace,
   go_to,
