@@ -13,8 +13,15 @@ import ./placement { Placement, Row }
 import ./reading
 import ./span { Span }
 
-// Bytes that the user typed, and where.
-pub data Edit { at: Size, bytes: List<u8> }
+// Bytes that the user typed or put back, and where. They're a span of `source`, so that a field
+// that's put back, however large, shares its bytes with the opened file.
+pub data Edit { at: Size, source: Frozen<List<u8>>, span: Span } where span.end <= source.size
+
+fn Edit.typed(at: Size, bytes: [u8]) -> Edit {
+  Edit { at, source: Frozen.of(copy bytes), span: Span { start: 0, end: bytes.size } }
+}
+
+fn Edit.bytes(self) -> [u8] { @source[@span.start..@span.end] }
 
 // What the file looks like after some edits.
 pub data Version {
@@ -55,7 +62,7 @@ spec fn is_patch(opened: [u8], edits: [Edit], version: Version) -> Bool {
 
 spec fn last_typed(edits: [Edit], offset: Int) -> u8? {
   last = try edits.last()
-  last.bytes.get(offset - last.at) else last_typed(edits[..edits.size - 1], offset)
+  last.bytes().get(offset - last.at) else last_typed(edits[..edits.size - 1], offset)
 }
 
 // Whether this byte is in a checksum that covers a change.
@@ -125,13 +132,13 @@ pub fn Document.new(take opened: List<u8>, take layout: Layout = Layout {}) -> D
 // Overwrites the bytes that start at this offset.
 pub fn Document.write(edit self, at: Size, bytes: [u8]) {
   claim if succeeds { @current.bytes[at..at + bytes.size] == bytes }
-  claim @edits == old @edits or @edits == old @edits + [Edit { at, bytes }]
+  claim @edits == old @edits or @edits == old @edits + [Edit.typed(at, bytes)]
   claim if fails { identical(self, old self) }
 
   // An edit is refused only if it runs past the end, or if a checksum would overwrite it.
   claim (fails :past_end) == (at + bytes.size > @opened.size)
   claim if fails and at + bytes.size <= @opened.size {
-    next = replay(@layout.value, @opened.value, @edits + [Edit { at, bytes }])
+    next = replay(@layout.value, @opened.value, @edits + [Edit.typed(at, bytes)])
     any index, byte in bytes {
       next.has_refreshed(@opened.value, at + index) and next.bytes[at + index] != byte
     }
@@ -154,15 +161,21 @@ pub fn Document.write(edit self, at: Size, bytes: [u8]) {
   claim if @current.bytes == old @current.bytes {
     identical(self, old self)
   } else {
-    @edits == old @edits + [Edit { at, bytes }]
+    @edits == old @edits + [Edit.typed(at, bytes)]
       and @undone.is_empty()
       and @history == (old @history)[..@edits.size] + [@current.bytes]
   }
 
   if bytes.size > @opened.size - at { fail Refusal.past_end }
-  if @current.bytes[at..at + bytes.size] == bytes { return }
+  _ = @apply(Edit.typed(at, bytes))
+}
 
-  edits = @edits + [Edit { at, bytes }]
+// Returns false, and makes no edit, if the file has those bytes there already.
+fn Document.apply(edit self, change: Edit) -> Bool {
+  (at, bytes) = (change.at, change.bytes())
+  if @current.bytes[at..at + bytes.size] == bytes { return false }
+
+  edits = @edits + [change]
   next = replay(@layout.value, @opened.value, edits)
   if next.bytes[at..at + bytes.size] != bytes { fail Refusal.checksum }
 
@@ -170,16 +183,12 @@ pub fn Document.write(edit self, at: Size, bytes: [u8]) {
   @current = Frozen.of(next)
   @undone.clear()
   @history = proof_only(@history[..@edits.size] + [@current.bytes])
+  true
 }
 
 // Gives a value the bytes that were in its place on opening. Returns false if it has them already.
 pub fn Document.put_back(edit self, span: Span) -> Bool {
-  opened = copy @opened  // This shares the bytes, so that they can be read while self changes.
-  bytes = opened[span.start..span.end]
-  if @bytes_in(span) == bytes { return false }
-
-  @write(span.start, bytes)
-  true
+  @apply(Edit { at: span.start, source: @opened, span })
 }
 
 // Does the same for one part of the number at this offset, and leaves its other bits as they are.
@@ -276,7 +285,7 @@ fn replay(layout: Layout, opened: [u8], edits: [Edit]) -> Version {
   for done, typed in edits {
     invariant is_as_typed(bytes, opened, edits[..done])
 
-    for index, byte in typed.bytes { bytes[typed.at + index] = byte }
+    bytes[typed.at..typed.at + typed.bytes().size].copy_from(typed.bytes())
   }
 
   // No checksum is a count, so refreshing them moves nothing.

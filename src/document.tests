@@ -185,33 +185,31 @@ fn random_edit(edit rng: Rng, sample: Sample, typed: [u8]) -> Edit {
   if rng.below(2) == 0
       and rng.choice(sample.read(typed).values) is some(value)
       and value.number is some(number) {
-    return Edit { at: value.start, bytes: number.bytes_of(rng.below(4)) }
+    return Edit.typed(value.start, number.bytes_of(rng.below(4)))
   }
 
   (at, size) = (rng.below(typed.size + 1), 1 + rng.below(3))
-  if rng.below(3) == 0 {
-    return Edit { at, bytes: sample.opened[at..].first_items(size) }
-  }
+  if rng.below(3) == 0 { return Edit.typed(at, sample.opened[at..].first_items(size)) }
 
-  Edit { at, bytes: model.random_bytes(edit rng, size) }
+  Edit.typed(at, model.random_bytes(edit rng, size))
 }
 
 // Returns the bytes as they're typed afterward, or none if it shouldn't count as an edit.
 fn try_edit(edit document: Document, sample: Sample, typed: [u8], change: Edit) -> List<u8>? {
-  (at, end) = (change.at, change.at + change.bytes.size)
+  (at, end) = (change.at, change.at + change.bytes().size)
   if end > typed.size {
-    expect document.write(at, change.bytes) fails :past_end
+    expect document.write(at, change.bytes()) fails :past_end
     return none
   }
 
-  next = concat([typed[..at], change.bytes, typed[end..]])
-  is_new = sample.with_checksums(typed)[at..end] != change.bytes
-  if is_new and sample.with_checksums(next)[at..end] != change.bytes {
-    expect document.write(at, change.bytes) fails :checksum
+  next = concat([typed[..at], change.bytes(), typed[end..]])
+  is_new = sample.with_checksums(typed)[at..end] != change.bytes()
+  if is_new and sample.with_checksums(next)[at..end] != change.bytes() {
+    expect document.write(at, change.bytes()) fails :checksum
     return none
   }
 
-  expect document.write(at, change.bytes) succeeds
+  expect document.write(at, change.bytes()) succeeds
   if is_new { next } else { none }
 }
 

@@ -105,6 +105,20 @@ fn set_the_last_of_many_parts() {
   if io.read("parts.bin") != bytes { panic("the file is wrong") }
 }
 
+// One field is the whole file, and it's put back again and again.
+fn put_back_a_large_field() {
+  var bytes = List.filled(large_size, u8(0x55))
+  io.save("field.bin", bytes, durable: false)
+  io.save("a.layout", "all bytes {large_size}")
+
+  // Each round changes the first byte and the last, and presses Ctrl-R. Then Home, 33 and Ctrl-S.
+  keys = "\x1b[H11\x1b[F22\x12".repeat(12) + "\x1b[H33\x13"
+  run_editor("field.bin", "field.bin", keys, "Saved, with 1 changed offset")
+
+  bytes[0] = 0x33
+  if io.read("field.bin") != bytes { panic("the file is wrong") }
+}
+
 fn choose_among_a_name_for_every_value() {
   choices = List.filled_by(65_536, value => "c{value} {value}").join(", ")
   io.save("choices.bin", [0, 0])
@@ -177,6 +191,7 @@ fn main() {
   answer_each_question()
   refuse_a_large_paste_whole()
   set_the_last_of_many_parts()
+  put_back_a_large_field()
   choose_among_a_name_for_every_value()
   for layout_text in large_layouts { move_through_a_large_file(layout_text) }
 }
