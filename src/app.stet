@@ -253,6 +253,38 @@ fn App.set_part(edit self, at: Size, format: Format, bits: Bits, typed: Str, cho
 
 // Gives the selected row the value that's at its place in the opened file.
 pub fn App.put_back(edit self) {
+  claim @cursor == old @cursor and @pane == old @pane and @selected == old @selected
+
+  // It says that it put a value back only if it did, in one edit. Otherwise nothing changes.
+  claim if (old self).selected_row() is some(row)
+      and row.kind is not none
+      and @notice is some(:info(said)) {
+    if (old @document).is_as_opened(row) {
+      said == "{row.name} is as it was opened." and identical(@document, old @document)
+    } else {
+      said == "Put back {row.name}."
+        and @document.is_as_opened(row)
+        and @document.is_one_edit_after(old @document, row.span.start, row.span.end)
+    }
+  } else {
+    @notice is some(:error(_)) and identical(@document, old @document)
+  }
+
+  // A value that's in the file is refused only if the document refuses the edit.
+  claim if (old self).selected_row()?.kind is not none and @notice is some(:error(_)) {
+    Document.put_back failed _ or Document.put_back_part failed _
+  }
+
+  // The other bits of a part's number stay as they were.
+  claim if (old self).selected_row() is some(row)
+      and row.kind is some(:number(format))
+      and row.bits is some(bits) {
+    bits.are_only_difference(
+      format.value_of((old @document.current.bytes)[row.span.start..row.span.end]),
+      format.value_of(@document.current.bytes[row.span.start..row.span.end]),
+    )
+  }
+
   row = @selected_row() else return @refuse_no_field()
   kind = row.kind else return @refuse_past_end(row.name)
   has_changed = match (kind, row.bits) {
@@ -263,6 +295,19 @@ pub fn App.put_back(edit self) {
   }
 
   @inform(if has_changed { "Put back {row.name}." } else { "{row.name} is as it was opened." })
+}
+
+// Nothing calls this. It's here for its claim, which takes two keys to state.
+pub fn undo_takes_back_a_put_back(take app: App) -> Bool {
+  claim result
+
+  before = copy app.document.current
+  name = copy (app.selected_row() else return true).name
+  app.put_back()
+  if app.notice != :info("Put back {name}.") { return true }
+
+  app.undo()
+  app.document.current.bytes == before.bytes
 }
 
 pub fn App.undo(edit self) {

@@ -188,11 +188,46 @@ fn Document.apply(edit self, change: Edit) -> Bool {
 
 // Gives a value the bytes that were in its place on opening. Returns false if it has them already.
 pub fn Document.put_back(edit self, span: Span) -> Bool {
+  spec wanted = (old @opened)[span.start..span.end]
+  claim if succeeds { @current.bytes[span.start..span.end] == wanted }
+  claim if (old @current.bytes)[span.start..span.end] == wanted {
+    succeeds and not result and identical(self, old self)
+  } else if succeeds {
+    result and @is_one_edit_after(old self, span.start, span.end)
+  } else {
+    identical(self, old self)
+  }
+
+  // It's refused only if a checksum would overwrite it.
+  claim if fails {
+    change = Edit { at: span.start, source: @opened, span }
+    next = replay(@layout.value, @opened.value, @edits + [change])
+    any offset in span.start..span.end {
+      next.has_refreshed(@opened.value, offset) and next.bytes[offset] != @opened[offset]
+    }
+  }
+
   @apply(Edit { at: span.start, source: @opened, span })
 }
 
 // Does the same for one part of the number at this offset, and leaves its other bits as they are.
 pub fn Document.put_back_part(edit self, at: Size, format: Format, bits: Bits) -> Bool {
+  spec end = at + format.width
+  spec wanted = bits.value_of(format.value_of((old @opened)[at..end]))
+  spec before = format.value_of((old @current.bytes)[at..end])
+  claim if succeeds {
+    whole = format.value_of(@current.bytes[at..end])
+    bits.value_of(whole) == wanted and bits.are_only_difference(before, whole)
+  }
+
+  claim if bits.value_of(before) == wanted {
+    succeeds and not result and identical(self, old self)
+  } else if succeeds {
+    result and @is_one_edit_after(old self, at, end)
+  } else {
+    Document.write failed _ and identical(self, old self)
+  }
+
   value = bits.decode(u64(format.decode(@opened[at..at + format.width])))
   present = u64(format.decode(@current.bytes[at..at + format.width]))
   if bits.decode(present) == value { return false }
@@ -200,6 +235,31 @@ pub fn Document.put_back_part(edit self, at: Size, format: Format, bits: Bits) -
   whole = bits.encode(value, present) else panic("a value that was read from a part fits it")
   @write(at, format.encode(whole) else panic("a part lies inside its number"))
   true
+}
+
+// Whether this row's value reads as it does at the same place in the opened file.
+pub spec fn Document.is_as_opened(self, row: Row) -> Bool {
+  now = @current.bytes[row.span.start..row.span.end]
+  then = @opened[row.span.start..row.span.end]
+  if row.kind is some(:number(format)) and row.bits is some(bits) {
+    bits.value_of(format.value_of(now)) == bits.value_of(format.value_of(then))
+  } else {
+    now == then
+  }
+}
+
+// Whether there's one more step to undo than `earlier` has, which leads back to its bytes, and none
+// to redo. Nothing but checksums has changed outside these offsets.
+pub spec fn Document.is_one_edit_after(self, earlier: Document, start: Int, end: Int) -> Bool {
+  @edits.size == earlier.edits.size + 1
+    and @undone.is_empty()
+    and @history == earlier.history[..@edits.size] + [@current.bytes]
+    and every offset in 0..@opened.size {
+      start <= offset < end
+        or @current.bytes.get(offset) == earlier.current.bytes.get(offset)
+        or @current.value.has_refreshed(@opened.value, offset)
+        or earlier.current.value.has_refreshed(@opened.value, offset)
+    }
 }
 
 // Takes back the last edit, and returns where it was. Returns none if there isn't one.
