@@ -22,11 +22,14 @@ A save first asks about each of these that applies: a flagged field, a set-id bi
 | Home, End, Ctrl-G | Go to the start, the end or an offset |
 | Typing or pasting | Overwrites bytes, in the hex or the text column. Once it has reached the last byte, more is refused until you press another kind of key |
 | Enter | Sets the field under the cursor, or the part that's selected in the list. Type a number as `12`, `-3` or `0x1f`, or a choice's name |
+| Ctrl-R | Puts back what Enter would set, as it was when the file was opened |
 | Ctrl-Z, Ctrl-Y | Undo and redo |
 | Ctrl-S | Saves |
 | Ctrl-Q, Ctrl-C | Quit |
 
 Changed bytes are yellow, and the current field is underlined. A field that runs past the end, or a checksum that's wrong, is red and marked `!`.
+
+Ctrl-R takes back one value and leaves your other edits. It reads the value from the file as it was opened, even after a save, at the place where the field is now, so after a count has changed it may once have been another field's. Text and bytes come back exactly, with anything that followed a zero, and a part gets back only its own bits. It's an edit like any other, with one step to undo, unless the value is already as it was opened. It's refused where Enter is, and for a checksum that follows bytes that you've changed. It does nothing at a prompt.
 
 A terminal doesn't pass on every byte as you copied it, so these are refused, and change nothing:
 - Bytes that aren't UTF-8, and the character U+FFFD that stands for them, in the text column or in the value for a text field.
@@ -83,7 +86,7 @@ A layout is refused, with the line and the reason, if it has:
 These hold for every file and every layout, once it's opened and after each edit, undo and redo. They're about the calls that return, so they don't rule out a panic. A byte counts as changed while it differs from the file as it was opened, even after a save.
 
 **Bytes**
-- Opening a file changes nothing, and it keeps its length. Each byte is the last one that you typed there, or else as it was opened, unless it's in a checksum that covers a changed byte. That byte may be in another such checksum, but the chain always leads back to an edit. Typing what's already shown doesn't count as an edit.
+- Opening a file changes nothing, and it keeps its length. Each byte is the last one that you typed or put back there, or else as it was opened, unless it's in a checksum that covers a changed byte. That byte may be in another such checksum, but the chain always leads back to an edit. Typing what's already shown doesn't count as an edit.
 - An edit is refused only if it runs past the end, or if a checksum would overwrite it, and then nothing changes. Otherwise the file holds the bytes that you typed, and nothing else changes but checksums and the bytes that a checksum has moved off.
 - Undo gives back the bytes from before the edit, and redo those from after it, however many steps you go.
 
@@ -106,6 +109,11 @@ These hold for every file and every layout, once it's opened and after each edit
 - A value that you type for a part is refused if it's outside the part's range, and then nothing changes. If it's inside, the part's bits then stand for it, and the number's bits below and above them are as they were, unless the edit is refused as above. Decoding the part gives the value back. It's at most one edit, of just the number's bytes.
 - A choice's name, at the prompt of a number or a part, is treated as the value of the first choice with that name. That the prompt has the right choices, and which name is shown for a value, are only tested.
 
+**Putting back**
+- When Ctrl-R says that it put a value back, the selected row's bytes, or a part's bits, are as they are at that place in the opened file. Nothing else has changed but checksums and the bytes that a checksum has moved off, and a part's number keeps its other bits. One undo then gives back exactly the bytes from before, and there's nothing left to redo.
+- If the value is already as it was opened, it says so, and nothing changes, not even what can be undone or redone. It's refused, and changes nothing, only if there's no field, the field runs past the end, or the edit is refused as above.
+- The cursor, the pane and the number of the selected row stay as they were. That the right row is selected, that it's the same field afterward, and what the key does at a prompt, are only tested.
+
 **Saving**
 - The changes that the program finds are exactly the bytes that differ from the opened file, each once and in order. Writing them as text is only tested.
 - Only a save writes any file. It writes the current bytes, and only if it found the file as this program had read it or last tried to write it. It writes the list only after that has succeeded.
@@ -120,7 +128,7 @@ The proofs about fields and checksums need a layout to be well formed: for insta
 - The screen, and the keys apart from what's said above.
 - What the disk does with a save: a failing disk, power cuts, signals, two editors at once, links, permissions and a file that may not be written. These use a fake disk, and test/run.stet also saves through a link, and answers a save's questions, on a real one.
 
-The tests also compare fields, parts, flags, checksums, undo and redo with a plain model, src/model.tests, under random layouts.
+The tests also compare fields, parts, flags, checksums, putting back, undo and redo with a plain model, src/model.tests, under random layouts.
 
 ## Speed
-The whole file is kept in memory, and every edit goes through it again. An edit takes about 0.4 s in a file of 256 MB, or in one of a million records, and those need about 1 GB. At the prompt of a text or bytes field of 16 MB, each key takes about a second.
+The whole file is kept in memory, and every edit goes through it again. An edit takes about 0.4 s in a file of 256 MB, or in one of a million records, and those need about 1 GB. Each time that a field of 256 MB is put back, later edits take 0.04 s longer, but need no more memory. At the prompt of a text or bytes field of 16 MB, each key takes about a second.
