@@ -18,6 +18,8 @@ import ./span { Span }
 pub data Edit { at: Size, source: Frozen<List<u8>>, span: Span } where span.end <= source.size
 
 fn Edit.typed(at: Size, bytes: [u8]) -> Edit {
+  claim result.at == at and result.bytes() == bytes
+
   Edit { at, source: Frozen.of(copy bytes), span: Span { start: 0, end: bytes.size } }
 }
 
