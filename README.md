@@ -85,34 +85,39 @@ A layout is refused, with the line and the reason, if it has:
 ## What's proved
 These hold for every file and every layout, once it's opened and after each edit, undo and redo. They're about the calls that return, so they don't rule out a panic. A byte counts as changed while it differs from the file as it was opened, even after a save.
 
+The proofs cover what each action does. Which key starts it, and that it's given the field or part that you selected, with the right choices, are only tested.
+
 **Bytes**
-- Opening a file changes nothing, and it keeps its length. Each byte is the last one that you typed or put back there, or else as it was opened, unless it's in a checksum that covers a changed byte. That byte may be in another such checksum, but the chain always leads back to an edit. Typing what's already shown doesn't count as an edit.
+- Opening a file changes nothing, and it keeps its length. Each byte is the last one that you typed or put back there, or else as it was opened, unless it's in a checksum that covers your changes, directly or through another checksum.
+- Typing or pasting just what's already shown isn't an edit.
 - An edit is refused only if it runs past the end, or if a checksum would overwrite it, and then nothing changes. Otherwise the file holds the bytes that you typed, and nothing else changes but checksums and the bytes that a checksum has moved off.
 - Undo gives back the bytes from before the edit, and redo those from after it, however many steps you go.
 
 **Typing**
-- Bytes that are typed or pasted in the grid are written at the cursor, which moves past them, or else they're refused and nothing changes. Reaching the last byte sets a stop, and no more are written while it's set. Which keys clear it, and how keys become bytes, are only tested.
+- Bytes that are typed or pasted in the grid are written at the cursor, which moves past them, or else they're refused and nothing changes. Once they've reached the last byte, typing stops. Which keys let it go on, and how keys become bytes, are only tested.
 - Text with U+FFFD or a line break is refused in the text column, and changes nothing. Any other text is passed on as its own bytes. A text field refuses U+FFFD too. That bytes which aren't UTF-8 arrive as U+FFFD, and that a paste arrives whole, are only tested.
 
 **Checksums**
-- Every checksum that covers a changed byte is right. Any that's wrong is flagged with its right value, and no right one is. This leaves out a checksum that runs past the end, or whose range does.
+- Every checksum that covers a changed byte is right. One that covers no changed byte may be wrong, even if it was right on opening. For instance, if you paste a value with its checksum and then put the value back, the checksum stays as you pasted it.
+- Any checksum that's wrong is flagged with its right value, and no right one is. Both rules leave out a checksum that runs past the end, or whose range does.
 - Writing the checksums never moves a field.
 
 **Fields**
 - Each value and checksum is where reading the current bytes from the start puts it, one value at a time, as src/reading.stet describes. So a changed count moves the fields after it, whether it's a number or a part.
 - Each value that fits has a row, followed by one for each of its parts, with that part's bits, in the layout's order. A byte's row is its whole value's, and never a part's.
-- The file is flagged exactly when a value runs past the end, and no such value is given as one that fits. The names of the fields, and so which ones are listed as past the end, are only tested.
+- The file is flagged as running past the end exactly when a value does, and no such value is listed as one that fits. The names of the fields, and so which ones are listed as past the end, are only tested.
 
 **Numbers**
-- A number that you type for a field is refused if it's outside the field's range, and then nothing changes. If it's inside, the field's bytes then stand for that number, in the field's byte order, unless the edit is refused as above. Decoding those bytes gives the number back. That the prompt is for the field under the cursor is only tested.
+- A number that you type for a field is refused if it's outside the field's range, and then nothing changes. If it's inside and the edit is accepted, the field's bytes stand for that number, in the field's byte order. Decoding those bytes gives the number back.
 - Any value that's typed for a field becomes exactly as many bytes as the field has, and is written only there. What text and raw bytes become is only tested.
-- A value that you type for a part is refused if it's outside the part's range, and then nothing changes. If it's inside, the part's bits then stand for it, and the number's bits below and above them are as they were, unless the edit is refused as above. Decoding the part gives the value back. It's at most one edit, of just the number's bytes.
-- A choice's name, at the prompt of a number or a part, is treated as the value of the first choice with that name. That the prompt has the right choices, and which name is shown for a value, are only tested.
+- A value that you type for a part is refused if it's outside the part's range, and then nothing changes. If it's inside and the edit is accepted, the part's bits stand for it, and the number's other bits are as they were. Decoding the part gives the value back. It's at most one edit, of just the number's bytes.
+- A choice's name, at the prompt of a number or a part, is treated as the value of the first choice with that name.
 
 **Putting back**
-- When Ctrl-R says that it put a value back, the selected row's bytes, or a part's bits, are as they are at that place in the opened file. Nothing else has changed but checksums and the bytes that a checksum has moved off, and a part's number keeps its other bits. One undo then gives back exactly the bytes from before, and there's nothing left to redo.
-- If the value is already as it was opened, it says so, and nothing changes, not even what can be undone or redone. It's refused, and changes nothing, only if there's no field, the field runs past the end, or the edit is refused as above.
-- The cursor, the pane and the number of the selected row stay as they were. That the right row is selected, that it's the same field afterward, and what the key does at a prompt, are only tested.
+- When Ctrl-R says that it put a value back, the selected row's bytes, or a part's bits, are as they are at that place in the opened file. Nothing else has changed but checksums and the bytes that a checksum has moved off, and a part's number keeps its other bits.
+- One undo after that gives back exactly the bytes from before, and there's nothing left to redo.
+- If the value is already as it was opened, it says so, and nothing changes, not even what can be undone or redone. It's refused only if there's no field, the field runs past the end, or a checksum would overwrite it, and then nothing changes.
+- The cursor, the pane and your place in the list of fields stay as they were. That the same field is still at that place is only tested.
 
 **Saving**
 - The changes that the program finds are exactly the bytes that differ from the opened file, each once and in order. Writing them as text is only tested.
