@@ -50,3 +50,45 @@ I saw each of these. README.md or NOTES.md allows it or leaves it open, but it c
 - **A list that another program writes while a question is waiting is replaced,** without a question of its own. Should the last yes look again?
 - **A save drops the file's capabilities** (`security.capability`) without asking, though it asks about a set-id bit. Should it ask about both?
 - **One key can take many gigabytes,** and running out would lose the edits. Enter on a `bytes` field of 256 MB took 21 s and 12 GB. A mistyped count that filled a file of 64 MB with records of four bytes took 5 s and 9 GB. Should either be refused above some size?
+
+## 2027-01-06, a second look
+I ran the same program in a terminal, and tried what the review above didn't:
+- Typing across a checksum, and over one that a count then moves.
+- 5,000 damaged layouts, with huge numbers and stray signs. 4,593 were refused with a line number, and the other 407 each took 120 random keys without a panic or a hang.
+- Pastes that stall for up to 7 s, other terminals' key sequences, a resize at a prompt, and a stop and continue.
+- Options in any order, a layout from a pipe or with CRLF, and paths through `..` and links.
+- Access lists, a limit on file size, and a file, folder or list that may not be written. For those last I ran the program without root's right to override permissions.
+- A paste of 4 MB, 32,000 single edits, 65,536 choices and 3,000 checksums.
+
+### Bugs
+These are numbered on from those above. Bugs 5 and 6 save a wrong value with no flag, and have this layout:
+
+    n u8
+    steps[n] u8
+    check u8 = sum steps
+
+**5. A value that a moved checksum overwrote doesn't come back, if I accepted the checksum that was offered.**
+- Input: open 02 0a 14 1e, and set `n` to 1. `check` is flagged, so press Enter on it, and Enter again to take the 10 that it offers. Then press Ctrl-R on `n`, or set it to 2, and save.
+- Right: 02 0a 14 1e, as it was opened. I never edited `steps[1]`, and NOTES.md says of a checksum that a count moves, "Any data that it overwrote comes back if it moves off again in that run." It does come back with a plain `= sum`, where the program writes the checksum unasked.
+- Seen: 02 0a **0a 14** is saved, with no flag and no question. `steps[1]` has gone from 20 to 10, and the checksum agrees with it.
+
+**6. A byte that was typed and accepted can be lost.**
+- Input: open 02 0a 14 1e 00, go to offset 1, and type `050a0f` in the hex column. Nothing is refused. Set `n` to 3, and save.
+- Right: 03 05 0a 0f 1e, which is what pasting the same digits gives. Rule 9 says that typing writes my bytes or is refused, and README.md that each byte is the last one that I typed there. README.md also says that typing what's already shown isn't an edit, but not that such a byte may later change.
+- Seen: 03 05 0a **1e 2d** is saved, with no flag and no question, so `steps[2]` is 30 where I typed 15. It takes a typed byte that equals the checksum under it, so it's rare.
+
+**7. With long names, the panel doesn't say which field I'm on.**
+- Input: a terminal of 80 columns, a file of 40 bytes, and a record `radio_settings` that holds `memory_banks[2]`, each with `channel_list[2]`, each with `rx_frequency u32` and `tx_frequency u32`.
+- Right: the field's own name can be read, since SPEC.md has the panel decode the field under the cursor as a named number.
+- Seen: the Field box says `radio_settings.memory_banks[0].…`, and all eight rows are cut to about `radio_settings.memory…`. Only Enter's prompt tells rx from tx.
+
+**8. A failed save doesn't say why, if the path is long.**
+- Input: in 80 columns, open a file of 5 KB as `projects/handheld-radio/firmware/build/release/settings/a.bin`, under `ulimit -f 2`. Type `42` and Ctrl-S.
+- Right: the reason is shown, as it is for a short path: `The save failed: "a.bin": it's too large`. I need it to rescue my edits.
+- Seen: `The save failed: "projects/handheld-radio/firmware/build/release/settings/a.bin…`, and no more.
+
+### For the owner to decide
+- **Typing on past a refused byte shifts the rest.** Open 01 02 03 04 05 09 as two records of `a u8`, `b u8` and `c u8 = sum`, and type `050000050700`, with 00 standing in for each checksum. The first such 00 is refused, but the next key clears that message, and the 05 is taken for the checksum. The file is saved as 05 00 05 07 00 07, unflagged, and not as 05 00 05 05 07 0c. A key that isn't UTF-8 shifts the text after it in the same way. Should typing stop at a refusal, as it does at the last byte?
+- **Ctrl-S can say `There's nothing to save.` when the file no longer has my edits.** Save, and let another program write the old bytes back, as one that owns a settings file may. Ctrl-S says that, Ctrl-Q asks nothing, and the list names changes that aren't in the file. A list that was removed isn't written again either. Should Ctrl-S look at the disk first?
+- **A list that's a symbolic link stops the program from starting.** If `a.bin.changes` links to an empty file `o/v`, it exits with 1, and tells the user to add that place to package.stet. Should it follow the link, or refuse in a user's words?
+- **Each edit makes later ones slower,** which README.md doesn't say. In a file of 64 KB, 2,000 typed bytes took about 0.5 s, 8,000 took 4 s and 32,000 took 68 s. That matters where a terminal sends a paste as single keys. Is that worth supporting?
