@@ -1,6 +1,6 @@
 // These tests type and paste into the grid and the prompt.
 import codec
-import ./editor { Editor, backspace, end, home, paste, save, undo }
+import ./editor { Editor, backspace, end, escape, home, paste, right, save, undo }
 
 const past_end = "That runs past the end of the file, which can't grow."
 
@@ -16,6 +16,45 @@ test "a paste reaches the end even if it changes nothing" {
   var editor = Editor("abcd", "a u8")
   expect editor.status_after(paste("61 62 63 64") + "ff") == past_end
   expect editor.status_after(save) == "There's nothing to save."
+}
+
+const not_a_digit = "Type a hex digit, or press Tab for the text column."
+const half_a_byte = "Refused: a byte needs two hex digits, with no space between them."
+const how_to_go_on = "Typing and pasting have stopped. Press Esc or an arrow key to go on."
+
+test "typing stops at a mistyped digit, and the screen says why and how to go on" {
+  var editor = Editor([0; 4], "s bytes 4")
+  editor.session.resize((80, 24))
+  for keys in ["111o3344", paste("22"), " "] {
+    lines = editor.press(keys).lines().map(line => "{line.trim_end()}")
+    expect editor.bytes_after("") == [0x11, 0, 0, 0] and editor.cursor_after("") == 1
+    expect lines.last_items(2) == [not_a_digit, how_to_go_on]
+  }
+
+  expect not editor.press(escape).contains(how_to_go_on)
+  expect editor.bytes_after("22 33 44") == [0x11, 0x22, 0x33, 0x44]
+  expect editor.screen.app.notice is none
+}
+
+test "a space inside a byte is refused" {
+  var editor = Editor([0; 4], "s bytes 4")
+  expect editor.status_after("11 2 33") == half_a_byte and editor.bytes_after("") == [0x11, 0, 0, 0]
+}
+
+test "typing stops at a byte that a checksum refuses" {
+  var editor = Editor([1, 2, 3, 4, 5, 9], `r[2] {; a u8; b u8; c u8 = sum; }`)
+  expect editor.bytes_after("050000050700") == [5, 0, 5, 4, 5, 9] and editor.cursor_after("") == 2
+  expect editor.status_after("").starts_with("That checksum follows")
+  expect editor.bytes_after("{right}0507") == [5, 0, 5, 5, 7, 0x0c]
+}
+
+test "typing stops at a key that isn't UTF-8" {
+  var editor = Editor("........", "s text 8")
+  editor.receive(concat(["\tcaf", [0xe9], " au"]))
+  expect editor.bytes_after("") == "caf....."
+  expect editor.status_after("").starts_with("Refused: that isn't UTF-8")
+  _ = editor.press(escape)
+  expect editor.bytes_after("e") == "cafe...."
 }
 
 type FileSize = Int where 0 <= it <= 5
