@@ -63,23 +63,39 @@ type Letters = List<Letter> where 1 <= it.size <= 3
 
 const letters: List<Text> = [".", "x", "é"]
 
+// Something that's refused wherever the cursor is.
+type Slip = wrong_key | key_not_utf8 | wrong_paste
+
 // Letters are given as text in the text column, and as their bytes' digits in the hex column.
 type Input =
   | type_letter(Letter)
   | paste_letters(Letters)
+  | slip(Slip)
   | go_home
   | go_to_end
   | switch_column
   | unused_key
   | lose_focus
 
-test "each byte that's typed or pasted gets an offset of its own, or is refused" (
+// Returns what the terminal sends, and how its refusal begins.
+fn Slip.sent(self, is_hex: Bool) -> (List<u8>, Str) {
+  match (self, is_hex) {
+    (:wrong_key, true) => (concat(["7 "]), half_a_byte)
+    (:wrong_key, false) => (concat(["\u{fffd}"]), "Refused: that isn't UTF-8")
+    (:key_not_utf8, true) => ([0xe9], not_a_digit)
+    (:key_not_utf8, false) => ([0xe9], "Refused: that isn't UTF-8")
+    (:wrong_paste, true) => (concat([paste("7")]), "Only pairs of hex digits")
+    (:wrong_paste, false) => (concat([paste("a\rb")]), "Refused: a pasted line break")
+  }
+}
+
+test "each byte that's typed or pasted gets its own offset, or is refused with all that follows" (
   size: FileSize,
   inputs: List<Input>,
 ) {
   var editor = Editor(".".repeat(size)), expected = List.filled(size, u8('.'))
-  var is_hex = true, next = 0
-  editor.session.resize((60, 10))  // A small screen is quicker to draw.
+  var is_hex = true, next = 0, first_reason: Str? = none
+  editor.session.resize((80, 10))  // A small screen is quicker to draw.
   for input in inputs {
     given = match input {
       :type_letter(letter) => letters[if is_hex { letter % 2 } else { letter }]
@@ -87,10 +103,12 @@ test "each byte that's typed or pasted gets an offset of its own, or is refused"
       else => ""
     }
 
-    spelled = if is_hex { codec.hex(given) } else { given }
+    if input is :slip(slip) { editor.receive(slip.sent(is_hex).0) }
+    spelled = if is_hex { "{codec.hex(given)} " } else { given }
     status = editor.status_after(match input {
       :type_letter(_) => spelled
       :paste_letters(_) => paste(spelled)
+      :slip(_) => ""
       :go_home => home
       :go_to_end => end
       :switch_column => if is_hex { "\t" } else { "\t\t" }
@@ -100,25 +118,28 @@ test "each byte that's typed or pasted gets an offset of its own, or is refused"
 
     last = max(size - 1, 0)
     match input {
-      :type_letter(_) | :paste_letters(_) => {
-        fits = next + given.size <= size
-        expect (status == past_end) == not fits
-        if fits {
-          for byte in given.bytes {
-            expected[next] = byte
-            next += 1
-          }
-        }
+      :type_letter(_) | :paste_letters(_) | :slip(_) if first_reason is not none => {}
+      :type_letter(_) | :paste_letters(_) if next + given.size > size => first_reason = past_end
+      :type_letter(_) | :paste_letters(_) => for byte in given.bytes {
+        expected[next] = byte
+        next += 1
       }
-      :go_home => next = 0
-      :go_to_end => next = last
-      :switch_column => (is_hex, next) = (not is_hex, min(next, last))
-      :unused_key => next = min(next, last)
+      :slip(slip) => first_reason = if size > 0 and next == size {
+        past_end
+      } else {
+        slip.sent(is_hex).1
+      }
+      :go_home => (next, first_reason) = (0, none)
+      :go_to_end => (next, first_reason) = (last, none)
+      :switch_column => (is_hex, next, first_reason) = (not is_hex, min(next, last), none)
+      :unused_key => (next, first_reason) = (min(next, last), none)
       :lose_focus => {}
     }
 
     app = editor.screen.app
     expect app.document.current.bytes == expected and app.cursor == min(next, last)
+    expect status.starts_with(first_reason else "At 0x")
+    expect editor.press("").contains(how_to_go_on) == (first_reason is not none)
   }
 }
 
