@@ -12,7 +12,7 @@ None.
 6. The list that's saved with my file names every changed offset, and no other.
 7. A save never leaves my file half written, or overwrites what another program put there.
 8. A save writes nothing, neither the file nor the list, until I've said yes to every one of its questions.
-9. Typing and pasting write just the bytes that I gave, each at its own offset, or are refused.
+9. Typing and pasting write just the bytes that I gave, each at its own offset, or are refused with all that follows.
 10. Setting a part, or putting it back, changes no other bit of its number, named or not.
 11. A value that's too large for its part is refused. One that fits, or a choice's name, reads back as that value.
 12. When Ctrl-R says that it put a value back, that value reads as it does at that place in the opened file.
@@ -38,7 +38,8 @@ None.
 - A save keeps the file's permissions, owner and group, but clears a set-user-id or set-group-id bit. It's refused if the user may not write the file or its folder.
 - Another program's change is looked for just before the rename, so one made in that instant can still be lost.
 - A byte in the hex column is written at its second digit. Any other key drops the first digit.
-- Once typing or a paste has reached the last byte, more of either is refused as running past the end, until a key of another kind is pressed.
+- Once typing or a paste has reached the last byte, more of either is refused as running past the end, until a key of another kind is pressed. A space in the hex column is still ignored there.
+- Only a refusal of typing or of a paste stops typing. A refused Enter, Ctrl-R, Ctrl-Z or Ctrl-Y is a key of another kind, so it lets typing go on.
 - Hex that's pasted, or typed for a bytes field, has two digits for each byte, so `1 2` is refused.
 - Hex at a number's prompt is a value and not a bit pattern, so an i8 refuses 0xff, and a signed part of four bits 0xf. The same goes for a choice's value in a layout.
 - A part stays selected when it's set. Tab, Ctrl-G, undo and redo go to a byte, and so select its whole number.

@@ -20,7 +20,7 @@ A save first asks about each of these that applies: a flagged field, a set-id bi
 | Tab | Goes between the hex column, the text column and the list of fields |
 | Arrows, Page Up, Page Down | Move the cursor |
 | Home, End, Ctrl-G | Go to the start, the end or an offset |
-| Typing or pasting | Overwrites bytes, in the hex or the text column. Once it has reached the last byte, more is refused until you press another kind of key |
+| Typing or pasting | Overwrites bytes, in the hex or the text column. A space between hex bytes is ignored, and one after a first digit is refused |
 | Enter | Sets the field under the cursor, or the part that's selected in the list. Type a number as `12`, `-3` or `0x1f`, or a choice's name |
 | Ctrl-R | Puts back what Enter would set, as it was when the file was opened |
 | Ctrl-Z, Ctrl-Y | Undo and redo |
@@ -28,6 +28,8 @@ A save first asks about each of these that applies: a flagged field, a set-id bi
 | Ctrl-Q, Ctrl-C | Quit |
 
 Changed bytes are yellow, and the current field is underlined. A field that runs past the end, or a checksum that's wrong, is red and marked `!`.
+
+Once typing or a paste has been refused, or has reached the last byte, more of either is refused until you press another kind of key, such as Esc or an arrow. So a slip never shifts the bytes that follow it. Meanwhile the status line keeps the first reason.
 
 Ctrl-R takes back one value and leaves your other edits. It reads the value from the file as it was opened, even after a save, at the place where the field is now, so after a count has changed it may once have been another field's. Text and bytes come back exactly, with anything that followed a zero, and a part gets back only its own bits. It's an edit like any other, with one step to undo, unless the value is already as it was opened. It's refused where Enter is, and for a checksum that follows bytes that you've changed. It does nothing at a prompt.
 

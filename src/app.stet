@@ -10,6 +10,12 @@ import ./values
 // The part of the screen that takes the keys.
 pub type Pane = hex | text | fields
 
+// How a run of typing and pasting in the grid stands. A key of another kind begins a new one.
+pub type Typing =
+  | open
+  | at_end   // It has reached the last byte, where the cursor has to stay.
+  | stopped  // Something was refused, so what follows it would land at the wrong offset.
+
 // What the last key led to, if that needs saying.
 pub type Notice = info(Text) | error(Text)
 
@@ -39,8 +45,7 @@ pub type App {
   pub readonly pane: Pane = :hex,
   // The first hex digit of a byte. Nothing is written until the second one is typed.
   pub readonly first_digit: HexDigit? = none,
-  // Set once typing or a paste has reached the last byte, where the cursor has to stay.
-  pub readonly has_typed_to_end: Bool = false,
+  pub readonly typing: Typing = :open,
   pub notice: Notice? = none,
   pub prompt: Prompt? = none,
   pub question: Question? = none,
@@ -108,18 +113,20 @@ fn App.type_bytes(edit self, bytes: [u8]) {
   claim if Document.write never failed {
     next = old @cursor + bytes.size
     @document.current.bytes[old @cursor..next] == bytes
-      and if next == @size() { @has_typed_to_end } else { @cursor == next }
+      and if next == @size() { @typing is :at_end } else { @cursor == next }
   } else {
     @notice is some(:error(_)) and @cursor == old @cursor and identical(@document, old @document)
   }
 
   @document.write(@cursor, bytes) catch refusal { return @refuse(refusal.message) }
-  @has_typed_to_end = @cursor + bytes.size == @size()
+  if @cursor + bytes.size == @size() { @typing = :at_end }
   @move_by(bytes.size)
 }
 
-// Lets the byte under the cursor be typed over again, even if it's the last.
-pub fn App.stop_typing(edit self) { @has_typed_to_end = false }
+pub fn App.stop_typing(edit self) { @typing = :stopped }
+
+// Lets the byte under the cursor be typed over again, even if it's the last or was refused.
+pub fn App.allow_typing(edit self) { @typing = :open }
 
 // Writes what's typed or pasted in the text column, unless it may not be what the user gave.
 pub fn App.type_text(edit self, text: Str) {

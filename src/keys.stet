@@ -30,14 +30,29 @@ pub fn handle(edit app: App, event: Event, grid: Grid) -> Bool {
       }
   }
 
-  // Nothing more is written once typing has reached the last byte.
-  claim before App.type_bytes(_, _) { not old app.has_typed_to_end }
+  // Nothing more is written once typing has reached the last byte, or has stopped.
+  claim before App.type_bytes(_, _) { old app.typing is :open }
+
+  // Any refusal stops it. After that, more typing changes nothing, not even the reason that's
+  // shown.
+  claim if is_typing(event) and old app.question is none and old app.prompt is none {
+    if old app.typing is :stopped {
+      identical(app, old app)
+    } else {
+      (app.typing is :stopped) == (app.notice is some(:error(_)))
+    }
+  }
+
+  // Any other kind of key lets it go on.
+  claim if event is :key(..) and not is_typing(event) { app.typing is :open }
 
   if event is not :key(..) and not is_typing(event) { return false }
 
+  if not is_typing(event) { app.allow_typing() }
+
   // At a prompt, Ctrl-R doesn't even clear a refusal from the status line.
-  if app.prompt is none or event is not :key(:char('r'), :ctrl) { app.notice = none }
-  if not is_typing(event) { app.stop_typing() }
+  is_ignored = app.prompt is not none and event is :key(:char('r'), :ctrl)
+  if not is_ignored and app.typing is not :stopped { app.notice = none }
 
   if app.question.take() is some(question) {
     if event is :key(:char('y' | 'Y'), :plain) { confirm(edit app, question) }
@@ -46,13 +61,11 @@ pub fn handle(edit app: App, event: Event, grid: Grid) -> Bool {
 
   if app.prompt is not none { return handle_in_prompt(edit app, event) }
 
-  if app.has_typed_to_end {
-    app.refuse(Refusal.past_end.message)
-    return true
-  }
+  if app.typing is :stopped { return true }
 
-  if app.pane is :hex and event is :key(:char(char), :plain) and char.to_digit(16) is some(digit) {
-    app.type_digit(digit)
+  if is_typing(event) and app.pane is not :fields {
+    type_in_grid(edit app, event)
+    if app.notice is some(:error(_)) { app.stop_typing() }
     return true
   }
 
@@ -109,6 +122,27 @@ fn handle_in_prompt(edit app: App, event: Event) -> Bool {
   true
 }
 
+fn type_in_grid(edit app: App, event: Event) {
+  // A space between bytes is ignored.
+  if app.pane is :hex and event is :key(:char(' '), :plain) and app.first_digit is none { return }
+
+  if app.typing is :at_end { return app.refuse(Refusal.past_end.message) }
+
+  if app.pane is :hex and event is :key(:char(char), :plain) and char.to_digit(16) is some(digit) {
+    return app.type_digit(digit)
+  }
+
+  app.drop_digit()
+  match event {
+    :paste(text) => if app.pane is :text { app.type_text(text) } else { app.paste_hex(text) }
+    :key(:char(char), _) if app.pane is :text => app.type_text("{char}")
+    _ if app.pane is :text => app.refuse_lost_bytes()
+    :key(:char(' '), _) =>
+      app.refuse("Refused: a byte needs two hex digits, with no space between them.")
+    else => app.refuse("Type a hex digit, or press Tab for the text column.")
+  }
+}
+
 fn handle_in_grid(edit app: App, event: Event, grid: Grid) -> Bool {
   page_bytes = grid.rows * grid.row_bytes
   match event {
@@ -120,11 +154,6 @@ fn handle_in_grid(edit app: App, event: Event, grid: Grid) -> Bool {
     :key(:page_down, :plain) => app.move_by(page_bytes)
     :key(:home, :plain) => app.move_to(0)
     :key(:end, :plain) => app.move_to(app.size() - 1)
-    :key(:char(char), :plain) if app.pane is :text => app.type_text("{char}")
-    :unknown(_) if app.pane is :text => app.refuse_lost_bytes()
-    :key(:char(_), :plain) | :unknown(_) =>
-      app.refuse("Type a hex digit, or press Tab for the text column.")
-    :paste(text) => if app.pane is :text { app.type_text(text) } else { app.paste_hex(text) }
     else => return false
   }
 

@@ -158,6 +158,7 @@ test "a paste in the text column is refused if it isn't UTF-8 or has a line brea
   editor.receive("\t")
   editor.receive_paste(latin_1_cafe)
   expect editor.status_after("").starts_with("Refused: that isn't UTF-8")
+  _ = editor.press(escape)
   expect editor.status_after(paste("ab\rcd")).starts_with("Refused: a pasted line break")
   expect editor.cursor_after("") == 0 and editor.status_after(undo) == "There's nothing to undo."
   expect editor.bytes_after(paste("café")) == [0x63, 0x61, 0x66, 0xc3, 0xa9, 0x2e, 0x2e, 0x2e]

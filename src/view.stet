@@ -20,6 +20,7 @@ const min_panel_columns = 34
 const min_input_columns = 22
 
 const help = "Tab pane  Enter set  ^R put back  ^G go to  ^Z undo  ^Y redo  ^S save  ^Q quit"
+const how_to_go_on = "Typing and pasting have stopped. Press Esc or an arrow key to go on."
 
 // What the view keeps from one key to the next.
 pub data Screen { app: App, top_row: Size = 0 }
@@ -114,6 +115,10 @@ fn summary(app: App) -> Text {
 }
 
 fn bottom_line(edit app: App, columns: Size) {
+  if app.typing is :stopped {
+    return ui.label(how_to_go_on, style: Style { color: :yellow })
+  }
+
   edit prompt = app.prompt else return ui.label(help, style: Style { dim: true })
   label_columns = max(columns - min_input_columns, columns / 2)
   ui.row(gap: 1, () => {

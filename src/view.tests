@@ -74,6 +74,7 @@ test "a paste is one edit" {
   expect editor.bytes_after(paste("30 31\n")) == "01cd"
   expect editor.press(paste("3")).contains("pairs of hex digits")
   expect editor.bytes_after("\t" + paste("xyz")) == "01cd"
+  _ = editor.press(escape)
   expect editor.bytes_after(paste("xy")) == "01xy"
   expect editor.bytes_after(undo) == "01cd"
 }
