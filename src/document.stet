@@ -62,6 +62,11 @@ spec fn is_patch(opened: [u8], edits: [Edit], version: Version) -> Bool {
   }
 }
 
+// The byte that's at this offset when no checksum is.
+spec fn data_at(opened: [u8], edits: [Edit], offset: Int) -> u8? {
+  last_typed(edits, offset) else opened.get(offset)
+}
+
 spec fn last_typed(edits: [Edit], offset: Int) -> u8? {
   last = try edits.last()
   last.bytes().get(offset - last.at) else last_typed(edits[..edits.size - 1], offset)
@@ -134,6 +139,12 @@ pub fn Document.new(take opened: List<u8>, take layout: Layout = Layout {}) -> D
 // Overwrites the bytes that start at this offset.
 pub fn Document.write(edit self, at: Size, bytes: [u8]) {
   claim if succeeds { @current.bytes[at..at + bytes.size] == bytes }
+
+  // They're the data there too, so they stay when a checksum moves off them.
+  claim if succeeds {
+    every index, byte in bytes { data_at(@opened.value, @edits, at + index) == byte }
+  }
+
   claim @edits == old @edits or @edits == old @edits + [Edit.typed(at, bytes)]
   claim if fails { identical(self, old self) }
 
