@@ -17,11 +17,13 @@ None.
 11. A value that's too large for its part is refused. One that fits, or a choice's name, reads back as that value.
 12. When Ctrl-R says that it put a value back, that value reads as it does at that place in the opened file.
 13. One Ctrl-Z after that gives back exactly the bytes from before it.
+14. A byte that's in no checksum is the last one that I gave it as data, or else is as it was opened.
 
 ## Other rules
 - A checksum that's wrong on opening is flagged, and left alone until a byte that it covers changes. Enter on it offers the right value.
 - A checksum that was wrong on opening goes back to wrong, and is flagged, when its bytes are typed back, even if the right value was saved in between. Rule 1 wins over rule 5 there.
 - A checksum that a count moves is written at its new place, without a question, if it covers a changed byte. Otherwise it's only flagged. Any data that it overwrote comes back if it moves off again in that run.
+- Typing or pasting what's shown is an edit, with a step to undo, only where a checksum was hiding other data.
 - A checksum can't be typed over or put back while a byte that it covers is changed. If it happens to have its opened value then, Ctrl-R says so. One that was wrong on opening, and was corrected, can be put back to wrong.
 - A checksum is neither checked nor written if it, or any of its range, runs past the end.
 - A checksum can't be a count, and two can't cover each other. Records nest at most 100 deep.

@@ -165,29 +165,32 @@ pub fn Document.write(edit self, at: Size, bytes: [u8]) {
       or (old @current.value).has_refreshed(@opened.value, offset)
   }
 
-  // Typing what's already there isn't an edit.
-  claim if at + bytes.size <= @opened.size and (old @current.bytes)[at..at + bytes.size] == bytes {
+  // Typing what's already there isn't an edit, unless a checksum was hiding other data. Any other
+  // edit can be undone, and what was undone before it is dropped.
+  claim if (old self).has_as_data(at, bytes) {
     succeeds and identical(self, old self)
-  }
-
-  // An edit that changes anything can be undone, and what was undone before it is dropped.
-  claim if @current.bytes == old @current.bytes {
-    identical(self, old self)
-  } else {
+  } else if succeeds {
     @edits == old @edits + [Edit.typed(at, bytes)]
       and @undone.is_empty()
       and @history == (old @history)[..@edits.size] + [@current.bytes]
   }
 
   if bytes.size > @opened.size - at { fail Refusal.past_end }
-  _ = @apply(Edit.typed(at, bytes))
+
+  span = Span { start: at, end: at + bytes.size }
+  if @bytes_in(span) == bytes and data_in(@opened.value, @edits, span) == bytes { return }
+  @apply(Edit.typed(at, bytes))
 }
 
-// Returns false, and makes no edit, if the file has those bytes there already.
-fn Document.apply(edit self, change: Edit) -> Bool {
-  (at, bytes) = (change.at, change.bytes())
-  if @current.bytes[at..at + bytes.size] == bytes { return false }
+// Whether these bytes are shown at this offset, and no checksum hides others there.
+spec fn Document.has_as_data(self, at: Int, bytes: [u8]) -> Bool {
+  at + bytes.size <= @opened.size and every index, byte in bytes {
+    @current.bytes.get(at + index) == byte and data_at(@opened.value, @edits, at + index) == byte
+  }
+}
 
+fn Document.apply(edit self, change: Edit) {
+  (at, bytes) = (change.at, change.bytes())
   edits = @edits + [change]
   next = replay(@layout.value, @opened.value, edits)
   if next.bytes[at..at + bytes.size] != bytes { fail Refusal.checksum }
@@ -196,7 +199,6 @@ fn Document.apply(edit self, change: Edit) -> Bool {
   @current = Frozen.of(next)
   @undone.clear()
   @history = proof_only(@history[..@edits.size] + [@current.bytes])
-  true
 }
 
 // Gives a value the bytes that were in its place on opening. Returns false if it has them already.
@@ -220,7 +222,9 @@ pub fn Document.put_back(edit self, span: Span) -> Bool {
     }
   }
 
+  if @bytes_in(span) == @opened[span.start..span.end] { return false }
   @apply(Edit { at: span.start, source: @opened, span })
+  true
 }
 
 // Does the same for one part of the number at this offset, and leaves its other bits as they are.
@@ -354,12 +358,7 @@ fn replay(layout: Layout, opened: [u8], edits: [Edit]) -> Version {
     result.bytes == opened
   }
 
-  var bytes = copy opened
-  for done, typed in edits {
-    invariant is_as_typed(bytes, opened, edits[..done])
-
-    bytes[typed.at..typed.at + typed.bytes().size].copy_from(typed.bytes())
-  }
+  var bytes = data_in(opened, edits, Span { start: 0, end: opened.size })
 
   // No checksum is a count, so refreshing them moves nothing.
   placed = placement.place(layout, bytes)
@@ -382,6 +381,23 @@ fn replay(layout: Layout, opened: [u8], edits: [Edit]) -> Version {
     placement: placed,
     bytes,
   }
+}
+
+// Returns the bytes that are in this span when no checksum is.
+fn data_in(opened: [u8], edits: [Edit], span: Span) -> List<u8> {
+  claim is_data(result, opened, edits, span)
+
+  var bytes = copy opened[span.start..span.end]
+  for done, typed in edits {
+    invariant is_data(bytes, opened, edits[..done], span)
+
+    (start, end) = (max(typed.at, span.start), min(typed.at + typed.bytes().size, span.end))
+    if start >= end { continue }
+    written = typed.bytes()[start - typed.at..end - typed.at]
+    bytes[start - span.start..end - span.start].copy_from(written)
+  }
+
+  bytes
 }
 
 fn find_wrong(checksums: [Checksum], bytes: [u8]) -> Map<Size, i128> {

@@ -140,7 +140,7 @@ test "any edits give the file that working by hand does" (start: [Small; 12], st
 
 fn write_in_both(edit document: Document, edit history: List<List<u8>>, at: Size, byte: u8) {
   var typed = copy history[history.size - 1]
-  was_there = with_checksums(history[0], typed)[at] == byte
+  was_there = with_checksums(history[0], typed)[at] == byte and typed[at] == byte
   typed[at] = byte
   if with_checksums(history[0], typed)[at] != byte {
     expect document.write(at, [byte]) fails :checksum
@@ -203,7 +203,7 @@ fn try_edit(edit document: Document, sample: Sample, typed: [u8], change: Edit) 
   }
 
   next = concat([typed[..at], change.bytes(), typed[end..]])
-  is_new = sample.with_checksums(typed)[at..end] != change.bytes()
+  is_new = sample.with_checksums(typed)[at..end] != change.bytes() or next != typed
   if is_new and sample.with_checksums(next)[at..end] != change.bytes() {
     expect document.write(at, change.bytes()) fails :checksum
     return none

@@ -198,12 +198,9 @@ test "any row of any layout, after any typing, is put back as a plain model says
   sample = Sample(edit rng)
   var editor = Editor(sample.opened, sample.layout_text()), typed = copy sample.opened
   for _ in 0..min(sample.opened.size, 8) {
-    // Typing what's shown isn't an edit, and typing over a checksum may be refused.
+    // Typing over a checksum may be refused.
     (at, byte) = (rng.below(min(typed.size, 16)), model.random_bytes(edit rng, 1)[0])
-    was_there = sample.with_checksums(typed)[at] == byte
-    if editor.bytes_after("{go_to}{at}\r{byte.hex(2)}")[at] == byte and not was_there {
-      typed[at] = byte
-    }
+    if editor.bytes_after("{go_to}{at}\r{byte.hex(2)}")[at] == byte { typed[at] = byte }
   }
 
   _ = editor.press(to_list)

@@ -1,9 +1,9 @@
 // The steps of `replay`: typing the edits, and then refreshing the checksums in order.
 part of document
 
-spec fn is_as_typed(bytes: [u8], opened: [u8], edits: [Edit]) -> Bool {
-  bytes.size == opened.size and every offset in 0..opened.size {
-    bytes[offset] == (last_typed(edits, offset) else opened[offset])
+spec fn is_data(bytes: [u8], opened: [u8], edits: [Edit], span: Span) -> Bool {
+  bytes.size == span.end - span.start and every offset in span.start..span.end {
+    data_at(opened, edits, offset) == bytes[offset - span.start]
   }
 }
 
