@@ -1,5 +1,9 @@
 // These tests move checksums on and off the user's data, in the view.
-import ./editor { Editor, go_to, paste, right, undo }
+import io
+import system { FakeDisk }
+import ./editor { Editor, go_to, paste, put_back, right, save, undo }
+
+with Fs, Disk, FileInfo, FileControl = FakeDisk.new()
 
 const counted = "n u8; steps[n] u8; check u8 = sum steps"
 
@@ -28,4 +32,62 @@ test "a paste of what's shown is an edit only where a checksum hides other data"
   _ = editor.press("{at(1)}05{paste("14 19")}{at(2)}{paste("14 19")}")
   expect editor.bytes_after(set(0, 3)) == [0x03, 0x05, 0x14, 0x19, 0x32]
   expect editor.bytes_after(undo.repeat(3)) == [0x02, 0x0a, 0x14, 0x1e, 0x00]
+}
+
+// Presses Enter twice on the checksum at an offset, to take the value that it offers.
+fn accept(offset: Size) -> Text { "{at(offset)}\r\r" }
+
+test "the data under an accepted checksum comes back, even after a save, and so does its value" {
+  io.save("a.bin", [0x02, 0x0a, 0x14, 0x1e])
+  var editor = Editor.open("a.bin", counted)
+  expect editor.bytes_after(set(0, 1) + accept(2)) == [0x01, 0x0a, 0x0a, 0x1e]
+  expect editor.status_after(save).starts_with("Saved")
+
+  expect editor.bytes_after(at(0) + put_back) == [0x02, 0x0a, 0x14, 0x1e]
+  expect editor.status_after(save).starts_with("Saved")
+  expect io.read_text("a.bin.changes") == "# offset old new\n"
+
+  expect editor.bytes_after(set(0, 1)) == [0x01, 0x0a, 0x0a, 0x1e]
+  expect editor.screen.app.warning() is none
+}
+
+test "a byte that's typed over a checksum is data, and stays put" {
+  var editor = Editor([0x02, 0x0a, 0x14, 0x1e], counted)
+  _ = editor.press(set(0, 1) + each("", accept(2)))
+  expect editor.bytes_after("{at(2)}0a{at(0)}{put_back}") == [0x02, 0x0a, 0x0a, 0x14]
+}
+
+test "the data under a checksum that was put back comes back" {
+  var editor = Editor([0x02, 0x0a, 0x14, 0x1e, 0x00], counted)
+  expect editor.bytes_after("{at(3)}07{at(3)}{put_back}") == [0x02, 0x0a, 0x14, 0x1e, 0x00]
+  expect editor.bytes_after(set(0, 3)) == [0x03, 0x0a, 0x14, 0x07, 0x25]
+}
+
+test "a checksum's value doesn't come back over other bytes, or if it covers a change" {
+  var editor = Editor([0x02, 0x0a, 0x14, 0x1e], counted)
+  _ = editor.press(set(0, 1) + accept(2) + set(0, 2))
+  (keys, expected): (Text, List<u8>) =
+    each((set(2, 7), [0x01, 0x0a, 0x07, 0x1e]), (set(1, 7), [0x01, 0x07, 0x07, 0x1e]))
+  expect editor.bytes_after(keys + set(0, 1)) == expected
+}
+
+test "typing over half of a checksum's value keeps the rest only if the checksum is there" {
+  var editor = Editor([2, 1, 2, 3, 0], "n u8; steps[n] u8; check u16 = sum steps")
+  expect editor.bytes_after(set(0, 1) + accept(2)) == [1, 1, 1, 0, 0]
+  expect editor.bytes_after("{at(2)}09") == [1, 1, 9, 0, 0]
+  expect editor.bytes_after("{undo}{set(0, 2)}{at(2)}09{set(0, 1)}") == [1, 1, 9, 3, 0]
+}
+
+test "a checksum's value isn't given to another that moves to its place" {
+  var editor = Editor([0, 1, 1, 2, 9, 0, 0], `n u8; gap[n] u8; r[2] {; a u8; c u8 = sum; }`)
+  expect editor.bytes_after(accept(4)) == [0, 1, 1, 2, 2, 0, 0]
+  expect editor.bytes_after(set(0, 2)) == [2, 1, 1, 2, 9, 0, 0]
+}
+
+test "a checksum keeps its value while its range runs past the end" {
+  var editor = Editor([0, 9, 9, 1, 5], "n u8; gap[n] u8; check u8 = sum a; m u8; a[m] u8")
+  expect editor.bytes_after(set(1, 7)) == [0, 7, 9, 1, 5]
+  expect editor.bytes_after(set(2, 1)) == [0, 7, 1, 1, 5]
+  expect editor.bytes_after(set(2, 9)) == [0, 7, 9, 1, 5]
+  expect editor.bytes_after(set(0, 1)) == [1, 9, 9, 1, 5]
 }
