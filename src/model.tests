@@ -23,6 +23,38 @@ pub fn Sample.new(edit rng: Rng) -> Sample {
   Sample { members, opened: random_bytes(edit rng, rng.below(48)) }
 }
 
+// Returns a short file in which a count can move a checksum. Most of its checksums are right.
+pub fn Sample.with_moving_checksum(edit rng: Rng) -> Sample {
+  loop {
+    members = random_record(edit rng, "f", [])
+    var sample = Sample { members, opened: random_bytes(edit rng, 4 + rng.below(16)) }
+    if sample.moves(sample.opened).is_empty() { continue }
+
+    for sum in sample.read(sample.opened).sums {
+      right = sum.right_bytes(sample.opened)
+      if rng.below(4) > 0 { sample.opened[sum.at..sum.at + right.size].copy_from(right) }
+    }
+
+    return sample
+  }
+}
+
+// Returns each number, with a small value for it, that puts the checksums in other places.
+pub fn Sample.moves(self, bytes: [u8]) -> List<(Value, Int)> {
+  reading = @read(bytes)
+  var moves = List<(Value, Int)>()
+  for value in reading.values {
+    (some(number), none) = (value.number, value.part) else continue
+    for count in 0..3 {
+      moved = concat([bytes[..value.start], number.bytes_of(count), bytes[value.end..]])
+      places = @read(moved).sums.map(sum => sum.at)
+      if places != reading.sums.map(sum => sum.at) { moves.push((value, count)) }
+    }
+  }
+
+  moves
+}
+
 // With mostly zeros and small numbers, even a wide count often fits.
 pub fn random_bytes(edit rng: Rng, size: Size) -> List<u8> {
   List.filled_by(size, _ => u8(rng.below([1, 1, 3, 4, 4, 256][rng.below(6)])))
@@ -173,7 +205,15 @@ pub fn Number.value_of(self, bytes: [u8]) -> i128 {
 }
 
 // `number` is its format, if it could be a count. A part has the place and format of its number.
-pub data Value { name: Text, start: Size, end: Size, number: Number?, part: Part? = none }
+// `checksum` is its format, if it's a checksum.
+pub data Value {
+  name: Text,
+  start: Size,
+  end: Size,
+  number: Number?,
+  part: Part? = none,
+  checksum: Number? = none,
+}
 
 // A checksum that's stored at `at`, and covers the offsets in `covered`.
 pub data Sum { at: Size, number: Number, method: Text, covered: List<Size> }
@@ -257,6 +297,7 @@ fn Reading.read_member(edit self, bytes: [u8], member: Member, path: Str, counts
     }
 
     if is_begun and @flagged.size == flags_before {
+      if member.shape is :checksum(number, _, _, _) { @values[@values.size - 1].checksum = number }
       for part in member.parts {
         @values.push(Value { ..@values[@values.size - 1], name: "{name}.{part.name}", part })
       }
@@ -299,6 +340,60 @@ pub fn Sample.with_checksums(self, typed: [u8]) -> List<u8> {
   }
 
   bytes
+}
+
+// What the user has made of a file: its data, and the value that each checksum was given, by its
+// name and its offset then.
+pub data Edited { data: List<u8>, given: Map<(Text, Size), List<u8>> = Map() }
+
+pub type Outcome = no_edit | refused | edited(Edited)
+
+pub fn Sample.shown(self, edited: Edited) -> List<u8> {
+  var bytes = copy edited.data
+  for value in @read(edited.data).values {
+    if edited.given.get((value.name, value.start)) is some(given) {
+      bytes[value.start..value.end].copy_from(given)
+    }
+  }
+
+  @with_checksums(bytes)
+}
+
+// Types or pastes in the grid.
+pub fn Sample.write(self, before: Edited, at: Size, bytes: [u8]) -> Outcome {
+  end = at + bytes.size
+  if end > before.data.size { return :refused }
+  if @shown(before)[at..end] == bytes and before.data[at..end] == bytes { return :no_edit }
+
+  data = concat([before.data[..at], bytes, before.data[end..]])
+  @outcome(Edited { data, given: @values_left(before, at, bytes) }, at, bytes)
+}
+
+// Gives a value these bytes, by Enter or Ctrl-R.
+pub fn Sample.set(self, before: Edited, value: Value, bytes: [u8]) -> Outcome {
+  if @shown(before)[value.start..value.end] == bytes { return :no_edit }
+  if value.checksum is none { return @write(before, value.start, bytes) }
+
+  var given = @values_left(before, value.start, bytes)
+  given[(value.name, value.start)] = bytes
+  @outcome(Edited { data: before.data, given }, value.start, bytes)
+}
+
+// Other bytes end a checksum's value, unless they're written over just some of it while it's there.
+fn Sample.values_left(self, before: Edited, at: Size, bytes: [u8]) -> Map<(Text, Size), List<u8>> {
+  var left = Map<(Text, Size), List<u8>>()
+  for (name, start), given in before.given {
+    written = List.filled_by(given.size, index => bytes.get(start + index - at))
+    mixed = List.filled_by(given.size, index => written[index] else given[index])
+    is_there = @read(before.data).values.any(value => value.name == name and value.start == start)
+    if mixed == given or (is_there and written.has(none)) { left[(name, start)] = mixed }
+  }
+
+  left
+}
+
+fn Sample.outcome(self, take after: Edited, at: Size, bytes: [u8]) -> Outcome {
+  if @shown(after)[at..at + bytes.size] == bytes { :edited(after) } else { :refused }
 }
 
 // Returns the bytes of a value, or of a part's number, with just that value as it is in `opened`.

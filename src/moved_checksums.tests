@@ -1,6 +1,12 @@
-// These tests move checksums on and off the user's data, in the view.
+// These tests move checksums on and off the user's data.
+import codec
 import io
+import random { Rng }
 import system { FakeDisk }
+import ./app { App }
+import ./document { Document }
+import ./helpers { layout_of }
+import ./model { Edited, Number, Sample, Value }
 import ./editor { Editor, go_to, paste, put_back, right, save, undo }
 
 with Fs, Disk, FileInfo, FileControl = FakeDisk.new()
@@ -90,4 +96,112 @@ test "a checksum keeps its value while its range runs past the end" {
   expect editor.bytes_after(set(2, 1)) == [0, 7, 1, 1, 5]
   expect editor.bytes_after(set(2, 9)) == [0, 7, 9, 1, 5]
   expect editor.bytes_after(set(0, 1)) == [1, 9, 9, 1, 5]
+}
+
+type Action = paste(at: Size, List<u8>) | enter(Value, Number, Int) | put_back(Value)
+
+// Mostly it moves a checksum, writes on one, or takes back a change.
+fn random_action(edit rng: Rng, sample: Sample, shown: [u8]) -> Action {
+  reading = sample.read(shown)
+  values = reading.values.filter(value => value.part is none)
+  checksums = values.filter(value => value.checksum is not none)
+  changed = values.filter(value => {
+    shown[value.start..value.end] != sample.opened[value.start..value.end]
+  })
+
+  match rng.below(8) {
+    0 | 1
+      if rng.choice(sample.moves(shown)) is some((value, count)) and value.number is some(number) =>
+        :enter(value, number, count)
+    2 | 3 if rng.choice(checksums) is some(value) and value.checksum is some(number) =>
+      :enter(value, number, rng.below(3))
+    4 | 5 if rng.choice(changed) is some(value) => :put_back(value)
+    else => {
+      near = if rng.choice(checksums) is some(value) { value.start } else { rng.below(shown.size) }
+      start = (near + rng.below(5) - 3).clamp(0, shown.size - 1)
+      sources = [shown, sample.opened, model.random_bytes(edit rng, shown.size)]
+      size = min(1 + rng.below(4), shown.size - start)
+      :paste(start, List.filled_by(size, index => sources[rng.below(3)][start + index]))
+    }
+  }
+}
+
+// Returns false if it's refused.
+fn App.act(edit self, action: Action) -> Bool {
+  @notice = none
+  match action {
+    :paste(start, bytes) => {
+      @move_to(start)
+      @paste_hex(codec.hex(bytes))
+    }
+    :enter(value, _, entered) => {
+      @move_to(value.start)
+      @ask_for_value()
+      if edit @prompt is some(prompt) { prompt.text = "{entered}" }
+      @submit_prompt()
+    }
+    :put_back(value) => {
+      @move_to(value.start)
+      @put_back()
+    }
+  }
+
+  @notice is not some(:error(_))
+}
+
+// Returns where it writes, what, and whether that's data.
+fn Action.written(self, opened: [u8]) -> (Size, List<u8>, Bool) {
+  match self {
+    :paste(start, bytes) => (start, bytes, true)
+    :enter(value, number, entered) =>
+      (value.start, number.bytes_of(entered), value.checksum is none)
+    :put_back(value) => (value.start, opened[value.start..value.end], value.checksum is none)
+  }
+}
+
+fn App.of(sample: Sample) -> App {
+  App("a.bin", "a.bin", "a.changes", Document(sample.opened, layout_of(sample.layout_text())))
+}
+
+test "a byte that's in no checksum is the last one that was given as data" (seed: u64) {
+  var rng = random.new(seed)
+  sample = Sample.with_moving_checksum(edit rng)
+  var app = App.of(sample), data = copy sample.opened
+  for _ in 0..30 {
+    action = random_action(edit rng, sample, app.document.current.bytes)
+    (start, bytes, is_data) = action.written(sample.opened)
+    if app.act(action) and is_data { data[start..start + bytes.size].copy_from(bytes) }
+
+    shown = app.document.current.bytes
+    checksums = sample.read(shown).values.filter(value => value.checksum is not none)
+    for offset, byte in shown {
+      expect byte == data[offset] or checksums.any(value => value.start <= offset < value.end)
+    }
+  }
+}
+
+test "edits on and around checksums that move give the file that a plain model does" (seed: u64) {
+  var rng = random.new(seed)
+  sample = Sample.with_moving_checksum(edit rng)
+  var app = App.of(sample), edited = Edited { data: sample.opened }, past = List<Edited>()
+  for _ in 0..30 {
+    action = random_action(edit rng, sample, sample.shown(edited))
+    (start, bytes, _) = action.written(sample.opened)
+    outcome = match action {
+      :paste(..) => sample.write(edited, start, bytes)
+      :enter(value, _, _) | :put_back(value) => sample.set(edited, value, bytes)
+    }
+
+    expect app.act(action) == (outcome is not :refused)
+    if outcome is :edited(next) { past.push(replace(edit edited, next)) }
+    expect app.document.current.bytes == sample.shown(edited)
+  }
+
+  for _, earlier in reverse past {
+    app.undo()
+    expect app.document.current.bytes == sample.shown(earlier)
+  }
+
+  for _ in past { app.redo() }
+  expect app.document.current.bytes == sample.shown(edited)
 }
