@@ -33,6 +33,8 @@ Once typing or a paste has been refused, or has reached the last byte, more of e
 
 Ctrl-R takes back one value and leaves your other edits. It reads the value from the file as it was opened, even after a save, at the place where the field is now, so after a count has changed it may once have been another field's. Text and bytes come back exactly, with anything that followed a zero, and a part gets back only its own bits. It's an edit like any other, with one step to undo, unless the value is already as it was opened. It's refused where Enter is, and for a checksum that follows bytes that you've changed. It does nothing at a prompt.
 
+Bytes that you type or paste in the grid are data, and stay where you put them, even under a checksum. A value that you give a checksum by Enter or Ctrl-R belongs to that checksum. When a count moves it off, the data beneath comes back, even after a save. If it moves back, so does its value, unless you've since written other bytes there or it covers a changed byte.
+
 A terminal doesn't pass on every byte as you copied it, so these are refused, and change nothing:
 - Bytes that aren't UTF-8, and the character U+FFFD that stands for them, in the text column or in the value for a text field.
 - A paste in the text column that has a line break, 0a or 0d, anywhere in it.

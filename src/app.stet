@@ -210,7 +210,7 @@ fn App.set_value(edit self, at: Size, kind: Kind, typed: Str, choices: [Choice])
   claim if kind is :number(format) {
     if values.meant(typed.trim(), choices) is some(value)
         and format.can_hold(value)
-        and Document.write never failed {
+        and Document.set never failed {
       at + format.width <= @size()
         and format.value_of(@document.current.bytes[at..at + format.width]) == value
     } else {
@@ -219,10 +219,10 @@ fn App.set_value(edit self, at: Size, kind: Kind, typed: Str, choices: [Choice])
   }
 
   // Whatever is typed, only the field is written to.
-  claim before Document.write(_, offset, written) { offset == at and written.size == kind.width() }
+  claim before Document.set(_, offset, written) { offset == at and written.size == kind.width() }
 
   bytes = values.parse(kind, typed, choices) catch bad { return @refuse(bad.message()) }
-  @document.write(at, bytes) catch refusal { return @refuse(refusal.message) }
+  @document.set(at, bytes) catch refusal { return @refuse(refusal.message) }
   @move_to(@cursor)
   @prompt = none
 }

@@ -1,12 +1,14 @@
 // The file that's being edited, kept as the bytes that were opened and the edits made since.
 //
-// Checksums aren't among those edits, but are worked out again after each one. A changed count can
-// move a checksum onto other bytes, and this is what brings them back when it moves off again.
+// What's shown has three layers: the data, then the values that were given to the checksums that
+// are in place, and then each checksum that covers a change. The top two are worked out again after
+// each edit, which is what brings the data back when a count moves a checksum off it.
 part proofs/document
 
 import ./bits { Bits }
 import ./changes { Change }
 import ./checksum { Checksum }
+import ./given { Given, GivenValues }
 import ./layout { Layout }
 import ./number { Format }
 import ./placement { Placement, Row }
@@ -15,12 +17,18 @@ import ./span { Span }
 
 // Bytes that the user typed or put back, and where. They're a span of `source`, so that a field
 // that's put back, however large, shares its bytes with the opened file.
-pub data Edit { at: Size, source: Frozen<List<u8>>, span: Span } where span.end <= source.size
+pub data Edit {
+  at: Size,
+  source: Frozen<List<u8>>,
+  span: Span,
+  // Otherwise they're a value for a checksum.
+  is_data: Bool,
+  // All the values that checksums have been given, as this edit leaves them.
+  given: GivenValues,
+} where span.end <= source.size
 
-fn Edit.typed(at: Size, bytes: [u8]) -> Edit {
-  claim result.at == at and result.bytes() == bytes
-
-  Edit { at, source: Frozen.of(copy bytes), span: Span { start: 0, end: bytes.size } }
+fn given_by(edits: [Edit]) -> GivenValues {
+  if edits.last() is some(last) { last.given } else { Frozen.of([]) }
 }
 
 fn Edit.bytes(self) -> [u8] { @source[@span.start..@span.end] }
@@ -30,6 +38,8 @@ pub data Version {
   bytes: List<u8>,
   changes: List<Change>,
   placement: Placement,
+  // The given values whose checksums are in place.
+  given: List<Frozen<Given>>,
   // The offset of each checksum that's wrong, and the value that it should have.
   wrong_checksums: Map<Size, i128>,
 }
@@ -69,7 +79,8 @@ spec fn data_at(opened: [u8], edits: [Edit], offset: Int) -> u8? {
 
 spec fn last_typed(edits: [Edit], offset: Int) -> u8? {
   last = try edits.last()
-  last.bytes().get(offset - last.at) else last_typed(edits[..edits.size - 1], offset)
+  if last.is_data and last.bytes().get(offset - last.at) is some(byte) { return byte }
+  last_typed(edits[..edits.size - 1], offset)
 }
 
 // Whether this byte is in a checksum that covers a change.
@@ -145,13 +156,13 @@ pub fn Document.write(edit self, at: Size, bytes: [u8]) {
     every index, byte in bytes { data_at(@opened.value, @edits, at + index) == byte }
   }
 
-  claim @edits == old @edits or @edits == old @edits + [Edit.typed(at, bytes)]
+  claim @edits == old @edits or @edits == old @edits + [(old self).typed(at, bytes, none)]
   claim if fails { identical(self, old self) }
 
   // An edit is refused only if it runs past the end, or if a checksum would overwrite it.
   claim (fails :past_end) == (at + bytes.size > @opened.size)
   claim if fails and at + bytes.size <= @opened.size {
-    next = replay(@layout.value, @opened.value, @edits + [Edit.typed(at, bytes)])
+    next = replay(@layout.value, @opened.value, @edits + [@typed(at, bytes, none)])
     any index, byte in bytes {
       next.has_refreshed(@opened.value, at + index) and next.bytes[at + index] != byte
     }
@@ -170,7 +181,7 @@ pub fn Document.write(edit self, at: Size, bytes: [u8]) {
   claim if (old self).has_as_data(at, bytes) {
     succeeds and identical(self, old self)
   } else if succeeds {
-    @edits == old @edits + [Edit.typed(at, bytes)]
+    @edits == old @edits + [(old self).typed(at, bytes, none)]
       and @undone.is_empty()
       and @history == (old @history)[..@edits.size] + [@current.bytes]
   }
@@ -179,7 +190,39 @@ pub fn Document.write(edit self, at: Size, bytes: [u8]) {
 
   span = Span { start: at, end: at + bytes.size }
   if @bytes_in(span) == bytes and data_in(@opened.value, @edits, span) == bytes { return }
-  @apply(Edit.typed(at, bytes))
+  @apply(@typed(at, bytes, none))
+}
+
+// Gives these bytes to the value that's at this offset. They're data, unless that's a checksum.
+pub fn Document.set(edit self, at: Size, bytes: [u8]) {
+  span = Span { start: at, end: at + bytes.size }
+  checksum = @checksum_in(span) else return @write(at, bytes)
+  if @bytes_in(span) != bytes { @apply(@typed(at, bytes, checksum)) }
+}
+
+fn Document.checksum_in(self, span: Span) -> Text? {
+  @current.placement.checksum_in(@layout.value, span)
+}
+
+fn Document.typed(self, at: Size, bytes: [u8], checksum: Text?) -> Edit {
+  @new_edit(at, Frozen.of(copy bytes), Span { start: 0, end: bytes.size }, checksum)
+}
+
+// `checksum` names the one that the bytes are for, unless they're data.
+fn Document.new_edit(
+  self,
+  at: Size,
+  source: Frozen<List<u8>>,
+  span: Span,
+  checksum: Text?,
+) -> Edit {
+  bytes = source[span.start..span.end]
+  var values = given.after_writing(given_by(@edits), @current.given, at, bytes)
+  if checksum is some(name) {
+    values.edit_value(all => all.push(Frozen.of(Given { checksum: name, at, bytes })))
+  }
+
+  Edit { at, source, span, is_data: checksum is none, given: values }
 }
 
 // Whether these bytes are shown at this offset, and no checksum hides others there.
@@ -215,7 +258,7 @@ pub fn Document.put_back(edit self, span: Span) -> Bool {
 
   // It's refused only if a checksum would overwrite it.
   claim if fails {
-    change = Edit { at: span.start, source: @opened, span }
+    change = @new_edit(span.start, @opened, span, @checksum_in(span))
     next = replay(@layout.value, @opened.value, @edits + [change])
     any offset in span.start..span.end {
       next.has_refreshed(@opened.value, offset) and next.bytes[offset] != @opened[offset]
@@ -223,7 +266,7 @@ pub fn Document.put_back(edit self, span: Span) -> Bool {
   }
 
   if @bytes_in(span) == @opened[span.start..span.end] { return false }
-  @apply(Edit { at: span.start, source: @opened, span })
+  @apply(@new_edit(span.start, @opened, span, @checksum_in(span)))
   true
 }
 
@@ -360,8 +403,12 @@ fn replay(layout: Layout, opened: [u8], edits: [Edit]) -> Version {
 
   var bytes = data_in(opened, edits, Span { start: 0, end: opened.size })
 
-  // No checksum is a count, so refreshing them moves nothing.
+  // No checksum is a count, so writing them moves nothing.
   placed = placement.place(layout, bytes)
+  in_place =
+    given_by(edits).filter(each => placed.checksum_in(layout, each.span()) == each.checksum)
+  for each in in_place { bytes[each.at..each.span().end].copy_from(each.bytes) }
+
   spec as_typed = bytes
   proof placed_in_order(placed, layout, bytes)
   for done, each in placed.checksums {
@@ -379,6 +426,7 @@ fn replay(layout: Layout, opened: [u8], edits: [Edit]) -> Version {
     changes: changes.between(opened, bytes),
     wrong_checksums: find_wrong(placed.checksums, bytes),
     placement: placed,
+    given: in_place,
     bytes,
   }
 }
@@ -392,7 +440,7 @@ fn data_in(opened: [u8], edits: [Edit], span: Span) -> List<u8> {
     invariant is_data(bytes, opened, edits[..done], span)
 
     (start, end) = (max(typed.at, span.start), min(typed.at + typed.bytes().size, span.end))
-    if start >= end { continue }
+    if not typed.is_data or start >= end { continue }
     written = typed.bytes()[start - typed.at..end - typed.at]
     bytes[start - span.start..end - span.start].copy_from(written)
   }

@@ -1,6 +1,6 @@
 import random { Rng }
 import ./helpers { layout_of }
-import ./model { Sample }
+import ./model { Edited, Sample }
 
 test "edits are undone and redone in order" {
   var document = Document(copy "abcd".bytes)
@@ -157,22 +157,23 @@ test "any edits under any layout give the file that a plain model does" (seed: u
     sample = Sample(edit rng)
     var document = Document(sample.opened, layout_of(sample.layout_text()))
 
-    // The bytes as they were typed: now, before each edit, and before each undo.
-    var typed = copy sample.opened, past = List<List<u8>>(), future = List<List<u8>>()
+    // What the user has made of the file: now, before each edit, and before each undo.
+    var edited = Edited { data: sample.opened }, past = List<Edited>(), future = List<Edited>()
     for _ in 0..20 {
-      expect_to_match(document, sample, typed)
+      expect_to_match(document, sample, edited)
       match rng.below(6) {
         0 => {
           expect (document.undo() is none) == past.is_empty()
-          if past.pop() is some(earlier) { future.push(replace(edit typed, earlier)) }
+          if past.pop() is some(earlier) { future.push(replace(edit edited, earlier)) }
         }
         1 => {
           expect (document.redo() is none) == future.is_empty()
-          if future.pop() is some(later) { past.push(replace(edit typed, later)) }
+          if future.pop() is some(later) { past.push(replace(edit edited, later)) }
         }
         else => {
-          next = try_edit(edit document, sample, typed, random_edit(edit rng, sample, typed))
-          past.push(replace(edit typed, next else continue))
+          (at, bytes) = random_edit(edit rng, sample, edited.data)
+          next = try_edit(edit document, sample, edited, at, bytes)
+          past.push(replace(edit edited, next else continue))
           future.clear()
         }
       }
@@ -181,41 +182,41 @@ test "any edits under any layout give the file that a plain model does" (seed: u
 }
 
 // Sets a field that may be a count, puts bytes back as they were, or types anywhere.
-fn random_edit(edit rng: Rng, sample: Sample, typed: [u8]) -> Edit {
+fn random_edit(edit rng: Rng, sample: Sample, typed: [u8]) -> (Size, List<u8>) {
   if rng.below(2) == 0
       and rng.choice(sample.read(typed).values) is some(value)
       and value.number is some(number) {
-    return Edit.typed(value.start, number.bytes_of(rng.below(4)))
+    return (value.start, number.bytes_of(rng.below(4)))
   }
 
   (at, size) = (rng.below(typed.size + 1), 1 + rng.below(3))
-  if rng.below(3) == 0 { return Edit.typed(at, sample.opened[at..].first_items(size)) }
+  if rng.below(3) == 0 { return (at, sample.opened[at..].first_items(size)) }
 
-  Edit.typed(at, model.random_bytes(edit rng, size))
+  (at, model.random_bytes(edit rng, size))
 }
 
-// Returns the bytes as they're typed afterward, or none if it shouldn't count as an edit.
-fn try_edit(edit document: Document, sample: Sample, typed: [u8], change: Edit) -> List<u8>? {
-  (at, end) = (change.at, change.at + change.bytes().size)
-  if end > typed.size {
-    expect document.write(at, change.bytes()) fails :past_end
-    return none
+// Returns none if it shouldn't count as an edit.
+fn try_edit(
+  edit document: Document,
+  sample: Sample,
+  edited: Edited,
+  at: Size,
+  bytes: [u8],
+) -> Edited? {
+  outcome = sample.write(edited, at, bytes)
+  match outcome {
+    :refused if at + bytes.size > edited.data.size =>
+      expect document.write(at, bytes) fails :past_end
+    :refused => expect document.write(at, bytes) fails :checksum
+    else => expect document.write(at, bytes) succeeds
   }
 
-  next = concat([typed[..at], change.bytes(), typed[end..]])
-  is_new = sample.with_checksums(typed)[at..end] != change.bytes() or next != typed
-  if is_new and sample.with_checksums(next)[at..end] != change.bytes() {
-    expect document.write(at, change.bytes()) fails :checksum
-    return none
-  }
-
-  expect document.write(at, change.bytes()) succeeds
-  if is_new { next } else { none }
+  if outcome is :edited(next) { next } else { none }
 }
 
-fn expect_to_match(document: Document, sample: Sample, typed: [u8]) {
+fn expect_to_match(document: Document, sample: Sample, edited: Edited) {
   bytes = document.current.bytes
-  expect bytes == sample.with_checksums(typed)
+  expect bytes == sample.shown(edited)
 
   // These read the final bytes, and so don't rest on the order in which checksums are written.
   reading = sample.read(bytes)

@@ -97,6 +97,13 @@ pub fn unsigned_format(fields: [Field], id: FieldId) -> Format? {
   if field.repeat is :once and not format.is_signed { format } else { none }
 }
 
+pub fn Layout.is_checksum(self, id: FieldId) -> Bool {
+  @top.has_checksum(id)
+    or @fields.any(field => field.content is :record(record) and record.has_checksum(id))
+}
+
+fn Record.has_checksum(self, id: FieldId) -> Bool { @checksums.any(rule => rule.field == id) }
+
 pub fn is_count(fields: [Field], id: FieldId) -> Bool {
   fields.any(field => field.repeat is :counted_by(counter, _) and counter == id)
 }

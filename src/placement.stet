@@ -78,8 +78,22 @@ pub fn Placement.row_at(self, layout: Layout, offset: Size) -> Size? {
     return if @overruns.is_empty() { none } else { @fitting_rows }
   }
 
-  run = @runs[@runs.partition_point(each => each.start <= offset) - 1]
+  run = @run_at(offset)
   run.first_row + (offset - run.start) / run.kind.width() * run.rows_per_value(layout)
+}
+
+fn Placement.run_at(self, offset: Size) -> read Run {
+  @runs[@runs.partition_point(each => each.start <= offset) - 1]
+}
+
+// Returns the name of the checksum that's stored in just these bytes, if there is one. Its range
+// may run past the end.
+pub fn Placement.checksum_in(self, layout: Layout, span: Span) -> Text? {
+  if span.start >= @end { return none }
+
+  run = @run_at(span.start)
+  if span != Span { start: run.start, end: run.start + run.kind.width() } { return none }
+  if layout.is_checksum(run.field) { @name(layout, run.field, run.parent, "") } else { none }
 }
 
 pub fn Placement.row(self, layout: Layout, file_size: Size, row: Size) -> Row {

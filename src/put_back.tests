@@ -5,7 +5,7 @@ import system { FakeDisk }
 import ./app { Pane }
 import ./document { Refusal }
 import ./editor { Editor, down, escape, go_to, home, put_back, quit, redo, save, undo }
-import ./model { Sample, Value }
+import ./model { Edited, Sample, Value }
 
 with Fs, Disk, FileInfo, FileControl = FakeDisk.new()
 
@@ -196,43 +196,42 @@ test "the help names every key in 80 columns" {
 test "any row of any layout, after any typing, is put back as a plain model says" (seed: u64) {
   var rng = random.new(seed)
   sample = Sample(edit rng)
-  var editor = Editor(sample.opened, sample.layout_text()), typed = copy sample.opened
+  var editor = Editor(sample.opened, sample.layout_text()), edited = Edited { data: sample.opened }
   for _ in 0..min(sample.opened.size, 8) {
-    // Typing over a checksum may be refused.
-    (at, byte) = (rng.below(min(typed.size, 16)), model.random_bytes(edit rng, 1)[0])
-    if editor.bytes_after("{go_to}{at}\r{byte.hex(2)}")[at] == byte { typed[at] = byte }
+    (at, bytes) = (rng.below(min(sample.opened.size, 16)), model.random_bytes(edit rng, 1))
+    if sample.write(edited, at, bytes) is :edited(next) { edited = next }
+    expect editor.bytes_after("{go_to}{at}\r{bytes[0].hex(2)}") == sample.shown(edited)
   }
 
   _ = editor.press(to_list)
   for _ in 0..12 {
-    values = sample.read(typed).values
+    values = sample.read(edited.data).values
     if values.is_empty() { return }
 
     row = rng.below(min(values.size, 16))
     _ = editor.press("{home}{down.repeat(row)}")
-    typed = try_put_back(edit editor, sample, typed, values[row])
+    edited = try_put_back(edit editor, sample, edited, values[row])
     expect editor.screen.app.selected == row and editor.screen.app.cursor == values[row].start
   }
 }
 
-// Presses Ctrl-R on this value, which is selected, and returns the bytes as they're then typed.
-fn try_put_back(edit editor: Editor, sample: Sample, typed: [u8], value: Value) -> List<u8> {
-  before = sample.with_checksums(typed)
-  wanted = value.put_back(before, sample.opened)
-  next = concat([typed[..value.start], wanted, typed[value.end..]])
-  after = sample.with_checksums(next)
+// Presses Ctrl-R on this value, which is selected, and returns what that makes of the file.
+fn try_put_back(edit editor: Editor, sample: Sample, edited: Edited, value: Value) -> Edited {
+  before = sample.shown(edited)
+  outcome = sample.set(edited, value, value.put_back(before, sample.opened))
 
   status = editor.status_after(put_back)
-  if before[value.start..value.end] == wanted {
+  if outcome is :no_edit {
     expect status == "{value.name} is as it was opened." and editor.bytes_after("") == before
-    return typed
+    return edited
   }
 
-  if after[value.start..value.end] != wanted {
+  :edited(next) = outcome else {
     expect status == Refusal.checksum.message and editor.bytes_after("") == before
-    return typed
+    return edited
   }
 
+  after = sample.shown(next)
   expect status == "Put back {value.name}." and editor.bytes_after("") == after
 
   // These go to a byte, so they're tried on a copy, to leave the row selected.

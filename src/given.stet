@@ -1,0 +1,43 @@
+// A value that's given to a checksum belongs to that checksum, and not to the data that it sits on.
+import ./span { Span }
+
+// It's shown only while the checksum that has this name, such as "rows[2].check", is at `at`.
+pub data Given { checksum: Text, at: Size, bytes: List<u8> }
+
+// Each edit keeps these, and shares them with the one before as far as it can.
+pub type GivenValues = Frozen<List<Frozen<Given>>>
+
+pub fn Given.span(self) -> Span { Span { start: @at, end: @at + @bytes.size } }
+
+pub spec fn Given.byte_at(self, offset: Int) -> u8? { @bytes.get(offset - @at) }
+
+// Whether writing these bytes would leave this value as it is.
+pub fn Given.agrees_with(self, at: Size, bytes: [u8]) -> Bool {
+  every index, byte in @bytes { (bytes.get(@at + index - at) else byte) == byte }
+}
+
+// Returns the values that are left once these bytes are written. Other bytes end a value, unless
+// they're over just some of one that's in place, whose other bytes mustn't change on the screen.
+pub fn after_writing(
+  values: GivenValues,
+  in_place: [Frozen<Given>],
+  at: Size,
+  bytes: [u8],
+) -> GivenValues {
+  claim every each in result.value { each.agrees_with(at, bytes) }
+
+  if values.all(each => each.agrees_with(at, bytes)) { return values }
+
+  Frozen.of(values.filter_map(each => {
+    if each.agrees_with(at, bytes) { return each }
+
+    is_all_written = at <= each.at and each.span().end <= at + bytes.size
+    if is_all_written or not in_place.has(each) { return none }
+
+    mixed = List.filled_by(each.bytes.size, index => {
+      bytes.get(each.at + index - at) else each.bytes[index]
+    })
+
+    Frozen.of(Given { ..each.value, bytes: mixed })
+  }))
+}
