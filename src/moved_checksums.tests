@@ -98,6 +98,12 @@ test "a checksum keeps its value while its range runs past the end" {
   expect editor.bytes_after(set(0, 1)) == [1, 9, 9, 1, 5]
 }
 
+test "a checksum that has moved to the place of one that was right keeps its own rules" {
+  var editor = Editor([0, 1, 1, 2, 2, 0, 0], `n u8; gap[n] u8; r[2] {; a u8; c u8 = sum; }`)
+  expect editor.bytes_after("02{at(3)}{paste("05 05")}") == [2, 1, 1, 5, 5, 0, 0]
+  expect editor.bytes_after(at(3) + put_back) == [2, 1, 1, 2, 5, 0, 0]
+}
+
 type Action = paste(at: Size, List<u8>) | enter(Value, Number, Int) | put_back(Value)
 
 // Mostly it moves a checksum, writes on one, or takes back a change.

@@ -4,7 +4,7 @@ import random
 import system { FakeDisk }
 import ./app { Pane }
 import ./document { Refusal }
-import ./editor { Editor, down, escape, go_to, home, put_back, quit, redo, save, undo }
+import ./editor { Editor, down, escape, go_to, home, paste, put_back, quit, redo, save, undo }
 import ./model { Edited, Sample, Value }
 
 with Fs, Disk, FileInfo, FileControl = FakeDisk.new()
@@ -179,6 +179,58 @@ test "a checksum that was corrected goes back to wrong" {
   expect editor.bytes_after("{go_to}2\r\r\r") == [1, 2, 3]
   expect editor.status_after(put_back) == "Put back check." and editor.bytes_after("") == [1, 2, 9]
   expect editor.panel_after("").has("check ! 9")
+}
+
+const pasted: List<u8> = [0x41, 0x00, 0x7a, 0xff, 0x02, 0x0b, 0x14, 0x06, 0xe1, 0x99]
+
+test "a checksum that was pasted with a value is right when that's put back or typed back" {
+  var editor = open_settings()
+  expect editor.bytes_after("{go_to}5\r{paste("0b 14 06 e1")}") == pasted
+  expect editor.bytes_after("{go_to}5\r{put_back}") == opened
+    and editor.screen.app.warning() is none
+  expect editor.bytes_after(undo) == pasted
+  expect editor.bytes_after("{go_to}5\r0a") == opened
+}
+
+test "a paste that takes back a change is refused if it would leave the checksum wrong" {
+  var editor = open_settings()
+  expect editor.bytes_after("{go_to}5\r0b") == pasted
+  expect editor.status_after("{go_to}5\r{paste("0a 14 06 e1")}") == Refusal.checksum.message
+  expect editor.bytes_after("") == pasted
+  expect editor.bytes_after("{go_to}5\r{paste("0a 14 06 e0")}") == opened
+}
+
+test "a checksum is right over data that was set while it was away, and the data comes back" {
+  var editor = open_at_list()
+  _ = editor.set("n", "3")
+  _ = editor.set("mode", "0")
+  _ = editor.set("steps[0]", "11")
+  expect editor.put_back("n") == "Put back n." and editor.bytes_after("") == pasted
+  expect editor.put_back("steps[0]") == "Put back steps[0]." and editor.bytes_after("") == opened
+  expect editor.screen.app.warning() is none
+  expect editor.set("n", "3") == [0x41, 0x00, 0x7a, 0xff, 0x03, 0x0a, 0x14, 0x06, 0x00, 0xe1]
+}
+
+test "a wrong value over a right checksum lasts until a byte that it covers changes" {
+  var editor = open_settings()
+  enter = "{go_to}8\r" + each("55", "\r0x55\r", paste("55"))
+  expect editor.bytes_after("{enter}{go_to}9\r00")[8..] == [0x55, 0x00]
+  expect editor.bytes_after("{go_to}5\r0b{go_to}5\r0a")[..9] == opened[..9]
+  expect editor.bytes_after("{go_to}9\r99") == opened
+  expect editor.bytes_after(enter)[8] == 0x55
+}
+
+test "checksums that cover one another are all right again" {
+  var editor = Editor([1, 1, 1, 1], "a u8; b u8 = sum a; c u8 = sum b; d u8 = sum c")
+  expect editor.bytes_after(paste("02 02 02 02")) == [2, 2, 2, 2]
+  expect editor.bytes_after("{home}{put_back}") == [1, 1, 1, 1]
+}
+
+test "a checksum that was repaired stays repaired" {
+  var editor = Editor([0x02, 0x0a, 0x14, 0x63], "n u8; steps[n] u8; check u8 = sum steps")
+  expect editor.bytes_after("{go_to}3\r\r\r{to_list}") == [0x02, 0x0a, 0x14, 0x1e]
+  expect editor.set("steps[0]", "5") == [0x02, 0x05, 0x14, 0x19]
+  expect editor.bytes_after(put_back) == [0x02, 0x0a, 0x14, 0x1e]
 }
 
 test "it drops a lone hex digit, and lets the last byte be typed again" {
