@@ -93,7 +93,7 @@ test "putting a part back leaves the other bits of its number" {
 const model_layout =
   `head u8 = ~sum head..r; n u8; r[n] {; m u8; a[m] u8; c u8 = -sum; }; tail u16 big = sum`
 
-// Works out by hand what a file in `model_layout` holds, given the bytes as the user typed them.
+// Works out by hand what a file in `model_layout` holds, given the bytes as the user gave them.
 fn with_checksums(opened: [u8], typed: [u8]) -> List<u8> {
   var bytes = copy typed, at = 2
   for _ in 0..Int(bytes[1]) {
@@ -123,32 +123,33 @@ type Step = small(Offset, Small) | any_byte(Offset, u8) | undo
 test "any edits give the file that working by hand does" (start: [Small; 12], steps: List<Step>) {
   opened = start.map(byte => u8(byte))
   var document = Document(opened, layout_of(model_layout))
-  var history: List<List<u8>> = [opened]
+  sample = Sample.nested(opened)
+  var history: List<Edited> = [Edited { data: opened }]
   for step in steps {
     match step {
-      :small(at, byte) => write_in_both(edit document, edit history, at, byte)
-      :any_byte(at, byte) => write_in_both(edit document, edit history, at, byte)
+      :small(at, byte) => write_in_both(edit document, sample, edit history, at, byte)
+      :any_byte(at, byte) => write_in_both(edit document, sample, edit history, at, byte)
       :undo => {
         _ = document.undo()
         history.truncate(max(history.size - 1, 1))
       }
     }
 
-    expect document.current.bytes == with_checksums(opened, history[history.size - 1])
+    as_given = sample.as_given(history[history.size - 1])
+    expect document.current.bytes == with_checksums(opened, as_given)
   }
 }
 
-fn write_in_both(edit document: Document, edit history: List<List<u8>>, at: Size, byte: u8) {
-  var typed = copy history[history.size - 1]
-  was_there = with_checksums(history[0], typed)[at] == byte and typed[at] == byte
-  typed[at] = byte
-  if with_checksums(history[0], typed)[at] != byte {
-    expect document.write(at, [byte]) fails :checksum
-    return
+fn write_in_both(
+  edit document: Document,
+  sample: Sample,
+  edit history: List<Edited>,
+  at: Size,
+  byte: u8,
+) {
+  if try_edit(edit document, sample, history[history.size - 1], at, [byte]) is some(next) {
+    history.push(next)
   }
-
-  document.write(at, [byte])
-  if not was_there { history.push(typed) }
 }
 
 test "any edits under any layout give the file that a plain model does" (seed: u64) {

@@ -23,6 +23,27 @@ pub fn Sample.new(edit rng: Rng) -> Sample {
   Sample { members, opened: random_bytes(edit rng, rng.below(48)) }
 }
 
+// head u8 = ~sum head..r; n u8; r[n] { m u8; a[m] u8; c u8 = -sum }; tail u16 big = sum
+pub fn Sample.nested(take opened: List<u8>) -> Sample {
+  byte = Number { width: 1, is_big: false }
+  inner: List<Member> = [
+    Member { name: "m", times: :once, shape: :number(byte) },
+    Member { name: "a", times: :counted("m"), shape: :number(byte) },
+    Member { name: "c", times: :once, shape: :checksum(byte, "-sum", 0, 1) },
+  ]
+  members: List<Member> = [
+    Member { name: "head", times: :once, shape: :checksum(byte, "~sum", 0, 2) },
+    Member { name: "n", times: :once, shape: :number(byte) },
+    Member { name: "r", times: :counted("n"), shape: :record(inner) },
+    Member {
+      name: "tail",
+      times: :once,
+      shape: :checksum(Number { width: 2, is_big: true }, "sum", 0, 2),
+    },
+  ]
+  Sample { members, opened }
+}
+
 // Returns a short file in which a count can move a checksum. Most of its checksums are right.
 pub fn Sample.with_moving_checksum(edit rng: Rng) -> Sample {
   loop {
@@ -216,7 +237,7 @@ pub data Value {
 }
 
 // A checksum that's stored at `at`, and covers the offsets in `covered`.
-pub data Sum { at: Size, number: Number, method: Text, covered: List<Size> }
+pub data Sum { name: Text, at: Size, number: Number, method: Text, covered: List<Size> }
 
 pub fn Sum.right_bytes(self, bytes: [u8]) -> List<u8> {
   total = @covered.sum(offset => Int(bytes[offset]))
@@ -226,6 +247,8 @@ pub fn Sum.right_bytes(self, bytes: [u8]) -> List<u8> {
     else => ~total
   })
 }
+
+pub fn Sum.is_right(self, bytes: [u8]) -> Bool { bytes[@at..].starts_with(@right_bytes(bytes)) }
 
 pub data Reading {
   end: Size = 0,
@@ -271,7 +294,8 @@ fn Reading.read_record(
       if not bounds[position] <= offset < bounds[position + 1] { covered.push(offset) }
     }
 
-    @sums.push(Sum { at: bounds[position], number, method, covered })
+    name = members[position].named(path, "")
+    @sums.push(Sum { name, at: bounds[position], number, method, covered })
   }
 }
 
@@ -348,7 +372,10 @@ pub data Edited { data: List<u8>, given: Map<(Text, Size), List<u8>> = Map() }
 
 pub type Outcome = no_edit | refused | edited(Edited)
 
-pub fn Sample.shown(self, edited: Edited) -> List<u8> {
+pub fn Sample.shown(self, edited: Edited) -> List<u8> { @with_checksums(@as_given(edited)) }
+
+// Returns the data, under the values of the checksums that are in place.
+pub fn Sample.as_given(self, edited: Edited) -> List<u8> {
   var bytes = copy edited.data
   for value in @read(edited.data).values {
     if edited.given.get((value.name, value.start)) is some(given) {
@@ -356,7 +383,7 @@ pub fn Sample.shown(self, edited: Edited) -> List<u8> {
     }
   }
 
-  @with_checksums(bytes)
+  bytes
 }
 
 // Types or pastes in the grid.
@@ -366,7 +393,7 @@ pub fn Sample.write(self, before: Edited, at: Size, bytes: [u8]) -> Outcome {
   if @shown(before)[at..end] == bytes and before.data[at..end] == bytes { return :no_edit }
 
   data = concat([before.data[..at], bytes, before.data[end..]])
-  @outcome(Edited { data, given: @values_left(before, at, bytes) }, at, bytes)
+  @outcome(before, Edited { data, given: @values_left(before, at, bytes) }, at, bytes)
 }
 
 // Gives a value these bytes, by Enter or Ctrl-R.
@@ -376,7 +403,7 @@ pub fn Sample.set(self, before: Edited, value: Value, bytes: [u8]) -> Outcome {
 
   var given = @values_left(before, value.start, bytes)
   given[(value.name, value.start)] = bytes
-  @outcome(Edited { data: before.data, given }, value.start, bytes)
+  @outcome(before, Edited { data: before.data, given }, value.start, bytes)
 }
 
 // Other bytes end a checksum's value, unless they're written over just some of it while it's there.
@@ -392,7 +419,24 @@ fn Sample.values_left(self, before: Edited, at: Size, bytes: [u8]) -> Map<(Text,
   left
 }
 
-fn Sample.outcome(self, take after: Edited, at: Size, bytes: [u8]) -> Outcome {
+// Returns the checksums that were right on opening, have the place and the range that they had
+// then, and cover a byte that differs between these two.
+pub fn Sample.due_to_be_right(self, before: [u8], after: [u8]) -> List<Sum> {
+  right_on_opening = @read(@opened).sums.filter(sum => sum.is_right(@opened))
+  @read(after).sums.filter(sum => {
+    right_on_opening.has(sum) and sum.covered.any(offset => after[offset] != before[offset])
+  })
+}
+
+fn Sample.outcome(self, before: Edited, take after: Edited, at: Size, bytes: [u8]) -> Outcome {
+  // Each checksum comes after those that it covers, so one pass settles them.
+  for sum in @read(after.data).sums {
+    shown = @shown(after)
+    if not sum.is_right(shown) and @due_to_be_right(@shown(before), shown).has(sum) {
+      after.given[(sum.name, sum.at)] = sum.right_bytes(shown)
+    }
+  }
+
   if @shown(after)[at..at + bytes.size] == bytes { :edited(after) } else { :refused }
 }
 

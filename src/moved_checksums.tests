@@ -186,6 +186,18 @@ test "a byte that's in no checksum is the last one that was given as data" (seed
   }
 }
 
+test "a right checksum that hasn't moved is right after a change to what it covers" (seed: u64) {
+  var rng = random.new(seed)
+  sample = Sample.with_moving_checksum(edit rng)
+  var app = App.of(sample)
+  for _ in 0..30 {
+    before = copy app.document.current.bytes
+    _ = app.act(random_action(edit rng, sample, before))
+    after = app.document.current.bytes
+    expect sample.due_to_be_right(before, after).all(sum => sum.is_right(after))
+  }
+}
+
 test "edits on and around checksums that move give the file that a plain model does" (seed: u64) {
   var rng = random.new(seed)
   sample = Sample.with_moving_checksum(edit rng)
