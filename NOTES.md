@@ -18,6 +18,7 @@ None.
 12. When Ctrl-R says that it put a value back, that value reads as it does at that place in the opened file.
 13. One Ctrl-Z after that gives back exactly the bytes from before it.
 14. A byte that's in no checksum is the last one that I gave it as data, or else is as it was opened.
+15. A checksum that was right on opening, and has the place and range that it had then, is right after every edit that changes a byte that it covers, whatever I had entered over it.
 
 ## Other rules
 - A checksum that's wrong on opening is flagged, and left alone until a byte that it covers changes. Enter on it offers the right value.
@@ -25,6 +26,8 @@ None.
 - A checksum that a count moves is written at its new place, without a question, if it covers a changed byte. Otherwise it's only flagged. Any data that it overwrote comes back if it moves off again in that run.
 - A value that Enter or Ctrl-R gives a checksum belongs to that one, by its name and its place, even while its range runs past the end. Another checksum that moves to that place doesn't get it. Entering what a checksum already shows gives it nothing.
 - Writing other bytes at that place ends the whole value, whether they're data or a value for another checksum. But typing over just some of it, while its checksum is there, leaves the rest as it's shown.
+- Rule 15 goes by where a checksum is after the edit, so it applies to a count that the checksum covers and that moves it back. The right value then replaces any that it was given, and belongs to it in the same way. Undo and redo still give back exactly the earlier bytes.
+- A right checksum can still be typed, pasted or set to a wrong value, and is flagged, if that edit changes no byte that it covers.
 - Typing or pasting what's shown is an edit, with a step to undo, only where a checksum was hiding other data.
 - A checksum can't be typed over or put back while a byte that it covers is changed. If it happens to have its opened value then, Ctrl-R says so. One that was wrong on opening, and was corrected, can be put back to wrong.
 - A checksum is neither checked nor written if it, or any of its range, runs past the end.

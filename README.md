@@ -35,6 +35,8 @@ Ctrl-R takes back one value and leaves your other edits. It reads the value from
 
 Bytes that you type or paste in the grid are data, and stay where you put them, even under a checksum. A value that you give a checksum by Enter or Ctrl-R belongs to that checksum. When a count moves it off, the data beneath comes back, even after a save. If it moves back, so does its value, unless you've since written other bytes there or it covers a changed byte.
 
+A checksum that was right on opening, and has the place and range that it had then, is right after every edit that changes a byte that it covers, whatever you had entered over it. A paste that changes such a byte and would leave it wrong is refused.
+
 A terminal doesn't pass on every byte as you copied it, so these are refused, and change nothing:
 - Bytes that aren't UTF-8, and the character U+FFFD that stands for them, in the text column or in the value for a text field.
 - A paste in the text column that has a line break, 0a or 0d, anywhere in it.

@@ -76,10 +76,16 @@ pub fn Checksum.refresh(self, edit bytes: [u8], opened: [u8]) {
   claim every offset in 0..bytes.size { @own.has(offset) or bytes[offset] == (old bytes)[offset] }
   claim if @covers_a_change(old bytes, opened) { @holds(bytes) } else { bytes == old bytes }
 
-  if @covered_parts(bytes) == @covered_parts(opened) { return }
+  if not @covers_a_difference(bytes, opened) { return }
 
   stored = @format.encode(@expected(bytes)) else panic("the sum was reduced to fit")
   for index, byte in stored { bytes[@own.start + index] = byte }
+}
+
+pub fn Checksum.covers_a_difference(self, bytes: [u8], other: [u8]) -> Bool {
+  claim result == @covers_a_change(bytes, other)
+
+  @covered_parts(bytes) != @covered_parts(other)
 }
 
 // Returns the covered bytes that come before the checksum itself, and those that come after it.

@@ -234,14 +234,57 @@ spec fn Document.has_as_data(self, at: Int, bytes: [u8]) -> Bool {
 
 fn Document.apply(edit self, change: Edit) {
   (at, bytes) = (change.at, change.bytes())
-  edits = @edits + [change]
-  next = replay(@layout.value, @opened.value, edits)
+  (edits, next) = @preview(change)
   if next.bytes[at..at + bytes.size] != bytes { fail Refusal.checksum }
 
   @edits = edits
   @current = Frozen.of(next)
   @undone.clear()
   @history = proof_only(@history[..@edits.size] + [@current.bytes])
+}
+
+// Returns the edits with this one after them, and what they make of the file. A checksum that it
+// would spoil is given its opened value as part of it.
+fn Document.preview(self, change: Edit) -> (List<Edit>, Version) {
+  var edits = @edits + [change]
+
+  // Mending one checksum can take the last change out of another's range, so that takes a turn too.
+  loop {
+    next = replay(@layout.value, @opened.value, edits)
+    spoiled = @spoiled_in(next)
+    if spoiled.is_empty() { return (edits, next) }
+
+    mended = spoiled.map(each => {
+      checksum = next.placement.checksum_in(@layout.value, each.own) else panic("it has a field")
+      Frozen.of(Given {
+        checksum,
+        at: each.own.start,
+        bytes: @opened[each.own.start..each.own.end],
+      })
+    })
+
+    edits[edits.size - 1].given.edit_value(all => all.extend(mended))
+  }
+}
+
+// Returns the checksums that were right on opening and are where they were then, but are wrong in
+// `next` though it changes a byte that they cover. Being wrong, they cover just what was opened.
+fn Document.spoiled_in(self, next: Version) -> List<Checksum> {
+  suspects = next.placement.checksums.filter(each => {
+    next.wrong_checksums.has(each.own.start)
+      and each.covers_a_difference(next.bytes, @current.bytes)
+      and each.is_right(@opened.value)
+  })
+
+  if suspects.is_empty() { return [] }
+
+  first = placement.place(@layout.value, @opened.value)
+  first_checksums = Set.of(first.checksums)
+  suspects.filter(each => {
+    first_checksums.has(each)
+      and first.checksum_in(@layout.value, each.own)
+        == next.placement.checksum_in(@layout.value, each.own)
+  })
 }
 
 // Gives a value the bytes that were in its place on opening. Returns false if it has them already.
