@@ -1,5 +1,9 @@
 // These tests show fields whose names are long.
-import ./editor { Editor, go_to }
+import io
+import system { FakeDisk }
+import ./editor { Editor, go_to, save }
+
+with Fs, Disk, FileInfo, FileControl = FakeDisk.new()
 
 const radio = `radio_settings {; memory_banks[2] {; channel_list[2] {; rx_frequency u32; tx_frequency u32; }; }; }`
 const last_name = "radio_settings.memory_banks[1].channel_list[1].tx_frequency"
@@ -34,4 +38,73 @@ test "on a short screen, a long name gives way to the status line and the prompt
   lines = editor.last_lines_after("\r7")
   expect lines[0].starts_with("At 0x001c") and lines[1].ends_with(".tx_frequency = 7")
   expect editor.panel_after("")[..2] == ["…{last_name.last_bytes(31)}", "0"]
+}
+
+type NameSize = Int where 1 <= it <= 150
+type Columns = Int where 60 <= it <= 160
+type Rows = Int where 8 <= it <= 30
+
+// What's at the bottom of the screen.
+type Below = help | prompt | choices | question
+
+fn name_of(size: Size) -> Text { "abcdefghijklmnopqrstuvwxyz".repeat(6).first_bytes(size) }
+
+fn is_whole_or_end(shown: Str, name: Str) -> Bool {
+  shown == name or (shown.strip_prefix("…") is some(end) and end.size > 0 and name.ends_with(end))
+}
+
+// Checks the screen, and returns the name as the Field box gives it.
+fn name_in_box(name: Str, columns: Size, rows: Size, below: Below) -> Text {
+  io.save("a.bin", [7, 0, 0])
+  choices = List.filled_by(200, value => "C{value} {value + 8}").join(", ")
+  declared = if below is :question { "= sum rest" } else { "({choices})" }
+  layout = if below is :prompt { "{name} u8" } else { "{name} u8 {declared}; rest u8" }
+  var editor = Editor.open("a.bin", layout)
+  editor.session.resize((columns, rows))
+
+  keys = match below {
+    :help => ""
+    :prompt | :choices => "\r9"
+    :question => "{go_to}2\r11{go_to}0\r{save}"
+  }
+
+  lines = editor.last_lines_after(keys)
+  match below {
+    :help => expect lines[0].starts_with("At 0x") and lines[1].starts_with("Tab pane")
+    :prompt | :choices => expect lines[0].starts_with("At 0x")
+      and lines[1].strip_suffix(" = 9") is some(label)
+      and is_whole_or_end(label, name)
+    :question => expect editor.press("")
+      .words()
+      .list()
+      .join("")
+      .contains("Saveanyway?(y/n)Thechecksumin{name}iswrong.")
+  }
+
+  panel = editor.panel_after("")
+  if panel.first_where(line => line.ends_with(" 7")) is some(row) {
+    expect is_whole_or_end(row.cut(' ').0, name)
+  }
+
+  panel.filter(line => not line.has(' ') and line != "7").join("")
+}
+
+test "any name is shown whole or by its end, and leaves the last lines in view" (
+  size: NameSize,
+  columns: Columns,
+  rows: Rows,
+  below: Below,
+) {
+  expect is_whole_or_end(name_in_box(name_of(size), columns, rows, below), name_of(size))
+}
+
+test "in 80 by 24, the box gives any name of up to 90 characters whole" {
+  name = name_of(each(1, 32, 33, 64, 65, 90))
+  expect name_in_box(name, 80, 24, each(Below.all)) == name
+}
+
+test "a name of 90 characters is whole beside the grid of a large file too" {
+  var editor = Editor(List.filled(1 << 20, u8(0)), "{name_of(90)} u8")
+  editor.session.resize((80, 24))
+  expect editor.panel_after("")[..4].join("") == "{name_of(90)}0"
 }
