@@ -54,7 +54,8 @@ None.
 - Ctrl-R at a prompt leaves even a refusal on the status line.
 - In a count such as `mode.count`, `mode` is the nearest earlier field of that name, even if only one further out has such a part.
 - Braces with no parts in them are reported at the line that opens them.
-- A prompt's choices are listed above the status line, in the layout's order. They may take all the rows but the Field box's, and always get at least one. One that's wider than the screen is cut with `…`.
+- The Field box grows to the lines that a name of 90 characters needs, as far as the screen has room, and a name that still doesn't fit loses its start. The status line is cut at its end, even in a name.
+- A prompt's choices are listed above the status line, in the layout's order. They may take all the rows but the Field box's, and always get at least one. One that's wider than the screen is cut at its end with `…`.
 - A key that isn't UTF-8 is refused as it's pressed, in the grid or at a prompt.
 - A paste at a prompt has its line breaks made into spaces, and loses any at its end.
 - A text that's followed by more than about 64 KB of padding is shown with `…`, as if there were more of it.

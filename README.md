@@ -27,7 +27,7 @@ A save first asks about each of these that applies: a flagged field, a set-id bi
 | Ctrl-S | Saves |
 | Ctrl-Q, Ctrl-C | Quit |
 
-Changed bytes are yellow, and the current field is underlined. A field that runs past the end, or a checksum that's wrong, is red and marked `!`.
+Changed bytes are yellow, and the current field is underlined. A field that runs past the end, or a checksum that's wrong, is red and marked `!`. In 80 by 24, the Field box gives a name of up to 90 characters whole. A field's name that has to be cut there, in the list or at a prompt loses its start, which `…` marks.
 
 Once typing or a paste has been refused, or has reached the last byte, more of either is refused until you press another kind of key, such as Esc or an arrow. So a slip never shifts the bytes that follow it. Meanwhile the status line keeps the first reason.
 

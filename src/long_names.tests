@@ -40,6 +40,12 @@ test "on a short screen, a long name gives way to the status line and the prompt
   expect editor.panel_after("")[..2] == ["…{last_name.last_bytes(31)}", "0"]
 }
 
+test "the status line and the prompt are in view even where the box isn't" {
+  var editor = at_last_frequency(each(4..8))
+  lines = editor.last_lines_after("\r7")
+  expect lines[0].starts_with("At 0x001c") and lines[1].ends_with(".tx_frequency = 7")
+}
+
 type NameSize = Int where 1 <= it <= 150
 type Columns = Int where 60 <= it <= 160
 type Rows = Int where 8 <= it <= 30

@@ -7,8 +7,14 @@ import ./layout { Kind }
 import ./placement { Row }
 import ./values
 
-// The Field box has four lines, and its border.
-pub const field_box_rows = 6
+// Apart from the name, the Field box has three lines and its border.
+const other_box_rows = 5
+
+// What a box's border and padding take of its width.
+const box_margin = 4
+
+// The Field box grows to give a name of this size whole.
+const whole_name_size = 90
 
 // Every key draws the panel again, so it only looks this far to see if the rest of a field is
 // zeros.
@@ -17,19 +23,30 @@ const max_padding = 65_536
 const muted = Style { dim: true }
 const alarm = Style { color: :red, bold: true }
 
+// Returns the rows that the Field box takes if it can, in a panel that's this wide.
+pub fn field_box_rows(app: App, columns: Int) -> Size {
+  name_size = if app.selected_row() is some(row) { min(row.name.size, whole_name_size) } else { 1 }
+  other_box_rows + name_size.ceil_div(max(columns - box_margin, 1))
+}
+
+// The panel takes only the room that the lines below it leave.
 pub fn show(app: App) {
-  ui.column(width: :fill, () => {
-    ui.panel("Field", height: :fixed(field_box_rows), padding: (1, 0), () => {
-      ui.with_size((columns, _) => details(app, columns))
+  ui.with_size((columns, rows) => {
+    name_rows = max(min(field_box_rows(app, columns), rows) - other_box_rows, 1)
+    ui.panel("Field", height: :fixed(other_box_rows + name_rows), padding: (1, 0), () => {
+      ui.with_size((inner_columns, _) => details(app, inner_columns, name_rows))
     })
 
     ui.panel("Layout", padding: (1, 0), () => ui.canvas((edit frame) => draw_rows(edit frame, app)))
   })
 }
 
-fn details(app: App, columns: Size) {
+fn details(app: App, columns: Size, name_rows: Size) {
   row = app.selected_row() else return ui.label("The layout ends before here.", style: muted)
-  ui.label(row.name, style: Style { color: :cyan, bold: true })
+  for line in shorten_name(row.name, columns * name_rows).char_list().chunks(max(columns, 1)) {
+    ui.label(Text.from_chars(line), style: Style { color: :cyan, bold: true })
+  }
+
   kind = row.kind else return ui.label("Runs past the end of the file", style: alarm)
 
   ui.label(value_text(app, row, columns), style: Style { bold: true })
@@ -91,12 +108,12 @@ fn draw_rows(edit frame: Frame, app: App) {
   }
 }
 
-// Puts the name on the left and the value on the right. Whatever is cut ends in an ellipsis, so
+// Puts the name on the left and the value on the right. A value that's cut ends in an ellipsis, so
 // that part of a number can't be taken for all of it.
 fn spread(name: Str, value: Str, columns: Size) -> Text {
   shown_value = shorten(value, max(columns - name.size - 1, columns / 2))
   name_columns = columns - shown_value.char_count()
-  shorten(name, name_columns - 1).pad_end(name_columns) + shown_value
+  shorten_name(name, name_columns - 1).pad_end(name_columns) + shown_value
 }
 
 fn shorten(text: Str, columns: Int) -> Text {
@@ -104,6 +121,12 @@ fn shorten(text: Str, columns: Int) -> Text {
   if columns < 1 { "" } else { "{text.first_bytes(columns - 1)}…" }
 }
 
+// A name that's cut loses its start, since it's the end that tells one field from the next.
+pub fn shorten_name(name: Str, columns: Int) -> Text {
+  if name.size <= columns { return name }
+  if columns < 1 { "" } else { "…{name.last_bytes(columns - 1)}" }
+}
+
 expect spread("port", "80", 10) == "port    80"
 expect spread("port", "1234567890", 10) == "port 1234…"
-expect spread("a_long_name", "80", 10) == "a_long… 80"
+expect spread("a_long_name", "80", 10) == "…g_name 80"

@@ -29,17 +29,12 @@ pub fn show(edit screen: Screen) {
   ui.with_size((columns, rows) => {
     edit app = screen.app
 
+    var grid = Grid.fitting(columns - margin_columns - min_panel_columns, rows, app.size())
+    box_rows = side_panel.field_box_rows(app, columns - margin_columns - grid.width())
+
     // The choices may have all the room that the Field box and the last two lines leave.
-    choices = choice_lines(
-      open_choices(app),
-      columns,
-      max(rows - side_panel.field_box_rows - bottom_rows, 1),
-    )
-    grid = Grid.fitting(
-      columns - margin_columns - min_panel_columns,
-      max(rows - margin_rows - choices.size, 1),
-      app.size(),
-    )
+    choices = choice_lines(open_choices(app), columns, max(rows - box_rows - bottom_rows, 1))
+    grid.rows = max(rows - margin_rows - choices.size, 1)
     ui.intercept_keys(event => keys.handle(edit app, event, grid))
 
     // A key that isn't UTF-8 can't be intercepted.
@@ -49,7 +44,7 @@ pub fn show(edit screen: Screen) {
 
     title = if app.needs_save() { "{app.file_name} (unsaved)" } else { app.file_name }
 
-    // Left to itself, the Field box would push the prompt off a short screen.
+    // Left to themselves, the boxes would push the prompt off a short screen.
     height: ui.Length = if choices.is_empty() {
       :auto
     } else {
@@ -121,12 +116,14 @@ fn bottom_line(edit app: App, columns: Size) {
 
   edit prompt = app.prompt else return ui.label(help, style: Style { dim: true })
   label_columns = max(columns - min_input_columns, columns / 2)
+  label = if prompt.purpose is :go_to {
+    prompt.label
+  } else {
+    side_panel.shorten_name(prompt.label, label_columns)
+  }
+
   ui.row(gap: 1, () => {
-    ui.label(
-      prompt.label,
-      style: Style { color: :cyan, bold: true },
-      width: :at_most(label_columns),
-    )
+    ui.label(label, style: Style { color: :cyan, bold: true }, width: :at_most(label_columns))
     _ = ui.text_input("prompt", edit prompt.text, placeholder: "Esc cancels")
   })
 }

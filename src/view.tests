@@ -196,7 +196,7 @@ test "the longest number can be read as it's typed, whatever the name and the sc
   editor.session.resize((columns, 24))
   number = "{Int.min_value()}"
   prompt = editor.press("\r{number}").lines().last() else panic("the screen has lines")
-  expect prompt.starts_with(name.first_bytes(20)) and prompt.trim_end().ends_with(" {number}")
+  expect prompt.trim_end().ends_with("{name.last_bytes(19)} = {number}")
 }
 
 test "a prompt can be canceled" {
