@@ -27,7 +27,7 @@ pub data Edit {
   given: GivenValues,
 } where span.end <= source.size
 
-fn given_by(edits: [Edit]) -> GivenValues {
+fn given_by(edits: [Frozen<Edit>]) -> GivenValues {
   if edits.last() is some(last) { last.given } else { Frozen.of([]) }
 }
 
@@ -48,8 +48,8 @@ pub type Document {
   pub readonly opened: Frozen<List<u8>>,
   pub readonly current: Frozen<Version>,
   layout: Frozen<Layout>,
-  edits: List<Edit> = [],
-  undone: List<Edit> = [],
+  edits: List<Frozen<Edit>> = [],
+  undone: List<Frozen<Edit>> = [],
   // What the file held when it was opened, and after each edit that's made or undone.
   history: ProofOnly<List<List<u8>>>,
 }
@@ -65,7 +65,7 @@ pub type Document {
 
 // The file keeps its length, and each byte is the last one that was typed there, or else as it was
 // opened. The only exceptions are in the checksums that cover a change.
-spec fn is_patch(opened: [u8], edits: [Edit], version: Version) -> Bool {
+spec fn is_patch(opened: [u8], edits: [Frozen<Edit>], version: Version) -> Bool {
   version.bytes.size == opened.size and every offset in 0..opened.size {
     version.bytes[offset] == (last_typed(edits, offset) else opened[offset])
       or version.has_refreshed(opened, offset)
@@ -73,11 +73,11 @@ spec fn is_patch(opened: [u8], edits: [Edit], version: Version) -> Bool {
 }
 
 // The byte that's at this offset when no checksum is.
-spec fn data_at(opened: [u8], edits: [Edit], offset: Int) -> u8? {
+spec fn data_at(opened: [u8], edits: [Frozen<Edit>], offset: Int) -> u8? {
   last_typed(edits, offset) else opened.get(offset)
 }
 
-spec fn last_typed(edits: [Edit], offset: Int) -> u8? {
+spec fn last_typed(edits: [Frozen<Edit>], offset: Int) -> u8? {
   last = try edits.last()
   if last.is_data and last.bytes().get(offset - last.at) is some(byte) { return byte }
   last_typed(edits[..edits.size - 1], offset)
@@ -156,13 +156,14 @@ pub fn Document.write(edit self, at: Size, bytes: [u8]) {
     every index, byte in bytes { data_at(@opened.value, @edits, at + index) == byte }
   }
 
-  claim @edits == old @edits or @edits == old @edits + [(old self).typed(at, bytes, none)]
+  claim @edits == old @edits
+    or @edits == old @edits + [Frozen.of((old self).typed(at, bytes, none))]
   claim if fails { identical(self, old self) }
 
   // An edit is refused only if it runs past the end, or if a checksum would overwrite it.
   claim (fails :past_end) == (at + bytes.size > @opened.size)
   claim if fails and at + bytes.size <= @opened.size {
-    next = replay(@layout.value, @opened.value, @edits + [@typed(at, bytes, none)])
+    next = replay(@layout.value, @opened.value, @edits + [Frozen.of(@typed(at, bytes, none))])
     any index, byte in bytes {
       next.has_refreshed(@opened.value, at + index) and next.bytes[at + index] != byte
     }
@@ -181,7 +182,7 @@ pub fn Document.write(edit self, at: Size, bytes: [u8]) {
   claim if (old self).has_as_data(at, bytes) {
     succeeds and identical(self, old self)
   } else if succeeds {
-    @edits == old @edits + [(old self).typed(at, bytes, none)]
+    @edits == old @edits + [Frozen.of((old self).typed(at, bytes, none))]
       and @undone.is_empty()
       and @history == (old @history)[..@edits.size] + [@current.bytes]
   }
@@ -245,8 +246,8 @@ fn Document.apply(edit self, change: Edit) {
 
 // Returns the edits with this one after them, and what they make of the file. A checksum that it
 // would spoil is given its opened value as part of it.
-fn Document.preview(self, change: Edit) -> (List<Edit>, Version) {
-  var edits = @edits + [change]
+fn Document.preview(self, change: Edit) -> (List<Frozen<Edit>>, Version) {
+  var edits = @edits + [Frozen.of(change)]
 
   // Mending one checksum can take the last change out of another's range, so that takes a turn too.
   loop {
@@ -263,16 +264,18 @@ fn Document.preview(self, change: Edit) -> (List<Edit>, Version) {
       })
     })
 
-    edits[edits.size - 1].given.edit_value(all => all.extend(mended))
+    edits[edits.size - 1].edit_value(last => last.given.edit_value(all => all.extend(mended)))
   }
 }
 
 // Returns the checksums that were right on opening and are where they were then, but are wrong in
 // `next` though it changes a byte that they cover. Being wrong, they cover just what was opened.
 fn Document.spoiled_in(self, next: Version) -> List<Checksum> {
+  if next.wrong_checksums.is_empty() { return [] }
+
   suspects = next.placement.checksums.filter(each => {
-    next.wrong_checksums.has(each.own.start)
-      and each.covers_a_difference(next.bytes, @current.bytes)
+    each.covers_a_difference(next.bytes, @current.bytes)
+      and next.wrong_checksums.has(each.own.start)
       and each.is_right(@opened.value)
   })
 
@@ -302,7 +305,7 @@ pub fn Document.put_back(edit self, span: Span) -> Bool {
   // It's refused only if a checksum would overwrite it.
   claim if fails {
     change = @new_edit(span.start, @opened, span, @checksum_in(span))
-    next = replay(@layout.value, @opened.value, @edits + [change])
+    next = replay(@layout.value, @opened.value, @edits + [Frozen.of(change)])
     any offset in span.start..span.end {
       next.has_refreshed(@opened.value, offset) and next.bytes[offset] != @opened[offset]
     }
@@ -432,7 +435,7 @@ pub fn Document.correction(self, row: Row) -> i128? {
 
 pub fn Document.bytes_in(self, span: Span) -> [u8] { @current.bytes[span.start..span.end] }
 
-fn replay(layout: Layout, opened: [u8], edits: [Edit]) -> Version {
+fn replay(layout: Layout, opened: [u8], edits: [Frozen<Edit>]) -> Version {
   claim is_patch(opened, edits, result)
   claim result.changes == changes.between(opened, result.bytes)
   claim result.is_laid_out(layout) and result.keeps_checksums(opened)
@@ -475,7 +478,7 @@ fn replay(layout: Layout, opened: [u8], edits: [Edit]) -> Version {
 }
 
 // Returns the bytes that are in this span when no checksum is.
-fn data_in(opened: [u8], edits: [Edit], span: Span) -> List<u8> {
+fn data_in(opened: [u8], edits: [Frozen<Edit>], span: Span) -> List<u8> {
   claim is_data(result, opened, edits, span)
 
   var bytes = copy opened[span.start..span.end]

@@ -1,7 +1,7 @@
 // The steps of `replay`: typing the edits, and then refreshing the checksums in order.
 part of document
 
-spec fn is_data(bytes: [u8], opened: [u8], edits: [Edit], span: Span) -> Bool {
+spec fn is_data(bytes: [u8], opened: [u8], edits: [Frozen<Edit>], span: Span) -> Bool {
   bytes.size == span.end - span.start and every offset in span.start..span.end {
     data_at(opened, edits, offset) == bytes[offset - span.start]
   }
