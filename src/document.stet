@@ -12,7 +12,7 @@ import ./given { Given, GivenValues }
 import ./layout { Layout }
 import ./number { Format }
 import ./placement { Placement, Row }
-import ./reading
+import ./reading { Extent }
 import ./span { Span }
 
 // Bytes that the user typed or put back, and where. They're a span of `source`, so that a field
@@ -55,6 +55,12 @@ pub type Document {
 }
   claim is_patch(@opened.value, @edits, @current.value)
   claim @current.value.is_laid_out(@layout.value)
+  claim identical(
+    @current.placement,
+    placement.place(@layout.value, all_data(@opened.value, @edits)),
+  )
+  claim @current.given
+    == in_place(@layout.value, @opened.size, @current.placement, given_by(@edits).value)
   claim @current.value.keeps_checksums(@opened.value)
   claim @current.changes == changes.between(@opened.value, @current.bytes)
   claim @history.size == @edits.size + @undone.size + 1 and @current.bytes == @history[@edits.size]
@@ -63,13 +69,19 @@ pub type Document {
   }
   claim every method { @opened == old @opened and @layout == old @layout }
 
-// The file keeps its length, and each byte is the last one that was typed there, or else as it was
-// opened. The only exceptions are in the checksums that cover a change.
+// The file keeps its length, and each byte is its data. The only exceptions are in the checksums
+// that cover a change, or that have been given a value.
 spec fn is_patch(opened: [u8], edits: [Frozen<Edit>], version: Version) -> Bool {
   version.bytes.size == opened.size and every offset in 0..opened.size {
-    version.bytes[offset] == (last_typed(edits, offset) else opened[offset])
-      or version.has_refreshed(opened, offset)
+    version.has_refreshed(opened, offset)
+      or is_given_or(version.bytes[offset], version.given, offset, data_at(opened, edits, offset))
   }
+}
+
+// Whether this byte is that of a value that's given at this offset, or is `data` if none is.
+spec fn is_given_or(byte: u8, values: [Frozen<Given>], offset: Int, data: u8?) -> Bool {
+  (any each in values { each.byte_at(offset) == byte })
+    or (data == byte and every each in values { each.byte_at(offset) is none })
 }
 
 // The byte that's at this offset when no checksum is.
@@ -90,11 +102,23 @@ pub spec fn Version.has_refreshed(self, opened: [u8], offset: Int) -> Bool {
   }
 }
 
+// Whether this byte is in a checksum that covers a change, or that has been given a value.
+pub spec fn Version.may_hide_data(self, opened: [u8], offset: Int) -> Bool {
+  @has_refreshed(opened, offset) or any each in @given { each.byte_at(offset) is not none }
+}
+
 // The fields and checksums are where the layout puts them in the final bytes. No checksum covers a
 // later one, so each change can be traced back to an edit.
 spec fn Version.is_laid_out(self, layout: Layout) -> Bool {
   @placement.follows(layout, reading.of(layout, @bytes))
     and are_in_order(@placement.checksums, @bytes.size)
+    and are_on_checksums(@given, layout, @bytes)
+}
+
+spec fn are_on_checksums(values: [Frozen<Given>], layout: Layout, bytes: [u8]) -> Bool {
+  every each in values {
+    reading.of(layout, bytes).has_checksum_in(layout, placement.extent(each.span))
+  }
 }
 
 spec fn are_in_order(checksums: [Checksum], file_size: Int) -> Bool {
@@ -147,7 +171,18 @@ pub fn Document.new(take opened: List<u8>, take layout: Layout = Layout {}) -> D
   }
 }
 
-// Overwrites the bytes that start at this offset.
+// What must never be lost, whatever the checksums have done.
+pub proof fn data_is_kept(document: Document, offset: Size) {
+  spec bytes = document.current.bytes
+
+  require offset < bytes.size
+
+  claim data_at(document.opened.value, document.edits, offset) == bytes[offset]
+    or reading.of(document.layout.value, bytes).is_in_checksum(document.layout.value, offset)
+    or document.current.value.has_refreshed(document.opened.value, offset)
+}
+
+// Overwrites the data that starts at this offset.
 pub fn Document.write(edit self, at: Size, bytes: [u8]) {
   claim if succeeds { @current.bytes[at..at + bytes.size] == bytes }
 
@@ -156,36 +191,22 @@ pub fn Document.write(edit self, at: Size, bytes: [u8]) {
     every index, byte in bytes { data_at(@opened.value, @edits, at + index) == byte }
   }
 
-  claim @edits == old @edits
-    or @edits == old @edits + [Frozen.of((old self).typed(at, bytes, none))]
   claim if fails { identical(self, old self) }
 
   // An edit is refused only if it runs past the end, or if a checksum would overwrite it.
   claim (fails :past_end) == (at + bytes.size > @opened.size)
   claim if fails and at + bytes.size <= @opened.size {
-    next = replay(@layout.value, @opened.value, @edits + [Frozen.of(@typed(at, bytes, none))])
-    any index, byte in bytes {
-      next.has_refreshed(@opened.value, at + index) and next.bytes[at + index] != byte
-    }
+    @overwrites(@preview(@typed(at, bytes, none)).1, at, bytes)
   }
 
-  // The rest of the file, with any earlier edits, is left alone apart from its checksums.
-  claim every offset in 0..@opened.size {
-    at <= offset < at + bytes.size
-      or @current.bytes[offset] == (old @current.bytes)[offset]
-      or @current.value.has_refreshed(@opened.value, offset)
-      or (old @current.value).has_refreshed(@opened.value, offset)
-  }
-
-  // Typing what's already there isn't an edit, unless a checksum was hiding other data. Any other
-  // edit can be undone, and what was undone before it is dropped.
+  // Typing what's already there isn't an edit, unless a checksum was hiding other data.
   claim if (old self).has_as_data(at, bytes) {
     succeeds and identical(self, old self)
   } else if succeeds {
-    @edits == old @edits + [Frozen.of((old self).typed(at, bytes, none))]
-      and @undone.is_empty()
-      and @history == (old @history)[..@edits.size] + [@current.bytes]
+    @is_one_edit_after(old self, at, at + bytes.size) and @has_added(old self, at, bytes, true)
   }
+
+  claim @keeps_right_checksums(old @current.bytes)
 
   if bytes.size > @opened.size - at { fail Refusal.past_end }
 
@@ -196,13 +217,79 @@ pub fn Document.write(edit self, at: Size, bytes: [u8]) {
 
 // Gives these bytes to the value that's at this offset. They're data, unless that's a checksum.
 pub fn Document.set(edit self, at: Size, bytes: [u8]) {
+  spec end = at + bytes.size
+  claim if succeeds { @current.bytes[at..end] == bytes } else { identical(self, old self) }
+  claim identical(self, old self)
+    or (@is_one_edit_after(old self, at, end)
+      and @has_added(old self, at, bytes, not (old self).has_checksum_in(at, end)))
+
+  // Data is refused as it is in the grid, and a checksum's value only if it would be overwritten.
+  claim if not (old self).has_checksum_in(at, end) {
+    Document.write(_, at, bytes) called and fails == (Document.write failed _)
+  } else if (old @current.bytes)[at..end] == bytes {
+    succeeds and identical(self, old self)
+  } else if fails {
+    @overwrites(@preview(@typed(at, bytes, @checksum_in(Span { start: at, end }))).1, at, bytes)
+  }
+
+  claim @keeps_right_checksums(old @current.bytes)
+
   span = Span { start: at, end: at + bytes.size }
   checksum = @checksum_in(span) else return @write(at, bytes)
   if @bytes_in(span) != bytes { @apply(@typed(at, bytes, checksum)) }
 }
 
+spec fn Document.has_checksum_in(self, start: Int, end: Int) -> Bool {
+  reading.of(@layout.value, @current.bytes).has_checksum_in(@layout.value, Extent { start, end })
+}
+
+// Whether the edits are those of `earlier` and then one of these bytes.
+spec fn Document.has_added(self, earlier: Document, at: Int, bytes: [u8], is_data: Bool) -> Bool {
+  @edits.last() is some(last)
+    and @edits == earlier.edits + [last]
+    and last.at == at
+    and last.bytes() == bytes
+    and last.is_data == is_data
+}
+
+// Whether `next` has another byte in place of one of these, in a checksum that has to be right.
+// That's one that covers a change, or that was right on opening and has covered one until now.
+spec fn Document.overwrites(self, next: Version, at: Int, bytes: [u8]) -> Bool {
+  any index, byte in bytes {
+    offset = at + index
+    next.bytes.get(offset) != byte
+      and (next.has_refreshed(@opened.value, offset) or any each in next.placement.checksums {
+        each.own.start <= offset < each.own.end and @may_mend(each)
+      })
+  }
+}
+
+spec fn Document.may_mend(self, checksum: Checksum) -> Bool {
+  checksum.holds(@opened.value) and checksum.covers_a_change(@current.bytes, @opened.value)
+}
+
+// Whether each checksum that was right on opening, and has the place and the range that it had
+// then, is right if it covers a byte that differs from `earlier`.
+spec fn Document.keeps_right_checksums(self, earlier: [u8]) -> Bool {
+  every each in @current.placement.checksums {
+    each.holds(@current.bytes) or not @must_be_right(each, @current.value, earlier)
+  }
+}
+
+spec fn Document.must_be_right(self, checksum: Checksum, version: Version, earlier: [u8]) -> Bool {
+  first = placement.place(@layout.value, @opened.value)
+  checksum.holds(@opened.value)
+    and checksum.covers_a_change(version.bytes, earlier)
+    and first.checksums.has(checksum)
+    and first.checksum_in(@layout.value, @opened.size, checksum.own)
+      == version.placement.checksum_in(@layout.value, @opened.size, checksum.own)
+}
+
 fn Document.checksum_in(self, span: Span) -> Text? {
-  @current.placement.checksum_in(@layout.value, span)
+  claim (result is not none) == @has_checksum_in(span.start, span.end)
+
+  proof placement.checksum_is_found(@current.placement, @layout.value, @current.bytes, span)
+  @current.placement.checksum_in(@layout.value, @opened.size, span)
 }
 
 fn Document.typed(self, at: Size, bytes: [u8], checksum: Text?) -> Edit {
@@ -217,10 +304,23 @@ fn Document.new_edit(
   span: Span,
   checksum: Text?,
 ) -> Edit {
+  require at + span.end - span.start <= @opened.size
+
+  claim result.at == at and result.source == source and result.span == span
+  claim result.is_data == (checksum is none)
+  claim if checksum is none
+      or checksum == @checksum_in(Span { start: at, end: at + span.end - span.start }) {
+    @shows_its_bytes(result)
+  }
+
   bytes = source[span.start..span.end]
   var values = given.after_writing(given_by(@edits), @current.given, at, bytes)
   if checksum is some(name) {
-    values.edit_value(all => all.push(Frozen.of(Given { checksum: name, at, bytes })))
+    values.edit_value(all => all.push(Frozen.of(Given {
+      checksum: name,
+      span: Span { start: at, end: at + bytes.size },
+      bytes,
+    })))
   }
 
   Edit { at, source, span, is_data: checksum is none, given: values }
@@ -234,60 +334,149 @@ spec fn Document.has_as_data(self, at: Int, bytes: [u8]) -> Bool {
 }
 
 fn Document.apply(edit self, change: Edit) {
-  (at, bytes) = (change.at, change.bytes())
-  (edits, next) = @preview(change)
-  if next.bytes[at..at + bytes.size] != bytes { fail Refusal.checksum }
+  spec end = change.at + change.bytes().size
+  proved require @shows_its_bytes(change)
+  claim if succeeds {
+    @current.bytes[change.at..end] == change.bytes()
+      and @is_one_edit_after(old self, change.at, end)
+      and @has_added(old self, change.at, change.bytes(), change.is_data)
+  } else {
+    fails :checksum
+      and identical(self, old self)
+      and @overwrites(@preview(change).1, change.at, change.bytes())
+  }
 
-  @edits = edits
+  claim @keeps_right_checksums(old @current.bytes)
+
+  (at, bytes) = (change.at, change.bytes())
+  (last, next) = @preview(change)
+  if next.bytes[at..at + bytes.size] != bytes {
+    proof only_checksums_overwrite(self, change, last, next)
+    fail Refusal.checksum
+  }
+
+  prove every offset in 0..@opened.size {
+    at <= offset < end
+      or data_at(@opened.value, @edits + [Frozen.of(last)], offset)
+        == data_at(@opened.value, @edits, offset)
+  }
+
+  prove every offset in 0..@opened.size {
+    at <= offset < end
+      or next.bytes[offset] == @current.bytes[offset]
+      or next.may_hide_data(@opened.value, offset)
+      or @current.value.may_hide_data(@opened.value, offset)
+  }
+
+  @edits.push(Frozen.of(last))
   @current = Frozen.of(next)
   @undone.clear()
   @history = proof_only(@history[..@edits.size] + [@current.bytes])
 }
 
-// Returns the edits with this one after them, and what they make of the file. A checksum that it
-// would spoil is given its opened value as part of it.
-fn Document.preview(self, change: Edit) -> (List<Frozen<Edit>>, Version) {
-  var edits = @edits + [Frozen.of(change)]
+// Returns an edit as it would be kept, and what it would make of the file. A checksum that it would
+// spoil is given its opened value as part of it.
+fn Document.preview(self, change: Edit) -> (Edit, Version) {
+  spec placed =
+    placement.place(@layout.value, all_data(@opened.value, @edits + [Frozen.of(change)]))
+  claim @is_mended(result.0, change, placed) and identical(result.1.placement, placed)
+  claim is_patch(@opened.value, @edits + [Frozen.of(result.0)], result.1)
+  claim every value in result.1.given { result.0.given.value.has(value) }
+  claim change.is_data or identical(result.1.placement, @current.placement)
+  claim every value in change.given.value {
+    result.1.placement.checksum_in(@layout.value, @opened.size, value.span) != value.checksum
+      or result.1.given.has(value)
+  }
+
+  claim identical(result.1, replay(@layout.value, @opened.value, @edits + [Frozen.of(result.0)]))
+  claim every each in result.1.placement.checksums {
+    each.holds(result.1.bytes) or not @must_be_right(each, result.1, @current.bytes)
+  }
+
+  proof value_is_not_data(@opened.value, @edits, change)
 
   // Mending one checksum can take the last change out of another's range, so that takes a turn too.
+  var last = change
   loop {
-    next = replay(@layout.value, @opened.value, edits)
+    invariant @is_mended(last, change, placed)
+
+    next = replay(@layout.value, @opened.value, copy @edits + [Frozen.of(last)])
+    proof same_data(@opened.value, @edits, last, change)
     spoiled = @spoiled_in(next)
-    if spoiled.is_empty() { return (edits, next) }
+    if spoiled.is_empty() { return (last, next) }
 
-    mended = spoiled.map(each => {
-      checksum = next.placement.checksum_in(@layout.value, each.own) else panic("it has a field")
-      Frozen.of(Given {
-        checksum,
-        at: each.own.start,
-        bytes: @opened[each.own.start..each.own.end],
-      })
-    })
+    for each in spoiled {
+      invariant @is_mended(last, change, placed)
 
-    edits[edits.size - 1].edit_value(last => last.given.edit_value(all => all.extend(mended)))
+      checksum = next.placement.checksum_in(@layout.value, @opened.size, each.own)
+        else panic("it has a field")
+      mended = Given { checksum, span: each.own, bytes: copy @opened[each.own.start..each.own.end] }
+
+      last.given.edit_value(all => all.push(Frozen.of(mended)))
+    }
   }
 }
 
 // Returns the checksums that were right on opening and are where they were then, but are wrong in
 // `next` though it changes a byte that they cover. Being wrong, they cover just what was opened.
 fn Document.spoiled_in(self, next: Version) -> List<Checksum> {
-  if next.wrong_checksums.is_empty() { return [] }
+  proved require next.bytes.size == @opened.size and next.keeps_checksums(@opened.value)
+  claim every each in result { next.placement.checksums.has(each) and @may_mend(each) }
+  claim every each in next.placement.checksums {
+    each.holds(next.bytes) or not @must_be_right(each, next, @current.bytes) or result.has(each)
+  }
 
-  suspects = next.placement.checksums.filter(each => {
-    each.covers_a_difference(next.bytes, @current.bytes)
-      and next.wrong_checksums.has(each.own.start)
-      and each.is_right(@opened.value)
-  })
-
+  suspects = @suspects_in(next)
   if suspects.is_empty() { return [] }
 
+  // It's seldom needed, so this is worked out again and not kept.
   first = placement.place(@layout.value, @opened.value)
   first_checksums = Set.of(first.checksums)
-  suspects.filter(each => {
-    first_checksums.has(each)
-      and first.checksum_in(@layout.value, each.own)
-        == next.placement.checksum_in(@layout.value, each.own)
-  })
+  var spoiled = List<Checksum>()
+  for done, each in suspects {
+    invariant every other in spoiled { suspects.has(other) }
+    invariant every other in suspects[..done] {
+      not @must_be_right(other, next, @current.bytes) or spoiled.has(other)
+    }
+
+    name = next.placement.checksum_in(@layout.value, @opened.size, each.own)
+    if first_checksums.has(each)
+        and first.checksum_in(@layout.value, @opened.size, each.own) == name {
+      spoiled.push(each)
+    }
+  }
+
+  spoiled
+}
+
+// Does the same, but without asking where the checksums were on opening.
+fn Document.suspects_in(self, next: Version) -> List<Checksum> {
+  claim every each in result {
+    next.placement.checksums.has(each) and @is_suspect(each, next)
+  }
+
+  claim every each in next.placement.checksums { not @is_suspect(each, next) or result.has(each) }
+
+  var suspects = List<Checksum>()
+  if next.wrong_checksums.is_empty() { return suspects }
+
+  for done, each in next.placement.checksums {
+    invariant every other in suspects {
+      next.placement.checksums.has(other) and @is_suspect(other, next)
+    }
+
+    invariant every other in next.placement.checksums[..done] {
+      not @is_suspect(other, next) or suspects.has(other)
+    }
+
+    if each.covers_a_difference(next.bytes, @current.bytes)
+        and next.wrong_checksums.has(each.own.start)
+        and each.is_right(@opened.value) {
+      suspects.push(each)
+    }
+  }
+
+  suspects
 }
 
 // Gives a value the bytes that were in its place on opening. Returns false if it has them already.
@@ -305,11 +494,15 @@ pub fn Document.put_back(edit self, span: Span) -> Bool {
   // It's refused only if a checksum would overwrite it.
   claim if fails {
     change = @new_edit(span.start, @opened, span, @checksum_in(span))
-    next = replay(@layout.value, @opened.value, @edits + [Frozen.of(change)])
-    any offset in span.start..span.end {
-      next.has_refreshed(@opened.value, offset) and next.bytes[offset] != @opened[offset]
-    }
+    @overwrites(@preview(change).1, span.start, wanted)
   }
+
+  // It's data, unless it's a checksum's value.
+  claim if succeeds and result {
+    @has_added(old self, span.start, wanted, not (old self).has_checksum_in(span.start, span.end))
+  }
+
+  claim @keeps_right_checksums(old @current.bytes)
 
   if @bytes_in(span) == @opened[span.start..span.end] { return false }
   @apply(@new_edit(span.start, @opened, span, @checksum_in(span)))
@@ -333,6 +526,8 @@ pub fn Document.put_back_part(edit self, at: Size, format: Format, bits: Bits) -
   } else {
     Document.write failed _ and identical(self, old self)
   }
+
+  claim @keeps_right_checksums(old @current.bytes)
 
   value = bits.decode(u64(format.decode(@opened[at..at + format.width])))
   present = u64(format.decode(@current.bytes[at..at + format.width]))
@@ -363,8 +558,8 @@ pub spec fn Document.is_one_edit_after(self, earlier: Document, start: Int, end:
     and every offset in 0..@opened.size {
       start <= offset < end
         or @current.bytes.get(offset) == earlier.current.bytes.get(offset)
-        or @current.value.has_refreshed(@opened.value, offset)
-        or earlier.current.value.has_refreshed(@opened.value, offset)
+        or @current.value.may_hide_data(@opened.value, offset)
+        or earlier.current.value.may_hide_data(@opened.value, offset)
     }
 }
 
@@ -440,9 +635,15 @@ fn replay(layout: Layout, opened: [u8], edits: [Frozen<Edit>]) -> Version {
   claim result.changes == changes.between(opened, result.bytes)
   claim result.is_laid_out(layout) and result.keeps_checksums(opened)
 
-  // With no edits, or once every byte has been typed back, the checksums are as they were too.
+  claim identical(result.placement, placement.place(layout, all_data(opened, edits)))
+  claim result.given == in_place(layout, opened.size, result.placement, given_by(edits).value)
+
+  // With no edits, or once every byte has been typed back, the checksums are as they were too,
+  // unless they've been given other values.
   claim if every offset in 0..opened.size {
-    (last_typed(edits, offset) else opened[offset]) == opened[offset]
+    data_at(opened, edits, offset) == opened[offset] and every each in result.given {
+      (each.byte_at(offset) else opened[offset]) == opened[offset]
+    }
   } {
     result.bytes == opened
   }
@@ -451,30 +652,67 @@ fn replay(layout: Layout, opened: [u8], edits: [Frozen<Edit>]) -> Version {
 
   // No checksum is a count, so writing them moves nothing.
   placed = placement.place(layout, bytes)
-  in_place =
-    given_by(edits).filter(each => placed.checksum_in(layout, each.span()) == each.checksum)
-  for each in in_place { bytes[each.at..each.span().end].copy_from(each.bytes) }
-
-  spec as_typed = bytes
+  spec data = bytes
+  prove data == all_data(opened, edits)
   proof placed_in_order(placed, layout, bytes)
+  values = in_place(layout, opened.size, placed, given_by(edits).value)
+  prove every each in values {
+    reading.of(layout, data).has_checksum_in(layout, placement.extent(each.span))
+  } by {
+    placement.checksum_is_found(placed, layout, data, each.span)
+  }
+
+  for done, each in values {
+    invariant bytes.size == data.size and every offset in 0..bytes.size {
+      is_given_or(bytes[offset], values[..done], offset, data[offset])
+    }
+
+    bytes[each.span.start..each.span.end].copy_from(each.bytes)
+  }
+
+  spec as_given = bytes
+  proof reading.ignores_checksums(layout, data, as_given)
   for done, each in placed.checksums {
     // No later checksum lies in an earlier one's range, so those that are done stay right.
-    invariant are_refreshed(placed.checksums, done, bytes, as_typed, opened)
-    invariant as_typed != opened or bytes == opened
+    invariant are_refreshed(placed.checksums, done, bytes, as_given, opened)
+    invariant as_given != opened or bytes == opened
 
     spec before = bytes
     each.refresh(edit bytes, opened)
-    proof one_more_refresh(placed.checksums, done, before, bytes, as_typed, opened)
+    proof one_more_refresh(placed.checksums, done, before, bytes, as_given, opened)
   }
 
-  proof nothing_moved(placed, layout, bytes, as_typed, opened)
+  proof nothing_moved(placed, layout, bytes, as_given, opened)
   Version {
     changes: changes.between(opened, bytes),
     wrong_checksums: find_wrong(placed.checksums, bytes),
     placement: placed,
-    given: in_place,
+    given: values,
     bytes,
   }
+}
+
+// Returns those of these values whose checksums are where they were given them.
+fn in_place(
+  layout: Layout,
+  file_size: Size,
+  placed: Placement,
+  values: [Frozen<Given>],
+) -> List<Frozen<Given>> {
+  claim every each in result {
+    values.has(each) and placed.checksum_in(layout, file_size, each.span) == each.checksum
+  }
+
+  claim every each in values {
+    placed.checksum_in(layout, file_size, each.span) != each.checksum or result.has(each)
+  }
+
+  var found = List<Frozen<Given>>()
+  for each in values {
+    if placed.checksum_in(layout, file_size, each.span) == each.checksum { found.push(each) }
+  }
+
+  found
 }
 
 // Returns the bytes that are in this span when no checksum is.

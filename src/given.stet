@@ -1,19 +1,18 @@
 // A value that's given to a checksum belongs to that checksum, and not to the data that it sits on.
 import ./span { Span }
 
-// It's shown only while the checksum that has this name, such as "rows[2].check", is at `at`.
-pub data Given { checksum: Text, at: Size, bytes: List<u8> }
+// It's shown only while the checksum that has this name, such as "rows[2].check", is in `span`.
+pub data Given { checksum: Text, span: Span, bytes: List<u8> }
+  where bytes.size == span.end - span.start
 
 // Each edit keeps these, and shares them with the one before as far as it can.
 pub type GivenValues = Frozen<List<Frozen<Given>>>
 
-pub fn Given.span(self) -> Span { Span { start: @at, end: @at + @bytes.size } }
-
-pub spec fn Given.byte_at(self, offset: Int) -> u8? { @bytes.get(offset - @at) }
+pub spec fn Given.byte_at(self, offset: Int) -> u8? { @bytes.get(offset - @span.start) }
 
 // Whether writing these bytes would leave this value as it is.
 pub fn Given.agrees_with(self, at: Size, bytes: [u8]) -> Bool {
-  every index, byte in @bytes { (bytes.get(@at + index - at) else byte) == byte }
+  every index, byte in @bytes { (bytes.get(@span.start + index - at) else byte) == byte }
 }
 
 // Returns the values that are left once these bytes are written. Other bytes end a value, unless
@@ -31,11 +30,11 @@ pub fn after_writing(
   Frozen.of(values.filter_map(each => {
     if each.agrees_with(at, bytes) { return each }
 
-    is_all_written = at <= each.at and each.span().end <= at + bytes.size
+    is_all_written = at <= each.span.start and each.span.end <= at + bytes.size
     if is_all_written or not in_place.has(each) { return none }
 
     mixed = List.filled_by(each.bytes.size, index => {
-      bytes.get(each.at + index - at) else each.bytes[index]
+      bytes.get(each.span.start + index - at) else each.bytes[index]
     })
 
     Frozen.of(Given { ..each.value, bytes: mixed })

@@ -30,9 +30,16 @@ pub type Placement {
   pub readonly checksums: List<Checksum> = [],
 }
 
-// `kind` is none if the row runs past the end. `span` is then what's in the file of it, if any.
-// A part's row has its bits, and the span and the kind of its whole number.
-pub data Row { name: Text, span: Span, kind: Kind?, bits: Bits? = none, choices: [Choice] = [] }
+// `kind` and `field` are none if the row runs past the end. `span` is then what's in the file of
+// it, if any. A part's row has its bits, and the span and the kind of its whole number.
+pub data Row {
+  name: Text,
+  span: Span,
+  kind: Kind?,
+  field: FieldId? = none,
+  bits: Bits? = none,
+  choices: [Choice] = [],
+}
 
 // Whether this has the values and the checksums that the reading has, and is flagged exactly if
 // that ran past the end.
@@ -78,22 +85,32 @@ pub fn Placement.row_at(self, layout: Layout, offset: Size) -> Size? {
     return if @overruns.is_empty() { none } else { @fitting_rows }
   }
 
-  run = @run_at(offset)
+  run = @runs[@runs.partition_point(each => each.start <= offset) - 1]
   run.first_row + (offset - run.start) / run.kind.width() * run.rows_per_value(layout)
-}
-
-fn Placement.run_at(self, offset: Size) -> read Run {
-  @runs[@runs.partition_point(each => each.start <= offset) - 1]
 }
 
 // Returns the name of the checksum that's stored in just these bytes, if there is one. Its range
 // may run past the end.
-pub fn Placement.checksum_in(self, layout: Layout, span: Span) -> Text? {
-  if span.start >= @end { return none }
+pub fn Placement.checksum_in(self, layout: Layout, file_size: Size, span: Span) -> Text? {
+  row = @row(layout, file_size, try @row_at(layout, span.start))
+  if row.span == span and layout.is_checksum(try row.field) { row.name } else { none }
+}
 
-  run = @run_at(span.start)
-  if span != Span { start: run.start, end: run.start + run.kind.width() } { return none }
-  if layout.is_checksum(run.field) { @name(layout, run.field, run.parent, "") } else { none }
+pub proof fn checksum_is_found(placed: Placement, layout: Layout, bytes: [u8], span: Span) {
+  spec read = reading.of(layout, bytes)
+
+  require placed.follows(layout, read)
+
+  claim if placed.checksum_in(layout, bytes.size, span) returns name {
+    (name is not none) == read.has_checksum_in(layout, extent(span))
+  }
+
+  reading.values_are_apart(layout, bytes)
+  reading.entries_are_values(layout, read.values)
+  byte_is_in_its_row(placed, layout, read, span.start)
+  if placed.row_at(layout, span.start) returns some(index) {
+    row_shows_its_value(placed, read, layout, bytes.size, index)
+  }
 }
 
 pub fn Placement.row(self, layout: Layout, file_size: Size, row: Size) -> Row {
@@ -112,22 +129,32 @@ pub fn Placement.row(self, layout: Layout, file_size: Size, row: Size) -> Row {
   name = @name(layout, run.field, run.parent, "{index}")
   field = layout.fields[run.field]
   if below == 0 {
-    return Row { name, span, kind: run.kind, choices: field.choices }
+    return Row { name, span, kind: run.kind, field: run.field, choices: field.choices }
   }
 
   part = field.parts[below - 1]
-  Row { name: "{name}.{part.name}", span, kind: run.kind, bits: part.bits, choices: part.choices }
+  Row {
+    name: "{name}.{part.name}",
+    span,
+    kind: run.kind,
+    field: run.field,
+    bits: part.bits,
+    choices: part.choices,
+  }
 }
 
 // The rows are the values that were read, with their parts, and then those that are flagged.
 pub spec fn Row.shows(self, layout: Layout, reading: Reading, index: Size) -> Bool {
-  entry = reading.entries(layout).get(index) else return @kind is none
-  @kind == entry.value.kind and extent(@span) == entry.value.extent and match entry.part {
-    some(part) => layout.fields.get(entry.value.field) is some(field)
-      and field.parts.get(part) is some(declared)
-      and @bits == declared.bits
-    none => @bits is none
-  }
+  entry = reading.entries(layout).get(index) else return @kind is none and @field is none
+  @kind == entry.value.kind
+    and @field == entry.value.field
+    and extent(@span) == entry.value.extent
+    and match entry.part {
+      some(part) => layout.fields.get(entry.value.field) is some(field)
+        and field.parts.get(part) is some(declared)
+        and @bits == declared.bits
+      none => @bits is none
+    }
 }
 
 pub proof fn row_shows_its_value(

@@ -43,11 +43,23 @@ pub spec fn part_count(layout: Layout, id: FieldId) -> Int {
   if layout.fields.get(id) is some(field) { field.parts.size } else { 0 }
 }
 
+// Whether just these bytes hold a checksum, even one whose range runs past the end.
+pub spec fn Reading.has_checksum_in(self, layout: Layout, extent: Extent) -> Bool {
+  any value in @values { value.extent == extent and layout.is_checksum(value.field) }
+}
+
+pub spec fn Reading.is_in_checksum(self, layout: Layout, offset: Int) -> Bool {
+  any value in @values {
+    value.extent.start <= offset < value.extent.end and layout.is_checksum(value.field)
+  }
+}
+
 // Writing the checksums that a reading finds never moves a field, since none of them is a count.
 pub proof fn ignores_checksums(layout: Layout, before: [u8], after: [u8]) {
   require before.size == after.size
   require every offset in 0..before.size {
     before[offset] == after[offset]
+      or of(layout, before).is_in_checksum(layout, offset)
       or any sum in of(layout, before).sums { sum.own.start <= offset < sum.own.end }
   }
 

@@ -1,10 +1,91 @@
-// The steps of `replay`: typing the edits, and then refreshing the checksums in order.
+// The steps of `preview`, and of `replay`, which refreshes the checksums in order.
 part of document
 
 spec fn is_data(bytes: [u8], opened: [u8], edits: [Frozen<Edit>], span: Span) -> Bool {
   bytes.size == span.end - span.start and every offset in span.start..span.end {
     data_at(opened, edits, offset) == bytes[offset - span.start]
   }
+}
+
+spec fn all_data(opened: [u8], edits: [Frozen<Edit>]) -> [u8] {
+  claim result.size == opened.size
+  claim every offset, byte in result { data_at(opened, edits, offset) == byte }
+
+  range_list(0, opened.size).map(offset => last_typed(edits, offset) else opened[offset])
+}
+
+spec fn Document.is_suspect(self, checksum: Checksum, next: Version) -> Bool {
+  checksum.covers_a_change(next.bytes, @current.bytes)
+    and next.wrong_checksums.has(checksum.own.start)
+    and checksum.holds(@opened.value)
+}
+
+// Whether this is the edit `change`, with any more values being for checksums that may be mended.
+spec fn Document.is_mended(self, last: Edit, change: Edit, placed: Placement) -> Bool {
+  last == Edit { ..change, given: last.given }
+    and change.given.value.is_prefix_of(last.given.value)
+    and every value in last.given.value {
+      change.given.value.has(value)
+        or any each in placed.checksums { each.own == value.span and @may_mend(each) }
+    }
+}
+
+// Whether this edit's bytes would be shown if no checksum had to be right.
+spec fn Document.shows_its_bytes(self, change: Edit) -> Bool {
+  (every value in change.given.value { value.agrees_with(change.at, change.bytes()) })
+    and (change.is_data or any value in change.given.value {
+      value.span.start == change.at
+        and value.bytes == change.bytes()
+        and @current.placement.checksum_in(@layout.value, @opened.size, value.span)
+          == value.checksum
+    })
+}
+
+proof fn only_checksums_overwrite(document: Document, change: Edit, last: Edit, next: Version) {
+  spec (at, bytes) = (change.at, change.bytes())
+  spec opened = document.opened.value
+  spec edits = document.edits + [Frozen.of(last)]
+
+  require every value in change.given.value { value.agrees_with(at, bytes) }
+  require document.is_mended(last, change, next.placement)
+  require is_patch(opened, edits, next)
+  require every value in next.given { last.given.value.has(value) }
+  require change.is_data
+    or any value in next.given { value.span.start == at and value.bytes == bytes }
+  require at + bytes.size <= opened.size and next.bytes[at..at + bytes.size] != bytes
+
+  claim document.overwrites(next, at, bytes)
+
+  prove every value in change.given.value {
+    every index, byte in bytes { (value.byte_at(at + index) else byte) == byte }
+  }
+
+  prove every index, byte in bytes {
+    next.bytes[at + index] == byte
+      or next.has_refreshed(opened, at + index)
+      or any value in next.given {
+        value.byte_at(at + index) is not none and not change.given.value.has(value)
+      }
+  }
+
+  prove every index, byte in bytes {
+    next.bytes[at + index] == byte
+      or next.has_refreshed(opened, at + index)
+      or any each in next.placement.checksums {
+        each.own.start <= at + index < each.own.end and document.may_mend(each)
+      }
+  }
+
+  prove any index, byte in bytes { next.bytes[at + index] != byte }
+}
+
+proof fn value_is_not_data(opened: [u8], edits: [Frozen<Edit>], change: Edit) {
+  claim change.is_data or all_data(opened, edits + [Frozen.of(change)]) == all_data(opened, edits)
+}
+
+proof fn same_data(opened: [u8], edits: [Frozen<Edit>], last: Edit, change: Edit) {
+  require last == Edit { ..change, given: last.given }
+  claim all_data(opened, edits + [Frozen.of(last)]) == all_data(opened, edits + [Frozen.of(change)])
 }
 
 proof fn placed_in_order(placed: Placement, layout: Layout, bytes: [u8]) {
@@ -20,16 +101,16 @@ spec fn are_refreshed(
   checksums: [Checksum],
   count: Int,
   bytes: [u8],
-  as_typed: [u8],
+  as_given: [u8],
   opened: [u8],
 ) -> Bool {
   0 <= count <= checksums.size
-    and bytes.size == as_typed.size
+    and bytes.size == as_given.size
     and (every index in 0..count {
       checksums[index].holds(bytes) or not checksums[index].covers_a_change(bytes, opened)
     })
     and every offset in 0..bytes.size {
-      bytes[offset] == as_typed[offset] or any index in 0..count {
+      bytes[offset] == as_given[offset] or any index in 0..count {
         each = checksums[index]
         each.own.start <= offset < each.own.end and each.covers_a_change(bytes, opened)
       }
@@ -41,11 +122,11 @@ proof fn one_more_refresh(
   done: Int,
   before: [u8],
   after: [u8],
-  as_typed: [u8],
+  as_given: [u8],
   opened: [u8],
 ) {
   require are_in_order(checksums, before.size), done < checksums.size, after.size == before.size
-  require are_refreshed(checksums, done, before, as_typed, opened)
+  require are_refreshed(checksums, done, before, as_given, opened)
 
   spec next = checksums[done]
 
@@ -55,19 +136,19 @@ proof fn one_more_refresh(
 
   require if next.covers_a_change(before, opened) { next.holds(after) } else { after == before }
 
-  claim are_refreshed(checksums, done + 1, after, as_typed, opened)
+  claim are_refreshed(checksums, done + 1, after, as_given, opened)
 }
 
 proof fn nothing_moved(
   placed: Placement,
   layout: Layout,
   bytes: [u8],
-  as_typed: [u8],
+  as_given: [u8],
   opened: [u8],
 ) {
-  require placed.follows(layout, reading.of(layout, as_typed))
-  require are_refreshed(placed.checksums, placed.checksums.size, bytes, as_typed, opened)
-  claim reading.of(layout, bytes) == reading.of(layout, as_typed)
+  require placed.follows(layout, reading.of(layout, as_given))
+  require are_refreshed(placed.checksums, placed.checksums.size, bytes, as_given, opened)
+  claim reading.of(layout, bytes) == reading.of(layout, as_given)
 
-  reading.ignores_checksums(layout, as_typed, bytes)
+  reading.ignores_checksums(layout, as_given, bytes)
 }

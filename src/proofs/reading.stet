@@ -35,11 +35,33 @@ pub spec fn File.has_no_count_in(self, values: [Value], extent: Extent) -> Bool 
   }
 }
 
+pub spec fn are_apart(values: [Value]) -> Bool {
+  every index, value in values {
+    value.extent.start < value.extent.end
+      and every earlier in 0..index { values[earlier].extent.end <= value.extent.start }
+  }
+}
+
+pub proof fn values_are_apart(layout: Layout, bytes: [u8]) {
+  spec all = of(layout, bytes)
+  claim are_apart(all.values) and every value in all.values { value.extent.lies_in(0, all.end) }
+  claim all.end <= bytes.size
+
+  record_is_step(File { layout, bytes }, layout.top, Reading {})
+}
+
+pub proof fn entries_are_values(layout: Layout, values: [Value]) {
+  claim every entry in entries_of(layout, values) { values.has(entry.value) }
+
+  if values.size > 0 { entries_are_values(layout, values[..values.size - 1]) }
+}
+
 // All that's been read is in the file. Writing a checksum changes no count, and no earlier
 // checksum.
 pub spec fn File.is_sound(self, reading: Reading) -> Bool {
   0 <= reading.end <= @bytes.size
     and (every value in reading.values { value.extent.lies_in(0, reading.end) })
+    and are_apart(reading.values)
     and every index, sum in reading.sums {
       sum.lies_in(0, reading.end)
         and @has_no_count_in(reading.values, sum.own)
