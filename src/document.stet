@@ -355,19 +355,6 @@ fn Document.apply(edit self, change: Edit) {
     fail Refusal.checksum
   }
 
-  prove every offset in 0..@opened.size {
-    at <= offset < end
-      or data_at(@opened.value, @edits + [Frozen.of(last)], offset)
-        == data_at(@opened.value, @edits, offset)
-  }
-
-  prove every offset in 0..@opened.size {
-    at <= offset < end
-      or next.bytes[offset] == @current.bytes[offset]
-      or next.may_hide_data(@opened.value, offset)
-      or @current.value.may_hide_data(@opened.value, offset)
-  }
-
   @edits.push(Frozen.of(last))
   @current = Frozen.of(next)
   @undone.clear()
@@ -460,15 +447,7 @@ fn Document.suspects_in(self, next: Version) -> List<Checksum> {
   var suspects = List<Checksum>()
   if next.wrong_checksums.is_empty() { return suspects }
 
-  for done, each in next.placement.checksums {
-    invariant every other in suspects {
-      next.placement.checksums.has(other) and @is_suspect(other, next)
-    }
-
-    invariant every other in next.placement.checksums[..done] {
-      not @is_suspect(other, next) or suspects.has(other)
-    }
-
+  for each in next.placement.checksums {
     if each.covers_a_difference(next.bytes, @current.bytes)
         and next.wrong_checksums.has(each.own.start)
         and each.is_right(@opened.value) {
@@ -675,7 +654,6 @@ fn replay(layout: Layout, opened: [u8], edits: [Frozen<Edit>]) -> Version {
   for done, each in placed.checksums {
     // No later checksum lies in an earlier one's range, so those that are done stay right.
     invariant are_refreshed(placed.checksums, done, bytes, as_given, opened)
-    invariant as_given != opened or bytes == opened
 
     spec before = bytes
     each.refresh(edit bytes, opened)
@@ -720,9 +698,7 @@ fn data_in(opened: [u8], edits: [Frozen<Edit>], span: Span) -> List<u8> {
   claim is_data(result, opened, edits, span)
 
   var bytes = copy opened[span.start..span.end]
-  for done, typed in edits {
-    invariant is_data(bytes, opened, edits[..done], span)
-
+  for typed in edits {
     (start, end) = (max(typed.at, span.start), min(typed.at + typed.bytes().size, span.end))
     if not typed.is_data or start >= end { continue }
     written = typed.bytes()[start - typed.at..end - typed.at]

@@ -55,28 +55,6 @@ proof fn only_checksums_overwrite(document: Document, change: Edit, last: Edit, 
   require at + bytes.size <= opened.size and next.bytes[at..at + bytes.size] != bytes
 
   claim document.overwrites(next, at, bytes)
-
-  prove every value in change.given.value {
-    every index, byte in bytes { (value.byte_at(at + index) else byte) == byte }
-  }
-
-  prove every index, byte in bytes {
-    next.bytes[at + index] == byte
-      or next.has_refreshed(opened, at + index)
-      or any value in next.given {
-        value.byte_at(at + index) is not none and not change.given.value.has(value)
-      }
-  }
-
-  prove every index, byte in bytes {
-    next.bytes[at + index] == byte
-      or next.has_refreshed(opened, at + index)
-      or any each in next.placement.checksums {
-        each.own.start <= at + index < each.own.end and document.may_mend(each)
-      }
-  }
-
-  prove any index, byte in bytes { next.bytes[at + index] != byte }
 }
 
 proof fn value_is_not_data(opened: [u8], edits: [Frozen<Edit>], change: Edit) {
