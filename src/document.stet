@@ -392,15 +392,17 @@ fn Document.preview(self, change: Edit) -> (Edit, Version) {
     spoiled = @spoiled_in(next)
     if spoiled.is_empty() { return (last, next) }
 
+    var values = copy last.given.value
     for each in spoiled {
-      invariant @is_mended(last, change, placed)
+      invariant @is_mended(Edit { ..last, given: Frozen.of(values) }, change, placed)
 
       checksum = next.placement.checksum_in(@layout.value, @opened.size, each.own)
         else panic("it has a field")
-      mended = Given { checksum, span: each.own, bytes: copy @opened[each.own.start..each.own.end] }
-
-      last.given.edit_value(all => all.push(Frozen.of(mended)))
+      bytes = copy @opened[each.own.start..each.own.end]
+      values.push(Frozen.of(Given { checksum, span: each.own, bytes }))
     }
+
+    last.given = Frozen.of(values)
   }
 }
 

@@ -119,6 +119,24 @@ fn put_back_a_large_field() {
   if io.read("field.bin") != bytes { panic("the file is wrong") }
 }
 
+// Half a million right checksums are pasted over, and then a count moves them off and back, which
+// changes what each of them covers.
+fn mend_many_checksums() {
+  var bytes = List.filled(2 * record_count + 2, u8(0))
+  io.save("mended.bin", bytes, durable: false)
+  io.save("a.layout", "n u8\ngap[n] u8\nr[{record_count}] \{\na u8\ncheck u8 = sum\n}")
+
+  // Right, the paste, Home, 01, Home, 00, End, 33, Ctrl-S and a yes.
+  paste = "\x1b[200~{"0001".repeat(record_count / 2)}\x1b[201~"
+  keys = "\x1b[C{paste}\x1b[H01\x1b[H00\x1b[F33\x13y"
+  run_editor("mended.bin", "mended.bin", keys, "Saved, with 2 changed offsets")
+
+  // The first checksum covers a byte that the count never changed, so it stays as it was pasted.
+  bytes[2] = 0x01
+  bytes[bytes.size - 1] = 0x33
+  if io.read("mended.bin") != bytes { panic("the file is wrong") }
+}
+
 fn choose_among_a_name_for_every_value() {
   choices = List.filled_by(65_536, value => "c{value} {value}").join(", ")
   io.save("choices.bin", [0, 0])
@@ -192,6 +210,7 @@ fn main() {
   refuse_a_large_paste_whole()
   set_the_last_of_many_parts()
   put_back_a_large_field()
+  mend_many_checksums()
   choose_among_a_name_for_every_value()
   for layout_text in large_layouts { move_through_a_large_file(layout_text) }
 }
