@@ -22,7 +22,7 @@ None.
 
 ## Other rules
 - A checksum that's wrong on opening is flagged, and left alone until a byte that it covers changes. Enter on it offers the right value.
-- A checksum that was wrong on opening goes back to wrong, and is flagged, when its bytes are typed back, even if the right value was saved in between. Rule 1 wins over rule 5 there.
+- A checksum that was wrong on opening goes back to wrong, and is flagged, when its bytes are typed back, even if the right value was saved in between. Rule 1 wins over rule 5 there. One that I repaired stays repaired.
 - A checksum that a count moves is written at its new place, without a question, if it covers a changed byte. Otherwise it's only flagged. Any data that it overwrote comes back if it moves off again in that run.
 - A value that Enter or Ctrl-R gives a checksum belongs to that one, by its name and its place, even while its range runs past the end. Another checksum that moves to that place doesn't get it. Entering what a checksum already shows gives it nothing.
 - Writing other bytes at that place ends the whole value, whether they're data or a value for another checksum. But typing over just some of it, while its checksum is there, leaves the rest as it's shown.

@@ -94,18 +94,21 @@ These hold for every file and every layout, once it's opened and after each edit
 The proofs cover what each action does. Which key starts it, and that it's given the field or part that you selected, with the right choices, are only tested.
 
 **Bytes**
-- Opening a file changes nothing, and it keeps its length. Each byte is the last one that you typed or put back there, or else as it was opened, unless it's in a checksum that covers your changes, directly or through another checksum.
-- Typing or pasting just what's already shown isn't an edit.
-- An edit is refused only if it runs past the end, or if a checksum would overwrite it, and then nothing changes. Otherwise the file holds the bytes that you typed, and nothing else changes but checksums and the bytes that a checksum has moved off.
+- Opening a file changes nothing, and it keeps its length. Each byte is its data: the last one that you typed, pasted, set or put back there, other than as a checksum's value, or else as it was opened. The only exceptions are in a checksum that has been given a value, or that covers your changes, directly or through another checksum.
+- Bytes that are accepted in the grid are the data there, even under a checksum. Typing or pasting what's shown isn't an edit if it's the data too, and anything else that's accepted is one edit.
+- An edit is refused only if it runs past the end, or if a checksum would overwrite it, and then nothing changes. That's a checksum that covers a change, or that covered one until this edit and whose place held the right value on opening. Otherwise the file holds the bytes that you typed, and nothing else changes but checksums and the bytes that a checksum has moved off.
 - Undo gives back the bytes from before the edit, and redo those from after it, however many steps you go.
 
 **Typing**
-- Bytes that are typed or pasted in the grid are written at the cursor, which moves past them, or else they're refused and nothing changes. Once they've reached the last byte, typing stops. Which keys let it go on, and how keys become bytes, are only tested.
+- Bytes that are typed or pasted in the grid are written at the cursor, which moves past them, or else they're refused and nothing changes. Once they've reached the last byte, nothing more is written.
+- Any refusal of typing or a paste in the grid stops it. More of either then changes nothing, not even the reason that's shown, and any other kind of key lets it go on. Which keys count as typing, and how they become bytes, are only tested.
 - Text with U+FFFD or a line break is refused in the text column, and changes nothing. Any other text is passed on as its own bytes. A text field refuses U+FFFD too. That bytes which aren't UTF-8 arrive as U+FFFD, and that a paste arrives whole, are only tested.
 
 **Checksums**
-- Every checksum that covers a changed byte is right. One that covers no changed byte may be wrong, even if it was right on opening. For instance, if you paste a value with its checksum and then put the value back, the checksum stays as you pasted it.
-- Any checksum that's wrong is flagged with its right value, and no right one is. Both rules leave out a checksum that runs past the end, or whose range does.
+- Every checksum that covers a changed byte is right.
+- One that was right on opening, and has the name, place and range that it had then, is right after any edit that changes a byte that it covers. That isn't said of undo and redo, which give back the earlier bytes. Any other may be wrong, such as one that you've typed over.
+- A value that Enter or Ctrl-R gives a checksum changes no data, and is shown only in a checksum's own bytes. Which checksum it stays with, and which later edits end it, are only tested.
+- Any checksum that's wrong is flagged with its right value, and no right one is. These rules leave out a checksum that runs past the end, or whose range does.
 - Writing the checksums never moves a field.
 
 **Fields**
@@ -139,7 +142,7 @@ The proofs about fields and checksums need a layout to be well formed: for insta
 - The screen, and the keys apart from what's said above.
 - What the disk does with a save: a failing disk, power cuts, signals, two editors at once, links, permissions and a file that may not be written. These use a fake disk, and test/run.stet also saves through a link, and answers a save's questions, on a real one.
 
-The tests also compare fields, parts, flags, checksums, putting back, undo and redo with a plain model, src/model.tests, under random layouts.
+The tests also compare fields, parts, flags, checksums, the values that checksums are given, putting back, undo and redo with a plain model, src/model.tests, under random layouts.
 
 ## Speed
-The whole file is kept in memory, and every edit goes through it again. An edit takes about 0.4 s in a file of 256 MB, or in one of a million records, and those need about 1 GB. Each time that a field of 256 MB is put back, later edits take 0.04 s longer, but need no more memory. At the prompt of a text or bytes field of 16 MB, each key takes about a second.
+The whole file is kept in memory, and every edit goes through it again. An edit takes about 0.4 s in a file of 256 MB, or in one of a million records, and those need about 1 GB. Each time that a field of 256 MB is put back, later edits take 0.04 s longer, but need no more memory. An edit that has to make a checksum right again goes through the file once more, and again for each that covers that one in turn, so a chain of 3,000 takes about 6 s. At the prompt of a text or bytes field of 16 MB, each key takes about a second.

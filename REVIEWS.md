@@ -1,4 +1,5 @@
 # Reviews
+Bugs 1, 3, 5, 6 and 7 below have been fixed, and typing now stops at a refusal. The owner has settled the other questions as things stand. Bugs 2, 4 and 8 are open.
 
 ## 2027-01-06, after Ctrl-R
 I ran the built program in a terminal, and tried:
