@@ -46,6 +46,10 @@ test "the status line and the prompt are in view even where the box isn't" {
   expect lines[0].starts_with("At 0x001c") and lines[1].ends_with(".tx_frequency = 7")
 }
 
+test "a box with room for just one line keeps the name's last letter" {
+  expect name_in_box(name_of(136), 60, 8, :question) == "…{name_of(136).last_bytes(28)}"
+}
+
 type NameSize = Int where 1 <= it <= 150
 type Columns = Int where 60 <= it <= 160
 type Rows = Int where 8 <= it <= 30

@@ -34,18 +34,23 @@ pub fn show(app: App) {
   ui.with_size((columns, rows) => {
     name_rows = max(min(field_box_rows(app, columns), rows) - other_box_rows, 1)
     ui.panel("Field", height: :fixed(other_box_rows + name_rows), padding: (1, 0), () => {
-      ui.with_size((inner_columns, _) => details(app, inner_columns, name_rows))
+      ui.with_size(
+        (inner_columns, inner_rows) => details(app, inner_columns, inner_rows, name_rows)
+      )
     })
 
     ui.panel("Layout", padding: (1, 0), () => ui.canvas((edit frame) => draw_rows(edit frame, app)))
   })
 }
 
-fn details(app: App, columns: Size, name_rows: Size) {
+fn details(app: App, columns: Size, rows: Size, name_rows: Size) {
   row = app.selected_row() else return ui.label("The layout ends before here.", style: muted)
   for line in shorten_name(row.name, columns * name_rows).char_list().chunks(max(columns, 1)) {
     ui.label(Text.from_chars(line), style: Style { color: :cyan, bold: true })
   }
+
+  // If more were drawn, the ellipsis for what doesn't fit would go over the name's end.
+  if rows <= name_rows { return }
 
   kind = row.kind else return ui.label("Runs past the end of the file", style: alarm)
 
