@@ -223,3 +223,11 @@ test "edits on and around checksums that move give the file that a plain model d
   for _ in past { app.redo() }
   expect app.document.current.bytes == sample.shown(edited)
 }
+
+test "typing half of what a checksum shows makes just that half data" {
+  var editor = Editor([0x02, 0x0a, 0x14, 0x1e, 0, 0], "n u8; steps[n] u8; check u16 = sum steps")
+  expect editor.bytes_after(set(1, 255)) == [0x02, 0xff, 0x14, 0x13, 0x01, 0x00]
+  expect editor.cursor_after("{at(4)}01") == 5 and editor.screen.app.notice is none
+  expect editor.bytes_after(set(0, 4)) == [0x04, 0xff, 0x14, 0x1e, 0x01, 0x00]
+  expect editor.panel_after("").has("check ! past the end")
+}

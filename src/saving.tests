@@ -258,3 +258,11 @@ test "a checksum that was wrong on opening is wrong again once its bytes are typ
   expect editor.status_after("{home}01{save}").ends_with("The checksum in check is wrong.")
   expect editor.status_after("y").starts_with("Saved") and io.read("a.bin") == [1, 9]
 }
+
+test "Ctrl-S at a prompt saves nothing, and leaves the prompt open" {
+  io.save("a.bin", [1, 2])
+  var editor = Editor.open("a.bin", "a u8; b u8")
+  expect editor.status_after("05\r7{save}") == "Not saved: press Enter or Esc first."
+  expect editor.press("").contains("b = 7") and io.read("a.bin") == [1, 2]
+  expect editor.status_after("\r{save}").starts_with("Saved") and io.read("a.bin") == [5, 7]
+}

@@ -1,6 +1,6 @@
 // These tests type and paste into the grid and the prompt.
 import codec
-import ./editor { Editor, backspace, end, escape, home, paste, right, save, undo }
+import ./editor { Editor, backspace, end, escape, home, paste, redo, right, save, undo }
 
 const past_end = "That runs past the end of the file, which can't grow."
 
@@ -226,4 +226,17 @@ test "a key that isn't UTF-8 is refused, and so is the character that stands for
   editor.receive(concat([place, key]))
   expect editor.status_after("").starts_with("Refused: that isn't UTF-8")
   expect editor.cursor_after("") == 0 and editor.bytes_after("") == "...."
+}
+
+test "a refused undo or redo doesn't stop typing" {
+  var editor = Editor([1, 2], "a u8; b u8")
+  expect editor.status_after(undo) == "There's nothing to undo."
+  expect editor.status_after("05{redo}") == "There's nothing to redo."
+  expect editor.bytes_after("06") == [5, 6]
+}
+
+test "typing and pasting do nothing in the list of fields" {
+  var editor = Editor([1, 2], "a u8; b u8")
+  expect editor.status_after("\t\t55{paste("66")}") == "At 0x0000 (0) of 2 bytes, 0 changed"
+  expect editor.bytes_after("") == [1, 2] and not editor.press("").contains(how_to_go_on)
 }

@@ -1,8 +1,8 @@
 // These tests type into the view, with no terminal.
 import ./changes
 import ./editor {
-  Editor, backspace, down, end, escape, go_to, home, left, page_down, paste, put_back, quit, redo,
-  right, undo, up,
+  Editor, backspace, down, end, escape, go_to, home, left, page_down, page_up, paste, put_back,
+  quit, redo, right, undo, up,
 }
 
 test "bytes are shown as hex and as text" {
@@ -275,4 +275,29 @@ test "any keys on any screen leave edits that can all be undone" (
 
   _ = editor.press(escape)
   expect editor.bytes_after(undo.repeat(2 * choices.size)) == opened
+}
+
+test "a page is the grid's rows, or half as many rows in the list of fields" {
+  var editor = Editor(List.filled(400, u8(0)), "v[200] u16")
+  editor.session.resize((80, 24))
+  for offset in [160, 320, 399] { expect editor.cursor_after(page_down) == offset }
+  for offset in [239, 79, 0] { expect editor.cursor_after(page_up) == offset }
+
+  expect editor.cursor_after("\t\t{page_down}") == 20 and editor.cursor_after(page_down) == 40
+  expect editor.cursor_after(page_up) == 20 and editor.panel_after("")[0] == "v[10]"
+}
+
+test "at a prompt, Ctrl-Z and Ctrl-Q only close it" {
+  var editor = Editor([1, 2], "a u8; b u8")
+  expect editor.bytes_after("05\r7" + each(undo, quit)) == [5, 2]
+  app = editor.screen.app
+  expect app.prompt is none and app.cursor == 1
+  expect app.question is none and not editor.session.has_quit()
+}
+
+test "an offset that isn't a number is refused, and can be corrected" {
+  var editor = Editor([1, 2], "a u8; b u8")
+  expect editor.status_after("{go_to}1f\r") == "Type an offset, such as 64 or 0x40."
+  expect editor.press("").contains("Go to offset: 1f")
+  expect editor.cursor_after("{backspace}\r") == 1
 }
