@@ -1,48 +1,17 @@
 // The file that's being edited, kept as the bytes that were opened and the edits made since.
-//
-// What's shown has three layers: the data, then the values that were given to the checksums that
-// are in place, and then each checksum that covers a change. The top two are worked out again after
-// each edit, which is what brings the data back when a count moves a checksum off it.
 part proofs/document
 
 import ./bits { Bits }
-import ./changes { Change }
+import ./changes
 import ./checksum { Checksum }
-import ./given { Given, GivenValues }
+import ./edits { Edit, all_data, data_at, data_in, given_by }
+import ./given { Given }
 import ./layout { Layout }
 import ./number { Format }
 import ./placement { Placement, Row }
 import ./reading { Extent }
 import ./span { Span }
-
-// Bytes that the user typed or put back, and where. They're a span of `source`, so that a field
-// that's put back, however large, shares its bytes with the opened file.
-pub data Edit {
-  at: Size,
-  source: Frozen<List<u8>>,
-  span: Span,
-  // Otherwise they're a value for a checksum.
-  is_data: Bool,
-  // All the values that checksums have been given, as this edit leaves them.
-  given: GivenValues,
-} where span.end <= source.size
-
-fn given_by(edits: [Frozen<Edit>]) -> GivenValues {
-  if edits.last() is some(last) { last.given } else { Frozen.of([]) }
-}
-
-fn Edit.bytes(self) -> [u8] { @source[@span.start..@span.end] }
-
-// What the file looks like after some edits.
-pub data Version {
-  bytes: List<u8>,
-  changes: List<Change>,
-  placement: Placement,
-  // The given values whose checksums are in place.
-  given: List<Frozen<Given>>,
-  // The offset of each checksum that's wrong, and the value that it should have.
-  wrong_checksums: Map<Size, i128>,
-}
+import ./version { Version, in_place, is_patch, replay }
 
 pub type Document {
   pub readonly opened: Frozen<List<u8>>,
@@ -68,88 +37,6 @@ pub type Document {
     bytes == replay(@layout.value, @opened.value, (@edits + @undone.reversed())[..count]).bytes
   }
   claim every method { @opened == old @opened and @layout == old @layout }
-
-// The file keeps its length, and each byte is its data. The only exceptions are in the checksums
-// that cover a change, or that have been given a value.
-spec fn is_patch(opened: [u8], edits: [Frozen<Edit>], version: Version) -> Bool {
-  version.bytes.size == opened.size and every offset in 0..opened.size {
-    version.has_refreshed(opened, offset)
-      or is_given_or(version.bytes[offset], version.given, offset, data_at(opened, edits, offset))
-  }
-}
-
-// Whether this byte is that of a value that's given at this offset, or is `data` if none is.
-spec fn is_given_or(byte: u8, values: [Frozen<Given>], offset: Int, data: u8?) -> Bool {
-  (any each in values { each.byte_at(offset) == byte })
-    or (data == byte and every each in values { each.byte_at(offset) is none })
-}
-
-// The byte that's at this offset when no checksum is.
-spec fn data_at(opened: [u8], edits: [Frozen<Edit>], offset: Int) -> u8? {
-  last_typed(edits, offset) else opened.get(offset)
-}
-
-spec fn last_typed(edits: [Frozen<Edit>], offset: Int) -> u8? {
-  last = try edits.last()
-  if last.is_data and last.bytes().get(offset - last.at) is some(byte) { return byte }
-  last_typed(edits[..edits.size - 1], offset)
-}
-
-// Whether this byte is in a checksum that covers a change.
-pub spec fn Version.has_refreshed(self, opened: [u8], offset: Int) -> Bool {
-  any each in @placement.checksums {
-    each.own.start <= offset < each.own.end and each.covers_a_change(@bytes, opened)
-  }
-}
-
-// Whether this byte is in a checksum that covers a change, or that has been given a value.
-pub spec fn Version.may_hide_data(self, opened: [u8], offset: Int) -> Bool {
-  @has_refreshed(opened, offset) or any each in @given { each.byte_at(offset) is not none }
-}
-
-// The fields and checksums are where the layout puts them in the final bytes. No checksum covers a
-// later one, so each change can be traced back to an edit.
-spec fn Version.is_laid_out(self, layout: Layout) -> Bool {
-  @placement.follows(layout, reading.of(layout, @bytes))
-    and are_in_order(@placement.checksums, @bytes.size)
-    and are_on_checksums(@given, layout, @bytes)
-}
-
-spec fn are_on_checksums(values: [Frozen<Given>], layout: Layout, bytes: [u8]) -> Bool {
-  every each in values {
-    reading.of(layout, bytes).has_checksum_in(layout, placement.extent(each.span))
-  }
-}
-
-spec fn are_in_order(checksums: [Checksum], file_size: Int) -> Bool {
-  every index, later in checksums {
-    later.own.end <= file_size and later.range.end <= file_size and every earlier in 0..index {
-      later.own.is_apart_from(checksums[earlier].own)
-        and later.own.is_apart_from(checksums[earlier].range)
-    }
-  }
-}
-
-// Each checksum that covers a change is right, and any other that's wrong is flagged.
-spec fn Version.keeps_checksums(self, opened: [u8]) -> Bool {
-  flags_the_wrong(@wrong_checksums, @placement.checksums, @bytes)
-    and every each in @placement.checksums {
-      each.holds(@bytes) or not each.covers_a_change(@bytes, opened)
-    }
-}
-
-// Each checksum that's wrong is flagged with its right value, and nothing else is flagged.
-spec fn flags_the_wrong(flags: Map<Size, i128>, checksums: [Checksum], bytes: [u8]) -> Bool {
-  (every offset, _ in flags {
-    any each in checksums { each.own.start == offset }
-  })
-    and every each in checksums {
-      match flags.get(each.own.start) {
-        some(value) => not each.holds(bytes) and value == each.right_value(bytes)
-        none => each.holds(bytes)
-      }
-    }
-}
 
 pub table Refusal | message: Str {
   past_end        | "That runs past the end of the file, which can't grow."
@@ -610,110 +497,3 @@ pub fn Document.correction(self, row: Row) -> i128? {
 }
 
 pub fn Document.bytes_in(self, span: Span) -> [u8] { @current.bytes[span.start..span.end] }
-
-fn replay(layout: Layout, opened: [u8], edits: [Frozen<Edit>]) -> Version {
-  claim is_patch(opened, edits, result)
-  claim result.changes == changes.between(opened, result.bytes)
-  claim result.is_laid_out(layout) and result.keeps_checksums(opened)
-
-  claim identical(result.placement, placement.place(layout, all_data(opened, edits)))
-  claim result.given == in_place(layout, opened.size, result.placement, given_by(edits).value)
-
-  // With no edits, or once every byte has been typed back, the checksums are as they were too,
-  // unless they've been given other values.
-  claim if every offset in 0..opened.size {
-    data_at(opened, edits, offset) == opened[offset] and every each in result.given {
-      (each.byte_at(offset) else opened[offset]) == opened[offset]
-    }
-  } {
-    result.bytes == opened
-  }
-
-  var bytes = data_in(opened, edits, Span { start: 0, end: opened.size })
-
-  // No checksum is a count, so writing them moves nothing.
-  placed = placement.place(layout, bytes)
-  spec data = bytes
-  prove data == all_data(opened, edits)
-  proof placed_in_order(placed, layout, bytes)
-  values = in_place(layout, opened.size, placed, given_by(edits).value)
-  prove every each in values {
-    reading.of(layout, data).has_checksum_in(layout, placement.extent(each.span))
-  } by {
-    placement.checksum_is_found(placed, layout, data, each.span)
-  }
-
-  for done, each in values {
-    invariant bytes.size == data.size and every offset in 0..bytes.size {
-      is_given_or(bytes[offset], values[..done], offset, data[offset])
-    }
-
-    bytes[each.span.start..each.span.end].copy_from(each.bytes)
-  }
-
-  spec as_given = bytes
-  proof reading.ignores_checksums(layout, data, as_given)
-  for done, each in placed.checksums {
-    // No later checksum lies in an earlier one's range, so those that are done stay right.
-    invariant are_refreshed(placed.checksums, done, bytes, as_given, opened)
-
-    spec before = bytes
-    each.refresh(edit bytes, opened)
-    proof one_more_refresh(placed.checksums, done, before, bytes, as_given, opened)
-  }
-
-  proof nothing_moved(placed, layout, bytes, as_given, opened)
-  Version {
-    changes: changes.between(opened, bytes),
-    wrong_checksums: find_wrong(placed.checksums, bytes),
-    placement: placed,
-    given: values,
-    bytes,
-  }
-}
-
-// Returns those of these values whose checksums are where they were given them.
-fn in_place(
-  layout: Layout,
-  file_size: Size,
-  placed: Placement,
-  values: [Frozen<Given>],
-) -> List<Frozen<Given>> {
-  claim every each in result {
-    values.has(each) and placed.checksum_in(layout, file_size, each.span) == each.checksum
-  }
-
-  claim every each in values {
-    placed.checksum_in(layout, file_size, each.span) != each.checksum or result.has(each)
-  }
-
-  var found = List<Frozen<Given>>()
-  for each in values {
-    if placed.checksum_in(layout, file_size, each.span) == each.checksum { found.push(each) }
-  }
-
-  found
-}
-
-// Returns the bytes that are in this span when no checksum is.
-fn data_in(opened: [u8], edits: [Frozen<Edit>], span: Span) -> List<u8> {
-  claim is_data(result, opened, edits, span)
-
-  var bytes = copy opened[span.start..span.end]
-  for typed in edits {
-    (start, end) = (max(typed.at, span.start), min(typed.at + typed.bytes().size, span.end))
-    if not typed.is_data or start >= end { continue }
-    written = typed.bytes()[start - typed.at..end - typed.at]
-    bytes[start - span.start..end - span.start].copy_from(written)
-  }
-
-  bytes
-}
-
-fn find_wrong(checksums: [Checksum], bytes: [u8]) -> Map<Size, i128> {
-  proved require are_in_order(checksums, bytes.size)
-  claim flags_the_wrong(result, checksums, bytes)
-
-  wrong = checksums.filter(each => not each.is_right(bytes))
-  Map.of(wrong, each => (each.own.start, each.expected(bytes)))
-}

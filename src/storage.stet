@@ -3,7 +3,7 @@ import file_changes { Snapshot }
 import file_details
 import io
 import ./changes
-import ./document { Version }
+import ./version { Version }
 
 const set_id_bits = 0o6000
 
