@@ -1,5 +1,5 @@
 // The file that's being edited, kept as the bytes that were opened and the edits made since.
-part proofs/document
+part mending, specs/document, proofs/document
 
 import ./bits { Bits }
 import ./changes
@@ -126,227 +126,6 @@ pub fn Document.set(edit self, at: Size, bytes: [u8]) {
   if @bytes_in(span) != bytes { @apply(@typed(at, bytes, checksum)) }
 }
 
-spec fn Document.has_checksum_in(self, start: Int, end: Int) -> Bool {
-  reading.of(@layout.value, @current.bytes).has_checksum_in(@layout.value, Extent { start, end })
-}
-
-// Whether the edits are those of `earlier` and then one of these bytes.
-spec fn Document.has_added(self, earlier: Document, at: Int, bytes: [u8], is_data: Bool) -> Bool {
-  @edits.last() is some(last)
-    and @edits == earlier.edits + [last]
-    and last.at == at
-    and last.bytes() == bytes
-    and last.is_data == is_data
-}
-
-// Whether `next` has another byte in place of one of these, in a checksum that has to be right.
-// That's one that covers a change, or that was right on opening and has covered one until now.
-spec fn Document.overwrites(self, next: Version, at: Int, bytes: [u8]) -> Bool {
-  any index, byte in bytes {
-    offset = at + index
-    next.bytes.get(offset) != byte
-      and (next.has_refreshed(@opened.value, offset) or any each in next.placement.checksums {
-        each.own.start <= offset < each.own.end and @may_mend(each)
-      })
-  }
-}
-
-spec fn Document.may_mend(self, checksum: Checksum) -> Bool {
-  checksum.holds(@opened.value) and checksum.covers_a_change(@current.bytes, @opened.value)
-}
-
-// Whether each checksum that was right on opening, and has the place and the range that it had
-// then, is right if it covers a byte that differs from `earlier`.
-spec fn Document.keeps_right_checksums(self, earlier: [u8]) -> Bool {
-  every each in @current.placement.checksums {
-    each.holds(@current.bytes) or not @must_be_right(each, @current.value, earlier)
-  }
-}
-
-spec fn Document.must_be_right(self, checksum: Checksum, version: Version, earlier: [u8]) -> Bool {
-  first = placement.place(@layout.value, @opened.value)
-  checksum.holds(@opened.value)
-    and checksum.covers_a_change(version.bytes, earlier)
-    and first.checksums.has(checksum)
-    and first.checksum_in(@layout.value, @opened.size, checksum.own)
-      == version.placement.checksum_in(@layout.value, @opened.size, checksum.own)
-}
-
-fn Document.checksum_in(self, span: Span) -> Text? {
-  claim (result is not none) == @has_checksum_in(span.start, span.end)
-
-  proof placement.checksum_is_found(@current.placement, @layout.value, @current.bytes, span)
-  @current.placement.checksum_in(@layout.value, @opened.size, span)
-}
-
-fn Document.typed(self, at: Size, bytes: [u8], checksum: Text?) -> Edit {
-  @new_edit(at, Frozen.of(copy bytes), Span { start: 0, end: bytes.size }, checksum)
-}
-
-// `checksum` names the one that the bytes are for, unless they're data.
-fn Document.new_edit(
-  self,
-  at: Size,
-  source: Frozen<List<u8>>,
-  span: Span,
-  checksum: Text?,
-) -> Edit {
-  require at + span.end - span.start <= @opened.size
-
-  claim result.at == at and result.source == source and result.span == span
-  claim result.is_data == (checksum is none)
-  claim if checksum is none
-      or checksum == @checksum_in(Span { start: at, end: at + span.end - span.start }) {
-    @shows_its_bytes(result)
-  }
-
-  bytes = source[span.start..span.end]
-  var values = given.after_writing(given_by(@edits), @current.given, at, bytes)
-  if checksum is some(name) {
-    values.edit_value(all => all.push(Frozen.of(Given {
-      checksum: name,
-      span: Span { start: at, end: at + bytes.size },
-      bytes,
-    })))
-  }
-
-  Edit { at, source, span, is_data: checksum is none, given: values }
-}
-
-// Whether these bytes are shown at this offset, and no checksum hides others there.
-spec fn Document.has_as_data(self, at: Int, bytes: [u8]) -> Bool {
-  at + bytes.size <= @opened.size and every index, byte in bytes {
-    @current.bytes.get(at + index) == byte and data_at(@opened.value, @edits, at + index) == byte
-  }
-}
-
-fn Document.apply(edit self, change: Edit) {
-  spec end = change.at + change.bytes().size
-  proved require @shows_its_bytes(change)
-  claim if succeeds {
-    @current.bytes[change.at..end] == change.bytes()
-      and @is_one_edit_after(old self, change.at, end)
-      and @has_added(old self, change.at, change.bytes(), change.is_data)
-  } else {
-    fails :checksum
-      and identical(self, old self)
-      and @overwrites(@preview(change).1, change.at, change.bytes())
-  }
-
-  claim @keeps_right_checksums(old @current.bytes)
-
-  (at, bytes) = (change.at, change.bytes())
-  (last, next) = @preview(change)
-  if next.bytes[at..at + bytes.size] != bytes {
-    proof only_checksums_overwrite(self, change, last, next)
-    fail Refusal.checksum
-  }
-
-  @edits.push(Frozen.of(last))
-  @current = Frozen.of(next)
-  @undone.clear()
-  @history = proof_only(@history[..@edits.size] + [@current.bytes])
-}
-
-// Returns an edit as it would be kept, and what it would make of the file. A checksum that it would
-// spoil is given its opened value as part of it.
-fn Document.preview(self, change: Edit) -> (Edit, Version) {
-  spec placed =
-    placement.place(@layout.value, all_data(@opened.value, @edits + [Frozen.of(change)]))
-  claim @is_mended(result.0, change, placed) and identical(result.1.placement, placed)
-  claim is_patch(@opened.value, @edits + [Frozen.of(result.0)], result.1)
-  claim every value in result.1.given { result.0.given.value.has(value) }
-  claim change.is_data or identical(result.1.placement, @current.placement)
-  claim every value in change.given.value {
-    result.1.placement.checksum_in(@layout.value, @opened.size, value.span) != value.checksum
-      or result.1.given.has(value)
-  }
-
-  claim identical(result.1, replay(@layout.value, @opened.value, @edits + [Frozen.of(result.0)]))
-  claim every each in result.1.placement.checksums {
-    each.holds(result.1.bytes) or not @must_be_right(each, result.1, @current.bytes)
-  }
-
-  proof value_is_not_data(@opened.value, @edits, change)
-
-  // Mending one checksum can take the last change out of another's range, so that takes a turn too.
-  var last = change
-  loop {
-    invariant @is_mended(last, change, placed)
-
-    next = replay(@layout.value, @opened.value, copy @edits + [Frozen.of(last)])
-    proof same_data(@opened.value, @edits, last, change)
-    spoiled = @spoiled_in(next)
-    if spoiled.is_empty() { return (last, next) }
-
-    var values = copy last.given.value
-    for each in spoiled {
-      invariant @is_mended(Edit { ..last, given: Frozen.of(values) }, change, placed)
-
-      checksum = next.placement.checksum_in(@layout.value, @opened.size, each.own)
-        else panic("it has a field")
-      bytes = copy @opened[each.own.start..each.own.end]
-      values.push(Frozen.of(Given { checksum, span: each.own, bytes }))
-    }
-
-    last.given = Frozen.of(values)
-  }
-}
-
-// Returns the checksums that were right on opening and are where they were then, but are wrong in
-// `next` though it changes a byte that they cover. Being wrong, they cover just what was opened.
-fn Document.spoiled_in(self, next: Version) -> List<Checksum> {
-  proved require next.bytes.size == @opened.size and next.keeps_checksums(@opened.value)
-  claim every each in result { next.placement.checksums.has(each) and @may_mend(each) }
-  claim every each in next.placement.checksums {
-    each.holds(next.bytes) or not @must_be_right(each, next, @current.bytes) or result.has(each)
-  }
-
-  suspects = @suspects_in(next)
-  if suspects.is_empty() { return [] }
-
-  // It's seldom needed, so this is worked out again and not kept.
-  first = placement.place(@layout.value, @opened.value)
-  first_checksums = Set.of(first.checksums)
-  var spoiled = List<Checksum>()
-  for done, each in suspects {
-    invariant every other in spoiled { suspects.has(other) }
-    invariant every other in suspects[..done] {
-      not @must_be_right(other, next, @current.bytes) or spoiled.has(other)
-    }
-
-    name = next.placement.checksum_in(@layout.value, @opened.size, each.own)
-    if first_checksums.has(each)
-        and first.checksum_in(@layout.value, @opened.size, each.own) == name {
-      spoiled.push(each)
-    }
-  }
-
-  spoiled
-}
-
-// Does the same, but without asking where the checksums were on opening.
-fn Document.suspects_in(self, next: Version) -> List<Checksum> {
-  claim every each in result {
-    next.placement.checksums.has(each) and @is_suspect(each, next)
-  }
-
-  claim every each in next.placement.checksums { not @is_suspect(each, next) or result.has(each) }
-
-  var suspects = List<Checksum>()
-  if next.wrong_checksums.is_empty() { return suspects }
-
-  for each in next.placement.checksums {
-    if each.covers_a_difference(next.bytes, @current.bytes)
-        and next.wrong_checksums.has(each.own.start)
-        and each.is_right(@opened.value) {
-      suspects.push(each)
-    }
-  }
-
-  suspects
-}
-
 // Gives a value the bytes that were in its place on opening. Returns false if it has them already.
 pub fn Document.put_back(edit self, span: Span) -> Bool {
   spec wanted = (old @opened)[span.start..span.end]
@@ -406,29 +185,66 @@ pub fn Document.put_back_part(edit self, at: Size, format: Format, bits: Bits) -
   true
 }
 
-// Whether this row's value reads as it does at the same place in the opened file.
-pub spec fn Document.is_as_opened(self, row: Row) -> Bool {
-  now = @current.bytes[row.span.start..row.span.end]
-  then = @opened[row.span.start..row.span.end]
-  if row.kind is some(:number(format)) and row.bits is some(bits) {
-    bits.value_of(format.value_of(now)) == bits.value_of(format.value_of(then))
-  } else {
-    now == then
-  }
+fn Document.typed(self, at: Size, bytes: [u8], checksum: Text?) -> Edit {
+  @new_edit(at, Frozen.of(copy bytes), Span { start: 0, end: bytes.size }, checksum)
 }
 
-// Whether there's one more step to undo than `earlier` has, which leads back to its bytes, and none
-// to redo. Nothing but checksums has changed outside these offsets.
-pub spec fn Document.is_one_edit_after(self, earlier: Document, start: Int, end: Int) -> Bool {
-  @edits.size == earlier.edits.size + 1
-    and @undone.is_empty()
-    and @history == earlier.history[..@edits.size] + [@current.bytes]
-    and every offset in 0..@opened.size {
-      start <= offset < end
-        or @current.bytes.get(offset) == earlier.current.bytes.get(offset)
-        or @current.value.may_hide_data(@opened.value, offset)
-        or earlier.current.value.may_hide_data(@opened.value, offset)
-    }
+// `checksum` names the one that the bytes are for, unless they're data.
+fn Document.new_edit(
+  self,
+  at: Size,
+  source: Frozen<List<u8>>,
+  span: Span,
+  checksum: Text?,
+) -> Edit {
+  require at + span.end - span.start <= @opened.size
+
+  claim result.at == at and result.source == source and result.span == span
+  claim result.is_data == (checksum is none)
+  claim if checksum is none
+      or checksum == @checksum_in(Span { start: at, end: at + span.end - span.start }) {
+    @shows_its_bytes(result)
+  }
+
+  bytes = source[span.start..span.end]
+  var values = given.after_writing(given_by(@edits), @current.given, at, bytes)
+  if checksum is some(name) {
+    values.edit_value(all => all.push(Frozen.of(Given {
+      checksum: name,
+      span: Span { start: at, end: at + bytes.size },
+      bytes,
+    })))
+  }
+
+  Edit { at, source, span, is_data: checksum is none, given: values }
+}
+
+fn Document.apply(edit self, change: Edit) {
+  spec end = change.at + change.bytes().size
+  proved require @shows_its_bytes(change)
+  claim if succeeds {
+    @current.bytes[change.at..end] == change.bytes()
+      and @is_one_edit_after(old self, change.at, end)
+      and @has_added(old self, change.at, change.bytes(), change.is_data)
+  } else {
+    fails :checksum
+      and identical(self, old self)
+      and @overwrites(@preview(change).1, change.at, change.bytes())
+  }
+
+  claim @keeps_right_checksums(old @current.bytes)
+
+  (at, bytes) = (change.at, change.bytes())
+  (last, next) = @preview(change)
+  if next.bytes[at..at + bytes.size] != bytes {
+    proof only_checksums_overwrite(self, change, last, next)
+    fail Refusal.checksum
+  }
+
+  @edits.push(Frozen.of(last))
+  @current = Frozen.of(next)
+  @undone.clear()
+  @history = proof_only(@history[..@edits.size] + [@current.bytes])
 }
 
 // Takes back the last edit, and returns where it was. Returns none if there isn't one.
@@ -465,6 +281,8 @@ pub fn Document.redo(edit self) -> Size? {
   last.at
 }
 
+pub fn Document.bytes_in(self, span: Span) -> [u8] { @current.bytes[span.start..span.end] }
+
 pub fn Document.is_changed(self, offset: Size) -> Bool { @current.bytes[offset] != @opened[offset] }
 
 pub fn Document.row_at(self, offset: Size) -> Size? {
@@ -484,6 +302,13 @@ pub fn Document.row(self, index: Size) -> Row {
   @current.placement.row(@layout.value, @opened.size, index)
 }
 
+fn Document.checksum_in(self, span: Span) -> Text? {
+  claim (result is not none) == @has_checksum_in(span.start, span.end)
+
+  proof placement.checksum_is_found(@current.placement, @layout.value, @current.bytes, span)
+  @current.placement.checksum_in(@layout.value, @opened.size, span)
+}
+
 // Returns the value that this row should have, if it's a checksum that's wrong.
 pub fn Document.correction(self, row: Row) -> i128? {
   claim every each in @current.placement.checksums {
@@ -495,5 +320,3 @@ pub fn Document.correction(self, row: Row) -> i128? {
 
   @current.wrong_checksums.get(row.span.start)
 }
-
-pub fn Document.bytes_in(self, span: Span) -> [u8] { @current.bytes[span.start..span.end] }

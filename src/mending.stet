@@ -1,0 +1,107 @@
+// Mends the checksums that an edit would spoil.
+//
+// A checksum is made right in two ways. Refreshing, in `replay`, is for one that covers a change.
+// It happens each time that the file is worked out, and nothing is kept of it. Mending is for one
+// whose last change an edit takes back. That's no longer refreshed, so whatever had been entered
+// under it would show. If it was right on opening and hasn't moved, it's given its opened value,
+// which is kept in the edit, and is undone and redone with it.
+part of document
+
+// Returns an edit as it would be kept, and what it would make of the file. A checksum that it would
+// spoil is given its opened value as part of it.
+fn Document.preview(self, change: Edit) -> (Edit, Version) {
+  spec placed =
+    placement.place(@layout.value, all_data(@opened.value, @edits + [Frozen.of(change)]))
+  claim @is_mended(result.0, change, placed) and identical(result.1.placement, placed)
+  claim is_patch(@opened.value, @edits + [Frozen.of(result.0)], result.1)
+  claim every value in result.1.given { result.0.given.value.has(value) }
+  claim change.is_data or identical(result.1.placement, @current.placement)
+  claim every value in change.given.value {
+    result.1.placement.checksum_in(@layout.value, @opened.size, value.span) != value.checksum
+      or result.1.given.has(value)
+  }
+
+  claim identical(result.1, replay(@layout.value, @opened.value, @edits + [Frozen.of(result.0)]))
+  claim every each in result.1.placement.checksums {
+    each.holds(result.1.bytes) or not @must_be_right(each, result.1, @current.bytes)
+  }
+
+  proof value_is_not_data(@opened.value, @edits, change)
+
+  // Mending one checksum can take the last change out of another's range, so that takes a turn too.
+  var last = change
+  loop {
+    invariant @is_mended(last, change, placed)
+
+    next = replay(@layout.value, @opened.value, copy @edits + [Frozen.of(last)])
+    proof same_data(@opened.value, @edits, last, change)
+    spoiled = @spoiled_in(next)
+    if spoiled.is_empty() { return (last, next) }
+
+    var values = copy last.given.value
+    for each in spoiled {
+      invariant @is_mended(Edit { ..last, given: Frozen.of(values) }, change, placed)
+
+      checksum = next.placement.checksum_in(@layout.value, @opened.size, each.own)
+        else panic("it has a field")
+      bytes = copy @opened[each.own.start..each.own.end]
+      values.push(Frozen.of(Given { checksum, span: each.own, bytes }))
+    }
+
+    last.given = Frozen.of(values)
+  }
+}
+
+// Returns the checksums that were right on opening and are where they were then, but are wrong in
+// `next` though it changes a byte that they cover. Being wrong, they cover just what was opened.
+fn Document.spoiled_in(self, next: Version) -> List<Checksum> {
+  proved require next.bytes.size == @opened.size and next.keeps_checksums(@opened.value)
+  claim every each in result { next.placement.checksums.has(each) and @may_mend(each) }
+  claim every each in next.placement.checksums {
+    each.holds(next.bytes) or not @must_be_right(each, next, @current.bytes) or result.has(each)
+  }
+
+  suspects = @suspects_in(next)
+  if suspects.is_empty() { return [] }
+
+  // It's seldom needed, so this is worked out again and not kept.
+  first = placement.place(@layout.value, @opened.value)
+  first_checksums = Set.of(first.checksums)
+  var spoiled = List<Checksum>()
+  for done, each in suspects {
+    invariant every other in spoiled { suspects.has(other) }
+    invariant every other in suspects[..done] {
+      not @must_be_right(other, next, @current.bytes) or spoiled.has(other)
+    }
+
+    name = next.placement.checksum_in(@layout.value, @opened.size, each.own)
+    if first_checksums.has(each)
+        and first.checksum_in(@layout.value, @opened.size, each.own) == name {
+      spoiled.push(each)
+    }
+  }
+
+  spoiled
+}
+
+// Does the same, but without asking where the checksums were on opening.
+fn Document.suspects_in(self, next: Version) -> List<Checksum> {
+  claim every each in result {
+    next.placement.checksums.has(each) and @is_suspect(each, next)
+  }
+
+  claim every each in next.placement.checksums { not @is_suspect(each, next) or result.has(each) }
+
+  var suspects = List<Checksum>()
+  if next.wrong_checksums.is_empty() { return suspects }
+
+  for each in next.placement.checksums {
+    if each.covers_a_difference(next.bytes, @current.bytes)
+        and next.wrong_checksums.has(each.own.start)
+        and each.is_right(@opened.value) {
+      suspects.push(each)
+    }
+  }
+
+  suspects
+}
