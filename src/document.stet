@@ -83,7 +83,7 @@ pub fn Document.write(edit self, at: Size, bytes: [u8]) {
   // An edit is refused only if it runs past the end, or if a checksum would overwrite it.
   claim (fails :past_end) == (at + bytes.size > @opened.size)
   claim if fails and at + bytes.size <= @opened.size {
-    @overwrites(@preview(@typed(at, bytes, none)).1, at, bytes)
+    @overwrites(@mend_and_replay(@edit_of_bytes(at, bytes, none)).1, at, bytes)
   }
 
   // Typing what's already there isn't an edit, unless a checksum was hiding other data.
@@ -99,7 +99,7 @@ pub fn Document.write(edit self, at: Size, bytes: [u8]) {
 
   span = Span { start: at, end: at + bytes.size }
   if @bytes_in(span) == bytes and data_in(@opened.value, @edits, span) == bytes { return }
-  @apply(@typed(at, bytes, none))
+  @apply(@edit_of_bytes(at, bytes, none))
 }
 
 // Gives these bytes to the value that's at this offset. They're data, unless that's a checksum.
@@ -116,14 +116,18 @@ pub fn Document.set(edit self, at: Size, bytes: [u8]) {
   } else if (old @current.bytes)[at..end] == bytes {
     succeeds and identical(self, old self)
   } else if fails {
-    @overwrites(@preview(@typed(at, bytes, @checksum_in(Span { start: at, end }))).1, at, bytes)
+    @overwrites(
+      @mend_and_replay(@edit_of_bytes(at, bytes, @checksum_in(Span { start: at, end }))).1,
+      at,
+      bytes,
+    )
   }
 
   claim @keeps_right_checksums(old @current.bytes)
 
   span = Span { start: at, end: at + bytes.size }
   checksum = @checksum_in(span) else return @write(at, bytes)
-  if @bytes_in(span) != bytes { @apply(@typed(at, bytes, checksum)) }
+  if @bytes_in(span) != bytes { @apply(@edit_of_bytes(at, bytes, checksum)) }
 }
 
 // Gives a value the bytes that were in its place on opening. Returns false if it has them already.
@@ -140,8 +144,8 @@ pub fn Document.put_back(edit self, span: Span) -> Bool {
 
   // It's refused only if a checksum would overwrite it.
   claim if fails {
-    change = @new_edit(span.start, @opened, span, @checksum_in(span))
-    @overwrites(@preview(change).1, span.start, wanted)
+    change = @edit_of_span(span.start, @opened, span, @checksum_in(span))
+    @overwrites(@mend_and_replay(change).1, span.start, wanted)
   }
 
   // It's data, unless it's a checksum's value.
@@ -152,11 +156,12 @@ pub fn Document.put_back(edit self, span: Span) -> Bool {
   claim @keeps_right_checksums(old @current.bytes)
 
   if @bytes_in(span) == @opened[span.start..span.end] { return false }
-  @apply(@new_edit(span.start, @opened, span, @checksum_in(span)))
+  @apply(@edit_of_span(span.start, @opened, span, @checksum_in(span)))
   true
 }
 
-// Does the same for one part of the number at this offset, and leaves its other bits as they are.
+// Gives one part of the number at this offset the value that it had on opening, and leaves the
+// other bits as they are. Returns false if it has that value already.
 pub fn Document.put_back_part(edit self, at: Size, format: Format, bits: Bits) -> Bool {
   spec end = at + format.width
   spec wanted = bits.value_of(format.value_of((old @opened)[at..end]))
@@ -185,28 +190,30 @@ pub fn Document.put_back_part(edit self, at: Size, format: Format, bits: Bits) -
   true
 }
 
-fn Document.typed(self, at: Size, bytes: [u8], checksum: Text?) -> Edit {
-  @new_edit(at, Frozen.of(copy bytes), Span { start: 0, end: bytes.size }, checksum)
+fn Document.edit_of_bytes(self, at: Size, bytes: [u8], checksum: Text?) -> Edit {
+  @edit_of_span(at, Frozen.of(copy bytes), Span { start: 0, end: bytes.size }, checksum)
 }
 
-// `checksum` names the one that the bytes are for, unless they're data.
-fn Document.new_edit(
+// Returns the edit that would write this span of `source` at an offset. `checksum` names the one
+// that the bytes are for, unless they're data.
+fn Document.edit_of_span(
   self,
   at: Size,
   source: Frozen<List<u8>>,
-  span: Span,
+  source_span: Span,
   checksum: Text?,
 ) -> Edit {
-  require at + span.end - span.start <= @opened.size
+  require at + source_span.end - source_span.start <= @opened.size
 
-  claim result.at == at and result.source == source and result.span == span
+  claim result.at == at and result.source == source and result.source_span == source_span
   claim result.is_data == (checksum is none)
   claim if checksum is none
-      or checksum == @checksum_in(Span { start: at, end: at + span.end - span.start }) {
+      or checksum
+        == @checksum_in(Span { start: at, end: at + source_span.end - source_span.start }) {
     @shows_its_bytes(result)
   }
 
-  bytes = source[span.start..span.end]
+  bytes = source[source_span.start..source_span.end]
   var values = given.after_writing(given_by(@edits), @current.given, at, bytes)
   if checksum is some(name) {
     values.edit_value(all => all.push(Frozen.of(Given {
@@ -216,9 +223,10 @@ fn Document.new_edit(
     })))
   }
 
-  Edit { at, source, span, is_data: checksum is none, given: values }
+  Edit { at, source, source_span, is_data: checksum is none, given: values }
 }
 
+// Adds an edit to the history, unless a checksum would overwrite any of its bytes.
 fn Document.apply(edit self, change: Edit) {
   spec end = change.at + change.bytes().size
   proved require @shows_its_bytes(change)
@@ -229,13 +237,13 @@ fn Document.apply(edit self, change: Edit) {
   } else {
     fails :checksum
       and identical(self, old self)
-      and @overwrites(@preview(change).1, change.at, change.bytes())
+      and @overwrites(@mend_and_replay(change).1, change.at, change.bytes())
   }
 
   claim @keeps_right_checksums(old @current.bytes)
 
   (at, bytes) = (change.at, change.bytes())
-  (last, next) = @preview(change)
+  (last, next) = @mend_and_replay(change)
   if next.bytes[at..at + bytes.size] != bytes {
     proof only_checksums_overwrite(self, change, last, next)
     fail Refusal.checksum

@@ -9,7 +9,7 @@ part of document
 
 // Returns an edit as it would be kept, and what it would make of the file. A checksum that it would
 // spoil is given its opened value as part of it.
-fn Document.preview(self, change: Edit) -> (Edit, Version) {
+fn Document.mend_and_replay(self, change: Edit) -> (Edit, Version) {
   spec placed =
     placement.place(@layout.value, all_data(@opened.value, @edits + [Frozen.of(change)]))
   claim @is_mended(result.0, change, placed) and identical(result.1.placement, placed)
@@ -61,16 +61,16 @@ fn Document.spoiled_in(self, next: Version) -> List<Checksum> {
     each.holds(next.bytes) or not @must_be_right(each, next, @current.bytes) or result.has(each)
   }
 
-  suspects = @suspects_in(next)
-  if suspects.is_empty() { return [] }
+  left_wrong = @left_wrong_in(next)
+  if left_wrong.is_empty() { return [] }
 
   // It's seldom needed, so this is worked out again and not kept.
   first = placement.place(@layout.value, @opened.value)
   first_checksums = Set.of(first.checksums)
   var spoiled = List<Checksum>()
-  for done, each in suspects {
-    invariant every other in spoiled { suspects.has(other) }
-    invariant every other in suspects[..done] {
+  for done, each in left_wrong {
+    invariant every other in spoiled { left_wrong.has(other) }
+    invariant every other in left_wrong[..done] {
       not @must_be_right(other, next, @current.bytes) or spoiled.has(other)
     }
 
@@ -84,24 +84,27 @@ fn Document.spoiled_in(self, next: Version) -> List<Checksum> {
   spoiled
 }
 
-// Does the same, but without asking where the checksums were on opening.
-fn Document.suspects_in(self, next: Version) -> List<Checksum> {
+// Returns the checksums that are wrong in `next` though it changes a byte that they cover, and for
+// which the opened file has the right value. They may have been elsewhere then.
+fn Document.left_wrong_in(self, next: Version) -> List<Checksum> {
   claim every each in result {
-    next.placement.checksums.has(each) and @is_suspect(each, next)
+    next.placement.checksums.has(each) and @is_left_wrong(each, next)
   }
 
-  claim every each in next.placement.checksums { not @is_suspect(each, next) or result.has(each) }
+  claim every each in next.placement.checksums {
+    not @is_left_wrong(each, next) or result.has(each)
+  }
 
-  var suspects = List<Checksum>()
-  if next.wrong_checksums.is_empty() { return suspects }
+  var left_wrong = List<Checksum>()
+  if next.wrong_checksums.is_empty() { return left_wrong }
 
   for each in next.placement.checksums {
     if each.covers_a_difference(next.bytes, @current.bytes)
         and next.wrong_checksums.has(each.own.start)
         and each.is_right(@opened.value) {
-      suspects.push(each)
+      left_wrong.push(each)
     }
   }
 
-  suspects
+  left_wrong
 }

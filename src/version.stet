@@ -1,8 +1,9 @@
 // Replays the edits, to work out what the file holds.
 //
 // What's shown has three layers: the data, then the values that were given to the checksums that
-// are in place, and then each checksum that covers a change. The top two are worked out again after
-// each edit, which is what brings the data back when a count moves a checksum off it.
+// are in place, and then the right value of each checksum that covers a change. Writing that last
+// layer is called refreshing. The top two are worked out again after each edit, which is what
+// brings the data back when a count moves a checksum off it.
 part specs/version, proofs/version
 
 import ./changes { Change }

@@ -1,7 +1,7 @@
-// The steps of `apply` and `preview`.
+// The steps of `apply` and `mend_and_replay`.
 part of document
 
-spec fn Document.is_suspect(self, checksum: Checksum, next: Version) -> Bool {
+spec fn Document.is_left_wrong(self, checksum: Checksum, next: Version) -> Bool {
   checksum.covers_a_change(next.bytes, @current.bytes)
     and next.wrong_checksums.has(checksum.own.start)
     and checksum.holds(@opened.value)
