@@ -1,6 +1,8 @@
 // The editor's state, and what the user can do to it. This module knows nothing about the screen.
+part typing
+
 import ./bits { Bits }
-import ./document { Document }
+import ./document { Document, Refusal }
 import ./layout { Choice, Kind }
 import ./number { Format }
 import ./placement { Row }
@@ -9,12 +11,6 @@ import ./values
 
 // The part of the screen that takes the keys.
 pub type Pane = hex | text | fields
-
-// How a run of typing and pasting in the grid stands. A key of another kind begins a new one.
-pub type Typing =
-  | open
-  | at_end   // It has reached the last byte, where the cursor has to stay.
-  | stopped  // Something was refused, so what follows it would land at the wrong offset.
 
 // What the last key led to, if that needs saying.
 pub type Notice = info(Text) | error(Text)
@@ -50,8 +46,6 @@ pub type App {
   pub prompt: Prompt? = none,
   pub question: Question? = none,
 }
-
-pub type HexDigit = Int where 0 <= it < 16
 
 pub fn App.new(file_name: Str, take file: Path, take list: Path, take opened: Document) -> App {
   App {
@@ -96,64 +90,6 @@ pub fn App.select_by(edit self, distance: Int) {
   index = ((@selected else @row_count()) + distance).clamp(0, @row_count() - 1)
   @move_to(@document.row(index).span.start)
   @selected = index
-}
-
-pub fn App.type_digit(edit self, digit: HexDigit) {
-  match @first_digit.take() {
-    some(first) => @type_bytes([u8(first * 16 + digit)])
-    none => @first_digit = digit
-  }
-}
-
-pub fn App.drop_digit(edit self) { @first_digit = none }
-
-// Overwrites the bytes at the cursor, and moves past them.
-fn App.type_bytes(edit self, bytes: [u8]) {
-  // The bytes are where the cursor was, and the next ones go after them. Otherwise nothing changes.
-  claim if Document.write never failed {
-    next = old @cursor + bytes.size
-    @document.current.bytes[old @cursor..next] == bytes
-      and if next == @size() { @typing is :at_end } else { @cursor == next }
-  } else {
-    @notice is some(:error(_)) and @cursor == old @cursor and identical(@document, old @document)
-  }
-
-  @document.write(@cursor, bytes) catch refusal { return @refuse(refusal.message) }
-  if @cursor + bytes.size == @size() { @typing = :at_end }
-  @move_by(bytes.size)
-}
-
-pub fn App.stop_typing(edit self) { @typing = :stopped }
-
-// Lets the byte under the cursor be typed over again, even if it's the last or was refused.
-pub fn App.allow_typing(edit self) { @typing = :open }
-
-// Writes what's typed or pasted in the text column, unless it may not be what the user gave.
-pub fn App.type_text(edit self, text: Str) {
-  claim before App.type_bytes(_, bytes) { bytes == text.bytes }
-  claim if text.contains("\u{fffd}") or text.bytes.has(0x0a) or text.bytes.has(0x0d) {
-    @notice is some(:error(_)) and @cursor == old @cursor and identical(@document, old @document)
-  } else {
-    App.type_bytes called
-  }
-
-  if values.has_lost_bytes(text) { return @refuse_lost_bytes() }
-
-  // Most terminals paste a line feed as a carriage return.
-  if text.has('\r') or text.has('\n') {
-    return @refuse("Refused: a pasted line break may be 0a or 0d. Enter it in the hex column.")
-  }
-
-  @type_bytes(text)
-}
-
-pub fn App.refuse_lost_bytes(edit self) {
-  @refuse("Refused: that isn't UTF-8, or is U+FFFD. Enter its bytes in the hex column.")
-}
-
-pub fn App.paste_hex(edit self, text: Str) {
-  bytes = values.parse_hex(text) else return @refuse("Only pairs of hex digits can be pasted here.")
-  @type_bytes(bytes)
 }
 
 pub fn App.ask_for_value(edit self) {

@@ -1,8 +1,7 @@
 // What each key does.
 import extra/term_ui as ui
 import extra/tui { Event }
-import ./app { App, Question }
-import ./document { Refusal }
+import ./app { App, Question, Typed }
 import ./grid { Grid }
 import ./storage { Storage }
 import ./values { BadValue }
@@ -46,30 +45,76 @@ pub fn handle(edit app: App, event: Event, grid: Grid) -> Bool {
   // Any other kind of key lets it go on.
   claim if event is :key(..) and not is_typing(event) { app.typing is :open }
 
-  if event is not :key(..) and not is_typing(event) { return false }
-
-  if not is_typing(event) { app.allow_typing() }
-
-  // At a prompt, Ctrl-R doesn't even clear a refusal from the status line.
-  is_ignored = app.prompt is not none and event is :key(:char('r'), :ctrl)
-  if not is_ignored and app.typing is not :stopped { app.notice = none }
+  typed = typed_by(event)
+  if typed is none {
+    if event is not :key(..) { return false }
+    app.restart_typing()
+  }
 
   if app.question.take() is some(question) {
-    if event is :key(:char('y' | 'Y'), :plain) { confirm(edit app, question) }
-    return true
+    answer(edit app, question, event)
+    true
+  } else if app.prompt is not none {
+    handle_in_prompt(edit app, event)
+  } else if typed is some(input) {
+    app.type_in_pane(input)
+    true
+  } else {
+    handle_command(edit app, event, grid)
+  }
+}
+
+spec fn is_yes(event: Event) -> Bool { event is :key(:char('y' | 'Y'), :plain) }
+
+spec fn is_typing(event: Event) -> Bool {
+  match event {
+    :key(:char(_), :plain) | :paste(_) => true
+    :unknown(bytes) => not bytes.starts_with("\x1b")
+    else => false
+  }
+}
+
+// Returns none for a key of another kind, or an event that isn't a key.
+fn typed_by(event: Event) -> Typed? {
+  match event {
+    :key(:char(char), :plain) => :char(char)
+    :paste(text) => :paste(text)
+    // Unless it's an escape sequence, it's a key that isn't UTF-8.
+    :unknown(bytes) if not bytes.starts_with("\x1b") => :not_utf8
+    else => none
+  }
+}
+
+fn answer(edit app: App, question: Question, event: Event) {
+  app.notice = none
+  if event is not :key(:char('y' | 'Y'), :plain) { return }
+
+  match question {
+    :quit_unsaved => ui.quit()
+    :save_despite(_, later) => app.ask_or_save(later)
+  }
+}
+
+// The keys that this leaves go to the prompt's text input.
+fn handle_in_prompt(edit app: App, event: Event) -> Bool {
+  // Ctrl-R does nothing here, and doesn't even clear a refusal from the status line.
+  if event is :key(:char('r'), :ctrl) { return false }
+
+  app.notice = none
+  match event {
+    :key(:enter, :plain) => app.submit_prompt()
+    // Left alone, Ctrl-C would quit without asking, and Ctrl-Z would suspend.
+    :key(:escape, _) | :key(:char('c' | 'q' | 'z'), :ctrl) => app.prompt = none
+    :key(:char('s'), :ctrl) => app.refuse("Not saved: press Enter or Esc first.")
+    :unknown(_) => app.refuse(BadValue.not_utf8.message())
+    else => return false
   }
 
-  if app.prompt is not none { return handle_in_prompt(edit app, event) }
+  true
+}
 
-  if app.typing is :stopped { return true }
-
-  if is_typing(event) and app.pane is not :fields {
-    type_in_grid(edit app, event)
-    if app.notice is some(:error(_)) { app.stop_typing() }
-    return true
-  }
-
-  app.drop_digit()
+fn handle_command(edit app: App, event: Event, grid: Grid) -> Bool {
+  app.notice = none
   match event {
     :key(:tab, :plain) => app.next_pane()
     :key(:enter, :plain) => app.ask_for_value()
@@ -86,61 +131,8 @@ pub fn handle(edit app: App, event: Event, grid: Grid) -> Bool {
   true
 }
 
-spec fn is_yes(event: Event) -> Bool { event is :key(:char('y' | 'Y'), :plain) }
-
-fn is_typing(event: Event) -> Bool {
-  match event {
-    :key(:char(_), :plain) | :paste(_) => true
-    // Unless it's an escape sequence, it's a key that isn't UTF-8.
-    :unknown(bytes) => not bytes.starts_with("\x1b")
-    else => false
-  }
-}
-
 fn ask_to_quit(edit app: App) {
   if app.needs_save() { app.question = :quit_unsaved } else { ui.quit() }
-}
-
-fn confirm(edit app: App, question: Question) {
-  match question {
-    :quit_unsaved => ui.quit()
-    :save_despite(_, later) => app.ask_or_save(later)
-  }
-}
-
-// The keys that this leaves go to the prompt's text input.
-fn handle_in_prompt(edit app: App, event: Event) -> Bool {
-  match event {
-    :key(:enter, :plain) => app.submit_prompt()
-    // Left alone, Ctrl-C would quit without asking, and Ctrl-Z would suspend.
-    :key(:escape, _) | :key(:char('c' | 'q' | 'z'), :ctrl) => app.prompt = none
-    :key(:char('s'), :ctrl) => app.refuse("Not saved: press Enter or Esc first.")
-    :unknown(_) => app.refuse(BadValue.not_utf8.message())
-    else => return false
-  }
-
-  true
-}
-
-fn type_in_grid(edit app: App, event: Event) {
-  // A space between bytes is ignored.
-  if app.pane is :hex and event is :key(:char(' '), :plain) and app.first_digit is none { return }
-
-  if app.typing is :at_end { return app.refuse(Refusal.past_end.message) }
-
-  if app.pane is :hex and event is :key(:char(char), :plain) and char.to_digit(16) is some(digit) {
-    return app.type_digit(digit)
-  }
-
-  app.drop_digit()
-  match event {
-    :paste(text) => if app.pane is :text { app.type_text(text) } else { app.paste_hex(text) }
-    :key(:char(char), _) if app.pane is :text => app.type_text("{char}")
-    _ if app.pane is :text => app.refuse_lost_bytes()
-    :key(:char(' '), _) =>
-      app.refuse("Refused: a byte needs two hex digits, with no space between them.")
-    else => app.refuse("Type a hex digit, or press Tab for the text column.")
-  }
 }
 
 fn handle_in_grid(edit app: App, event: Event, grid: Grid) -> Bool {

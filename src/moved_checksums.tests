@@ -138,7 +138,8 @@ fn App.act(edit self, action: Action) -> Bool {
   match action {
     :paste(start, bytes) => {
       @move_to(start)
-      @paste_hex(codec.hex(bytes))
+      @restart_typing()
+      @type_in_pane(:paste(codec.hex(bytes)))
     }
     :enter(value, _, entered) => {
       @move_to(value.start)
