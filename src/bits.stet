@@ -1,4 +1,5 @@
 // A small number that's kept in some of the bits of a larger one, which is called the whole.
+import ./number { Format }
 
 // Bit 0 is the lowest bit of the whole's value.
 pub type Bit = Int where 0 <= it < 64
@@ -59,6 +60,26 @@ pub fn Bits.encode(self, value: i128, whole: u64) -> u64? {
   proof pow2_of_sum(@low, @high - @low + 1)
   proof one_digit_changes(whole, pow2(@low), pow2(@high - @low + 1), unsigned)
   u64(whole + (unsigned - @unsigned(whole)) * power_of_two(@low))
+}
+
+// Decodes the part from the bytes of its whole number.
+pub fn Bits.decode_in(self, format: Format, bytes: [u8]) -> i128 {
+  claim result == @value_of(format.value_of(bytes))
+
+  @decode(u64(format.decode(bytes)))
+}
+
+// Returns the bytes of the whole number with the value in these bits, or none if it doesn't fit.
+pub fn Bits.encode_in(self, value: i128, format: Format, bytes: [u8]) -> List<u8>? {
+  claim (result is not none) == @can_hold(value)
+  claim if result is some(next) {
+    next.size == format.width
+      and @value_of(format.value_of(next)) == value
+      and @are_only_difference(format.value_of(bytes), format.value_of(next))
+  }
+
+  whole = try @encode(value, u64(format.decode(bytes)))
+  format.encode(whole) else panic("a part lies inside its number")
 }
 
 fn Bits.unsigned(self, whole: u64) -> i128 { i128(whole) / power_of_two(@low) % @capacity() }

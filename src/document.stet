@@ -181,12 +181,13 @@ pub fn Document.put_back_part(edit self, at: Size, format: Format, bits: Bits) -
 
   claim @keeps_right_checksums(old @current.bytes)
 
-  value = bits.decode(u64(format.decode(@opened[at..at + format.width])))
-  present = u64(format.decode(@current.bytes[at..at + format.width]))
-  if bits.decode(present) == value { return false }
+  value = bits.decode_in(format, @opened[at..at + format.width])
+  present = @current.bytes[at..at + format.width]
+  if bits.decode_in(format, present) == value { return false }
 
-  whole = bits.encode(value, present) else panic("a value that was read from a part fits it")
-  @write(at, format.encode(whole) else panic("a part lies inside its number"))
+  bytes =
+    bits.encode_in(value, format, present) else panic("a value that was read from a part fits it")
+  @write(at, bytes)
   true
 }
 

@@ -38,7 +38,7 @@ pub fn show(kind: Kind, bytes: [u8], choices: [Choice] = []) -> Text {
 
 // `bytes` are those of the whole number that the part is in.
 pub fn show_part(format: Format, bits: Bits, bytes: [u8], choices: [Choice]) -> Text {
-  show_number(bits.decode(u64(format.decode(bytes))), choices)
+  show_number(bits.decode_in(format, bytes), choices)
 }
 
 fn show_number(value: i128, choices: [Choice]) -> Text {
@@ -108,8 +108,7 @@ pub fn parse_part(
   }
 
   value = read_number(typed.trim(), choices, :out_of_bits(bits))
-  whole = bits.encode(value, u64(format.decode(bytes))) else fail BadValue.out_of_bits(bits)
-  format.encode(whole) else panic("a part lies inside its number")
+  bits.encode_in(value, format, bytes) else fail BadValue.out_of_bits(bits)
 }
 
 // Pasted bytes that aren't UTF-8 arrive as U+FFFD, so there's no telling what that stands for.
