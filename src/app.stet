@@ -3,7 +3,7 @@ part typing
 
 import ./bits { Bits }
 import ./document { Document, Refusal }
-import ./layout { Choice, Kind }
+import ./layout { Choice, Kind, Shape }
 import ./number { Format }
 import ./placement { Row }
 import ./storage { Storage }
@@ -28,7 +28,7 @@ pub fn Question.wording(self) -> Text {
 // A line that the user is typing.
 pub data Prompt { label: Text, purpose: Purpose, choices: List<Choice> = [], text: Text = "" }
 
-pub type Purpose = go_to | set_value(at: Size, Kind) | set_part(at: Size, Format, Bits)
+pub type Purpose = go_to | set(at: Size, Shape)
 
 pub type App {
   pub readonly file_name: Text,
@@ -94,20 +94,17 @@ pub fn App.select_by(edit self, distance: Int) {
 
 pub fn App.ask_for_value(edit self) {
   row = @selected_row() else return @refuse_no_field()
-  kind = row.kind else return @refuse_past_end(row.name)
+  slot = row.slot else return @refuse_past_end(row.name)
 
   // A number is quicker to type again than to amend, but a wrong checksum offers its right value.
-  text = match kind {
-    :number(_) => if @document.correction(row) is some(value) { "{value}" } else { "" }
-    :text(_) | :bytes(_) => values.show(kind, @document.bytes_in(row.span))
+  text = if slot.shape.is_number() {
+    @document.correction(row).map(value => "{value}") else ""
+  } else {
+    values.show(slot.shape, @document.bytes_in(row.span))
   }
 
-  purpose: Purpose = match (kind, row.bits) {
-    (:number(format), some(bits)) => :set_part(row.span.start, format, bits)
-    else => :set_value(row.span.start, kind)
-  }
-
-  @prompt = Prompt { label: "{row.name} =", purpose, choices: row.choices, text }
+  purpose = Purpose.set(row.span.start, slot.shape)
+  @prompt = Prompt { label: "{row.name} =", purpose, choices: slot.choices, text }
 }
 
 fn App.refuse_no_field(edit self) { @refuse("There's no field here.") }
@@ -125,8 +122,8 @@ pub fn App.submit_prompt(edit self) {
   prompt = @prompt else return
   match prompt.purpose {
     :go_to => @go_to(prompt.text)
-    :set_value(at, kind) => @set_value(at, kind, prompt.text, prompt.choices)
-    :set_part(at, format, bits) => @set_part(at, format, bits, prompt.text, prompt.choices)
+    :set(at, :whole(kind)) => @set_value(at, kind, prompt.text, prompt.choices)
+    :set(at, :part(format, bits)) => @set_part(at, format, bits, prompt.text, prompt.choices)
   }
 }
 
@@ -200,7 +197,7 @@ pub fn App.put_back(edit self) {
 
   // It says that it put a value back only if it did, in one edit. Otherwise nothing changes.
   claim if (old self).selected_row() is some(row)
-      and row.kind is not none
+      and row.slot is not none
       and @notice is some(:info(said)) {
     if (old @document).is_as_opened(row) {
       said == "{row.name} is as it was opened." and identical(@document, old @document)
@@ -214,14 +211,12 @@ pub fn App.put_back(edit self) {
   }
 
   // A value that's in the file is refused only if the document refuses the edit.
-  claim if (old self).selected_row()?.kind is not none and @notice is some(:error(_)) {
+  claim if (old self).selected_row()?.slot is not none and @notice is some(:error(_)) {
     Document.put_back failed _ or Document.put_back_part failed _
   }
 
   // The other bits of a part's number stay as they were.
-  claim if (old self).selected_row() is some(row)
-      and row.kind is some(:number(format))
-      and row.bits is some(bits) {
+  claim if (old self).selected_row() is some(row) and row.slot?.shape is some(:part(format, bits)) {
     bits.are_only_difference(
       format.value_of((old @document.current.bytes)[row.span.start..row.span.end]),
       format.value_of(@document.current.bytes[row.span.start..row.span.end]),
@@ -229,10 +224,10 @@ pub fn App.put_back(edit self) {
   }
 
   row = @selected_row() else return @refuse_no_field()
-  kind = row.kind else return @refuse_past_end(row.name)
-  has_changed = match (kind, row.bits) {
-    (:number(format), some(bits)) => @document.put_back_part(row.span.start, format, bits)
-    else => @document.put_back(row.span)
+  slot = row.slot else return @refuse_past_end(row.name)
+  has_changed = match slot.shape {
+    :whole(_) => @document.put_back(row.span)
+    :part(format, bits) => @document.put_back_part(row.span.start, format, bits)
   } catch refusal {
     return @refuse(refusal.message)
   }

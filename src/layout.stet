@@ -18,6 +18,11 @@ pub fn Kind.width(self) -> Length {
   }
 }
 
+// How a value is read from its bytes. A part has the bytes of its whole number.
+pub type Shape = whole(Kind) | part(Format, Bits)
+
+pub fn Shape.is_number(self) -> Bool { self is :whole(:number(_)) | :part(..) }
+
 // `counted_by` names an earlier field, which holds one unsigned number. The count is all of that,
 // or an unsigned part of it.
 pub type Repeat = once | times(u64) | counted_by(FieldId, part: Bits?)

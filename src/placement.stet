@@ -1,9 +1,8 @@
 // Lays a layout over a file's bytes, to find where each value is.
 part proofs/placement
 
-import ./bits { Bits }
 import ./checksum { Checksum }
-import ./layout { ChecksumRule, Choice, FieldId, Kind, Layout, Record, Repeat }
+import ./layout { ChecksumRule, Choice, FieldId, Kind, Layout, Record, Repeat, Shape }
 import ./reading { Entry, Extent, File, Reading, Sum, Value }
 import ./span { Span }
 
@@ -30,16 +29,12 @@ pub type Placement {
   pub readonly checksums: List<Checksum> = [],
 }
 
-// `kind` and `field` are none if the row runs past the end. `span` is then what's in the file of
-// it, if any. A part's row has its bits, and the span and the kind of its whole number.
-pub data Row {
-  name: Text,
-  span: Span,
-  kind: Kind?,
-  field: FieldId? = none,
-  bits: Bits? = none,
-  choices: [Choice] = [],
-}
+// A row that runs past the end has no slot, and `span` is what's in the file of it, if any. A
+// part's row has the span of its whole number.
+pub data Row { name: Text, span: Span, slot: Slot? }
+
+// A whole value or a part that's in the file, and so can be shown, set and put back.
+pub data Slot { field: FieldId, shape: Shape, choices: [Choice] }
 
 // Whether this has the values and the checksums that the reading has, and is flagged exactly if
 // that ran past the end.
@@ -93,7 +88,7 @@ pub fn Placement.row_at(self, layout: Layout, offset: Size) -> Size? {
 // may run past the end.
 pub fn Placement.checksum_in(self, layout: Layout, file_size: Size, span: Span) -> Text? {
   row = @row(layout, file_size, try @row_at(layout, span.start))
-  if row.span == span and layout.is_checksum(try row.field) { row.name } else { none }
+  if row.span == span and layout.is_checksum((try row.slot).field) { row.name } else { none }
 }
 
 pub proof fn checksum_is_found(placed: Placement, layout: Layout, bytes: [u8], span: Span) {
@@ -116,7 +111,7 @@ pub proof fn checksum_is_found(placed: Placement, layout: Layout, bytes: [u8], s
 pub fn Placement.row(self, layout: Layout, file_size: Size, row: Size) -> Row {
   if row >= @fitting_rows {
     span = Span { start: if row == @fitting_rows { @end } else { file_size }, end: file_size }
-    return Row { name: @overruns[row - @fitting_rows], span, kind: none }
+    return Row { name: @overruns[row - @fitting_rows], span, slot: none }
   }
 
   run = @runs[@runs.partition_point(each => each.first_row <= row) - 1]
@@ -129,31 +124,29 @@ pub fn Placement.row(self, layout: Layout, file_size: Size, row: Size) -> Row {
   name = @name(layout, run.field, run.parent, "{index}")
   field = layout.fields[run.field]
   if below == 0 {
-    return Row { name, span, kind: run.kind, field: run.field, choices: field.choices }
+    slot = Slot { field: run.field, shape: :whole(run.kind), choices: field.choices }
+    return Row { name, span, slot }
   }
 
   part = field.parts[below - 1]
-  Row {
-    name: "{name}.{part.name}",
-    span,
-    kind: run.kind,
-    field: run.field,
-    bits: part.bits,
-    choices: part.choices,
-  }
+  :number(format) = run.kind else panic("only a number has parts")
+  slot = Slot { field: run.field, shape: :part(format, part.bits), choices: part.choices }
+  Row { name: "{name}.{part.name}", span, slot }
 }
 
 // The rows are the values that were read, with their parts, and then those that are flagged.
 pub spec fn Row.shows(self, layout: Layout, reading: Reading, index: Size) -> Bool {
-  entry = reading.entries(layout).get(index) else return @kind is none and @field is none
-  @kind == entry.value.kind
-    and @field == entry.value.field
+  entry = reading.entries(layout).get(index) else return @slot is none
+  @slot is some(slot)
+    and slot.field == entry.value.field
     and extent(@span) == entry.value.extent
-    and match entry.part {
-      some(part) => layout.fields.get(entry.value.field) is some(field)
+    and match slot.shape {
+      :whole(kind) => entry.part is none and entry.value.kind == kind
+      :part(format, bits) => entry.part is some(part)
+        and entry.value.kind == :number(format)
+        and layout.fields.get(entry.value.field) is some(field)
         and field.parts.get(part) is some(declared)
-        and @bits == declared.bits
-      none => @bits is none
+        and bits == declared.bits
     }
 }
 

@@ -1,4 +1,5 @@
 import random
+import ./bits { Bits }
 import ./helpers { layout_of }
 import ./model { Sample }
 
@@ -9,7 +10,7 @@ fn rows(lines: Str, bytes: [u8]) -> Text {
   List
     .filled_by(placed.row_count(), index => {
       row = placed.row(described, bytes.size, index)
-      if row.kind is none { "{row.name}!" } else { "{row.name}@{row.span.start}" }
+      if row.slot is none { "{row.name}!" } else { "{row.name}@{row.span.start}" }
     })
     .join(" ")
 }
@@ -83,7 +84,7 @@ test "every byte is in the field that reading the file by hand gives" (small: Li
       placed.row_at(described, offset) else panic("it has no row"),
     )
     expect row.name == owner and row.span.has(offset)
-    expect (row.kind is none) == (owners.get(bytes.size) == owner)
+    expect (row.slot is none) == (owners.get(bytes.size) == owner)
   }
 }
 
@@ -98,7 +99,8 @@ test "any layout has the rows that a plain reading gives" (seed: u64) {
     for index, value in reading.values {
       row = placed.row(described, bytes.size, index)
       expect row.name == value.name and row.span == Span { start: value.start, end: value.end }
-      expect row.bits == value.part.map(part => Bits {
+      bits: Bits? = if row.slot?.shape is some(:part(_, found)) { found } else { none }
+      expect bits == value.part.map(part => Bits {
         low: part.low,
         high: part.high,
         is_signed: part.is_signed,
@@ -113,7 +115,7 @@ test "any layout has the rows that a plain reading gives" (seed: u64) {
 
     for index, name in reading.flagged {
       row = placed.row(described, bytes.size, reading.values.size + index)
-      expect row.name == name and row.kind is none
+      expect row.name == name and row.slot is none
     }
 
     for offset in reading.end..bytes.size {

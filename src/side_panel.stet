@@ -2,9 +2,8 @@
 import extra/term_ui as ui
 import extra/tui { Frame, Style }
 import ./app { App }
-import ./bits { Bits }
-import ./layout { Kind }
-import ./placement { Row }
+import ./layout { Shape }
+import ./placement { Slot }
 import ./values
 
 // Apart from the name, the Field box has three lines and its border.
@@ -52,44 +51,40 @@ fn details(app: App, columns: Size, rows: Size, name_rows: Size) {
   // If more were drawn, the ellipsis for what doesn't fit would go over the name's end.
   if rows <= name_rows { return }
 
-  kind = row.kind else return ui.label("Runs past the end of the file", style: alarm)
+  slot = row.slot else return ui.label("Runs past the end of the file", style: alarm)
 
-  ui.label(value_text(app, row, columns), style: Style { bold: true })
-  ui.label("{kind_text(kind, row.bits)} at 0x{row.span.start.hex(4)}", style: muted)
+  (type_name, range) = describe(slot.shape)
+  ui.label(value_text(slot, app.document.bytes_in(row.span), columns), style: Style { bold: true })
+  ui.label("{type_name} at 0x{row.span.start.hex(4)}", style: muted)
   if app.document.correction(row) is some(value) {
     ui.label("Should be {value}", style: alarm)
-  } else if row.bits is some(bits) {
-    ui.label("{bits.lowest()} to {bits.highest()}", style: muted)
-  } else if kind is :number(format) {
-    ui.label("{format.lowest()} to {format.highest()}", style: muted)
+  } else if range is some((lowest, highest)) {
+    ui.label("{lowest} to {highest}", style: muted)
   }
 }
 
-fn kind_text(kind: Kind, part: Bits?) -> Text {
-  match kind {
-    :number(format) if part is some(bits) => "{bits.name()} of {format.name()}"
-    :number(format) if format.width == 1 => format.name()
-    :number(format) => "{format.name()} {format.order.name}-endian"
-    :text(length) => "text {length}"
-    :bytes(length) => "bytes {length}"
+// Returns what the Field box calls a value's type, and its range if it's a number.
+fn describe(shape: Shape) -> (Text, (i128, i128)?) {
+  match shape {
+    :whole(:number(format)) => {
+      order = if format.width == 1 { "" } else { " {format.order.name}-endian" }
+      ("{format.name()}{order}", (format.lowest(), format.highest()))
+    }
+    :whole(:text(length)) => ("text {length}", none)
+    :whole(:bytes(length)) => ("bytes {length}", none)
+    :part(format, bits) => ("{bits.name()} of {format.name()}", (bits.lowest(), bits.highest()))
   }
 }
 
 // Only decodes as much of a long field as could be seen in so many columns.
-fn value_text(app: App, row: Row, columns: Size) -> Text {
-  kind = row.kind else return "! past the end"
-  bytes = app.document.bytes_in(row.span)
-  if kind is :number(format) and row.bits is some(bits) {
-    return values.show_part(format, bits, bytes, row.choices)
-  }
-
-  if kind is :number(_) { return values.show(kind, bytes, row.choices) }
+fn value_text(slot: Slot, bytes: [u8], columns: Size) -> Text {
+  if slot.shape.is_number() { return values.show(slot.shape, bytes, slot.choices) }
 
   start = bytes.first_items(columns)
   rest = bytes[start.size..]
   more = if rest.size > max_padding or rest.any(byte => byte != 0) { "…" } else { "" }
-  text = values.show(kind, start) + more
-  if kind is :text(_) { "\"{text}\"" } else { text }
+  text = values.show(slot.shape, start) + more
+  if slot.shape is :whole(:text(_)) { "\"{text}\"" } else { text }
 }
 
 // Draws as many rows as fit, with the selected one near the middle.
@@ -102,14 +97,18 @@ fn draw_rows(edit frame: Frame, app: App) {
     is_selected = app.selected == index
     is_wrong = app.document.correction(row) is not none
     style = Style {
-      color: if row.kind is none or is_wrong { :red } else if is_selected { :cyan } else { :usual },
+      color: if row.slot is none or is_wrong { :red } else if is_selected { :cyan } else { :usual },
       bold: is_selected,
       reverse: is_selected and app.pane is :fields,
     }
 
     mark = if is_wrong { "! " } else { "" }
-    line = spread(row.name, mark + value_text(app, row, frame.columns), frame.columns)
-    frame.put(0, index - first, line, style)
+    value = match row.slot {
+      some(slot) => value_text(slot, app.document.bytes_in(row.span), frame.columns)
+      none => "! past the end"
+    }
+
+    frame.put(0, index - first, spread(row.name, mark + value, frame.columns), style)
   }
 }
 

@@ -1,7 +1,7 @@
 // A field's value as text, as it's shown and as it's typed.
 import codec
 import ./bits { Bits }
-import ./layout { Choice, Kind }
+import ./layout { Choice, Kind, Shape }
 import ./number { Format }
 
 pub type BadValue =
@@ -28,17 +28,13 @@ pub fn BadValue.message(self) -> Text {
   }
 }
 
-pub fn show(kind: Kind, bytes: [u8], choices: [Choice] = []) -> Text {
-  match kind {
-    :number(format) => show_number(format.decode(bytes), choices)
-    :text(_) => escape(without_padding(bytes))
-    :bytes(_) => bytes.map(byte => byte.hex(2)).join(" ")
+pub fn show(shape: Shape, bytes: [u8], choices: [Choice] = []) -> Text {
+  match shape {
+    :whole(:number(format)) => show_number(format.decode(bytes), choices)
+    :whole(:text(_)) => escape(without_padding(bytes))
+    :whole(:bytes(_)) => bytes.map(byte => byte.hex(2)).join(" ")
+    :part(format, bits) => show_number(bits.decode_in(format, bytes), choices)
   }
-}
-
-// `bytes` are those of the whole number that the part is in.
-pub fn show_part(format: Format, bits: Bits, bytes: [u8], choices: [Choice]) -> Text {
-  show_number(bits.decode_in(format, bytes), choices)
 }
 
 fn show_number(value: i128, choices: [Choice]) -> Text {

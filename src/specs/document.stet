@@ -16,7 +16,7 @@ spec fn Document.has_as_data(self, at: Int, bytes: [u8]) -> Bool {
 pub spec fn Document.is_as_opened(self, row: Row) -> Bool {
   now = @current.bytes[row.span.start..row.span.end]
   then = @opened[row.span.start..row.span.end]
-  if row.kind is some(:number(format)) and row.bits is some(bits) {
+  if row.slot?.shape is some(:part(format, bits)) {
     bits.value_of(format.value_of(now)) == bits.value_of(format.value_of(then))
   } else {
     now == then
