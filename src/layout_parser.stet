@@ -10,6 +10,7 @@ const max_nesting = 100
 const no_parts = "these braces have no parts in them"
 const only_unsigned_has_parts = "only an unsigned number can have parts"
 const only_numbers_have_choices = "only a number or a part can have choices"
+const parts_and_choices = "a number can't have both parts and choices"
 
 pub data Mistake { line_number: Size, message: Text }
 
@@ -53,26 +54,67 @@ pub fn parse(text: Str) -> Layout {
 fn Parser.mistake(self, message: Str) -> Mistake { Mistake { line_number: @line_number, message } }
 
 fn Parser.read_declaration(edit self, text: Str) {
-  if text.cut('(') is (before, some(rest)) { return @read_line_with_choices(before, rest) }
-  if @open_number is some(whole) { return @read_line_of_parts(whole, text.words().list()) }
+  (declared, choice_list) = @cut_choices(text)
+  if @open_number is some(whole) {
+    return @read_line_of_parts(whole, declared.words().list(), choice_list)
+  }
 
-  match text.cut('=') {
+  match declared.cut('=') {
     (field, some(formula)) => @add_checksum(field.words().list(), formula.words().list())
-    (_, none) => @read_line(text.words().list())
+    (_, none) => @read_line_of_record(declared.words().list(), choice_list)
   }
 }
 
-fn Parser.read_line(edit self, words: [Str]) {
+// Returns what comes before a line's parentheses, and what's inside them, if it has any.
+fn Parser.cut_choices(self, text: Str) -> (Str, Str?) {
+  from text
+
+  (before, some(rest)) = text.cut('(') else return (text, none)
+  (list, some(after)) = rest.cut(')') else fail @mistake("these parentheses are never closed")
+  outside = "{before} {after}"
+  if outside.has('=') { fail @mistake("a checksum can't have choices") }
+  if outside.has('{') or outside.has('}') {
+    has_parts = @open_number is not none or type_before_brace(outside.words().list()) is not none
+    fail @mistake(if has_parts { parts_and_choices } else { only_numbers_have_choices })
+  }
+
+  if not after.is_blank() { fail @mistake("choices come at the end of their line") }
+  if before.is_blank() {
+    fail @mistake("choices go on the line of their number or part")
+  }
+
+  (before, list)
+}
+
+fn Parser.read_line_of_record(edit self, words: [Str], choice_list: Str?) {
   match words {
     [] => {}
-    ["order", "little"] => @order = :little
-    ["order", "big"] => @order = :big
+    ["order", "little"] if choice_list is none => @order = :little
+    ["order", "big"] if choice_list is none => @order = :big
     [`}`] => @close_record()
-    [head, `{`] => @open_record(head)
-    [head, .., `{`] => @open_parts(head, @read_kind(words[1..words.size - 1]))
+    [head, .., `{`] => match type_before_brace(words) {
+      some(type_words) => @open_parts(head, @read_kind(type_words))
+      none => @open_record(head)
+    }
     [_, _, .., `{}`] | [_, _, .., `{`, `}`] => fail @mistake(no_parts)
-    [_, "bit" | "bits", ..] => fail @mistake(only_unsigned_has_parts)
-    [head, ..] => _ = @add_field(head, :value(@read_kind(words[1..])))
+    [_, "bit" | "bits", ..] if choice_list is none => fail @mistake(only_unsigned_has_parts)
+    [head, ..] => @add_value(head, @read_kind(words[1..]), choice_list)
+  }
+}
+
+// Returns the words between a line's name and its brace. A number has its type there, and a record
+// has nothing.
+fn type_before_brace(words: [Str]) -> [Str]? {
+  [_name, _type, .., _brace] = words else return none
+  words[1..words.size - 1]
+}
+
+fn Parser.add_value(edit self, head: Str, kind: Kind, choice_list: Str?) {
+  if choice_list is not none and kind is not :number(_) { fail @mistake(only_numbers_have_choices) }
+
+  field = @add_field(head, :value(kind))
+  if kind is :number(format) {
+    @fields[field].choices = @read_choices(choice_list, format.lowest(), format.highest())
   }
 }
 
@@ -100,14 +142,18 @@ fn Parser.open_parts(edit self, head: Str, kind: Kind) {
   @open_number = OpenNumber { field, line_number: @line_number, format }
 }
 
-fn Parser.read_line_of_parts(edit self, whole: OpenNumber, words: [Str]) {
+fn Parser.read_line_of_parts(edit self, whole: OpenNumber, words: [Str], choice_list: Str?) {
   match words {
     [] => {}
     [`}`] => {
       if @fields[whole.field].parts.is_empty() { fail whole.mistake(no_parts) }
       @open_number = none
     }
-    [name, ..] => @add_part(whole.field, Part { name, bits: @read_bits(whole.format, words[1..]) })
+    [name, ..] => {
+      bits = @read_bits(whole.format, words[1..])
+      choices = @read_choices(choice_list, bits.lowest(), bits.highest())
+      @add_part(whole.field, Part { name, bits, choices })
+    }
   }
 }
 
@@ -147,39 +193,8 @@ fn Parser.add_part(edit self, whole: FieldId, take part: Part) {
   @fields[whole].parts.push(part)
 }
 
-// `before` and `rest` are on either side of the opening parenthesis.
-fn Parser.read_line_with_choices(edit self, before: Str, rest: Str) {
-  (list, some(after)) = rest.cut(')') else fail @mistake("these parentheses are never closed")
-  others = "{before} {after}"
-  if others.has('=') { fail @mistake("a checksum can't have choices") }
-  if others.has('{') or others.has('}') {
-    // A record has no more than a name and a brace on its line.
-    is_record = @open_number is none and others.words().count() <= 2
-    fail @mistake(
-      if is_record {
-        only_numbers_have_choices
-      } else {
-        "a number can't have both parts and choices"
-      }
-    )
-  }
-
-  if not after.is_blank() { fail @mistake("choices come at the end of their line") }
-
-  words = before.words().list()
-  [head, ..] = words else fail @mistake("choices go on the line of their number or part")
-  if @open_number is some(whole) {
-    bits = @read_bits(whole.format, words[1..])
-    choices = @read_choices(list, bits.lowest(), bits.highest())
-    @add_part(whole.field, Part { name: head, bits, choices })
-  } else {
-    :number(format) = @read_kind(words[1..]) else fail @mistake(only_numbers_have_choices)
-    field = @add_field(head, :value(:number(format)))
-    @fields[field].choices = @read_choices(list, format.lowest(), format.highest())
-  }
-}
-
-fn Parser.read_choices(self, list: Str, lowest: i128, highest: i128) -> List<Choice> {
+fn Parser.read_choices(self, choice_list: Str?, lowest: i128, highest: i128) -> List<Choice> {
+  list = choice_list else return []
   if list.is_blank() { fail @mistake("these parentheses have no choices in them") }
 
   var choices = List<Choice>(), names = Set<Text>(), values = Set<i128>()
@@ -283,9 +298,8 @@ fn Parser.read_repeat(self, rest: Str) -> Repeat {
     fail @mistake("a checksum can't be a count")
   }
 
-  if part_name is none { return :counted_by(id, none) }
-
-  bits = @find_part(count) else fail @mistake("there's no part named {count}")
+  wanted = part_name else return :counted_by(id, none)
+  bits = @find_part(id, wanted) else fail @mistake("there's no part named {count}")
   if bits.is_signed { fail @mistake("{count} can't be a count, since it's signed") }
   :counted_by(id, bits)
 }
@@ -299,10 +313,8 @@ fn Parser.find_visible(self, name: Str) -> FieldId? {
   @find_in(@record, name) else @open.filter_map(open => @find_in(open.outer, name)).last()
 }
 
-// Looks up a name such as mode.band, and returns the part's bits.
-fn Parser.find_part(self, path: Str) -> Bits? {
-  (name, some(part_name)) = path.cut('.') else return none
-  @fields[try @find_visible(name)].parts.first_where(each => each.name == part_name)?.bits
+fn Parser.find_part(self, whole: FieldId, name: Str) -> Bits? {
+  @fields[whole].parts.first_where(each => each.name == name)?.bits
 }
 
 // `words` come before the equals sign, and `formula` after it.
@@ -353,8 +365,11 @@ fn Parser.resolve_range(self, declared: DeclaredChecksum) -> (FieldId, FieldId) 
   }
 
   (first, last) = range.cut_text("..")
-  if @find_part(first) is not none or @find_part(last else first) is not none {
-    fail declared.mistake("a part can't be an end of a checksum's range")
+  for end in [first, last else first] {
+    (name, some(part_name)) = end.cut('.') else continue
+    if @find_visible(name) is some(whole) and @find_part(whole, part_name) is not none {
+      fail declared.mistake("a part can't be an end of a checksum's range")
+    }
   }
 
   (some(first_id), some(last_id)) = (@find_in(@record, first), @find_in(@record, last else first))

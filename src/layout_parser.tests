@@ -190,6 +190,11 @@ expect mistake_in("a u8 (x 0,; y 1)") == "1: these parentheses are never closed"
 expect mistake_in("a u8 (x 0) big") == "1: choices come at the end of their line"
 expect mistake_in("a u8; (x 0)") == "2: choices go on the line of their number or part"
 
+test "a line with choices is read as a field, whatever its words are" {
+  expect mistake_in(each("order big", "a bit 0") + " (x 1)")
+    .starts_with("1: expected a name and a type")
+}
+
 // With so few names and forms, the lines often refer to each other.
 type Name = a | b | c
 
