@@ -3,14 +3,14 @@ import extra/tui { Color, Frame, Style }
 import ./app { App, Pane }
 import ./span { Span }
 
-// How the grid is arranged in the room that it has.
-pub data Grid { offset_digits: Size, row_bytes: RowBytes, rows: Size }
+// How each row of the grid is arranged.
+pub data Grid { offset_digits: Size, row_bytes: RowBytes }
 
 pub type RowBytes = Int where 4 <= it <= 16
 
 // Returns the widest grid that fits in so many columns, or else the narrowest that there is.
-pub fn Grid.fitting(columns: Int, rows: Size, file_size: Size) -> Grid {
-  var grid = Grid { offset_digits: file_size.hex(4).size, row_bytes: 16, rows }
+pub fn Grid.fitting(columns: Int, file_size: Size) -> Grid {
+  var grid = Grid { offset_digits: file_size.hex(4).size, row_bytes: 16 }
   while grid.row_bytes >= 8 and grid.width() > columns { grid.row_bytes /= 2 }
   grid
 }
@@ -23,9 +23,9 @@ fn Grid.hex_column(self, index: Size) -> Size { @offset_digits + 2 + 3 * index +
 fn Grid.text_column(self, index: Size) -> Size { @hex_column(@row_bytes) + index }
 
 // Returns the first row to show, which is the nearest to `top_row` that keeps the cursor in view.
-pub fn Grid.scrolled(self, top_row: Size, cursor: Size) -> Size {
+pub fn Grid.scrolled(self, top_row: Size, cursor: Size, rows: Size) -> Size {
   cursor_row = cursor / @row_bytes
-  min(max(top_row, cursor_row - @rows + 1), cursor_row)
+  min(max(top_row, cursor_row - rows + 1), cursor_row)
 }
 
 pub fn Grid.draw(self, edit frame: Frame, app: App, top_row: Size) {
@@ -33,7 +33,7 @@ pub fn Grid.draw(self, edit frame: Frame, app: App, top_row: Size) {
 
   field = app.selected_row()?.span
   first = top_row * @row_bytes
-  for offset in first..min(first + @rows * @row_bytes, app.size()) {
+  for offset in first..min(first + frame.rows * @row_bytes, app.size()) {
     (row, index) = (offset / @row_bytes - top_row, offset % @row_bytes)
     byte = app.document.current.bytes[offset]
     hex = if offset == app.cursor and app.first_digit is some(digit) {

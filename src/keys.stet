@@ -2,12 +2,14 @@
 import extra/term_ui as ui
 import extra/tui { Event }
 import ./app { App, Question, Typed }
-import ./grid { Grid }
 import ./storage { Storage }
 import ./values { BadValue }
 
+// How much of the file the grid shows at once.
+pub data Page { rows: Size, row_bytes: Size }
+
 // Returns false if the event means nothing to the editor.
-pub fn handle(edit app: App, event: Event, grid: Grid) -> Bool {
+pub fn handle(edit app: App, event: Event, page: Page) -> Bool {
   claim never uses files except [files.read, Storage.save]
 
   // A key saves only if it's a yes to the last question, or if there was nothing to ask.
@@ -60,7 +62,7 @@ pub fn handle(edit app: App, event: Event, grid: Grid) -> Bool {
     app.type_in_pane(input)
     true
   } else {
-    handle_command(edit app, event, grid)
+    handle_command(edit app, event, page)
   }
 }
 
@@ -113,7 +115,7 @@ fn handle_in_prompt(edit app: App, event: Event) -> Bool {
   true
 }
 
-fn handle_command(edit app: App, event: Event, grid: Grid) -> Bool {
+fn handle_command(edit app: App, event: Event, page: Page) -> Bool {
   app.notice = none
   match event {
     :key(:tab, :plain) => app.next_pane()
@@ -124,8 +126,8 @@ fn handle_command(edit app: App, event: Event, grid: Grid) -> Bool {
     :key(:char('y'), :ctrl) => app.redo()
     :key(:char('s'), :ctrl) => app.ask_to_save()
     :key(:char('q' | 'c'), :ctrl) => ask_to_quit(edit app)
-    _ if app.pane is :fields => return handle_in_fields(edit app, event, grid.rows / 2)
-    else => return handle_in_grid(edit app, event, grid)
+    _ if app.pane is :fields => return handle_in_fields(edit app, event, page.rows / 2)
+    else => return handle_in_grid(edit app, event, page)
   }
 
   true
@@ -135,13 +137,13 @@ fn ask_to_quit(edit app: App) {
   if app.needs_save() { app.question = :quit_unsaved } else { ui.quit() }
 }
 
-fn handle_in_grid(edit app: App, event: Event, grid: Grid) -> Bool {
-  page_bytes = grid.rows * grid.row_bytes
+fn handle_in_grid(edit app: App, event: Event, page: Page) -> Bool {
+  page_bytes = page.rows * page.row_bytes
   match event {
     :key(:left, :plain) => app.move_by(-1)
     :key(:right, :plain) => app.move_by(1)
-    :key(:up, :plain) => app.move_to(app.cursor - grid.row_bytes)
-    :key(:down, :plain) => app.move_by(grid.row_bytes)
+    :key(:up, :plain) => app.move_to(app.cursor - page.row_bytes)
+    :key(:down, :plain) => app.move_by(page.row_bytes)
     :key(:page_up, :plain) => app.move_by(-page_bytes)
     :key(:page_down, :plain) => app.move_by(page_bytes)
     :key(:home, :plain) => app.move_to(0)

@@ -28,10 +28,10 @@ pub fn field_box_rows(app: App, columns: Int) -> Size {
   other_box_rows + name_size.ceil_div(max(columns - box_margin, 1))
 }
 
-// The panel takes only the room that the lines below it leave.
-pub fn show(app: App) {
-  ui.with_size((columns, rows) => {
-    name_rows = max(min(field_box_rows(app, columns), rows) - other_box_rows, 1)
+// On a screen with no room for `box_rows`, the name gives up all its lines but one.
+pub fn show(app: App, box_rows: Size) {
+  ui.with_size((_, rows) => {
+    name_rows = max(min(box_rows, rows) - other_box_rows, 1)
     ui.panel("Field", height: :fixed(other_box_rows + name_rows), padding: (1, 0), () => {
       ui.with_size(
         (inner_columns, inner_rows) => details(app, inner_columns, inner_rows, name_rows)

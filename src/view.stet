@@ -7,9 +7,9 @@ import ./keys
 import ./layout { Choice }
 import ./side_panel
 
-// The room around the grid that its border, its padding and the lines below it take.
+// The room around the grid that its border and its padding take.
 const margin_columns = 4
-const margin_rows = 4
+const margin_rows = 2
 
 // The status line, and the prompt or the help below it.
 const bottom_rows = 2
@@ -25,41 +25,59 @@ const how_to_go_on = "Typing and pasting have stopped. Press Esc or an arrow key
 // What the view keeps from one key to the next.
 pub data Screen { app: App, top_row: Size = 0 }
 
+// How the screen is shared out.
+type Areas {
+  grid: Grid,
+  grid_rows: Size,
+  // What the Field box takes, if the screen is tall enough.
+  field_box_rows: Size,
+  // The height of the grid's box and of the side panel.
+  boxes_height: ui.Length,
+  choice_lines: List<Text>,
+}
+
+// The grid's width comes first. The side panel gets the rest, which settles how tall the Field box
+// is. A prompt's choices may then have all the other rows, and the grid has those that they leave.
+fn share_out(app: App, columns: Size, rows: Size) -> Areas {
+  grid = Grid.fitting(columns - margin_columns - min_panel_columns, app.size())
+  field_box_rows = side_panel.field_box_rows(app, columns - margin_columns - grid.width())
+  upper_rows = rows - bottom_rows
+  choice_lines = wrap_choices(open_choices(app), columns, max(upper_rows - field_box_rows, 1))
+  boxes_rows = max(upper_rows - choice_lines.size, 0)
+  grid_rows = max(boxes_rows - margin_rows, 1)
+
+  // At :auto the boxes give way to a question that wraps, but always keep two rows for their
+  // borders. On the shortest screens, choices need those rows too. There's no question while
+  // they're shown, so the height can then be fixed.
+  boxes_height: ui.Length = if choice_lines.is_empty() { :auto } else { :fixed(boxes_rows) }
+  Areas { grid, grid_rows, field_box_rows, boxes_height, choice_lines }
+}
+
 pub fn show(edit screen: Screen) {
   ui.with_size((columns, rows) => {
     edit app = screen.app
+    areas = share_out(app, columns, rows)
+    grid = areas.grid
 
-    var grid = Grid.fitting(columns - margin_columns - min_panel_columns, rows, app.size())
-    box_rows = side_panel.field_box_rows(app, columns - margin_columns - grid.width())
-
-    // The choices may have all the room that the Field box and the last two lines leave.
-    choices = choice_lines(open_choices(app), columns, max(rows - box_rows - bottom_rows, 1))
-    grid.rows = max(rows - margin_rows - choices.size, 1)
-    ui.intercept_keys(event => keys.handle(edit app, event, grid))
+    page = keys.Page { rows: areas.grid_rows, row_bytes: grid.row_bytes }
+    ui.intercept_keys(event => keys.handle(edit app, event, page))
 
     // A key that isn't UTF-8 can't be intercepted.
-    ui.on_event(event => event is :unknown(_) and keys.handle(edit app, event, grid))
+    ui.on_event(event => event is :unknown(_) and keys.handle(edit app, event, page))
 
-    screen.top_row = grid.scrolled(screen.top_row, app.cursor)
+    screen.top_row = grid.scrolled(screen.top_row, app.cursor, areas.grid_rows)
 
     title = if app.needs_save() { "{app.file_name} (unsaved)" } else { app.file_name }
 
-    // Left to themselves, the boxes would push the prompt off a short screen.
-    height: ui.Length = if choices.is_empty() {
-      :auto
-    } else {
-      :fixed(max(rows - choices.size - bottom_rows, 0))
-    }
-
-    ui.row(height: height, () => {
+    ui.row(height: areas.boxes_height, () => {
       ui.panel(title, width: :fixed(grid.width() + margin_columns), padding: (1, 0), () => {
         ui.canvas((edit frame) => grid.draw(edit frame, app, screen.top_row))
       })
 
-      side_panel.show(app)
+      side_panel.show(app, areas.field_box_rows)
     })
 
-    for line in choices { ui.label(line, style: Style { color: :cyan }) }
+    for line in areas.choice_lines { ui.label(line, style: Style { color: :cyan }) }
     status_line(app)
     bottom_line(edit app, columns)
   })
@@ -70,7 +88,7 @@ fn open_choices(app: App) -> [Choice] {
 }
 
 // Wraps as many choices as fit, and ends in an ellipsis if there are more.
-fn choice_lines(choices: [Choice], columns: Size, max_lines: Size) -> List<Text> {
+fn wrap_choices(choices: [Choice], columns: Size, max_lines: Size) -> List<Text> {
   var lines = List<Text>()
   for index, choice in choices {
     label = choice.label()
