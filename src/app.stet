@@ -26,9 +26,12 @@ pub fn Question.wording(self) -> Text {
 }
 
 // A line that the user is typing.
-pub data Prompt { label: Text, purpose: Purpose, choices: List<Choice> = [], text: Text = "" }
+pub data Prompt { purpose: Purpose, text: Text = "" }
 
-pub type Purpose = go_to | set(at: Size, Shape)
+pub type Purpose = go_to | set(Target)
+
+// The value that a prompt sets.
+pub data Target { name: Text, at: Size, shape: Shape, choices: List<Choice> }
 
 pub type App {
   pub readonly file_name: Text,
@@ -103,8 +106,8 @@ pub fn App.ask_for_value(edit self) {
     values.show(slot.shape, @document.bytes_in(row.span))
   }
 
-  purpose = Purpose.set(row.span.start, slot.shape)
-  @prompt = Prompt { label: "{row.name} =", purpose, choices: slot.choices, text }
+  target = Target { name: row.name, at: row.span.start, shape: slot.shape, choices: slot.choices }
+  @prompt = Prompt { purpose: :set(target), text }
 }
 
 fn App.refuse_no_field(edit self) { @refuse("There's no field here.") }
@@ -113,17 +116,17 @@ fn App.refuse_past_end(edit self, name: Str) {
   @refuse("{name} runs past the end, so it can't be set.")
 }
 
-pub fn App.ask_for_offset(edit self) {
-  @prompt = Prompt { label: "Go to offset:", purpose: :go_to }
-}
+pub fn App.ask_for_offset(edit self) { @prompt = Prompt { purpose: :go_to } }
 
 // If what was typed is refused, the prompt stays open so that it can be corrected.
 pub fn App.submit_prompt(edit self) {
   prompt = @prompt else return
   match prompt.purpose {
     :go_to => @go_to(prompt.text)
-    :set(at, :whole(kind)) => @set_value(at, kind, prompt.text, prompt.choices)
-    :set(at, :part(format, bits)) => @set_part(at, format, bits, prompt.text, prompt.choices)
+    :set(target) => match target.shape {
+      :whole(kind) => @set_value(target.at, kind, prompt.text, target.choices)
+      :part(format, bits) => @set_part(target.at, format, bits, prompt.text, target.choices)
+    }
   }
 }
 

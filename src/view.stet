@@ -1,7 +1,7 @@
 // Arranges the screen, and passes on its keys.
 import extra/term_ui as ui
 import extra/tui { Style }
-import ./app { App }
+import ./app { App, Purpose }
 import ./grid { Grid }
 import ./keys
 import ./layout { Choice }
@@ -84,7 +84,7 @@ pub fn show(edit screen: Screen) {
 }
 
 fn open_choices(app: App) -> [Choice] {
-  if app.prompt is some(prompt) { prompt.choices } else { [] }
+  if app.prompt?.purpose is some(:set(target)) { target.choices } else { [] }
 }
 
 // Wraps as many choices as fit, and ends in an ellipsis if there are more.
@@ -134,14 +134,16 @@ fn bottom_line(edit app: App, columns: Size) {
 
   edit prompt = app.prompt else return ui.label(help, style: Style { dim: true })
   label_columns = max(columns - min_input_columns, columns / 2)
-  label = if prompt.purpose is :go_to {
-    prompt.label
-  } else {
-    side_panel.shorten_name(prompt.label, label_columns)
-  }
-
+  label = prompt_label(prompt.purpose, label_columns)
   ui.row(gap: 1, () => {
     ui.label(label, style: Style { color: :cyan, bold: true }, width: :at_most(label_columns))
     _ = ui.text_input("prompt", edit prompt.text, placeholder: "Esc cancels")
   })
+}
+
+fn prompt_label(purpose: Purpose, columns: Size) -> Text {
+  match purpose {
+    :go_to => "Go to offset:"
+    :set(target) => side_panel.shorten_name("{target.name} =", columns)
+  }
 }
