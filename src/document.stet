@@ -8,7 +8,7 @@ import ./edits { Edit, all_data, data_at, data_in, given_by }
 import ./given { Given }
 import ./layout { Layout }
 import ./number { Format }
-import ./placement { Placement, Row }
+import ./placement { ChecksumId, Placement, Row }
 import ./reading { Extent }
 import ./span { Span }
 import ./version { Version, in_place, is_patch, replay }
@@ -28,8 +28,7 @@ pub type Document {
     @current.placement,
     placement.place(@layout.value, all_data(@opened.value, @edits)),
   )
-  claim @current.given
-    == in_place(@layout.value, @opened.size, @current.placement, given_by(@edits).value)
+  claim @current.given == in_place(@layout.value, @current.placement, given_by(@edits).value)
   claim @current.value.keeps_checksums(@opened.value)
   claim @current.changes == changes.between(@opened.value, @current.bytes)
   claim @history.size == @edits.size + @undone.size + 1 and @current.bytes == @history[@edits.size]
@@ -191,7 +190,7 @@ pub fn Document.put_back_part(edit self, at: Size, format: Format, bits: Bits) -
   true
 }
 
-fn Document.edit_of_bytes(self, at: Size, bytes: [u8], checksum: Text?) -> Edit {
+fn Document.edit_of_bytes(self, at: Size, bytes: [u8], checksum: ChecksumId?) -> Edit {
   @edit_of_span(at, Frozen.of(copy bytes), Span { start: 0, end: bytes.size }, checksum)
 }
 
@@ -202,7 +201,7 @@ fn Document.edit_of_span(
   at: Size,
   source: Frozen<List<u8>>,
   source_span: Span,
-  checksum: Text?,
+  checksum: ChecksumId?,
 ) -> Edit {
   require at + source_span.end - source_span.start <= @opened.size
 
@@ -216,9 +215,9 @@ fn Document.edit_of_span(
 
   bytes = source[source_span.start..source_span.end]
   var values = given.after_writing(given_by(@edits), @current.given, at, bytes)
-  if checksum is some(name) {
+  if checksum is some(id) {
     values.edit_value(all => all.push(Frozen.of(Given {
-      checksum: name,
+      checksum: id,
       span: Span { start: at, end: at + bytes.size },
       bytes,
     })))
@@ -311,11 +310,11 @@ pub fn Document.row(self, index: Size) -> Row {
   @current.placement.row(@layout.value, @opened.size, index)
 }
 
-fn Document.checksum_in(self, span: Span) -> Text? {
+fn Document.checksum_in(self, span: Span) -> ChecksumId? {
   claim (result is not none) == @has_checksum_in(span.start, span.end)
 
   proof placement.checksum_is_found(@current.placement, @layout.value, @current.bytes, span)
-  @current.placement.checksum_in(@layout.value, @opened.size, span)
+  @current.placement.checksum_in(@layout.value, span)
 }
 
 // Returns the value that this row should have, if it's a checksum that's wrong.

@@ -1,8 +1,9 @@
 // A value that's given to a checksum belongs to that checksum, and not to the data that it sits on.
+import ./placement { ChecksumId }
 import ./span { Span }
 
-// It's shown only while the checksum that has this name, such as "rows[2].check", is in `span`.
-pub data Given { checksum: Text, span: Span, bytes: List<u8> }
+// It's shown only while this checksum is in `span`.
+pub data Given { checksum: ChecksumId, span: Span, bytes: List<u8> }
   where bytes.size == span.end - span.start
 
 // Each edit keeps these, and shares them with the one before as far as it can.

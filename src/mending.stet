@@ -17,7 +17,7 @@ fn Document.mend_and_replay(self, change: Edit) -> (Edit, Version) {
   claim every value in result.1.given { result.0.given.value.has(value) }
   claim change.is_data or identical(result.1.placement, @current.placement)
   claim every value in change.given.value {
-    result.1.placement.checksum_in(@layout.value, @opened.size, value.span) != value.checksum
+    result.1.placement.checksum_in(@layout.value, value.span) != value.checksum
       or result.1.given.has(value)
   }
 
@@ -42,8 +42,7 @@ fn Document.mend_and_replay(self, change: Edit) -> (Edit, Version) {
     for each in spoiled {
       invariant @is_mended(Edit { ..last, given: Frozen.of(values) }, change, placed)
 
-      checksum = next.placement.checksum_in(@layout.value, @opened.size, each.own)
-        else panic("it has a field")
+      checksum = next.placement.checksum_in(@layout.value, each.own) else panic("it has a field")
       bytes = copy @opened[each.own.start..each.own.end]
       values.push(Frozen.of(Given { checksum, span: each.own, bytes }))
     }
@@ -74,9 +73,8 @@ fn Document.spoiled_in(self, next: Version) -> List<Checksum> {
       not @must_be_right(other, next, @current.bytes) or spoiled.has(other)
     }
 
-    name = next.placement.checksum_in(@layout.value, @opened.size, each.own)
-    if first_checksums.has(each)
-        and first.checksum_in(@layout.value, @opened.size, each.own) == name {
+    id = next.placement.checksum_in(@layout.value, each.own)
+    if first_checksums.has(each) and first.checksum_in(@layout.value, each.own) == id {
       spoiled.push(each)
     }
   }

@@ -36,6 +36,10 @@ pub data Row { name: Text, span: Span, slot: Slot? }
 // A whole value or a part that's in the file, and so can be shown, set and put back.
 pub data Slot { field: FieldId, shape: Shape, choices: [Choice] }
 
+// What tells one checksum from another, wherever it is. For "banks[1].rows[2].check", that's the
+// field `check` and the indexes 1 and 2. A record that isn't repeated has the index 0.
+pub data ChecksumId { field: FieldId, indexes: List<Int> }
+
 // Whether this has the values and the checksums that the reading has, and is flagged exactly if
 // that ran past the end.
 pub spec fn Placement.follows(self, layout: Layout, reading: Reading) -> Bool {
@@ -80,15 +84,32 @@ pub fn Placement.row_at(self, layout: Layout, offset: Size) -> Size? {
     return if @overruns.is_empty() { none } else { @fitting_rows }
   }
 
-  run = @runs[@runs.partition_point(each => each.start <= offset) - 1]
+  run = @run_at(offset)
   run.first_row + (offset - run.start) / run.kind.width() * run.rows_per_value(layout)
 }
 
-// Returns the name of the checksum that's stored in just these bytes, if there is one. Its range
-// may run past the end.
-pub fn Placement.checksum_in(self, layout: Layout, file_size: Size, span: Span) -> Text? {
-  row = @row(layout, file_size, try @row_at(layout, span.start))
-  if row.span == span and layout.is_checksum((try row.slot).field) { row.name } else { none }
+fn Placement.run_at(self, offset: Size) -> Run {
+  @runs[@runs.partition_point(each => each.start <= offset) - 1]
+}
+
+// Returns the checksum that's stored in just these bytes, if there is one. Its range may run past
+// the end.
+pub fn Placement.checksum_in(self, layout: Layout, span: Span) -> ChecksumId? {
+  if span.start >= @end { return none }
+
+  run = @run_at(span.start)
+  width = run.kind.width()
+  is_one_value = (span.start - run.start) % width == 0 and span.end - span.start == width
+  if not is_one_value or not layout.is_checksum(run.field) { return none }
+  ChecksumId { field: run.field, indexes: collect_indexes(@instances, run.parent) }
+}
+
+// An instance comes after the one that it's in.
+fn collect_indexes(instances: [Instance], innermost: Size?) -> List<Int> {
+  position = innermost else return []
+  var indexes = collect_indexes(instances[..position], instances[position].parent)
+  indexes.push(Int(instances[position].index))
+  indexes
 }
 
 pub proof fn checksum_is_found(placed: Placement, layout: Layout, bytes: [u8], span: Span) {
@@ -96,16 +117,13 @@ pub proof fn checksum_is_found(placed: Placement, layout: Layout, bytes: [u8], s
 
   require placed.follows(layout, read)
 
-  claim if placed.checksum_in(layout, bytes.size, span) returns name {
-    (name is not none) == read.has_checksum_in(layout, extent(span))
+  claim if placed.checksum_in(layout, span) returns found {
+    (found is not none) == read.has_checksum_in(layout, extent(span))
   }
 
   reading.values_are_apart(layout, bytes)
   reading.entries_are_values(layout, read.values)
-  byte_is_in_its_row(placed, layout, read, span.start)
-  if placed.row_at(layout, span.start) returns some(index) {
-    row_shows_its_value(placed, read, layout, bytes.size, index)
-  }
+  if span.start < placed.end { byte_is_in_its_run(placed, layout, read, span.start) }
 }
 
 pub fn Placement.row(self, layout: Layout, file_size: Size, row: Size) -> Row {
@@ -184,7 +202,7 @@ pub proof fn byte_is_in_its_row(placed: Placement, layout: Layout, reading: Read
 
   claim if placed.row_at(layout, offset) returns row { is_row_at(row, layout, reading, offset) }
 
-  runs_are_whole(layout, placed.runs, reading)
+  if offset < placed.end { byte_is_in_its_run(placed, layout, reading, offset) }
 }
 
 // Returns a name such as "channels[2].gains[0]". `indexes` goes in the last pair of brackets.

@@ -32,7 +32,7 @@ pub fn replay(layout: Layout, opened: [u8], edits: [Frozen<Edit>]) -> Version {
   claim result.is_laid_out(layout) and result.keeps_checksums(opened)
 
   claim identical(result.placement, placement.place(layout, all_data(opened, edits)))
-  claim result.given == in_place(layout, opened.size, result.placement, given_by(edits).value)
+  claim result.given == in_place(layout, result.placement, given_by(edits).value)
 
   // With no edits, or once every byte has been typed back, the checksums are as they were too,
   // unless they've been given other values.
@@ -51,7 +51,7 @@ pub fn replay(layout: Layout, opened: [u8], edits: [Frozen<Edit>]) -> Version {
   spec data = bytes
   prove data == all_data(opened, edits)
   proof placed_in_order(placed, layout, bytes)
-  values = in_place(layout, opened.size, placed, given_by(edits).value)
+  values = in_place(layout, placed, given_by(edits).value)
   prove every each in values {
     reading.of(layout, data).has_checksum_in(layout, placement.extent(each.span))
   } by {
@@ -88,23 +88,18 @@ pub fn replay(layout: Layout, opened: [u8], edits: [Frozen<Edit>]) -> Version {
 }
 
 // Returns those of these values whose checksums are where they were given them.
-pub fn in_place(
-  layout: Layout,
-  file_size: Size,
-  placed: Placement,
-  values: [Frozen<Given>],
-) -> List<Frozen<Given>> {
+pub fn in_place(layout: Layout, placed: Placement, values: [Frozen<Given>]) -> List<Frozen<Given>> {
   claim every each in result {
-    values.has(each) and placed.checksum_in(layout, file_size, each.span) == each.checksum
+    values.has(each) and placed.checksum_in(layout, each.span) == each.checksum
   }
 
   claim every each in values {
-    placed.checksum_in(layout, file_size, each.span) != each.checksum or result.has(each)
+    placed.checksum_in(layout, each.span) != each.checksum or result.has(each)
   }
 
   var found = List<Frozen<Given>>()
   for each in values {
-    if placed.checksum_in(layout, file_size, each.span) == each.checksum { found.push(each) }
+    if placed.checksum_in(layout, each.span) == each.checksum { found.push(each) }
   }
 
   found

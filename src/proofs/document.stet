@@ -23,8 +23,7 @@ spec fn Document.shows_its_bytes(self, change: Edit) -> Bool {
     and (change.is_data or any value in change.given.value {
       value.span.start == change.at
         and value.bytes == change.bytes()
-        and @current.placement.checksum_in(@layout.value, @opened.size, value.span)
-          == value.checksum
+        and @current.placement.checksum_in(@layout.value, value.span) == value.checksum
     })
 }
 

@@ -213,3 +213,17 @@ proof fn rest_add_nothing(file: File, id: FieldId, index: Int, count: Int, befor
 
   if count > index + 1 { rest_add_nothing(file, id, index, count - 1, before) }
 }
+
+proof fn byte_is_in_its_run(placed: Placement, layout: Layout, reading: Reading, offset: Size) {
+  require placed.follows(layout, reading), offset < placed.end
+
+  claim if placed.run_at(offset) returns run {
+    index = (offset - run.start) / run.kind.width()
+    run.start <= offset
+      and reading.entries(layout).get(run.first_row + index * run.step(layout)) is some(entry)
+      and entry.value == nth_value(run.field, run.kind, run.start, index)
+      and entry.part is none
+  }
+
+  runs_are_whole(layout, placed.runs, reading)
+}

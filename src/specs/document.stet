@@ -75,6 +75,6 @@ spec fn Document.must_be_right(self, checksum: Checksum, version: Version, earli
   checksum.holds(@opened.value)
     and checksum.covers_a_change(version.bytes, earlier)
     and first.checksums.has(checksum)
-    and first.checksum_in(@layout.value, @opened.size, checksum.own)
-      == version.placement.checksum_in(@layout.value, @opened.size, checksum.own)
+    and first.checksum_in(@layout.value, checksum.own)
+      == version.placement.checksum_in(@layout.value, checksum.own)
 }
