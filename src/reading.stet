@@ -1,7 +1,7 @@
 // What a layout says about a file, for claims to use. None of this runs.
 //
 // It reads one value at a time from the start, and stops at the first that doesn't fit.
-part proofs/reading, proofs/same_counts
+part proofs/reading, proofs/same_counts, proofs/indexes
 
 import ./layout { ChecksumRule, FieldId, Kind, Layout, Record, Repeat }
 
@@ -64,6 +64,10 @@ pub proof fn ignores_checksums(layout: Layout, before: [u8], after: [u8]) {
   }
 
   claim of(layout, after) == of(layout, before)
+  claim every offset: Int {
+    File { layout, bytes: after }.indexes_at(offset)
+      == File { layout, bytes: before }.indexes_at(offset)
+  }
 
   a = File { layout, bytes: before }
   b = File { layout, bytes: after }
@@ -147,6 +151,63 @@ pub spec fn File.read_once(self, id: FieldId, before: Reading) -> Reading {
       }
     }
   }
+}
+
+// The index of each record that this byte is in, from the outside in. The three below find them
+// among a record's first `count` members, in a field, and among its first `count` repetitions.
+pub spec fn File.indexes_at(self, offset: Int) -> [Int] {
+  opaque
+
+  @indexes_in_members(@layout.top, @layout.top.members.size, Reading {}, offset)
+}
+
+spec fn File.indexes_in_members(
+  self,
+  record: Record,
+  count: Int,
+  before: Reading,
+  offset: Int,
+) -> [Int] {
+  require @has_record(record), 0 <= count <= record.members.size
+  decreases (@fields_from(record), 3, count)
+
+  if count == 0 { return [] }
+
+  previous = @read_members(record, count - 1, before)
+  if offset < previous.end {
+    return @indexes_in_members(record, count - 1, before, offset)
+  }
+
+  @indexes_in_field(record.members[count - 1], previous, offset)
+}
+
+spec fn File.indexes_in_field(self, id: FieldId, before: Reading, offset: Int) -> [Int] {
+  require id < @layout.fields.size
+  decreases (@layout.fields.size - id, 2, 0)
+
+  count = @count(@layout.fields[id].repeat, before.values) else return []
+  @indexes_in_times(id, count, before, offset)
+}
+
+spec fn File.indexes_in_times(
+  self,
+  id: FieldId,
+  count: Int,
+  before: Reading,
+  offset: Int,
+) -> [Int] {
+  require id < @layout.fields.size
+  decreases (@layout.fields.size - id, 1, max(count, 0))
+
+  :record(record) = @layout.fields[id].content else return []
+  if count <= 0 { return [] }
+
+  previous = @read_times(id, count - 1, before)
+  if previous.is_past_end or offset < previous.end {
+    return @indexes_in_times(id, count - 1, before, offset)
+  }
+
+  [count - 1] + @indexes_in_members(record, record.members.size, previous, offset)
 }
 
 // A count is the number that was last read for its field, or a part of that. Returns none if there

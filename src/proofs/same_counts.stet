@@ -17,6 +17,10 @@ proof fn records_agree(a: File, b: File, all: [Value], record: Record, before: R
   require a.read_record(record, before).values.is_prefix_of(all)
   decreases (a.fields_from(record), 4, 0)
   claim b.read_record(record, before) == a.read_record(record, before)
+  claim every offset: Int {
+    b.indexes_in_members(record, record.members.size, before, offset)
+      == a.indexes_in_members(record, record.members.size, before, offset)
+  }
 
   sums_keep_values(a, record, record.checksums.size, before)
   members_agree(a, b, all, record, record.members.size, before)
@@ -28,6 +32,8 @@ proof fn sums_keep_values(file: File, record: Record, count: Int, before: Readin
   decreases count
   claim file.add_sums(record, count, before).values
     == file.read_members(record, record.members.size, before).values
+  claim file.add_sums(record, count, before).end
+    == file.read_members(record, record.members.size, before).end
 
   if count > 0 { sums_keep_values(file, record, count - 1, before) }
 }
@@ -61,6 +67,11 @@ proof fn members_agree(
     b.read_members(record, done, before) == a.read_members(record, done, before)
   }
 
+  claim every offset: Int {
+    b.indexes_in_members(record, count, before, offset)
+      == a.indexes_in_members(record, count, before, offset)
+  }
+
   if count == 0 { return }
   members_are_step(a, record, 0, count - 1, before)
   members_are_step(a, record, count - 1, count, before)
@@ -76,6 +87,9 @@ proof fn fields_agree(a: File, b: File, all: [Value], id: FieldId, before: Readi
   require a.read_field(id, before).values.is_prefix_of(all)
   decreases (a.layout.fields.size - id, 2, 0)
   claim b.read_field(id, before) == a.read_field(id, before)
+  claim every offset: Int {
+    b.indexes_in_field(id, before, offset) == a.indexes_in_field(id, before, offset)
+  }
 
   counts_agree(a, b, all, id, before.values)
   if a.count(a.layout.fields[id].repeat, before.values) is some(count) {
@@ -98,6 +112,9 @@ proof fn times_agree(a: File, b: File, all: [Value], id: FieldId, count: Int, be
   require a.read_times(id, count, before).values.is_prefix_of(all)
   decreases (a.layout.fields.size - id, 1, max(count, 0))
   claim b.read_times(id, count, before) == a.read_times(id, count, before)
+  claim every offset: Int {
+    b.indexes_in_times(id, count, before, offset) == a.indexes_in_times(id, count, before, offset)
+  }
 
   if count <= 0 { return }
   previous = a.read_times(id, count - 1, before)
