@@ -1,5 +1,5 @@
 // Lays a layout over a file's bytes, to find where each value is.
-part proofs/placement
+part proofs/placement, proofs/instances
 
 import ./checksum { Checksum }
 import ./layout { ChecksumRule, Choice, FieldId, Kind, Layout, Record, Repeat, Shape }
@@ -50,6 +50,22 @@ pub spec fn Placement.follows(self, layout: Layout, reading: Reading) -> Bool {
     and are_same_sums(@checksums, reading.sums)
 }
 
+// Whether this follows the file's reading, and has each value in the records that that does.
+pub spec fn Placement.is_of(self, file: File) -> Bool {
+  @follows(file.layout, reading.of(file.layout, file.bytes)) and @has_indexes(file)
+}
+
+// Whether just these bytes of the file hold this checksum.
+pub spec fn ChecksumId.is_at(self, span: Span, file: File) -> Bool {
+  opaque
+
+  file.layout.is_checksum(@field)
+    and @indexes == file.indexes_at(span.start)
+    and any value in reading.of(file.layout, file.bytes).values {
+      value.field == @field and value.extent == extent(span)
+    }
+}
+
 pub spec fn are_same_sums(checksums: [Checksum], sums: [Sum]) -> Bool {
   checksums.size == sums.size and every index, checksum in checksums {
     sum = sums[index]
@@ -63,8 +79,9 @@ pub spec fn are_same_sums(checksums: [Checksum], sums: [Sum]) -> Bool {
 pub spec fn extent(span: Span) -> Extent { Extent { start: span.start, end: span.end } }
 
 pub fn place(layout: Layout, bytes: [u8]) -> Placement {
-  claim result.follows(layout, reading.of(layout, bytes))
+  claim result.is_of(File { layout, bytes })
 
+  proof reading.top_is_in_nothing(File { layout, bytes })
   var walk = Walk { layout, bytes, spans: List.filled(layout.fields.size, none) }
   walk.place_record(layout.top, none, proof_only(Reading {}))
   walk.placed
@@ -106,6 +123,8 @@ pub fn Placement.checksum_in(self, layout: Layout, span: Span) -> ChecksumId? {
 
 // An instance comes after the one that it's in.
 fn collect_indexes(instances: [Instance], innermost: Size?) -> List<Int> {
+  claim result == indexes_of(instances, innermost)
+
   position = innermost else return []
   var indexes = collect_indexes(instances[..position], instances[position].parent)
   indexes.push(Int(instances[position].index))
@@ -124,6 +143,22 @@ pub proof fn checksum_is_found(placed: Placement, layout: Layout, bytes: [u8], s
   reading.values_are_apart(layout, bytes)
   reading.entries_are_values(layout, read.values)
   if span.start < placed.end { byte_is_in_its_run(placed, layout, read, span.start) }
+}
+
+pub proof fn checksum_is_known(placed: Placement, file: File, span: Span, id: ChecksumId) {
+  require placed.is_of(file)
+
+  claim if placed.checksum_in(file.layout, span) returns found {
+    (found == id) == id.is_at(span, file)
+  }
+
+  read = reading.of(file.layout, file.bytes)
+  reading.values_are_apart(file.layout, file.bytes)
+  reading.entries_are_values(file.layout, read.values)
+  if span.start < placed.end {
+    byte_is_in_its_run(placed, file.layout, read, span.start)
+    run_has_indexes(placed, file, span.start)
+  }
 }
 
 pub fn Placement.row(self, layout: Layout, file_size: Size, row: Size) -> Row {
@@ -228,15 +263,19 @@ fn Walk.is_past_end(self) -> Bool { not @placed.overruns.is_empty() }
 fn Walk.place_record(edit self, record: Record, parent: Size?, before: ProofOnly<Reading>) {
   spec file = old @file()
   proved require file.has_record(record) and @follows(before) and file.is_sound(before)
+  proved require @is_inside(parent) and file.is_record_in(@indexes(parent), record, before)
   claim @follows(file.read_record(record, before))
   claim @continues(old self, @layout.fields.size - file.fields_from(record))
 
   for done, id in record.members {
     invariant @follows(file.read_members(record, done, before))
+    invariant @keeps_indexes(old self)
 
     spec so_far = file.read_members(record, done, before)
     spec earlier = self
     proof reading.members_are_step(file, record, 0, done, before)
+    proof indexes_stay(old @placed.instances, @placed.instances, parent)
+    proof reading.member_is_in(file, @indexes(parent), record, done, before)
     start = @placed.end
     @place_field(id, parent, proof_only(so_far))
     @spans[id] = if @is_past_end() { none } else { Span { start, end: @placed.end } }
@@ -245,6 +284,7 @@ fn Walk.place_record(edit self, record: Record, parent: Size?, before: ProofOnly
 
   for done, rule in record.checksums {
     invariant @follows(file.add_sums(record, done, before))
+    invariant @keeps_indexes(old self)
 
     proof extents_are_found(@spans, file, record, done, before)
     if @locate(rule) is some(found) { @placed.checksums.push(found) }
@@ -259,6 +299,7 @@ fn Walk.locate(self, rule: ChecksumRule) -> Checksum? {
 fn Walk.place_field(edit self, id: FieldId, parent: Size?, before: ProofOnly<Reading>) {
   spec file = old @file()
   proved require id < @layout.fields.size and @follows(before) and file.is_sound(before)
+  proved require @is_inside(parent) and file.is_field_in(@indexes(parent), id, before)
   claim @placed.follows(@layout, file.read_field(id, before))
   claim has_counts(@spans, file, file.read_field(id, before), id)
   claim @continues(old self, id)
@@ -306,6 +347,7 @@ fn Walk.place_values(
   spec after = file.read_times(field, count, before)
   proved require field < @layout.fields.size and @layout.fields[field].content == :value(kind)
   proved require @follows(before) and file.is_sound(before)
+  proved require @is_inside(parent) and file.are_times_in(@indexes(parent), field, count, before)
   claim @placed.follows(@layout, Reading { ..after, is_past_end: @is_past_end() })
   claim after.is_past_end == (@is_past_end() or result < count)
   claim has_counts(@spans, file, after, field)
@@ -326,6 +368,8 @@ fn Walk.place_values(
     @placed.end += Int(fitting) * kind.width()
     proof run_has_its_entries(@layout, run, before.values, after.values, Int(fitting))
     proof one_more_run(@layout, old @placed.runs, run, before, after)
+    proof reading.values_are_in(file, @indexes(parent), field, count, before)
+    proof run_keeps_indexes(file, @placed.instances, old @placed.runs, run, @placed.end)
   }
 
   if fitting == count or @placed.end == @bytes.size { return fitting }
@@ -346,6 +390,7 @@ fn Walk.place_records(
   spec file = old @file()
   proved require field < @layout.fields.size and @layout.fields[field].content == :record(record)
   proved require @follows(before) and file.is_sound(before)
+  proved require @is_inside(parent) and file.are_times_in(@indexes(parent), field, count, before)
   claim @follows(file.read_times(field, count, before))
   claim result == count or @is_past_end()
   claim @continues(old self, field)
@@ -354,13 +399,18 @@ fn Walk.place_records(
   while index < count {
     // The walk has got as far as reading `index` records does.
     invariant index <= count and @follows(file.read_times(field, index, before))
+    invariant @keeps_indexes(old self)
 
     spec so_far = file.read_times(field, index, before)
     proof reading.record_is_step(file, record, so_far)
     proof rest_add_nothing(file, field, index, count, before)
     prove file.read_times(field, index + 1, before) == file.read_record(record, so_far)
     (start, overrun_count) = (@placed.end, @placed.overruns.size)
-    @placed.instances.push(Instance { field, parent, index })
+    instance = Instance { field, parent, index }
+    proof indexes_stay(old @placed.instances, @placed.instances, parent)
+    proof reading.repetition_is_in(file, @indexes(parent), field, record, index, count, before)
+    proof instance_keeps_indexes(file, @placed, instance)
+    @placed.instances.push(instance)
     @place_record(record, @placed.instances.size - 1, proof_only(so_far))
     index += 1
     if @placed.overruns.size > overrun_count { return index }

@@ -12,6 +12,7 @@ spec fn Walk.continues(self, earlier: Walk, first: Int) -> Bool {
   @layout == earlier.layout
     and @bytes == earlier.bytes
     and @placed.overruns.size >= earlier.placed.overruns.size
+    and @keeps_indexes(earlier)
     and @spans.size == earlier.spans.size
     and every id in 0..@spans.size { id >= first or @spans[id] == earlier.spans[id] }
 }
