@@ -23,6 +23,7 @@ pub type Document {
   history: ProofOnly<List<List<u8>>>,
 }
   claim is_patch(@opened.value, @edits, @current.value)
+  claim @current.value.has_layers(@layout.value, @opened.value, @edits)
   claim @current.value.is_laid_out(@layout.value)
   claim identical(
     @current.placement,

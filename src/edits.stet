@@ -2,6 +2,8 @@
 part specs/edits
 
 import ./given { GivenValues }
+import ./layout { Layout }
+import ./reading { File }
 import ./span { Span }
 
 // Bytes that the user typed, pasted, set or put back.

@@ -1,5 +1,6 @@
 // A value that's given to a checksum belongs to that checksum, and not to the data that it sits on.
 import ./placement { ChecksumId }
+import ./reading { File }
 import ./span { Span }
 
 // It's shown only while this checksum is in `span`.
@@ -10,6 +11,31 @@ pub data Given { checksum: ChecksumId, span: Span, bytes: List<u8> }
 pub type GivenValues = Frozen<List<Frozen<Given>>>
 
 pub spec fn Given.byte_at(self, offset: Int) -> u8? { @bytes.get(offset - @span.start) }
+
+pub spec fn Given.is_in_place(self, file: File) -> Bool { @checksum.is_at(@span, file) }
+
+// The byte that these values put at an offset of the file, where a later one hides an earlier.
+pub spec fn given_at(file: File, values: [Frozen<Given>], offset: Int) -> u8? {
+  claim result is none
+    or any each in values { each.is_in_place(file) and each.byte_at(offset) == result }
+
+  last = try values.last()
+  if last.is_in_place(file) and last.byte_at(offset) is some(byte) { return byte }
+  given_at(file, values[..values.size - 1], offset)
+}
+
+// Whether two lists of values put the same bytes everywhere but from `start` up to `end`.
+pub spec fn agree_outside(
+  file: File,
+  a: [Frozen<Given>],
+  b: [Frozen<Given>],
+  start: Int,
+  end: Int,
+) -> Bool {
+  every offset: Int {
+    start <= offset < end or given_at(file, a, offset) == given_at(file, b, offset)
+  }
+}
 
 // Whether writing these bytes would leave this value as it is.
 pub fn Given.agrees_with(self, at: Size, bytes: [u8]) -> Bool {
@@ -25,6 +51,11 @@ pub fn after_writing(
   bytes: [u8],
 ) -> GivenValues {
   claim every each in result.value { each.agrees_with(at, bytes) }
+  claim every file: File {
+    if every each in values { in_place.has(each) or not each.is_in_place(file) } {
+      agree_outside(file, values.value, result.value, at, at + bytes.size)
+    }
+  }
 
   if values.all(each => each.agrees_with(at, bytes)) { return values }
 

@@ -14,6 +14,8 @@ fn Document.mend_and_replay(self, change: Edit) -> (Edit, Version) {
     placement.place(@layout.value, all_data(@opened.value, @edits + [Frozen.of(change)]))
   claim @is_mended(result.0, change, placed) and identical(result.1.placement, placed)
   claim is_patch(@opened.value, @edits + [Frozen.of(result.0)], result.1)
+  claim result.1.has_layers(@layout.value, @opened.value, @edits + [Frozen.of(result.0)])
+  claim result.1.is_laid_out(@layout.value)
   claim every value in result.1.given { result.0.given.value.has(value) }
   claim change.is_data or identical(result.1.placement, @current.placement)
   claim every value in change.given.value {

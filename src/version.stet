@@ -8,11 +8,11 @@ part specs/version, proofs/version
 
 import ./changes { Change }
 import ./checksum { Checksum }
-import ./edits { Edit, all_data, data_at, data_in, given_by }
-import ./given { Given }
+import ./edits { Edit, all_data, data_at, data_file, data_in, given_by }
+import ./given { Given, given_at }
 import ./layout { Layout }
 import ./placement { Placement }
-import ./reading
+import ./reading { File }
 import ./span { Span }
 
 // What the file looks like after some edits.
@@ -28,6 +28,7 @@ pub data Version {
 
 pub fn replay(layout: Layout, opened: [u8], edits: [Frozen<Edit>]) -> Version {
   claim is_patch(opened, edits, result)
+  claim result.has_layers(layout, opened, edits)
   claim result.changes == changes.between(opened, result.bytes)
   claim result.is_laid_out(layout) and result.keeps_checksums(opened)
 
@@ -58,9 +59,12 @@ pub fn replay(layout: Layout, opened: [u8], edits: [Frozen<Edit>]) -> Version {
     placement.checksum_is_found(placed, layout, data, each.span)
   }
 
+  spec file = data_file(layout, opened, edits)
+  prove are_those_in_place(values, given_by(edits).value, file)
   for done, each in values {
     invariant bytes.size == data.size and every offset in 0..bytes.size {
       is_given_or(bytes[offset], values[..done], offset, data[offset])
+        and bytes[offset] == (given_at(file, values[..done], offset) else data[offset])
     }
 
     bytes[each.span.start..each.span.end].copy_from(each.bytes)
@@ -97,9 +101,26 @@ pub fn in_place(layout: Layout, placed: Placement, values: [Frozen<Given>]) -> L
     placed.checksum_in(layout, each.span) != each.checksum or result.has(each)
   }
 
+  claim every file: File {
+    if file.layout == layout and placed.is_of(file) { are_those_in_place(result, values, file) }
+  }
+
   var found = List<Frozen<Given>>()
-  for each in values {
-    if placed.checksum_in(layout, each.span) == each.checksum { found.push(each) }
+  for done, each in values {
+    invariant every file: File {
+      if file.layout == layout and placed.is_of(file) {
+        are_those_in_place(found, values[..done], file)
+      }
+    }
+
+    is_there = placed.checksum_in(layout, each.span) == each.checksum
+    prove every file: File {
+      if file.layout == layout and placed.is_of(file) { is_there == each.is_in_place(file) }
+    } by {
+      placement.checksum_is_known(placed, file, each.span, each.checksum)
+    }
+
+    if is_there { found.push(each) }
   }
 
   found

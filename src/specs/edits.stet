@@ -20,3 +20,7 @@ pub spec fn all_data(opened: [u8], edits: [Frozen<Edit>]) -> [u8] {
 
   range_list(0, opened.size).map(offset => last_written(edits, offset) else opened[offset])
 }
+
+pub spec fn data_file(layout: Layout, opened: [u8], edits: [Frozen<Edit>]) -> File {
+  File { layout, bytes: all_data(opened, edits) }
+}

@@ -16,6 +16,30 @@ spec fn is_given_or(byte: u8, values: [Frozen<Given>], offset: Int, data: u8?) -
     or (data == byte and every each in values { each.byte_at(offset) is none })
 }
 
+// Whether the data says which values are in place, and those lie over it in order, wherever a
+// checksum hasn't been refreshed.
+pub spec fn Version.has_layers(self, layout: Layout, opened: [u8], edits: [Frozen<Edit>]) -> Bool {
+  opaque
+
+  file = data_file(layout, opened, edits)
+  values = given_by(edits).value
+  @placement.follows(layout, reading.of(layout, file.bytes))
+    and are_those_in_place(@given, values, file)
+    and @bytes.size == opened.size
+    and every offset, byte in @bytes {
+      @has_refreshed(opened, offset)
+        or byte == (given_at(file, values, offset) else file.bytes[offset])
+    }
+}
+
+spec fn are_those_in_place(found: [Frozen<Given>], values: [Frozen<Given>], file: File) -> Bool {
+  (every each in found { each.is_in_place(file) })
+    and (every each in values { found.has(each) or not each.is_in_place(file) })
+    and every offset: Int {
+      given_at(file, found, offset) == given_at(file, values, offset)
+    }
+}
+
 // Whether this byte is in a checksum that covers a change.
 pub spec fn Version.has_refreshed(self, opened: [u8], offset: Int) -> Bool {
   any each in @placement.checksums {
