@@ -69,6 +69,8 @@ pub fn App.move_to(edit self, offset: Int) {
 
 // Moves the cursor by so many bytes, stopping at either end of the file.
 pub fn App.move_by(edit self, distance: Int) {
+  claim if 0 <= old @cursor + distance < @size() { @cursor == old @cursor + distance }
+
   @move_to(max(0, min(@cursor + distance, @size() - 1)))
 }
 

@@ -47,6 +47,23 @@ pub spec fn Checksum.holds(self, bytes: [u8]) -> Bool {
   @own.end <= bytes.size and @format.value_of(bytes[@own.start..@own.end]) == @right_value(bytes)
 }
 
+pub proof fn follows_what_it_covers(checksum: Checksum, a: [u8], b: [u8], opened: [u8]) {
+  spec own = checksum.own
+
+  require not checksum.covers_a_change(a, b)
+
+  claim checksum.covers_a_change(a, opened) == checksum.covers_a_change(b, opened)
+  claim if checksum.holds(a) and checksum.holds(b) {
+    every offset in own.start..own.end { a[offset] == b[offset] }
+  }
+
+  if checksum.holds(a) and checksum.holds(b) {
+    prove checksum.right_value(a) == checksum.right_value(b)
+    big_endian_order(a[own.start..own.end], b[own.start..own.end])
+    little_endian_same(a[own.start..own.end], b[own.start..own.end])
+  }
+}
+
 pub fn Checksum.expected(self, bytes: [u8]) -> i128 {
   claim result == @right_value(bytes)
 

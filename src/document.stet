@@ -86,6 +86,12 @@ pub fn Document.write(edit self, at: Size, bytes: [u8]) {
     @overwrites(@mend_and_replay(@edit_of_bytes(at, bytes, none)).1, at, bytes)
   }
 
+  // Typing what's shown is never refused, even over a checksum that hides other data, and changes
+  // nothing that's shown.
+  claim if at + bytes.size <= @opened.size and (old @current.bytes)[at..at + bytes.size] == bytes {
+    succeeds and @current.bytes == old @current.bytes
+  }
+
   // Typing what's already there isn't an edit, unless a checksum was hiding other data.
   claim if (old self).has_as_data(at, bytes) {
     succeeds and identical(self, old self)
@@ -214,6 +220,10 @@ fn Document.edit_of_span(
     @shows_its_bytes(result)
   }
 
+  claim if checksum is none and @current.bytes[at..at + result.bytes().size] == result.bytes() {
+    @is_retyped_by(result)
+  }
+
   bytes = source[source_span.start..source_span.end]
   var values = given.after_writing(given_by(@edits), @current.given, at, bytes)
   if checksum is some(id) {
@@ -241,6 +251,7 @@ fn Document.apply(edit self, change: Edit) {
       and @overwrites(@mend_and_replay(change).1, change.at, change.bytes())
   }
 
+  claim if (old self).is_retyped_by(change) { succeeds and @current.bytes == old @current.bytes }
   claim @keeps_right_checksums(old @current.bytes)
 
   (at, bytes) = (change.at, change.bytes())

@@ -16,6 +16,7 @@ fn Document.mend_and_replay(self, change: Edit) -> (Edit, Version) {
   claim is_patch(@opened.value, @edits + [Frozen.of(result.0)], result.1)
   claim result.1.has_layers(@layout.value, @opened.value, @edits + [Frozen.of(result.0)])
   claim result.1.is_laid_out(@layout.value)
+  claim if @is_retyped_by(change) { result.1.bytes == @current.bytes }
   claim every value in result.1.given { result.0.given.value.has(value) }
   claim change.is_data or identical(result.1.placement, @current.placement)
   claim every value in change.given.value {
@@ -34,9 +35,16 @@ fn Document.mend_and_replay(self, change: Edit) -> (Edit, Version) {
   var last = change
   loop {
     invariant @is_mended(last, change, placed)
+    invariant last == change or not @is_retyped_by(change)
 
     next = replay(@layout.value, @opened.value, copy @edits + [Frozen.of(last)])
     proof same_data(@opened.value, @edits, last, change)
+    prove if @is_retyped_by(change) { next.bytes == @current.bytes } by {
+      version.retyping_shows_the_same(
+        @layout.value, @opened.value, @edits, change, @current.value, next,
+      )
+    }
+
     spoiled = @spoiled_in(next)
     if spoiled.is_empty() { return (last, next) }
 
@@ -58,6 +66,7 @@ fn Document.mend_and_replay(self, change: Edit) -> (Edit, Version) {
 fn Document.spoiled_in(self, next: Version) -> List<Checksum> {
   proved require next.bytes.size == @opened.size and next.keeps_checksums(@opened.value)
   claim every each in result { next.placement.checksums.has(each) and @may_mend(each) }
+  claim result.is_empty() or next.bytes != @current.bytes
   claim every each in next.placement.checksums {
     each.holds(next.bytes) or not @must_be_right(each, next, @current.bytes) or result.has(each)
   }

@@ -104,6 +104,7 @@ fn App.type_bytes(edit self, bytes: [u8]) {
   }
 
   @document.write(@cursor, bytes) catch refusal { return @stop_typing(refusal.message) }
+  prove @cursor + bytes.size <= @size()
   @first_digit = none
   if @cursor + bytes.size == @size() { @typing = :at_end }
   @move_by(bytes.size)

@@ -4,7 +4,7 @@
 // are in place, and then the right value of each checksum that covers a change. Writing that last
 // layer is called refreshing. The top two are worked out again after each edit, which is what
 // brings the data back when a count moves a checksum off it.
-part specs/version, proofs/version
+part specs/version, proofs/version, proofs/retyping
 
 import ./changes { Change }
 import ./checksum { Checksum }

@@ -51,3 +51,7 @@ proof fn same_data(opened: [u8], edits: [Frozen<Edit>], last: Edit, change: Edit
   require last == Edit { ..change, given: last.given }
   claim all_data(opened, edits + [Frozen.of(last)]) == all_data(opened, edits + [Frozen.of(change)])
 }
+
+spec fn Document.is_retyped_by(self, change: Edit) -> Bool {
+  @current.value.is_retyped_by(change, @layout.value, @opened.value, @edits)
+}

@@ -95,3 +95,23 @@ spec fn flags_the_wrong(flags: Map<Size, i128>, checksums: [Checksum], bytes: [u
       }
     }
 }
+
+// Whether this edit makes data of bytes that are shown already, and leaves the given values showing
+// what they did elsewhere.
+pub spec fn Version.is_retyped_by(
+  self,
+  change: Edit,
+  layout: Layout,
+  opened: [u8],
+  edits: [Frozen<Edit>],
+) -> Bool {
+  opaque
+
+  (at, end) = (change.at, change.at + change.bytes().size)
+  file = data_file(layout, opened, edits)
+  change.is_data
+    and end <= @bytes.size
+    and @bytes[at..end] == change.bytes()
+    and (every value in change.given.value { value.agrees_with(at, change.bytes()) })
+    and given.agree_outside(file, given_by(edits).value, change.given.value, at, end)
+}
