@@ -58,7 +58,6 @@ pub proof fn follows_what_it_covers(checksum: Checksum, a: [u8], b: [u8], opened
   }
 
   if checksum.holds(a) and checksum.holds(b) {
-    prove checksum.right_value(a) == checksum.right_value(b)
     big_endian_order(a[own.start..own.end], b[own.start..own.end])
     little_endian_same(a[own.start..own.end], b[own.start..own.end])
   }

@@ -81,7 +81,6 @@ pub spec fn extent(span: Span) -> Extent { Extent { start: span.start, end: span
 pub fn place(layout: Layout, bytes: [u8]) -> Placement {
   claim result.is_of(File { layout, bytes })
 
-  proof reading.top_is_in_nothing(File { layout, bytes })
   var walk = Walk { layout, bytes, spans: List.filled(layout.fields.size, none) }
   walk.place_record(layout.top, none, proof_only(Reading {}))
   walk.placed
@@ -368,7 +367,6 @@ fn Walk.place_values(
     @placed.end += Int(fitting) * kind.width()
     proof run_has_its_entries(@layout, run, before.values, after.values, Int(fitting))
     proof one_more_run(@layout, old @placed.runs, run, before, after)
-    proof reading.values_are_in(file, @indexes(parent), field, count, before)
     proof run_keeps_indexes(file, @placed.instances, old @placed.runs, run, @placed.end)
   }
 
@@ -399,7 +397,6 @@ fn Walk.place_records(
   while index < count {
     // The walk has got as far as reading `index` records does.
     invariant index <= count and @follows(file.read_times(field, index, before))
-    invariant @keeps_indexes(old self)
 
     spec so_far = file.read_times(field, index, before)
     proof reading.record_is_step(file, record, so_far)
@@ -407,7 +404,6 @@ fn Walk.place_records(
     prove file.read_times(field, index + 1, before) == file.read_record(record, so_far)
     (start, overrun_count) = (@placed.end, @placed.overruns.size)
     instance = Instance { field, parent, index }
-    proof indexes_stay(old @placed.instances, @placed.instances, parent)
     proof reading.repetition_is_in(file, @indexes(parent), field, record, index, count, before)
     proof instance_keeps_indexes(file, @placed, instance)
     @placed.instances.push(instance)

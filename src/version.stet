@@ -55,8 +55,6 @@ pub fn replay(layout: Layout, opened: [u8], edits: [Frozen<Edit>]) -> Version {
   values = in_place(layout, placed, given_by(edits).value)
   prove every each in values {
     reading.of(layout, data).has_checksum_in(layout, placement.extent(each.span))
-  } by {
-    placement.checksum_is_found(placed, layout, data, each.span)
   }
 
   spec file = data_file(layout, opened, edits)

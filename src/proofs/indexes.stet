@@ -37,10 +37,6 @@ pub spec fn File.are_times_in(
   }
 }
 
-pub proof fn top_is_in_nothing(file: File) {
-  claim file.is_record_in([], file.layout.top, Reading {})
-}
-
 pub proof fn member_is_in(file: File, outer: [Int], record: Record, index: Int, before: Reading) {
   require file.has_record(record), file.is_sound(before), 0 <= index < record.members.size
   require file.is_record_in(outer, record, before)
@@ -81,7 +77,6 @@ pub proof fn repetition_is_in(
 
   previous = file.read_times(id, index, before)
   times_are_step(file, id, index, before)
-  members_are_step(file, record, 0, record.members.size, previous)
   sums_keep_values(file, record, record.checksums.size, previous)
   repetition_is_found(file, id, index, count, before)
 }
@@ -99,14 +94,5 @@ proof fn repetition_is_found(file: File, id: FieldId, index: Int, count: Int, be
 
   if count == index + 1 { return }
   repetition_is_found(file, id, index, count - 1, before)
-  times_are_step(file, id, count - 1, before)
   once_is_step(file, id, file.read_times(id, count - 1, before))
-}
-
-pub proof fn values_are_in(file: File, outer: [Int], id: FieldId, count: Int, before: Reading) {
-  require id < file.layout.fields.size, file.layout.fields[id].content is :value(_)
-  require file.are_times_in(outer, id, count, before)
-  claim every offset in before.end..file.read_times(id, count, before).end {
-    file.indexes_at(offset) == outer
-  }
 }

@@ -52,12 +52,6 @@ proof fn instance_keeps_indexes(file: File, placed: Placement, instance: Instanc
   claim runs_have_indexes(file, all, placed.runs, placed.end)
   claim indexes_of(all, placed.instances.size)
     == indexes_of(placed.instances, instance.parent) + [Int(instance.index)]
-
-  prove every run in placed.runs {
-    indexes_of(all, run.parent) == indexes_of(placed.instances, run.parent)
-  } by {
-    indexes_stay(placed.instances, all, run.parent)
-  }
 }
 
 proof fn run_keeps_indexes(file: File, instances: [Instance], runs: [Run], run: Run, end: Int) {
