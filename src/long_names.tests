@@ -1,7 +1,8 @@
 // These tests show fields whose names are long.
 import io
 import system { FakeDisk }
-import ./editor { Editor, go_to, save }
+import ./editor { Editor }
+import /test/keystrokes { go_to, save }
 
 with Fs, Disk, FileInfo, FileControl = FakeDisk.new()
 
@@ -60,7 +61,8 @@ type Below = help | prompt | choices | question
 fn name_of(size: Size) -> Text { "abcdefghijklmnopqrstuvwxyz".repeat(6).first_bytes(size) }
 
 fn is_whole_or_end(shown: Str, name: Str) -> Bool {
-  shown == name or (shown.strip_prefix("…") is some(end) and end.size > 0 and name.ends_with(end))
+  shown == name
+    or (shown.strip_prefix("…") is some(rest) and rest.size > 0 and name.ends_with(rest))
 }
 
 // Checks the screen, and returns the name as the Field box gives it.

@@ -4,6 +4,7 @@ import sockets { FakeSignals }
 import system { FakeDisk, FakeEnv, FakeLog, FakeStdin, FakeStdout }
 import tasks
 import unix { FakeTerminal, Metadata }
+import /test/keystrokes { quit, save }
 
 fn disk_with_file() -> FakeDisk {
   var disk = FakeDisk.new()
@@ -23,7 +24,7 @@ with Env = FakeEnv { vars: Map(), arguments: ["etc/a.bin", "a.layout"] },
 test "Ctrl-Q quits, and the terminal is put back" {
   // If the key were lost, the program would rightly keep running.
   run_as_written()
-  Stdin.after(1s, "\x11")
+  Stdin.after(1s, quit)
   expect main() == 0 and Terminal.mode is :normal
   expect Stdout.out.contains("a.bin")
 }
@@ -44,7 +45,7 @@ test "the terminal is put back after SIGTERM" {
 test "a save that a signal interrupts still writes the file's list" {
   signal: unix.SignalKind = each(:hup, :term)
   simulate(only: [], () => {
-    Stdin.after(1s, "78\x13")
+    Stdin.after(1s, "78{save}")
     Signals.after(1s, signal)
     _ = main()
   })
@@ -64,22 +65,22 @@ test "it says so if the file is missing" {
 
 test "saving writes the file and its list" {
   run_as_written()
-  Stdin.after(1s, "78\x13\x11")
+  Stdin.after(1s, "78{save}{quit}")
   expect main() == 0 and Fs.files["etc/a.bin"] == "xbc"
   expect Fs.files["a.bin.changes"] == "# offset old new\n0x00000000 61 78\n"
 }
 
 test "saving with no edits writes nothing" {
   run_as_written()
-  Stdin.after(1s, "\x13\x11")
+  Stdin.after(1s, "{save}{quit}")
   expect main() == 0 and not Fs.files.has("a.bin.changes")
 }
 
 test "a list that can't be saved is printed at the end" {
   run_as_written()
   Env.arguments.push("--changes=missing/list")
-  Stdin.after(1s, "78\x13")
-  Stdin.after(2s, "\x11y")
+  Stdin.after(1s, "78{save}")
+  Stdin.after(2s, "{quit}y")
   expect main() == 1 and Fs.files["etc/a.bin"] == "xbc"
   expect Stdout.out.contains("its list isn't") and Stdout.out.ends_with("0x00000000 61 78\n")
 }
@@ -87,9 +88,9 @@ test "a list that can't be saved is printed at the end" {
 test "a list that can't be saved is still printed after a second save fails" {
   run_as_written()
   Env.arguments.push("--changes=missing/list")
-  Stdin.after(1s, "78\x13")
-  Stdin.after(3s, "79\x13")
-  Stdin.after(4s, "\x11y")
+  Stdin.after(1s, "78{save}")
+  Stdin.after(3s, "79{save}")
+  Stdin.after(4s, "{quit}y")
   exit_code = tasks.cancel_when(main, () => {
     _ = tasks.sleep(2s)
     Fs.free_bytes = 0
@@ -115,8 +116,8 @@ test "saving a flagged file asks first" {
   run_as_written()
   Fs.write_file("a.layout", each("n u8\na[n] u8", "n u8\na u8\ncheck u8 = sum a"))
   (answer, expected) = each(("y", "xbc"), ("n", "abc"))
-  Stdin.after(1s, "78\x13")
-  Stdin.after(2s, "{answer}\x11y")
+  Stdin.after(1s, "78{save}")
+  Stdin.after(2s, "{answer}{quit}y")
   expect main() == 0 and Stdout.out.contains("Save anyway?")
   expect Fs.files["etc/a.bin"] == expected.bytes
 }
@@ -129,8 +130,8 @@ test "a folder is reported as one" {
 // Types an x over the first byte, saves, and quits even if the save was refused.
 fn edit_and_save(answers: Str = "") -> u8 {
   run_as_written()
-  Stdin.after(1s, "78\x13{answers}")
-  Stdin.after(2s, "\x11y")
+  Stdin.after(1s, "78{save}{answers}")
+  Stdin.after(2s, "{quit}y")
   main()
 }
 

@@ -5,9 +5,10 @@ import random { Rng }
 import system { FakeDisk }
 import ./app { App }
 import ./document { Document }
-import ./helpers { layout_of }
 import ./model { Edited, Number, Sample, Value }
-import ./editor { Editor, go_to, paste, put_back, right, save, undo }
+import ./editor { Editor }
+import ./helpers { layout_of }
+import /test/keystrokes { go_to, paste, put_back, right, save, undo }
 
 with Fs, Disk, FileInfo, FileControl = FakeDisk.new()
 

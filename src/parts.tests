@@ -2,9 +2,10 @@
 import io
 import random
 import system { FakeDisk }
-import ./editor { Editor, down, end, escape, put_back, redo, right, save, undo, up }
 import ./layout_parser
 import ./model { Sample }
+import ./editor { Editor }
+import /test/keystrokes { down, end, escape, put_back, redo, right, save, undo, up }
 
 with Fs, Disk, FileInfo, FileControl = FakeDisk.new()
 

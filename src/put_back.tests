@@ -4,8 +4,11 @@ import random
 import system { FakeDisk }
 import ./app { Pane }
 import ./document { Refusal }
-import ./editor { Editor, down, escape, go_to, home, paste, put_back, quit, redo, save, undo }
 import ./model { Edited, Sample, Value }
+import ./editor { Editor }
+import /test/keystrokes {
+  clear_prompt, down, escape, go_to, home, paste, put_back, quit, redo, save, to_list, undo,
+}
 
 with Fs, Disk, FileInfo, FileControl = FakeDisk.new()
 
@@ -20,9 +23,6 @@ const settings = """
   """
 
 const opened: List<u8> = [0x41, 0x00, 0x7a, 0xff, 0x02, 0x0a, 0x14, 0x06, 0xe0, 0x99]
-
-const to_list = "\t\t"
-const clear_prompt = "\x15"
 
 fn open_settings() -> Editor {
   io.save("a.bin", opened)
@@ -213,11 +213,11 @@ test "a checksum is right over data that was set while it was away, and the data
 
 test "a wrong value over a right checksum lasts until a byte that it covers changes" {
   var editor = open_settings()
-  enter = "{go_to}8\r" + each("55", "\r0x55\r", paste("55"))
-  expect editor.bytes_after("{enter}{go_to}9\r00")[8..] == [0x55, 0x00]
+  spoil = "{go_to}8\r" + each("55", "\r0x55\r", paste("55"))
+  expect editor.bytes_after("{spoil}{go_to}9\r00")[8..] == [0x55, 0x00]
   expect editor.bytes_after("{go_to}5\r0b{go_to}5\r0a")[..9] == opened[..9]
   expect editor.bytes_after("{go_to}9\r99") == opened
-  expect editor.bytes_after(enter)[8] == 0x55
+  expect editor.bytes_after(spoil)[8] == 0x55
 }
 
 test "checksums that cover one another are all right again" {

@@ -3,7 +3,8 @@ import file_details
 import io
 import system { FakeDisk }
 import unix { Metadata }
-import ./editor { Editor, escape, home, put_back, quit, redo, right, save, undo }
+import ./editor { Editor }
+import /test/keystrokes { escape, home, put_back, quit, redo, right, save, undo }
 
 fn disk_with_files() -> FakeDisk {
   var disk = FakeDisk.new()

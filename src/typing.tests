@@ -1,6 +1,9 @@
 // These tests type and paste into the grid and the prompt.
 import codec
-import ./editor { Editor, backspace, end, escape, home, paste, redo, right, save, undo }
+import ./editor { Editor }
+import /test/keystrokes {
+  backspace, clear_prompt, end, escape, home, paste, redo, right, save, undo,
+}
 
 const past_end = "That runs past the end of the file, which can't grow."
 
@@ -151,7 +154,6 @@ test "at the end, even half a byte or a mistake is refused for that reason" {
 }
 
 const latin_1_cafe: List<u8> = [0x63, 0x61, 0x66, 0xe9]
-const clear_prompt = "\x15"
 
 test "a paste in the text column is refused if it isn't UTF-8 or has a line break" {
   var editor = Editor("........", "s text 8")

@@ -1,8 +1,9 @@
 // These tests type into the view, with no terminal.
 import ./changes
-import ./editor {
-  Editor, backspace, down, end, escape, go_to, home, left, page_down, page_up, paste, put_back,
-  quit, redo, right, undo, up,
+import ./editor { Editor }
+import /test/keystrokes {
+  backspace, down, end, escape, go_to, home, left, page_down, page_up, paste, put_back, quit, redo,
+  right, undo, up,
 }
 
 test "bytes are shown as hex and as text" {

@@ -6,6 +6,9 @@ import net
 import settings
 import tasks
 import extra/tui
+import /test/keystrokes {
+  end, enter, home, paste, put_back, quit, right, save, tab, to_list, undo, up,
+}
 
 const record_count = 1_000_000
 const record_size = 16
@@ -65,7 +68,7 @@ fn run_editor(file: Str, first: Str, keys: Str, last: Str) {
   wait_for(terminal, edit screen, first)
   terminal.add(keys.bytes)
   wait_for(terminal, edit screen, last)
-  terminal.add("\x11".bytes)
+  terminal.add(quit.bytes)
 
   // Read to the end, since it can't end while the terminal's buffer is full.
   while tasks.limit_waits(30s, () => terminal.next()) is not none {}
@@ -79,8 +82,7 @@ fn edit_a_million_records() {
   io.save("etc/a.bin", bytes)
   io.save("a.layout", layout)
 
-  // Tab twice, End, Up twice, Enter, A, Enter and Ctrl-S.
-  keys = "\t\t\x1b[F\x1b[A\x1b[A\rA\r\x13"
+  keys = "{to_list}{end}{up}{up}{enter}A{enter}{save}"
   run_editor("etc/a.bin", "1000000", keys, "Saved, with 3 changed offsets")
 
   last_record = bytes.size - 2 - record_size
@@ -98,8 +100,12 @@ fn set_the_last_of_many_parts() {
   io.save("parts.bin", bytes, durable: false)
   io.save("a.layout", "w[{large_size / 8}] u64 \{\n{parts}}")
 
-  // Tab twice, End, Enter, the name, Enter and Ctrl-S.
-  run_editor("parts.bin", "w[0].p0", "\t\t\x1b[F\ryes\r\x13", "Saved, with 1 changed offset")
+  run_editor(
+    "parts.bin",
+    "w[0].p0",
+    "{to_list}{end}{enter}yes{enter}{save}",
+    "Saved, with 1 changed offset",
+  )
 
   bytes[large_size - 1] = 0x80
   if io.read("parts.bin") != bytes { panic("the file is wrong") }
@@ -111,8 +117,7 @@ fn put_back_a_large_field() {
   io.save("field.bin", bytes, durable: false)
   io.save("a.layout", "all bytes {large_size}")
 
-  // Each round changes the first byte and the last, and presses Ctrl-R. Then Home, 33 and Ctrl-S.
-  keys = "\x1b[H11\x1b[F22\x12".repeat(12) + "\x1b[H33\x13"
+  keys = "{home}11{end}22{put_back}".repeat(12) + "{home}33{save}"
   run_editor("field.bin", "field.bin", keys, "Saved, with 1 changed offset")
 
   bytes[0] = 0x33
@@ -126,9 +131,8 @@ fn mend_many_checksums() {
   io.save("mended.bin", bytes, durable: false)
   io.save("a.layout", "n u8\ngap[n] u8\nr[{record_count}] \{\na u8\ncheck u8 = sum\n}")
 
-  // Right, the paste, Home, 01, Home, 00, End, 33, Ctrl-S and a yes.
-  paste = "\x1b[200~{"0001".repeat(record_count / 2)}\x1b[201~"
-  keys = "\x1b[C{paste}\x1b[H01\x1b[H00\x1b[F33\x13y"
+  wrong_sums = paste("0001".repeat(record_count / 2))
+  keys = "{right}{wrong_sums}{home}01{home}00{end}33{save}y"
   run_editor("mended.bin", "mended.bin", keys, "Saved, with 2 changed offsets")
 
   // The first checksum covers a byte that the count never changed, so it stays as it was pasted.
@@ -142,7 +146,7 @@ fn choose_among_a_name_for_every_value() {
   io.save("choices.bin", [0, 0])
   io.save("a.layout", "code u16 ({choices})")
 
-  run_editor("choices.bin", "c0 (0)", "\rc65535\r\x13", "Saved, with 2 changed offsets")
+  run_editor("choices.bin", "c0 (0)", "{enter}c65535{enter}{save}", "Saved, with 2 changed offsets")
   if io.read("choices.bin") != [0xff, 0xff] { panic("the file is wrong") }
 }
 
@@ -153,7 +157,7 @@ fn save_through_a_link() {
   file_details.make_symlink("etc/b.bin", "link")
   io.save("a.layout", "first u8")
 
-  run_editor("link", "first", "78\x13", "Saved, with 1 changed offset")
+  run_editor("link", "first", "78{save}", "Saved, with 1 changed offset")
 
   if io.read("etc/b.bin") != "xbc" { panic("the file is wrong") }
   if file_details.link_target("link") != "etc/b.bin" { panic("the link is wrong") }
@@ -171,12 +175,12 @@ fn answer_each_question() {
   io.save("c.changes", "old")
   io.save("a.layout", "first u8")
 
-  run_editor("c", "first", "78\x13yyy", "Saved, with 1 changed offset")
+  run_editor("c", "first", "78{save}yyy", "Saved, with 1 changed offset")
   if io.read("c") != "xbc" or io.read("other") != "abc" { panic("a file is wrong") }
   if file_details.metadata("c", true)?.mode != 0o755 { panic("the mode is wrong") }
 
   // The next run asks only about the list, and its second save asks nothing.
-  run_editor("c", "first", "79\x13y\x1a\x13", "Saved, with 0 changed offsets")
+  run_editor("c", "first", "79{save}y{undo}{save}", "Saved, with 0 changed offsets")
 }
 
 // Unless it's told not to, term_ui passes on a paste of over 16 MB in pieces.
@@ -184,8 +188,7 @@ fn refuse_a_large_paste_whole() {
   io.save("large.bin", List.filled(large_size, u8(0)), durable: false)
   io.save("a.layout", "first u8")
 
-  // Tab, the paste and Ctrl-S.
-  keys = "\t\x1b[200~\r{"x".repeat(17 << 20)}\x1b[201~\x13"
+  keys = tab + paste("\r" + "x".repeat(17 << 20)) + save
   run_editor("large.bin", "large.bin", keys, "nothing to save")
 }
 
@@ -195,7 +198,7 @@ fn move_through_a_large_file(layout_text: Str) {
   io.save("a.layout", layout_text)
 
   start = Clock.monotonic()
-  run_editor("large.bin", "large.bin", "\x1b[C".repeat(500), "At 0x01f4")
+  run_editor("large.bin", "large.bin", right.repeat(500), "At 0x01f4")
   took = Clock.monotonic() - start
   if took > 15s {
     panic("500 moves took {took} with this layout: {layout_text}")
