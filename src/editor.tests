@@ -20,6 +20,12 @@ pub fn Editor.open(file: Path, layout: Str = "a u8", list: Path = "a.bin.changes
   Editor { screen: Screen { app }, session: ui.Session.new((80, 24)) }
 }
 
+// Writes a.bin on the test's disk, and opens it.
+pub fn Editor.on_disk(bytes: [u8], layout: Str) -> Editor {
+  io.save("a.bin", bytes)
+  Editor.open("a.bin", layout)
+}
+
 pub fn Editor.frame(edit self) -> tui.Frame {
   @session.render((edit provider) => with ui.View = edit provider { view.show(edit @screen) })
 }

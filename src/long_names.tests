@@ -1,5 +1,4 @@
 // These tests show fields whose names are long.
-import io
 import system { FakeDisk }
 import ./editor { Editor }
 import /test/keystrokes { go_to, save }
@@ -67,11 +66,10 @@ fn is_whole_or_end(shown: Str, name: Str) -> Bool {
 
 // Checks the screen, and returns the name as the Field box gives it.
 fn name_in_box(name: Str, columns: Size, rows: Size, below: Below) -> Text {
-  io.save("a.bin", [7, 0, 0])
   choices = List.filled_by(200, value => "C{value} {value + 8}").join(", ")
   declared = if below is :question { "= sum rest" } else { "({choices})" }
   layout = if below is :prompt { "{name} u8" } else { "{name} u8 {declared}; rest u8" }
-  var editor = Editor.open("a.bin", layout)
+  var editor = Editor.on_disk([7, 0, 0], layout)
   editor.session.resize((columns, rows))
 
   keys = match below {

@@ -3,7 +3,8 @@ import file_details
 import sockets { FakeSignals }
 import system { FakeDisk, FakeEnv, FakeLog, FakeStdin, FakeStdout }
 import tasks
-import unix { FakeTerminal, Metadata }
+import unix { FakeTerminal }
+import ./helpers { details }
 import /test/keystrokes { quit, save }
 
 fn disk_with_file() -> FakeDisk {
@@ -133,10 +134,6 @@ fn edit_and_save(answers: Str = "") -> u8 {
   Stdin.after(1s, "78{save}{answers}")
   Stdin.after(2s, "{quit}y")
   main()
-}
-
-fn details(path: Path) -> Metadata {
-  file_details.metadata(path, false) else panic("it's missing")
 }
 
 test "a save through a link changes the file that it leads to, and keeps the link" {

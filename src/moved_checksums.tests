@@ -45,8 +45,7 @@ test "a paste of what's shown is an edit only where a checksum hides other data"
 fn accept(offset: Size) -> Text { "{at(offset)}\r\r" }
 
 test "the data under an accepted checksum comes back, even after a save, and so does its value" {
-  io.save("a.bin", [0x02, 0x0a, 0x14, 0x1e])
-  var editor = Editor.open("a.bin", counted)
+  var editor = Editor.on_disk([0x02, 0x0a, 0x14, 0x1e], counted)
   expect editor.bytes_after(set(0, 1) + accept(2)) == [0x01, 0x0a, 0x0a, 0x1e]
   expect editor.status_after(save).starts_with("Saved")
 

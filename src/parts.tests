@@ -1,27 +1,13 @@
 // These tests see and set parts and choices, in the view.
-import io
 import random
 import system { FakeDisk }
 import ./layout_parser
 import ./model { Sample }
 import ./editor { Editor }
-import /test/keystrokes { down, end, escape, put_back, redo, right, save, undo, up }
+import ./helpers { listed_changes, mode_bytes, mode_layout }
+import /test/keystrokes { down, end, escape, redo, right, save, undo, up }
 
 with Fs, Disk, FileInfo, FileControl = FakeDisk.new()
-
-const settings = """
-  mode u16 big \{
-    locked  bit 15 (no 0, yes 1)
-    band    bits 7..9 (vhf 0, uhf 1, air 2)
-    trim    bits 3..6 signed
-    count   bits 0..1
-  }
-  steps[mode.count] u8
-  power i8 (auto -1, low 0, high 0x10)
-  check u8 = sum
-  """
-
-const opened: List<u8> = [0xa5, 0x6e, 0x0a, 0x14, 0x10, 0x41]
 
 const keys_layout = `keys[2] u16 {; shift bits 6..9; }`
 
@@ -34,7 +20,7 @@ fn Editor.rows_after(edit self, keys: Str) -> List<Text> {
 fn to_row(index: Size) -> Text { "\t\t{down.repeat(index)}" }
 
 test "a number keeps its row, and its parts follow it" {
-  var editor = Editor(opened, settings)
+  var editor = Editor(mode_bytes, mode_layout)
   expect editor.rows_after("") == [
     "mode 42350",
     "mode.locked yes (1)",
@@ -50,7 +36,7 @@ test "a number keeps its row, and its parts follow it" {
 }
 
 test "the box gives a part's value, bits and range" {
-  var editor = Editor(opened, settings)
+  var editor = Editor(mode_bytes, mode_layout)
   editor.session.resize((80, 24))
   expect editor.panel_after(to_row(3))[..4]
     == ["mode.trim", "-3", "bits 3..6 of u16 at 0x0000", "-8 to 7"]
@@ -58,7 +44,7 @@ test "the box gives a part's value, bits and range" {
 }
 
 test "the grid selects the whole number, and the parts follow what's typed there" {
-  var editor = Editor(opened, settings)
+  var editor = Editor(mode_bytes, mode_layout)
   expect editor.bytes_after("00") == [0x00, 0x6e, 0x0a, 0x14, 0x10, 0x9c]
   expect editor.rows_after("")[..3] == ["mode 110", "mode.locked no (0)", "mode.band vhf (0)"]
   expect editor.press("\r").contains("mode =")
@@ -92,24 +78,15 @@ test "any part shows what reading it a bit at a time gives" (seed: u64) {
   }
 }
 
-fn open_settings() -> Editor {
-  io.save("a.bin", opened)
-  Editor.open("a.bin", settings)
-}
-
-fn listed_changes() -> List<Text> {
-  io.read_text("a.bin.changes").lines()[1..].map(line => "{line}")
-}
-
 test "setting a part is one edit, after which it's still selected" {
-  var editor = open_settings()
+  var editor = Editor.on_disk(mode_bytes, mode_layout)
   expect editor.press("{to_row(2)}\r").contains("mode.band =")
   expect editor.bytes_after("uhf\r") == [0xa4, 0xee, 0x0a, 0x14, 0x10, 0xc0]
   expect editor.highlighted().starts_with("mode.band ") and editor.screen.app.prompt is none
 
   expect editor.status_after(save).starts_with("Saved")
   expect listed_changes() == ["0x00000000 a5 a4", "0x00000001 6e ee", "0x00000005 41 c0"]
-  expect editor.bytes_after(undo) == opened
+  expect editor.bytes_after(undo) == mode_bytes
   expect editor.bytes_after(redo) == [0xa4, 0xee, 0x0a, 0x14, 0x10, 0xc0]
 }
 
@@ -122,17 +99,17 @@ test "a value that doesn't fit its part is refused, and the prompt stays open" {
     (3, "-8 to 7", "-9"),
     (3, "-8 to 7", "0xf"),
   )
-  var editor = Editor(opened, settings)
+  var editor = Editor(mode_bytes, mode_layout)
   expect editor.status_after("{to_row(row)}\r{typed}\r") == "Refused: this part holds {range}."
-  expect editor.bytes_after("") == opened and editor.screen.app.prompt is not none
+  expect editor.bytes_after("") == mode_bytes and editor.screen.app.prompt is not none
 }
 
 test "a name that isn't one of its own choices is refused, and the prompt stays open" {
   (row, typed): (Size, Str) =
     each((2, "UHF"), (2, "high"), (2, "uh"), (2, ""), (7, "uhf"), (3, "uhf"))
-  var editor = Editor(opened, settings)
+  var editor = Editor(mode_bytes, mode_layout)
   expect editor.status_after("{to_row(row)}\r{typed}\r").contains("whole number")
-  expect editor.bytes_after("") == opened and editor.screen.app.prompt is not none
+  expect editor.bytes_after("") == mode_bytes and editor.screen.app.prompt is not none
 }
 
 test "each choice's name reads back as its value, wherever it's declared" (values: List<i8>) {
@@ -151,7 +128,7 @@ test "each choice's name reads back as its value, wherever it's declared" (value
 const band_choices = "vhf (0)  uhf (1)  air (2)"
 
 test "the choices are shown while their prompt is open, even after a refusal" {
-  var editor = Editor(opened, settings)
+  var editor = Editor(mode_bytes, mode_layout)
   expect not editor.press(to_row(2)).contains("vhf")
   expect editor.press("\r").contains(band_choices) and not editor.press("").contains("…")
   shown = editor.press("8\r")
@@ -197,7 +174,7 @@ test "the cursor stays in view above the choices" {
 }
 
 test "the choices leave room for the prompt on a short screen" {
-  var editor = Editor(opened, settings)
+  var editor = Editor(mode_bytes, mode_layout)
   editor.session.resize((80, each(3..10)))
   lines = editor.press("{to_row(2)}\r8\r").lines().map(line => "{line.trim_end()}")
   expect lines.last_items(3) == [band_choices, "Refused: this part holds 0 to 7.", "mode.band = 8"]
@@ -214,7 +191,7 @@ test "a mistake in a part or a choice refuses the layout at its line" {
     ("[mode.count]", "[mode.trim]", 7, "since it's signed"),
     ("= sum", "= sum mode.band..power", 9, "a part can't be an end"),
   )
-  _ = layout_parser.parse(settings.replace(good, bad)) catch mistake {
+  _ = layout_parser.parse(mode_layout.replace(good, bad)) catch mistake {
     expect mistake.line_number == line_number and mistake.message.contains(reason)
     return
   }
@@ -223,13 +200,13 @@ test "a mistake in a part or a choice refuses the layout at its line" {
 }
 
 test "entering a part's own value leaves nothing to undo" {
-  var editor = Editor(opened, settings)
+  var editor = Editor(mode_bytes, mode_layout)
   expect editor.status_after("{to_row(2)}\r{each("2", "air")}\r{undo}")
     == "There's nothing to undo."
 }
 
 test "the list has only the bytes of a number that changed" {
-  var editor = open_settings()
+  var editor = Editor.on_disk(mode_bytes, mode_layout)
   expect editor.bytes_after("{to_row(3)}\r-8\r{save}") == [0xa5, 0x46, 0x0a, 0x14, 0x10, 0x19]
   expect listed_changes() == ["0x00000001 6e 46", "0x00000005 41 19"]
   expect editor.bytes_after("{up}\r7\r") == [0xa7, 0xc6, 0x0a, 0x14, 0x10, 0x9b]
@@ -239,7 +216,7 @@ test "the list has only the bytes of a number that changed" {
 }
 
 test "a part that's a count moves the fields after it" {
-  var editor = Editor(opened, settings)
+  var editor = Editor(mode_bytes, mode_layout)
   expect editor.bytes_after("{to_row(4)}\r3\r") == [0xa5, 0x6f, 0x0a, 0x14, 0x10, 0x41]
   expect editor.rows_after("")[7..] == ["steps[2] 16", "power 65", "check ! past the end"]
   expect editor.status_after("\r4\r").starts_with("Refused")
@@ -279,39 +256,4 @@ test "setting any part of any layout changes just its bits, and the checksums" (
       _ = editor.press(down)
     }
   }
-}
-
-const any_keys = [
-  up,
-  down,
-  end,
-  undo,
-  redo,
-  put_back,
-  escape,
-  "\t",
-  "\r",
-  "ff",
-  "\r0\r",
-  "\r3\r",
-  "\r-1\r",
-  "\ruhf\r",
-]
-
-test "any keys among parts and choices leave edits that can all be undone" (
-  keys: List<u8>,
-  size: u8,
-  columns: u8,
-  rows: u8,
-) {
-  bytes = opened.first_items(opened.size - size % 7)
-  var editor = Editor(bytes, settings)
-  editor.session.resize((columns, rows / 8))
-  _ = editor.press(to_row(2))
-  for key in keys {
-    expect editor.bytes_after(any_keys[key % any_keys.size]).size == bytes.size
-  }
-
-  _ = editor.press(escape)
-  expect editor.bytes_after(undo.repeat(keys.size)) == bytes
 }

@@ -6,28 +6,12 @@ import ./app { Pane }
 import ./document { Refusal }
 import ./model { Edited, Sample, Value }
 import ./editor { Editor }
+import ./helpers { settings_bytes, settings_layout }
 import /test/keystrokes {
   clear_prompt, down, escape, go_to, home, paste, put_back, quit, redo, save, to_list, undo,
 }
 
 with Fs, Disk, FileInfo, FileControl = FakeDisk.new()
-
-const settings = """
-  name text 4
-  n u8
-  steps[n] u8
-  mode u8 \{
-    band bits 0..1 (vhf 0, uhf 1, air 2)
-  }
-  check u8 = sum
-  """
-
-const opened: List<u8> = [0x41, 0x00, 0x7a, 0xff, 0x02, 0x0a, 0x14, 0x06, 0xe0, 0x99]
-
-fn open_settings() -> Editor {
-  io.save("a.bin", opened)
-  Editor.open("a.bin", settings)
-}
 
 // Goes to the row with this name, from anywhere in the list of fields.
 fn Editor.select(edit self, name: Str) {
@@ -53,7 +37,7 @@ fn Editor.put_back(edit self, name: Str) -> Text {
 }
 
 fn open_at_list() -> Editor {
-  var editor = open_settings()
+  var editor = Editor.on_disk(settings_bytes, settings_layout)
   _ = editor.press(to_list)
   editor
 }
@@ -66,7 +50,7 @@ test "an earlier edit is put back, as one step, and the later one stays" {
   after: List<u8> = [0x41, 0x00, 0x7a, 0xff, 0x02, 0x0a, 0x19, 0x06, 0xe5, 0x99]
   expect editor.bytes_after("") == after
   expect editor.bytes_after(undo) == [0x41, 0x00, 0x7a, 0xff, 0x02, 0x0b, 0x19, 0x06, 0xe6, 0x99]
-  expect editor.bytes_after(redo) == after and io.read("a.bin") == opened
+  expect editor.bytes_after(redo) == after and io.read("a.bin") == settings_bytes
 
   expect editor.status_after(save).starts_with("Saved") and io.read("a.bin") == after
   expect io.read_text("a.bin.changes") == "# offset old new\n0x00000006 14 19\n0x00000008 e0 e5\n"
@@ -77,7 +61,7 @@ test "a text comes back with what followed its zero, and the cursor stays in the
   var editor = open_at_list()
   expect editor.set("name", "Bo") == [0x42, 0x6f, 0x00, 0x00, 0x02, 0x0a, 0x14, 0x06, 0xd7, 0x99]
   expect editor.status_after("{keys}{go_to}2\r{put_back}") == "Put back name."
-  expect editor.bytes_after("") == opened and not editor.press("").contains("unsaved")
+  expect editor.bytes_after("") == settings_bytes and not editor.press("").contains("unsaved")
   expect editor.screen.app.cursor == 2 and editor.screen.app.pane == pane
   expect editor.cursor_after(undo) == 0
 }
@@ -93,7 +77,8 @@ test "a part comes back from the opened file after a save, and stays selected" {
   expect editor.highlighted().starts_with("mode.band ") and io.read("a.bin") == saved
 
   expect editor.status_after(save).starts_with("Saved")
-  expect io.read("a.bin") == opened and io.read_text("a.bin.changes") == "# offset old new\n"
+  expect io.read("a.bin") == settings_bytes
+    and io.read_text("a.bin.changes") == "# offset old new\n"
 }
 
 test "a value that's as it was opened leaves what can be undone and redone" {
@@ -120,11 +105,11 @@ test "a field that a count has moved gets what was at its new place" {
   expect editor.set("mode", "0") == [0x41, 0x00, 0x7a, 0xff, 0x01, 0x0a, 0x00, 0xc5, 0xe0, 0x99]
   expect editor.put_back("mode") == "Put back mode." and editor.panel_after("")[1] == "20"
   expect editor.bytes_after("") == [0x41, 0x00, 0x7a, 0xff, 0x01, 0x0a, 0x14, 0xd9, 0xe0, 0x99]
-  expect editor.put_back("n") == "Put back n." and editor.bytes_after("") == opened
+  expect editor.put_back("n") == "Put back n." and editor.bytes_after("") == settings_bytes
 }
 
 test "it's refused where there's no field, or one that runs past the end" {
-  var editor = open_settings()
+  var editor = Editor.on_disk(settings_bytes, settings_layout)
   expect editor.status_after("{go_to}9\r00{put_back}") == "There's no field here."
   expect editor.bytes_after(to_list)[9] == 0
 
@@ -159,7 +144,7 @@ test "a part goes by its own bits, and the grid by the whole number" {
   expect editor.status_after(put_back) == "mode.band is as it was opened."
   expect editor.bytes_after("")[7] == 0xf2
   expect editor.status_after("\t{put_back}") == "Put back mode."
-    and editor.bytes_after("") == opened
+    and editor.bytes_after("") == settings_bytes
 }
 
 test "a checksum isn't put back while it covers a change" {
@@ -184,20 +169,20 @@ test "a checksum that was corrected goes back to wrong" {
 const pasted: List<u8> = [0x41, 0x00, 0x7a, 0xff, 0x02, 0x0b, 0x14, 0x06, 0xe1, 0x99]
 
 test "a checksum that was pasted with a value is right when that's put back or typed back" {
-  var editor = open_settings()
+  var editor = Editor.on_disk(settings_bytes, settings_layout)
   expect editor.bytes_after("{go_to}5\r{paste("0b 14 06 e1")}") == pasted
-  expect editor.bytes_after("{go_to}5\r{put_back}") == opened
+  expect editor.bytes_after("{go_to}5\r{put_back}") == settings_bytes
     and editor.screen.app.warning() is none
   expect editor.bytes_after(undo) == pasted
-  expect editor.bytes_after("{go_to}5\r0a") == opened
+  expect editor.bytes_after("{go_to}5\r0a") == settings_bytes
 }
 
 test "a paste that takes back a change is refused if it would leave the checksum wrong" {
-  var editor = open_settings()
+  var editor = Editor.on_disk(settings_bytes, settings_layout)
   expect editor.bytes_after("{go_to}5\r0b") == pasted
   expect editor.status_after("{go_to}5\r{paste("0a 14 06 e1")}") == Refusal.checksum.message
   expect editor.bytes_after("") == pasted
-  expect editor.bytes_after("{go_to}5\r{paste("0a 14 06 e0")}") == opened
+  expect editor.bytes_after("{go_to}5\r{paste("0a 14 06 e0")}") == settings_bytes
 }
 
 test "a checksum is right over data that was set while it was away, and the data comes back" {
@@ -206,17 +191,18 @@ test "a checksum is right over data that was set while it was away, and the data
   _ = editor.set("mode", "0")
   _ = editor.set("steps[0]", "11")
   expect editor.put_back("n") == "Put back n." and editor.bytes_after("") == pasted
-  expect editor.put_back("steps[0]") == "Put back steps[0]." and editor.bytes_after("") == opened
+  expect editor.put_back("steps[0]") == "Put back steps[0]."
+    and editor.bytes_after("") == settings_bytes
   expect editor.screen.app.warning() is none
   expect editor.set("n", "3") == [0x41, 0x00, 0x7a, 0xff, 0x03, 0x0a, 0x14, 0x06, 0x00, 0xe1]
 }
 
 test "a wrong value over a right checksum lasts until a byte that it covers changes" {
-  var editor = open_settings()
+  var editor = Editor.on_disk(settings_bytes, settings_layout)
   spoil = "{go_to}8\r" + each("55", "\r0x55\r", paste("55"))
   expect editor.bytes_after("{spoil}{go_to}9\r00")[8..] == [0x55, 0x00]
-  expect editor.bytes_after("{go_to}5\r0b{go_to}5\r0a")[..9] == opened[..9]
-  expect editor.bytes_after("{go_to}9\r99") == opened
+  expect editor.bytes_after("{go_to}5\r0b{go_to}5\r0a")[..9] == settings_bytes[..9]
+  expect editor.bytes_after("{go_to}9\r99") == settings_bytes
   expect editor.bytes_after(spoil)[8] == 0x55
 }
 
@@ -240,7 +226,7 @@ test "it drops a lone hex digit, and lets the last byte be typed again" {
 }
 
 test "the help names every key in 80 columns" {
-  var editor = open_settings()
+  var editor = Editor.on_disk(settings_bytes, settings_layout)
   expect editor.press("").lines()[23].trim_end()
     == "Tab pane  Enter set  ^R put back  ^G go to  ^Z undo  ^Y redo  ^S save  ^Q quit"
 }

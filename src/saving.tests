@@ -2,8 +2,8 @@
 import file_details
 import io
 import system { FakeDisk }
-import unix { Metadata }
 import ./editor { Editor }
+import ./helpers { details, listed_changes }
 import /test/keystrokes { escape, home, put_back, quit, redo, right, save, undo }
 
 fn disk_with_files() -> FakeDisk {
@@ -17,8 +17,6 @@ with Fs, Disk, FileInfo, FileControl = disk_with_files()
 const list: Path = "a.bin.changes"
 
 const list_question = "Save anyway? (y/n) The list in a.bin.changes will be replaced."
-
-fn listed_changes() -> List<Text> { io.read_text(list).lines()[1..].map(line => "{line}") }
 
 test "a save asks before it replaces an earlier run's list" {
   var earlier = Editor.open("a.bin")
@@ -146,10 +144,6 @@ const flag_question = "Save anyway? (y/n) The layout runs past the end at a."
 const set_id_question = "Save anyway? (y/n) The file's set-id bit will be cleared."
 const links_question = "Save anyway? (y/n) The file's other hard links will keep the old bytes."
 
-fn details(path: Path) -> Metadata {
-  file_details.metadata(path, false) else panic("it's missing")
-}
-
 test "a save asks about the flagged field, the set-id bit, the hard links and the list" {
   file_details.chmod("a.bin", 0o4755)
   file_details.make_hard_link("a.bin", "b.bin")
@@ -246,23 +240,20 @@ test "a save is refused if the file's mode and links can't be looked up" {
 }
 
 test "a checksum that a count moves onto data is saved there without a question" {
-  io.save("a.bin", [3, 10, 20, 30, 63])
-  var editor = Editor.open("a.bin", "n u8; a[n] u8; check u8 = sum")
+  var editor = Editor.on_disk([3, 10, 20, 30, 63], "n u8; a[n] u8; check u8 = sum")
   expect editor.status_after("01{save}").starts_with("Saved")
   expect io.read("a.bin") == [1, 10, 11, 30, 63]
 }
 
 test "a checksum that was wrong on opening is wrong again once its bytes are typed back" {
-  io.save("a.bin", [1, 9])
-  var editor = Editor.open("a.bin", "a u8; check u8 = sum")
+  var editor = Editor.on_disk([1, 9], "a u8; check u8 = sum")
   expect editor.status_after("02{save}").starts_with("Saved") and io.read("a.bin") == [2, 2]
   expect editor.status_after("{home}01{save}").ends_with("The checksum in check is wrong.")
   expect editor.status_after("y").starts_with("Saved") and io.read("a.bin") == [1, 9]
 }
 
 test "Ctrl-S at a prompt saves nothing, and leaves the prompt open" {
-  io.save("a.bin", [1, 2])
-  var editor = Editor.open("a.bin", "a u8; b u8")
+  var editor = Editor.on_disk([1, 2], "a u8; b u8")
   expect editor.status_after("05\r7{save}") == "Not saved: press Enter or Esc first."
   expect editor.press("").contains("b = 7") and io.read("a.bin") == [1, 2]
   expect editor.status_after("\r{save}").starts_with("Saved") and io.read("a.bin") == [5, 7]

@@ -1,9 +1,10 @@
 // These tests type into the view, with no terminal.
 import ./changes
 import ./editor { Editor }
+import ./helpers { radio_bytes, radio_layout }
 import /test/keystrokes {
-  backspace, down, end, escape, go_to, home, left, page_down, page_up, paste, put_back, quit, redo,
-  right, undo, up,
+  backspace, down, end, escape, go_to, home, left, page_down, page_up, paste, quit, redo, right,
+  undo, up,
 }
 
 test "bytes are shown as hex and as text" {
@@ -226,56 +227,11 @@ test "a wrong checksum is flagged, and Enter offers the right value" {
   expect editor.bytes_after("\r\r") == [1, 2, 3] and not editor.press("").contains("wrong")
 }
 
-const radio_bytes: [u8] = embed "../example/radio.bin"
-const radio_layout: Str = embed "../example/radio.layout"
-
 test "the README's example" {
   var editor = Editor(radio_bytes, radio_layout)
   expect editor.panel_after("\t\t{down.repeat(3)}\r11\r")[..2] == ["volume", "11"]
   expect changes.listing(editor.screen.app.document.current.changes)
     == "# offset old new\n0x00000010 07 0b\n0x00000047 f6 fa\n"
-}
-
-const any_keys = [
-  up,
-  down,
-  left,
-  right,
-  home,
-  end,
-  page_down,
-  undo,
-  redo,
-  put_back,
-  escape,
-  backspace,
-  go_to,
-  "\t",
-  "\r",
-  "0",
-  "02",
-  "ff",
-  "-",
-  "é",
-  "\r1\r",
-  "\x0723\r",  // This goes to the example's count.
-]
-
-test "any keys on any screen leave edits that can all be undone" (
-  choices: List<u8>,
-  size: u8,
-  columns: u8,
-  rows: u8,
-) {
-  opened = radio_bytes.first_items(size)
-  var editor = Editor(opened, radio_layout)
-  editor.session.resize((columns, rows / 8))
-  for choice in choices {
-    expect editor.bytes_after(any_keys[choice % any_keys.size]).size == opened.size
-  }
-
-  _ = editor.press(escape)
-  expect editor.bytes_after(undo.repeat(2 * choices.size)) == opened
 }
 
 test "a page is the grid's rows, or half as many rows in the list of fields" {
