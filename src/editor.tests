@@ -6,6 +6,7 @@ import ./app { App }
 import ./document { Document }
 import ./view { Screen }
 import ./helpers { layout_of }
+import /test/keystrokes { clear_prompt, down, home, put_back, tab }
 
 pub type Editor { pub screen: Screen, pub session: ui.Session }
 
@@ -73,3 +74,31 @@ pub fn Editor.panel_after(edit self, keys: Str) -> List<Text> {
 }
 
 pub fn Editor.highlighted(edit self) -> Text { ui.highlighted_text(@frame()).trim() }
+
+// Goes to the list of fields, and to the row with this name. Tab then goes to its first byte in the
+// hex column.
+pub fn Editor.select(edit self, name: Str) {
+  for _ in 0..2 {
+    if @screen.app.pane is not :fields { _ = @press(tab) }
+  }
+
+  _ = @press(home)
+  for _ in 0..@screen.app.row_count() {
+    if @panel_after("")[0] == name { return }
+    _ = @press(down)
+  }
+
+  panic("there's no row for {name}")
+}
+
+// Sets a value from the list of fields, and returns the file's bytes.
+pub fn Editor.set(edit self, name: Str, value: Str) -> List<u8> {
+  @select(name)
+  @bytes_after("\r{clear_prompt}{value}\r")
+}
+
+// Presses Ctrl-R on a row in the list of fields, and returns the status line.
+pub fn Editor.put_back(edit self, name: Str) -> Text {
+  @select(name)
+  @status_after(put_back)
+}

@@ -8,24 +8,18 @@ import ./document { Document }
 import ./model { Edited, Number, Sample, Value }
 import ./editor { Editor }
 import ./helpers { layout_of }
-import /test/keystrokes { go_to, paste, put_back, right, save, undo }
+import /test/keystrokes { home, left, paste, put_back, right, save, tab, undo }
 
 with Fs, Disk, FileInfo, FileControl = FakeDisk.new()
 
 const counted = "n u8; steps[n] u8; check u8 = sum steps"
-
-// The keys that go to an offset.
-fn at(offset: Size) -> Text { "{go_to}{offset}\r" }
-
-// The keys that set the number at an offset, whatever its prompt offers.
-fn set(offset: Size, value: Int) -> Text { "{at(offset)}\r\x15{value}\r" }
 
 test "a byte that's typed over a checksum that shows it already is there when that moves off" {
   opened: List<u8> = [0x02, 0x0a, 0x14, 0x1e, 0x00]
   typed: List<u8> = [0x02, 0x05, 0x0a, 0x0f, 0x00]
   var editor = Editor(opened, counted)
   expect editor.bytes_after("{right}050a0f") == typed
-  expect editor.bytes_after(set(0, 3)) == [0x03, 0x05, 0x0a, 0x0f, 0x1e]
+  expect editor.set("n", "3") == [0x03, 0x05, 0x0a, 0x0f, 0x1e]
   for earlier in [typed, typed, [0x02, 0x05, 0x14, 0x19, 0x00], opened] {
     expect editor.bytes_after(undo) == earlier
   }
@@ -33,75 +27,93 @@ test "a byte that's typed over a checksum that shows it already is there when th
 
 test "a paste of what's shown is an edit only where a checksum hides other data" {
   var editor = Editor([0x02, 0x0a, 0x14, 0x1e, 0x00], counted)
-  _ = editor.press("{at(1)}{paste("0a 14 1e")}")
+  _ = editor.press("{right}{paste("0a 14 1e")}")
   expect editor.status_after(undo) == "There's nothing to undo."
 
-  _ = editor.press("{at(1)}05{paste("14 19")}{at(2)}{paste("14 19")}")
-  expect editor.bytes_after(set(0, 3)) == [0x03, 0x05, 0x14, 0x19, 0x32]
+  _ = editor.press("{home}{right}05{paste("14 19")}{left}{left}{paste("14 19")}")
+  expect editor.set("n", "3") == [0x03, 0x05, 0x14, 0x19, 0x32]
   expect editor.bytes_after(undo.repeat(3)) == [0x02, 0x0a, 0x14, 0x1e, 0x00]
 }
 
-// Presses Enter twice on the checksum at an offset, to take the value that it offers.
-fn accept(offset: Size) -> Text { "{at(offset)}\r\r" }
+// Presses Enter twice on a checksum, to take the value that it offers, and returns the file's
+// bytes.
+fn Editor.accept(edit self, name: Str) -> List<u8> {
+  @select(name)
+  @bytes_after("\r\r")
+}
 
 test "the data under an accepted checksum comes back, even after a save, and so does its value" {
   var editor = Editor.on_disk([0x02, 0x0a, 0x14, 0x1e], counted)
-  expect editor.bytes_after(set(0, 1) + accept(2)) == [0x01, 0x0a, 0x0a, 0x1e]
+  _ = editor.set("n", "1")
+  expect editor.accept("check") == [0x01, 0x0a, 0x0a, 0x1e]
   expect editor.status_after(save).starts_with("Saved")
 
-  expect editor.bytes_after(at(0) + put_back) == [0x02, 0x0a, 0x14, 0x1e]
+  expect editor.put_back("n") == "Put back n."
+    and editor.bytes_after("") == [0x02, 0x0a, 0x14, 0x1e]
   expect editor.status_after(save).starts_with("Saved")
   expect io.read_text("a.bin.changes") == "# offset old new\n"
 
-  expect editor.bytes_after(set(0, 1)) == [0x01, 0x0a, 0x0a, 0x1e]
+  expect editor.set("n", "1") == [0x01, 0x0a, 0x0a, 0x1e]
   expect editor.screen.app.warning() is none
 }
 
 test "a byte that's typed over a checksum is data, and stays put" {
   var editor = Editor([0x02, 0x0a, 0x14, 0x1e], counted)
-  _ = editor.press(set(0, 1) + each("", accept(2)))
-  expect editor.bytes_after("{at(2)}0a{at(0)}{put_back}") == [0x02, 0x0a, 0x0a, 0x14]
+  _ = editor.set("n", "1")
+  if each(false, true) { _ = editor.accept("check") }
+  editor.select("check")
+  expect editor.bytes_after("{tab}0a{home}{put_back}") == [0x02, 0x0a, 0x0a, 0x14]
 }
 
 test "the data under a checksum that was put back comes back" {
   var editor = Editor([0x02, 0x0a, 0x14, 0x1e, 0x00], counted)
-  expect editor.bytes_after("{at(3)}07{at(3)}{put_back}") == [0x02, 0x0a, 0x14, 0x1e, 0x00]
-  expect editor.bytes_after(set(0, 3)) == [0x03, 0x0a, 0x14, 0x07, 0x25]
+  editor.select("check")
+  expect editor.bytes_after("{tab}07{left}{put_back}") == [0x02, 0x0a, 0x14, 0x1e, 0x00]
+  expect editor.set("n", "3") == [0x03, 0x0a, 0x14, 0x07, 0x25]
 }
 
 test "a checksum's value doesn't come back over other bytes, or if it covers a change" {
   var editor = Editor([0x02, 0x0a, 0x14, 0x1e], counted)
-  _ = editor.press(set(0, 1) + accept(2) + set(0, 2))
-  (keys, expected): (Text, List<u8>) =
-    each((set(2, 7), [0x01, 0x0a, 0x07, 0x1e]), (set(1, 7), [0x01, 0x07, 0x07, 0x1e]))
-  expect editor.bytes_after(keys + set(0, 1)) == expected
+  _ = editor.set("n", "1")
+  _ = editor.accept("check")
+  _ = editor.set("n", "2")
+  (name, expected): (Str, List<u8>) =
+    each(("steps[1]", [0x01, 0x0a, 0x07, 0x1e]), ("steps[0]", [0x01, 0x07, 0x07, 0x1e]))
+  _ = editor.set(name, "7")
+  expect editor.set("n", "1") == expected
 }
 
 test "typing over half of a checksum's value keeps the rest only if the checksum is there" {
   var editor = Editor([2, 1, 2, 3, 0], "n u8; steps[n] u8; check u16 = sum steps")
-  expect editor.bytes_after(set(0, 1) + accept(2)) == [1, 1, 1, 0, 0]
-  expect editor.bytes_after("{at(2)}09") == [1, 1, 9, 0, 0]
-  expect editor.bytes_after("{undo}{set(0, 2)}{at(2)}09{set(0, 1)}") == [1, 1, 9, 3, 0]
+  _ = editor.set("n", "1")
+  expect editor.accept("check") == [1, 1, 1, 0, 0]
+  expect editor.bytes_after("{tab}09") == [1, 1, 9, 0, 0]
+
+  _ = editor.press(undo)
+  _ = editor.set("n", "2")
+  editor.select("steps[1]")
+  _ = editor.press("{tab}09")
+  expect editor.set("n", "1") == [1, 1, 9, 3, 0]
 }
 
 test "a checksum's value isn't given to another that moves to its place" {
   var editor = Editor([0, 1, 1, 2, 9, 0, 0], `n u8; gap[n] u8; r[2] {; a u8; c u8 = sum; }`)
-  expect editor.bytes_after(accept(4)) == [0, 1, 1, 2, 2, 0, 0]
-  expect editor.bytes_after(set(0, 2)) == [2, 1, 1, 2, 9, 0, 0]
+  expect editor.accept("r[1].c") == [0, 1, 1, 2, 2, 0, 0]
+  expect editor.set("n", "2") == [2, 1, 1, 2, 9, 0, 0]
 }
 
 test "a checksum keeps its value while its range runs past the end" {
   var editor = Editor([0, 9, 9, 1, 5], "n u8; gap[n] u8; check u8 = sum a; m u8; a[m] u8")
-  expect editor.bytes_after(set(1, 7)) == [0, 7, 9, 1, 5]
-  expect editor.bytes_after(set(2, 1)) == [0, 7, 1, 1, 5]
-  expect editor.bytes_after(set(2, 9)) == [0, 7, 9, 1, 5]
-  expect editor.bytes_after(set(0, 1)) == [1, 9, 9, 1, 5]
+  expect editor.set("check", "7") == [0, 7, 9, 1, 5]
+  expect editor.set("m", "1") == [0, 7, 1, 1, 5]
+  expect editor.set("m", "9") == [0, 7, 9, 1, 5]
+  expect editor.set("n", "1") == [1, 9, 9, 1, 5]
 }
 
 test "a checksum that has moved to the place of one that was right keeps its own rules" {
   var editor = Editor([0, 1, 1, 2, 2, 0, 0], `n u8; gap[n] u8; r[2] {; a u8; c u8 = sum; }`)
-  expect editor.bytes_after("02{at(3)}{paste("05 05")}") == [2, 1, 1, 5, 5, 0, 0]
-  expect editor.bytes_after(at(3) + put_back) == [2, 1, 1, 2, 5, 0, 0]
+  expect editor.bytes_after("02{right}{right}{paste("05 05")}") == [2, 1, 1, 5, 5, 0, 0]
+  expect editor.bytes_after("{left}{left}{put_back}") == [2, 1, 1, 2, 5, 0, 0]
 }
 
 type Action = paste(at: Size, List<u8>) | enter(Value, Number, Int) | put_back(Value)
@@ -227,8 +239,9 @@ test "edits on and around checksums that move give the file that a plain model d
 
 test "typing half of what a checksum shows makes just that half data" {
   var editor = Editor([0x02, 0x0a, 0x14, 0x1e, 0, 0], "n u8; steps[n] u8; check u16 = sum steps")
-  expect editor.bytes_after(set(1, 255)) == [0x02, 0xff, 0x14, 0x13, 0x01, 0x00]
-  expect editor.cursor_after("{at(4)}01") == 5 and editor.screen.app.notice is none
-  expect editor.bytes_after(set(0, 4)) == [0x04, 0xff, 0x14, 0x1e, 0x01, 0x00]
+  expect editor.set("steps[0]", "255") == [0x02, 0xff, 0x14, 0x13, 0x01, 0x00]
+  editor.select("check")
+  expect editor.cursor_after("{tab}{right}01") == 5 and editor.screen.app.notice is none
+  expect editor.set("n", "4") == [0x04, 0xff, 0x14, 0x1e, 0x01, 0x00]
   expect editor.panel_after("").has("check ! past the end")
 }

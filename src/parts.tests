@@ -5,7 +5,7 @@ import ./layout_parser
 import ./model { Sample }
 import ./editor { Editor }
 import ./helpers { listed_changes, mode_bytes, mode_layout }
-import /test/keystrokes { down, end, escape, redo, right, save, undo, up }
+import /test/keystrokes { down, end, escape, redo, right, save, to_list, undo, up }
 
 with Fs, Disk, FileInfo, FileControl = FakeDisk.new()
 
@@ -15,9 +15,6 @@ const keys_layout = `keys[2] u16 {; shift bits 6..9; }`
 fn Editor.rows_after(edit self, keys: Str) -> List<Text> {
   @panel_after(keys)[4..].filter(line => not line.is_empty())
 }
-
-// Goes to a row from the hex column, and stays in the list of fields.
-fn to_row(index: Size) -> Text { "\t\t{down.repeat(index)}" }
 
 test "a number keeps its row, and its parts follow it" {
   var editor = Editor(mode_bytes, mode_layout)
@@ -38,8 +35,8 @@ test "a number keeps its row, and its parts follow it" {
 test "the box gives a part's value, bits and range" {
   var editor = Editor(mode_bytes, mode_layout)
   editor.session.resize((80, 24))
-  expect editor.panel_after(to_row(3))[..4]
-    == ["mode.trim", "-3", "bits 3..6 of u16 at 0x0000", "-8 to 7"]
+  editor.select("mode.trim")
+  expect editor.panel_after("")[..4] == ["mode.trim", "-3", "bits 3..6 of u16 at 0x0000", "-8 to 7"]
   expect editor.panel_after(up.repeat(2))[2..4] == ["bit 15 of u16 at 0x0000", "0 to 1"]
 }
 
@@ -67,7 +64,7 @@ test "any part shows what reading it a bit at a time gives" (seed: u64) {
   bytes = List.filled_by(24, _ => u8(rng.below(256)))
   var editor = Editor(bytes, sample.layout_text())
   editor.session.resize((160, 12))
-  _ = editor.press(to_row(0))
+  _ = editor.press(to_list)
   for value in sample.read(bytes).values {
     if value.part is some(part) and value.number is some(number) {
       expected = part.value_in(number.value_of(bytes[value.start..]))
@@ -80,7 +77,8 @@ test "any part shows what reading it a bit at a time gives" (seed: u64) {
 
 test "setting a part is one edit, after which it's still selected" {
   var editor = Editor.on_disk(mode_bytes, mode_layout)
-  expect editor.press("{to_row(2)}\r").contains("mode.band =")
+  editor.select("mode.band")
+  expect editor.press("\r").contains("mode.band =")
   expect editor.bytes_after("uhf\r") == [0xa4, 0xee, 0x0a, 0x14, 0x10, 0xc0]
   expect editor.highlighted().starts_with("mode.band ") and editor.screen.app.prompt is none
 
@@ -91,24 +89,32 @@ test "setting a part is one edit, after which it's still selected" {
 }
 
 test "a value that doesn't fit its part is refused, and the prompt stays open" {
-  (row, range, typed): (Size, Str, Str) = each(
-    (2, "0 to 7", "8"),
-    (2, "0 to 7", "-1"),
-    (2, "0 to 7", "18446744073709551616"),
-    (3, "-8 to 7", "8"),
-    (3, "-8 to 7", "-9"),
-    (3, "-8 to 7", "0xf"),
+  (name, range, typed): (Str, Str, Str) = each(
+    ("mode.band", "0 to 7", "8"),
+    ("mode.band", "0 to 7", "-1"),
+    ("mode.band", "0 to 7", "18446744073709551616"),
+    ("mode.trim", "-8 to 7", "8"),
+    ("mode.trim", "-8 to 7", "-9"),
+    ("mode.trim", "-8 to 7", "0xf"),
   )
   var editor = Editor(mode_bytes, mode_layout)
-  expect editor.status_after("{to_row(row)}\r{typed}\r") == "Refused: this part holds {range}."
+  editor.select(name)
+  expect editor.status_after("\r{typed}\r") == "Refused: this part holds {range}."
   expect editor.bytes_after("") == mode_bytes and editor.screen.app.prompt is not none
 }
 
 test "a name that isn't one of its own choices is refused, and the prompt stays open" {
-  (row, typed): (Size, Str) =
-    each((2, "UHF"), (2, "high"), (2, "uh"), (2, ""), (7, "uhf"), (3, "uhf"))
+  (name, typed): (Str, Str) = each(
+    ("mode.band", "UHF"),
+    ("mode.band", "high"),
+    ("mode.band", "uh"),
+    ("mode.band", ""),
+    ("power", "uhf"),
+    ("mode.trim", "uhf"),
+  )
   var editor = Editor(mode_bytes, mode_layout)
-  expect editor.status_after("{to_row(row)}\r{typed}\r").contains("whole number")
+  editor.select(name)
+  expect editor.status_after("\r{typed}\r").contains("whole number")
   expect editor.bytes_after("") == mode_bytes and editor.screen.app.prompt is not none
 }
 
@@ -117,9 +123,10 @@ test "each choice's name reads back as its value, wherever it's declared" (value
   if distinct.is_empty() { return }
 
   list = distinct.map(value => "v{value + 128} {value}").join(", ")
-  layout = each("n[2] i16 big ({list})", "n u32 \{; p bits 5..12 signed ({list}); }")
+  (layout, name): (Text, Str) =
+    each(("n[2] i16 big ({list})", "n[1]"), ("n u32 \{; p bits 5..12 signed ({list}); }", "n.p"))
   var editor = Editor([0x5a; 4], layout)
-  _ = editor.press(to_row(1))
+  editor.select(name)
   for value in distinct {
     expect editor.panel_after("\r v{value + 128} \r")[1] == "v{value + 128} ({value})"
   }
@@ -129,7 +136,8 @@ const band_choices = "vhf (0)  uhf (1)  air (2)"
 
 test "the choices are shown while their prompt is open, even after a refusal" {
   var editor = Editor(mode_bytes, mode_layout)
-  expect not editor.press(to_row(2)).contains("vhf")
+  editor.select("mode.band")
+  expect not editor.press("").contains("vhf")
   expect editor.press("\r").contains(band_choices) and not editor.press("").contains("…")
   shown = editor.press("8\r")
   expect shown.contains(band_choices) and shown.contains("Refused")
@@ -175,8 +183,9 @@ test "the cursor stays in view above the choices" {
 
 test "the choices leave room for the prompt on a short screen" {
   var editor = Editor(mode_bytes, mode_layout)
+  editor.select("mode.band")
   editor.session.resize((80, each(3..10)))
-  lines = editor.press("{to_row(2)}\r8\r").lines().map(line => "{line.trim_end()}")
+  lines = editor.press("\r8\r").lines().map(line => "{line.trim_end()}")
   expect lines.last_items(3) == [band_choices, "Refused: this part holds 0 to 7.", "mode.band = 8"]
 }
 
@@ -201,13 +210,14 @@ test "a mistake in a part or a choice refuses the layout at its line" {
 
 test "entering a part's own value leaves nothing to undo" {
   var editor = Editor(mode_bytes, mode_layout)
-  expect editor.status_after("{to_row(2)}\r{each("2", "air")}\r{undo}")
-    == "There's nothing to undo."
+  editor.select("mode.band")
+  expect editor.status_after("\r{each("2", "air")}\r{undo}") == "There's nothing to undo."
 }
 
 test "the list has only the bytes of a number that changed" {
   var editor = Editor.on_disk(mode_bytes, mode_layout)
-  expect editor.bytes_after("{to_row(3)}\r-8\r{save}") == [0xa5, 0x46, 0x0a, 0x14, 0x10, 0x19]
+  editor.select("mode.trim")
+  expect editor.bytes_after("\r-8\r{save}") == [0xa5, 0x46, 0x0a, 0x14, 0x10, 0x19]
   expect listed_changes() == ["0x00000001 6e 46", "0x00000005 41 19"]
   expect editor.bytes_after("{up}\r7\r") == [0xa7, 0xc6, 0x0a, 0x14, 0x10, 0x9b]
   expect editor.rows_after("").has("mode.band 7") and editor.screen.app.warning() is none
@@ -217,7 +227,8 @@ test "the list has only the bytes of a number that changed" {
 
 test "a part that's a count moves the fields after it" {
   var editor = Editor(mode_bytes, mode_layout)
-  expect editor.bytes_after("{to_row(4)}\r3\r") == [0xa5, 0x6f, 0x0a, 0x14, 0x10, 0x41]
+  editor.select("mode.count")
+  expect editor.bytes_after("\r3\r") == [0xa5, 0x6f, 0x0a, 0x14, 0x10, 0x41]
   expect editor.rows_after("")[7..] == ["steps[2] 16", "power 65", "check ! past the end"]
   expect editor.status_after("\r4\r").starts_with("Refused")
   _ = editor.press(escape)
@@ -227,12 +238,14 @@ test "a part that's a count moves the fields after it" {
 
 test "a part of a repeated number is set in just that one" {
   var editor = Editor([0xff; 4], keys_layout)
-  expect editor.bytes_after("{to_row(3)}\r0\r") == [0xff, 0xff, 0x3f, 0xfc]
+  editor.select("keys[1].shift")
+  expect editor.bytes_after("\r0\r") == [0xff, 0xff, 0x3f, 0xfc]
 }
 
 test "a part can reach the top of a u64" {
   var editor = Editor([1, 0, 0, 0, 0, 0, 0, 0], `w u64 {; high bits 1..63 signed; }`)
-  expect editor.status_after("{to_row(1)}\r4611686018427387904\r").starts_with("Refused")
+  editor.select("w.high")
+  expect editor.status_after("\r4611686018427387904\r").starts_with("Refused")
   _ = editor.press(escape)
   expect editor.bytes_after("\r-4611686018427387904\r") == [1, 0, 0, 0, 0, 0, 0, 0x80]
   expect editor.bytes_after("\r-1\r") == [0xff; 8]
@@ -243,7 +256,7 @@ test "setting any part of any layout changes just its bits, and the checksums" (
   for _ in 0..5 {
     sample = Sample(edit rng)
     var editor = Editor(sample.opened, sample.layout_text()), typed = copy sample.opened
-    _ = editor.press(to_row(0))
+    _ = editor.press(to_list)
     for row in 0..20 {
       value = copy (sample.read(typed).values.get(row) else break)
       if value.part is some(part) and value.number is some(number) {

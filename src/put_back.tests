@@ -8,42 +8,13 @@ import ./model { Edited, Sample, Value }
 import ./editor { Editor }
 import ./helpers { settings_bytes, settings_layout }
 import /test/keystrokes {
-  clear_prompt, down, escape, go_to, home, paste, put_back, quit, redo, save, to_list, undo,
+  down, escape, go_to, home, paste, put_back, quit, redo, save, to_list, undo,
 }
 
 with Fs, Disk, FileInfo, FileControl = FakeDisk.new()
 
-// Goes to the row with this name, from anywhere in the list of fields.
-fn Editor.select(edit self, name: Str) {
-  _ = @press(home)
-  for _ in 0..@screen.app.row_count() {
-    if @panel_after("")[0] == name { return }
-    _ = @press(down)
-  }
-
-  panic("there's no row for {name}")
-}
-
-// Sets a value from the list of fields, and returns the file's bytes.
-fn Editor.set(edit self, name: Str, value: Str) -> List<u8> {
-  @select(name)
-  @bytes_after("\r{clear_prompt}{value}\r")
-}
-
-// Presses Ctrl-R on a row in the list of fields, and returns the status line.
-fn Editor.put_back(edit self, name: Str) -> Text {
-  @select(name)
-  @status_after(put_back)
-}
-
-fn open_at_list() -> Editor {
-  var editor = Editor.on_disk(settings_bytes, settings_layout)
-  _ = editor.press(to_list)
-  editor
-}
-
 test "an earlier edit is put back, as one step, and the later one stays" {
-  var editor = open_at_list()
+  var editor = Editor.on_disk(settings_bytes, settings_layout)
   _ = editor.set("steps[0]", "11")
   _ = editor.set("steps[1]", "25")
   expect editor.put_back("steps[0]") == "Put back steps[0]."
@@ -58,7 +29,7 @@ test "an earlier edit is put back, as one step, and the later one stays" {
 
 test "a text comes back with what followed its zero, and the cursor stays in the grid" {
   (keys, pane): (Str, Pane) = each(("\t", :hex), ("\t\t", :text))
-  var editor = open_at_list()
+  var editor = Editor.on_disk(settings_bytes, settings_layout)
   expect editor.set("name", "Bo") == [0x42, 0x6f, 0x00, 0x00, 0x02, 0x0a, 0x14, 0x06, 0xd7, 0x99]
   expect editor.status_after("{keys}{go_to}2\r{put_back}") == "Put back name."
   expect editor.bytes_after("") == settings_bytes and not editor.press("").contains("unsaved")
@@ -67,7 +38,7 @@ test "a text comes back with what followed its zero, and the cursor stays in the
 }
 
 test "a part comes back from the opened file after a save, and stays selected" {
-  var editor = open_at_list()
+  var editor = Editor.on_disk(settings_bytes, settings_layout)
   saved = editor.set("mode.band", "uhf")
   expect saved == [0x41, 0x00, 0x7a, 0xff, 0x02, 0x0a, 0x14, 0x05, 0xdf, 0x99]
   expect editor.status_after(save).starts_with("Saved")
@@ -82,7 +53,7 @@ test "a part comes back from the opened file after a save, and stays selected" {
 }
 
 test "a value that's as it was opened leaves what can be undone and redone" {
-  var editor = open_at_list()
+  var editor = Editor.on_disk(settings_bytes, settings_layout)
   edited = editor.set("steps[0]", "11")
   _ = editor.press(undo)
   expect editor.put_back("steps[0]") == "steps[0] is as it was opened."
@@ -91,7 +62,7 @@ test "a value that's as it was opened leaves what can be undone and redone" {
 }
 
 test "putting a value back drops what could have been redone" {
-  var editor = open_at_list()
+  var editor = Editor.on_disk(settings_bytes, settings_layout)
   _ = editor.set("steps[0]", "11")
   _ = editor.set("steps[1]", "25")
   _ = editor.press(undo)
@@ -100,7 +71,7 @@ test "putting a value back drops what could have been redone" {
 }
 
 test "a field that a count has moved gets what was at its new place" {
-  var editor = open_at_list()
+  var editor = Editor.on_disk(settings_bytes, settings_layout)
   _ = editor.set("n", "1")
   expect editor.set("mode", "0") == [0x41, 0x00, 0x7a, 0xff, 0x01, 0x0a, 0x00, 0xc5, 0xe0, 0x99]
   expect editor.put_back("mode") == "Put back mode." and editor.panel_after("")[1] == "20"
@@ -111,7 +82,7 @@ test "a field that a count has moved gets what was at its new place" {
 test "it's refused where there's no field, or one that runs past the end" {
   var editor = Editor.on_disk(settings_bytes, settings_layout)
   expect editor.status_after("{go_to}9\r00{put_back}") == "There's no field here."
-  expect editor.bytes_after(to_list)[9] == 0
+  expect editor.bytes_after("")[9] == 0
 
   before = editor.set("n", "4")
   expect editor.put_back("check") == "check runs past the end, so it can't be set."
@@ -119,7 +90,7 @@ test "it's refused where there's no field, or one that runs past the end" {
 }
 
 test "it does nothing at a prompt, and is a no at a question" {
-  var editor = open_at_list()
+  var editor = Editor.on_disk(settings_bytes, settings_layout)
   edited = editor.set("steps[0]", "11")
   shown = editor.press("\r3")
   expect shown.contains("steps[0] = 3") and editor.press(put_back) == shown
@@ -131,14 +102,14 @@ test "it does nothing at a prompt, and is a no at a question" {
 }
 
 test "it leaves a prompt's refusal on the screen" {
-  var editor = open_at_list()
+  var editor = Editor.on_disk(settings_bytes, settings_layout)
   _ = editor.set("steps[0]", "11")
   shown = editor.press(each("\r300\r", "{go_to}300\r"))
   expect editor.screen.app.notice is some(:error(_)) and editor.press(put_back) == shown
 }
 
 test "a part goes by its own bits, and the grid by the whole number" {
-  var editor = open_at_list()
+  var editor = Editor.on_disk(settings_bytes, settings_layout)
   _ = editor.set("mode", "0xf1")
   expect editor.put_back("mode.band") == "Put back mode.band." and editor.bytes_after("")[7] == 0xf2
   expect editor.status_after(put_back) == "mode.band is as it was opened."
@@ -148,7 +119,7 @@ test "a part goes by its own bits, and the grid by the whole number" {
 }
 
 test "a checksum isn't put back while it covers a change" {
-  var editor = open_at_list()
+  var editor = Editor.on_disk(settings_bytes, settings_layout)
   edited = editor.set("steps[0]", "11")
   expect editor.put_back("check")
     == "That checksum follows the bytes that you changed, so it can't be set."
@@ -186,7 +157,7 @@ test "a paste that takes back a change is refused if it would leave the checksum
 }
 
 test "a checksum is right over data that was set while it was away, and the data comes back" {
-  var editor = open_at_list()
+  var editor = Editor.on_disk(settings_bytes, settings_layout)
   _ = editor.set("n", "3")
   _ = editor.set("mode", "0")
   _ = editor.set("steps[0]", "11")
@@ -214,7 +185,7 @@ test "checksums that cover one another are all right again" {
 
 test "a checksum that was repaired stays repaired" {
   var editor = Editor([0x02, 0x0a, 0x14, 0x63], "n u8; steps[n] u8; check u8 = sum steps")
-  expect editor.bytes_after("{go_to}3\r\r\r{to_list}") == [0x02, 0x0a, 0x14, 0x1e]
+  expect editor.bytes_after("{go_to}3\r\r\r") == [0x02, 0x0a, 0x14, 0x1e]
   expect editor.set("steps[0]", "5") == [0x02, 0x05, 0x14, 0x19]
   expect editor.bytes_after(put_back) == [0x02, 0x0a, 0x14, 0x1e]
 }
