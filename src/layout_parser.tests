@@ -1,3 +1,5 @@
+import ./helpers { mode_layout }
+
 // Semicolons stand for line breaks.
 fn parsed(lines: Str) -> Layout { parse(lines.replace(";", "\n")) }
 
@@ -193,6 +195,25 @@ expect mistake_in("a u8; (x 0)") == "2: choices go on the line of their number o
 test "a line with choices is read as a field, whatever its words are" {
   expect mistake_in(each("order big", "a bit 0") + " (x 1)")
     .starts_with("1: expected a name and a type")
+}
+
+test "a mistake in a part or a choice refuses the layout at its line" {
+  (good, bad, line_number, reason): (Str, Str, Size, Str) = each(
+    ("bit 15", "bit 16", 2, "lies outside its number"),
+    ("bits 7..9", "bits 9..7", 3, "runs backward"),
+    ("bits 3..6", "bits 3..7", 4, "shares a bit with band"),
+    ("(no 0, yes 1)", "(no 0, yes 2)", 2, "yes doesn't fit"),
+    ("(no 0, yes 1)", "(no 0, off 0)", 2, "already a choice with the value 0"),
+    ("mode u16", "mode i16", 1, "only an unsigned number"),
+    ("[mode.count]", "[mode.trim]", 7, "since it's signed"),
+    ("= sum", "= sum mode.band..power", 9, "a part can't be an end"),
+  )
+  _ = parse(mode_layout.replace(good, bad)) catch mistake {
+    expect mistake.line_number == line_number and mistake.message.contains(reason)
+    return
+  }
+
+  panic("it was accepted")
 }
 
 // With so few names and forms, the lines often refer to each other.

@@ -118,3 +118,23 @@ test "a name of 90 characters is whole beside the grid of a large file too" {
   editor.session.resize((80, 24))
   expect editor.panel_after("")[..4].join("") == "{name_of(90)}0"
 }
+
+test "a long name leaves room for what's typed" {
+  var editor = Editor([1], "{"a".repeat(80)} u8")
+  editor.session.resize((80, 24))
+  expect editor.press("\r123").contains("123")
+}
+
+type PromptColumns = Int where 44 <= it <= 160
+
+test "the longest number can be read as it's typed, whatever the name and the screen" (
+  name_size: u8,
+  columns: PromptColumns,
+) {
+  name = "a".repeat(1 + Int(name_size))
+  var editor = Editor(List.filled(8, u8(0)), "{name} i64")
+  editor.session.resize((columns, 24))
+  number = "{Int.min_value()}"
+  prompt = editor.press("\r{number}").lines().last() else panic("the screen has lines")
+  expect prompt.trim_end().ends_with("{name.last_bytes(19)} = {number}")
+}

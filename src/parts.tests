@@ -1,7 +1,6 @@
 // These tests see and set parts and choices, in the view.
 import random
 import system { FakeDisk }
-import ./layout_parser
 import ./model { Sample }
 import ./editor { Editor }
 import ./helpers { listed_changes, mode_bytes, mode_layout }
@@ -187,25 +186,6 @@ test "the choices leave room for the prompt on a short screen" {
   editor.session.resize((80, each(3..10)))
   lines = editor.press("\r8\r").lines().map(line => "{line.trim_end()}")
   expect lines.last_items(3) == [band_choices, "Refused: this part holds 0 to 7.", "mode.band = 8"]
-}
-
-test "a mistake in a part or a choice refuses the layout at its line" {
-  (good, bad, line_number, reason): (Str, Str, Size, Str) = each(
-    ("bit 15", "bit 16", 2, "lies outside its number"),
-    ("bits 7..9", "bits 9..7", 3, "runs backward"),
-    ("bits 3..6", "bits 3..7", 4, "shares a bit with band"),
-    ("(no 0, yes 1)", "(no 0, yes 2)", 2, "yes doesn't fit"),
-    ("(no 0, yes 1)", "(no 0, off 0)", 2, "already a choice with the value 0"),
-    ("mode u16", "mode i16", 1, "only an unsigned number"),
-    ("[mode.count]", "[mode.trim]", 7, "since it's signed"),
-    ("= sum", "= sum mode.band..power", 9, "a part can't be an end"),
-  )
-  _ = layout_parser.parse(mode_layout.replace(good, bad)) catch mistake {
-    expect mistake.line_number == line_number and mistake.message.contains(reason)
-    return
-  }
-
-  panic("it was accepted")
 }
 
 test "entering a part's own value leaves nothing to undo" {

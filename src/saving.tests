@@ -239,19 +239,6 @@ test "a save is refused if the file's mode and links can't be looked up" {
   expect details("a.bin").mode == 0o4755 and editor.status_after(save) == set_id_question
 }
 
-test "a checksum that a count moves onto data is saved there without a question" {
-  var editor = Editor.on_disk([3, 10, 20, 30, 63], "n u8; a[n] u8; check u8 = sum")
-  expect editor.status_after("01{save}").starts_with("Saved")
-  expect io.read("a.bin") == [1, 10, 11, 30, 63]
-}
-
-test "a checksum that was wrong on opening is wrong again once its bytes are typed back" {
-  var editor = Editor.on_disk([1, 9], "a u8; check u8 = sum")
-  expect editor.status_after("02{save}").starts_with("Saved") and io.read("a.bin") == [2, 2]
-  expect editor.status_after("{home}01{save}").ends_with("The checksum in check is wrong.")
-  expect editor.status_after("y").starts_with("Saved") and io.read("a.bin") == [1, 9]
-}
-
 test "Ctrl-S at a prompt saves nothing, and leaves the prompt open" {
   var editor = Editor.on_disk([1, 2], "a u8; b u8")
   expect editor.status_after("05\r7{save}") == "Not saved: press Enter or Esc first."

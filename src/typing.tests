@@ -5,6 +5,43 @@ import /test/keystrokes {
   backspace, clear_prompt, end, escape, home, paste, redo, right, save, undo,
 }
 
+test "typing in either column updates the other" {
+  var editor = Editor("abcd")
+  expect editor.press("4A").contains("Jbcd")
+  expect editor.press("\tq").contains("4a 71 63 64")
+  expect editor.press("").contains("At 0x0002 (2) of 4 bytes, 2 changed")
+}
+
+test "one hex digit changes nothing until the second is typed" {
+  var editor = Editor("abcd")
+  expect editor.bytes_after("4") == "abcd" and editor.highlighted() == "4_"
+  expect editor.bytes_after("{right}30") == "a0cd"
+  expect editor.press("g").contains("Type a hex digit")
+}
+
+test "typing at the last byte doesn't grow the file" {
+  var editor = Editor("ab")
+  expect editor.bytes_after("\txyz") == "xy"
+  expect editor.press("{end}é").contains("past the end") and editor.bytes_after("") == "xy"
+}
+
+test "a paste is one edit" {
+  var editor = Editor("abcd")
+  expect editor.bytes_after(paste("30 31\n")) == "01cd"
+  expect editor.press(paste("3")).contains("pairs of hex digits")
+  expect editor.bytes_after("\t" + paste("xyz")) == "01cd"
+  _ = editor.press(escape)
+  expect editor.bytes_after(paste("xy")) == "01xy"
+  expect editor.bytes_after(undo) == "01cd"
+}
+
+test "lone hex digits aren't joined into bytes" {
+  var editor = Editor("abcd", "key bytes 2")
+  expect editor.press(paste("1 2 a b")).contains("pairs of hex digits")
+  expect editor.press("\r{backspace.repeat(5)}a 1f 3\r").contains("Type exactly 4 hex digits")
+  expect editor.bytes_after("") == "abcd"
+}
+
 const past_end = "That runs past the end of the file, which can't grow."
 
 test "typing on at the end is refused until another kind of key is pressed" {

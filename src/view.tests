@@ -1,11 +1,8 @@
 // These tests type into the view, with no terminal.
 import ./changes
 import ./editor { Editor }
-import ./helpers { radio_bytes, radio_layout }
-import /test/keystrokes {
-  backspace, down, end, escape, go_to, home, left, page_down, page_up, paste, quit, redo, right,
-  undo, up,
-}
+import ./helpers { radio_bytes, radio_layout, settings_bytes, settings_layout }
+import /test/keystrokes { down, end, home, left, page_down, page_up, quit, redo, right, undo, up }
 
 test "bytes are shown as hex and as text" {
   var editor = Editor("Hello,\x00\x1b\x7f world!~ok")
@@ -49,43 +46,6 @@ test "a narrow terminal has fewer bytes in a row" {
 test "an empty file says so" {
   var editor = Editor("")
   expect editor.press("{down}{end}{left}").contains("The file is empty.")
-}
-
-test "typing in either column updates the other" {
-  var editor = Editor("abcd")
-  expect editor.press("4A").contains("Jbcd")
-  expect editor.press("\tq").contains("4a 71 63 64")
-  expect editor.press("").contains("At 0x0002 (2) of 4 bytes, 2 changed")
-}
-
-test "one hex digit changes nothing until the second is typed" {
-  var editor = Editor("abcd")
-  expect editor.bytes_after("4") == "abcd" and editor.highlighted() == "4_"
-  expect editor.bytes_after("{right}30") == "a0cd"
-  expect editor.press("g").contains("Type a hex digit")
-}
-
-test "typing at the last byte doesn't grow the file" {
-  var editor = Editor("ab")
-  expect editor.bytes_after("\txyz") == "xy"
-  expect editor.press("{end}é").contains("past the end") and editor.bytes_after("") == "xy"
-}
-
-test "a paste is one edit" {
-  var editor = Editor("abcd")
-  expect editor.bytes_after(paste("30 31\n")) == "01cd"
-  expect editor.press(paste("3")).contains("pairs of hex digits")
-  expect editor.bytes_after("\t" + paste("xyz")) == "01cd"
-  _ = editor.press(escape)
-  expect editor.bytes_after(paste("xy")) == "01xy"
-  expect editor.bytes_after(undo) == "01cd"
-}
-
-test "lone hex digits aren't joined into bytes" {
-  var editor = Editor("abcd", "key bytes 2")
-  expect editor.press(paste("1 2 a b")).contains("pairs of hex digits")
-  expect editor.press("\r{backspace.repeat(5)}a 1f 3\r").contains("Type exactly 4 hex digits")
-  expect editor.bytes_after("") == "abcd"
 }
 
 test "undo and redo go to the edit" {
@@ -137,96 +97,6 @@ test "the panel's list moves the cursor by fields" {
   expect editor.panel_after("\t")[0] == "b"
 }
 
-test "setting a number by name updates the hex and the text" {
-  var editor = Editor("....", "a u8; port u16 big")
-  expect editor.press("{right}{right}\r").contains("port =")
-  shown = editor.press("16706\r")
-  expect shown.contains("2e 41 42 2e") and shown.contains(".AB.") and not shown.contains("port =")
-  expect editor.bytes_after(undo) == "...."
-}
-
-test "a number that's too large is refused, and can be corrected" {
-  var editor = Editor([1, 2], "a u8; b u8")
-  expect editor.press("\r256\r").contains("Refused: u8 holds 0 to 255.")
-  expect editor.bytes_after("") == [1, 2]
-  expect editor.bytes_after("{backspace}5\r") == [255, 2]
-}
-
-test "a field that a count has moved takes the ends of its range, and nothing beyond them" {
-  (width, sign, order) = (each(1..9), each("u", "i"), each("little", "big"))
-  filler = List.filled(width + 3, u8(0x55))
-  var editor = Editor(concat([[1], filler]), "n u8; a[n] u8; v {sign}{8 * width} {order}")
-  before = editor.bytes_after("02{go_to}3\r")
-
-  // Each end has its first byte, in big-endian order, and then the rest.
-  half = i128(u64(1) << (8 * width - 1))
-  (limit, beyond, first, rest): (i128, i128, u8, u8) = match (sign, each("low", "high")) {
-    ("u", "low") => (0, -1, 0, 0)
-    ("u", _) => (2 * half - 1, 2 * half, 0xff, 0xff)
-    (_, "low") => (-half, -half - 1, 0x80, 0)
-    else => (half - 1, half, 0x7f, 0xff)
-  }
-
-  expect editor.press("\r{beyond}\r").contains("Refused") and editor.bytes_after(escape) == before
-
-  var stored = List.filled(width, rest)
-  stored[if order == "big" { 0 } else { width - 1 }] = first
-  expect editor.bytes_after("\r{limit}\r") == concat([before[..3], stored, [0x55]])
-  expect editor.panel_after("")[..2] == ["v", "{limit}"]
-}
-
-test "a text is amended, and has to fit" {
-  var editor = Editor("ab\x00!", "name text 3")
-  expect editor.press("\rcd\r").contains("holds only 3 bytes")
-  expect editor.bytes_after("{backspace.repeat(3)}\r") == "a\x00\x00!"
-}
-
-test "a long name leaves room for what's typed" {
-  var editor = Editor([1], "{"a".repeat(80)} u8")
-  editor.session.resize((80, 24))
-  expect editor.press("\r123").contains("123")
-}
-
-type Columns = Int where 44 <= it <= 160
-
-test "the longest number can be read as it's typed, whatever the name and the screen" (
-  name_size: u8,
-  columns: Columns,
-) {
-  name = "a".repeat(1 + Int(name_size))
-  var editor = Editor(List.filled(8, u8(0)), "{name} i64")
-  editor.session.resize((columns, 24))
-  number = "{Int.min_value()}"
-  prompt = editor.press("\r{number}").lines().last() else panic("the screen has lines")
-  expect prompt.trim_end().ends_with("{name.last_bytes(19)} = {number}")
-}
-
-test "a prompt can be canceled" {
-  var editor = Editor([1], "a u8")
-  expect not editor.press("\r9" + each(escape, "\x03")).contains("a =")
-  expect editor.bytes_after("") == [1] and not editor.session.has_quit()
-}
-
-test "only a field that's wholly in the file can be set" {
-  var cut_short = Editor([1], "a u16"), undescribed = Editor([1])
-  expect cut_short.press("\r").contains("a runs past the end, so it can't be set.")
-  expect undescribed.press("\r").contains("There's no field here.")
-}
-
-test "Ctrl-G goes to an offset" {
-  var editor = Editor("x".repeat(32))
-  expect editor.cursor_after("{go_to}0x1f\r") == 31
-  expect editor.press("{go_to}32\r").contains("outside the file")
-}
-
-test "a wrong checksum is flagged, and Enter offers the right value" {
-  var editor = Editor([1, 2, 9], "a[2] u8; check u8 = sum")
-  expect editor.press("").contains("The checksum in check is wrong.")
-  expect editor.panel_after(end).has("Should be 3") and editor.panel_after("").has("check ! 9")
-  expect editor.bytes_after("") == [1, 2, 9]
-  expect editor.bytes_after("\r\r") == [1, 2, 3] and not editor.press("").contains("wrong")
-}
-
 test "the README's example" {
   var editor = Editor(radio_bytes, radio_layout)
   expect editor.panel_after("\t\t{down.repeat(3)}\r11\r")[..2] == ["volume", "11"]
@@ -244,17 +114,9 @@ test "a page is the grid's rows, or half as many rows in the list of fields" {
   expect editor.cursor_after(page_up) == 20 and editor.panel_after("")[0] == "v[10]"
 }
 
-test "at a prompt, Ctrl-Z and Ctrl-Q only close it" {
-  var editor = Editor([1, 2], "a u8; b u8")
-  expect editor.bytes_after("05\r7" + each(undo, quit)) == [5, 2]
-  app = editor.screen.app
-  expect app.prompt is none and app.cursor == 1
-  expect app.question is none and not editor.session.has_quit()
-}
-
-test "an offset that isn't a number is refused, and can be corrected" {
-  var editor = Editor([1, 2], "a u8; b u8")
-  expect editor.status_after("{go_to}1f\r") == "Type an offset, such as 64 or 0x40."
-  expect editor.press("").contains("Go to offset: 1f")
-  expect editor.cursor_after("{backspace}\r") == 1
+test "the help names every key in 80 columns" {
+  var editor = Editor(settings_bytes, settings_layout)
+  editor.session.resize((80, 24))
+  expect editor.press("").lines()[23].trim_end()
+    == "Tab pane  Enter set  ^R put back  ^G go to  ^Z undo  ^Y redo  ^S save  ^Q quit"
 }

@@ -1,18 +1,111 @@
-// These tests move checksums on and off the user's data.
+// These tests flag, set and mend checksums, and move them on and off the user's data, in the view.
 import codec
 import io
 import random { Rng }
 import system { FakeDisk }
 import ./app { App }
-import ./document { Document }
+import ./document { Document, Refusal }
 import ./model { Edited, Number, Sample, Value }
 import ./editor { Editor }
-import ./helpers { layout_of }
-import /test/keystrokes { home, left, paste, put_back, right, save, tab, undo }
+import ./helpers { layout_of, settings_bytes, settings_layout }
+import /test/keystrokes { end, go_to, home, left, paste, put_back, right, save, tab, undo }
 
 with Fs, Disk, FileInfo, FileControl = FakeDisk.new()
 
 const counted = "n u8; steps[n] u8; check u8 = sum steps"
+
+test "a wrong checksum is flagged, and Enter offers the right value" {
+  var editor = Editor([1, 2, 9], "a[2] u8; check u8 = sum")
+  expect editor.press("").contains("The checksum in check is wrong.")
+  expect editor.panel_after(end).has("Should be 3") and editor.panel_after("").has("check ! 9")
+  expect editor.bytes_after("") == [1, 2, 9]
+  expect editor.bytes_after("\r\r") == [1, 2, 3] and not editor.press("").contains("wrong")
+}
+
+test "a checksum that a count moves onto data is saved there without a question" {
+  var editor = Editor.on_disk([3, 10, 20, 30, 63], "n u8; a[n] u8; check u8 = sum")
+  expect editor.status_after("01{save}").starts_with("Saved")
+  expect io.read("a.bin") == [1, 10, 11, 30, 63]
+}
+
+test "a checksum that was wrong on opening is wrong again once its bytes are typed back" {
+  var editor = Editor.on_disk([1, 9], "a u8; check u8 = sum")
+  expect editor.status_after("02{save}").starts_with("Saved") and io.read("a.bin") == [2, 2]
+  expect editor.status_after("{home}01{save}").ends_with("The checksum in check is wrong.")
+  expect editor.status_after("y").starts_with("Saved") and io.read("a.bin") == [1, 9]
+}
+
+test "a checksum isn't put back while it covers a change" {
+  var editor = Editor.on_disk(settings_bytes, settings_layout)
+  edited = editor.set("steps[0]", "11")
+  expect editor.put_back("check")
+    == "That checksum follows the bytes that you changed, so it can't be set."
+  expect editor.bytes_after("") == edited
+
+  // These two changes cancel out.
+  expect editor.set("steps[1]", "19")[8] == 0xe0
+  expect editor.put_back("check") == "check is as it was opened."
+}
+
+test "a checksum that was corrected goes back to wrong" {
+  var editor = Editor([1, 2, 9], "a[2] u8; check u8 = sum")
+  expect editor.bytes_after("{go_to}2\r\r\r") == [1, 2, 3]
+  expect editor.status_after(put_back) == "Put back check." and editor.bytes_after("") == [1, 2, 9]
+  expect editor.panel_after("").has("check ! 9")
+}
+
+test "a checksum that was repaired stays repaired" {
+  var editor = Editor([0x02, 0x0a, 0x14, 0x63], "n u8; steps[n] u8; check u8 = sum steps")
+  expect editor.bytes_after("{go_to}3\r\r\r") == [0x02, 0x0a, 0x14, 0x1e]
+  expect editor.set("steps[0]", "5") == [0x02, 0x05, 0x14, 0x19]
+  expect editor.bytes_after(put_back) == [0x02, 0x0a, 0x14, 0x1e]
+}
+
+const pasted: List<u8> = [0x41, 0x00, 0x7a, 0xff, 0x02, 0x0b, 0x14, 0x06, 0xe1, 0x99]
+
+test "a checksum that was pasted with a value is right when that's put back or typed back" {
+  var editor = Editor.on_disk(settings_bytes, settings_layout)
+  expect editor.bytes_after("{go_to}5\r{paste("0b 14 06 e1")}") == pasted
+  expect editor.bytes_after("{go_to}5\r{put_back}") == settings_bytes
+    and editor.screen.app.warning() is none
+  expect editor.bytes_after(undo) == pasted
+  expect editor.bytes_after("{go_to}5\r0a") == settings_bytes
+}
+
+test "a paste that takes back a change is refused if it would leave the checksum wrong" {
+  var editor = Editor.on_disk(settings_bytes, settings_layout)
+  expect editor.bytes_after("{go_to}5\r0b") == pasted
+  expect editor.status_after("{go_to}5\r{paste("0a 14 06 e1")}") == Refusal.checksum.message
+  expect editor.bytes_after("") == pasted
+  expect editor.bytes_after("{go_to}5\r{paste("0a 14 06 e0")}") == settings_bytes
+}
+
+test "a checksum is right over data that was set while it was away, and the data comes back" {
+  var editor = Editor.on_disk(settings_bytes, settings_layout)
+  _ = editor.set("n", "3")
+  _ = editor.set("mode", "0")
+  _ = editor.set("steps[0]", "11")
+  expect editor.put_back("n") == "Put back n." and editor.bytes_after("") == pasted
+  expect editor.put_back("steps[0]") == "Put back steps[0]."
+    and editor.bytes_after("") == settings_bytes
+  expect editor.screen.app.warning() is none
+  expect editor.set("n", "3") == [0x41, 0x00, 0x7a, 0xff, 0x03, 0x0a, 0x14, 0x06, 0x00, 0xe1]
+}
+
+test "a wrong value over a right checksum lasts until a byte that it covers changes" {
+  var editor = Editor.on_disk(settings_bytes, settings_layout)
+  spoil = "{go_to}8\r" + each("55", "\r0x55\r", paste("55"))
+  expect editor.bytes_after("{spoil}{go_to}9\r00")[8..] == [0x55, 0x00]
+  expect editor.bytes_after("{go_to}5\r0b{go_to}5\r0a")[..9] == settings_bytes[..9]
+  expect editor.bytes_after("{go_to}9\r99") == settings_bytes
+  expect editor.bytes_after(spoil)[8] == 0x55
+}
+
+test "checksums that cover one another are all right again" {
+  var editor = Editor([1, 1, 1, 1], "a u8; b u8 = sum a; c u8 = sum b; d u8 = sum c")
+  expect editor.bytes_after(paste("02 02 02 02")) == [2, 2, 2, 2]
+  expect editor.bytes_after("{home}{put_back}") == [1, 1, 1, 1]
+}
 
 test "a byte that's typed over a checksum that shows it already is there when that moves off" {
   opened: List<u8> = [0x02, 0x0a, 0x14, 0x1e, 0x00]
