@@ -1,7 +1,7 @@
 # Notes
 
 ## Open questions
-None.
+- Should a value that a checksum's right one replaced be able to come back? The rules under Checksums say no, but it can, and the tidying ticket allowed no change of behavior. Open 02 0a 14 1e 00 00 00 as `n u8`, `steps[n] u8` and `check u16 = sum steps`. Set `check` to 0x6655, change `steps[0]` and put it back, set `n` to 4, type `55` at offset 3, and set `n` to 2. `check` shows 55 66, where the rules give the data, 55 00. It's flagged either way.
 
 ## Rules that must always hold
 1. Only the bytes that I edit, and the checksums that cover them, ever change. A byte that's in no checksum is the last one that I gave it as data, or else is as it was opened, and setting a part or putting it back changes no other bit of its number.
